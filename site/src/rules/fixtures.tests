@@ -1,6 +1,7 @@
 // Round-numbered values that the rules' tests share.
 import ./clock { Minute }
 import ./crew { Crew, Person, Shift }
+import ./printing { Alloy, CubicCm, Part, Printer }
 
 // Monday 11 January 2027.
 pub const monday = 20_829
@@ -13,4 +14,13 @@ pub fn at(days: Int, hour: Int, minute: Int = 0) -> Minute {
 pub fn weekday_worker(from_hour: u16, to_hour: u16) -> Person {
   shift = Shift { from: from_hour * 60, to: to_hour * 60 }
   Person { name: "Kim", shift, week: [true, true, true, true, true, false, false] }
+}
+
+// In steel, this printer takes an hour for every 20 mm of height, and for every 12 cm³ of metal.
+pub fn plain_printer() -> Printer {
+  Printer { name: "One", usable_area: 100, lasers: 1, recoat_seconds: 9, hourly_rate: 60 }
+}
+
+pub fn part(height: Int, volume: CubicCm, footprint: Int = 10, alloy: Alloy = :steel) -> Part {
+  Part { alloy, height, footprint, volume }
 }
