@@ -2,27 +2,28 @@
 import ./crew { job_minutes }
 import ./printing { Lot, Printer }
 
-pub type Cents = Int
+pub type Dollars = Decimal(2)
 
 const handling_minutes = 2 * job_minutes
 
 // The printer is charged for while it's loaded, prints and is unloaded, to the nearest cent. The
 // hours that it waits for someone are no part's doing, so they're shown but not charged.
-pub fn machine_cost(printer: Printer, lots: [Lot]) -> Cents {
-  claim result >= 0
+pub fn machine_cost(printer: Printer, lots: [Lot]) -> Dollars {
+  claim result >= 0.00
 
   minutes = printer.estimate(lots).minutes() + handling_minutes
-  (minutes * printer.hourly_rate * 100 + 30) / 60
+  Dollars.units((minutes * printer.hourly_rate * 100 + 30) / 60)
 }
 
 // Each lot's share of the machine cost, in proportion to the time that it causes.
-pub fn shares(printer: Printer, lots: [Lot]) -> List<Cents> {
+pub fn shares(printer: Printer, lots: [Lot]) -> List<Dollars> {
   claim result.size == lots.size
-  claim lots.is_empty() or result.sum() == machine_cost(printer, lots)
-  claim every share in result { share >= 0 }
+  claim lots.is_empty() or result.sum(share => share.units) == machine_cost(printer, lots).units
+  claim every share in result { share >= 0.00 }
 
   if lots.is_empty() { return [] }
-  split(machine_cost(printer, lots), lots.map(lot => milliseconds_caused(printer, lots, lot)))
+  weights = lots.map(lot => milliseconds_caused(printer, lots, lot))
+  machine_cost(printer, lots).split_by_weights(weights) else panic("every lot takes some time")
 }
 
 // A lot answers for melting its own metal. The handling and each layer are shared, by plate area,
@@ -50,23 +51,4 @@ fn share_by_area(seconds: Int, sharers: [Lot], lot: Lot) -> Int {
   claim seconds < 0 or result >= 0
 
   seconds * 1000 * lot.area() / sharers.sum(sharer => sharer.area())
-}
-
-// Splits a cost by weight. What's rounded off one share is carried to the next, so no cent is lost.
-fn split(cost: Cents, weights: [Int]) -> List<Cents> {
-  require cost >= 0 and not weights.is_empty() and weights.all(weight => weight > 0)
-  claim result.size == weights.size and result.sum() == cost
-  claim every share in result { share >= 0 }
-
-  whole = weights.sum()
-  var parts = List<Cents>(), carry: i128 = 0
-  for at, weight in weights {
-    invariant 0 <= carry < whole and parts.sum() * whole + carry == cost * weights[..at].sum()
-
-    due = i128(cost) * weight + carry
-    parts.push(Int(due / whole))
-    carry = due % whole
-  }
-
-  parts
 }
