@@ -24,3 +24,8 @@ pub fn plain_printer() -> Printer {
 pub fn part(height: Int, volume: CubicCm, footprint: Int = 10, alloy: Alloy = :steel) -> Part {
   Part { alloy, height, footprint, volume }
 }
+
+// All three work from 08:00 to 16:00, Monday to Friday.
+pub fn day_crew() -> Crew {
+  [weekday_worker(8, 16), weekday_worker(8, 16), weekday_worker(8, 16)]
+}

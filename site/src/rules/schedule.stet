@@ -1,0 +1,125 @@
+// Decides when each build is loaded and unloaded, and by whom. Times are never stored or chosen by
+// hand. They all come from here, so none can fall outside staffed hours.
+import ./clock { Minute }
+import ./crew { Crew, PersonId, crew_size, job_minutes }
+
+// A build in a printer's queue.
+pub data Request { not_before: Minute, print_minutes: Size }
+
+// One person loading or unloading a printer.
+pub data Job { person: PersonId, start: Minute }
+
+pub fn Job.end(self) -> Minute { @start + job_minutes }
+
+// A build's time in its printer. Printing goes on from the end of `load` until `finish`.
+pub data Run { load: Job, finish: Minute, unload: Job }
+
+// How long the finished build blocks its printer before someone comes.
+pub fn Run.minutes_blocked(self) -> Int { @unload.start - @finish }
+
+pub spec fn is_staffed(crew: Crew, job: Job) -> Bool { crew[job.person].is_there_for(job.start) }
+
+spec fn can_both_happen(a: Job, b: Job) -> Bool {
+  a.person != b.person or a.start + job_minutes <= b.start or b.start + job_minutes <= a.start
+}
+
+// Each build in the queue gets a run of its full length, which is loaded and unloaded by someone
+// who's at work, and the printer takes nothing else until it has been unloaded.
+pub spec fn carries_out(crew: Crew, queue: [Request], runs: [Run]) -> Bool {
+  runs.size == queue.size and every at, run in runs {
+    is_staffed(crew, run.load)
+      and is_staffed(crew, run.unload)
+      and run.load.start >= queue[at].not_before
+      and run.finish == run.load.start + job_minutes + queue[at].print_minutes
+      and run.unload.start >= run.finish
+      and (at == 0 or run.load.start >= runs[at - 1].unload.start + job_minutes)
+  }
+}
+
+// Returns the runs of the two printers' queues. Whichever printer needs someone first is served
+// first.
+pub fn schedule(crew: Crew, first: [Request], second: [Request]) -> (List<Run>, List<Run>) {
+  claim carries_out(crew, first, result.0) and carries_out(crew, second, result.1)
+
+  // Nobody is at both printers at once.
+  claim every a in result.0 {
+    every b in result.1 {
+      can_both_happen(a.load, b.load)
+        and can_both_happen(a.load, b.unload)
+        and can_both_happen(a.unload, b.load)
+        and can_both_happen(a.unload, b.unload)
+    }
+  }
+
+  var one = Progress { queue: first }, two = Progress { queue: second }
+  var free_from: [Minute; crew_size] = [0; crew_size]
+  while not (one.is_done() and two.is_done()) {
+    invariant one.queue == first and two.queue == second
+    invariant every job in one.jobs {
+      is_staffed(crew, job) and job.start + job_minutes <= free_from[job.person]
+    }
+
+    invariant every job in two.jobs {
+      is_staffed(crew, job) and job.start + job_minutes <= free_from[job.person]
+    }
+
+    invariant every a in one.jobs {
+      every b in two.jobs { can_both_happen(a, b) }
+    }
+
+    is_first_next = two.is_done() or (not one.is_done() and one.ready_at() <= two.ready_at())
+    edit next = if is_first_next { one } else { two }
+    job = soonest_job(crew, free_from, next.ready_at())
+    next.jobs.push(job)
+    free_from[job.person] = job.end()
+  }
+
+  (one.runs(), two.runs())
+}
+
+// Gives a job to whoever can begin it soonest.
+fn soonest_job(crew: Crew, free_from: [Minute; crew_size], ready: Minute) -> Job {
+  claim is_staffed(crew, result) and result.start >= max(ready, free_from[result.person])
+
+  var best = Job { person: 0, start: crew[0].next_start(max(ready, free_from[0])) }
+  for person in 1..crew_size {
+    start = crew[person].next_start(max(ready, free_from[person]))
+    if start < best.start { best = Job { person, start } }
+  }
+
+  best
+}
+
+// How far one printer has got through its queue. Its jobs are a load, an unload, a load and so on.
+type Progress { queue: List<Request>, jobs: List<Job> = [] }
+  claim @jobs.size <= 2 * @queue.size
+  claim every at, request in @queue {
+    if 2 * at < @jobs.size { @jobs[2 * at].start >= request.not_before }
+  }
+  claim every at, request in @queue {
+    if 2 * at + 1 < @jobs.size {
+      @jobs[2 * at + 1].start >= @jobs[2 * at].start + job_minutes + request.print_minutes
+    }
+  }
+  claim every at in 1..@jobs.size { @jobs[at].start >= @jobs[at - 1].start + job_minutes }
+
+fn Progress.is_done(self) -> Bool { @jobs.size == 2 * @queue.size }
+
+// When the printer next needs someone.
+fn Progress.ready_at(self) -> Minute {
+  request = @queue[@jobs.size / 2]
+  latest = @jobs.last() else return request.not_before
+  is_loaded = @jobs.size % 2 == 1
+  if is_loaded {
+    latest.end() + request.print_minutes
+  } else {
+    max(latest.end(), request.not_before)
+  }
+}
+
+fn Progress.runs(self) -> List<Run> {
+  List.filled_by(@queue.size, at => {
+    load = @jobs[2 * at]
+    Run { load, finish: load.end() + @queue[at].print_minutes, unload: @jobs[2 * at + 1] }
+  })
+}
