@@ -1,5 +1,8 @@
 // Round-numbered values that the rules' tests share.
+import time
 import ./clock { Minute }
+import ./orders { Details }
+import ./plan { Plan }
 import ./crew { Crew, Person, Shift }
 import ./printing { Alloy, CubicCm, Part, Printer }
 
@@ -28,4 +31,15 @@ pub fn part(height: Int, volume: CubicCm, footprint: Int = 10, alloy: Alloy = :s
 // All three work from 08:00 to 16:00, Monday to Friday.
 pub fn day_crew() -> Crew {
   [weekday_worker(8, 16), weekday_worker(8, 16), weekday_worker(8, 16)]
+}
+
+// The second printer has twice the plate, the lasers and the hourly rate of the first.
+pub fn empty_plan() -> Plan {
+  twin = Printer { name: "Two", usable_area: 200, lasers: 2, recoat_seconds: 9, hourly_rate: 120 }
+  Plan(day_crew(), [plain_printer(), twin])
+}
+
+pub fn details(of: Part, name: Str = "Widget", due_in: Int = 30) -> Details {
+  due = time.Date.from_day_number(monday + due_in)
+  Details { name, customer: "Acme", shape: :block, part: of, due }
 }

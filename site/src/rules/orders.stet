@@ -1,0 +1,74 @@
+// An order for some copies of one part, and where each copy is.
+import json { Json }
+import time
+import ./printing { Name, Part, Quantity }
+
+pub type OrderId = Int
+pub type BuildId = Int
+
+pub type Place = waiting | build(BuildId)
+
+// A part's shape only decides how it's drawn.
+pub table Shape | label: Str {
+  block         | "Block"
+  bracket       | "Bracket"
+  fins          | "Fins"
+  tube          | "Tube"
+  nozzle        | "Nozzle"
+  wheel         | "Wheel"
+}
+
+pub data Details { name: Name, customer: Text, shape: Shape, part: Part, due: time.Date }
+
+pub type Order {
+  pub details: Details,
+  pub readonly quantity: Quantity,
+  pub readonly waiting: Int,
+  pub readonly placed: Map<BuildId, Quantity>,
+}
+  // Every copy is counted once, either in a build or as waiting.
+  claim @waiting >= 0 and @waiting + @placed.values().sum() == @quantity
+
+pub Order is Json
+
+pub fn Order.new(details: Details, quantity: Quantity) -> Order {
+  Order { details, quantity, waiting: quantity, placed: Map() }
+}
+
+pub fn Order.copies_in(self, place: Place) -> Int {
+  match place {
+    :waiting => @waiting
+    :build(id) => @placed.get(id) else 0
+  }
+}
+
+pub fn Order.copies_placed(self) -> Int { @quantity - @waiting }
+
+pub fn Order.area_in(self, build: BuildId) -> Int {
+  @details.part.footprint * @copies_in(:build(build))
+}
+
+// Puts some waiting copies in a build.
+pub fn Order.place(edit self, build: BuildId, count: Quantity) {
+  require count <= @waiting
+
+  @placed[build] = @copies_in(:build(build)) + count
+  @waiting -= count
+}
+
+// Sends some of a build's copies back to wait.
+pub fn Order.take_back(edit self, build: BuildId, count: Int) {
+  require 0 <= count <= @copies_in(:build(build))
+
+  left = @copies_in(:build(build)) - count
+  if left == 0 { _ = @placed.swap_remove(build) } else { @placed[build] = left }
+  @waiting += count
+}
+
+// Only waiting copies are added or dropped.
+pub fn Order.set_quantity(edit self, quantity: Quantity) {
+  require quantity >= @copies_placed()
+
+  @waiting += quantity - @quantity
+  @quantity = quantity
+}

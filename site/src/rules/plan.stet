@@ -1,0 +1,142 @@
+// The whole plan. Other files can only change it through the functions here, and each of those is
+// proved to keep the claims below.
+import json { Json }
+import ./clock { Minute }
+import ./crew { Crew }
+import ./orders { BuildId, Details, Order, OrderId }
+import ./printing { Alloy, Lot, Printer, Quantity }
+
+pub const printer_count = 2
+
+pub type PrinterId = Int where 0 <= it < printer_count
+
+pub data Build { key id: BuildId, printer: PrinterId, alloy: Alloy, not_before: Minute }
+
+// Why a change can't be made. Something is `gone` if it was removed after the change was chosen.
+pub type Refusal =
+  | gone
+  | other_alloy(holds: Alloy)
+  | no_room(free: Int)
+  | overfills(BuildId)
+  | already_placed(copies: Int)
+
+pub type Plan {
+  pub crew: Crew,
+  pub readonly printers: [Printer; printer_count],
+  pub readonly orders: Map<OrderId, Order> = Map(),
+  // Each printer runs its builds in this order.
+  pub readonly builds: List<Build> = [],
+  next_order: OrderId = 1,
+  next_build: BuildId = 1,
+}
+  // Copies are only ever in a build that exists, and that's of their own alloy.
+  // allow(slow-guard): A plan has a few hundred builds at most.
+  claim every _, order in @orders {
+    every id, _ in order.placed {
+      any build in @builds { build.id == id and build.alloy == order.details.part.alloy }
+    }
+  }
+  // No build exceeds its plate's usable area.
+  // allow(slow-guard): A plan has a few hundred builds at most.
+  claim every build in @builds {
+    area_of(@orders, build.id) <= @printers[build.printer].usable_area
+  }
+  // An id means one thing.
+  // allow(slow-guard): A plan has a few hundred builds at most.
+  claim every later in 0..@builds.size {
+    every earlier in 0..later { @builds[earlier].id != @builds[later].id }
+  }
+  claim every build in @builds { build.id < @next_build }
+  claim every id, _ in @orders { id < @next_order }
+
+pub Plan is Json
+
+pub fn Plan.new(crew: Crew, printers: [Printer; printer_count]) -> Plan { Plan { crew, printers } }
+
+fn area_of(orders: Map<OrderId, Order>, build: BuildId) -> Int {
+  orders.values().sum(order => order.area_in(build))
+}
+
+pub fn Plan.order(self, id: OrderId) -> read Order { @orders.get(id) else fail Refusal.gone }
+
+pub fn Plan.build(self, id: BuildId) -> Build { @builds[@position_of(id)] }
+
+fn Plan.position_of(self, id: BuildId) -> Size {
+  @builds.find_where(build => build.id == id) else fail Refusal.gone
+}
+
+pub fn Plan.free_area(self, build: Build) -> Int {
+  @printers[build.printer].usable_area - area_of(@orders, build.id)
+}
+
+pub fn Plan.lots(self, build: BuildId) -> List<Lot> {
+  var lots = List<Lot>()
+  for id, order in @orders {
+    copies = order.placed.get(build) else continue
+    lots.push(Lot { order: id, part: order.details.part, copies })
+  }
+
+  lots
+}
+
+pub fn Plan.add_order(edit self, details: Details, quantity: Quantity) -> ignorable OrderId {
+  claim @orders.get(result) is some(added) and added.waiting == quantity
+  claim every id, other in old @orders { @orders.get(id) == other }
+
+  @orders[@next_order] = Order(details, quantity)
+  @next_order += 1
+  @next_order - 1
+}
+
+// Adds an empty build to the end of a printer's queue.
+pub fn Plan.open_build(edit self, printer: PrinterId, alloy: Alloy, not_before: Minute) -> BuildId {
+  @builds.push(Build { id: @next_build, printer, alloy, not_before })
+  @next_build += 1
+  @next_build - 1
+}
+
+// Puts some waiting copies in a build.
+pub fn Plan.place(edit self, id: OrderId, into: BuildId, count: Quantity) {
+  claim if fails { identical(self, old self) }
+  claim if succeeds { @copies(id, into) == old @copies(id, into) + count }
+  claim every other, order in old @orders { other == id or @orders.get(other) == order }
+
+  // Copies that suit a build and fit in it are never refused.
+  claim if (old @orders).get(id) is some(order) and count <= order.waiting {
+    every build in old @builds {
+      part = order.details.part
+      fits = part.footprint * count <= (old self).free_area(build)
+      if build.id == into and build.alloy == part.alloy and fits { succeeds }
+    }
+  }
+
+  build = @build(into)
+  free = @free_area(build)
+  edit order = @orders.get(id) else fail Refusal.gone
+  if count > order.waiting { fail Refusal.gone }
+  if order.details.part.alloy != build.alloy { fail Refusal.other_alloy(build.alloy) }
+  if order.details.part.footprint * count > free { fail Refusal.no_room(free) }
+  spec before = order
+  order.place(into, count)
+  prove order.area_in(into) == before.area_in(into) + before.details.part.footprint * count
+  prove area_of(@orders, into) <= @printers[build.printer].usable_area
+  prove every other in @builds {
+    other.id == into or area_of(@orders, other.id) == area_of(old @orders, other.id)
+  }
+}
+
+// Sends some of a build's copies back to wait.
+pub fn Plan.take_back(edit self, id: OrderId, from: BuildId, count: Quantity) {
+  claim if fails { identical(self, old self) }
+  claim succeeds == (count <= old @copies(id, from))
+  claim if succeeds { @copies(id, from) == old @copies(id, from) - count }
+
+  edit order = @orders.get(id) else fail Refusal.gone
+  if count > order.copies_in(:build(from)) { fail Refusal.gone }
+  order.take_back(from, count)
+}
+
+spec fn Plan.copies(self, id: OrderId, build: BuildId) -> Int {
+  order = @orders.get(id) else return 0
+  order.placed.get(build) else 0
+}
