@@ -140,3 +140,77 @@ spec fn Plan.copies(self, id: OrderId, build: BuildId) -> Int {
   order = @orders.get(id) else return 0
   order.placed.get(build) else 0
 }
+
+// Moves a build to a printer's queue, just ahead of another build, or else to the end.
+pub fn Plan.move_build(edit self, id: BuildId, printer: PrinterId, ahead_of: BuildId?) {
+  claim identical(@orders, old @orders)
+  claim if fails { identical(self, old self) }
+
+  from = @position_of(id)
+  if area_of(@orders, id) > @printers[printer].usable_area { fail Refusal.overfills(id) }
+  moved = Build { ..@builds.remove(from), printer }
+  to = @builds.find_where(build => build.id == ahead_of) else @builds.size
+  @builds.insert(to, moved)
+}
+
+pub fn Plan.hold_until(edit self, id: BuildId, not_before: Minute) {
+  @builds[@position_of(id)].not_before = not_before
+}
+
+// Removes a build. Its copies go back to wait.
+pub fn Plan.remove_build(edit self, id: BuildId) {
+  lots = @lots(@build(id).id)
+  for lot in lots { @take_back(lot.order, id, lot.copies) }
+  @drop_empty_builds()
+}
+
+pub fn Plan.drop_empty_builds(edit self) {
+  claim identical(@orders, old @orders)
+
+  @builds = @builds.filter(build => @orders.any((_, order) => order.placed.has(build.id)))
+}
+
+// Removes an order, along with its copies in every build.
+pub fn Plan.remove_order(edit self, id: OrderId) {
+  claim every other, order in old @orders { other == id or @orders.get(other) == order }
+
+  _ = @orders.swap_remove(id) else fail Refusal.gone
+}
+
+// Changes an order, as long as its copies can all stay in the builds that they're in.
+pub fn Plan.edit_order(edit self, id: OrderId, details: Details, quantity: Quantity) {
+  claim if fails { identical(self, old self) }
+
+  var order = copy @order(id)
+  alloy = order.details.part.alloy
+  if quantity < order.copies_placed() { fail Refusal.already_placed(order.copies_placed()) }
+  if details.part.alloy != alloy and not order.placed.is_empty() { fail Refusal.other_alloy(alloy) }
+  order.set_quantity(quantity)
+  order.details = details
+
+  var edited = @orders
+  edited[id] = order
+  check_plates(@builds, @printers, edited)
+  @orders = edited
+}
+
+pub fn Plan.set_printer(edit self, id: PrinterId, printer: Printer) {
+  claim if fails { identical(self, old self) }
+
+  var edited = @printers
+  edited[id] = printer
+  check_plates(@builds, edited, @orders)
+  @printers = edited
+}
+
+fn check_plates(builds: [Build], printers: [Printer; printer_count], orders: Map<OrderId, Order>) {
+  claim succeeds == every build in builds {
+    area_of(orders, build.id) <= printers[build.printer].usable_area
+  }
+
+  for build in builds {
+    if area_of(orders, build.id) > printers[build.printer].usable_area {
+      fail Refusal.overfills(build.id)
+    }
+  }
+}

@@ -44,3 +44,42 @@ test "a saved plan that breaks a rule isn't read" {
   expect saved.contains(good)
   expect json.try_decode<Plan>(saved.replace(good, bad)) is none
 }
+
+test "a build moves to the other printer only if it fits that plate" {
+  var plan = half_placed()
+  second = plan.open_build(1, :steel, at(0, 0))
+  plan.move_build(1, 1, none)
+  expect plan.builds.map(build => (build.id, build.printer)) == [(2, 1), (1, 1)]
+  plan.move_build(1, 1, second)
+  expect plan.builds.map(build => build.id) == [1, 2]
+
+  plan.place(1, 1, 5)
+  expect plan.move_build(1, 0, none) fails :overfills(1)
+  plan.take_back(1, 1, 1)
+  plan.move_build(1, 0, none)
+}
+
+test "the copies of a removed build wait again" {
+  var plan = half_placed()
+  plan.remove_build(1)
+  expect plan.builds.is_empty() and plan.order(1).waiting == 12
+  expect plan.remove_build(1) fails :gone
+}
+
+test "an order can't be edited out of the builds that it's in" {
+  var plan = half_placed()
+  expect plan.edit_order(1, details(part(20, 12.0)), 5) fails :already_placed(6)
+  expect plan.edit_order(1, details(part(20, 12.0, footprint: 17)), 12) fails :overfills(1)
+  expect plan.edit_order(1, details(part(20, 12.0, alloy: :inconel)), 12) fails :other_alloy(:steel)
+
+  plan.edit_order(1, details(part(20, 12.0, footprint: 16)), 6)
+  expect plan.order(1).waiting == 0 and plan.free_area(plan.build(1)) == 4
+}
+
+test "a plate can't shrink from under a build" {
+  var plan = half_placed()
+  printer = plan.printers[0]
+  expect plan.set_printer(0, Printer { ..printer, usable_area: 59 }) fails :overfills(1)
+  plan.set_printer(0, Printer { ..printer, usable_area: 60 })
+  expect plan.free_area(plan.build(1)) == 0
+}
