@@ -43,3 +43,13 @@ pub fn details(of: Part, name: Str = "Widget", due_in: Int = 30) -> Details {
   due = time.Date.from_day_number(monday + due_in)
   Details { name, customer: "Acme", shape: :block, part: of, due }
 }
+
+// Order 1 is for ten copies that are due on Friday, and build 1 is loaded at 08:00 that day. It
+// prints for an hour, and an hour more for each copy in it.
+pub fn friday_build(copies: Int) -> Plan {
+  var plan = empty_plan()
+  plan.add_order(details(part(20, 12.0), due_in: 4), 10)
+  build = plan.open_build(0, :steel, at(4, 0))
+  plan.place(1, build, copies)
+  plan
+}

@@ -1,0 +1,25 @@
+import ./fixtures { at, friday_build }
+
+test "one more copy can miss the last shift of the week" {
+  expect Forecast(friday_build(5), at(0, 0)).delivery(1)
+    == Delivery { ready: at(4, 16), days_late: 0 }
+  expect Forecast(friday_build(6), at(0, 0)).delivery(1)
+    == Delivery { ready: at(7, 9), days_late: 3 }
+}
+
+test "waiting copies make an order late once its day has passed" {
+  expect Forecast(friday_build(5), at(4, 23)).late_orders() == []
+  expect Forecast(friday_build(5), at(5, 0)).late_orders() == [1]
+}
+
+test "an order that's split is ready when its last build is unloaded" {
+  var plan = friday_build(5)
+  build = plan.open_build(1, :steel, at(0, 0))
+  plan.place(1, build, 5)
+  outlook = Forecast(plan, at(20, 0))
+  expect outlook.delivery(1) == Delivery { ready: at(4, 16), days_late: 0 }
+
+  // Each build is timed and priced for its own printer.
+  expect outlook.bookings.map(it => (it.run.finish, it.cost.units))
+    == [(at(4, 15), 480_00), (at(0, 12, minute: 30), 660_00)]
+}
