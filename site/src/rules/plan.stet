@@ -19,6 +19,8 @@ pub type Refusal =
   | no_room(free: Int)
   | overfills(BuildId)
   | already_placed(copies: Int)
+  | started(BuildId)
+  | past
 
 pub type Plan {
   pub crew: Crew,

@@ -1,0 +1,123 @@
+// Everything that a person can do to a plan. A change is a value, so the same one can be previewed
+// during a drag, weighed against others, and then made.
+import ./clock { Day, Minute, day_of, minutes_per_hour, start_of }
+import ./crew { PersonId, Shift, Week }
+import ./forecast { Booking, bookings_of }
+import ./orders { BuildId, Details, OrderId, Place }
+import ./plan { Plan, PrinterId, Refusal }
+import ./printing { Printer, Quantity }
+
+// A point on one printer's row of the calendar.
+pub data Slot { printer: PrinterId, at: Minute }
+
+pub data Copies { order: OrderId, from: Place, count: Quantity }
+
+pub type Destination = waiting | build(BuildId) | new_build(Slot)
+
+pub type Change =
+  | move_copies(Copies, Destination)
+  | move_build(BuildId, Slot)
+  | remove_build(BuildId)
+  | add_order(Details, Quantity)
+  | edit_order(OrderId, Details, Quantity)
+  | remove_order(OrderId)
+  | toggle_day(PersonId, Day)
+  | set_person(PersonId, Text, Shift, Week)
+  | set_printer(PrinterId, Printer)
+
+// `build` is the one that was moved or added to, and `moved` is how many copies went.
+pub data Outcome { plan: Plan, build: BuildId? = none, moved: Int = 0 }
+
+pub fn apply(before: Plan, change: Change, now: Minute) -> Outcome fails Refusal {
+  calendar = Calendar { bookings: bookings_of(before), now }
+  var outcome = Outcome { plan: before }
+  match change {
+    :move_copies(copies, to) => outcome = move_copies(outcome.plan, calendar, copies, to)
+    :move_build(id, slot) => {
+      put_in_slot(edit outcome.plan, calendar, id, slot)
+      outcome.build = id
+    }
+    :remove_build(id) => outcome.plan.remove_build(id)
+    :add_order(details, quantity) => outcome.plan.add_order(details, quantity)
+    :edit_order(id, details, quantity) => outcome.plan.edit_order(id, details, quantity)
+    :remove_order(id) => outcome.plan.remove_order(id)
+    :toggle_day(person, day) => outcome.plan.crew[person].toggle(day)
+    :set_person(id, name, shift, week) => {
+      outcome.plan.crew[id] = crew.Person { ..before.crew[id], name, shift, week }
+    }
+    :set_printer(id, printer) => outcome.plan.set_printer(id, printer)
+  }
+
+  outcome.plan.drop_empty_builds()
+  keep_out_of_the_past(edit outcome.plan, calendar)
+  outcome
+}
+
+// The calendar as the person saw it before their change.
+type Calendar { bookings: List<Booking>, now: Minute }
+
+fn Calendar.has_started(self, id: BuildId) -> Bool {
+  @bookings.any(booking => booking.id == id and booking.has_started(@now))
+}
+
+// Moves as many of the copies as will fit, and leaves the rest where they were.
+fn move_copies(take plan: Plan, calendar: Calendar, copies: Copies, to: Destination) -> Outcome {
+  part = copy plan.order(copies.order).details.part
+  build: BuildId? = match to {
+    :waiting => none
+    :build(id) if calendar.has_started(id) => fail Refusal.started(id)
+    :build(id) => id
+    :new_build(slot) => {
+      id = plan.open_build(slot.printer, part.alloy, slot.at)
+      put_in_slot(edit plan, calendar, id, slot)
+      id
+    }
+  }
+
+  moved = if build is some(id) { min(copies.count, room_for(plan, part, id)) } else { copies.count }
+  if copies.from is :build(source) { plan.take_back(copies.order, source, moved) }
+  if build is some(id) { plan.place(copies.order, id, moved) }
+  Outcome { plan, build, moved }
+}
+
+// How many more of a part a build can take. It fails if that's none.
+fn room_for(plan: Plan, part: printing.Part, id: BuildId) -> Int {
+  build = plan.build(id)
+  free = plan.free_area(build)
+  if part.alloy != build.alloy { fail Refusal.other_alloy(build.alloy) }
+  if part.footprint > free { fail Refusal.no_room(free) }
+  free / part.footprint
+}
+
+// The build goes ahead of those whose middles are later than the slot, unless they've started, and
+// is loaded as early as it can be from the slot's day on.
+fn put_in_slot(edit plan: Plan, calendar: Calendar, id: BuildId, slot: Slot) {
+  if day_of(slot.at) < day_of(calendar.now) { fail Refusal.past }
+  next = calendar.bookings.first_where(other => {
+    other.id != id
+      and other.build.printer == slot.printer
+      and not other.has_started(calendar.now)
+      and (other.run.load.start + other.run.unload.end()) / 2 > slot.at
+  })
+
+  plan.move_build(id, slot.printer, next?.id)
+  plan.hold_until(id, max(start_of(day_of(slot.at)), soonest_load(calendar.now)))
+}
+
+// This leaves at least an hour to finish filling a build before it counts as started.
+fn soonest_load(now: Minute) -> Minute { (now.ceil_div(minutes_per_hour) + 1) * minutes_per_hour }
+
+// When a build shrinks or goes, those behind it move up. This stops them from moving into time that
+// has already passed. Holding one back can free someone to load another sooner, hence the loop.
+fn keep_out_of_the_past(edit plan: Plan, calendar: Calendar) {
+  limits = Map.of(calendar.bookings, it => (it.id, min(it.run.load.start, calendar.now)))
+  loop {
+    too_early = bookings_of(plan).filter_map(booking => {
+      limit = try limits.get(booking.id)
+      if booking.run.load.start < limit { some((booking.id, limit)) } else { none }
+    })
+
+    if too_early.is_empty() { return }
+    for (id, limit) in too_early { plan.hold_until(id, limit) }
+  }
+}

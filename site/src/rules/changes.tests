@@ -1,0 +1,106 @@
+import ./fixtures { at, details, friday_build, monday, part }
+
+fn from_tray(count: Quantity, to: Destination, order: OrderId = 1) -> Change {
+  :move_copies(Copies { order, from: :waiting, count }, to)
+}
+
+fn loads(plan: Plan) -> List<(BuildId, Minute)> {
+  bookings_of(plan).map(it => (it.id, it.run.load.start))
+}
+
+// Build 1 is stuck in its printer over the weekend, with build 2 behind it.
+fn two_on_friday() -> Plan {
+  var plan = friday_build(6)
+  build = plan.open_build(0, :steel, at(4, 0))
+  plan.place(1, build, 1)
+  plan
+}
+
+test "as many copies move as will fit" {
+  var plan = friday_build(5)
+  plan.add_order(details(part(20, 1.0, footprint: 20)), 7)
+  outcome = apply(plan, from_tray(7, :build(1), order: 2), at(0, 0))
+  expect outcome.moved == 2 and outcome.plan.order(2).waiting == 5
+  expect apply(outcome.plan, from_tray(5, :build(1), order: 2), at(0, 0)) fails :no_room(10)
+}
+
+test "a build goes when its last copy leaves" {
+  change = Change.move_copies(Copies { order: 1, from: :build(2), count: 1 }, :build(1))
+  plan = apply(two_on_friday(), change, at(0, 0)).plan
+  expect plan.builds.size == 1 and plan.order(1).copies_in(:build(1)) == 7
+}
+
+test "a new build takes its turn by where it's dropped" {
+  plan = apply(
+    two_on_friday(),
+    from_tray(1, :new_build(Slot { printer: 0, at: at(2, 20) })),
+    at(0, 0),
+  ).plan
+  expect loads(plan) == [(3, at(2, 8)), (1, at(4, 8)), (2, at(7, 9))]
+}
+
+test "a build can jump the queue, but not past one that has started" {
+  jump = Change.move_build(2, Slot { printer: 0, at: at(4, 0) })
+  expect loads(apply(two_on_friday(), jump, at(0, 0)).plan) == [(2, at(4, 8)), (1, at(4, 12))]
+  expect loads(apply(two_on_friday(), jump, at(4, 9)).plan) == [(1, at(4, 8)), (2, at(7, 9))]
+}
+
+test "nothing is added in the past" {
+  now = at(4, 10, minute: 5)
+  expect apply(two_on_friday(), from_tray(1, :build(1)), now) fails :started(1)
+  expect apply(two_on_friday(), :move_build(2, Slot { printer: 1, at: at(3, 23) }), now) fails :past
+
+  today = apply(two_on_friday(), :move_build(2, Slot { printer: 1, at: at(4, 0) }), now)
+  expect loads(today.plan) == [(1, at(4, 8)), (2, at(4, 12))]
+}
+
+test "removing a build doesn't pull the next one into the past" {
+  expect loads(apply(two_on_friday(), :remove_build(1), at(0, 0)).plan) == [(2, at(4, 8))]
+  expect loads(apply(two_on_friday(), :remove_build(1), at(5, 0)).plan) == [(2, at(7, 8))]
+  expect loads(apply(two_on_friday(), :remove_build(1), at(9, 0)).plan) == [(2, at(7, 9))]
+}
+
+type Few = Int where 1 <= it <= 3
+
+type Step =
+  | fill(order: Few, build: Few, count: Few)
+  | open(order: Few, printer: PrinterId, hour: u8)
+  | pass(order: Few, from: Few, to: Few)
+  | shift(build: Few, printer: PrinterId, hour: u8)
+  | scrap(build: Few)
+  | toggle(person: PersonId, day: clock.Weekday)
+
+fn Step.change(self) -> Change {
+  match self {
+    :fill(order, build, count) => from_tray(count, :build(build), order: order)
+    :open(order, printer, hour) =>
+      from_tray(2, :new_build(Slot { printer, at: at(0, hour) }), order: order)
+    :pass(order, from, to) =>
+      :move_copies(Copies { order, from: :build(from), count: 2 }, :build(to))
+    :shift(build, printer, hour) => :move_build(build, Slot { printer, at: at(0, hour) })
+    :scrap(build) => :remove_build(build)
+    :toggle(person, day) => :toggle_day(person, monday + day)
+  }
+}
+
+test "after any changes, the calendar shows every placed copy once, on a plate that suits it" (
+  steps: List<Step>,
+) {
+  var plan = friday_build(2), now = at(0, 0)
+  plan.add_order(details(part(200, 60.0, footprint: 45)), 9)
+  plan.add_order(details(part(90, 30.0, footprint: 30, alloy: :titanium)), 8)
+  for step in steps {
+    now += 200
+    plan = (apply(plan, step.change(), now) catch _ { continue }).plan
+    bookings = bookings_of(plan)
+    for booking in bookings {
+      expect 0 < booking.area() <= plan.printers[booking.build.printer].usable_area
+      expect booking.lots.all(lot => lot.part.alloy == booking.build.alloy)
+    }
+
+    for (id, ordered) in [(1, 10), (2, 9), (3, 8)] {
+      shown = bookings.flat_map(it => it.lots).filter(lot => lot.order == id).sum(lot => lot.copies)
+      expect shown + plan.order(id).waiting == ordered
+    }
+  }
+}
