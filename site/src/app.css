@@ -4,6 +4,10 @@
 h1 { display: flex; align-items: center; gap: .5rem; margin: 0; font-size: 1.1rem; }
 h1 :global(svg) { color: var(--laser); }
 
+.tools { display: flex; align-items: center; gap: .15rem; margin-left: auto; }
+
+main { display: grid; grid-template-columns: minmax(0, 1fr); gap: .6rem; }
+
 @media (max-width: 40rem) {
   .app { padding-inline: .5rem; }
 }

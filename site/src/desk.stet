@@ -1,6 +1,11 @@
 // The page's state: the saved plan, the time, and what the person is looking at.
 import locale
 import storage
+import extra/undo { History }
+import widgets/toasts
+import ./sentences
+import ./rules/changes { Change, Outcome }
+import ./rules/plan { Plan, Refusal }
 import ./rules/clock { Day, Minute, day_of }
 import ./rules/forecast { Forecast }
 import ./rules/sample
@@ -24,10 +29,46 @@ task keep_time {
 // This is a var so that the example doesn't move when midnight passes.
 var first_plan = sample.example(day_of(read_wall_clock()))
 
-live store = storage.slot("plan", @first_plan)
+var history = History<Plan>.new(max_steps: 200)
+
+// Undo would erase another tab's work, so a change from there clears the history.
+live store = storage.slot("plan", @first_plan, on.outside_change: @history.clear())
 
 pub live plan = @store.value
 pub live outlook = Forecast(@plan, @now)
+
+// Makes a change and saves it, as one step that can be undone.
+pub fn try_change(change: Change) -> Outcome fails Refusal {
+  time = @now
+  (before, outcome) = @store.change(saved => {
+    made = changes.apply(saved, change, time)
+    (replace(edit saved, made.plan), made)
+  })
+
+  if outcome.plan != before { @history.record(before) }
+  outcome
+}
+
+// Makes a change, or tells the person why it can't be made.
+pub fn make(change: Change) -> ignorable Outcome? {
+  try_change(change) catch refusal {
+    toasts.show(sentences.explain(refusal), kind: :warning)
+    return none
+  }
+}
+
+pub live can_undo = @history.can_undo()
+pub live can_redo = @history.can_redo()
+
+pub fn step_back() {
+  var restored = copy @store.value
+  if @history.undo(edit restored) { @store.set(restored) }
+}
+
+pub fn step_forward() {
+  var restored = copy @store.value
+  if @history.redo(edit restored) { @store.set(restored) }
+}
 
 var weeks_ahead = 0
 pub var days_shown = 14

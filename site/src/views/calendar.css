@@ -1,4 +1,4 @@
-.calendar { --dates-height: 1.9rem; --lane-height: 5.2rem; overflow: hidden; }
+.calendar { --dates-height: 1.9rem; --lane-height: 5.2rem; --rota-height: 1.3rem; overflow: hidden; }
 
 header { display: flex; flex-wrap: wrap; align-items: center; gap: .25rem .75rem; padding: .35rem .5rem; }
 .pager { display: flex; }
@@ -22,6 +22,11 @@ header { display: flex; flex-wrap: wrap; align-items: center; gap: .25rem .75rem
 }
 .printer small { font-size: .72rem; color: var(--muted-foreground); }
 
+.person {
+  height: var(--rota-height); padding-left: .75rem; border-top: 1px solid var(--border);
+  font-size: .75rem; line-height: var(--rota-height);
+}
+
 .dates { display: grid; grid-auto-flow: column; grid-auto-columns: minmax(0, 1fr); height: var(--dates-height); }
 .date {
   display: flex; align-items: center; justify-content: space-between; padding: 0 .35rem;
@@ -41,6 +46,10 @@ header { display: flex; flex-wrap: wrap; align-items: center; gap: .25rem .75rem
 .past {
   border-right: 2px solid var(--laser); pointer-events: none;
   background: color-mix(in srgb, var(--card) 35%, transparent);
+}
+
+@media (pointer: coarse) {
+  .calendar { --rota-height: 1.9rem; }
 }
 
 @media (max-width: 40rem) {

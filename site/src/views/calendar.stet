@@ -5,6 +5,7 @@ import ../rules/clock { Day, day_of, is_weekend, start_of }
 import ../rules/plan { printer_count }
 import ../words
 import ./lane { Lane, Stretch }
+import ./rota { Rota }
 
 pub view Calendar() {
   <section class="calendar panel" aria-label="Calendar">
@@ -18,6 +19,7 @@ pub view Calendar() {
             <small>"{printer.usable_area} cm²"</small>
           </div>
         }
+        for at, person in desk.plan.crew key at { <div class="person">{person.name}</div> }
       </div>
       <div id="days" class="scroller">
         <div class="sheet" style.min-width="{desk.days_shown * 76}px">
@@ -29,6 +31,7 @@ pub view Calendar() {
             for printer in 0..printer_count { <Lane printer={printer}/> }
             <Stretch class="past" from={desk.span.from} to={desk.now}/>
           </div>
+          <Rota/>
         </div>
       </div>
     </div>

@@ -1,0 +1,47 @@
+// The figures along the top of the page.
+import ../desk
+import ../rules/usage { Totals }
+import ../words { nearest_dollars, nearest_hours }
+
+table Figure | label: Str               | prefix: Str | suffix: Str {
+  late       | "Late orders"            | ""          | ""
+  waiting    | "Copies waiting"         | ""          | ""
+  idle       | "Idle on weekends"       | ""          | " h"
+  blocked    | "Blocked until unloaded" | ""          | " h"
+  cost       | "Machine cost"           | "$"         | ""
+}
+
+fn Figure.amount(self, totals: Totals) -> Int {
+  match self {
+    :late => totals.late_orders
+    :waiting => totals.waiting_copies
+    :idle => nearest_hours(totals.idle_weekend_minutes)
+    :blocked => nearest_hours(totals.blocked_minutes)
+    :cost => nearest_dollars(totals.cost)
+  }
+}
+
+fn Figure.write(self, amount: Int) -> Text { "{@prefix}{amount.with_commas()}{@suffix}" }
+
+pub view Summary() {
+  live totals = Totals(desk.plan, desk.outlook, desk.span)
+  live late_names = desk.outlook.late_orders().map(id => desk.plan.orders[id].details.name)
+  live orders_waiting = desk.plan.orders.count((_, order) => order.waiting > 0)
+
+  <dl class="summary panel">
+    for figure in Figure.all {
+      amount = figure.amount(@totals)
+      <div class="figure-{figure.name}" class.zero={amount == 0}>
+        <dt>{figure.label}</dt>
+        <dd class="amount">{figure.write(amount)}</dd>
+        <dd class="note">
+          match figure {
+            :late => "{@late_names.join(", ")}"
+            :waiting => if amount > 0 { "in {@orders_waiting.with_noun("order", "orders")}" }
+            else => "in these {desk.days_shown} days"
+          }
+        </dd>
+      </div>
+    }
+  </dl>
+}
