@@ -19,9 +19,9 @@ body { background: var(--page); font-variant-numeric: tabular-nums; }
 .panel { min-width: 0; border: 1px solid var(--border); border-radius: 10px; background: var(--card); }
 .panel h2 { margin: 0; font-size: .95rem; }
 
-.alloy-titanium { --alloy: #6b4fd0; }
-.alloy-steel { --alloy: #2a68b8; }
-.alloy-aluminum { --alloy: #0d7d78; }
-.alloy-inconel { --alloy: #a23b82; }
+.alloy-titanium { --alloy: #6b4fd0; --hue: 253; }
+.alloy-steel { --alloy: #2a68b8; --hue: 214; }
+.alloy-aluminum { --alloy: #0d7d78; --hue: 177; }
+.alloy-inconel { --alloy: #a23b82; --hue: 319; }
 
 .hatched { background: repeating-linear-gradient(135deg, #eda226 0 2px, #eda22633 2px 6px); }

@@ -4,6 +4,7 @@ import widgets/toasts
 import widgets/tooltips
 import ./desk
 import ./views/calendar { Calendar }
+import ./views/inspector { Inspector }
 import ./views/summary { Summary }
 
 type Shortcut = undo | redo
@@ -31,6 +32,7 @@ view Page() {
     <main>
       <Summary/>
       <Calendar/>
+      <Inspector/>
     </main>
     <toasts.ToastList/>
     <tooltips.Tooltips/>

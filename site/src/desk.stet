@@ -5,6 +5,7 @@ import extra/undo { History }
 import widgets/toasts
 import ./sentences
 import ./rules/changes { Change, Outcome }
+import ./rules/orders { BuildId }
 import ./rules/plan { Plan, Refusal }
 import ./rules/clock { Day, Minute, day_of }
 import ./rules/forecast { Forecast }
@@ -37,14 +38,26 @@ live store = storage.slot("plan", @first_plan, on.outside_change: @history.clear
 pub live plan = @store.value
 pub live outlook = Forecast(@plan, @now)
 
+var chosen_build: BuildId? = none
+
+// Until a build is chosen, the open one is whichever most needs a look.
+pub live open_booking = @outlook.bookings.max_by(booking => {
+  is_ahead = booking.run.unload.end() > @now
+  (booking.id == @chosen_build, is_ahead, booking.is_late(@plan), -booking.id)
+})
+
+pub fn open(build: BuildId) { @chosen_build = build }
+
 // Makes a change and saves it, as one step that can be undone.
 pub fn try_change(change: Change) -> Outcome fails Refusal {
   time = @now
+  was_open = @open_booking?.id
   (before, outcome) = @store.change(saved => {
     made = changes.apply(saved, change, time)
     (replace(edit saved, made.plan), made)
   })
 
+  @chosen_build = if outcome.build is none { was_open } else { outcome.build }
   if outcome.plan != before { @history.record(before) }
   outcome
 }

@@ -95,3 +95,7 @@ pub fn Forecast.late_orders(self) -> List<OrderId> {
 pub fn Booking.is_late_for(self, order: Order) -> Bool {
   day_of(@run.unload.end()) > order.details.due.day_number()
 }
+
+pub fn Booking.is_late(self, plan: Plan) -> Bool {
+  @lots.any(lot => @is_late_for(plan.orders[lot.order]))
+}

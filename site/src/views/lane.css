@@ -21,6 +21,8 @@
   background: linear-gradient(#ffffff1f, transparent 60%), var(--alloy); color: white;
   font-size: .7rem; line-height: 1.3; text-align: start; white-space: nowrap;
 }
+.block[aria-pressed="true"] { box-shadow: 0 0 0 2px var(--card), 0 0 0 4px var(--foreground); }
+.run:has([aria-pressed="true"]) { z-index: 1; }
 .block strong { font-size: .78rem; }
 .late {
   position: absolute; top: 0; right: 0; display: flex; padding: 3px;

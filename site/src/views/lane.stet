@@ -39,7 +39,7 @@ pub view Stretch(from: Minute, to: Minute, children: view(), ...div) {
 // A build, followed by its wait for someone and by its unloading.
 view Block(booking: Booking) {
   live run = booking.run
-  live is_late = booking.lots.any(lot => booking.is_late_for(desk.plan.orders[lot.order]))
+  live is_late = booking.is_late(desk.plan)
 
   <div id="build-{booking.id}" class="alloy-{booking.build.alloy.name}">
     <Stretch
@@ -52,7 +52,12 @@ view Block(booking: Booking) {
     </Stretch>
     <Stretch class="unload" from={@run.unload.start} to={@run.unload.end()}/>
     <Stretch class="run" from={@run.load.start} to={@run.finish}>
-      <button class="block plain" aria-label="Build {booking.id}">
+      <button
+        class="block plain"
+        aria-label="Build {booking.id}"
+        aria-pressed={desk.open_booking?.id == booking.id}
+        on.click={desk.open(booking.id)}
+      >
         <strong>
           <span class="word">"Build "</span>"{booking.id}"
           if @is_late {

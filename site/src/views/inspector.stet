@@ -1,0 +1,119 @@
+// The build that's open: its plate, its timeline and its costs.
+import icons { Icon }
+import time
+import widgets/menus
+import ../desk
+import ../rules/changes { Slot }
+import ../rules/clock { day_of, start_of }
+import ../rules/forecast { Booking }
+import ../rules/plan { PrinterId }
+import ../words
+import ./plate { Plate }
+import ./shares { Shares }
+
+pub view Inspector() {
+  <section class="inspector panel" aria-label="Open build">
+    if desk.open_booking is some(booking) {
+      usable_area = desk.plan.printers[booking.build.printer].usable_area
+      <div class="alloy-{booking.build.alloy.name}">
+        <Heading booking={booking}/>
+        <div class="body">
+          <figure>
+            <Plate plan={desk.plan} booking={booking}/>
+            <figcaption>
+              <strong>"{booking.area() * 100 / usable_area}% full"</strong>
+              " · {booking.area()} of {usable_area} cm²"
+            </figcaption>
+          </figure>
+          <Timeline booking={booking}/>
+          <Shares booking={booking}/>
+        </div>
+      </div>
+    } else {
+      <p class="empty">
+        "There are no builds yet. Drag a waiting part onto a printer's row to start one."
+      </p>
+    }
+  </section>
+}
+
+view Heading(booking: Booking) {
+  <header>
+    <h2>"Build {booking.id} on {desk.plan.printers[booking.build.printer].name}"</h2>
+    <span class="alloy">"{booking.build.alloy.label} {booking.build.alloy.grade}"</span>
+    if booking.has_started(desk.now) { <span class="badge">"Already loaded"</span> }
+    <div class="actions">
+      <menus.Popover class="ghost small" popup_label="Move this build">
+        view label() { <Icon name={icons.calendar}/>"Move" }
+        <MoveForm booking={booking} key={booking.id}/>
+      </menus.Popover>
+      <button
+        class="ghost small"
+        data-tip="Its parts go back to wait"
+        on.click={desk.make(:remove_build(booking.id))}
+      >
+        <Icon name={icons.trash}/>"Remove"
+      </button>
+    </div>
+  </header>
+}
+
+view MoveForm(booking: Booking) {
+  var printer: PrinterId = booking.build.printer
+  var date =
+    time.DayNumber.of(day_of(booking.run.load.start)).map(day => time.Date.from_day_number(day))
+
+  fn submit() {
+    day = @date else return
+    slot = Slot { printer: @printer, at: start_of(day.day_number()) }
+    if desk.make(:move_build(booking.id, slot)) is not none { menus.close_popover() }
+  }
+
+  <form on.submit={submit()}>
+    <label>
+      "Printer"
+      <select value={edit @printer}>
+        for at, choice in desk.plan.printers key at { <option value="{at}">{choice.name}</option> }
+      </select>
+    </label>
+    <label>"Load on or after" <input type="date" required value={edit @date}/></label>
+    <footer><button class="primary">"Move build"</button></footer>
+  </form>
+}
+
+view Timeline(booking: Booking) {
+  live run = booking.run
+  live estimate = booking.estimate
+  live tallest = booking.lots.map(lot => lot.part.height).max() else 0
+  live cubic_cm = F64(booking.lots.sum(lot => lot.cubic_mm())) / 1000.0
+  live layer_minutes = @estimate.layer_seconds / 60
+
+  <ol class="timeline">
+    <li>
+      <strong>"{desk.plan.crew[@run.load.person].name} loads it"</strong>
+      <p>{words.moment(@run.load.start)}</p>
+    </li>
+    <li>
+      <strong>"It prints for {words.length(@estimate.minutes())}"</strong>
+      <p>
+        "{words.length(@layer_minutes)} for {@estimate.layers.with_commas()} layers, to {@tallest} mm"
+      </p>
+      <p>"{words.length(@estimate.minutes() - @layer_minutes)} to melt {@cubic_cm} cm³"</p>
+    </li>
+    <li class.blocked={@run.minutes_blocked() > 0}>
+      <strong>"It finishes"</strong>
+      <p>{words.moment(@run.finish)}</p>
+      <p class="verdict">
+        if @run.minutes_blocked() > 0 {
+          "It blocks the printer for {words.length(@run.minutes_blocked())}"
+        } else {
+          "Someone is there for it"
+        }
+      </p>
+    </li>
+    <li>
+      <strong>"{desk.plan.crew[@run.unload.person].name} unloads it"</strong>
+      <p>{words.moment(@run.unload.start)}</p>
+    </li>
+  </ol>
+}

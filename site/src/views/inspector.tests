@@ -1,0 +1,68 @@
+import test_tabs { css, open_tab }
+
+with test_tabs
+
+test "the open build shows its timeline, its plate and each part's share" {
+  tab = open_tab("/")
+  expect tab.is_visible("Build 2 on Pollux")
+  expect tab.texts(css(".timeline strong"))
+    == ["Ana loads it", "It prints for 36 h 50 min", "It finishes", "Ana unloads it"]
+  expect tab.texts(css(".timeline p")) == [
+    "Thu 4 Mar, 06:00",
+    "8 h 20 min for 3,750 layers, to 150 mm",
+    "28 h 30 min to melt 570 cm³",
+    "Fri 5 Mar, 19:50",
+    "It blocks the printer for 58 h 10 min",
+    "Mon 8 Mar, 06:00",
+  ]
+  expect tab.texts(css("figcaption")) == ["68% full · 499 of 729 cm²"]
+  expect tab.count(css(".piece")) == 4 + 3
+
+  // The wheels take 10.5 hours to melt, and have 243/499 of the two hours of handling and of the
+  // first 2.5 hours of layers. At $90 an hour, that's $1,142.22.
+  expect tab.texts(css(".total strong")) == ["$3,495.00"]
+  expect tab.texts(css(".shares td strong")) == ["$2,352.78", "$1,142.22"]
+  expect tab.is_visible("$588.20") and tab.is_visible("$380.74")
+}
+
+test "taking out two wheels gets the thrusters unloaded on Friday" {
+  tab = open_tab("/")
+  expect tab.is_disabled("Add one Turbine wheel")
+  tab.click("Take out one Turbine wheel")
+
+  // It now ends at 16:20, and Ben can't unload it before he leaves at 17:00.
+  expect tab.texts(css(".figure-late .amount")) == ["1"]
+  tab.click("Take out one Turbine wheel")
+  expect tab.texts(css(".amount"))[..2] == ["0", "26"]
+  expect tab.is_visible("Someone is there for it")
+  tab.click("Add one Turbine wheel")
+  expect tab.texts(css(".amount"))[..2] == ["1", "25"]
+}
+
+test "a build stays open when one of its parts leaves" {
+  tab = open_tab("/")
+  for _ in 0..3 { tab.click("Take out one Turbine wheel") }
+  expect tab.is_visible("Build 2 on Pollux") and tab.count(css(".piece")) == 4
+}
+
+test "a build can be moved by a form, but not into the past" {
+  tab = open_tab("/")
+  tab.click("Build 3")
+  tab.click("Move")
+  tab.type("Load on or after", "2027-02-28")
+  tab.click("Move build")
+  expect tab.is_visible("That day has passed.")
+
+  tab.type("Printer", "Pollux")
+  tab.type("Load on or after", "2027-03-02")
+  tab.click("Move build")
+  expect tab.is_visible("Build 3 on Pollux") and tab.is_visible("Tue 2 Mar, 06:00")
+  expect tab.is_visible("It prints for 14 h")
+}
+
+test "removing every build leaves all 62 copies waiting" {
+  tab = open_tab("/")
+  for _ in 0..5 { tab.click("Remove") }
+  expect tab.texts(css(".amount")) == ["0", "62", "192 h", "0 h", "$0"]
+  expect tab.has_text(css(".inspector"), "There are no builds yet.")
+}

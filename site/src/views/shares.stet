@@ -1,0 +1,110 @@
+// Each part's share of the open build's machine cost, with buttons to add and take out copies.
+import fields
+import icons { Icon }
+import extra/data_table { column }
+import ../desk
+import ../rules/changes { Copies }
+import ../rules/costs { Dollars }
+import ../rules/forecast { Booking }
+import ../rules/orders { OrderId }
+import ../rules/plan { Plan }
+import ../words
+import ./plate { tint }
+
+data Share {
+  key order: OrderId,
+  name: Text,
+  tint: Int,
+  copies: Int,
+  waiting: Int,
+  is_late: Bool,
+  each: Dollars,
+  total: Dollars,
+}
+
+Share is fields.Fields
+
+fn shares_of(plan: Plan, booking: Booking) -> List<Share> {
+  totals = costs.shares(plan.printers[booking.build.printer], booking.lots)
+  List.filled_by(totals.size, at => {
+    lot = booking.lots[at]
+    order = plan.orders[lot.order]
+    Share {
+      order: lot.order,
+      name: order.details.name,
+      tint: tint(at),
+      copies: lot.copies,
+      waiting: order.waiting,
+      is_late: booking.is_late_for(order),
+      each: totals[at].div(lot.copies, :half_up),
+      total: totals[at],
+    }
+  })
+}
+
+pub view Shares(booking: Booking) {
+  live shares = shares_of(desk.plan, booking)
+  live columns = [("name", "Part"), ("copies", "Copies"), ("each", "Each"), ("total", "Share")].map(
+    ((field, label)) => column(field, label, sortable: false)
+  )
+  live table = data_table.table(@shares, share => "{share.order}", @columns, is_paged: false)
+
+  <div class="shares">
+    <p class="total">"Machine cost " <strong>{words.dollars_and_cents(booking.cost)}</strong></p>
+    <div class="bar" aria-hidden="true">
+      for share in @shares {
+        <i style.--tint={share.tint} style.flex-grow={share.total.units}></i>
+      }
+    </div>
+    <data_table.Table
+      table={@table}
+      label="Shares of the machine cost"
+      cards={false}
+      style.max-height="14rem"
+    >
+      view cell(share, field) {
+        match field {
+          "name" => <span class="part">
+            <i style.--tint={share.tint}></i>{share.name}
+            if share.is_late { <span class="badge danger">"Late"</span> }
+          </span>
+          "copies" => <Stepper share={share} booking={booking}/>
+          "each" => "{words.dollars_and_cents(share.each)}"
+          else => <strong>{words.dollars_and_cents(share.total)}</strong>
+        }
+      }
+    </data_table.Table>
+    <small>
+      "A part pays for melting its own metal. It shares the handling, and each layer that it reaches, by plate area."
+    </small>
+  </div>
+}
+
+view Stepper(share: Share, booking: Booking) {
+  fn take_one_out() {
+    desk.make(
+      :move_copies(Copies { order: share.order, from: :build(booking.id), count: 1 }, :waiting)
+    )
+  }
+
+  fn add_one() {
+    desk.make(
+      :move_copies(Copies { order: share.order, from: :waiting, count: 1 }, :build(booking.id))
+    )
+  }
+
+  <span class="stepper">
+    <button class="icon small" aria-label="Take out one {share.name}" on.click={take_one_out()}>
+      <Icon name={icons.minus}/>
+    </button>
+    <span>"{share.copies}"</span>
+    <button
+      class="icon small"
+      aria-label="Add one {share.name}"
+      disabled={share.waiting == 0 or booking.has_started(desk.now)}
+      on.click={add_one()}
+    >
+      <Icon name={icons.plus}/>
+    </button>
+  </span>
+}
