@@ -17,6 +17,7 @@
 body { background: var(--page); font-variant-numeric: tabular-nums; }
 
 .panel { min-width: 0; border: 1px solid var(--border); border-radius: 10px; background: var(--card); }
+.panel table { --background: var(--card); }
 .panel h2 { margin: 0; font-size: .95rem; }
 
 .alloy-titanium { --alloy: #6b4fd0; --hue: 253; }

@@ -3,15 +3,19 @@ import widgets/shortcuts
 import widgets/toasts
 import widgets/tooltips
 import ./desk
+import ./hand
+import ./views/preview { DragCard }
+import ./views/tray { Tray }
 import ./views/calendar { Calendar }
 import ./views/inspector { Inspector }
 import ./views/summary { Summary }
 
-type Shortcut = undo | redo
+type Shortcut = undo | redo | let_go
 
 const commands: List<shortcuts.Command<Shortcut>> = [
   shortcuts.Command { id: Shortcut.undo, label: "Undo", keys: "mod+z" },
   shortcuts.Command { id: Shortcut.redo, label: "Redo", keys: "mod+shift+z" },
+  shortcuts.Command { id: Shortcut.let_go, label: "Cancel a drag", keys: "escape" },
 ]
 
 view Page() {
@@ -21,10 +25,16 @@ view Page() {
     match shortcut {
       :undo => desk.step_back()
       :redo => desk.step_forward()
+      :let_go => hand.let_go()
     }
   }
 
-  <div class="app" on.keydown={if @listener.press(event, commands) is some(id) { run(id) }}>
+  <div
+    class="app"
+    class.dragging={hand.held is not none}
+    on.touchmove={if hand.held is not none { event.prevent_default() }}
+    on.keydown={if @listener.press(event, commands) is some(id) { run(id) }}
+  >
     <header class="top">
       <h1><Icon name={icons.layers}/>"Build Planner"</h1>
       <div class="tools"><UndoButtons/></div>
@@ -32,8 +42,9 @@ view Page() {
     <main>
       <Summary/>
       <Calendar/>
-      <Inspector/>
+      <div class="bench"><Tray/><Inspector/></div>
     </main>
+    if hand.held is some(held) { <DragCard held={held}/> }
     <toasts.ToastList/>
     <tooltips.Tooltips/>
   </div>

@@ -35,15 +35,41 @@ var history = History<Plan>.new(max_steps: 200)
 // Undo would erase another tab's work, so a change from there clears the history.
 live store = storage.slot("plan", @first_plan, on.outside_change: @history.clear())
 
-pub live plan = @store.value
+pub live saved_plan = @store.value
+pub live saved_outlook = Forecast(@saved_plan, @now)
+
+// The change that the drag in progress would make.
+var proposal: Change? = none
+
+pub type Trial = nothing | allowed(Outcome) | refused(Refusal)
+
+pub live trial = try_out(@saved_plan, @proposal, @now)
+
+fn try_out(before: Plan, change: Change?, time: Minute) -> Trial {
+  proposed = change else return :nothing
+  :allowed(changes.apply(before, proposed, time) catch refusal { return :refused(refusal) })
+}
+
+pub fn propose(change: Change?) {
+  if change != @proposal { @proposal = change }
+}
+
+// The page shows these, so during a drag it shows the plan as it would be after the drop.
+pub live plan = if @trial is :allowed(outcome) { outcome.plan } else { @saved_plan }
 pub live outlook = Forecast(@plan, @now)
 
 var chosen_build: BuildId? = none
 
+live wanted_build = if @trial is :allowed(outcome) and outcome.build is not none {
+  outcome.build
+} else {
+  @chosen_build
+}
+
 // Until a build is chosen, the open one is whichever most needs a look.
 pub live open_booking = @outlook.bookings.max_by(booking => {
   is_ahead = booking.run.unload.end() > @now
-  (booking.id == @chosen_build, is_ahead, booking.is_late(@plan), -booking.id)
+  (booking.id == @wanted_build, is_ahead, booking.is_late(@plan), -booking.id)
 })
 
 pub fn open(build: BuildId) { @chosen_build = build }

@@ -1,5 +1,7 @@
 // What the page says about a change.
-import ./rules/plan { Refusal }
+import ./rules/effects { Effect }
+import ./rules/plan { Plan, Refusal }
+import ./rules/schedule { Run }
 import ./words
 
 pub fn explain(refusal: Refusal) -> Text {
@@ -12,4 +14,52 @@ pub fn explain(refusal: Refusal) -> Text {
     :started(build) => "Build {build} has already been loaded."
     :past => "That day has passed."
   }
+}
+
+pub type Tone = neutral | good | wasteful | bad
+pub data Remark { tone: Tone, text: Text }
+
+pub fn headline(effect: Effect, plan: Plan) -> Text {
+  booking = effect.booking else return "{words.copies(effect.moved)} back to waiting"
+  printer = plan.printers[booking.build.printer].name
+  if effect.moved == 0 { return "Build {booking.id} on {printer}" }
+  build = if effect.is_new_build { "a new build" } else { "build {booking.id}" }
+  "{words.copies(effect.moved)} into {build} on {printer}"
+}
+
+pub fn remarks(effect: Effect) -> List<Remark> {
+  var said = List<Remark>()
+  if effect.booking is some(booking) {
+    if effect.moved == 0 or effect.is_new_build {
+      said.push(Remark { tone: :neutral, text: "Loaded {words.moment(booking.run.load.start)}" })
+    }
+
+    if effect.added_minutes != 0 or effect.added_cost != 0.00 { said.push(growth(effect)) }
+    said.push(unloading(booking.run))
+  }
+
+  if not effect.newly_late.is_empty() {
+    said.push(Remark { tone: :bad, text: "Makes {effect.newly_late.join(", ")} late" })
+  }
+
+  if not effect.no_longer_late.is_empty() {
+    said.push(Remark { tone: :good, text: "No longer late: {effect.no_longer_late.join(", ")}" })
+  }
+
+  said
+}
+
+fn growth(effect: Effect) -> Remark {
+  time = "{words.sign(effect.added_minutes)}{words.length(effect.added_minutes.abs())}"
+  cost = "{words.sign(effect.added_cost.units)}{words.dollars(effect.added_cost.abs())}"
+  Remark { tone: :neutral, text: "{time} of printing, {cost}" }
+}
+
+fn unloading(run: Run) -> Remark {
+  ends = "Ends {words.moment(run.finish)}"
+  if run.minutes_blocked() == 0 {
+    return Remark { tone: :good, text: "{ends}, with someone there" }
+  }
+
+  Remark { tone: :wasteful, text: "{ends}, then waits {words.length(run.minutes_blocked())}" }
 }

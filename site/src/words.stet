@@ -44,3 +44,7 @@ pub fn dollars_and_cents(amount: Dollars) -> Text {
 }
 
 pub fn copies(count: Int) -> Text { count.with_noun("copy", "copies") }
+
+pub fn sign(difference: Int) -> Str {
+  if difference < 0 { "−" } else { "+" }
+}

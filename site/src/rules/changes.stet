@@ -121,3 +121,11 @@ fn keep_out_of_the_past(edit plan: Plan, calendar: Calendar) {
     for (id, limit) in too_early { plan.hold_until(id, limit) }
   }
 }
+
+// Each order's waiting copies, with those that are due soonest first.
+pub fn waiting_copies(plan: Plan) -> List<Copies> {
+  ids = plan.orders.keys().filter(id => plan.orders[id].waiting > 0)
+  ids
+    .sorted_by(id => (plan.orders[id].details.due.day_number(), id))
+    .map(id => Copies { order: id, from: :waiting, count: plan.orders[id].waiting })
+}

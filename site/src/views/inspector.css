@@ -7,7 +7,7 @@ header {
 .empty { border: 0; }
 
 .body { display: flex; flex-wrap: wrap; align-items: start; gap: 1rem 1.25rem; padding: .9rem; }
-figure { flex: 2 1 13rem; margin: 0; }
+figure { flex: 4 1 13rem; margin: 0; }
 figcaption { margin-top: .4rem; text-align: center; font-size: .8rem; color: var(--muted-foreground); }
 figcaption strong { color: var(--foreground); }
 

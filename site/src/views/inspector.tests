@@ -66,3 +66,11 @@ test "removing every build leaves all 62 copies waiting" {
   expect tab.texts(css(".amount")) == ["0", "62", "192 h", "0 h", "$0"]
   expect tab.has_text(css(".inspector"), "There are no builds yet.")
 }
+
+test "no column of the shares is cut off" {
+  tab = open_tab("/")
+  tab.resize(each(390, 900, 1280), 800)
+  (panel, last) =
+    (tab.bounding_box(css(".inspector")), tab.bounding_box(css(".shares th:last-child")))
+  expect last.x + last.width <= panel.x + panel.width
+}

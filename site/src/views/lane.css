@@ -19,10 +19,11 @@
   position: relative; display: flex; flex-direction: column; align-items: stretch; justify-content: start; gap: 0;
   width: 100%; height: 100%; padding: .25rem min(.4rem, 8cqw); overflow: hidden; border-radius: 6px;
   background: linear-gradient(#ffffff1f, transparent 60%), var(--alloy); color: white;
-  font-size: .7rem; line-height: 1.3; text-align: start; white-space: nowrap;
+  font-size: .7rem; line-height: 1.3; text-align: start; white-space: nowrap; cursor: grab;
 }
 .block[aria-pressed="true"] { box-shadow: 0 0 0 2px var(--card), 0 0 0 4px var(--foreground); }
 .run:has([aria-pressed="true"]) { z-index: 1; }
+.unsuited .block { opacity: .3; }
 .block strong { font-size: .78rem; }
 .late {
   position: absolute; top: 0; right: 0; display: flex; padding: 3px;

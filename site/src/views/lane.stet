@@ -1,6 +1,7 @@
 // One printer's row of the calendar.
 import icons { Icon }
 import ../desk
+import ../hand
 import ../rules/clock { Minute }
 import ../rules/forecast { Booking }
 import ../rules/plan { PrinterId }
@@ -41,7 +42,11 @@ view Block(booking: Booking) {
   live run = booking.run
   live is_late = booking.is_late(desk.plan)
 
-  <div id="build-{booking.id}" class="alloy-{booking.build.alloy.name}">
+  <div
+    id="build-{booking.id}"
+    class="alloy-{booking.build.alloy.name}"
+    class.unsuited={hand.held_alloy is some(alloy) and alloy != booking.build.alloy}
+  >
     <Stretch
       class="wait hatched"
       from={@run.finish}
@@ -57,6 +62,7 @@ view Block(booking: Booking) {
         aria-label="Build {booking.id}"
         aria-pressed={desk.open_booking?.id == booking.id}
         on.click={desk.open(booking.id)}
+        on.pointerdown={hand.press_build(booking, event)}
       >
         <strong>
           <span class="word">"Build "</span>"{booking.id}"

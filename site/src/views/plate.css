@@ -1,4 +1,4 @@
-.plate { display: block; width: 100%; height: 14.5rem; }
+.plate { display: block; width: 100%; height: clamp(14rem, 100dvh - 35rem, 24rem); }
 .thumbnail { flex: none; width: 2.6rem; height: 2.6rem; }
 
 /* The stroke closes the hairline gaps between faces. */

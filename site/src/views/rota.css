@@ -11,3 +11,7 @@ span { position: absolute; top: 30%; height: 40%; border-radius: 1rem; }
 [aria-pressed="true"] span { background: light-dark(#9aa6b8, #66738a); }
 [aria-pressed="true"].unusual span { background: var(--laser); }
 [aria-pressed="false"]:is(:hover, .unusual) span { border: 1px dashed var(--muted-foreground); }
+[aria-pressed="false"]:not(:hover, .unusual)::after {
+  content: "+"; position: absolute; inset: 0; display: grid; place-items: center;
+  color: var(--muted-foreground); font-size: .75rem; line-height: 1; opacity: .55;
+}

@@ -1,4 +1,4 @@
-.shares { flex: 3 1 24rem; display: grid; grid-template-columns: minmax(0, 1fr); gap: .5rem; min-width: 0; }
+.shares { flex: 2 1 24rem; display: grid; grid-template-columns: minmax(0, 1fr); gap: .5rem; min-width: 0; }
 .shares :global(:is(td, th)) { padding-inline: .45rem; font-size: .8rem; }
 small { font-size: .72rem; color: var(--muted-foreground); }
 
@@ -8,7 +8,8 @@ small { font-size: .72rem; color: var(--muted-foreground); }
 i { background: hsl(calc(var(--hue) + var(--tint)) 42% 56%); }
 .bar { display: flex; gap: 2px; height: .55rem; overflow: hidden; border-radius: 1rem; }
 
-.part { display: flex; align-items: center; gap: .35rem; white-space: normal; }
+.part { display: flex; align-items: center; gap: .35rem; white-space: normal; cursor: grab; user-select: none; touch-action: none; }
+.part :global(svg) { margin-inline: -.35rem -.15rem; color: var(--muted-foreground); }
 .part i { flex: none; width: .6rem; height: .6rem; border-radius: 2px; }
 
 .stepper { display: inline-flex; align-items: center; }

@@ -3,6 +3,7 @@ import fields
 import icons { Icon }
 import extra/data_table { column }
 import ../desk
+import ../hand
 import ../rules/changes { Copies }
 import ../rules/costs { Dollars }
 import ../rules/forecast { Booking }
@@ -42,12 +43,15 @@ fn shares_of(plan: Plan, booking: Booking) -> List<Share> {
   })
 }
 
+// No plate has room for more lots than this.
+const one_page = data_table.Query { page_size: 10_000 }
+
 pub view Shares(booking: Booking) {
   live shares = shares_of(desk.plan, booking)
   live columns = [("name", "Part"), ("copies", "Copies"), ("each", "Each"), ("total", "Share")].map(
     ((field, label)) => column(field, label, sortable: false)
   )
-  live table = data_table.table(@shares, share => "{share.order}", @columns, is_paged: false)
+  live table = data_table.table(@shares, share => "{share.order}", @columns, one_page)
 
   <div class="shares">
     <p class="total">"Machine cost " <strong>{words.dollars_and_cents(booking.cost)}</strong></p>
@@ -56,18 +60,10 @@ pub view Shares(booking: Booking) {
         <i style.--tint={share.tint} style.flex-grow={share.total.units}></i>
       }
     </div>
-    <data_table.Table
-      table={@table}
-      label="Shares of the machine cost"
-      cards={false}
-      style.max-height="14rem"
-    >
+    <data_table.Table table={@table} label="Shares of the machine cost" cards={false}>
       view cell(share, field) {
         match field {
-          "name" => <span class="part">
-            <i style.--tint={share.tint}></i>{share.name}
-            if share.is_late { <span class="badge danger">"Late"</span> }
-          </span>
+          "name" => <PartName share={share} booking={booking}/>
           "copies" => <Stepper share={share} booking={booking}/>
           "each" => "{words.dollars_and_cents(share.each)}"
           else => <strong>{words.dollars_and_cents(share.total)}</strong>
@@ -78,6 +74,22 @@ pub view Shares(booking: Booking) {
       "A part pays for melting its own metal. It shares the handling, and each layer that it reaches, by plate area."
     </small>
   </div>
+}
+
+// The name is a handle, by which the copies can be dragged elsewhere.
+view PartName(share: Share, booking: Booking) {
+  live copies = Copies { order: share.order, from: :build(booking.id), count: share.copies }
+
+  <span
+    id="placed-{share.order}"
+    class="part"
+    on.pointerdown={hand.press_copies(@copies, event, on_handle: true)}
+  >
+    <Icon name={icons.grip_vertical}/>
+    <i style.--tint={share.tint}></i>
+    {share.name}
+    if share.is_late { <span class="badge danger">"Late"</span> }
+  </span>
 }
 
 view Stepper(share: Share, booking: Booking) {

@@ -16,6 +16,10 @@ dt, .note {
 :is(.figure-idle, .figure-blocked) .amount { color: var(--wasted); }
 .zero:not(.figure-cost) .amount { color: var(--good); }
 
+.difference { margin-right: .5rem; font-size: .85rem; font-weight: 700; color: var(--late); }
+.difference.better { color: var(--good); }
+.figure-cost .difference { color: var(--foreground); }
+
 @media (max-width: 46rem) {
   .summary { grid-template-columns: repeat(6, minmax(0, 1fr)); }
   .summary > div { grid-column: span 2; }

@@ -25,16 +25,23 @@ fn Figure.write(self, amount: Int) -> Text { "{@prefix}{amount.with_commas()}{@s
 
 pub view Summary() {
   live totals = Totals(desk.plan, desk.outlook, desk.span)
+  live saved_totals = Totals(desk.saved_plan, desk.saved_outlook, desk.span)
   live late_names = desk.outlook.late_orders().map(id => desk.plan.orders[id].details.name)
   live orders_waiting = desk.plan.orders.count((_, order) => order.waiting > 0)
 
   <dl class="summary panel">
     for figure in Figure.all {
       amount = figure.amount(@totals)
+      difference = amount - figure.amount(@saved_totals)
       <div class="figure-{figure.name}" class.zero={amount == 0}>
         <dt>{figure.label}</dt>
         <dd class="amount">{figure.write(amount)}</dd>
         <dd class="note">
+          if difference != 0 {
+            <span class="difference" class.better={difference < 0}>
+              "{words.sign(difference)}{figure.write(difference.abs())}"
+            </span>
+          }
           match figure {
             :late => "{@late_names.join(", ")}"
             :waiting => if amount > 0 { "in {@orders_waiting.with_noun("order", "orders")}" }

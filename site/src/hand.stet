@@ -1,0 +1,122 @@
+// What's being dragged, and the change that dropping it would make.
+import browser
+import page { Rect }
+import extra/sortable/dragging { Point }
+import ./desk
+import ./rules/changes { Change, Copies, Slot }
+import ./rules/clock { Minute }
+import ./rules/forecast { Booking }
+import ./rules/orders { BuildId }
+import ./rules/plan { printer_count }
+
+// A build is held by a point that's `grip` minutes after its loading.
+pub type Held = copies(Copies) | build(BuildId, grip: Int)
+
+// Even the shortest build catches what's dropped within this many minutes of its loading.
+const least_target_minutes = 240
+
+pub var held: Held? = none
+
+live drag = dragging.drag<Held>(
+  on.lift: lift(value),
+  on.follow: desk.propose(aim()),
+  on.drop: drop(),
+  on.cancel: let_go(),
+)
+
+pub live pointer = @drag.pointer
+
+pub live held_alloy = match @held {
+  some(:copies(copies)) => desk.saved_plan.orders.get(copies.order)?.details.part.alloy
+  else => none
+}
+
+pub fn press_copies(copies: Copies, event: PointerEvent, on_handle: Bool = false) {
+  @drag.begin(:copies(copies), event.handle, on_handle: on_handle)
+}
+
+pub fn press_build(booking: Booking, event: PointerEvent) {
+  lane = page.rect("#lane-{booking.build.printer}") else return
+  grip = minute_at(lane, event.client_x) - booking.run.load.start
+  @drag.begin(:build(booking.id, grip), event.handle)
+}
+
+// On a small screen, the drop may be out of sight when the drag begins.
+task scroll_near_edges {
+  run while @held is not none
+
+  days = document.get_element_by_id("days")?.as<HTMLElement>() else return
+  var last_frame = await Window.next_frame()
+  loop {
+    frame = await Window.next_frame()
+    @drag.scroll_near_edges(days, frame - last_frame)
+    last_frame = frame
+    desk.propose(aim())
+  }
+}
+
+fn lift(thing: Held) {
+  @held = thing
+  desk.propose(aim())
+}
+
+fn drop() {
+  change = aim()
+  let_go()
+  desk.make(change else return)
+}
+
+pub fn let_go() {
+  @drag.stop()
+  @held = none
+  desk.propose(none)
+}
+
+fn aim() -> Change? {
+  match try @held {
+    :build(id, grip) => {
+      slot = try slot_at(@drag.pointer)
+      :move_build(id, Slot { ..slot, at: slot.at - grip })
+    }
+    :copies(copies) => aim_copies(copies, @drag.pointer)
+  }
+}
+
+// This goes by the saved plan. The preview moves builds about, so aiming at those would flicker.
+fn aim_copies(copies: Copies, point: Point) -> Change? {
+  if is_over("#tray", point) and copies.from is not :waiting {
+    return :move_copies(copies, :waiting)
+  }
+
+  slot = try slot_at(point)
+  target = desk.saved_outlook.queue(slot.printer).first_where(booking => {
+    start = booking.run.load.start
+    start <= slot.at < max(booking.run.unload.end(), start + least_target_minutes)
+  }) else return :move_copies(copies, :new_build(slot))
+
+  if copies.from == :build(target.id) { none } else { :move_copies(copies, :build(target.id)) }
+}
+
+fn slot_at(point: Point) -> Slot? {
+  // A lane can be wider than the box that it scrolls in.
+  if not is_over("#days", point) { return none }
+  for printer in 0..printer_count {
+    lane = try page.rect("#lane-{printer}")
+    if contains(lane, point) { return Slot { printer, at: minute_at(lane, point.x) } }
+  }
+
+  none
+}
+
+fn minute_at(lane: Rect, x: F64) -> Minute {
+  minutes = desk.span.minutes()
+  desk.span.from + ((x - lane.x) / lane.width * F64(minutes)).to_int_clamped(0, minutes - 1)
+}
+
+fn is_over(selector: Str, point: Point) -> Bool {
+  page.rect(selector) is some(box) and contains(box, point)
+}
+
+fn contains(box: Rect, point: Point) -> Bool {
+  box.x <= point.x < box.x + box.width and box.y <= point.y < box.y + box.height
+}

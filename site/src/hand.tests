@@ -1,0 +1,101 @@
+import test_tabs { BrowserTab, css, open_blank_tab, open_tab, wait }
+
+with test_tabs
+
+const lugs = "#waiting-9"
+const impellers = "#waiting-11"
+
+fn grab(tab: BrowserTab, selector: Str) {
+  tab.point_at(css(selector), 8.0, 8.0)
+  tab.pointer_down()
+}
+
+// Points at noon on one of the fortnight's days, where the first is 0.
+fn point_at_day(tab: BrowserTab, printer: Int, day: Int) {
+  lane = css("#lane-{printer}")
+  tab.point_at(lane, tab.bounding_box(lane).width * (F64(day) + 0.5) / 14.0, 30.0)
+}
+
+test "a drag shows what would happen, and the drop does just that" {
+  tab = open_tab("/")
+  grab(tab, impellers)
+  point_at_day(tab, 0, 4)
+
+  // The impellers are shorter than the manifolds, so they only add 520 cm³ at 12 cm³ an hour.
+  expect tab.texts(css(".drag-card strong")) == ["4 copies into build 3 on Castor"]
+  expect tab.texts(css(".remark"))
+    == ["+43 h 20 min of printing, +$2,600", "Ends Mon 8 Mar, 02:50, then waits 4 h 10 min"]
+  expect tab.texts(css(".difference")) == ["−4", "−41 h", "−44 h", "+$2,600"]
+  expect tab.is_disabled("Undo")
+  previewed = tab.texts(css(".amount"))
+
+  tab.pointer_up()
+  expect tab.texts(css(".amount")) == previewed
+  expect tab.texts(css(".idle"))[0] == "Never idle"
+  expect tab.count(css(impellers)) == 0 and tab.count(css(".drag-card")) == 0
+}
+
+test "a build of another alloy turns parts away, and says why" {
+  tab = open_tab("/")
+  grab(tab, lugs)
+  point_at_day(tab, 0, 4)
+  reason = "A build holds one alloy, and this one holds Steel."
+  expect tab.texts(css(".drag-card")) == [reason]
+  tab.pointer_up()
+  expect tab.has_text(css(".toast"), reason) and tab.is_disabled("Undo")
+}
+
+test "a drop on a free day starts a build" {
+  tab = open_tab("/")
+  grab(tab, lugs)
+  point_at_day(tab, 1, 11)
+  expect tab.texts(css(".tone-bad")) == ["Makes Bike lug late"]
+  point_at_day(tab, 1, 1)
+  tab.pointer_up()
+  expect tab.is_visible("Build 6 on Pollux") and tab.is_visible("Tue 2 Mar, 06:00")
+}
+
+test "a drag that's given up changes nothing" {
+  tab = open_tab("/")
+  before = tab.texts(css(".amount"))
+  grab(tab, impellers)
+  point_at_day(tab, 0, 4)
+  if each(true, false) { tab.press("escape") } else { tab.point_at(css("h1"), 5.0, 5.0) }
+  tab.pointer_up()
+  expect tab.texts(css(".amount")) == before and tab.is_disabled("Undo")
+}
+
+test "dragging the late build to an earlier day saves its order" {
+  tab = open_tab("/")
+  grab(tab, "#build-2 .block")
+  point_at_day(tab, 1, 1)
+  expect tab.is_visible("No longer late: Thruster")
+  tab.pointer_up()
+  expect tab.is_visible("Tue 2 Mar, 06:00") and tab.texts(css(".figure-late .amount")) == ["0"]
+}
+
+test "parts can be dragged from a build to another, and back to the tray" {
+  tab = open_tab("/")
+  tab.click("Build 3")
+  grab(tab, ".shares .part")
+  point_at_day(tab, 1, 7)
+  tab.pointer_up()
+  expect tab.count(css("#build-3")) == 0
+  expect tab.texts(css(".shares .part")) == ["Manifold", "Mold insert"]
+
+  grab(tab, "#placed-4")
+  tab.point_at(css("#tray"), 50.0, 20.0)
+  tab.pointer_up()
+  expect tab.is_visible("Manifold × 2")
+}
+
+test "a finger can carry a build to the other printer" {
+  tab = open_blank_tab()
+  tab.add_touch_screen()
+  tab.visit("/")
+  tab.finger_down(css("#build-1 .block"), 5.0, 20.0)
+  wait(1s)
+  for x in [200.0, 170.0, 140.0, 120.0] { tab.finger_move(css("#lane-1"), x, 30.0) }
+  tab.finger_up()
+  expect tab.is_visible("Build 1 on Pollux") and tab.is_enabled("Undo")
+}

@@ -1,0 +1,45 @@
+// The difference that a change would make.
+import ./changes { Outcome }
+import ./costs { Dollars }
+import ./forecast { Booking, Forecast }
+
+pub data Effect {
+  // The build that's moved or added to, as it would then be.
+  booking: Booking?,
+  is_new_build: Bool,
+  moved: Int,
+  // How much longer that build would print for.
+  added_minutes: Int,
+  // The rest are for the whole plan, since one build can hold up others.
+  added_cost: Dollars,
+  newly_late: List<Text>,
+  no_longer_late: List<Text>,
+}
+
+pub fn Effect.new(before: Forecast, outcome: Outcome, after: Forecast) -> Effect {
+  booking = after.bookings.first_where(it => it.id == outcome.build)
+  earlier = before.bookings.first_where(it => it.id == outcome.build)
+  Effect {
+    booking,
+    is_new_build: booking is not none and earlier is none,
+    moved: outcome.moved,
+    added_minutes: print_minutes(booking) - print_minutes(earlier),
+    added_cost: total_cost(after) - total_cost(before),
+    newly_late: late_only_in(after, before, outcome),
+    no_longer_late: late_only_in(before, after, outcome),
+  }
+}
+
+fn print_minutes(booking: Booking?) -> Int { booking?.estimate.minutes() else 0 }
+
+fn total_cost(outlook: Forecast) -> Dollars {
+  Dollars.units(outlook.bookings.sum(it => it.cost.units))
+}
+
+// The names of the orders that are late in one forecast and not in the other.
+fn late_only_in(one: Forecast, other: Forecast, outcome: Outcome) -> List<Text> {
+  also_late = Set.of(other.late_orders())
+  one.late_orders()
+    .filter(id => not also_late.has(id))
+    .filter_map(id => outcome.plan.orders.get(id).map(order => "{order.details.name}"))
+}
