@@ -26,3 +26,6 @@ body { background: var(--page); font-variant-numeric: tabular-nums; }
 .alloy-inconel { --alloy: #a23b82; --hue: 319; }
 
 .hatched { background: repeating-linear-gradient(135deg, #eda226 0 2px, #eda22633 2px 6px); }
+
+.place-menu { width: max-content; max-width: min(24rem, 94vw); }
+.place-menu [role="menuitem"] { height: auto; padding-block: .4rem; white-space: normal; }

@@ -85,6 +85,7 @@ pub fn try_change(change: Change) -> Outcome fails Refusal {
 
   @chosen_build = if outcome.build is none { was_open } else { outcome.build }
   if outcome.plan != before { @history.record(before) }
+  if outcome.build is some(build) { bring_into_view(build) }
   outcome
 }
 
@@ -94,6 +95,12 @@ pub fn make(change: Change) -> ignorable Outcome? {
     toasts.show(sentences.explain(refusal), kind: :warning)
     return none
   }
+}
+
+pub fn replace_plan(next: Plan) {
+  if next == @saved_plan { return }
+  @history.record(@saved_plan)
+  @store.set(next)
 }
 
 pub live can_undo = @history.can_undo()
@@ -118,3 +125,10 @@ pub fn turn_weeks(count: Int) { @weeks_ahead += count }
 pub fn show_today() { @weeks_ahead = 0 }
 
 pub fn show_days(count: Int) { @days_shown = count }
+
+fn bring_into_view(build: BuildId) {
+  run = @saved_outlook.booking(build)?.run else return
+  if @span.overlap(run.load.start, run.unload.end()) == 0 {
+    @weeks_ahead = (day_of(run.load.start) - @today).floor_div(7)
+  }
+}

@@ -1,10 +1,17 @@
 // The copies that aren't in a build yet, with the most urgent first.
+import icons { Icon }
+import widgets/menus
+import widgets/toasts
+import ../rules/advice
+import ./preview { Consequences }
 import ../desk
 import ../hand
 import ../rules/changes { Copies, waiting_copies }
 import ../rules/orders { Details }
 import ../words
 import ./plate { Thumbnail }
+
+const most_options = 5
 
 pub view Tray() {
   // This shows the saved plan, so that a card stays put while it's being dragged.
@@ -14,6 +21,9 @@ pub view Tray() {
   <section id="tray" class="tray panel" class.target={@is_target} aria-label="Waiting parts">
     <header>
       <h2>"Waiting parts"</h2>
+      <button class="small" disabled={@waiting.is_empty()} on.click={place_all()}>
+        <Icon name={icons.sparkles}/>"Place all"
+      </button>
     </header>
     if @waiting.is_empty() {
       <p class="empty">"Nothing is waiting."</p>
@@ -46,5 +56,33 @@ view Card(copies: Copies, details: Details) {
         </small>
       </div>
     </div>
+    <menus.Menu class="ghost small" aria-label="Place {details.name}" popup_class="place-menu">
+      view label() { "Place" }
+      <Options copies={copies}/>
+    </menus.Menu>
   </li>
 }
+
+// The best few places for some copies. It's how they're placed without dragging.
+view Options(copies: Copies) {
+  live options = advice.options(desk.saved_plan, copies, desk.now)
+
+  for at, option in @options[..min(most_options, @options.size)] key at {
+    <menus.MenuItem on.click={desk.make(option.change)}>
+      <Consequences effect={option.effect}/>
+    </menus.MenuItem>
+  }
+  if @options.is_empty() {
+    <menus.MenuItem disabled>"This part is too large for either plate."</menus.MenuItem>
+  }
+}
+
+fn place_all() {
+  before = count_waiting()
+  desk.replace_plan(advice.place_all(desk.saved_plan, desk.now))
+  left = count_waiting()
+  rest = if left > 0 { " That leaves {left} waiting." } else { "" }
+  toasts.show("Placed {words.copies(before - left)}.{rest}")
+}
+
+fn count_waiting() -> Int { waiting_copies(desk.saved_plan).sum(copies => copies.count) }
