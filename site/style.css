@@ -29,3 +29,9 @@ body { background: var(--page); font-variant-numeric: tabular-nums; }
 
 .place-menu { width: max-content; max-width: min(24rem, 94vw); }
 .place-menu [role="menuitem"] { height: auto; padding-block: .4rem; white-space: normal; }
+
+/* A form with its fields in two columns. */
+.pairs { display: grid; grid-template-columns: repeat(2, minmax(0, 1fr)); align-items: end; gap: .75rem; }
+.pairs > .whole { grid-column: 1 / -1; }
+.pairs > header { display: flex; align-items: center; justify-content: space-between; height: 2.6rem; }
+.pairs :is(input, select) { min-width: 0; }

@@ -3,6 +3,7 @@ import widgets/shortcuts
 import widgets/toasts
 import widgets/tooltips
 import ./desk
+import ./views/order_form { OrderForm }
 import ./hand
 import ./views/preview { DragCard }
 import ./views/tray { Tray }
@@ -20,6 +21,7 @@ const commands: List<shortcuts.Command<Shortcut>> = [
 
 view Page() {
   var listener = shortcuts.Listener()
+  var is_adding_order = false
 
   fn run(shortcut: Shortcut) {
     match shortcut {
@@ -37,13 +39,21 @@ view Page() {
   >
     <header class="top">
       <h1><Icon name={icons.layers}/>"Build Planner"</h1>
-      <div class="tools"><UndoButtons/></div>
+      <div class="tools">
+        <UndoButtons/>
+        <button class="primary" on.click={@is_adding_order = true}>
+          <Icon name={icons.plus}/>"New order"
+        </button>
+      </div>
     </header>
     <main>
       <Summary/>
       <Calendar/>
       <div class="bench"><Tray/><Inspector/></div>
     </main>
+    if @is_adding_order {
+      <OrderForm id={none} on.close={@is_adding_order = false}/>
+    }
     if hand.held is some(held) { <DragCard held={held}/> }
     <toasts.ToastList/>
     <tooltips.Tooltips/>

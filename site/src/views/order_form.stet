@@ -1,0 +1,127 @@
+// The dialog for a new order, or for changing one.
+import time
+import widgets/dialog
+import ../desk
+import ../rules/changes { Change }
+import ../rules/orders { Details, OrderId, Shape }
+import ../rules/printing { Alloy, CubicCm, Millimeters, Name, Part, Quantity, SquareCm }
+import ../sentences
+import ./plate { Thumbnail }
+
+// What's been entered so far.
+data Draft {
+  name: Text = "",
+  customer: Text = "",
+  alloy: Alloy = :titanium,
+  shape: Shape = :block,
+  height: Millimeters? = none,
+  footprint: SquareCm? = none,
+  volume: CubicCm? = none,
+  quantity: Quantity? = 1,
+  due: time.Date?,
+}
+
+fn draft_of(id: OrderId?) -> Draft {
+  blank = Draft { due: time.Date.from_day_number(desk.today + 14) }
+  order = desk.saved_plan.orders.get(id else return blank) else return blank
+  Details { name, customer, shape, part, due } = order.details
+  Part { alloy, height, footprint, volume } = part
+  Draft { name, customer, alloy, shape, height, footprint, volume, quantity: order.quantity, due }
+}
+
+fn Draft.details(self) -> Details? {
+  part = Part { alloy: @alloy, height: try @height, footprint: try @footprint, volume: try @volume }
+  Details {
+    name: try Name.of(@name.trim()),
+    customer: @customer.trim(),
+    shape: @shape,
+    part,
+    due: try @due,
+  }
+}
+
+// Catches sizes that can't be right, which usually means that one is in the wrong unit.
+fn size_problem(part: Part) -> Text? {
+  largest = desk.saved_plan.printers.map(printer => printer.usable_area).max() else 0
+  if part.footprint > largest {
+    return "That fits neither plate. The larger one has {largest} cm²."
+  }
+
+  // Both sides are in tenths of a cubic centimeter.
+  if part.volume.units > part.footprint * part.height {
+    return "That's more metal than a solid block of this footprint and height would hold."
+  }
+
+  none
+}
+
+pub view OrderForm(id: OrderId?, on.close) {
+  var draft = draft_of(id)
+  var problem: Text? = none
+  live title = if id is none { "New order" } else { "Edit order" }
+
+  fn save() {
+    (some(details), some(quantity)) = (@draft.details(), @draft.quantity) else {
+      @problem = "Give the part a name."
+      return
+    }
+
+    @problem = size_problem(details.part)
+    if @problem is not none { return }
+
+    change: Change = if id is some(order) {
+      :edit_order(order, details, quantity)
+    } else {
+      :add_order(details, quantity)
+    }
+
+    _ = desk.try_change(change) catch refusal {
+      @problem = sentences.explain(refusal)
+      return
+    }
+
+    on.close()
+  }
+
+  <dialog.AlertDialog aria-label={@title} on.close={on.close()}>
+    <form class="pairs" on.submit={save()}>
+      <header class="whole">
+        <h2>{@title}</h2>
+        if @draft.details() is some(details) { <Thumbnail details={details}/> }
+      </header>
+      <label>"Part name" <input required autofocus value={edit @draft.name}/></label>
+      <label>"Customer (optional)" <input value={edit @draft.customer}/></label>
+      <label>
+        "Copies ordered" <input required inputmode="numeric" value={edit @draft.quantity}/>
+      </label>
+      <label>"Due on" <input required type="date" value={edit @draft.due}/></label>
+      <label>
+        "Made of"
+        <select value={edit @draft.alloy}>
+          for alloy in Alloy.all {
+            <option value={alloy.name}>"{alloy.label} {alloy.grade}"</option>
+          }
+        </select>
+      </label>
+      <label>"Height (mm)" <input required inputmode="numeric" value={edit @draft.height}/></label>
+      <label>
+        "Footprint (cm²)" <input required inputmode="numeric" value={edit @draft.footprint}/>
+      </label>
+      <label>"Metal (cm³)" <input required inputmode="decimal" value={edit @draft.volume}/></label>
+      <label>
+        "Drawn as"
+        <select value={edit @draft.shape}>
+          for shape in Shape.all { <option value={shape.name}>{shape.label}</option> }
+        </select>
+      </label>
+      <small class="muted">
+        "Sizes are for one copy, with its supports and the clearance round it."
+      </small>
+      if @problem is some(problem) { <p class="alert danger whole" role="alert">{problem}</p> }
+      <footer class="whole">
+        <button type="button" on.click={on.close()}>"Cancel"</button>
+        <button class="primary">"Save order"</button>
+      </footer>
+    </form>
+  </dialog.AlertDialog>
+}
