@@ -6,7 +6,9 @@ h1 :global(svg) { color: var(--laser); }
 
 .tools { display: flex; align-items: center; gap: .15rem; margin-left: auto; }
 
-main { display: grid; grid-template: auto auto 1fr / minmax(0, 1fr); gap: .6rem; }
+.screens { margin: 0; border: 0; box-shadow: none; }
+
+main, .screen { display: grid; grid-template: auto 1fr / minmax(0, 1fr); margin: 0; padding: 0; gap: .6rem; }
 
 .bench { display: grid; grid-template-columns: minmax(0, 1fr); gap: .6rem; }
 
@@ -18,4 +20,6 @@ main { display: grid; grid-template: auto auto 1fr / minmax(0, 1fr); gap: .6rem;
 
 @media (max-width: 40rem) {
   .app { padding-inline: .5rem; }
+  .top { column-gap: 0; }
+  .screens { order: 1; width: 100%; }
 }

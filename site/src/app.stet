@@ -1,8 +1,10 @@
 import icons { Icon }
 import widgets/shortcuts
+import widgets/tabs
 import widgets/toasts
 import widgets/tooltips
 import ./desk
+import ./views/order_book { OrderBook }
 import ./views/order_form { OrderForm }
 import ./hand
 import ./views/preview { DragCard }
@@ -10,6 +12,13 @@ import ./views/tray { Tray }
 import ./views/calendar { Calendar }
 import ./views/inspector { Inspector }
 import ./views/summary { Summary }
+
+table Screen | label: Str {
+  builds     | "Builds"
+  orders     | "Orders"
+}
+
+var screen = Screen.builds
 
 type Shortcut = undo | redo | let_go
 
@@ -39,6 +48,16 @@ view Page() {
   >
     <header class="top">
       <h1><Icon name={icons.layers}/>"Build Planner"</h1>
+      <tabs.Tabs
+        id="screens"
+        class="screens"
+        aria-label="Screens"
+        items={Screen.all}
+        selected={@screen}
+        on.select={@screen = value}
+      >
+        view label(choice) { "{choice.label}" }
+      </tabs.Tabs>
       <div class="tools">
         <UndoButtons/>
         <button class="primary" on.click={@is_adding_order = true}>
@@ -48,8 +67,7 @@ view Page() {
     </header>
     <main>
       <Summary/>
-      <Calendar/>
-      <div class="bench"><Tray/><Inspector/></div>
+      <tabs.Panel id="screens" class="screen"><OpenScreen/></tabs.Panel>
     </main>
     if @is_adding_order {
       <OrderForm id={none} on.close={@is_adding_order = false}/>
@@ -58,6 +76,21 @@ view Page() {
     <toasts.ToastList/>
     <tooltips.Tooltips/>
   </div>
+}
+
+view OpenScreen() {
+  fn show_build(id: Int) {
+    desk.open(id)
+    @screen = :builds
+  }
+
+  match @screen {
+    :builds => {
+      <Calendar/>
+      <div class="bench"><Tray/><Inspector/></div>
+    }
+    :orders => <OrderBook on.show_build={show_build(value)}/>
+  }
 }
 
 view UndoButtons() {

@@ -72,7 +72,10 @@ pub live open_booking = @outlook.bookings.max_by(booking => {
   (booking.id == @wanted_build, is_ahead, booking.is_late(@plan), -booking.id)
 })
 
-pub fn open(build: BuildId) { @chosen_build = build }
+pub fn open(build: BuildId) {
+  @chosen_build = build
+  bring_into_view(build)
+}
 
 // Makes a change and saves it, as one step that can be undone.
 pub fn try_change(change: Change) -> Outcome fails Refusal {

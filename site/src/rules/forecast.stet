@@ -99,3 +99,15 @@ pub fn Booking.is_late_for(self, order: Order) -> Bool {
 pub fn Booking.is_late(self, plan: Plan) -> Bool {
   @lots.any(lot => @is_late_for(plan.orders[lot.order]))
 }
+
+// Each order's shares of all the builds that it's in. An order that's in none is left out.
+pub fn Forecast.order_costs(self, plan: Plan) -> Map<OrderId, Dollars> {
+  var totals = Map<OrderId, Dollars>()
+  for booking in @bookings {
+    for at, share in costs.shares(plan.printers[booking.build.printer], booking.lots) {
+      totals.get_or_insert(booking.lots[at].order, 0.00) += share
+    }
+  }
+
+  totals
+}

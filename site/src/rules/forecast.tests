@@ -22,4 +22,5 @@ test "an order that's split is ready when its last build is unloaded" {
   // Each build is timed and priced for its own printer.
   expect outlook.bookings.map(it => (it.run.finish, it.cost.units))
     == [(at(4, 15), 480_00), (at(0, 12, minute: 30), 660_00)]
+  expect outlook.order_costs(plan).get(1) == 1140.00
 }

@@ -1,0 +1,54 @@
+import test_tabs { BrowserTab, css, open_tab, role }
+
+with test_tabs
+
+fn open_orders() -> BrowserTab {
+  tab = open_tab("/")
+  tab.click("Orders")
+  tab
+}
+
+fn first_row(tab: BrowserTab) -> Text {
+  tab.texts(css("tbody tr:first-child > *"))[..9].join(" | ")
+}
+
+test "the late order comes first, with its whole story" {
+  expect first_row(open_orders())
+    == "Thruster | Apogee | Inconel | 4 | 4 in build 2 | Fri 5 Mar | Mon 8 Mar, 07:00 | 3 days late | $2,352.78"
+}
+
+test "an order's build opens on the calendar" {
+  tab = open_orders()
+  tab.click("5 in build 1")
+  expect tab.is_visible("Build 1 on Castor")
+}
+
+test "an edit that would break a build is refused, and another changes its length" {
+  tab = open_orders()
+  tab.click("Edit Thruster")
+  refused = [
+    ("Copies ordered", "3", "4", "Builds already hold 4 copies."),
+    ("Footprint (cm²)", "122", "121", "Build 2 wouldn't fit on the plate."),
+    ("Made of", "Steel 316L", "Inconel IN718", "A build holds one alloy"),
+  ]
+
+  for (field, wrong, right, reason) in refused {
+    tab.type(field, wrong)
+    tab.click("Save order")
+    expect tab.has_text(role(:alert), reason)
+    tab.type(field, right)
+  }
+
+  tab.type("Metal (cm³)", "40")
+  tab.click("Save order")
+  tab.click("4 in build 2")
+  expect tab.is_visible("It prints for 26 h 50 min")
+}
+
+test "deleting an order takes its build too, unless that's shared" {
+  tab = open_orders()
+  tab.click("Delete Thruster")
+  tab.click("Delete Heat sink")
+  tab.click("3 in build 2")
+  expect tab.count(css("#build-1")) == 0 and tab.texts(css(".shares .part")) == ["Turbine wheel"]
+}
