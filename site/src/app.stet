@@ -4,6 +4,7 @@ import widgets/tabs
 import widgets/toasts
 import widgets/tooltips
 import ./desk
+import ./views/workshop { Workshop }
 import ./views/order_book { OrderBook }
 import ./views/order_form { OrderForm }
 import ./hand
@@ -16,6 +17,7 @@ import ./views/summary { Summary }
 table Screen | label: Str {
   builds     | "Builds"
   orders     | "Orders"
+  workshop   | "Workshop"
 }
 
 var screen = Screen.builds
@@ -90,6 +92,7 @@ view OpenScreen() {
       <div class="bench"><Tray/><Inspector/></div>
     }
     :orders => <OrderBook on.show_build={show_build(value)}/>
+    :workshop => <Workshop/>
   }
 }
 

@@ -20,6 +20,7 @@ pub data Part { alloy: Alloy, height: Millimeters, footprint: SquareCm, volume: 
 pub Part is Json
 
 pub type Lasers = Int where 1 <= it <= 12, "Enter a whole number from 1 to 12."
+pub type MeltPercent = Int where 10 <= it <= 1000, "Enter a whole number from 10 to 1000."
 pub type RecoatSeconds = Int where 1 <= it <= 120, "Enter a whole number from 1 to 120."
 pub type HourlyDollars = Int where 0 <= it <= 10_000, "Enter a whole number from 0 to 10000."
 
@@ -27,6 +28,8 @@ pub data Printer {
   name: Name,
   usable_area: SquareCm,
   lasers: Lasers,
+  // How fast its lasers are, compared with the alloys' usual rates.
+  melt_percent: MeltPercent = 100,
   // How long it takes to spread one layer of powder.
   recoat_seconds: RecoatSeconds,
   hourly_rate: HourlyDollars,
@@ -49,7 +52,7 @@ pub fn Part.layers(self) -> Int { (@height * 1000).ceil_div(@alloy.layer_microns
 pub fn Printer.melt_seconds(self, lot: Lot) -> Int {
   claim result > 0
 
-  (lot.cubic_mm() * 3600).ceil_div(@lasers * lot.part.alloy.melt_rate)
+  (lot.cubic_mm() * 3600 * 100).ceil_div(@lasers * @melt_percent * lot.part.alloy.melt_rate)
 }
 
 // Where a build's printing time goes.

@@ -1,0 +1,49 @@
+import test_tabs { BrowserTab, css, open_tab, role }
+
+with test_tabs
+
+fn open_workshop() -> BrowserTab {
+  tab = open_tab("/")
+  tab.click("Workshop")
+  tab
+}
+
+test "if Ben stays late enough, the build that ends at 19:50 is on time" {
+  tab = open_workshop()
+  leaves = css("#person-1 [name=to]")
+  for (until, late) in [("20:49", "1"), ("20:50", "0")] {
+    tab.type(leaves, until)
+    expect tab.is_visible("Not saved yet")
+    tab.click("Save Ben")
+    expect tab.texts(css(".figure-late .amount"))[0] == late and not tab.is_visible("Not saved yet")
+  }
+
+  tab.click("Undo")
+  expect tab.value(leaves) == "20:49"
+}
+
+test "everyone needs a shift and a day to work it" {
+  tab = open_workshop()
+  tab.type(css("#person-2 [name=to]"), "10:30")
+  tab.click("Save Chloe")
+  expect tab.has_text(role(:alert), "an hour or more")
+  tab.type(css("#person-2 [name=to]"), "11:00")
+  for day in ["Mon", "Tue", "Wed", "Thu"] { tab.click("Chloe on {day}") }
+  tab.click("Save Chloe")
+  expect tab.has_text(role(:alert), "at least one working day") and tab.is_disabled("Undo")
+}
+
+test "a printer's settings change its builds, but can't overfill one" {
+  tab = open_workshop()
+  tab.type(css("#printer-1 [name=area]"), "498")
+  tab.type(css("#printer-1 [name=speed]"), "150")
+  tab.type(css("#printer-1 [name=rate]"), "30")
+  tab.click("Save Pollux")
+  expect tab.has_text(role(:alert), "Build 2 wouldn't fit on the plate.")
+
+  tab.type(css("#printer-1 [name=area]"), "499")
+  tab.click("Save Pollux")
+  tab.click("Builds")
+  expect tab.is_visible("100% full") and tab.is_visible("19 h to melt 570 cm³")
+  expect tab.texts(css(".total strong")) == ["$880.00"]
+}
