@@ -1,6 +1,7 @@
 .app { display: grid; grid-template: auto 1fr / minmax(0, 1fr); max-width: 110rem; min-height: 100dvh; margin: auto; padding: 0 1rem 1rem; outline: none; }
 
 .top { display: flex; flex-wrap: wrap; align-items: center; gap: 0 1.5rem; padding: .4rem 0; }
+.top .alert { order: 2; width: 100%; margin: .3rem 0; }
 h1 { display: flex; align-items: center; gap: .5rem; margin: 0; font-size: 1.1rem; }
 h1 :global(svg) { color: var(--laser); }
 

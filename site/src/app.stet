@@ -4,6 +4,7 @@ import widgets/tabs
 import widgets/toasts
 import widgets/tooltips
 import ./desk
+import ./views/plan_menu { PlanMenu }
 import ./views/workshop { Workshop }
 import ./views/order_book { OrderBook }
 import ./views/order_form { OrderForm }
@@ -62,10 +63,16 @@ view Page() {
       </tabs.Tabs>
       <div class="tools">
         <UndoButtons/>
+        <PlanMenu/>
         <button class="primary" on.click={@is_adding_order = true}>
           <Icon name={icons.plus}/>"New order"
         </button>
       </div>
+      if desk.is_save_unreadable {
+        <p class="alert warning">
+          "The plan that was saved here couldn't be read, so this is the example."
+        </p>
+      }
     </header>
     <main>
       <Summary/>

@@ -47,3 +47,17 @@ test "today is the workshop's own, and the builds stay put when it ends" {
   expect tab.texts(css(".date.today")) == ["Mon 1"]
   expect tab.texts(css("#lane-0 .detail"))[0] == "Titanium"
 }
+
+test "nothing that a person presses breaks the page" {
+  set_time_limit(120s)
+  open_tab("/").run_random_steps(150)
+}
+
+test "every screen fits a phone" {
+  tab = open_tab("/")
+  tab.resize(375, 740)
+  for name in ["Orders", "Workshop", "Builds"] {
+    tab.click(name)
+    expect not tab.overflows_horizontally(css("html"))
+  }
+}

@@ -35,6 +35,7 @@ var history = History<Plan>.new(max_steps: 200)
 // Undo would erase another tab's work, so a change from there clears the history.
 live store = storage.slot("plan", @first_plan, on.outside_change: @history.clear())
 
+pub live is_save_unreadable = @store.is_unreadable
 pub live saved_plan = @store.value
 pub live saved_outlook = Forecast(@saved_plan, @now)
 

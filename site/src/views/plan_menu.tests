@@ -1,0 +1,44 @@
+import test_tabs { BrowserTab, css, open_tab }
+
+with test_tabs
+
+fn choose(tab: BrowserTab, button: Str) {
+  tab.click("Plan file")
+  tab.click(button)
+}
+
+fn open_plan(tab: BrowserTab, contents: [u8]) {
+  tab.click("Plan file")
+  tab.add_file("plan.json", "application/json", contents)
+  tab.type(css("input[type=file]"), "plan.json")
+}
+
+test "a plan comes back from its file" {
+  tab = open_tab("/")
+  tab.click("Ben works on Sat 6 Mar")
+  figures = tab.texts(css(".amount"))
+  choose(tab, "Download this plan")
+  choose(tab, "Clear all orders and builds")
+  expect tab.texts(css(".amount")) == ["0", "0", "192 h", "0 h", "$0"]
+  expect tab.count(css(".unusual")) == 1
+  choose(tab, "Go back to the example")
+  expect tab.count(css(".unusual")) == 0
+
+  open_plan(tab, tab.downloads()[0].body)
+  expect tab.texts(css(".amount")) == figures
+  tab.click("Undo")
+  expect tab.count(css(".unusual")) == 0
+}
+
+test "any other file is turned away" {
+  tab = open_tab("/")
+  open_plan(tab, `{"crew":[]}`)
+  expect tab.has_text(css(".toast"), "That file isn't a plan") and tab.is_disabled("Undo")
+}
+
+test "the page says so if its saved plan is damaged" {
+  tab = open_tab("/")
+  tab.store(:local, "plan", "nonsense")
+  tab.reload()
+  expect tab.has_text(css(".alert"), "couldn't be read")
+}
