@@ -4,6 +4,9 @@
 
 /* Each view's own styles are beside it, in src/views. These are the ones that they share. */
 :root {
+  /* A preview can lengthen the page, and a new scrollbar would shift the calendar under the drag. */
+  scrollbar-gutter: stable;
+
   --radius: 8px;
   --laser: #f0661a;
   --page: light-dark(#f1f3f6, #0d1015);
@@ -16,8 +19,10 @@
 
 body { background: var(--page); font-variant-numeric: tabular-nums; }
 
-.panel { min-width: 0; border: 1px solid var(--border); border-radius: 10px; background: var(--card); }
-.panel table { --background: var(--card); }
+.panel {
+  --background: var(--card); --row-background: var(--card);
+  min-width: 0; border: 1px solid var(--border); border-radius: 10px; background: var(--card);
+}
 .panel h2 { margin: 0; font-size: .95rem; }
 
 .alloy-titanium { --alloy: #6b4fd0; --hue: 253; }

@@ -1,4 +1,4 @@
-.calendar { --dates-height: 1.9rem; --lane-height: 5.2rem; --rota-height: 1.3rem; overflow: hidden; }
+.calendar { --dates-height: 1.9rem; --lane-height: 5.4rem; --rota-height: 1.3rem; overflow: hidden; }
 
 header { display: flex; flex-wrap: wrap; align-items: center; gap: .25rem .75rem; padding: .35rem .5rem; }
 .pager { display: flex; }

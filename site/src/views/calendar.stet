@@ -22,7 +22,7 @@ pub view Calendar() {
         for at, person in desk.plan.crew key at { <div class="person">{person.name}</div> }
       </div>
       <div id="days" class="scroller">
-        <div class="sheet" style.min-width="{desk.days_shown * 76}px">
+        <div class="sheet" style.min-width="{desk.days_shown * 70}px">
           <div class="dates">
             for day in desk.span.days() { <Date day={day}/> }
           </div>

@@ -69,7 +69,7 @@ test "removing every build leaves all 62 copies waiting" {
 
 test "no column of the shares is cut off" {
   tab = open_tab("/")
-  tab.resize(each(390, 900, 1280), 800)
+  tab.resize(each(360, 390, 900, 1280), 800)
   (panel, last) =
     (tab.bounding_box(css(".inspector")), tab.bounding_box(css(".shares th:last-child")))
   expect last.x + last.width <= panel.x + panel.width

@@ -34,7 +34,7 @@
 /* This shows how much of the plate is taken. */
 .fill { position: absolute; bottom: 0; left: 0; height: 4px; background: #ffffff8c; }
 
-@container (max-width: 90px) { .cost, .wait span { display: none; } }
+@container (max-width: 82px) { .cost, .wait span { display: none; } }
 @container (max-width: 52px) { .word, .detail { display: none; } .late { top: auto; bottom: 4px; } }
 
 @media (prefers-reduced-motion: no-preference) {

@@ -3,6 +3,7 @@ import fields
 import icons { Icon }
 import time
 import extra/data_table { DataTable, FilterOption, actions_column, column }
+import widgets/toasts
 import ../desk
 import ../rules/clock { Minute }
 import ../rules/costs { Dollars }
@@ -126,15 +127,17 @@ view Places(order: Order, on.show_build: BuildId) {
   </span>
 }
 
+fn delete(entry: Entry) {
+  if desk.make(:remove_order(entry.id)) is not none {
+    toasts.show("Deleted {entry.name}. Undo brings it back.")
+  }
+}
+
 view Actions(entry: Entry, on.edit) {
   <button class="icon ghost small" aria-label="Edit {entry.name}" on.click={on.edit()}>
     <Icon name={icons.pencil}/>
   </button>
-  <button
-    class="icon ghost small"
-    aria-label="Delete {entry.name}"
-    on.click={desk.make(:remove_order(entry.id))}
-  >
+  <button class="icon ghost small" aria-label="Delete {entry.name}" on.click={delete(entry)}>
     <Icon name={icons.trash}/>
   </button>
 }

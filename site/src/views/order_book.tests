@@ -48,6 +48,7 @@ test "an edit that would break a build is refused, and another changes its lengt
 test "deleting an order takes its build too, unless that's shared" {
   tab = open_orders()
   tab.click("Delete Thruster")
+  expect tab.has_text(css(".toast"), "Deleted Thruster.")
   tab.click("Delete Heat sink")
   tab.click("3 in build 2")
   expect tab.count(css("#build-1")) == 0 and tab.texts(css(".shares .part")) == ["Turbine wheel"]

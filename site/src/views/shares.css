@@ -15,3 +15,8 @@ i { background: hsl(calc(var(--hue) + var(--tint)) 42% 56%); }
 .stepper { display: inline-flex; align-items: center; }
 .stepper span { min-width: 1.6rem; text-align: center; }
 .stepper button { width: 1.5rem; min-width: 0; height: 1.5rem; min-height: 0; padding: 0; }
+
+@media (max-width: 30rem) {
+  .shares :global(:is(td, th)) { padding-inline: .25rem; }
+  .part { flex-wrap: wrap; row-gap: 0; }
+}

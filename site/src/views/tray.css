@@ -5,7 +5,7 @@ header { display: flex; align-items: center; justify-content: space-between; min
 .hint { margin: 0; padding: 0 .9rem .45rem; font-size: .78rem; color: var(--primary-text); }
 .empty { margin: auto; border: 0; }
 
-ul { display: grid; align-content: start; gap: .35rem; margin: 0; padding: 0 .5rem .5rem; overflow-y: auto; list-style: none; outline: none; }
+ul { display: grid; align-content: start; gap: .35rem; margin: 0; padding: 0 .5rem .5rem; max-height: 13.5rem; overflow-y: auto; list-style: none; outline: none; }
 li {
   display: flex; align-items: center; margin: 0; padding-right: .4rem; border-radius: 8px;
   border: 1px solid color-mix(in srgb, var(--alloy) 25%, var(--card));
@@ -23,5 +23,5 @@ small { font-size: .72rem; color: var(--muted-foreground); }
 
 /* Beside the open build, the list scrolls, so the calendar stays in reach of a drag. */
 @media (min-width: 52rem) {
-  ul { flex: 1 1 0; min-height: 14rem; }
+  ul { flex: 1 1 0; min-height: 14rem; max-height: none; }
 }

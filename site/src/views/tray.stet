@@ -1,5 +1,6 @@
 // The copies that aren't in a build yet, with the most urgent first.
 import icons { Icon }
+import widgets/floating
 import widgets/menus
 import widgets/toasts
 import ../rules/advice
@@ -26,7 +27,7 @@ pub view Tray() {
       </button>
     </header>
     if @waiting.is_empty() {
-      <p class="empty">"Nothing is waiting."</p>
+      <p class="empty">"Nothing is waiting. Drag a part here to take it out of its build."</p>
     } else {
       <p class="hint">"Drag one onto a build, or onto a free day."</p>
       <ul tabindex="-1">
@@ -56,7 +57,12 @@ view Card(copies: Copies, details: Details) {
         </small>
       </div>
     </div>
-    <menus.Menu class="ghost small" aria-label="Place {details.name}" popup_class="place-menu">
+    <menus.Menu
+      class="ghost small"
+      aria-label="Place {details.name}"
+      placement={floating.Placement { side: :right }}
+      popup_class="place-menu"
+    >
       view label() { "Place" }
       <Options copies={copies}/>
     </menus.Menu>

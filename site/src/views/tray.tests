@@ -22,7 +22,8 @@ test "parts can be placed with the keyboard" {
 test "placing everything is one step to undo" {
   tab = open_tab("/")
   tab.click("Place all")
-  expect tab.has_text(css(".toast"), "Placed 24 copies.") and tab.is_visible("Nothing is waiting.")
+  expect tab.has_text(css(".toast"), "Placed 24 copies.")
+    and tab.has_text(css("#tray"), "Nothing is waiting.")
   tab.click("Undo")
   expect tab.texts(css(".figure-waiting .amount")) == ["24"] and tab.is_disabled("Undo")
 }
