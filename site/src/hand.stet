@@ -4,7 +4,7 @@ import page { Rect }
 import extra/sortable/dragging { Point }
 import ./desk
 import ./rules/changes { Change, Copies, Slot }
-import ./rules/clock { Minute }
+import ./rules/clock { Minute, start_of }
 import ./rules/forecast { Booking }
 import ./rules/orders { BuildId }
 import ./rules/plan { printer_count }
@@ -76,7 +76,10 @@ fn aim() -> Change? {
   match try @held {
     :build(id, grip) => {
       slot = try slot_at(@drag.pointer)
-      :move_build(id, Slot { ..slot, at: slot.at - grip })
+
+      // The grip alone mustn't carry the build's start back into yesterday.
+      earliest = min(slot.at, start_of(desk.today))
+      :move_build(id, Slot { ..slot, at: max(earliest, slot.at - grip) })
     }
     :copies(copies) => aim_copies(copies, @drag.pointer)
   }

@@ -99,3 +99,24 @@ test "a finger can carry a build to the other printer" {
   tab.finger_up()
   expect tab.is_visible("Build 1 on Pollux") and tab.is_enabled("Undo")
 }
+
+test "a build that's held by its far end can be dropped on today" {
+  tab = open_tab("/")
+  tab.point_at(css("#build-2 .block"), 110.0, 30.0)
+  tab.pointer_down()
+  point_at_day(tab, 1, 0)
+  tab.pointer_up()
+  expect tab.is_visible("Mon 1 Mar, 10:00")
+}
+
+test "a drop is refused if another tab has placed those parts meanwhile" {
+  other = open_tab("/", browser: "other")
+  other.click("Place all")
+  tab = open_tab("/")
+  grab(tab, lugs)
+  point_at_day(tab, 0, 1)
+  tab.store(:local, "plan", other.stored(:local, "plan"))
+  tab.pointer_up()
+  expect tab.has_text(css(".toast"), "That's no longer in the plan.")
+  expect tab.stored(:local, "plan") == other.stored(:local, "plan")
+}

@@ -1,4 +1,4 @@
-import test_tabs { css, open_tab }
+import test_tabs { css, open_tab, wait }
 
 with test_tabs
 
@@ -73,4 +73,15 @@ test "no column of the shares is cut off" {
   (panel, last) =
     (tab.bounding_box(css(".inspector")), tab.bounding_box(css(".shares th:last-child")))
   expect last.x + last.width <= panel.x + panel.width
+}
+
+test "a build takes no more parts once its loading time has passed" {
+  tab = open_tab("/")
+  tab.click("Take out one Thruster")
+  tab.click("Move")
+  tab.type("Load on or after", "2027-03-01")
+  tab.click("Move build")
+  expect tab.is_enabled("Add one Thruster")
+  wait(62m)
+  expect tab.is_visible("Already loaded") and tab.is_disabled("Add one Thruster")
 }
