@@ -15,6 +15,11 @@ pub fn machine_cost(printer: Printer, lots: [Lot]) -> Dollars {
   Dollars.units((minutes * printer.hourly_rate * 100 + 30) / 60)
 }
 
+// How much more these lots would cost if each had a build to itself.
+pub fn saved_by_sharing(printer: Printer, lots: [Lot]) -> Dollars {
+  Dollars.units(lots.sum(lot => machine_cost(printer, [lot]).units)) - machine_cost(printer, lots)
+}
+
 // Each lot's share of the machine cost, in proportion to the time that it causes.
 pub fn shares(printer: Printer, lots: [Lot]) -> List<Dollars> {
   claim result.size == lots.size

@@ -23,6 +23,9 @@ test "the open build shows its timeline, its plate and each part's share" {
   expect tab.texts(css(".total strong")) == ["$3,495.00"]
   expect tab.texts(css(".shares td strong")) == ["$2,352.78", "$1,142.22"]
   expect tab.is_visible("$588.20") and tab.is_visible("$380.74")
+
+  // In two builds, that handling and those layers would be done twice, which is 4.5 hours more.
+  expect tab.is_visible("Sharing this plate saves $405 over separate builds.")
 }
 
 test "taking out two wheels gets the thrusters unloaded on Friday" {

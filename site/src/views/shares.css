@@ -3,6 +3,7 @@
 small { font-size: .72rem; color: var(--muted-foreground); }
 
 .total { display: flex; align-items: baseline; justify-content: space-between; margin: 0; font-size: .82rem; font-weight: 600; }
+.saving { margin: 0; font-size: .8rem; font-weight: 600; color: var(--good); }
 .total strong { font-size: 1.15rem; }
 
 i { background: hsl(calc(var(--hue) + var(--tint)) 42% 56%); }

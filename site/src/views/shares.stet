@@ -48,6 +48,7 @@ const one_page = data_table.Query { page_size: 10_000 }
 
 pub view Shares(booking: Booking) {
   live shares = shares_of(desk.plan, booking)
+  live saving = costs.saved_by_sharing(desk.plan.printers[booking.build.printer], booking.lots)
   live columns = [("name", "Part"), ("copies", "Copies"), ("each", "Each"), ("total", "Share")].map(
     ((field, label)) => column(field, label, sortable: false)
   )
@@ -70,6 +71,11 @@ pub view Shares(booking: Booking) {
         }
       }
     </data_table.Table>
+    if @saving > 0.00 {
+      <p class="saving">
+        "Sharing this plate saves {words.dollars(@saving)} over separate builds."
+      </p>
+    }
     <small>
       "A part pays for melting its own metal. It shares the handling, and each layer that it reaches, by plate area."
     </small>
