@@ -112,6 +112,7 @@ test "a build that's held by its far end can be dropped on today" {
 test "a drop is refused if another tab has placed those parts meanwhile" {
   other = open_tab("/", browser: "other")
   other.click("Place all")
+  wait(1s)
   tab = open_tab("/")
   grab(tab, lugs)
   point_at_day(tab, 0, 1)

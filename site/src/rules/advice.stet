@@ -6,7 +6,7 @@ import ./effects { Effect }
 import ./forecast { Forecast }
 import ./plan { Plan, PrinterId }
 
-// This keeps one request for a whole plan from holding up the page.
+// This keeps one request for a whole plan to a few seconds at worst.
 const most_placements = 40
 
 pub data Option { change: Change, effect: Effect, rank: Rank }

@@ -1,5 +1,6 @@
 // The copies that aren't in a build yet, with the most urgent first.
 import icons { Icon }
+import worker
 import widgets/floating
 import widgets/menus
 import widgets/toasts
@@ -22,7 +23,12 @@ pub view Tray() {
   <section id="tray" class="tray panel" class.target={@is_target} aria-label="Waiting parts">
     <header>
       <h2>"Waiting parts"</h2>
-      <button class="small" disabled={@waiting.is_empty()} on.click={place_all()}>
+      <button
+        class="small"
+        disabled={@waiting.is_empty()}
+        aria-busy={place_all.running}
+        on.click={place_all()}
+      >
         <Icon name={icons.sparkles}/>"Place all"
       </button>
     </header>
@@ -83,9 +89,18 @@ view Options(copies: Copies) {
   }
 }
 
-fn place_all() {
+// With a year of builds in the plan this takes seconds, so it's done in a worker.
+action place_all() {
+  skip if running
+
+  (plan, now) = (copy desk.saved_plan, desk.now)
+  placed = await worker.run(() => advice.place_all(plan, now))
+  if desk.saved_plan != plan {
+    return toasts.show("The plan changed meanwhile, so nothing was placed.", kind: :warning)
+  }
+
   before = count_waiting()
-  desk.replace_plan(advice.place_all(desk.saved_plan, desk.now))
+  desk.replace_plan(placed else advice.place_all(plan, now))
   left = count_waiting()
   rest = if left > 0 { " That leaves {left} waiting." } else { "" }
   toasts.show("Placed {words.copies(before - left)}.{rest}")

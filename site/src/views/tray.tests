@@ -1,4 +1,4 @@
-import test_tabs { css, open_tab }
+import test_tabs { css, open_tab, wait }
 
 with test_tabs
 
@@ -22,6 +22,7 @@ test "parts can be placed with the keyboard" {
 test "placing everything is one step to undo" {
   tab = open_tab("/")
   tab.click("Place all")
+  wait(1s)
   expect tab.has_text(css(".toast"), "Placed 24 copies.")
     and tab.has_text(css("#tray"), "Nothing is waiting.")
   tab.click("Undo")
@@ -34,4 +35,13 @@ test "the calendar turns to a build that's placed out of sight" {
   tab.press_in("Place Pump impeller", "enter")
   tab.press("enter")
   expect tab.is_visible("Mon 1 Mar to Sun 14 Mar")
+}
+
+test "placing everything doesn't overwrite a change that's made while it's thinking" {
+  tab = open_tab("/")
+  tab.click("Place all")
+  tab.click("Take out one Thruster")
+  wait(1s)
+  expect tab.has_text(css(".toast"), "nothing was placed")
+  expect tab.texts(css(".figure-waiting .amount")) == ["25"]
 }
