@@ -30,7 +30,7 @@ pub data Outcome { plan: Plan, build: BuildId? = none, moved: Int = 0 }
 
 pub fn apply(before: Plan, change: Change, now: Minute) -> Outcome fails Refusal {
   calendar = Calendar { bookings: bookings_of(before), now }
-  var outcome = Outcome { plan: before }
+  var outcome = Outcome { plan: copy before }
   match change {
     :move_copies(copies, to) => outcome = move_copies(outcome.plan, calendar, copies, to)
     :move_build(id, slot) => {
@@ -93,7 +93,7 @@ fn room_for(plan: Plan, part: printing.Part, id: BuildId) -> Int {
 // is loaded as early as it can be from the slot's day on.
 fn put_in_slot(edit plan: Plan, calendar: Calendar, id: BuildId, slot: Slot) {
   if day_of(slot.at) < day_of(calendar.now) { fail Refusal.past }
-  next = calendar.bookings.first_where(other => {
+  next: read Booking? = calendar.bookings.first_where(other => {
     other.id != id
       and other.build.printer == slot.printer
       and not other.has_started(calendar.now)

@@ -17,8 +17,8 @@ pub data Effect {
 }
 
 pub fn Effect.new(before: Forecast, outcome: Outcome, after: Forecast) -> Effect {
-  booking = after.bookings.first_where(it => it.id == outcome.build)
-  earlier = before.bookings.first_where(it => it.id == outcome.build)
+  booking = copy after.bookings.first_where(it => it.id == outcome.build)
+  earlier = copy before.bookings.first_where(it => it.id == outcome.build)
   Effect {
     booking,
     is_new_build: booking is not none and earlier is none,
@@ -41,5 +41,5 @@ fn late_only_in(one: Forecast, other: Forecast, outcome: Outcome) -> List<Text> 
   also_late = Set.of(other.late_orders())
   one.late_orders()
     .filter(id => not also_late.has(id))
-    .filter_map(id => outcome.plan.orders.get(id).map(order => "{order.details.name}"))
+    .filter_map(id => outcome.plan.orders.get(id)?.details.name)
 }

@@ -26,10 +26,18 @@ pub fn bookings_of(plan: Plan) -> List<Booking> {
     is_staffed(plan.crew, booking.run.load) and is_staffed(plan.crew, booking.run.unload)
   }
 
+  // What's on the calendar keeps the plan's rules too.
+  claim every booking in result { suits_its_plate(plan, booking) }
+
   first = plan.builds.filter(build => build.printer == 0)
   second = plan.builds.filter(build => build.printer == 1)
   runs = schedule.schedule(plan.crew, requests(plan, first), requests(plan, second))
   book(plan, first, runs.0) + book(plan, second, runs.1)
+}
+
+spec fn suits_its_plate(plan: Plan, booking: Booking) -> Bool {
+  booking.lots.sum(lot => lot.area()) <= plan.printers[booking.build.printer].usable_area
+    and booking.lots.all(lot => lot.part.alloy == booking.build.alloy)
 }
 
 fn requests(plan: Plan, queue: [Build]) -> List<Request> {
@@ -71,6 +79,11 @@ pub fn Forecast.new(plan: Plan, now: Minute) -> Forecast {
 // An order is on time if it's all unloaded by the end of its due day. Copies that are still waiting
 // can't be ready before today.
 fn days_late(order: Order, ready: Minute?, today: Day) -> Int {
+  // A customer who'd be kept waiting is never missed, and there are no false alarms.
+  spec deadline = (Int(order.details.due.day_number()) + 1) * 1440
+  spec comes_out_late = ready is some(unloaded) and unloaded >= deadline
+  claim (result > 0) == (comes_out_late or (order.waiting > 0 and today * 1440 >= deadline))
+
   due: Day = order.details.due.day_number()
   placed_by = ready.map(minute => day_of(minute)) else due
   waiting_by = if order.waiting > 0 { today } else { due }

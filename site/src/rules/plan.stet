@@ -72,8 +72,16 @@ pub fn Plan.free_area(self, build: Build) -> Int {
 }
 
 pub fn Plan.lots(self, build: BuildId) -> List<Lot> {
+  claim result.sum(lot => lot.area()) == area_of(@orders, build)
+  claim every planned in @builds {
+    planned.id != build or result.all(lot => lot.part.alloy == planned.alloy)
+  }
+
   var lots = List<Lot>()
   for id, order in @orders {
+    invariant lots.sum(lot => lot.area())
+      == @orders.values()[..@orders.size - _rest.size()].sum(seen => seen.area_in(build))
+
     copies = order.placed.get(build) else continue
     lots.push(Lot { order: id, part: order.details.part, copies })
   }
