@@ -10,7 +10,10 @@ pub const printer_count = 2
 
 pub type PrinterId = Int where 0 <= it < printer_count
 
-pub data Build { key id: BuildId, printer: PrinterId, alloy: Alloy, not_before: Minute }
+// This reaches a million years each way. It only stops a damaged file from overflowing a sum.
+pub type Earliest = Minute where -(1 << 39) <= it <= 1 << 39
+
+pub data Build { key id: BuildId, printer: PrinterId, alloy: Alloy, not_before: Earliest }
 
 // Why a change can't be made. Something is `gone` if it was removed after the change was chosen.
 pub type Refusal =
@@ -99,7 +102,12 @@ pub fn Plan.add_order(edit self, details: Details, quantity: Quantity) -> ignora
 }
 
 // Adds an empty build to the end of a printer's queue.
-pub fn Plan.open_build(edit self, printer: PrinterId, alloy: Alloy, not_before: Minute) -> BuildId {
+pub fn Plan.open_build(
+  edit self,
+  printer: PrinterId,
+  alloy: Alloy,
+  not_before: Earliest,
+) -> BuildId {
   @builds.push(Build { id: @next_build, printer, alloy, not_before })
   @next_build += 1
   @next_build - 1
@@ -163,7 +171,7 @@ pub fn Plan.move_build(edit self, id: BuildId, printer: PrinterId, ahead_of: Bui
   @builds.insert(to, moved)
 }
 
-pub fn Plan.hold_until(edit self, id: BuildId, not_before: Minute) {
+pub fn Plan.hold_until(edit self, id: BuildId, not_before: Earliest) {
   @builds[@position_of(id)].not_before = not_before
 }
 

@@ -40,6 +40,8 @@ test "a saved plan that breaks a rule isn't read" {
     (`"usable_area":100`, `"usable_area":59`),
     (`"alloy":"steel","height"`, `"alloy":"inconel","height"`),
     (`[[1,6]]`, `[[2,6]]`),
+    (`"not_before":`, `"not_before":92233720368`),
+    (`true`, `false`),
   )
   expect saved.contains(good)
   expect json.try_decode<Plan>(saved.replace(good, bad)) is none
