@@ -4,16 +4,16 @@ import widgets/tabs
 import widgets/toasts
 import widgets/tooltips
 import ./desk
-import ./views/plan_menu { PlanMenu }
-import ./views/workshop { Workshop }
-import ./views/order_book { OrderBook }
-import ./views/order_form { OrderForm }
 import ./hand
-import ./views/preview { DragCard }
-import ./views/tray { Tray }
 import ./views/calendar { Calendar }
 import ./views/inspector { Inspector }
+import ./views/order_book { OrderBook }
+import ./views/order_form { OrderForm }
+import ./views/plan_menu { PlanMenu }
+import ./views/preview { DragCard }
 import ./views/summary { Summary }
+import ./views/tray { Tray }
+import ./views/workshop { Workshop }
 
 table Screen | label: Str {
   builds     | "Builds"

@@ -3,14 +3,14 @@ import locale
 import storage
 import extra/undo { History }
 import widgets/toasts
-import ./sentences
 import ./rules/changes { Change, Outcome }
-import ./rules/orders { BuildId }
-import ./rules/plan { Plan, Refusal }
 import ./rules/clock { Day, Minute, day_of }
 import ./rules/forecast { Forecast }
+import ./rules/orders { BuildId }
+import ./rules/plan { Plan, Refusal }
 import ./rules/sample
 import ./rules/usage { Span }
+import ./sentences
 
 fn read_wall_clock() -> Minute {
   moment = Clock.now()

@@ -1,9 +1,9 @@
 // Round-numbered values that the rules' tests share.
 import time
 import ./clock { Minute }
+import ./crew { Crew, Person, Shift }
 import ./orders { Details }
 import ./plan { Plan }
-import ./crew { Crew, Person, Shift }
 import ./printing { Alloy, CubicCm, Part, Printer }
 
 // Monday 11 January 2027.

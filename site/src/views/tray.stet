@@ -4,14 +4,14 @@ import worker
 import widgets/floating
 import widgets/menus
 import widgets/toasts
-import ../rules/advice
-import ./preview { Consequences }
 import ../desk
 import ../hand
+import ../rules/advice
 import ../rules/changes { Copies, waiting_copies }
 import ../rules/orders { Details }
 import ../words
 import ./plate { Thumbnail }
+import ./preview { Consequences }
 
 const most_options = 5
 
