@@ -20,9 +20,14 @@
 body { background: var(--page); font-variant-numeric: tabular-nums; }
 
 .panel {
-  --background: var(--card); --row-background: var(--card);
-  min-width: 0; border: 1px solid var(--border); border-radius: 10px; background: var(--card);
+  --background: var(--card);
+  --row-background: var(--card);
+  min-width: 0;
+  border: 1px solid var(--border);
+  border-radius: 10px;
+  background: var(--card);
 }
+
 .panel h2 { margin: 0; font-size: .95rem; }
 
 .alloy-titanium { --alloy: #6b4fd0; --hue: 253; }
@@ -36,7 +41,20 @@ body { background: var(--page); font-variant-numeric: tabular-nums; }
 .place-menu [role="menuitem"] { height: auto; padding-block: .4rem; white-space: normal; }
 
 /* A form with its fields in two columns. */
-.pairs { display: grid; grid-template-columns: repeat(2, minmax(0, 1fr)); align-items: end; gap: .75rem; }
+.pairs {
+  display: grid;
+  grid-template-columns: repeat(2, minmax(0, 1fr));
+  align-items: end;
+  gap: .75rem;
+}
+
 .pairs > .whole { grid-column: 1 / -1; }
-.pairs > header { display: flex; align-items: center; justify-content: space-between; height: 2.6rem; }
+
+.pairs > header {
+  display: flex;
+  align-items: center;
+  justify-content: space-between;
+  height: 2.6rem;
+}
+
 .pairs :is(input, select) { min-width: 0; }

@@ -1,4 +1,12 @@
-.app { display: grid; grid-template: auto 1fr / minmax(0, 1fr); max-width: 110rem; min-height: 100dvh; margin: auto; padding: 0 1rem 1rem; outline: none; }
+.app {
+  display: grid;
+  grid-template: auto 1fr / minmax(0, 1fr);
+  max-width: 110rem;
+  min-height: 100dvh;
+  margin: auto;
+  padding: 0 1rem 1rem;
+  outline: none;
+}
 
 .top { display: flex; flex-wrap: wrap; align-items: center; gap: 0 1.5rem; padding: .4rem 0; }
 .top .alert { order: 2; width: 100%; margin: .3rem 0; }
@@ -9,7 +17,13 @@ h1 :global(svg) { color: var(--laser); }
 
 .screens { margin: 0; border: 0; box-shadow: none; }
 
-main, .screen { display: grid; grid-template: auto 1fr / minmax(0, 1fr); margin: 0; padding: 0; gap: .6rem; }
+main, .screen {
+  display: grid;
+  grid-template: auto 1fr / minmax(0, 1fr);
+  margin: 0;
+  padding: 0;
+  gap: .6rem;
+}
 
 .bench { display: grid; grid-template-columns: minmax(0, 1fr); gap: .6rem; }
 

@@ -2,33 +2,83 @@
 .stretch { position: absolute; }
 
 .idle {
-  bottom: 0; border-bottom: 2px solid; text-align: center; white-space: nowrap;
-  font-size: .7rem; font-weight: 600; line-height: 1.05rem; color: var(--good);
+  bottom: 0;
+  border-bottom: 2px solid;
+  text-align: center;
+  white-space: nowrap;
+  font-size: .7rem;
+  font-weight: 600;
+  line-height: 1.05rem;
+  color: var(--good);
 }
+
 .idle.mostly { color: var(--wasted); }
 
 .run { top: .4rem; height: 3.55rem; min-width: 10px; container-type: inline-size; }
-.unload { top: 1.1rem; height: 2.15rem; min-width: 3px; border-radius: 2px; background: var(--alloy); }
-.wait { top: 1.45rem; height: 1.45rem; display: grid; place-items: center; container-type: inline-size; }
+
+.unload {
+  top: 1.1rem;
+  height: 2.15rem;
+  min-width: 3px;
+  border-radius: 2px;
+  background: var(--alloy);
+}
+
+.wait {
+  top: 1.45rem;
+  height: 1.45rem;
+  display: grid;
+  place-items: center;
+  container-type: inline-size;
+}
+
 .wait span {
-  padding: 0 .35rem; border-radius: 3px; background: var(--card); color: var(--wasted);
-  font-size: .68rem; font-weight: 600; line-height: 1.4; white-space: nowrap;
+  padding: 0 .35rem;
+  border-radius: 3px;
+  background: var(--card);
+  color: var(--wasted);
+  font-size: .68rem;
+  font-weight: 600;
+  line-height: 1.4;
+  white-space: nowrap;
 }
 
 .block {
-  position: relative; display: flex; flex-direction: column; align-items: stretch; justify-content: start; gap: 0;
-  width: 100%; height: 100%; padding: .25rem min(.4rem, 8cqw); overflow: hidden; border-radius: 6px;
-  background: linear-gradient(#ffffff1f, transparent 60%), var(--alloy); color: white;
-  font-size: .7rem; line-height: 1.3; text-align: start; white-space: nowrap; cursor: grab;
+  position: relative;
+  display: flex;
+  flex-direction: column;
+  align-items: stretch;
+  justify-content: start;
+  gap: 0;
+  width: 100%;
+  height: 100%;
+  padding: .25rem min(.4rem, 8cqw);
+  overflow: hidden;
+  border-radius: 6px;
+  background: linear-gradient(#ffffff1f, transparent 60%), var(--alloy);
+  color: white;
+  font-size: .7rem;
+  line-height: 1.3;
+  text-align: start;
+  white-space: nowrap;
+  cursor: grab;
 }
+
 .block[aria-pressed="true"] { box-shadow: 0 0 0 2px var(--card), 0 0 0 4px var(--foreground); }
 .run:has([aria-pressed="true"]) { z-index: 1; }
 .unsuited .block { opacity: .3; }
 .block strong { font-size: .78rem; }
+
 .late {
-  position: absolute; top: 0; right: 0; display: flex; padding: 3px;
-  border-radius: 0 0 0 6px; background: #d92d20;
+  position: absolute;
+  top: 0;
+  right: 0;
+  display: flex;
+  padding: 3px;
+  border-radius: 0 0 0 6px;
+  background: #d92d20;
 }
+
 .late :global(svg) { fill: currentColor; }
 
 /* This shows how much of the plate is taken. */

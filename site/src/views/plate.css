@@ -4,8 +4,15 @@
 /* The stroke closes the hairline gaps between faces. */
 polygon {
   color: hsl(calc(var(--hue) + var(--tint, 0)) var(--saturation, 42%) var(--light));
-  fill: currentColor; stroke: currentColor; stroke-width: .5px; stroke-linejoin: round;
+  fill: currentColor;
+  stroke: currentColor;
+  stroke-width: .5px;
+  stroke-linejoin: round;
   vector-effect: non-scaling-stroke;
 }
-.slab polygon { color: light-dark(hsl(215 14% calc(var(--light) + 10%)), hsl(215 14% calc(var(--light) * .42))); }
+
+.slab polygon {
+  color: light-dark(hsl(215 14% calc(var(--light) + 10%)), hsl(215 14% calc(var(--light) * .42)));
+}
+
 .footprint polygon { fill-opacity: .3; }

@@ -1,16 +1,26 @@
 .summary { display: grid; grid-template-columns: repeat(5, minmax(0, 1fr)); gap: 0; margin: 0; }
+
 .summary > div {
-  display: grid; grid-template-columns: auto minmax(0, 1fr); align-items: baseline; gap: 0 .5rem;
+  display: grid;
+  grid-template-columns: auto minmax(0, 1fr);
+  align-items: baseline;
+  gap: 0 .5rem;
   padding: .45rem .9rem;
 }
+
 .summary > div + div { border-left: 1px solid var(--border); }
 
 dt { grid-column: 1 / -1; }
 dd { margin: 0; }
+
 dt, .note {
-  overflow: hidden; text-overflow: ellipsis; white-space: nowrap;
-  font-size: .75rem; color: var(--muted-foreground);
+  overflow: hidden;
+  text-overflow: ellipsis;
+  white-space: nowrap;
+  font-size: .75rem;
+  color: var(--muted-foreground);
 }
+
 .amount { font-size: 1.35rem; font-weight: 700; line-height: 1.2; white-space: nowrap; }
 .figure-late .amount { color: var(--late); }
 :is(.figure-idle, .figure-blocked) .amount { color: var(--wasted); }
