@@ -17,7 +17,7 @@
   --late: light-dark(#c4231a, #ff8178);
 }
 
-body { background: var(--page); font-variant-numeric: tabular-nums; }
+html, body { background: var(--page); font-variant-numeric: tabular-nums; }
 
 .panel {
   --background: var(--card);

@@ -45,7 +45,7 @@ pub view Summary() {
           match figure {
             :late => "{@late_names.join(", ")}"
             :waiting => if amount > 0 { "in {@orders_waiting.with_noun("order", "orders")}" }
-            else => "in these {desk.days_shown} days"
+            else => "over {desk.days_shown} days"
           }
         </dd>
       </div>
