@@ -32,6 +32,22 @@ test "a block is drawn from its loading to its finish" {
   expect tab.is_visible("Mon 1 Mar to Sun 7 Mar")
 }
 
+test "shifts and full plates are drawn to scale" {
+  tab = open_tab("/")
+  tab.click("1 week")
+
+  // Ana works from 06:00 to 14:00, and build 2 has 499 of Pollux's 729 cm².
+  drawn = [
+    (".lanes .staffed:first-child", "left: 3.571%; width: 4.762%"),
+    ("[aria-label='Ana works on Mon 1 Mar'] span", "left: 25%; width: 33.33"),
+    ("#build-2 .fill", "width: 68%"),
+  ]
+
+  for (selector, style) in drawn {
+    expect (tab.attribute(css(selector), "style") else "").contains(style)
+  }
+}
+
 test "a late order flags its due day and its build" {
   tab = open_tab("/")
   expect tab.name_of(css(".due.late")) == "Due: Heat sink, Thruster"

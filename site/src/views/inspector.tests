@@ -42,6 +42,12 @@ test "taking out two wheels gets the thrusters unloaded on Friday" {
   expect tab.texts(css(".amount"))[..2] == ["1", "25"]
 }
 
+test "the timeline names whoever is in when the build ends" {
+  tab = open_tab("/")
+  tab.click("Build 4")
+  expect tab.is_visible("Ana loads it") and tab.is_visible("Ben unloads it")
+}
+
 test "a build stays open when one of its parts leaves" {
   tab = open_tab("/")
   for _ in 0..3 { tab.click("Take out one Turbine wheel") }

@@ -17,6 +17,14 @@ test "the late order comes first, with its whole story" {
     == "Thruster | Apogee | Inconel | 4 | 4 in build 2 | Fri 5 Mar | Mon 8 Mar, 07:00 | 3 days late | $2,352.78"
 }
 
+test "an order isn't ready while a copy is waiting" {
+  tab = open_tab("/")
+  tab.click("Take out one Thruster")
+  tab.click("Orders")
+  expect tab.texts(css("tbody tr:first-child .places > *")) == ["3 in build 2", "1 waiting"]
+  expect first_row(tab).contains("| Fri 5 Mar |  | Waiting |")
+}
+
 test "an order's build opens on the calendar" {
   tab = open_orders()
   tab.click("5 in build 1")
