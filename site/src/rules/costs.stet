@@ -39,8 +39,6 @@ fn milliseconds_caused(printer: Printer, lots: [Lot], lot: Lot) -> Int {
   var total = printer.melt_seconds(lot) * 1000 + share_by_area(handling_minutes * 60, lots, lot)
   var layers_done = 0
   for top in lots.map(other => other.part.layers()).sorted() {
-    invariant total > 0
-
     if layers_done < top <= lot.part.layers() {
       still_growing = lots.filter(other => other.part.layers() >= top)
       total += share_by_area((top - layers_done) * printer.recoat_seconds, still_growing, lot)

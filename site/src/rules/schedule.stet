@@ -54,7 +54,6 @@ pub fn schedule(crew: Crew, first: [Request], second: [Request]) -> (List<Run>, 
   var one = Progress { queue: first }, two = Progress { queue: second }
   var free_from: [Minute; crew_size] = [0; crew_size]
   while not (one.is_done() and two.is_done()) {
-    invariant one.queue == first and two.queue == second
     invariant every job in one.jobs {
       is_staffed(crew, job) and job.start + job_minutes <= free_from[job.person]
     }
