@@ -6,7 +6,7 @@ It's a web page with no server, written in Stet. Stet's pages are experimental, 
 
     stet run --watch    # serves the page, and needs Node 22.15 or later
     stet prove          # proves the claims
-    stet test           # runs the tests, most of the page's in Chromium
+    stet test           # runs the tests, some of them in Chromium
     stet release        # writes the site to site/dist
 
 ## Using it
@@ -34,7 +34,7 @@ These are proved, for every plan:
 
 These are only tested:
 
-- That the queues are made from the plan rightly, so that each build is on the calendar once, in its turn and with its own length. Likewise finding an order's last build, and which weekday a date is.
+- That the queues are made from the plan rightly, so that each build is on the calendar once, in its turn and with its own length. Likewise finding an order's last build, and working out from someone's week and days off whether they work on a date.
 - That no printer waits while someone is free to see to it, which is compared with a slow model, and that scheduling always ends.
 - The melting times, the costs, the size of each share, and the idle and blocked hours.
 - That a drop makes the change that was meant, that nothing is added in the past, and that a file which breaks a rule is refused.
