@@ -107,10 +107,12 @@ fn put_in_slot(edit plan: Plan, calendar: Calendar, id: BuildId, slot: Slot) {
 // This leaves at least an hour to finish filling a build before it counts as started.
 fn soonest_load(now: Minute) -> Minute { (now.ceil_div(minutes_per_hour) + 1) * minutes_per_hour }
 
-// When a build shrinks or goes, those behind it move up. This stops them from moving into time that
-// has already passed. Holding one back can free someone to load another sooner, hence the loop.
+// When a build shrinks or goes, those behind it move up. This stops them from moving up to any
+// sooner than a new build could be loaded. Holding one back can free someone to load another
+// sooner, hence the loop.
 fn keep_out_of_the_past(edit plan: Plan, calendar: Calendar) {
-  limits = Map.of(calendar.bookings, it => (it.id, min(it.run.load.start, calendar.now)))
+  soonest = soonest_load(calendar.now)
+  limits = Map.of(calendar.bookings, it => (it.id, min(it.run.load.start, soonest)))
   loop {
     too_early = bookings_of(plan).filter_map(booking => {
       limit = try limits.get(booking.id)

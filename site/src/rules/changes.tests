@@ -1,4 +1,4 @@
-import ./fixtures { at, details, friday_build, monday, part }
+import ./fixtures { at, details, empty_plan, friday_build, monday, part }
 
 fn from_tray(count: Quantity, to: Destination, order: OrderId = 1) -> Change {
   :move_copies(Copies { order, from: :waiting, count }, to)
@@ -58,6 +58,41 @@ test "removing a build doesn't pull the next one into the past" {
   expect loads(apply(two_on_friday(), :remove_build(1), at(0, 0)).plan) == [(2, at(4, 8))]
   expect loads(apply(two_on_friday(), :remove_build(1), at(5, 0)).plan) == [(2, at(7, 8))]
   expect loads(apply(two_on_friday(), :remove_build(1), at(9, 0)).plan) == [(2, at(7, 9))]
+}
+
+// Build 1 is loaded at 08:00 on Monday and prints for 28 hours, with build 2 behind it.
+fn two_on_monday() -> Plan {
+  var plan = empty_plan()
+  order = plan.add_order(details(part(20, 324.0)), 3)
+  for _ in 0..2 {
+    build = plan.open_build(0, :steel, at(0, 0))
+    plan.place(order, build, 1)
+  }
+
+  plan
+}
+
+test "a build that moves up is still at least an hour away, so it can be filled" {
+  expect loads(two_on_monday()) == [(1, at(0, 8)), (2, at(1, 14))]
+  change: Change = each(
+    :remove_build(1),
+    :move_build(1, Slot { printer: 1, at: at(3, 0) }),
+    :move_copies(Copies { order: 1, from: :build(1), count: 1 }, :waiting),
+  )
+
+  plan = apply(two_on_monday(), change, at(0, 9)).plan
+  expect loads(plan)[0] == (2, at(0, 10))
+  expect apply(plan, from_tray(1, :build(2)), at(0, 9, minute: 2)).moved == 1
+}
+
+test "calling someone in doesn't have a build loaded at once" {
+  plan = apply(two_on_friday(), :toggle_day(0, monday + 5), at(5, 10, minute: 30)).plan
+  expect loads(plan) == [(1, at(4, 8)), (2, at(5, 12))]
+}
+
+test "a build that was already within the hour keeps its time" {
+  plan = apply(two_on_monday(), :remove_build(1), at(1, 13, minute: 30)).plan
+  expect loads(plan) == [(2, at(1, 14))]
 }
 
 type Few = Int where 1 <= it <= 3
