@@ -1,10 +1,13 @@
 // What will come of a plan: when each build runs, what it costs, and which orders are late.
 import ./clock { Day, Minute, day_of }
 import ./costs { Dollars }
+import ./crew { Crew, job_minutes }
 import ./orders { BuildId, Order, OrderId }
-import ./plan { Build, Plan, PrinterId }
-import ./printing { Estimate, Lot }
-import ./schedule { Request, Run, is_staffed }
+import ./plan { Build, Plan, PrinterId, copies_among }
+import ./printing { Estimate, Lot, Quantity }
+import ./schedule { Request, Run, carries_out, is_staffed, need_nobody_twice }
+
+part proofs/forecast
 
 // A build as it appears on the calendar.
 pub data Booking {
@@ -22,17 +25,65 @@ pub fn Booking.has_started(self, now: Minute) -> Bool { @run.load.start < now }
 
 // The first printer's builds in the order that they run, and then the second's.
 pub fn bookings_of(plan: Plan) -> List<Booking> {
+  // Every build is there once, in its turn.
+  claim are_in_turn(plan, result)
+  claim every build in plan.builds { result.count(booking => booking.id == build.id) == 1 }
+
+  claim every booking in result { shows_its_build(plan, booking) }
   claim every booking in result {
     is_staffed(plan.crew, booking.run.load) and is_staffed(plan.crew, booking.run.unload)
   }
 
+  claim every later in 0..result.size {
+    every earlier in 0..later { can_both_run(result[earlier], result[later]) }
+  }
+
   // What's on the calendar keeps the plan's rules too.
   claim every booking in result { suits_its_plate(plan, booking) }
+  claim every id, order in plan.orders {
+    result.sum(booking => copies_among(booking.lots, id)) + order.waiting == order.quantity
+  }
 
   first = plan.builds.filter(build => build.printer == 0)
   second = plan.builds.filter(build => build.printer == 1)
   runs = schedule.schedule(plan.crew, requests(plan, first), requests(plan, second))
-  book(plan, first, runs.0) + book(plan, second, runs.1)
+  bookings = book(plan, first, runs.0) + book(plan, second, runs.1)
+  proof each_build_once(plan, bookings)
+  prove every id, order in plan.orders {
+    bookings.sum(booking => copies_among(booking.lots, id)) + order.waiting == order.quantity
+  } by {
+    each_copy_once(plan, bookings, id)
+  }
+
+  bookings
+}
+
+spec fn are_in_turn(plan: Plan, bookings: [Booking]) -> Bool {
+  bookings.map(booking => booking.build)
+    == plan.builds.filter(it => it.printer == 0) + plan.builds.filter(it => it.printer == 1)
+}
+
+// A booking has its own build's parts, is timed and priced for those on its own printer, and prints
+// for just that long.
+spec fn shows_its_build(plan: Plan, booking: Booking) -> Bool {
+  printer = plan.printers[booking.build.printer]
+  run = booking.run
+  booking.id == booking.build.id
+    and plan.are_lots_of(booking.id, booking.lots)
+    and booking.estimate == printer.estimate(booking.lots)
+    and booking.cost == costs.machine_cost(printer, booking.lots)
+    and run.load.start >= booking.build.not_before
+    and run.finish == run.load.start + job_minutes + booking.estimate.minutes()
+    and run.unload.start >= run.finish
+}
+
+// A printer holds one build at a time, and nobody is at both printers at once.
+spec fn can_both_run(earlier: Booking, later: Booking) -> Bool {
+  if earlier.build.printer == later.build.printer {
+    earlier.run.unload.start + job_minutes <= later.run.load.start
+  } else {
+    need_nobody_twice(earlier.run, later.run)
+  }
 }
 
 spec fn suits_its_plate(plan: Plan, booking: Booking) -> Bool {
@@ -41,6 +92,13 @@ spec fn suits_its_plate(plan: Plan, booking: Booking) -> Bool {
 }
 
 fn requests(plan: Plan, queue: [Build]) -> List<Request> {
+  claim result.size == queue.size
+  claim every at, build in queue {
+    result[at].not_before == build.not_before
+      and result[at].print_minutes
+        == plan.printers[build.printer].estimate(plan.lots(build.id)).minutes()
+  }
+
   queue.map(build => {
     estimate = plan.printers[build.printer].estimate(plan.lots(build.id))
     Request { not_before: build.not_before, print_minutes: estimate.minutes() }
@@ -48,6 +106,13 @@ fn requests(plan: Plan, queue: [Build]) -> List<Request> {
 }
 
 fn book(plan: Plan, queue: [Build], runs: [Run]) -> List<Booking> {
+  proved require every build in queue { plan.builds.has(build) }
+  proved require carries_out(plan.crew, requests(plan, queue), runs)
+  claim result.size == queue.size
+  claim every at, booking in result { booking.build == queue[at] and booking.run == runs[at] }
+  claim every booking in result { shows_its_build(plan, booking) }
+  claim every booking in result { suits_its_plate(plan, booking) }
+
   List.filled_by(queue.size, at => {
     build = queue[at]
     printer = plan.printers[build.printer]

@@ -74,7 +74,31 @@ pub fn Plan.free_area(self, build: Build) -> Int {
   @printers[build.printer].usable_area - area_of(@orders, build.id)
 }
 
+// How many of an order's copies the plan has in a build.
+pub spec fn Plan.copies(self, id: OrderId, build: BuildId) -> Int {
+  order = @orders.get(id) else return 0
+  order.placed.get(build) else 0
+}
+
+// How many of an order's copies are in these lots.
+pub spec fn copies_among(lots: [Lot], id: OrderId) -> Int {
+  lots.sum(lot => if lot.order == id { lot.copies } else { 0 })
+}
+
+// These lots are just what's in a build. Each is of its order's part, and has all the copies that
+// the order has there, and no order is left out or listed twice.
+pub spec fn Plan.are_lots_of(self, build: BuildId, lots: [Lot]) -> Bool {
+  are_right = every lot in lots {
+    @orders.get(lot.order) is some(order)
+      and lot.part == order.details.part
+      and order.placed.get(build) == lot.copies
+  }
+
+  are_right and every id, _ in @orders { copies_among(lots, id) == @copies(id, build) }
+}
+
 pub fn Plan.lots(self, build: BuildId) -> List<Lot> {
+  claim @are_lots_of(build, result)
   claim result.sum(lot => lot.area()) == area_of(@orders, build)
   claim every planned in @builds {
     planned.id != build or result.all(lot => lot.part.alloy == planned.alloy)
@@ -84,6 +108,9 @@ pub fn Plan.lots(self, build: BuildId) -> List<Lot> {
   for id, order in @orders {
     invariant lots.sum(lot => lot.area())
       == @orders.values()[..@orders.size - _rest.size()].sum(seen => seen.area_in(build))
+    invariant every other, _ in @orders {
+      copies_among(lots, other) == if _rest.has(other) { 0 } else { @copies(other, build) }
+    }
 
     copies = order.placed.get(build) else continue
     lots.push(Lot { order: id, part: order.details.part, copies })
@@ -152,11 +179,6 @@ pub fn Plan.take_back(edit self, id: OrderId, from: BuildId, count: Quantity) {
   edit order = @orders.get(id) else fail Refusal.gone
   if count > order.copies_in(:build(from)) { fail Refusal.gone }
   order.take_back(from, count)
-}
-
-spec fn Plan.copies(self, id: OrderId, build: BuildId) -> Int {
-  order = @orders.get(id) else return 0
-  order.placed.get(build) else 0
 }
 
 // Moves a build to a printer's queue, just ahead of another build, or else to the end.

@@ -23,6 +23,13 @@ spec fn can_both_happen(a: Job, b: Job) -> Bool {
   a.person != b.person or a.start + job_minutes <= b.start or b.start + job_minutes <= a.start
 }
 
+pub spec fn need_nobody_twice(a: Run, b: Run) -> Bool {
+  can_both_happen(a.load, b.load)
+    and can_both_happen(a.load, b.unload)
+    and can_both_happen(a.unload, b.load)
+    and can_both_happen(a.unload, b.unload)
+}
+
 // Each build in the queue gets a run of its full length, which is loaded and unloaded by someone
 // who's at work, and the printer takes nothing else until it has been unloaded.
 pub spec fn carries_out(crew: Crew, queue: [Request], runs: [Run]) -> Bool {
@@ -32,7 +39,7 @@ pub spec fn carries_out(crew: Crew, queue: [Request], runs: [Run]) -> Bool {
       and run.load.start >= queue[at].not_before
       and run.finish == run.load.start + job_minutes + queue[at].print_minutes
       and run.unload.start >= run.finish
-      and (at == 0 or run.load.start >= runs[at - 1].unload.start + job_minutes)
+      and every earlier in 0..at { run.load.start >= runs[earlier].unload.start + job_minutes }
   }
 }
 
@@ -43,12 +50,7 @@ pub fn schedule(crew: Crew, first: [Request], second: [Request]) -> (List<Run>, 
 
   // Nobody is at both printers at once.
   claim every a in result.0 {
-    every b in result.1 {
-      can_both_happen(a.load, b.load)
-        and can_both_happen(a.load, b.unload)
-        and can_both_happen(a.unload, b.load)
-        and can_both_happen(a.unload, b.unload)
-    }
+    every b in result.1 { need_nobody_twice(a, b) }
   }
 
   var one = Progress { queue: first }, two = Progress { queue: second }
@@ -100,7 +102,9 @@ type Progress { queue: List<Request>, jobs: List<Job> = [] }
       @jobs[2 * at + 1].start >= @jobs[2 * at].start + job_minutes + request.print_minutes
     }
   }
-  claim every at in 1..@jobs.size { @jobs[at].start >= @jobs[at - 1].start + job_minutes }
+  claim every later in 0..@jobs.size {
+    every earlier in 0..later { @jobs[later].start >= @jobs[earlier].start + job_minutes }
+  }
 
 fn Progress.is_done(self) -> Bool { @jobs.size == 2 * @queue.size }
 
