@@ -1,5 +1,5 @@
 // What will come of a plan: when each build runs, what it costs, and which orders are late.
-import ./clock { Day, Minute, day_of }
+import ./clock { Minute, day_of }
 import ./costs { Dollars }
 import ./crew { Crew, job_minutes }
 import ./orders { BuildId, Order, OrderId }
@@ -28,6 +28,7 @@ pub fn bookings_of(plan: Plan) -> List<Booking> {
   // Every build is there once, in its turn.
   claim are_in_turn(plan, result)
   claim every build in plan.builds { result.count(booking => booking.id == build.id) == 1 }
+  claim result.all_distinct(booking => booking.id)
 
   claim every booking in result { shows_its_build(plan, booking) }
   claim every booking in result {
@@ -130,29 +131,101 @@ pub fn Delivery.is_late(self) -> Bool { @days_late > 0 }
 pub data Forecast { bookings: List<Booking>, deliveries: Map<OrderId, Delivery> }
 
 pub fn Forecast.new(plan: Plan, now: Minute) -> Forecast {
+  claim result.bookings == bookings_of(plan)
+  claim every id, _ in result.deliveries { plan.orders.has(id) }
+  claim every id, order in plan.orders {
+    result.deliveries.get(id) is some(delivery) and foretells(delivery, order, result.bookings, now)
+  }
+
+  // A customer who'd be kept waiting is never missed, and there are no false alarms.
+  claim every id, order in plan.orders {
+    is_in_late_build = any booking in result.bookings { makes_late(booking, order) }
+    result.deliveries.get(id) is some(delivery)
+      and (delivery.days_late > 0)
+        == (is_in_late_build or (order.waiting > 0 and now >= deadline(order)))
+  }
+
   bookings = bookings_of(plan)
   unloaded = Map.of(bookings, booking => (booking.id, booking.run.unload.end()))
+  prove every booking in bookings {
+    unloaded.get(booking.id) is some(minute) and minute == unloaded_at(booking)
+  }
+
+  prove every build, minute in unloaded {
+    any it in bookings { it.id == build and unloaded_at(it) == minute }
+  }
+
+  prove every build in plan.builds { unloaded.has(build.id) }
   var deliveries = Map<OrderId, Delivery>()
   for id, order in plan.orders {
-    ready = order.placed.keys().filter_map(build => unloaded.get(build)).max()
-    deliveries[id] = Delivery { ready, days_late: days_late(order, ready, day_of(now)) }
+    invariant every done, _ in deliveries { plan.orders.has(done) }
+    invariant every done, seen in plan.orders {
+      _rest.has(done)
+        or (deliveries.get(done) is some(delivery) and foretells(delivery, seen, bookings, now))
+    }
+
+    ready = last_unloading(order, unloaded)
+    prove is_last_unloading(ready, order, bookings)
+    deliveries[id] = Delivery { ready, days_late: days_late(order, ready, now) }
   }
 
   Forecast { bookings, deliveries }
 }
 
+// An order is ready when the last of its builds has been unloaded, and late by the days from its
+// due day to then, or to today if that's later and copies are waiting.
+spec fn foretells(delivery: Delivery, order: Order, bookings: [Booking], now: Minute) -> Bool {
+  is_last_unloading(delivery.ready, order, bookings)
+    and delivery.days_late == days_overdue(order, delivery.ready, now)
+}
+
+spec fn is_last_unloading(ready: Minute?, order: Order, bookings: [Booking]) -> Bool {
+  last = ready else return order.placed.is_empty()
+  is_one_of_them = any it in bookings { order.placed.has(it.id) and unloaded_at(it) == last }
+  is_one_of_them and every it in bookings { not order.placed.has(it.id) or unloaded_at(it) <= last }
+}
+
+spec fn unloaded_at(booking: Booking) -> Int { booking.run.unload.start + job_minutes }
+
+spec fn days_overdue(order: Order, ready: Minute?, now: Minute) -> Int {
+  due = Int(order.details.due.day_number())
+  placed = if ready is some(last) { last.floor_div(1440) - due } else { 0 }
+  waiting = if order.waiting > 0 { now.floor_div(1440) - due } else { 0 }
+  max(0, max(placed, waiting))
+}
+
+// The midnight at the end of an order's due day.
+spec fn deadline(order: Order) -> Int { (Int(order.details.due.day_number()) + 1) * 1440 }
+
+// This build holds some of an order's copies, and isn't unloaded by the end of its due day.
+spec fn makes_late(booking: Booking, order: Order) -> Bool {
+  order.placed.has(booking.id) and unloaded_at(booking) >= deadline(order)
+}
+
+fn last_unloading(order: Order, unloaded: Map<BuildId, Minute>) -> Minute? {
+  claim every build, _ in order.placed {
+    if unloaded.get(build) is some(minute) { result is some(last) and minute <= last }
+  }
+
+  claim result is none or any build, _ in order.placed { unloaded.get(build) == result }
+
+  order.placed.keys().filter_map(build => unloaded.get(build)).max()
+}
+
 // An order is on time if it's all unloaded by the end of its due day. Copies that are still waiting
 // can't be ready before today.
-fn days_late(order: Order, ready: Minute?, today: Day) -> Int {
-  // A customer who'd be kept waiting is never missed, and there are no false alarms.
-  spec deadline = (Int(order.details.due.day_number()) + 1) * 1440
-  spec comes_out_late = ready is some(unloaded) and unloaded >= deadline
-  claim (result > 0) == (comes_out_late or (order.waiting > 0 and today * 1440 >= deadline))
+fn days_late(order: Order, ready: Minute?, now: Minute) -> Int {
+  spec comes_out_late = ready is some(unloaded) and unloaded >= deadline(order)
+  claim (result > 0) == (comes_out_late or (order.waiting > 0 and now >= deadline(order)))
+  claim result == days_overdue(order, ready, now)
 
-  due: Day = order.details.due.day_number()
-  placed_by = ready.map(minute => day_of(minute)) else due
-  waiting_by = if order.waiting > 0 { today } else { due }
-  max(0, max(placed_by, waiting_by) - due)
+  placed = ready.map(minute => days_past_due(order, minute)) else 0
+  waiting = if order.waiting > 0 { days_past_due(order, now) } else { 0 }
+  max(placed, waiting)
+}
+
+fn days_past_due(order: Order, minute: Minute) -> Int {
+  max(0, day_of(minute) - order.details.due.day_number())
 }
 
 pub fn Forecast.booking(self, id: BuildId) -> Booking? { @bookings.first_where(it => it.id == id) }
@@ -166,15 +239,23 @@ pub fn Forecast.delivery(self, id: OrderId) -> Delivery {
 }
 
 pub fn Forecast.late_orders(self) -> List<OrderId> {
+  claim every id, delivery in @deliveries { result.has(id) == (delivery.days_late > 0) }
+
   @deliveries.keys().filter(id => @delivery(id).is_late())
 }
 
 // Whether this build comes out of its printer too late for one of the orders in it.
 pub fn Booking.is_late_for(self, order: Order) -> Bool {
-  day_of(@run.unload.end()) > order.details.due.day_number()
+  claim if order.placed.has(@id) { result == makes_late(self, order) }
+
+  days_past_due(order, @run.unload.end()) > 0
 }
 
 pub fn Booking.is_late(self, plan: Plan) -> Bool {
+  claim if plan.are_lots_of(@id, @lots) {
+    result == any _, order in plan.orders { makes_late(self, order) }
+  }
+
   @lots.any(lot => @is_late_for(plan.orders[lot.order]))
 }
 

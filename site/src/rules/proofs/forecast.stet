@@ -6,6 +6,7 @@ proof fn each_build_once(plan: Plan, bookings: [Booking]) {
   require are_in_turn(plan, bookings)
   require every booking in bookings { booking.id == booking.build.id }
   claim every build in plan.builds { bookings.count(booking => booking.id == build.id) == 1 }
+  claim bookings.all_distinct(booking => booking.id)
 
   builds = bookings.map(booking => booking.build)
   permutation_partition(plan.builds, it => it.printer == 0, it => it.printer == 1)
