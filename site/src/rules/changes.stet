@@ -1,10 +1,10 @@
 // Everything that a person can do to a plan. A change is a value, so the same one can be previewed
 // during a drag, weighed against others, and then made.
 import ./clock { Day, Minute, day_of, minutes_per_hour, start_of }
-import ./crew { PersonId, Shift, Week }
+import ./crew { Person, PersonId, Shift, Week }
 import ./forecast { Booking, bookings_of }
-import ./orders { BuildId, Details, OrderId, Place }
-import ./plan { Plan, PrinterId, Refusal }
+import ./orders { BuildId, Details, Order, OrderId, Place, is_same_order }
+import ./plan { Plan, PrinterId, Refusal, differ_only_at, empties_only, has_same_workshop }
 import ./printing { Printer, Quantity }
 
 // A point on one printer's row of the calendar.
@@ -29,7 +29,116 @@ pub type Change =
 pub data Outcome { plan: Plan, build: BuildId? = none, moved: Int = 0 }
 
 pub fn apply(before: Plan, change: Change, now: Minute) -> Outcome fails Refusal {
+  claim if succeeds { changes_orders_as_asked(before, change, result) }
+  claim if succeeds { changes_workshop_as_asked(before, change, result.plan) }
+
+  // Only editing or deleting an order changes what was ordered, or how many.
+  claim if succeeds {
+    every id, order in before.orders {
+      is_edited_by(change, id) or still_orders(result.plan, id, order)
+    }
+  }
+
+  // A build that has been loaded takes no more parts.
+  claim if succeeds {
+    every booking in bookings_of(before) {
+      booking.run.load.start >= now or gains_nothing(before, result.plan, booking.id)
+    }
+  }
+
   calendar = Calendar { bookings: bookings_of(before), now }
+  var outcome = carry_out(before, change, calendar)
+  outcome.plan.drop_empty_builds()
+  keep_out_of_the_past(edit outcome.plan, calendar)
+  outcome
+}
+
+spec fn changes_orders_as_asked(before: Plan, change: Change, outcome: Outcome) -> Bool {
+  (was, orders) = (before.orders, outcome.plan.orders)
+  match change {
+    :move_copies(copies, to) => differ_only_at(was, orders, copies.order)
+      and is_destination(before, to, outcome.build)
+      and 1 <= outcome.moved <= copies.count
+      and was.get(copies.order) is some(earlier)
+      and orders.get(copies.order) is some(order)
+      and has_moved(earlier, order, copies.from, outcome.build, outcome.moved)
+    :add_order(details, quantity) => any id, order in orders {
+      not was.has(id) and differ_only_at(was, orders, id) and order == Order(details, quantity)
+    }
+    :edit_order(id, details, quantity) => differ_only_at(was, orders, id)
+      and was.get(id) is some(earlier)
+      and orders.get(id) is some(order)
+      and order.details == details
+      and order.quantity == quantity
+      and identical(order.placed, earlier.placed)
+    :remove_order(id) => differ_only_at(was, orders, id) and not orders.has(id)
+    :remove_build(id) => empties_only(was, orders, id)
+    else => identical(orders, was)
+  }
+}
+
+spec fn is_destination(before: Plan, to: Destination, build: BuildId?) -> Bool {
+  match to {
+    :waiting => build is none
+    :build(id) => build == id
+    :new_build(_) => build is some(id) and every other in before.builds { other.id != id }
+  }
+}
+
+// An order's waiting copies are the rest of its quantity, so this settles those too.
+spec fn has_moved(before: Order, after: Order, from: Place, to: BuildId?, count: Int) -> Bool {
+  is_same_order(before, after) and every id: BuildId {
+    taken = if from == :build(id) { count } else { 0 }
+    added = if to == id { count } else { 0 }
+    after.copies_in(:build(id)) == before.copies_in(:build(id)) - taken + added
+  }
+}
+
+spec fn changes_workshop_as_asked(before: Plan, change: Change, after: Plan) -> Bool {
+  are_printers_right = every id, printer in after.printers {
+    printer
+      == if change is :set_printer(chosen, wanted) and chosen == id {
+        wanted
+      } else {
+        before.printers[id]
+      }
+  }
+
+  are_printers_right and every id, person in after.crew {
+    was = before.crew[id]
+    match change {
+      :toggle_day(chosen, day) if chosen == id => person.is_toggled(was, day)
+      :set_person(chosen, name, shift, week) if chosen == id => person
+        == Person { ..was, name, shift, week }
+      else => person == was
+    }
+  }
+}
+
+spec fn is_edited_by(change: Change, id: OrderId) -> Bool {
+  match change {
+    :edit_order(edited, _, _) | :remove_order(edited) => edited == id
+    else => false
+  }
+}
+
+pub spec fn still_orders(plan: Plan, id: OrderId, order: Order) -> Bool {
+  plan.orders.get(id) is some(kept) and is_same_order(order, kept)
+}
+
+spec fn gains_nothing(before: Plan, after: Plan, build: BuildId) -> Bool {
+  every id: OrderId { after.copies(id, build) <= before.copies(id, build) }
+}
+
+fn carry_out(before: Plan, change: Change, calendar: Calendar) -> Outcome {
+  claim if succeeds { changes_orders_as_asked(before, change, result) }
+  claim if succeeds { changes_workshop_as_asked(before, change, result.plan) }
+  claim if succeeds {
+    every build in before.builds {
+      not calendar.has_started(build.id) or gains_nothing(before, result.plan, build.id)
+    }
+  }
+
   var outcome = Outcome { plan: copy before }
   match change {
     :move_copies(copies, to) => outcome = move_copies(outcome.plan, calendar, copies, to)
@@ -43,13 +152,11 @@ pub fn apply(before: Plan, change: Change, now: Minute) -> Outcome fails Refusal
     :remove_order(id) => outcome.plan.remove_order(id)
     :toggle_day(person, day) => outcome.plan.crew[person].toggle(day)
     :set_person(id, name, shift, week) => {
-      outcome.plan.crew[id] = crew.Person { ..before.crew[id], name, shift, week }
+      outcome.plan.crew[id] = Person { ..before.crew[id], name, shift, week }
     }
     :set_printer(id, printer) => outcome.plan.set_printer(id, printer)
   }
 
-  outcome.plan.drop_empty_builds()
-  keep_out_of_the_past(edit outcome.plan, calendar)
   outcome
 }
 
@@ -62,6 +169,13 @@ fn Calendar.has_started(self, id: BuildId) -> Bool {
 
 // Moves as many of the copies as will fit, and leaves the rest where they were.
 fn move_copies(take plan: Plan, calendar: Calendar, copies: Copies, to: Destination) -> Outcome {
+  claim if succeeds {
+    changes_orders_as_asked(plan, :move_copies(copies, to), result)
+  }
+
+  claim if succeeds { has_same_workshop(plan, result.plan) }
+  claim if to is :build(id) and calendar.has_started(id) { fails }
+
   part = copy plan.order(copies.order).details.part
   build: BuildId? = match to {
     :waiting => none
@@ -92,6 +206,8 @@ fn room_for(plan: Plan, part: printing.Part, id: BuildId) -> Int {
 // The build goes ahead of those whose middles are later than the slot, unless they've started, and
 // is loaded as early as it can be from the slot's day on.
 fn put_in_slot(edit plan: Plan, calendar: Calendar, id: BuildId, slot: Slot) {
+  claim identical(plan.orders, old plan.orders) and has_same_workshop(old plan, plan)
+
   if day_of(slot.at) < day_of(calendar.now) { fail Refusal.past }
   next: read Booking? = calendar.bookings.first_where(other => {
     other.id != id
@@ -111,6 +227,8 @@ fn soonest_load(now: Minute) -> Minute { (now.ceil_div(minutes_per_hour) + 1) * 
 // sooner than a new build could be loaded. Holding one back can free someone to load another
 // sooner, hence the loop.
 fn keep_out_of_the_past(edit plan: Plan, calendar: Calendar) {
+  claim identical(plan.orders, old plan.orders) and has_same_workshop(old plan, plan)
+
   soonest = soonest_load(calendar.now)
   limits = Map.of(calendar.bookings, it => (it.id, min(it.run.load.start, soonest)))
   loop {

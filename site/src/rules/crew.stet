@@ -32,10 +32,7 @@ pub fn Person.works_on(self, day: Day) -> Bool { @exceptions.get(day) else @usua
 
 // Turns a working day into a day off, or a free day into an extra shift.
 pub fn Person.toggle(edit self, day: Day) {
-  claim @works_on(day) != old @works_on(day)
-  claim every other: Int {
-    other == day or @works_on(other) == (old self).works_on(other)
-  }
+  claim @is_toggled(old self, day)
 
   will_work = not @works_on(day)
   if will_work == @usually_works_on(day) {
@@ -43,6 +40,13 @@ pub fn Person.toggle(edit self, day: Day) {
   } else {
     @exceptions[day] = will_work
   }
+}
+
+// This person differs from `was` only in whether they work on one day.
+pub spec fn Person.is_toggled(self, was: Person, day: Day) -> Bool {
+  (@name, @shift, @week) == (was.name, was.shift, was.week)
+    and @works_on(day) != was.works_on(day)
+    and every other: Int { other == day or @works_on(other) == was.works_on(other) }
 }
 
 // Whether this person is at work for the whole of a job that begins at `start`.

@@ -29,6 +29,7 @@ pub fn bookings_of(plan: Plan) -> List<Booking> {
   claim are_in_turn(plan, result)
   claim every build in plan.builds { result.count(booking => booking.id == build.id) == 1 }
   claim result.all_distinct(booking => booking.id)
+  claim every booking in result { plan.builds.has(booking.build) }
 
   claim every booking in result { shows_its_build(plan, booking) }
   claim every booking in result {

@@ -35,6 +35,11 @@ pub fn Order.new(details: Details, quantity: Quantity) -> Order {
   Order { details, quantity, waiting: quantity, placed: Map() }
 }
 
+// The same thing is ordered, and as many of it, wherever the copies are.
+pub spec fn is_same_order(one: Order, other: Order) -> Bool {
+  one.details == other.details and one.quantity == other.quantity
+}
+
 pub fn Order.copies_in(self, place: Place) -> Int {
   match place {
     :waiting => @waiting

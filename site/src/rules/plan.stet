@@ -3,7 +3,7 @@
 import json { Json }
 import ./clock { Minute }
 import ./crew { Crew }
-import ./orders { BuildId, Details, Order, OrderId }
+import ./orders { BuildId, Details, Order, OrderId, is_same_order }
 import ./printing { Alloy, Lot, Printer, Quantity }
 
 pub const printer_count = 2
@@ -12,6 +12,8 @@ pub type PrinterId = Int where 0 <= it < printer_count
 
 // This reaches a million years each way. It only stops a damaged file from overflowing a sum.
 pub type Earliest = Minute where -(1 << 39) <= it <= 1 << 39
+
+pub type Orders = Map<OrderId, Order>
 
 pub data Build { key id: BuildId, printer: PrinterId, alloy: Alloy, not_before: Earliest }
 
@@ -119,9 +121,36 @@ pub fn Plan.lots(self, build: BuildId) -> List<Lot> {
   lots
 }
 
+pub spec fn has_same_workshop(before: Plan, after: Plan) -> Bool {
+  identical(after.crew, before.crew) and after.printers == before.printers
+}
+
+// No order but this one is added, changed or removed.
+pub spec fn differ_only_at(before: Orders, after: Orders, id: OrderId) -> Bool {
+  every other: OrderId {
+    other == id or identical(after.get(other), before.get(other))
+  }
+}
+
+// Nothing about an order differs, except perhaps how many of its copies are in one build, and so
+// how many wait.
+spec fn differs_only_in(before: Order?, after: Order?, build: BuildId) -> Bool {
+  (some(was), some(order)) = (before, after) else return before is none and after is none
+  is_same_order(was, order) and every other: BuildId {
+    other == build or order.placed.get(other) == was.placed.get(other)
+  }
+}
+
+// One build's copies have all gone back to wait, and nothing else has changed.
+pub spec fn empties_only(before: Orders, after: Orders, build: BuildId) -> Bool {
+  is_empty = every _, order in after { not order.placed.has(build) }
+  is_empty and every id: OrderId { differs_only_in(before.get(id), after.get(id), build) }
+}
+
 pub fn Plan.add_order(edit self, details: Details, quantity: Quantity) -> ignorable OrderId {
+  claim @orders.get(result) == Order(details, quantity) and not (old @orders).has(result)
   claim @orders.get(result) is some(added) and added.waiting == quantity
-  claim every id, other in old @orders { @orders.get(id) == other }
+  claim differ_only_at(old @orders, @orders, result)
 
   @orders[@next_order] = Order(details, quantity)
   @next_order += 1
@@ -144,7 +173,8 @@ pub fn Plan.open_build(
 pub fn Plan.place(edit self, id: OrderId, into: BuildId, count: Quantity) {
   claim if fails { identical(self, old self) }
   claim if succeeds { @copies(id, into) == old @copies(id, into) + count }
-  claim every other, order in old @orders { other == id or @orders.get(other) == order }
+  claim differ_only_at(old @orders, @orders, id)
+  claim differs_only_in((old @orders).get(id), @orders.get(id), into)
 
   // Copies that suit a build and fit in it are never refused.
   claim if (old @orders).get(id) is some(order) and count <= order.waiting {
@@ -175,6 +205,8 @@ pub fn Plan.take_back(edit self, id: OrderId, from: BuildId, count: Quantity) {
   claim if fails { identical(self, old self) }
   claim succeeds == (count <= old @copies(id, from))
   claim if succeeds { @copies(id, from) == old @copies(id, from) - count }
+  claim differ_only_at(old @orders, @orders, id)
+  claim differs_only_in((old @orders).get(id), @orders.get(id), from)
 
   edit order = @orders.get(id) else fail Refusal.gone
   if count > order.copies_in(:build(from)) { fail Refusal.gone }
@@ -199,8 +231,22 @@ pub fn Plan.hold_until(edit self, id: BuildId, not_before: Earliest) {
 
 // Removes a build. Its copies go back to wait.
 pub fn Plan.remove_build(edit self, id: BuildId) {
+  claim if succeeds { empties_only(old @orders, @orders, id) }
+  claim has_same_workshop(old self, self)
+
   lots = @lots(@build(id).id)
-  for lot in lots { @take_back(lot.order, id, lot.copies) }
+  for at, lot in lots {
+    invariant every order: OrderId {
+      differs_only_in((old @orders).get(order), @orders.get(order), id)
+    }
+
+    invariant every order, _ in old @orders {
+      @copies(order, id) == (old self).copies(order, id) - copies_among(lots[..at], order)
+    }
+
+    @take_back(lot.order, id, lot.copies)
+  }
+
   @drop_empty_builds()
 }
 
@@ -212,7 +258,7 @@ pub fn Plan.drop_empty_builds(edit self) {
 
 // Removes an order, along with its copies in every build.
 pub fn Plan.remove_order(edit self, id: OrderId) {
-  claim every other, order in old @orders { other == id or @orders.get(other) == order }
+  claim differ_only_at(old @orders, @orders, id) and not @orders.has(id)
 
   _ = @orders.swap_remove(id) else fail Refusal.gone
 }
