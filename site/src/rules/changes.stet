@@ -4,7 +4,7 @@ import ./clock { Day, Minute, day_of, minutes_per_hour, start_of }
 import ./crew { Person, PersonId, Shift, Week }
 import ./forecast { Booking, bookings_of }
 import ./orders { BuildId, Details, Order, OrderId, Place, is_same_order }
-import ./plan { Plan, PrinterId, Refusal, differ_only_at, empties_only, has_same_workshop }
+import ./plan { Build, Plan, PrinterId, Refusal, differ_only_at, empties_only, has_same_workshop }
 import ./printing { Printer, Quantity }
 
 // A point on one printer's row of the calendar.
@@ -31,6 +31,7 @@ pub data Outcome { plan: Plan, build: BuildId? = none, moved: Int = 0 }
 pub fn apply(before: Plan, change: Change, now: Minute) -> Outcome fails Refusal {
   claim if succeeds { changes_orders_as_asked(before, change, result) }
   claim if succeeds { changes_workshop_as_asked(before, change, result.plan) }
+  claim if succeeds { changes_builds_as_asked(before, change, result, now) }
 
   // Only editing or deleting an order changes what was ordered, or how many.
   claim if succeeds {
@@ -46,9 +47,25 @@ pub fn apply(before: Plan, change: Change, now: Minute) -> Outcome fails Refusal
     }
   }
 
+  // No build is added or brought forward to within an hour from now, or into the past.
+  claim if succeeds {
+    gives_notice(bookings_of(before), bookings_of(result.plan), now)
+  }
+
+  // Waiting copies that suit a build are never refused, and as many go as will fit.
+  claim if change is :move_copies(copies, :build(id)) {
+    every booking in bookings_of(before) {
+      is_open = booking.id == id and booking.run.load.start >= now
+      if is_open and fitting(before, copies, booking.build) > 0 {
+        succeeds and result.moved == fitting(before, copies, booking.build)
+      }
+    }
+  }
+
   calendar = Calendar { bookings: bookings_of(before), now }
   var outcome = carry_out(before, change, calendar)
   outcome.plan.drop_empty_builds()
+  prove changes_builds_as_asked(before, change, outcome, now)
   keep_out_of_the_past(edit outcome.plan, calendar)
   outcome
 }
@@ -115,6 +132,53 @@ spec fn changes_workshop_as_asked(before: Plan, change: Change, after: Plan) -> 
   }
 }
 
+// A build that's dropped in a slot goes there, and each of the others stays on its printer and
+// isn't let start any sooner.
+spec fn changes_builds_as_asked(
+  before: Plan,
+  change: Change,
+  outcome: Outcome,
+  now: Minute,
+) -> Bool {
+  every build in outcome.plan.builds {
+    match change {
+      :move_build(id, slot) if build.id == id => is_in_slot(build, slot, now)
+      :move_copies(_, :new_build(slot)) if outcome.build == build.id => is_in_slot(build, slot, now)
+      else => any was in before.builds { stays_put(was, build) }
+    }
+  }
+}
+
+spec fn is_in_slot(build: Build, slot: Slot, now: Minute) -> Bool {
+  build.printer == slot.printer
+    and build.not_before >= slot.at.floor_div(1440) * 1440
+    and build.not_before >= now + 60
+}
+
+spec fn stays_put(was: Build, build: Build) -> Bool {
+  (build.id, build.printer, build.alloy) == (was.id, was.printer, was.alloy)
+    and build.not_before >= was.not_before
+}
+
+pub spec fn gives_notice(before: [Booking], after: [Booking], now: Minute) -> Bool {
+  every booking in after {
+    start = booking.run.load.start
+    start >= now + 60 or any was in before { was.id == booking.id and was.run.load.start <= start }
+  }
+}
+
+// How many of some waiting copies a build has room for. It's 0 if they don't suit it or aren't
+// waiting.
+spec fn fitting(plan: Plan, copies: Copies, build: Build) -> Int {
+  order = plan.orders.get(copies.order) else return 0
+  part = order.details.part
+  if copies.from != :waiting or copies.count > order.waiting or part.alloy != build.alloy {
+    return 0
+  }
+
+  min(copies.count, plan.free_area(build) / part.footprint)
+}
+
 spec fn is_edited_by(change: Change, id: OrderId) -> Bool {
   match change {
     :edit_order(edited, _, _) | :remove_order(edited) => edited == id
@@ -136,6 +200,18 @@ fn carry_out(before: Plan, change: Change, calendar: Calendar) -> Outcome {
   claim if succeeds {
     every build in before.builds {
       not calendar.has_started(build.id) or gains_nothing(before, result.plan, build.id)
+    }
+  }
+
+  claim if succeeds {
+    changes_builds_as_asked(before, change, result, calendar.now)
+  }
+
+  claim if change is :move_copies(copies, :build(id)) and not calendar.has_started(id) {
+    every build in before.builds {
+      if build.id == id and fitting(before, copies, build) > 0 {
+        succeeds and result.moved == fitting(before, copies, build)
+      }
     }
   }
 
@@ -175,6 +251,17 @@ fn move_copies(take plan: Plan, calendar: Calendar, copies: Copies, to: Destinat
 
   claim if succeeds { has_same_workshop(plan, result.plan) }
   claim if to is :build(id) and calendar.has_started(id) { fails }
+  claim if succeeds {
+    changes_builds_as_asked(plan, :move_copies(copies, to), result, calendar.now)
+  }
+
+  claim if to is :build(id) and not calendar.has_started(id) {
+    every target in plan.builds {
+      if target.id == id and fitting(plan, copies, target) > 0 {
+        succeeds and result.moved == fitting(plan, copies, target)
+      }
+    }
+  }
 
   part = copy plan.order(copies.order).details.part
   build: BuildId? = match to {
@@ -207,6 +294,15 @@ fn room_for(plan: Plan, part: printing.Part, id: BuildId) -> Int {
 // is loaded as early as it can be from the slot's day on.
 fn put_in_slot(edit plan: Plan, calendar: Calendar, id: BuildId, slot: Slot) {
   claim identical(plan.orders, old plan.orders) and has_same_workshop(old plan, plan)
+  claim if succeeds {
+    every build in plan.builds {
+      if build.id == id {
+        is_in_slot(build, slot, calendar.now)
+      } else {
+        (old plan.builds).has(build)
+      }
+    }
+  }
 
   if day_of(slot.at) < day_of(calendar.now) { fail Refusal.past }
   next: read Booking? = calendar.bookings.first_where(other => {
@@ -227,19 +323,42 @@ fn soonest_load(now: Minute) -> Minute { (now.ceil_div(minutes_per_hour) + 1) * 
 // sooner than a new build could be loaded. Holding one back can free someone to load another
 // sooner, hence the loop.
 fn keep_out_of_the_past(edit plan: Plan, calendar: Calendar) {
-  claim identical(plan.orders, old plan.orders) and has_same_workshop(old plan, plan)
+  proved require every build in plan.builds {
+    build.not_before >= calendar.now + 60 or any was in calendar.bookings { was.id == build.id }
+  }
+
+  claim succeeds and only_holds_back(old plan, plan)
+  claim gives_notice(calendar.bookings, bookings_of(plan), calendar.now)
 
   soonest = soonest_load(calendar.now)
   limits = Map.of(calendar.bookings, it => (it.id, min(it.run.load.start, soonest)))
   loop {
-    too_early = bookings_of(plan).filter_map(booking => {
-      limit = try limits.get(booking.id)
-      if booking.run.load.start < limit { some((booking.id, limit)) } else { none }
+    invariant only_holds_back(old plan, plan)
+
+    too_early = bookings_of(plan).filter(booking => {
+      limits.get(booking.id) is some(limit) and booking.run.load.start < limit
     })
 
     if too_early.is_empty() { return }
-    for (id, limit) in too_early { plan.hold_until(id, limit) }
+    prove every booking in too_early {
+      any was in old plan.builds {
+        was.id == booking.id and limits.get(was.id) is some(limit) and was.not_before <= limit
+      }
+    }
+
+    for booking in too_early {
+      invariant only_holds_back(old plan, plan)
+
+      plan.hold_until(booking.id, limits[booking.id])
+    }
   }
+}
+
+spec fn only_holds_back(before: Plan, after: Plan) -> Bool {
+  identical(after.orders, before.orders)
+    and has_same_workshop(before, after)
+    and after.builds.size == before.builds.size
+    and every at, build in after.builds { stays_put(before.builds[at], build) }
 }
 
 // Each order's waiting copies, with those that are due soonest first.
