@@ -42,6 +42,7 @@ pub fn shares(printer: Printer, lots: [Lot]) -> List<Dollars> {
   cost = machine_cost(printer, lots)
   split = cost.split_by_weights(weights) else panic("every lot takes some time")
   prove every at, lot in lots { weights[at] == time_caused(printer, lots, lot) }
+  prove every weight in weights { weight > 0 }
   prove weights.sum() == lots.sum(lot => time_caused(printer, lots, lot))
   prove every at, weight in weights {
     is_within_a_cent(split[at].units, cost.units, weight, weights.sum())

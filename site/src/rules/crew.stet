@@ -49,10 +49,17 @@ pub spec fn Person.is_toggled(self, was: Person, day: Day) -> Bool {
     and every other: Int { other == day or @works_on(other) == was.works_on(other) }
 }
 
-// Whether this person is at work for the whole of a job that begins at `start`.
+// Whether this person is at work for the whole of a job that begins at `start`. It shares none of
+// the code's helpers, so that a slip in one of those is caught. Day 0 was a Thursday.
 pub spec fn Person.is_there_for(self, start: Minute) -> Bool {
-  time_of_day = start.floor_mod(minutes_per_day)
-  @works_on(day_of(start)) and @shift.from <= time_of_day and time_of_day + job_minutes <= @shift.to
+  (day, time_of_day) = (start.floor_div(1440), start.floor_mod(1440))
+  is_working_day = if @exceptions.get(day) is some(is_in) {
+    is_in
+  } else {
+    @week[(day + 3).floor_mod(7)]
+  }
+
+  is_working_day and @shift.from <= time_of_day and time_of_day + job_minutes <= @shift.to
 }
 
 // The first moment, from `ready` on, at which this person could begin a job and see it through.

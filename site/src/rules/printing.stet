@@ -47,18 +47,35 @@ pub fn Lot.area(self) -> Int { @part.footprint * @copies }
 // A Decimal(1) counts in tenths, and a tenth of a cubic centimeter is 100 cubic millimeters.
 pub fn Lot.cubic_mm(self) -> Int { @part.volume.units * 100 * @copies }
 
-pub fn Part.layers(self) -> Int { (@height * 1000).ceil_div(@alloy.layer_microns) }
+pub fn Part.layers(self) -> Int {
+  // It's the fewest that reach the top.
+  claim (result - 1) * @alloy.layer_microns < @height * 1000 <= result * @alloy.layer_microns
+
+  (@height * 1000).ceil_div(@alloy.layer_microns)
+}
 
 pub fn Printer.melt_seconds(self, lot: Lot) -> Int {
   claim result > 0
 
+  // It's the fewest seconds in which the lasers melt every copy.
+  claim @melts_within(lot, result) and not @melts_within(lot, result - 1)
+
   (lot.cubic_mm() * 3600 * 100).ceil_div(@lasers * @melt_percent * lot.part.alloy.melt_rate)
+}
+
+spec fn Printer.melts_within(self, lot: Lot, seconds: Int) -> Bool {
+  melted = seconds * lot.part.alloy.melt_rate * @lasers * @melt_percent / (3600 * 100)
+  melted >= lot.copies * lot.part.volume.units * 100
 }
 
 // Where a build's printing time goes.
 pub data Estimate { layers: Int, layer_seconds: Int, melt_seconds: Int }
 
-pub fn Estimate.minutes(self) -> Int { (@layer_seconds + @melt_seconds).ceil_div(60) }
+pub fn Estimate.minutes(self) -> Int {
+  claim (result - 1) * 60 < @layer_seconds + @melt_seconds <= result * 60
+
+  (@layer_seconds + @melt_seconds).ceil_div(60)
+}
 
 // Powder is spread once for each layer, however many parts share it, but all their metal has to be
 // melted.
