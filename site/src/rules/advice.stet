@@ -1,10 +1,11 @@
 // Suggests where waiting copies could go. It only proposes changes, which the plan checks like any
 // others, so bad advice can't break a rule.
-import ./changes { Change, Copies, Destination, Slot, waiting_copies }
+import ./changes { Change, Copies, Destination, Slot, still_orders, waiting_copies }
 import ./clock { Minute, minutes_per_day }
 import ./effects { Effect }
 import ./forecast { Forecast }
-import ./plan { Plan, PrinterId }
+import ./orders { BuildId }
+import ./plan { Plan, PrinterId, has_same_workshop }
 
 // This keeps one request for a whole plan to a few seconds at worst.
 const most_placements = 40
@@ -17,6 +18,8 @@ pub type Rank = (Int, Int, Minute)
 
 // The places that could take some of these copies, with the best first.
 pub fn options(plan: Plan, copies: Copies, now: Minute) -> List<Option> {
+  claim every option in result { option.change is :move_copies(moved, _) and moved == copies }
+
   before = Forecast(plan, now)
   var found = List<Option>()
   for destination in destinations(plan, before, copies, now) {
@@ -72,7 +75,12 @@ fn openings(outlook: Forecast, printer: PrinterId, now: Minute) -> List<Slot> {
 
 // Takes the best option for the most urgent waiting copies, again and again.
 pub fn place_all(take plan: Plan, now: Minute) -> Plan {
+  // It changes no order, takes no copy out of a build, and leaves the people and printers alone.
+  claim only_places(plan, result)
+
   for _ in 0..most_placements {
+    invariant only_places(old plan, plan)
+
     change = next_placement(plan, now) else break
     plan = (changes.apply(plan, change, now) catch _ { panic("an option was refused") }).plan
   }
@@ -80,7 +88,17 @@ pub fn place_all(take plan: Plan, now: Minute) -> Plan {
   plan
 }
 
+spec fn only_places(before: Plan, after: Plan) -> Bool {
+  adds_no_order = every id, _ in after.orders { before.orders.has(id) }
+  has_same_workshop(before, after) and adds_no_order and every id, order in before.orders {
+    still_orders(after, id, order)
+      and every build: BuildId { after.copies(id, build) >= before.copies(id, build) }
+  }
+}
+
 fn next_placement(plan: Plan, now: Minute) -> Change? {
+  claim if result is some(change) { change is :move_copies(moved, _) and moved.from == :waiting }
+
   for copies in waiting_copies(plan) {
     if options(plan, copies, now).first() is some(best) { return best.change }
   }

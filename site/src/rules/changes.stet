@@ -112,24 +112,21 @@ spec fn has_moved(before: Order, after: Order, from: Place, to: BuildId?, count:
 }
 
 spec fn changes_workshop_as_asked(before: Plan, change: Change, after: Plan) -> Bool {
-  are_printers_right = every id, printer in after.printers {
-    printer
-      == if change is :set_printer(chosen, wanted) and chosen == id {
-        wanted
-      } else {
-        before.printers[id]
-      }
+  match change {
+    :toggle_day(id, day) =>
+      changes_only_person(before, after, id) and after.crew[id].is_toggled(before.crew[id], day)
+    :set_person(id, name, shift, week) => changes_only_person(before, after, id)
+      and after.crew[id] == Person { ..before.crew[id], name, shift, week }
+    :set_printer(id, printer) => identical(after.crew, before.crew)
+      and after.printers[id] == printer
+      and after.printers[1 - id] == before.printers[1 - id]
+    else => has_same_workshop(before, after)
   }
+}
 
-  are_printers_right and every id, person in after.crew {
-    was = before.crew[id]
-    match change {
-      :toggle_day(chosen, day) if chosen == id => person.is_toggled(was, day)
-      :set_person(chosen, name, shift, week) if chosen == id => person
-        == Person { ..was, name, shift, week }
-      else => person == was
-    }
-  }
+spec fn changes_only_person(before: Plan, after: Plan, id: PersonId) -> Bool {
+  after.printers == before.printers
+    and every other, person in after.crew { other == id or person == before.crew[other] }
 }
 
 // A build that's dropped in a slot goes there, and each of the others stays on its printer and
@@ -363,6 +360,17 @@ spec fn only_holds_back(before: Plan, after: Plan) -> Bool {
 
 // Each order's waiting copies, with those that are due soonest first.
 pub fn waiting_copies(plan: Plan) -> List<Copies> {
+  claim result.all_distinct(copies => copies.order)
+  claim every copies in result {
+    copies.from == :waiting
+      and plan.orders.get(copies.order) is some(order)
+      and copies.count == order.waiting
+  }
+
+  claim every id, order in plan.orders {
+    order.waiting == 0 or any copies in result { copies.order == id }
+  }
+
   ids = plan.orders.keys().filter(id => plan.orders[id].waiting > 0)
   ids
     .sorted_by(id => (plan.orders[id].details.due.day_number(), id))
