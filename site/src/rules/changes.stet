@@ -62,6 +62,8 @@ pub fn apply(before: Plan, change: Change, now: Minute) -> Outcome fails Refusal
     }
   }
 
+  claim terminates
+
   calendar = Calendar { bookings: bookings_of(before), now }
   var outcome = carry_out(before, change, calendar)
   outcome.plan.drop_empty_builds()
@@ -330,6 +332,7 @@ fn keep_out_of_the_past(edit plan: Plan, calendar: Calendar) {
   soonest = soonest_load(calendar.now)
   limits = Map.of(calendar.bookings, it => (it.id, min(it.run.load.start, soonest)))
   loop {
+    decreases plan.builds.count(build => needs_holding(build, limits))
     invariant only_holds_back(old plan, plan)
 
     too_early = bookings_of(plan).filter(booking => {
@@ -343,12 +346,23 @@ fn keep_out_of_the_past(edit plan: Plan, calendar: Calendar) {
       }
     }
 
-    for booking in too_early {
+    spec unheld = plan.builds
+    for at, booking in too_early {
       invariant only_holds_back(old plan, plan)
+      invariant if at == 0 {
+        plan.builds == unheld
+      } else {
+        plan.builds.count(build => needs_holding(build, limits))
+          < unheld.count(build => needs_holding(build, limits))
+      }
 
       plan.hold_until(booking.id, limits[booking.id])
     }
   }
+}
+
+spec fn needs_holding(build: Build, limits: Map<BuildId, Minute>) -> Bool {
+  limits.get(build.id) is some(limit) and build.not_before < limit
 }
 
 spec fn only_holds_back(before: Plan, after: Plan) -> Bool {

@@ -66,11 +66,19 @@ pub spec fn Person.is_there_for(self, start: Minute) -> Bool {
 pub fn Person.next_start(self, ready: Minute) -> Minute {
   claim result >= ready and @is_there_for(result)
   claim every sooner in ready..result { not @is_there_for(sooner) }
+  claim terminates
 
   var day = day_of(ready)
   if ready + job_minutes > start_of(day) + @shift.to { day += 1 }
 
   // This ends, since everyone works on some weekday and the days off run out.
-  while not @works_on(day) { day += 1 }
+  spec last_exception = @exceptions.keys().max() else 0
+  spec usual_day = @week.find(true) else 0
+  while not @works_on(day) {
+    decreases (max(0, last_exception + 1 - day), (usual_day - 3 - day).floor_mod(7))
+
+    day += 1
+  }
+
   max(ready, start_of(day) + @shift.from)
 }

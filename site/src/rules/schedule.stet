@@ -47,6 +47,7 @@ pub spec fn carries_out(crew: Crew, queue: [Request], runs: [Run]) -> Bool {
 // first.
 pub fn schedule(crew: Crew, first: [Request], second: [Request]) -> (List<Run>, List<Run>) {
   claim carries_out(crew, first, result.0) and carries_out(crew, second, result.1)
+  claim terminates
 
   // Nobody is at both printers at once.
   claim every a in result.0 {
@@ -56,6 +57,7 @@ pub fn schedule(crew: Crew, first: [Request], second: [Request]) -> (List<Run>, 
   var one = Progress { queue: first }, two = Progress { queue: second }
   var free_from: [Minute; crew_size] = [0; crew_size]
   while not (one.is_done() and two.is_done()) {
+    decreases 2 * (one.queue.size + two.queue.size) - one.jobs.size - two.jobs.size
     invariant every job in one.jobs {
       is_staffed(crew, job) and job.start + job_minutes <= free_from[job.person]
     }
