@@ -25,3 +25,15 @@ test "on any day, the example's parts are all placed without making another orde
   expect waiting_copies(plan).is_empty()
   expect Forecast(plan, now).late_orders().size == 1
 }
+
+test "placing everything leaves the loaded builds as they were" {
+  now = at(each(2, 3, 4, 7), each(6, 7, 15))
+  plan = sample.example(monday)
+  loaded = [plan, place_all(plan, now)].map(either => {
+    Forecast(either, now).bookings
+      .filter(it => it.has_started(now))
+      .map(it => (it.lots, it.run.load))
+  })
+
+  expect loaded[0] == loaded[1]
+}

@@ -1,4 +1,4 @@
-import ./fixtures { at, details, empty_plan, friday_build, monday, part }
+import ./fixtures { at, details, empty_plan, friday_build, monday, part, weekday_worker }
 
 fn from_tray(count: Quantity, to: Destination, order: OrderId = 1) -> Change {
   :move_copies(Copies { order, from: :waiting, count }, to)
@@ -137,5 +137,48 @@ test "after any changes, the calendar shows every placed copy once, on a plate t
       shown = bookings.flat_map(it => it.lots).filter(lot => lot.order == id).sum(lot => lot.copies)
       expect shown + plan.order(id).waiting == ordered
     }
+  }
+}
+
+// Three builds compete for one early riser, who leaves before the others come.
+fn short_staffed() -> Plan {
+  var plan = empty_plan()
+  plan.crew[0] = weekday_worker(5, 7)
+  plan.add_order(details(part(20, 12.0)), 20)
+  plan.add_order(details(part(200, 60.0)), 20)
+  plan.add_order(details(part(90, 30.0)), 20)
+  for order in 1..=3 {
+    build = plan.open_build(order / 3, :steel, at(0, 0))
+    plan.place(order, build, 2)
+  }
+
+  plan
+}
+
+test "a change leaves no build empty, the others in their turn, and the past alone" (
+  steps: List<(Step, u8)>,
+) {
+  var plan = short_staffed(), now = at(0, 2)
+  for (step, minutes) in steps {
+    now += minutes
+    before = bookings_of(plan)
+    outcome = apply(plan, step.change(), now) catch _ { continue }
+    after = bookings_of(outcome.plan)
+    expect after.all(booking => not booking.lots.is_empty())
+
+    others =
+      before.map(it => it.id).filter(id => id != outcome.build and after.any(it => it.id == id))
+    expect after.map(it => it.id).filter(id => others.has(id)) == others
+
+    // The past is only worked out again if the rota or a loaded build is corrected.
+    loaded = before.filter(it => it.has_started(now))
+    is_correction = step is :toggle(_, _)
+      or loaded.any(it => it.id == outcome.build or it.lots != outcome.plan.lots(it.id))
+    if not is_correction {
+      expect after.filter(it => it.has_started(now)).map(it => (it.id, it.run.load))
+        == loaded.map(it => (it.id, it.run.load))
+    }
+
+    plan = outcome.plan
   }
 }
