@@ -1,0 +1,34 @@
+import test_tabs { css }
+import ./small_shop { open_small_shop, style_of }
+
+with test_tabs
+
+test "each block has its own alloy, length and cost" {
+  tab = open_small_shop()
+  tab.resize(1600, 900)
+  tab.click("1 week")
+  expect tab.texts(css("#build-1 .detail")) == ["Steel", "10 h · $720"]
+
+  // A narrow block leaves its cost out.
+  expect tab.texts(css("#build-2 .detail")) == ["Steel", "5 h"]
+  tab.click("Next week")
+  expect tab.texts(css("#build-3 .detail")) == ["Titanium", "20 h · $2,640"]
+}
+
+test "of a late order's builds, only the one that's too late is flagged" {
+  tab = open_small_shop()
+  expect [1, 2, 3].map(id => tab.count(css("#build-{id} .late"))) == [1, 0, 0]
+}
+
+test "a wait is drawn from the finish to the unloading, and cut at the week's edges" {
+  tab = open_small_shop()
+  tab.click("1 week")
+
+  // It begins 115 hours into the week's 168, and ends 8 hours into the next.
+  expect style_of(tab, "#build-1 .wait").contains("left: 68.452%; width: 31.548%")
+  expect tab.attribute(css("#build-1 .wait"), "data-tip") == "Blocks the printer for 61 h"
+  expect style_of(tab, "#lane-0 .idle.mostly").contains("left: 71.429%; width: 28.571%")
+  tab.click("Next week")
+  expect style_of(tab, "#build-1 .wait").contains("left: 0%; width: 4.762%")
+  expect style_of(tab, "#build-1 .unload").contains("left: 4.762%; width: 0.595%")
+}
