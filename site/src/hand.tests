@@ -1,4 +1,5 @@
 import test_tabs { BrowserTab, css, open_blank_tab, open_tab, wait }
+import ./views/small_shop { open_small_shop }
 
 with test_tabs
 
@@ -120,4 +121,57 @@ test "a drop is refused if another tab has placed those parts meanwhile" {
   tab.pointer_up()
   expect tab.has_text(css(".toast"), "That's no longer in the plan.")
   expect tab.stored(:local, "plan") == other.stored(:local, "plan")
+}
+
+test "dragging a build to the slower printer previews more time and less cost" {
+  tab = open_small_shop()
+  grab(tab, "#build-3 .block")
+  point_at_day(tab, 0, 8)
+
+  // One laser takes ten hours longer, so the build ends while Lee is in. 32 hours cost $1,920.
+  expect tab.texts(css(".drag-card strong")) == ["Build 3 on One"]
+  expect tab.texts(css(".remark")) == [
+    "Loaded Tue 9 Mar, 08:00",
+    "+10 h of printing, −$720",
+    "Ends Wed 10 Mar, 15:00, with someone there",
+  ]
+  expect tab.texts(css(".difference.better")) == ["−6 h", "−$720"]
+}
+
+test "a drag says how many copies fit, and the rest stay where they were" {
+  tab = open_small_shop()
+  grab(tab, "#waiting-2")
+  point_at_day(tab, 0, 4)
+  expect tab.name_of(css(".unsuited .block")) == "Build 3"
+  tab.pointer_up()
+
+  // That leaves 10 cm², and a clip takes 4.
+  grab(tab, "#waiting-4")
+  point_at_day(tab, 0, 4)
+  expect tab.texts(css(".drag-card strong")) == ["2 copies into build 1 on One"]
+  tab.pointer_up()
+  expect tab.is_visible("Clip × 4")
+
+  grab(tab, "#waiting-4")
+  point_at_day(tab, 0, 4)
+  expect tab.texts(css(".drag-card")) == ["Not even one copy fits in the 2 cm² that's free."]
+  tab.press("escape")
+  tab.pointer_up()
+
+  grab(tab, "#placed-2")
+  tab.point_at(css("#tray"), 50.0, 20.0)
+  expect tab.texts(css(".drag-card strong")) == ["7 copies back to waiting"]
+}
+
+test "a build that has been loaded turns dragged parts away" {
+  tab = open_small_shop()
+  grab(tab, "#waiting-4")
+  point_at_day(tab, 0, 0)
+  tab.pointer_up()
+  wait(62m)
+  grab(tab, "#waiting-2")
+  point_at_day(tab, 0, 0)
+  tab.pointer_up()
+  expect tab.has_text(css(".toast"), "Build 4 has already been loaded.")
+    and tab.is_visible("Pin × 3")
 }

@@ -1,4 +1,5 @@
 import test_tabs { css, open_tab, wait }
+import ./small_shop { open_small_shop }
 
 with test_tabs
 
@@ -93,4 +94,30 @@ test "a build takes no more parts once its loading time has passed" {
   expect tab.is_enabled("Add one Thruster")
   wait(62m)
   expect tab.is_visible("Already loaded") and tab.is_disabled("Add one Thruster")
+}
+
+test "a build's alloy, plate and Move form are its own" {
+  tab = open_small_shop()
+  expect tab.texts(css("figcaption")) == ["60% full · 60 of 100 cm²"]
+  tab.press_in("Build 3", "enter")
+  expect tab.texts(css(".inspector .alloy")) == ["Titanium Ti-6Al-4V"]
+  expect tab.texts(css("figcaption")) == ["30% full · 60 of 200 cm²"]
+  expect not tab.is_visible("Already loaded")
+  tab.click("Move")
+  expect (tab.value("Printer"), tab.value("Load on or after")) == ("1", "2027-03-09")
+}
+
+test "a build that moves up isn't already loaded two minutes later" {
+  tab = open_tab("/")
+  for build in ["Build 3", "Build 1"] {
+    tab.press_in(build, "enter")
+    tab.click("Move")
+    tab.type("Load on or after", "2027-03-01")
+    tab.click("Move build")
+  }
+
+  tab.click("Remove")
+  tab.press_in("Build 3", "enter")
+  wait(2m)
+  expect tab.is_visible("Mon 1 Mar, 10:00") and not tab.is_visible("Already loaded")
 }

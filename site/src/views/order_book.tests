@@ -1,4 +1,5 @@
 import test_tabs { BrowserTab, css, open_tab, role }
+import ./small_shop { open_small_shop }
 
 with test_tabs
 
@@ -60,4 +61,17 @@ test "deleting an order takes its build too, unless that's shared" {
   tab.click("Delete Heat sink")
   tab.click("3 in build 2")
   expect tab.count(css("#build-1")) == 0 and tab.texts(css(".shares .part")) == ["Turbine wheel"]
+}
+
+test "every order has its own row, and a split one is ready with its last build" {
+  tab = open_small_shop()
+  tab.click("Orders")
+  expect tab.texts(css("tbody tr > *")).chunks(10).map(row => row[..9].join(" | ")) == [
+    "Clip | Dover | Steel | 6 | 6 waiting | Fri 26 Feb |  | 3 days late | ",
+    "Valve | Acme | Steel | 5 | 2 in build 1 3 in build 2 | Wed 3 Mar | Mon 8 Mar, 09:00 | 5 days late | $1,200.00",
+    "Hook | Elgin | Aluminum | 1 | 1 waiting | Mon 1 Mar |  | Waiting | ",
+    "Pin | Bolton | Steel | 7 | 4 in build 1 3 waiting | Wed 10 Mar |  | Waiting | $360.00",
+    "Strut | Corvus | Titanium | 2 | 2 in build 3 | Thu 11 Mar | Wed 10 Mar, 12:00 | On time | $2,640.00",
+  ]
+  expect tab.texts(css("tbody .badge.success")) == ["On time"]
 }

@@ -1,4 +1,5 @@
 import test_tabs { BrowserTab, css, open_tab, role }
+import ./small_shop { open_small_shop }
 
 with test_tabs
 
@@ -44,4 +45,33 @@ test "an order with a mistake in it isn't saved" {
 
   tab.click("Save order")
   expect tab.stored(:local, "plan") is not none
+}
+
+test "the form for an edit shows the whole order, so saving it as it is changes nothing" {
+  tab = open_small_shop()
+  tab.click("Orders")
+  tab.click("Edit Pin")
+  labels = [
+    "Part name",
+    "Customer (optional)",
+    "Copies ordered",
+    "Due on",
+    "Made of",
+    "Height (mm)",
+    "Footprint (cm²)",
+    "Metal (cm³)",
+    "Drawn as",
+  ]
+  expect labels.map(label => tab.value(label))
+    == ["Pin", "Bolton", "7", "2027-03-10", "steel", "20", "10", "12.0", "bracket"]
+  tab.click("Save order")
+  expect not tab.is_visible("Save order") and tab.is_disabled("Undo")
+}
+
+test "a solid part that just fills the larger plate is taken" {
+  tab = fill_in_order()
+  tab.type("Footprint (cm²)", "729")
+  tab.type("Metal (cm³)", "874.8")
+  tab.click("Save order")
+  expect tab.is_visible("12 mm · 729 cm² · 874.8 cm³")
 }

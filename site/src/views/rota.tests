@@ -1,4 +1,5 @@
 import test_tabs { css, open_tab }
+import ./small_shop { open_small_shop }
 
 with test_tabs
 
@@ -40,4 +41,17 @@ test "Undo never erases what another tab did" {
   expect one.count(css(".unusual")) == 2
   two.click("Undo")
   expect one.name_of(css(".unusual")) == "Ana works on Sat 6 Mar"
+}
+
+test "a day says whether someone is in, and their hours" {
+  tab = open_small_shop()
+  days = [
+    ("Kim works on Tue 9 Mar", "true", "Kim is in from 08:00 to 12:00. Click for a day off."),
+    ("Kim works on Wed 10 Mar", "false", "Call Kim in, from 08:00 to 12:00"),
+    ("Max works on Fri 5 Mar", "false", "Call Max in, from 14:30 to 20:00"),
+  ]
+
+  for (day, is_in, hint) in days {
+    expect tab.attribute(day, "aria-pressed") == is_in and tab.attribute(day, "data-tip") == hint
+  }
 }

@@ -1,4 +1,5 @@
 import test_tabs { css, open_tab, wait }
+import ./small_shop { open_small_shop }
 
 with test_tabs
 
@@ -44,4 +45,45 @@ test "placing everything doesn't overwrite a change that's made while it's think
   wait(1s)
   expect tab.has_text(css(".toast"), "nothing was placed")
   expect tab.texts(css(".figure-waiting .amount")) == ["25"]
+}
+
+test "a card counts only the copies that wait, and isn't overdue on its due day" {
+  tab = open_small_shop()
+  expect tab.texts(css("#tray strong")) == ["Clip × 6", "Hook × 1", "Pin × 3"]
+  expect tab.texts(css(".overdue")) == ["due Fri 26 Feb"]
+}
+
+test "the five best places each say what they'd take and cost" {
+  tab = open_small_shop()
+  tab.click("Place Pin")
+
+  // Three pins take an hour of layers, and three hours to melt with one laser.
+  on_two = "3 copies into a new build on Two Loaded"
+  expect tab.texts(css(".consequences")) == [
+    "3 copies into build 1 on One +3 h of printing, +$180 Ends Fri 5 Mar, 22:00, then waits 58 h",
+    "3 copies into build 2 on Two +1 h 30 min of printing, +$180 Ends Tue 2 Mar, 15:30, with someone there",
+    "{on_two} Mon 1 Mar, 10:00 +2 h 30 min of printing, +$540 Ends Mon 1 Mar, 13:30, with someone there",
+    "{on_two} Tue 2 Mar, 15:00 +2 h 30 min of printing, +$540 Ends Tue 2 Mar, 18:30, with someone there",
+    "{on_two} Wed 10 Mar, 12:00 +2 h 30 min of printing, +$540 Ends Wed 10 Mar, 15:30, with someone there",
+  ]
+
+  tab.click(css(".remark", text: "Loaded Tue 2 Mar, 15:00"))
+  expect tab.is_visible("Build 4 on Two") and tab.is_visible("Tue 2 Mar, 15:00")
+}
+
+test "placing everything says how many copies it couldn't place" {
+  tab = open_small_shop()
+  tab.click("Orders")
+  tab.click("Edit Clip")
+  tab.type("Footprint (cm²)", "150")
+  tab.click("Save order")
+  tab.click("Workshop")
+  tab.type(css("#printer-1 [name=area]"), "149")
+  tab.click("Save Two")
+  tab.click("Builds")
+  tab.click("Place all")
+  wait(1s)
+  expect tab.has_text(css(".toast"), "Placed 4 copies. That leaves 6 waiting.")
+  tab.click("Place Clip")
+  expect tab.is_visible("This part is too large for either plate.")
 }

@@ -1,4 +1,5 @@
 import test_tabs { BrowserTab, css, open_tab, role }
+import ./small_shop { open_small_shop }
 
 with test_tabs
 
@@ -46,4 +47,24 @@ test "a printer's settings change its builds, but can't overfill one" {
   tab.click("Builds")
   expect tab.is_visible("100% full") and tab.is_visible("19 h to melt 570 cm³")
   expect tab.texts(css(".total strong")) == ["$880.00"]
+}
+
+test "each form shows what's saved, and each alloy its own rates" {
+  tab = open_small_shop()
+  tab.click("Workshop")
+  expect ["name", "from", "to"].map(field => tab.value(css("#person-2 [name={field}]")))
+    == ["Max", "14:30", "20:00"]
+  expect tab.is_checked("Max on Thu") and not tab.is_checked("Max on Fri")
+  tab.click("Save Max")
+  expect tab.is_disabled("Undo")
+
+  fields = ["name", "area", "lasers", "speed", "recoat", "rate"]
+  expect fields.map(field => tab.value(css("#printer-1 [name={field}]")))
+    == ["Two", "200", "2", "100", "9", "120"]
+  expect tab.texts(css(".workshop li")) == [
+    "Titanium has 60 µm layers, and a laser melts 18 cm³ an hour.",
+    "Steel has 50 µm layers, and a laser melts 12 cm³ an hour.",
+    "Aluminum has 60 µm layers, and a laser melts 24 cm³ an hour.",
+    "Inconel has 40 µm layers, and a laser melts 10 cm³ an hour.",
+  ]
 }
