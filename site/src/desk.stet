@@ -20,10 +20,16 @@ fn read_wall_clock() -> Minute {
 pub var now = read_wall_clock()
 pub live today = day_of(@now)
 
+// A change asks for this afresh, since no timer runs while the computer sleeps.
+pub fn check_time() -> ignorable Minute {
+  @now = read_wall_clock()
+  @now
+}
+
 task keep_time {
   loop {
     await sleep(1m)
-    @now = read_wall_clock()
+    check_time()
   }
 }
 
@@ -80,8 +86,8 @@ pub fn open(build: BuildId) {
 
 // Makes a change and saves it, as one step that can be undone.
 pub fn try_change(change: Change) -> Outcome fails Refusal {
-  time = @now
   was_open = @open_booking?.id
+  time = check_time()
   (before, outcome) = @store.change(saved => {
     made = changes.apply(saved, change, time)
     (replace(edit saved, made.plan), made)

@@ -93,7 +93,7 @@ view Options(copies: Copies) {
 action place_all() {
   skip if running
 
-  (plan, now) = (copy desk.saved_plan, desk.now)
+  (plan, now) = (copy desk.saved_plan, desk.check_time())
   placed = await worker.run(() => advice.place_all(plan, now))
   if desk.saved_plan != plan {
     return toasts.show("The plan changed meanwhile, so nothing was placed.", kind: :warning)

@@ -1,0 +1,18 @@
+import test_tabs { css, wait }
+import ./views/small_shop { open_small_shop }
+
+with test_tabs
+
+test "a change goes by the clock, and not by when the page last looked at it" {
+  // Build 2 is loaded at 08:00 on Tuesday. The page loads at 08:00:50, and next looks at 08:01:50.
+  tab = open_small_shop()
+  wait(23h + 50s)
+  tab.reload()
+  tab.press_in("Build 2", "enter")
+  tab.click("Take out one Valve")
+  wait(30s)
+  tab.click(each("Add one Valve", "Place all"))
+  wait(1s)
+  expect tab.texts(css("figcaption")) == ["10% full · 20 of 200 cm²"]
+  expect tab.is_visible("Already loaded")
+}
