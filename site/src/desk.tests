@@ -16,3 +16,11 @@ test "a change goes by the clock, and not by when the page last looked at it" {
   expect tab.texts(css("figcaption")) == ["10% full · 20 of 200 cm²"]
   expect tab.is_visible("Already loaded")
 }
+
+test "a build that's still to come is opened before a late one that's over" {
+  tab = open_small_shop()
+  expect tab.is_visible("Build 1 on One")
+  tab.close()
+  wait(24h * 8)
+  expect open_small_shop().is_visible("Build 3 on Two")
+}

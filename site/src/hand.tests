@@ -28,11 +28,12 @@ test "a drag shows what would happen, and the drop does just that" {
     == ["+43 h 20 min of printing, +$2,600", "Ends Mon 8 Mar, 02:50, then waits 4 h 10 min"]
   expect tab.texts(css(".difference")) == ["−4", "−41 h", "−44 h", "+$2,600"]
   expect tab.is_disabled("Undo")
+  expect tab.has_text(css(".figure-waiting .note"), "in 4 orders")
   previewed = tab.texts(css(".amount"))
 
   tab.pointer_up()
   expect tab.texts(css(".amount")) == previewed
-  expect tab.texts(css(".idle"))[0] == "Never idle"
+  expect tab.texts(css(".idle"))[0] == "Never idle" and tab.count(css(".idle.mostly")) == 3
   expect tab.count(css(impellers)) == 0 and tab.count(css(".drag-card")) == 0
 }
 
@@ -71,6 +72,7 @@ test "dragging the late build to an earlier day saves its order" {
   grab(tab, "#build-2 .block")
   point_at_day(tab, 1, 1)
   expect tab.is_visible("No longer late: Thruster")
+  expect tab.texts(css(".figure-late .note")) == ["−1"]
   tab.pointer_up()
   expect tab.is_visible("Tue 2 Mar, 06:00") and tab.texts(css(".figure-late .amount")) == ["0"]
 }
@@ -174,4 +176,33 @@ test "a build that has been loaded turns dragged parts away" {
   tab.pointer_up()
   expect tab.has_text(css(".toast"), "Build 4 has already been loaded.")
     and tab.is_visible("Pin × 3")
+}
+
+test "dragging a build to the faster printer previews less time and more cost" {
+  tab = open_small_shop()
+  grab(tab, "#build-1 .block")
+  point_at_day(tab, 1, 3)
+  expect tab.is_visible("−4 h of printing, +$240")
+}
+
+test "a build that's held by its second day lands with that day under the pointer" {
+  tab = open_tab("/")
+  point_at_day(tab, 1, 4)
+  tab.pointer_down()
+  point_at_day(tab, 1, 2)
+  expect tab.is_visible("Loaded Tue 2 Mar, 06:00")
+}
+
+test "parts that are dropped on a build's wait go into that build" {
+  tab = open_small_shop()
+  grab(tab, "#waiting-2")
+  point_at_day(tab, 0, 6)
+  expect tab.texts(css(".drag-card strong")) == ["3 copies into build 1 on One"]
+}
+
+test "a preview keeps the hour's notice too" {
+  tab = open_small_shop()
+  grab(tab, "#waiting-4")
+  point_at_day(tab, 0, 0)
+  expect tab.is_visible("Loaded Mon 1 Mar, 10:00")
 }

@@ -24,3 +24,10 @@ test "the past is shaded up to now, and a day off isn't drawn as staffed" {
   expect style_of(tab, ".past").contains("left: 0%; width: 2.679%")
   expect tab.count(css(".lanes .staffed")) == 9 + 10 + 8
 }
+
+test "the button for the days shown is the one that's pressed" {
+  tab = open_small_shop()
+  expect tab.texts(css(".segmented [aria-pressed=true]")) == ["2 weeks"]
+  tab.click("1 week")
+  expect tab.texts(css(".segmented [aria-pressed=true]")) == ["1 week"]
+}

@@ -121,3 +121,16 @@ test "a build that moves up isn't already loaded two minutes later" {
   wait(2m)
   expect tab.is_visible("Mon 1 Mar, 10:00") and not tab.is_visible("Already loaded")
 }
+
+test "the timeline names whoever is in to load, and marks only a wait as blocked" {
+  tab = open_small_shop()
+  expect tab.texts(css(".timeline .blocked .verdict")) == ["It blocks the printer for 61 h"]
+
+  // The hook is due today. It can be loaded at 12:00, which is when Kim leaves.
+  wait(90m)
+  tab.press_in("Place Hook", "enter")
+  tab.press("enter")
+  expect tab.is_visible("Lee loads it") and tab.is_visible("Mon 1 Mar, 12:00")
+  expect tab.is_visible("9 min to melt 6.5 cm³")
+  expect tab.count(css(".timeline .blocked")) == 0
+}

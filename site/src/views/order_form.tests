@@ -22,14 +22,14 @@ test "a new order waits in the tray" {
   expect tab.texts(css("#tray strong"))[0] == "Crown × 30"
   expect tab.texts(css("#waiting-14 small")) == ["Steel · due Thu 4 Mar", "12 mm · 2 cm² · 0.4 cm³"]
   tab.click("New order")
-  expect tab.value("Part name") == ""
+  expect tab.value("Part name") == "" and tab.value("Due on") == "2027-03-15"
 }
 
 test "an order with a mistake in it isn't saved" {
   tab = fill_in_order()
   mistakes = [
     ("Part name", "  ", "Give the part a name."),
-    ("Footprint (cm²)", "730", "fits neither plate"),
+    ("Footprint (cm²)", "730", "That fits neither plate. The larger one has 729 cm²."),
     ("Metal (cm³)", "2.5", "more metal than a solid block"),
     ("Copies ordered", "0", ""),
     ("Height (mm)", "", ""),

@@ -1,4 +1,5 @@
 import test_tabs { BrowserTab, css, open_tab }
+import ./small_shop { open_small_shop }
 
 with test_tabs
 
@@ -41,4 +42,12 @@ test "the page says so if its saved plan is damaged" {
   tab.store(:local, "plan", "nonsense")
   tab.reload()
   expect tab.has_text(css(".alert"), "couldn't be read")
+}
+
+test "clearing keeps the printers, and the example starts from today" {
+  tab = open_small_shop()
+  choose(tab, "Clear all orders and builds")
+  expect tab.texts(css(".row-names strong")) == ["One", "Two"]
+  choose(tab, "Go back to the example")
+  expect tab.texts(css(".amount")) == ["1", "24", "185 h", "118 h", "$11,701"]
 }

@@ -26,6 +26,7 @@ test "placing everything is one step to undo" {
   wait(1s)
   expect tab.has_text(css(".toast"), "Placed 24 copies.")
     and tab.has_text(css("#tray"), "Nothing is waiting.")
+  expect tab.is_disabled("Place all")
   tab.click("Undo")
   expect tab.texts(css(".figure-waiting .amount")) == ["24"] and tab.is_disabled("Undo")
 }
@@ -86,4 +87,15 @@ test "placing everything says how many copies it couldn't place" {
   expect tab.has_text(css(".toast"), "Placed 4 copies. That leaves 6 waiting.")
   tab.click("Place Clip")
   expect tab.is_visible("This part is too large for either plate.")
+}
+
+test "placing everything starts no build in the past" {
+  tab = open_small_shop()
+  tab.click("Place all")
+  wait(1s)
+  expect tab.count(css("#build-4")) == 1
+  for build in 1..=tab.count(css(".block")) {
+    tab.press_in("Build {build}", "enter")
+    expect not tab.is_visible("Already loaded")
+  }
 }

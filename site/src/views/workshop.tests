@@ -68,3 +68,11 @@ test "each form shows what's saved, and each alloy its own rates" {
     "Inconel has 40 µm layers, and a laser melts 10 cm³ an hour.",
   ]
 }
+
+test "a printer's rate changes only its own builds" {
+  tab = open_small_shop()
+  tab.click("Workshop")
+  tab.type(css("#printer-0 [name=rate]"), "30")
+  tab.click("Save One")
+  expect tab.texts(css(".figure-cost .amount")) == ["$3,840"]
+}
