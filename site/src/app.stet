@@ -15,6 +15,17 @@ import ./views/summary { Summary }
 import ./views/tray { Tray }
 import ./views/workshop { Workshop }
 
+// Every drop and edit goes through try_change, and so has the claims of changes.apply. Only Undo,
+// Redo, the plan menu and Place all put a whole plan in the saved one's place.
+claim never uses Storage.set except [
+  desk.try_change,
+  desk.replace_plan,
+  desk.step_back,
+  desk.step_forward,
+]
+
+claim never uses desk.replace_plan except [plan_menu.switch_to, tray.place_all]
+
 table Screen | label: Str {
   builds     | "Builds"
   orders     | "Orders"
