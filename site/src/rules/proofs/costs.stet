@@ -9,10 +9,7 @@ proof fn layers_are_shared_alike(printer: Printer, lots: [Lot], lot: Lot, from: 
     == time_in_layers(printer, lots, lot, from)
       + (to - from) * portion(printer.recoat_seconds, lot.area(), area_in_layer(lots, from))
 
-  if from < to {
-    layers_are_shared_alike(printer, lots, lot, from, to - 1)
-    prove area_in_layer(lots, to - 1) == area_in_layer(lots, from)
-  }
+  if from < to { layers_are_shared_alike(printer, lots, lot, from, to - 1) }
 }
 
 // No lot causes more time than it would alone, and between them they cause all that's charged for.
@@ -40,7 +37,6 @@ proof fn nobody_overpays(
   whole = lots.sum(lot => time_caused(printer, lots, lot))
   minutes = seconds.ceil_div(60) + handling_minutes
   all_time_is_caused(printer, lots, estimate.layers)
-  prove (minutes - 1) * 60 * microseconds_per_second <= whole
   prove every at, lot in lots {
     pays_for_at_most(printer, split[at].units, seconds_alone(printer, lot))
   } by {
@@ -95,10 +91,7 @@ proof fn all_time_is_caused(printer: Printer, lots: [Lot], layers: Int) {
     + lots.sum(lot => printer.melt_seconds(lot))
   claim lots.sum(lot => time_caused(printer, lots, lot)) >= seconds * microseconds_per_second
 
-  prove area_in_layer(lots, 0) > 0
   portions_cover(handling_minutes * 60, lots, 0, area_in_layer(lots, 0))
-  prove portions(handling_minutes * 60, lots, 0, area_in_layer(lots, 0))
-    >= handling_minutes * 60 * microseconds_per_second
   all_layers_are_caused(printer, lots, layers)
   time_caused_by_kind(printer, lots, lots, layers)
 }
@@ -134,12 +127,9 @@ proof fn all_layers_are_caused(printer: Printer, lots: [Lot], count: Int) {
 
   if count > 0 {
     area = area_in_layer(lots, count - 1)
-    prove area > 0
     all_layers_are_caused(printer, lots, count - 1)
     one_more_layer(printer, lots, lots, count - 1)
     portions_cover(printer.recoat_seconds, lots, count - 1, area)
-    prove portions(printer.recoat_seconds, lots, count - 1, area)
-      >= printer.recoat_seconds * microseconds_per_second
   }
 }
 
@@ -181,12 +171,12 @@ proof fn proportion_is_bounded(
   require (minutes - 1) * 60 * microseconds_per_second <= whole
   claim pays_for_at_most(printer, share, seconds)
 
+  // At a dollar an hour, a cent buys 36 seconds. Rounding adds up to a minute, and half a cent.
   cent = 36 * microseconds_per_second
   rounding = (printer.hourly_rate * 60 + 18) * microseconds_per_second
-  prove cost * cent <= printer.hourly_rate * whole + rounding
   prove cost * cent * weight <= (printer.hourly_rate * whole + rounding) * weight
-  prove rounding * weight <= rounding * whole
-  prove (share - 1) * cent * whole <= (printer.hourly_rate * weight + rounding) * whole
+
+  // So a share has its own time, a cent, and at most all of that rounding.
   prove (share - 1) * cent <= printer.hourly_rate * weight + rounding
 }
 

@@ -10,7 +10,6 @@ proof fn each_build_once(plan: Plan, bookings: [Booking]) {
 
   builds = bookings.map(booking => booking.build)
   permutation_partition(plan.builds, it => it.printer == 0, it => it.printer == 1)
-  prove is_permutation(builds, plan.builds)
   prove every build in plan.builds { bookings.count(booking => booking.id == build.id) == 1 } by {
     id_counts_once(plan.builds, build.id)
     prove builds.count(it => it.id == build.id) == bookings.count(booking => booking.id == build.id)
