@@ -72,127 +72,6 @@ pub fn apply(before: Plan, change: Change, now: Minute) -> Outcome fails Refusal
   outcome
 }
 
-spec fn changes_orders_as_asked(before: Plan, change: Change, outcome: Outcome) -> Bool {
-  (was, orders) = (before.orders, outcome.plan.orders)
-  match change {
-    :move_copies(copies, to) => differ_only_at(was, orders, copies.order)
-      and is_destination(before, to, outcome.build)
-      and 1 <= outcome.moved <= copies.count
-      and was.get(copies.order) is some(earlier)
-      and orders.get(copies.order) is some(order)
-      and has_moved(earlier, order, copies.from, outcome.build, outcome.moved)
-    :add_order(details, quantity) => any id, order in orders {
-      not was.has(id) and differ_only_at(was, orders, id) and order == Order(details, quantity)
-    }
-    :edit_order(id, details, quantity) => differ_only_at(was, orders, id)
-      and was.get(id) is some(earlier)
-      and orders.get(id) is some(order)
-      and order.details == details
-      and order.quantity == quantity
-      and identical(order.placed, earlier.placed)
-    :remove_order(id) => differ_only_at(was, orders, id) and not orders.has(id)
-    :remove_build(id) => empties_only(was, orders, id)
-    else => identical(orders, was)
-  }
-}
-
-spec fn is_destination(before: Plan, to: Destination, build: BuildId?) -> Bool {
-  match to {
-    :waiting => build is none
-    :build(id) => build == id
-    :new_build(_) => build is some(id) and every other in before.builds { other.id != id }
-  }
-}
-
-// An order's waiting copies are the rest of its quantity, so this settles those too.
-spec fn has_moved(before: Order, after: Order, from: Place, to: BuildId?, count: Int) -> Bool {
-  is_same_order(before, after) and every id: BuildId {
-    taken = if from == :build(id) { count } else { 0 }
-    added = if to == id { count } else { 0 }
-    after.copies_in(:build(id)) == before.copies_in(:build(id)) - taken + added
-  }
-}
-
-spec fn changes_workshop_as_asked(before: Plan, change: Change, after: Plan) -> Bool {
-  match change {
-    :toggle_day(id, day) =>
-      changes_only_person(before, after, id) and after.crew[id].is_toggled(before.crew[id], day)
-    :set_person(id, name, shift, week) => changes_only_person(before, after, id)
-      and after.crew[id] == Person { ..before.crew[id], name, shift, week }
-    :set_printer(id, printer) => identical(after.crew, before.crew)
-      and after.printers[id] == printer
-      and after.printers[1 - id] == before.printers[1 - id]
-    else => has_same_workshop(before, after)
-  }
-}
-
-spec fn changes_only_person(before: Plan, after: Plan, id: PersonId) -> Bool {
-  after.printers == before.printers
-    and every other, person in after.crew { other == id or person == before.crew[other] }
-}
-
-// A build that's dropped in a slot goes there, and each of the others stays on its printer and
-// isn't let start any sooner.
-spec fn changes_builds_as_asked(
-  before: Plan,
-  change: Change,
-  outcome: Outcome,
-  now: Minute,
-) -> Bool {
-  every build in outcome.plan.builds {
-    match change {
-      :move_build(id, slot) if build.id == id => is_in_slot(build, slot, now)
-      :move_copies(_, :new_build(slot)) if outcome.build == build.id => is_in_slot(build, slot, now)
-      else => any was in before.builds { stays_put(was, build) }
-    }
-  }
-}
-
-spec fn is_in_slot(build: Build, slot: Slot, now: Minute) -> Bool {
-  build.printer == slot.printer
-    and build.not_before >= slot.at.floor_div(1440) * 1440
-    and build.not_before >= now + 60
-}
-
-spec fn stays_put(was: Build, build: Build) -> Bool {
-  (build.id, build.printer, build.alloy) == (was.id, was.printer, was.alloy)
-    and build.not_before >= was.not_before
-}
-
-pub spec fn gives_notice(before: [Booking], after: [Booking], now: Minute) -> Bool {
-  every booking in after {
-    start = booking.run.load.start
-    start >= now + 60 or any was in before { was.id == booking.id and was.run.load.start <= start }
-  }
-}
-
-// How many of some waiting copies a build has room for. It's 0 if they don't suit it or aren't
-// waiting.
-spec fn fitting(plan: Plan, copies: Copies, build: Build) -> Int {
-  order = plan.orders.get(copies.order) else return 0
-  part = order.details.part
-  if copies.from != :waiting or copies.count > order.waiting or part.alloy != build.alloy {
-    return 0
-  }
-
-  min(copies.count, plan.free_area(build) / part.footprint)
-}
-
-spec fn is_edited_by(change: Change, id: OrderId) -> Bool {
-  match change {
-    :edit_order(edited, _, _) | :remove_order(edited) => edited == id
-    else => false
-  }
-}
-
-pub spec fn still_orders(plan: Plan, id: OrderId, order: Order) -> Bool {
-  plan.orders.get(id) is some(kept) and is_same_order(order, kept)
-}
-
-spec fn gains_nothing(before: Plan, after: Plan, build: BuildId) -> Bool {
-  every id: OrderId { after.copies(id, build) <= before.copies(id, build) }
-}
-
 fn carry_out(before: Plan, change: Change, calendar: Calendar) -> Outcome {
   claim if succeeds { changes_orders_as_asked(before, change, result) }
   claim if succeeds { changes_workshop_as_asked(before, change, result.plan) }
@@ -389,4 +268,127 @@ pub fn waiting_copies(plan: Plan) -> List<Copies> {
   ids
     .sorted_by(id => (plan.orders[id].details.due.day_number(), id))
     .map(id => Copies { order: id, from: :waiting, count: plan.orders[id].waiting })
+}
+
+// The rest of this file defines the words that the claims above use.
+
+spec fn changes_orders_as_asked(before: Plan, change: Change, outcome: Outcome) -> Bool {
+  (was, orders) = (before.orders, outcome.plan.orders)
+  match change {
+    :move_copies(copies, to) => differ_only_at(was, orders, copies.order)
+      and is_destination(before, to, outcome.build)
+      and 1 <= outcome.moved <= copies.count
+      and was.get(copies.order) is some(earlier)
+      and orders.get(copies.order) is some(order)
+      and has_moved(earlier, order, copies.from, outcome.build, outcome.moved)
+    :add_order(details, quantity) => any id, order in orders {
+      not was.has(id) and differ_only_at(was, orders, id) and order == Order(details, quantity)
+    }
+    :edit_order(id, details, quantity) => differ_only_at(was, orders, id)
+      and was.get(id) is some(earlier)
+      and orders.get(id) is some(order)
+      and order.details == details
+      and order.quantity == quantity
+      and identical(order.placed, earlier.placed)
+    :remove_order(id) => differ_only_at(was, orders, id) and not orders.has(id)
+    :remove_build(id) => empties_only(was, orders, id)
+    else => identical(orders, was)
+  }
+}
+
+spec fn is_destination(before: Plan, to: Destination, build: BuildId?) -> Bool {
+  match to {
+    :waiting => build is none
+    :build(id) => build == id
+    :new_build(_) => build is some(id) and every other in before.builds { other.id != id }
+  }
+}
+
+// An order's waiting copies are the rest of its quantity, so this settles those too.
+spec fn has_moved(before: Order, after: Order, from: Place, to: BuildId?, count: Int) -> Bool {
+  is_same_order(before, after) and every id: BuildId {
+    taken = if from == :build(id) { count } else { 0 }
+    added = if to == id { count } else { 0 }
+    after.copies_in(:build(id)) == before.copies_in(:build(id)) - taken + added
+  }
+}
+
+spec fn changes_workshop_as_asked(before: Plan, change: Change, after: Plan) -> Bool {
+  match change {
+    :toggle_day(id, day) =>
+      changes_only_person(before, after, id) and after.crew[id].is_toggled(before.crew[id], day)
+    :set_person(id, name, shift, week) => changes_only_person(before, after, id)
+      and after.crew[id] == Person { ..before.crew[id], name, shift, week }
+    :set_printer(id, printer) => identical(after.crew, before.crew)
+      and after.printers[id] == printer
+      and after.printers[1 - id] == before.printers[1 - id]
+    else => has_same_workshop(before, after)
+  }
+}
+
+spec fn changes_only_person(before: Plan, after: Plan, id: PersonId) -> Bool {
+  after.printers == before.printers
+    and every other, person in after.crew { other == id or person == before.crew[other] }
+}
+
+// A build that's dropped in a slot goes there, and each of the others stays on its printer and
+// isn't let start any sooner.
+spec fn changes_builds_as_asked(
+  before: Plan,
+  change: Change,
+  outcome: Outcome,
+  now: Minute,
+) -> Bool {
+  every build in outcome.plan.builds {
+    match change {
+      :move_build(id, slot) if build.id == id => is_in_slot(build, slot, now)
+      :move_copies(_, :new_build(slot)) if outcome.build == build.id => is_in_slot(build, slot, now)
+      else => any was in before.builds { stays_put(was, build) }
+    }
+  }
+}
+
+spec fn is_in_slot(build: Build, slot: Slot, now: Minute) -> Bool {
+  build.printer == slot.printer
+    and build.not_before >= slot.at.floor_div(1440) * 1440
+    and build.not_before >= now + 60
+}
+
+spec fn stays_put(was: Build, build: Build) -> Bool {
+  (build.id, build.printer, build.alloy) == (was.id, was.printer, was.alloy)
+    and build.not_before >= was.not_before
+}
+
+pub spec fn gives_notice(before: [Booking], after: [Booking], now: Minute) -> Bool {
+  every booking in after {
+    start = booking.run.load.start
+    start >= now + 60 or any was in before { was.id == booking.id and was.run.load.start <= start }
+  }
+}
+
+// How many of some waiting copies a build has room for. It's 0 if they don't suit it or aren't
+// waiting.
+spec fn fitting(plan: Plan, copies: Copies, build: Build) -> Int {
+  order = plan.orders.get(copies.order) else return 0
+  part = order.details.part
+  if copies.from != :waiting or copies.count > order.waiting or part.alloy != build.alloy {
+    return 0
+  }
+
+  min(copies.count, plan.free_area(build) / part.footprint)
+}
+
+spec fn is_edited_by(change: Change, id: OrderId) -> Bool {
+  match change {
+    :edit_order(edited, _, _) | :remove_order(edited) => edited == id
+    else => false
+  }
+}
+
+pub spec fn still_orders(plan: Plan, id: OrderId, order: Order) -> Bool {
+  plan.orders.get(id) is some(kept) and is_same_order(order, kept)
+}
+
+spec fn gains_nothing(before: Plan, after: Plan, build: BuildId) -> Bool {
+  every id: OrderId { after.copies(id, build) <= before.copies(id, build) }
 }
