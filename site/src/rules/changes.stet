@@ -309,7 +309,7 @@ spec fn has_moved(before: Order, after: Order, from: Place, to: BuildId?, count:
   is_same_order(before, after) and every id: BuildId {
     taken = if from == :build(id) { count } else { 0 }
     added = if to == id { count } else { 0 }
-    after.copies_in(:build(id)) == before.copies_in(:build(id)) - taken + added
+    (after.placed.get(id) else 0) == (before.placed.get(id) else 0) - taken + added
   }
 }
 

@@ -89,7 +89,8 @@ spec fn can_both_run(earlier: Booking, later: Booking) -> Bool {
 }
 
 spec fn suits_its_plate(plan: Plan, booking: Booking) -> Bool {
-  booking.lots.sum(lot => lot.area()) <= plan.printers[booking.build.printer].usable_area
+  booking.lots.sum(lot => lot.part.footprint * lot.copies)
+      <= plan.printers[booking.build.printer].usable_area
     and booking.lots.all(lot => lot.part.alloy == booking.build.alloy)
 }
 

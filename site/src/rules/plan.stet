@@ -73,6 +73,8 @@ fn Plan.position_of(self, id: BuildId) -> Size {
 }
 
 pub fn Plan.free_area(self, build: Build) -> Int {
+  claim result + area_of(@orders, build.id) == @printers[build.printer].usable_area
+
   @printers[build.printer].usable_area - area_of(@orders, build.id)
 }
 
