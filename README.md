@@ -22,28 +22,50 @@ The first visit opens an example, with a late order and a wasted weekend to put 
 
 ## The rules that it keeps
 
-These are proved, for every plan:
+These are proved, for every plan. Each is about the calls that finish: that none panics, as by an overflow, is only tested.
+
+**The plan and its calendar** (plan.stet, schedule.stet and forecast.stet)
 
 - A build holds one alloy, and its parts' footprints never add up to more than the plate's usable area. That holds through any edit to an order or a printer too.
-- Every ordered copy is counted exactly once, either in a build that exists or as waiting.
-- Each load and unload falls wholly within the shift of the person who does it, on a day that they work.
-- Given each printer's queue, a build prints for its full length without a break, and the printer takes nothing else until it has been unloaded. Nobody is at both printers at once.
-- A build's layers are those of its tallest part, and its melting time is the sum of its parts'.
-- The parts' shares add up to the build's machine cost, to the cent, and none is negative.
-- Given when its last build is unloaded, an order is late just if that's after its due day, or if that day has passed with copies still waiting.
+- Every ordered copy is counted exactly once, either in a build or as waiting. That's true of the saved plan, and of the lists that the calendar and the tray are drawn from.
+- Each build is on the calendar once, in its turn, with its own copies of its own orders' parts. It's timed and priced for those on its own printer, and prints for just that long, without a break.
+- Each load and unload falls wholly within the shift of the person who does it, on a day that they work. A printer takes nothing else until it has been unloaded, and nobody is at both printers at once.
+- An order is ready when the last of its builds is unloaded. It's late just if one of its builds is unloaded after its due day, or that day has passed with copies still waiting, and by just that many days. A build is flagged as late by the same test.
+
+**Every drop and edit** (changes.stet)
+
+- Moving copies takes them from where it says and puts them where it says, and moves no others. Removing a build sends just its own copies back to wait. Only editing or deleting an order changes its part or its quantity, and a person or a printer only changes when that's asked for.
+- A build whose loading time has passed, on the calendar as it stood before the change, takes no more parts.
+- No build is added or brought forward to less than an hour from now. One that's dropped goes on that printer, and isn't loaded before that day. The others stay on their printers.
+- Waiting copies of the right alloy are never refused by a build that has room and isn't loaded yet, and as many go as will fit.
+- Working out a change always ends.
+- Place all changes no order, and takes no copy out of a build.
+
+The compiler checks that every handler saves by way of those changes, apart from Place all, which is made of them, and Undo, Redo and the folder button, which put a whole plan back.
+
+**Lengths and costs** (printing.stet and costs.stet)
+
+- A build's layers are those of its tallest part, and its melting time is the sum of its parts', each rounded up to a second. Its cost is the hourly rate for that time and for two hours of handling.
+- The parts' shares add up to the build's machine cost, to the cent, and none is negative. Each is within a cent of the proportion that's described below, with times counted in microseconds.
+- A short part doesn't pay for a tall neighbor's layers. The time that it answers for doesn't depend on how far others rise above it, and its share is never more than its own layers, metal and handling would cost alone, plus a minute and two cents of rounding.
 
 These are only tested:
 
-- That the queues are made from the plan rightly, so that each build is on the calendar once, in its turn and with its own length. Likewise finding an order's last build, and working out from someone's week and days off whether they work on a date.
-- That no printer waits while someone is free to see to it, which is compared with a slow model, and that scheduling always ends.
-- The melting times, the costs, the size of each share, and the idle and blocked hours.
-- That a drop makes the change that was meant, that nothing is added in the past, and that a file which breaks a rule is refused.
-- The suggestions, and everything that the page draws or says.
+- That no printer waits while someone is free to see to it, and the idle and blocked hours. Both are compared with slow models.
+- That a build is loaded as early as it can be, where in its queue a dropped build goes, that the others keep their turns, and that an emptied build goes.
+- That changes to coming builds leave the loaded ones' loading times alone.
+- That any other fair change is accepted, such as a move, a new build or an edit.
+- The totals of costs, the saving from a shared plate, and what a drag says it would change.
+- The suggestions, and that Place all places anything, and keeps out of the past and of loaded builds.
+- That the page makes the change that was meant, at the right time, and everything that it draws or says. Most figures are read back on a small plan that was worked out by hand, in views/small_shop.tests.
+
+A saved plan or a file is checked as it's read, and refused if it breaks one of the first two rules.
 
 ## What was decided where the brief is silent
 
 - Loading and unloading each take one person an hour. A shift can't cross midnight, and everyone has at least one usual working day. Times are those of the wall clock, with no allowance for daylight saving.
-- A build is loaded as early as it can be from the day that it was dropped on, and at least an hour from now. Once its loading time has passed it takes no more parts. It can still be moved or emptied, in case it didn't really happen.
+- A build is loaded as early as it can be from the day that it was dropped on, and at least an hour from now, rounded up to a whole hour. That goes for one that moves up its queue too, though one that was already due sooner isn't put off for it. Undo and opening a file bring back a plan's own times, even if those have passed.
+- Once a build's loading time has passed it takes no more parts. It can still be moved or emptied, in case it didn't really happen.
 - Machine cost is the hourly rate for loading, printing and unloading. Time spent blocked is shown, but not charged. A part pays for melting its own metal, and shares the handling and each layer that it reaches by plate area, so a short part doesn't pay for a tall neighbor's layers. "Each" is a share divided by its copies, and rounded.
 - A weekend hour is idle if that printer isn't printing or being worked on. The idle, blocked and cost totals are for both printers over the days shown, and a build's cost counts on the day that it's loaded.
 - Suggestions put lateness first, and then the printer time that each copy ties up, so the first isn't always the cheapest. Place all is greedy, and makes up to 40 placements at a press.
@@ -52,10 +74,10 @@ These are only tested:
 
 - Parts fit by area alone. The plate's picture has true areas and heights, but it isn't a nesting, and a part's height isn't checked against the printer's.
 - There's no time for cooling or for changing alloy. The four alloys' layers and melt rates are illustrative, and each printer's melt speed scales them.
-- It's a plan and not a log. Changing someone's usual hours or a printer's settings works out past builds again too.
+- It's a plan and not a log. Changing someone's usual hours, a past day's rota, a printer's settings or a loaded build works out past builds again too. One whose loading then falls after now is open to parts again.
 
 ## The code
 
-In site/src, rules/ has the rules and their claims, and drawing/ has the plate's geometry. Neither has any state or views. desk.stet is the page's state, hand.stet is the drag, and views/ is what's shown.
+In site/src, rules/ has the rules and their claims, and drawing/ has the plate's geometry. Neither has any state or views. The lemmas that the claims need are in rules/proofs/. desk.stet is the page's state, hand.stet is the drag, and views/ is what's shown.
 
 It uses Stet's look, data table, undo, dialog, tabs, menus, toasts, tooltips, shortcuts, file button and icons, and the drag helper of extra/sortable. It leaves out that package's lists, since a drop here picks a time or merges into a build, where they pick a place in an order. It also leaves out extra/zoomable, whose drag to pan would compete with dragging builds, and extra/panes, since the panels have to stack on a phone.
