@@ -4,10 +4,10 @@ import ./views/small_shop { open_small_shop }
 with test_tabs
 
 test "a change goes by the clock, and not by when the page last looked at it" {
-  // Build 2 is loaded at 08:00 on Tuesday. The page loads at 08:00:50, and next looks at 08:01:50.
-  tab = open_small_shop()
+  // Build 2 is loaded at 08:00 on Tuesday. The page opens at 08:00:50, and next looks at 08:01:50.
+  open_small_shop().close()
   wait(23h + 50s)
-  tab.reload()
+  tab = open_small_shop()
   tab.press_in("Build 2", "enter")
   tab.click("Take out one Valve")
   wait(30s)
