@@ -95,6 +95,25 @@ test "a build that was already within the hour keeps its time" {
   expect loads(plan) == [(2, at(1, 14))]
 }
 
+test "new usual hours don't reopen a build that's printing" {
+  var plan = two_on_monday()
+  noon = weekday_worker(12, 20)
+  for id in 0..3 {
+    plan = apply(plan, :set_person(id, "Kim", noon.shift, noon.week), at(0, 10)).plan
+  }
+
+  expect loads(plan)[0] == (1, at(0, 8))
+  expect apply(plan, from_tray(1, :build(1)), at(0, 10)) fails :started(1)
+}
+
+test "taking on Saturdays doesn't unload a build that has been stuck since Friday" {
+  six_days = [true, true, true, true, true, true, false]
+  change = Change.set_person(0, "Kim", weekday_worker(8, 16).shift, six_days)
+  expect bookings_of(apply(two_on_friday(), change, at(6, 12)).plan)[0].run.unload.start == at(7, 8)
+  expect bookings_of(apply(two_on_friday(), change, at(5, 12)).plan)[0].run.unload.start
+    == at(5, 12)
+}
+
 type Few = Int where 1 <= it <= 3
 
 type Step =
