@@ -47,6 +47,9 @@ pub fn apply(before: Plan, change: Change, now: Minute) -> Outcome fails Refusal
     }
   }
 
+  // Who was at work in the past stays as it was, unless that very day is being corrected.
+  claim if succeeds { keeps_past_rota(before, change, result.plan, now) }
+
   // No build is added or brought forward to within an hour from now, or into the past.
   claim if succeeds {
     gives_notice(bookings_of(before), bookings_of(result.plan), now)
@@ -323,6 +326,18 @@ spec fn changes_workshop_as_asked(before: Plan, change: Change, after: Plan) -> 
       and after.printers[id] == printer
       and after.printers[1 - id] == before.printers[1 - id]
     else => has_same_workshop(before, after)
+  }
+}
+
+spec fn keeps_past_rota(before: Plan, change: Change, after: Plan, now: Minute) -> Bool {
+  every id, person in after.crew {
+    every start: Minute {
+      is_corrected =
+        change is :toggle_day(whose, day) and whose == id and day == start.floor_div(1440)
+      start >= now
+        or is_corrected
+        or person.is_there_for(start) == before.crew[id].is_there_for(start)
+    }
   }
 }
 

@@ -1,4 +1,6 @@
+import ./costs { Dollars }
 import ./fixtures { at, details, empty_plan, friday_build, monday, part, weekday_worker }
+import ./schedule { Job }
 
 fn from_tray(count: Quantity, to: Destination, order: OrderId = 1) -> Change {
   :move_copies(Copies { order, from: :waiting, count }, to)
@@ -123,6 +125,7 @@ type Step =
   | shift(build: Few, printer: PrinterId, hour: u8)
   | scrap(build: Few)
   | toggle(person: PersonId, day: clock.Weekday)
+  | new_hours(person: PersonId, arrival: Few, day_off: clock.Weekday)
 
 fn Step.change(self) -> Change {
   match self {
@@ -134,6 +137,11 @@ fn Step.change(self) -> Change {
     :shift(build, printer, hour) => :move_build(build, Slot { printer, at: at(0, hour) })
     :scrap(build) => :remove_build(build)
     :toggle(person, day) => :toggle_day(person, monday + day)
+    :new_hours(person, arrival, day_off) => {
+      var week = [true; 7]
+      week[day_off] = false
+      :set_person(person, "Kim", weekday_worker(u16(4 * arrival), u16(4 * arrival + 7)).shift, week)
+    }
   }
 }
 
@@ -174,6 +182,19 @@ fn short_staffed() -> Plan {
   plan
 }
 
+// What's settled about a build once it's loaded. `unload` is none until that has begun.
+type Settled { id: BuildId, load: Job, finish: Minute, cost: Dollars, unload: Job? }
+
+fn history(bookings: [Booking], now: Minute) -> List<Settled> {
+  bookings.filter(it => it.has_started(now)).map(it => Settled {
+    id: it.id,
+    load: it.run.load,
+    finish: it.run.finish,
+    cost: it.cost,
+    unload: if it.run.unload.start < now { it.run.unload } else { none },
+  })
+}
+
 test "a change leaves no build empty, the others in their turn, and the past alone" (
   steps: List<(Step, u8)>,
 ) {
@@ -189,14 +210,11 @@ test "a change leaves no build empty, the others in their turn, and the past alo
       before.map(it => it.id).filter(id => id != outcome.build and after.any(it => it.id == id))
     expect after.map(it => it.id).filter(id => others.has(id)) == others
 
-    // The past is only worked out again if the rota or a loaded build is corrected.
+    // The past is only worked out again if a day that has begun or a loaded build is corrected.
     loaded = before.filter(it => it.has_started(now))
-    is_correction = step is :toggle(_, _)
+    is_correction = (step is :toggle(_, day) and at(day, 0) < now)
       or loaded.any(it => it.id == outcome.build or it.lots != outcome.plan.lots(it.id))
-    if not is_correction {
-      expect after.filter(it => it.has_started(now)).map(it => (it.id, it.run.load))
-        == loaded.map(it => (it.id, it.run.load))
-    }
+    if not is_correction { expect history(after, now) == history(before, now) }
 
     plan = outcome.plan
   }
