@@ -1,7 +1,7 @@
 // Everything that a person can do to a plan. A change is a value, so the same one can be previewed
 // during a drag, weighed against others, and then made.
 import ./clock { Day, Minute, day_of, minutes_per_hour, start_of }
-import ./crew { Person, PersonId, Shift, Week }
+import ./crew { PersonId, Shift, UsualHours, Week }
 import ./forecast { Booking, bookings_of }
 import ./orders { BuildId, Details, Order, OrderId, Place, is_same_order }
 import ./plan { Build, Plan, PrinterId, Refusal, differ_only_at, empties_only, has_same_workshop }
@@ -30,7 +30,7 @@ pub data Outcome { plan: Plan, build: BuildId? = none, moved: Int = 0 }
 
 pub fn apply(before: Plan, change: Change, now: Minute) -> Outcome fails Refusal {
   claim if succeeds { changes_orders_as_asked(before, change, result) }
-  claim if succeeds { changes_workshop_as_asked(before, change, result.plan) }
+  claim if succeeds { changes_workshop_as_asked(before, change, result.plan, now) }
   claim if succeeds { changes_builds_as_asked(before, change, result, now) }
 
   // Only editing or deleting an order changes what was ordered, or how many.
@@ -77,7 +77,10 @@ pub fn apply(before: Plan, change: Change, now: Minute) -> Outcome fails Refusal
 
 fn carry_out(before: Plan, change: Change, calendar: Calendar) -> Outcome {
   claim if succeeds { changes_orders_as_asked(before, change, result) }
-  claim if succeeds { changes_workshop_as_asked(before, change, result.plan) }
+  claim if succeeds {
+    changes_workshop_as_asked(before, change, result.plan, calendar.now)
+  }
+
   claim if succeeds {
     every build in before.builds {
       not calendar.has_started(build.id) or gains_nothing(before, result.plan, build.id)
@@ -109,7 +112,8 @@ fn carry_out(before: Plan, change: Change, calendar: Calendar) -> Outcome {
     :remove_order(id) => outcome.plan.remove_order(id)
     :toggle_day(person, day) => outcome.plan.crew[person].toggle(day)
     :set_person(id, name, shift, week) => {
-      outcome.plan.crew[id] = Person { ..before.crew[id], name, shift, week }
+      outcome.plan.crew[id].set_hours(UsualHours { shift, week }, calendar.now)
+      outcome.plan.crew[id].name = name
     }
     :set_printer(id, printer) => outcome.plan.set_printer(id, printer)
   }
@@ -316,12 +320,13 @@ spec fn has_moved(before: Order, after: Order, from: Place, to: BuildId?, count:
   }
 }
 
-spec fn changes_workshop_as_asked(before: Plan, change: Change, after: Plan) -> Bool {
+spec fn changes_workshop_as_asked(before: Plan, change: Change, after: Plan, now: Minute) -> Bool {
   match change {
     :toggle_day(id, day) =>
       changes_only_person(before, after, id) and after.crew[id].is_toggled(before.crew[id], day)
     :set_person(id, name, shift, week) => changes_only_person(before, after, id)
-      and after.crew[id] == Person { ..before.crew[id], name, shift, week }
+      and after.crew[id].name == name
+      and after.crew[id].has_new_hours(before.crew[id], UsualHours { shift, week }, now)
     :set_printer(id, printer) => identical(after.crew, before.crew)
       and after.printers[id] == printer
       and after.printers[1 - id] == before.printers[1 - id]
@@ -343,7 +348,7 @@ spec fn keeps_past_rota(before: Plan, change: Change, after: Plan, now: Minute) 
 
 spec fn changes_only_person(before: Plan, after: Plan, id: PersonId) -> Bool {
   after.printers == before.printers
-    and every other, person in after.crew { other == id or person == before.crew[other] }
+    and every other, person in after.crew { other == id or identical(person, before.crew[other]) }
 }
 
 // A build that's dropped in a slot goes there, and each of the others stays on its printer and

@@ -30,3 +30,26 @@ test "toggling a day twice leaves no trace" {
   kim.toggle(day)
   expect kim == weekday_worker(8, 16)
 }
+
+// Whole hours within two days, so that changes often fall on a shift's edge, or out of order.
+type Hour = Int where 0 <= it < 48
+type Arrival = Int where 0 <= it <= 15
+
+test "the hours that are drawn as staffed are those in which a job can be done" (
+  changes: List<(Hour, Arrival, Bool)>,
+  is_tuesday_toggled: Bool,
+) {
+  var kim = weekday_worker(8, 16)
+  for (hour, arrival, works_mondays) in changes {
+    shift = weekday_worker(u16(arrival), u16(arrival + 8)).shift
+    week = [works_mondays, true, true, true, true, false, false]
+    kim.set_hours(UsualHours { shift, week }, at(0, hour))
+  }
+
+  if is_tuesday_toggled { kim.toggle(monday + 1) }
+  for hour in 0..48 {
+    start = at(0, hour)
+    expect kim.times_at_work(day_of(start)).any(((from, to)) => from <= start < to)
+      == (kim.next_start(start) == start)
+  }
+}

@@ -1,7 +1,7 @@
 // The calendar has a row of dates, and then a lane for each printer.
 import icons { Icon }
 import ../desk
-import ../rules/clock { Day, day_of, is_weekend, start_of }
+import ../rules/clock { Day, day_of, is_weekend }
 import ../rules/plan { printer_count }
 import ../words
 import ./lane { Lane, Stretch }
@@ -88,12 +88,8 @@ view Date(day: Day) {
 view StaffedHours() {
   for day in desk.span.days() {
     for at, person in desk.plan.crew key at {
-      if person.works_on(day) {
-        <Stretch
-          class="staffed"
-          from={start_of(day) + person.shift.from}
-          to={start_of(day) + person.shift.to}
-        />
+      for (from, to) in person.times_at_work(day) key from {
+        <Stretch class="staffed" from={from} to={to}/>
       }
     }
   }

@@ -1,7 +1,7 @@
 // A row for each person, under the printers. Pressing a day gives a day off or an extra shift.
 import ../desk
 import ../rules/clock { minutes_per_day }
-import ../rules/crew { Person, crew_size }
+import ../rules/crew { Person, Shift, crew_size }
 import ../words
 
 pub view Rota() {
@@ -10,17 +10,18 @@ pub view Rota() {
     <div class="rota">
       for day in desk.span.days() {
         is_in = person.works_on(day)
+        shift = person.hours_on(day).shift
         <button
           class="plain"
           class.unusual={is_in != person.usually_works_on(day)}
           aria-label="{person.name} works on {words.date(day)}"
           aria-pressed={is_in}
-          data-tip={tip(person, is_in)}
+          data-tip={tip(person, shift, is_in)}
           on.click={desk.make(:toggle_day(id, day))}
         >
           <span
-            style.left="{percent_of_day(person.shift.from)}%"
-            style.width="{percent_of_day(person.shift.to - person.shift.from)}%"
+            style.left="{percent_of_day(shift.from)}%"
+            style.width="{percent_of_day(shift.to - shift.from)}%"
           ></span>
         </button>
       }
@@ -30,11 +31,11 @@ pub view Rota() {
 
 fn percent_of_day(minutes: Int) -> F64 { F64(minutes * 100) / F64(minutes_per_day) }
 
-fn tip(person: Person, is_in: Bool) -> Text {
-  shift = "{words.time_of_day(person.shift.from)} to {words.time_of_day(person.shift.to)}"
+fn tip(person: Person, shift: Shift, is_in: Bool) -> Text {
+  times = "{words.time_of_day(shift.from)} to {words.time_of_day(shift.to)}"
   if is_in {
-    "{person.name} is in from {shift}. Click for a day off."
+    "{person.name} is in from {times}. Click for a day off."
   } else {
-    "Call {person.name} in, from {shift}"
+    "Call {person.name} in, from {times}"
   }
 }

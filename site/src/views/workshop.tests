@@ -76,3 +76,20 @@ test "a printer's rate changes only its own builds" {
   tab.click("Save One")
   expect tab.texts(css(".figure-cost .amount")) == ["$3,840"]
 }
+
+test "new hours show from now on, and earlier days keep theirs after a reload" {
+  tab = open_workshop()
+  tab.type(css("#person-0 [name=from]"), "12:00")
+  tab.click("Ana on Fri")
+  tab.click("Save Ana")
+  tab.reload()
+  tab.click("Previous week")
+  expect ["Fri 26 Feb", "Mon 1 Mar", "Fri 5 Mar"].map(day => {
+    tab.attribute("Ana works on {day}", "data-tip") else ""
+  })
+    == [
+      "Ana is in from 06:00 to 14:00. Click for a day off.",
+      "Ana is in from 12:00 to 14:00. Click for a day off.",
+      "Call Ana in, from 12:00 to 14:00",
+    ]
+}
