@@ -1,5 +1,7 @@
 import ./costs { Dollars }
-import ./fixtures { at, details, empty_plan, friday_build, monday, part, weekday_worker }
+import ./fixtures {
+  at, details, empty_plan, friday_build, monday, part, plain_printer, weekday_worker,
+}
 import ./schedule { Job }
 
 fn from_tray(count: Quantity, to: Destination, order: OrderId = 1) -> Change {
@@ -114,6 +116,14 @@ test "taking on Saturdays doesn't unload a build that has been stuck since Frida
   expect bookings_of(apply(two_on_friday(), change, at(6, 12)).plan)[0].run.unload.start == at(7, 8)
   expect bookings_of(apply(two_on_friday(), change, at(5, 12)).plan)[0].run.unload.start
     == at(5, 12)
+}
+
+test "a slower, dearer printer doesn't reopen or reprice what it has already printed" {
+  slower = Printer { ..plain_printer(), melt_percent: 25, hourly_rate: 90 }
+  plan = apply(two_on_monday(), :set_printer(0, slower), at(4, 12)).plan
+  expect loads(plan) == [(1, at(0, 8)), (2, at(1, 14))]
+  expect bookings_of(plan).map(it => it.cost) == [1800.00, 1800.00]
+  expect apply(plan, from_tray(1, :build(2)), at(4, 12)) fails :started(2)
 }
 
 type Few = Int where 1 <= it <= 3
