@@ -136,6 +136,7 @@ type Step =
   | scrap(build: Few)
   | toggle(person: PersonId, day: clock.Weekday)
   | new_hours(person: PersonId, arrival: Few, day_off: clock.Weekday)
+  | refit(printer: PrinterId, lasers: Few, price: Few)
 
 fn Step.change(self) -> Change {
   match self {
@@ -152,6 +153,8 @@ fn Step.change(self) -> Change {
       week[day_off] = false
       :set_person(person, "Kim", weekday_worker(u16(4 * arrival), u16(4 * arrival + 7)).shift, week)
     }
+    :refit(id, lasers, price) =>
+      :set_printer(id, Printer { ..empty_plan().printers[id], lasers, hourly_rate: 60 * price })
   }
 }
 
