@@ -37,6 +37,7 @@ These are proved, for every plan. Each is about the calls that finish: that none
 - Moving copies takes them from where it says and puts them where it says, and moves no others. Removing a build sends just its own copies back to wait. Only editing or deleting an order changes its part or its quantity, and a person or a printer only changes when that's asked for.
 - A build whose loading time has passed, on the calendar as it stood before the change, takes no more parts.
 - New usual hours apply from now on. Who was at work in the past only changes when that very day is corrected.
+- A printer's new speeds and rate apply to the builds that aren't loaded yet. A loaded one keeps those that it had, until it's moved.
 - No build is added or brought forward to less than an hour from now. One that's dropped goes on that printer, and isn't loaded before that day. The others stay on their printers.
 - Waiting copies of the right alloy are never refused by a build that has room and isn't loaded yet, and as many go as will fit.
 - Working out a change always ends.
@@ -54,7 +55,7 @@ These are only tested:
 
 - That no printer waits while someone is free to see to it, and the idle and blocked hours. Both are compared with slow models.
 - That a build is loaded as early as it can be, where in its queue a dropped build goes, that the others keep their turns, and that an emptied build goes.
-- That changes to coming builds, coming days or usual hours leave a loaded build's loading, finish and cost alone, and its unloading once that has begun.
+- That changes to coming builds, coming days, usual hours or printers leave a loaded build's loading, finish and cost alone, and its unloading once that has begun.
 - That any other fair change is accepted, such as a move, a new build or an edit.
 - The totals of costs, the saving from a shared plate, and what a drag says it would change.
 - The suggestions, and that Place all places anything, and keeps out of the past and of loaded builds.
@@ -75,7 +76,7 @@ A saved plan or a file is checked as it's read, and refused if it breaks one of 
 
 - Parts fit by area alone. The plate's picture has true areas and heights, but it isn't a nesting, and a part's height isn't checked against the printer's.
 - There's no time for cooling or for changing alloy. The four alloys' layers and melt rates are illustrative, and each printer's melt speed scales them.
-- It's a plan and not a log. Changing a past day's rota, a printer's settings or a loaded build works out past builds again too. One whose loading then falls after now is open to parts again.
+- It's a plan and not a log. Changing a past day's rota or a loaded build works out past builds again too. One whose loading then falls after now is open to parts again.
 
 ## The code
 

@@ -50,6 +50,11 @@ pub fn apply(before: Plan, change: Change, now: Minute) -> Outcome fails Refusal
   // Who was at work in the past stays as it was, unless that very day is being corrected.
   claim if succeeds { keeps_past_rota(before, change, result.plan, now) }
 
+  // A loaded build keeps its speeds and its rate unless it's moved. The others follow the printer.
+  claim if succeeds {
+    keeps_past_settings(before, bookings_of(before), change, result.plan, now)
+  }
+
   // No build is added or brought forward to within an hour from now, or into the past.
   claim if succeeds {
     gives_notice(bookings_of(before), bookings_of(result.plan), now)
@@ -91,6 +96,10 @@ fn carry_out(before: Plan, change: Change, calendar: Calendar) -> Outcome {
     changes_builds_as_asked(before, change, result, calendar.now)
   }
 
+  claim if succeeds {
+    keeps_past_settings(before, calendar.bookings, change, result.plan, calendar.now)
+  }
+
   claim if change is :move_copies(copies, :build(id)) and not calendar.has_started(id) {
     every build in before.builds {
       if build.id == id and fitting(before, copies, build) > 0 {
@@ -115,7 +124,7 @@ fn carry_out(before: Plan, change: Change, calendar: Calendar) -> Outcome {
       outcome.plan.crew[id].set_hours(UsualHours { shift, week }, calendar.now)
       outcome.plan.crew[id].name = name
     }
-    :set_printer(id, printer) => outcome.plan.set_printer(id, printer)
+    :set_printer(id, printer) => outcome.plan.set_printer(id, printer, calendar.loaded())
   }
 
   outcome
@@ -126,6 +135,10 @@ type Calendar { bookings: List<Booking>, now: Minute }
 
 fn Calendar.has_started(self, id: BuildId) -> Bool {
   @bookings.any(booking => booking.id == id and booking.has_started(@now))
+}
+
+fn Calendar.loaded(self) -> List<BuildId> {
+  @bookings.filter(booking => booking.has_started(@now)).map(booking => booking.id)
 }
 
 // Moves as many of the copies as will fit, and leaves the rest where they were.
@@ -255,7 +268,9 @@ spec fn only_holds_back(before: Plan, after: Plan) -> Bool {
   identical(after.orders, before.orders)
     and has_same_workshop(before, after)
     and after.builds.size == before.builds.size
-    and every at, build in after.builds { stays_put(before.builds[at], build) }
+    and every at, build in after.builds {
+      stays_put(before.builds[at], build) and build.loaded_with == before.builds[at].loaded_with
+    }
 }
 
 // Each order's waiting copies, with those that are due soonest first.
@@ -346,6 +361,26 @@ spec fn keeps_past_rota(before: Plan, change: Change, after: Plan, now: Minute) 
   }
 }
 
+spec fn keeps_past_settings(
+  before: Plan,
+  bookings: [Booking],
+  change: Change,
+  after: Plan,
+  now: Minute,
+) -> Bool {
+  every build in after.builds {
+    is_moved = change is :move_build(id, _) and id == build.id
+    is_loaded = any it in bookings { it.id == build.id and it.run.load.start < now }
+    if is_moved or (change is :set_printer(_, _) and not is_loaded) {
+      after.settings_for(build) == after.printers[build.printer]
+    } else {
+      every was in before.builds {
+        was.id != build.id or after.settings_for(build) == before.settings_for(was)
+      }
+    }
+  }
+}
+
 spec fn changes_only_person(before: Plan, after: Plan, id: PersonId) -> Bool {
   after.printers == before.printers
     and every other, person in after.crew { other == id or identical(person, before.crew[other]) }
@@ -370,6 +405,7 @@ spec fn changes_builds_as_asked(
 
 spec fn is_in_slot(build: Build, slot: Slot, now: Minute) -> Bool {
   build.printer == slot.printer
+    and build.loaded_with is none
     and build.not_before >= slot.at.floor_div(1440) * 1440
     and build.not_before >= now + 60
 }

@@ -68,7 +68,7 @@ spec fn are_in_turn(plan: Plan, bookings: [Booking]) -> Bool {
 // A booking has its own build's parts, is timed and priced for those on its own printer, and prints
 // for just that long.
 spec fn shows_its_build(plan: Plan, booking: Booking) -> Bool {
-  printer = plan.printers[booking.build.printer]
+  printer = plan.settings_for(booking.build)
   run = booking.run
   booking.id == booking.build.id
     and plan.are_lots_of(booking.id, booking.lots)
@@ -99,11 +99,11 @@ fn requests(plan: Plan, queue: [Build]) -> List<Request> {
   claim every at, build in queue {
     result[at].not_before == build.not_before
       and result[at].print_minutes
-        == plan.printers[build.printer].estimate(plan.lots(build.id)).minutes()
+        == plan.settings_for(build).estimate(plan.lots(build.id)).minutes()
   }
 
   queue.map(build => {
-    estimate = plan.printers[build.printer].estimate(plan.lots(build.id))
+    estimate = plan.settings_for(build).estimate(plan.lots(build.id))
     Request { not_before: build.not_before, print_minutes: estimate.minutes() }
   })
 }
@@ -118,7 +118,7 @@ fn book(plan: Plan, queue: [Build], runs: [Run]) -> List<Booking> {
 
   List.filled_by(queue.size, at => {
     build = queue[at]
-    printer = plan.printers[build.printer]
+    printer = plan.settings_for(build)
     lots = plan.lots(build.id)
     cost = costs.machine_cost(printer, lots)
     Booking { id: build.id, build, estimate: printer.estimate(lots), lots, cost, run: runs[at] }
@@ -265,7 +265,7 @@ pub fn Booking.is_late(self, plan: Plan) -> Bool {
 pub fn Forecast.order_costs(self, plan: Plan) -> Map<OrderId, Dollars> {
   var totals = Map<OrderId, Dollars>()
   for booking in @bookings {
-    for at, share in costs.shares(plan.printers[booking.build.printer], booking.lots) {
+    for at, share in costs.shares(plan.settings_for(booking.build), booking.lots) {
       totals.get_or_insert(booking.lots[at].order, 0.00) += share
     }
   }

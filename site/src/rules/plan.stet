@@ -15,7 +15,14 @@ pub type Earliest = Minute where -(1 << 39) <= it <= 1 << 39
 
 pub type Orders = Map<OrderId, Order>
 
-pub data Build { key id: BuildId, printer: PrinterId, alloy: Alloy, not_before: Earliest }
+pub data Build {
+  key id: BuildId,
+  printer: PrinterId,
+  alloy: Alloy,
+  not_before: Earliest,
+  // The printer's settings when this was loaded, if they've been changed since.
+  loaded_with: Printer? = none,
+}
 
 // Why a change can't be made. Something is `gone` if it was removed after the change was chosen.
 pub type Refusal =
@@ -70,6 +77,13 @@ pub fn Plan.build(self, id: BuildId) -> Build { @builds[@position_of(id)] }
 
 fn Plan.position_of(self, id: BuildId) -> Size {
   @builds.find_where(build => build.id == id) else fail Refusal.gone
+}
+
+// The speeds and the rate that a build is timed and priced by.
+pub fn Plan.settings_for(self, build: Build) -> Printer {
+  claim build.loaded_with is not none or result == @printers[build.printer]
+
+  build.loaded_with else @printers[build.printer]
 }
 
 pub fn Plan.free_area(self, build: Build) -> Int {
@@ -222,7 +236,7 @@ pub fn Plan.move_build(edit self, id: BuildId, printer: PrinterId, ahead_of: Bui
 
   from = @position_of(id)
   if area_of(@orders, id) > @printers[printer].usable_area { fail Refusal.overfills(id) }
-  moved = Build { ..@builds.remove(from), printer }
+  moved = Build { ..@builds.remove(from), printer, loaded_with: none }
   to = @builds.find_where(build => build.id == ahead_of) else @builds.size
   @builds.insert(to, moved)
 }
@@ -282,12 +296,18 @@ pub fn Plan.edit_order(edit self, id: OrderId, details: Details, quantity: Quant
   @orders = edited
 }
 
-pub fn Plan.set_printer(edit self, id: PrinterId, printer: Printer) {
+// The builds that have been `loaded` keep the settings that they ran with.
+pub fn Plan.set_printer(edit self, id: PrinterId, printer: Printer, loaded: [BuildId]) {
   claim if fails { identical(self, old self) }
 
   var edited = @printers
   edited[id] = printer
   check_plates(@builds, edited, @orders)
+  @builds = @builds.map(build => {
+    settings = if loaded.has(build.id) { @settings_for(build) } else { edited[build.printer] }
+    Build { ..build, loaded_with: if settings == edited[build.printer] { none } else { settings } }
+  })
+
   @printers = edited
 }
 

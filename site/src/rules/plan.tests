@@ -81,7 +81,7 @@ test "an order can't be edited out of the builds that it's in" {
 test "a plate can't shrink from under a build" {
   var plan = half_placed()
   printer = plan.printers[0]
-  expect plan.set_printer(0, Printer { ..printer, usable_area: 59 }) fails :overfills(1)
-  plan.set_printer(0, Printer { ..printer, usable_area: 60 })
+  expect plan.set_printer(0, Printer { ..printer, usable_area: 59 }, []) fails :overfills(1)
+  plan.set_printer(0, Printer { ..printer, usable_area: 60 }, [])
   expect plan.free_area(plan.build(1)) == 0
 }

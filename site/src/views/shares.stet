@@ -26,7 +26,7 @@ data Share {
 Share is fields.Fields
 
 fn shares_of(plan: Plan, booking: Booking) -> List<Share> {
-  totals = costs.shares(plan.printers[booking.build.printer], booking.lots)
+  totals = costs.shares(plan.settings_for(booking.build), booking.lots)
   List.filled_by(totals.size, at => {
     lot = booking.lots[at]
     order = plan.orders[lot.order]
@@ -48,7 +48,7 @@ const one_page = data_table.Query { page_size: 10_000 }
 
 pub view Shares(booking: Booking) {
   live shares = shares_of(desk.plan, booking)
-  live saving = costs.saved_by_sharing(desk.plan.printers[booking.build.printer], booking.lots)
+  live saving = costs.saved_by_sharing(desk.plan.settings_for(booking.build), booking.lots)
   live columns = [("name", "Part"), ("copies", "Copies"), ("each", "Each"), ("total", "Share")].map(
     ((field, label)) => column(field, label, sortable: false)
   )

@@ -1,4 +1,4 @@
-import test_tabs { BrowserTab, css, open_tab, role }
+import test_tabs { BrowserTab, css, open_tab, role, wait }
 import ./small_shop { open_small_shop }
 
 with test_tabs
@@ -92,4 +92,22 @@ test "new hours show from now on, and earlier days keep theirs after a reload" {
       "Ana is in from 12:00 to 14:00. Click for a day off.",
       "Call Ana in, from 12:00 to 14:00",
     ]
+}
+
+test "a loaded build's shares keep the old rate until it's moved" {
+  open_small_shop().close()
+  wait(24h)
+  tab = open_small_shop()
+  tab.click("Workshop")
+  tab.type(css("#printer-1 [name=rate]"), "60")
+  tab.click("Save Two")
+
+  // Build 2 was loaded an hour ago with three of the valves, and the struts are still to come.
+  tab.click("Orders")
+  expect tab.is_visible("$1,200.00") and tab.is_visible("$1,320.00")
+  tab.click("3 in build 2")
+  expect tab.texts(css(".shares strong")) == ["$840.00", "$840.00"]
+  tab.click("Move")
+  tab.click("Move build")
+  expect tab.texts(css(".shares strong")) == ["$420.00", "$420.00"]
 }
