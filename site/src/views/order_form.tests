@@ -75,3 +75,17 @@ test "a solid part that just fills the larger plate is taken" {
   tab.click("Save order")
   expect tab.is_visible("12 mm · 729 cm² · 874.8 cm³")
 }
+
+test "saving an order doesn't drop the copies that another tab added meanwhile" {
+  (one, two) = (open_small_shop(), open_tab("/"))
+  for tab in [one, two] {
+    tab.click("Orders")
+    tab.click("Edit Pin")
+  }
+
+  two.type("Copies ordered", "20")
+  two.click("Save order")
+  one.type("Customer (optional)", "Zed")
+  one.click("Save order")
+  expect two.is_visible("16 waiting")
+}
