@@ -89,3 +89,34 @@ test "saving an order doesn't drop the copies that another tab added meanwhile" 
   one.click("Save order")
   expect two.is_visible("16 waiting")
 }
+
+test "whichever fields two tabs edit, the second is told, and both edits are kept" {
+  edits = [
+    ("Part name", "Crook"),
+    ("Customer (optional)", "Zed"),
+    ("Copies ordered", "20"),
+    ("Due on", "2027-04-01"),
+    ("Made of", "inconel"),
+    ("Height (mm)", "31"),
+    ("Footprint (cm²)", "9"),
+    ("Metal (cm³)", "7.5"),
+    ("Drawn as", "tube"),
+  ]
+
+  at = each(0..9)
+  (theirs, mine) = (edits[at], edits[(at + 1) % 9])
+  (one, two) = (open_small_shop(), open_tab("/"))
+  for (tab, (label, text)) in [(one, mine), (two, theirs)] {
+    tab.click("Orders")
+    tab.click("Edit Hook")
+    tab.type(label, text)
+  }
+
+  two.click("Save order")
+  saved = two.stored(:local, "plan")
+  one.click("Save order")
+  expect one.stored(:local, "plan") == saved and one.has_text(role(:alert), "another tab")
+  one.click("Save order")
+  two.click(css("[aria-label^=Edit][aria-label$=ook]"))
+  for (label, text) in [mine, theirs] { expect two.value(label) == text }
+}
