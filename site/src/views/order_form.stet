@@ -40,6 +40,25 @@ fn Draft.details(self) -> Details? {
   }
 }
 
+// Takes each field from `saved`, unless it has been typed in since the form showed `shown`.
+fn Draft.caught_up(self, shown: Draft, saved: Draft) -> Draft {
+  Draft {
+    name: newer(@name, shown.name, saved.name),
+    customer: newer(@customer, shown.customer, saved.customer),
+    alloy: newer(@alloy, shown.alloy, saved.alloy),
+    shape: newer(@shape, shown.shape, saved.shape),
+    height: newer(@height, shown.height, saved.height),
+    footprint: newer(@footprint, shown.footprint, saved.footprint),
+    volume: newer(@volume, shown.volume, saved.volume),
+    quantity: newer(@quantity, shown.quantity, saved.quantity),
+    due: newer(@due, shown.due, saved.due),
+  }
+}
+
+fn newer<T: Equal + Copy>(entered: T, shown: T, saved: T) -> T {
+  if entered == shown { saved } else { entered }
+}
+
 // Catches sizes that can't be right, which usually means that one is in the wrong unit.
 fn size_problem(part: Part) -> Text? {
   largest = desk.saved_plan.printers.map(printer => printer.usable_area).max() else 0
@@ -56,11 +75,20 @@ fn size_problem(part: Part) -> Text? {
 }
 
 pub view OrderForm(id: OrderId?, on.close) {
+  var shown = draft_of(id)
   var draft = draft_of(id)
   var problem: Text? = none
   live title = if id is none { "New order" } else { "Edit order" }
 
   fn save() {
+    saved = draft_of(id)
+    if id is some(order) and desk.saved_plan.orders.has(order) and saved != @shown {
+      @draft = @draft.caught_up(@shown, saved)
+      @shown = saved
+      @problem = "This order was changed in another tab. Check the fields, and save again."
+      return
+    }
+
     (some(details), some(quantity)) = (@draft.details(), @draft.quantity) else {
       @problem = "Give the part a name."
       return
