@@ -1,5 +1,5 @@
 import test_tabs { BrowserTab, css, open_blank_tab, open_tab, wait }
-import ./views/small_shop { open_small_shop }
+import ./views/small_shop { open_shop, open_small_shop, queue_of_heights }
 
 with test_tabs
 
@@ -205,4 +205,11 @@ test "a preview keeps the hour's notice too" {
   grab(tab, "#waiting-4")
   point_at_day(tab, 0, 0)
   expect tab.is_visible("Loaded Mon 1 Mar, 10:00")
+}
+
+test "parts that are dropped on the second of two short builds go into the second" {
+  tab = open_shop(queue_of_heights([2, 2]))
+  grab(tab, "#waiting-1")
+  tab.point_at(css("#build-2 .block"), 5.0, 20.0)
+  expect tab.texts(css(".drag-card strong")) == ["1 copy into build 2 on One"]
 }

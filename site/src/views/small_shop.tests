@@ -47,9 +47,25 @@ fn small_shop() -> Plan {
   plan
 }
 
-pub fn open_small_shop() -> BrowserTab {
+// One has a build for each of these heights, back to back from Tuesday, with a single part in each.
+// Order 1, for a shim, is waiting.
+pub fn queue_of_heights(heights: [Int]) -> Plan {
+  var plan = empty_plan()
+  plan.add_order(details(part(1, 0.1), name: "Shim", due_in: today + 30), 1)
+  for height in heights {
+    order = plan.add_order(details(part(height, 0.1), due_in: today + 30), 1)
+    build = plan.open_build(0, :steel, at(today + 1, 0))
+    plan.place(order, build, 1)
+  }
+
+  plan
+}
+
+pub fn open_small_shop() -> BrowserTab { open_shop(small_shop()) }
+
+pub fn open_shop(plan: Plan) -> BrowserTab {
   tab = open_blank_tab()
-  tab.store(:local, "plan", json.encode(small_shop()))
+  tab.store(:local, "plan", json.encode(plan))
   tab.visit("/")
   tab
 }
