@@ -213,3 +213,21 @@ test "parts that are dropped on the second of two short builds go into the secon
   tab.point_at(css("#build-2 .block"), 5.0, 20.0)
   expect tab.texts(css(".drag-card strong")) == ["1 copy into build 2 on One"]
 }
+
+test "parts go into the build that they're over, however short it and its neighbors are" {
+  tab = open_shop(queue_of_heights([1, 1, 200, 10, 30, 1, 400]))
+  tab.click(each("1 week", "2 weeks"))
+  wait(1s)
+  lane = tab.bounding_box(css("#lane-0"))
+  edges = List.filled_by(7, at => {
+    ["run", "unload"].map(stretch => tab.bounding_box(css("#build-{at + 1} .{stretch}")).x)
+  })
+
+  grab(tab, "#waiting-1")
+  for at, pair in edges {
+    for x in pair {
+      tab.point_at(css("#lane-0"), x + 1.5 - lane.x, 30.0)
+      expect tab.texts(css(".drag-card strong")) == ["1 copy into build {at + 1} on One"]
+    }
+  }
+}
