@@ -92,7 +92,9 @@ fn aim_copies(copies: Copies, point: Point) -> Change? {
   }
 
   slot = try slot_at(point)
-  target = desk.saved_outlook.queue(slot.printer).first_where(booking => {
+
+  // A short build's reach gives way to the build after it.
+  target = desk.saved_outlook.queue(slot.printer).last_where(booking => {
     start = booking.run.load.start
     start <= slot.at < max(booking.run.unload.end(), start + least_target_minutes)
   }) else return :move_copies(copies, :new_build(slot))
