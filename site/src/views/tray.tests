@@ -1,5 +1,5 @@
 import test_tabs { css, open_tab, wait }
-import ./small_shop { open_small_shop }
+import ./small_shop { open_shop, open_small_shop, queue_of_heights }
 
 with test_tabs
 
@@ -98,4 +98,10 @@ test "placing everything starts no build in the past" {
     tab.press_in("Build {build}", "enter")
     expect not tab.is_visible("Already loaded")
   }
+}
+
+test "a build that isn't among the five best places can be chosen without dragging" {
+  tab = open_shop(queue_of_heights([20; 6]))
+  tab.press_in("Place Shim", "enter")
+  expect tab.is_visible("1 copy into build 6 on One")
 }
