@@ -105,3 +105,12 @@ test "a build that isn't among the five best places can be chosen without draggi
   tab.press_in("Place Shim", "enter")
   expect tab.is_visible("1 copy into build 6 on One")
 }
+
+test "Place offers every build that has room, and a new build on each printer" {
+  count = each(0, 4, 12)
+  tab = open_shop(queue_of_heights(List.filled_by(count, at => 20 + 37 * at)))
+  tab.press_in("Place Shim", "enter")
+  wanted = List.filled_by(count, at => "1 copy into build {at + 1} on One")
+    + ["1 copy into a new build on One", "1 copy into a new build on Two"]
+  expect Set.of(tab.texts(css(".consequences strong"))) == Set.of(wanted)
+}
