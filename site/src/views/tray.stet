@@ -13,8 +13,6 @@ import ../words
 import ./plate { Thumbnail }
 import ./preview { Consequences }
 
-const most_options = 5
-
 pub view Tray() {
   // This shows the saved plan, so that a card stays put while it's being dragged.
   live waiting = waiting_copies(desk.saved_plan)
@@ -75,11 +73,12 @@ view Card(copies: Copies, details: Details) {
   </li>
 }
 
-// The best few places for some copies. It's how they're placed without dragging.
+// The places for some copies, with the best first. It's how they're placed without dragging, so it
+// leaves none out.
 view Options(copies: Copies) {
   live options = advice.options(desk.saved_plan, copies, desk.now)
 
-  for at, option in @options[..min(most_options, @options.size)] key at {
+  for at, option in @options key at {
     <menus.MenuItem on.click={desk.make(option.change)}>
       <Consequences effect={option.effect}/>
     </menus.MenuItem>

@@ -60,7 +60,7 @@ test "the five best places each say what they'd take and cost" {
 
   // Three pins take an hour of layers, and three hours to melt with one laser.
   on_two = "3 copies into a new build on Two Loaded"
-  expect tab.texts(css(".consequences")) == [
+  expect tab.texts(css(".consequences"))[..5] == [
     "3 copies into build 1 on One +3 h of printing, +$180 Ends Fri 5 Mar, 22:00, then waits 58 h",
     "3 copies into build 2 on Two +1 h 30 min of printing, +$180 Ends Tue 2 Mar, 15:30, with someone there",
     "{on_two} Mon 1 Mar, 10:00 +2 h 30 min of printing, +$540 Ends Mon 1 Mar, 13:30, with someone there",
@@ -113,4 +113,13 @@ test "Place offers every build that has room, and a new build on each printer" {
   wanted = List.filled_by(count, at => "1 copy into build {at + 1} on One")
     + ["1 copy into a new build on One", "1 copy into a new build on Two"]
   expect Set.of(tab.texts(css(".consequences strong"))) == Set.of(wanted)
+}
+
+test "a long list of places scrolls to its last one" {
+  tab = open_shop(queue_of_heights([20; 20]))
+  tab.resize(each(390, 1280), 700)
+  tab.press_in("Place Shim", "enter")
+  tab.press("end")
+  last = tab.bounding_box(css("[role=menuitem]:last-child:focus"))
+  expect 0.0 <= last.y and last.y + last.height <= 700.0
 }
