@@ -134,3 +134,9 @@ test "the timeline names whoever is in to load, and marks only a wait as blocked
   expect tab.is_visible("9 min to melt 6.5 cm³")
   expect tab.count(css(".timeline .blocked")) == 0
 }
+
+test "a double click on Remove removes one build" {
+  tab = open_small_shop()
+  tab.double_click("Remove")
+  expect tab.count(css(".block")) == 2
+}
