@@ -47,7 +47,9 @@ view Heading(booking: Booking) {
         view label() { <Icon name={icons.calendar}/>"Move" }
         <MoveForm booking={booking} key={booking.id}/>
       </menus.Popover>
+      // The key makes the next build's button another control, which a double click doesn't reach.
       <button
+        key={booking.id}
         class="ghost small"
         data-tip="Its parts go back to wait"
         on.click={desk.make(:remove_build(booking.id))}
