@@ -111,3 +111,13 @@ test "a loaded build's shares keep the old rate until it's moved" {
   tab.click("Move build")
   expect tab.texts(css(".shares strong")) == ["$420.00", "$420.00"]
 }
+
+test "what's typed is still there after a look at another screen" {
+  tab = open_workshop()
+  (field, text) = each(("#person-1 [name=to]", "20:00"), ("#printer-1 [name=rate]", "75"))
+  tab.type(css(field), text)
+  tab.click(each("Builds", "Orders"))
+  expect not tab.is_visible("Not saved yet")
+  tab.click("Workshop")
+  expect tab.value(css(field)) == text and tab.is_visible("Not saved yet")
+}
