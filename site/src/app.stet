@@ -110,8 +110,11 @@ view OpenScreen() {
       <div class="bench"><Tray/><Inspector/></div>
     }
     :orders => <OrderBook on.show_build={show_build(value)}/>
-    :workshop => <Workshop/>
+    :workshop => {}
   }
+
+  // This is only ever hidden, so that its forms keep what hasn't been saved yet.
+  <div hidden={@screen != :workshop}><Workshop/></div>
 }
 
 view UndoButtons() {

@@ -56,12 +56,13 @@ fn save_hours(id: PersonId, hours: Hours) -> Text? {
 view PersonForm(id: PersonId, person: Person) {
   var hours = Hours(person)
   var problem: Text? = none
+  live saved = Hours(person)
 
   // Undo, or another tab, may change what's saved.
   task follow_saved {
-    restart on person
+    restart on @saved
 
-    (@hours, @problem) = (Hours(person), none)
+    (@hours, @problem) = (@saved, none)
   }
 
   <form id="person-{id}" class="panel pairs" on.submit={@problem = save_hours(id, @hours)}>
@@ -81,7 +82,7 @@ view PersonForm(id: PersonId, person: Person) {
         </label>
       }
     </div>
-    <SaveButton name={person.name} is_changed={@hours != Hours(person)} problem={@problem}/>
+    <SaveButton name={person.name} is_changed={@hours != @saved} problem={@problem}/>
   </form>
 }
 

@@ -121,3 +121,10 @@ test "what's typed is still there after a look at another screen" {
   tab.click("Workshop")
   expect tab.value(css(field)) == text and tab.is_visible("Not saved yet")
 }
+
+test "giving someone a day off doesn't reset the hours that were typed for them" {
+  tab = open_workshop()
+  tab.type(css("#person-1 [name=to]"), "20:00")
+  for button in ["Builds", "Ben works on Fri 5 Mar", "Workshop"] { tab.click(button) }
+  expect tab.value(css("#person-1 [name=to]")) == "20:00" and tab.is_visible("Not saved yet")
+}
