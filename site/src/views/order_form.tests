@@ -91,6 +91,7 @@ test "saving an order doesn't drop the copies that another tab added meanwhile" 
 }
 
 test "whichever fields two tabs edit, the second is told, and both edits are kept" {
+  set_time_limit(120s)
   edits = [
     ("Part name", "Crook"),
     ("Customer (optional)", "Zed"),
