@@ -51,3 +51,11 @@ test "clearing keeps the printers, and the example starts from today" {
   choose(tab, "Go back to the example")
   expect tab.texts(css(".amount")) == ["1", "24", "185 h", "118 h", "$11,701"]
 }
+
+test "one stray click and a reload don't lose the plan" {
+  tab = open_small_shop()
+  saved = tab.stored(:local, "plan")
+  choose(tab, each("Go back to the example", "Clear all orders and builds"))
+  tab.reload()
+  expect tab.stored(:local, "plan") == saved
+}
