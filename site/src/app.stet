@@ -1,4 +1,5 @@
 import icons { Icon }
+import widgets/dialog
 import widgets/shortcuts
 import widgets/tabs
 import widgets/toasts
@@ -26,6 +27,9 @@ claim never uses Storage.set except [
 
 claim never uses desk.replace_plan except [plan_menu.switch_to, tray.place_all]
 
+// The plan is only swapped for another once the person has agreed to that.
+claim before plan_menu.switch_to(_, _) { dialog.confirm returned true }
+
 table Screen | label: Str {
   builds     | "Builds"
   orders     | "Orders"
@@ -36,7 +40,7 @@ var screen = Screen.builds
 
 type Shortcut = undo | redo | let_go
 
-const commands: List<shortcuts.Command<Shortcut>> = [
+live commands = [
   shortcuts.Command { id: Shortcut.undo, label: "Undo", keys: "mod+z" },
   shortcuts.Command { id: Shortcut.redo, label: "Redo", keys: "mod+shift+z" },
   shortcuts.Command { id: Shortcut.let_go, label: "Cancel a drag", keys: "escape" },
@@ -58,7 +62,7 @@ view Page() {
     class="app"
     class.dragging={hand.held is not none}
     on.touchmove={if hand.held is not none { event.prevent_default() }}
-    on.keydown={if @listener.press(event, commands) is some(id) { run(id) }}
+    on.keydown={if @listener.press(event, @commands) is some(id) { run(id) }}
   >
     <header class="top">
       <h1><Icon name={icons.layers}/>"Build Planner"</h1>
