@@ -18,7 +18,7 @@ The first visit opens an example, with a late order and a wasted weekend to put 
 - **Click a build** to see its plate, who loads and unloads it, and each part's share of its cost. From there, add or take out single copies, or drag a part elsewhere.
 - **Click a day in someone's row** for a day off or an extra shift.
 - **Orders** lists and edits the orders. If another tab changes one while its form is open, Save brings that change into the form first. **Workshop** has the usual hours and the printers' settings.
-- Any change can be undone, with the button or Ctrl+Z, until the page is reloaded or another tab changes the plan. The plan is saved in the browser. The folder button downloads it, opens one, or clears the example away.
+- Any change can be undone, with the button or Ctrl+Z, until the page is reloaded or another tab changes the plan. The plan is saved in the browser. The folder button downloads it, opens one, or clears the example away, and asks before it replaces a plan.
 
 ## The rules that it keeps
 

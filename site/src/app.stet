@@ -97,6 +97,7 @@ view Page() {
       <OrderForm id={none} on.close={@is_adding_order = false}/>
     }
     if hand.held is some(held) { <DragCard held={held}/> }
+    <dialog.ConfirmDialog/>
     <toasts.ToastList/>
     <tooltips.Tooltips/>
   </div>

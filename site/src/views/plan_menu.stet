@@ -3,6 +3,7 @@ import browser
 import icons { Icon }
 import json
 import uploads
+import widgets/dialog
 import widgets/menus
 import widgets/toasts
 import ../desk
@@ -27,12 +28,10 @@ pub view PlanMenu() {
       >
         "Open a plan"
       </uploads.FileButton>
-      <button
-        on.click={switch_to(Plan(desk.saved_plan.crew, desk.saved_plan.printers), "Cleared.")}
-      >
+      <button on.click={offer(Plan(desk.saved_plan.crew, desk.saved_plan.printers), "Cleared.")}>
         "Clear all orders and builds"
       </button>
-      <button on.click={switch_to(sample.example(desk.today), "This is the example.")}>
+      <button on.click={offer(sample.example(desk.today), "This is the example.")}>
         "Go back to the example"
       </button>
     </div>
@@ -49,14 +48,27 @@ action open_file(file: File) {
 
   text = (await Files.read_text(file)) else ""
   match json.try_decode<Plan>(text) {
-    some(opened) => switch_to(opened, "Opened.")
+    some(opened) => offer(opened, "Opened.")
     none => toasts.show("That file isn't a plan, or it breaks one of the rules.", kind: :error)
   }
+}
+
+action offer(next: Plan, notice: Text) {
+  skip if running
+
+  menus.close_popover()
+  is_agreed = await dialog.confirm(
+    "Replace this plan?",
+    detail: "Undo only brings it back until this page is reloaded or closed, or another tab makes a change. To keep it, download it first.",
+    accept: "Replace it",
+    is_destructive: true,
+  )
+
+  if is_agreed { switch_to(next, notice) }
 }
 
 fn switch_to(next: Plan, notice: Str) {
   desk.replace_plan(next)
   desk.show_today()
-  menus.close_popover()
   toasts.show("{notice} Undo brings back what you had.")
 }

@@ -8,6 +8,11 @@ fn choose(tab: BrowserTab, button: Str) {
   tab.click(button)
 }
 
+fn agree_to(tab: BrowserTab, button: Str) {
+  choose(tab, button)
+  tab.click("Replace it")
+}
+
 fn open_plan(tab: BrowserTab, contents: [u8]) {
   tab.click("Plan file")
   tab.add_file("plan.json", "application/json", contents)
@@ -19,13 +24,14 @@ test "a plan comes back from its file" {
   tab.click("Ben works on Sat 6 Mar")
   figures = tab.texts(css(".amount"))
   choose(tab, "Download this plan")
-  choose(tab, "Clear all orders and builds")
+  agree_to(tab, "Clear all orders and builds")
   expect tab.texts(css(".amount")) == ["0", "0", "192 h", "0 h", "$0"]
   expect tab.count(css(".unusual")) == 1
-  choose(tab, "Go back to the example")
+  agree_to(tab, "Go back to the example")
   expect tab.count(css(".unusual")) == 0
 
   open_plan(tab, tab.downloads()[0].body)
+  tab.click("Replace it")
   expect tab.texts(css(".amount")) == figures
   tab.click("Undo")
   expect tab.count(css(".unusual")) == 0
@@ -46,9 +52,9 @@ test "the page says so if its saved plan is damaged" {
 
 test "clearing keeps the printers, and the example starts from today" {
   tab = open_small_shop()
-  choose(tab, "Clear all orders and builds")
+  agree_to(tab, "Clear all orders and builds")
   expect tab.texts(css(".row-names strong")) == ["One", "Two"]
-  choose(tab, "Go back to the example")
+  agree_to(tab, "Go back to the example")
   expect tab.texts(css(".amount")) == ["1", "24", "185 h", "118 h", "$11,701"]
 }
 
@@ -56,6 +62,7 @@ test "one stray click and a reload don't lose the plan" {
   tab = open_small_shop()
   saved = tab.stored(:local, "plan")
   choose(tab, each("Go back to the example", "Clear all orders and builds"))
+  if each(true, false) { tab.click("Cancel") }
   tab.reload()
   expect tab.stored(:local, "plan") == saved
 }
