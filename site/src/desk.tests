@@ -24,3 +24,15 @@ test "a build that's still to come is opened before a late one that's over" {
   wait(24h * 8)
   expect open_small_shop().is_visible("Build 3 on Two")
 }
+
+test "Undo says so if it puts a part in a build that has been loaded without it" {
+  // Build 2 is loaded at 08:00 on Tuesday, which is a minute after the page opens.
+  open_small_shop().close()
+  wait(23h - 1m)
+  tab = open_small_shop()
+  tab.press_in("Build 2", "enter")
+  tab.click("Take out one Valve")
+  wait(3m)
+  tab.click("Undo")
+  expect tab.has_text(css(".toast"), "That put parts in build 2, whose loading time has passed.")
+}
