@@ -36,3 +36,22 @@ test "Undo says so if it puts a part in a build that has been loaded without it"
   tab.click("Undo")
   expect tab.has_text(css(".toast"), "That put parts in build 2, whose loading time has passed.")
 }
+
+test "Undo and Redo warn just when they put parts in the past" {
+  set_time_limit(120s)
+  open_small_shop().close()
+  wait(23h - 1m)
+  tab = open_small_shop()
+  tab.press_in("Build 2", "enter")
+  steps: List<Text> = each(
+    ["Remove", "Undo"],
+    ["Kim works on Tue 2 Mar", "Undo"],
+    ["Take out one Valve", "Add one Valve", "Undo", "Redo"],
+  )
+
+  for step in steps[..steps.size - 1] { tab.click(step) }
+  has_passed = each(true, false)
+  if has_passed { wait(3m) }
+  tab.click(steps[steps.size - 1])
+  expect tab.count(css(".toast")) == if has_passed { 1 } else { 0 }
+}
