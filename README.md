@@ -66,7 +66,7 @@ A saved plan or a file is checked as it's read, and refused if it breaks one of 
 ## What was decided where the brief is silent
 
 - Loading and unloading each take one person an hour. A shift can't cross midnight, and everyone has at least one usual working day. Times are those of the wall clock, with no allowance for daylight saving.
-- A build is loaded as early as it can be from the day that it was dropped on, and at least an hour from now, rounded up to a whole hour. That goes for one that moves up its queue too, though one that was already due sooner isn't put off for it. Undo and opening a file bring back a plan's own times, even if those have passed.
+- A build is loaded as early as it can be from the day that it was dropped on, and at least an hour from now, rounded up to a whole hour. That goes for one that moves up its queue too, though one that was already due sooner isn't put off for it. Undo and opening a file bring back a plan's own times, even if those have passed. Undo and Redo warn if that puts parts in a build whose loading time has passed.
 - Once a build's loading time has passed it takes no more parts. It can still be moved or emptied, in case it didn't really happen.
 - Machine cost is the hourly rate for loading, printing and unloading. Time spent blocked is shown, but not charged. A part pays for melting its own metal, and shares the handling and each layer that it reaches by plate area, so a short part doesn't pay for a tall neighbor's layers. "Each" is a share divided by its copies, and rounded.
 - A weekend hour is idle if that printer isn't printing or being worked on. The idle, blocked and cost totals are for both printers over the days shown, and a build's cost counts on the day that it's loaded.

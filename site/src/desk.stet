@@ -5,7 +5,8 @@ import extra/undo { History }
 import widgets/toasts
 import ./rules/changes { Change, Outcome }
 import ./rules/clock { Day, Minute, day_of }
-import ./rules/forecast { Forecast }
+import ./rules/effects
+import ./rules/forecast { Forecast, bookings_of }
 import ./rules/orders { BuildId }
 import ./rules/plan { Plan, Refusal }
 import ./rules/sample
@@ -118,12 +119,21 @@ pub live can_redo = @history.can_redo()
 
 pub fn step_back() {
   var restored = copy @store.value
-  if @history.undo(edit restored) { @store.set(restored) }
+  if @history.undo(edit restored) { restore(restored) }
 }
 
 pub fn step_forward() {
   var restored = copy @store.value
-  if @history.redo(edit restored) { @store.set(restored) }
+  if @history.redo(edit restored) { restore(restored) }
+}
+
+// Only the person knows what really went into the printer, so this warns and doesn't refuse.
+fn restore(earlier: Plan) {
+  builds = effects.backdated(bookings_of(@saved_plan), bookings_of(earlier), check_time())
+  @store.set(earlier)
+  if not builds.is_empty() {
+    toasts.show(sentences.warn_of_backdating(builds), kind: :warning)
+  }
 }
 
 var weeks_ahead = 0

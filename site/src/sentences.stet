@@ -1,5 +1,6 @@
 // What the page says about a change.
 import ./rules/effects { Effect }
+import ./rules/orders { BuildId }
 import ./rules/plan { Plan, Refusal }
 import ./rules/schedule { Run }
 import ./words
@@ -14,6 +15,11 @@ pub fn explain(refusal: Refusal) -> Text {
     :started(build) => "Build {build} has already been loaded."
     :past => "That day has passed."
   }
+}
+
+pub fn warn_of_backdating(builds: [BuildId]) -> Text {
+  which = if builds is [only] { "build {only}" } else { "{builds.size} builds" }
+  "That put parts in {which}, whose loading time has passed. Take out any that weren't loaded."
 }
 
 pub type Tone = neutral | good | wasteful | bad

@@ -1,7 +1,9 @@
 // The difference that a change would make.
 import ./changes { Outcome }
+import ./clock { Minute }
 import ./costs { Dollars }
 import ./forecast { Booking, Forecast }
+import ./orders { BuildId }
 
 pub data Effect {
   // The build that's moved or added to, as it would then be.
@@ -42,4 +44,18 @@ fn late_only_in(one: Forecast, other: Forecast, outcome: Outcome) -> List<Text> 
   one.late_orders()
     .filter(id => not also_late.has(id))
     .filter_map(id => outcome.plan.orders.get(id)?.details.name)
+}
+
+// The builds in `after` that count as loaded with copies that didn't count as loaded in them
+// before.
+pub fn backdated(before: [Booking], after: [Booking], now: Minute) -> List<BuildId> {
+  loaded = Map.of(before.filter(it => it.has_started(now)), it => (it.id, it.lots))
+  after
+    .filter(
+      booking => booking.has_started(now) and booking.lots.any(lot => {
+        lot.copies
+          > (loaded.get(booking.id)?.first_where(was => was.order == lot.order)?.copies else 0)
+      })
+    )
+    .map(booking => booking.id)
 }
