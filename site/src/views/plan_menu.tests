@@ -66,3 +66,10 @@ test "one stray click and a reload don't lose the plan" {
   tab.reload()
   expect tab.stored(:local, "plan") == saved
 }
+
+test "a file whose count of builds is damaged is turned away" {
+  tab = open_small_shop()
+  saved = tab.stored(:local, "plan") else ""
+  open_plan(tab, saved.replace(`"next_build":4`, `"next_build":9223372036854775807`))
+  expect tab.has_text(css(".toast"), "That file isn't a plan")
+}
