@@ -8,6 +8,7 @@ import widgets/menus
 import widgets/toasts
 import ../desk
 import ../rules/plan { Plan }
+import ../rules/plan_file
 import ../rules/sample
 
 pub view PlanMenu() {
@@ -47,7 +48,7 @@ action open_file(file: File) {
   queue if running
 
   text = (await Files.read_text(file)) else ""
-  match json.try_decode<Plan>(text) {
+  match plan_file.parse(text) {
     some(opened) => offer(opened, "Opened.")
     none => toasts.show("That file isn't a plan, or it breaks one of the rules.", kind: :error)
   }
