@@ -61,7 +61,7 @@ These are only tested:
 - The suggestions, and that Place all places anything, and keeps out of the past and of loaded builds.
 - That the page makes the change that was meant, at the right time, and everything that it draws or says. Most figures are read back on a small plan that was worked out by hand, in views/small_shop.tests.
 
-A saved plan or a file is checked as it's read, and refused if it breaks one of the first two rules.
+A saved plan or a file is checked as it's read, and refused if it breaks one of the first two rules. It's only tested that a file is also refused if an id or a time in it is so extreme that a change would overflow.
 
 ## What was decided where the brief is silent
 

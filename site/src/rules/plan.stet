@@ -67,6 +67,12 @@ pub Plan is Json
 
 pub fn Plan.new(crew: Crew, printers: [Printer; printer_count]) -> Plan { Plan { crew, printers } }
 
+// Ids count up from 1, so only a damaged file has any others.
+pub fn Plan.has_ordinary_ids(self) -> Bool {
+  ids = @builds.map(build => build.id) + [@next_order, @next_build]
+  ids.all(id => 1 <= id <= 1 << 40)
+}
+
 fn area_of(orders: Map<OrderId, Order>, build: BuildId) -> Int {
   orders.values().sum(order => order.area_in(build))
 }

@@ -1,5 +1,15 @@
 // Reading a plan that has come from outside.
 import json
+import ./forecast { bookings_of }
 import ./plan { Plan }
 
-pub fn parse(text: Str) -> Plan? { json.try_decode<Plan>(text) }
+// This is half of Earliest's reach, which leaves room for more builds after the last.
+const latest_unloading = 1 << 38
+
+// Decoding checks the plan's rules. A damaged file may keep those, and still have a number that
+// the next change would overflow.
+pub fn parse(text: Str) -> Plan? {
+  opened = try json.try_decode<Plan>(text)
+  is_in_reach = bookings_of(opened).all(booking => booking.run.unload.start <= latest_unloading)
+  if is_in_reach and opened.has_ordinary_ids() { opened } else { none }
+}
