@@ -38,7 +38,7 @@ These are proved, for every plan. Each is about the calls that finish: that none
 - A build whose loading time has passed, on the calendar as it stood before the change, takes no more parts.
 - New usual hours apply from now on. Who was at work in the past only changes when that very day is corrected.
 - A printer's new speeds and rate apply to the builds that aren't loaded yet. A loaded one keeps those that it had, until it's moved.
-- No build is added or brought forward to less than an hour from now. One that's dropped goes on that printer, and isn't loaded before that day. The others stay on their printers.
+- No build is added or brought forward to less than an hour from now. One that's dropped goes on that printer, and isn't loaded before that day. The others stay on their printers. A change never sets a build's earliest loading time later than the start of the day it's dropped on, or than it was, except to at most two hours from now.
 - Waiting copies of the right alloy are never refused by a build that has room and isn't loaded yet, and as many go as will fit.
 - Working out a change always ends.
 - Place all changes no order, and takes no copy out of a build.

@@ -225,14 +225,14 @@ fn keep_out_of_the_past(edit plan: Plan, calendar: Calendar) {
     build.not_before >= calendar.now + 60 or any was in calendar.bookings { was.id == build.id }
   }
 
-  claim succeeds and only_holds_back(old plan, plan)
+  claim succeeds and only_holds_back(old plan, plan, calendar.now)
   claim gives_notice(calendar.bookings, bookings_of(plan), calendar.now)
 
   soonest = soonest_load(calendar.now)
   limits = Map.of(calendar.bookings, it => (it.id, min(it.run.load.start, soonest)))
   loop {
     decreases plan.builds.count(build => needs_holding(build, limits))
-    invariant only_holds_back(old plan, plan)
+    invariant only_holds_back(old plan, plan, calendar.now)
 
     too_early = bookings_of(plan).filter(booking => {
       limits.get(booking.id) is some(limit) and booking.run.load.start < limit
@@ -247,7 +247,7 @@ fn keep_out_of_the_past(edit plan: Plan, calendar: Calendar) {
 
     spec unheld = plan.builds
     for at, booking in too_early {
-      invariant only_holds_back(old plan, plan)
+      invariant only_holds_back(old plan, plan, calendar.now)
       invariant if at == 0 {
         plan.builds == unheld
       } else {
@@ -264,12 +264,13 @@ spec fn needs_holding(build: Build, limits: Map<BuildId, Minute>) -> Bool {
   limits.get(build.id) is some(limit) and build.not_before < limit
 }
 
-spec fn only_holds_back(before: Plan, after: Plan) -> Bool {
+spec fn only_holds_back(before: Plan, after: Plan, now: Minute) -> Bool {
   identical(after.orders, before.orders)
     and has_same_workshop(before, after)
     and after.builds.size == before.builds.size
     and every at, build in after.builds {
-      stays_put(before.builds[at], build) and build.loaded_with == before.builds[at].loaded_with
+      stays_put(before.builds[at], build, now)
+        and build.loaded_with == before.builds[at].loaded_with
     }
 }
 
@@ -387,7 +388,8 @@ spec fn changes_only_person(before: Plan, after: Plan, id: PersonId) -> Bool {
 }
 
 // A build that's dropped in a slot goes there, and each of the others stays on its printer and
-// isn't let start any sooner.
+// isn't let start any sooner. None is held back beyond its day, apart from the notice that it
+// needs.
 spec fn changes_builds_as_asked(
   before: Plan,
   change: Change,
@@ -398,7 +400,7 @@ spec fn changes_builds_as_asked(
     match change {
       :move_build(id, slot) if build.id == id => is_in_slot(build, slot, now)
       :move_copies(_, :new_build(slot)) if outcome.build == build.id => is_in_slot(build, slot, now)
-      else => any was in before.builds { stays_put(was, build) }
+      else => any was in before.builds { stays_put(was, build, now) }
     }
   }
 }
@@ -407,12 +409,12 @@ spec fn is_in_slot(build: Build, slot: Slot, now: Minute) -> Bool {
   build.printer == slot.printer
     and build.loaded_with is none
     and build.not_before >= slot.at.floor_div(1440) * 1440
-    and build.not_before >= now + 60
+    and now + 60 <= build.not_before <= max(slot.at.floor_div(1440) * 1440, now + 120)
 }
 
-spec fn stays_put(was: Build, build: Build) -> Bool {
+spec fn stays_put(was: Build, build: Build, now: Minute) -> Bool {
   (build.id, build.printer, build.alloy) == (was.id, was.printer, was.alloy)
-    and build.not_before >= was.not_before
+    and was.not_before <= build.not_before <= max(was.not_before, now + 120)
 }
 
 pub spec fn gives_notice(before: [Booking], after: [Booking], now: Minute) -> Bool {
