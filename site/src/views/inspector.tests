@@ -1,5 +1,5 @@
 import test_tabs { css, open_tab, wait }
-import ./small_shop { open_small_shop }
+import ./small_shop { open_shop, open_small_shop, queue_of_heights }
 
 with test_tabs
 
@@ -139,4 +139,14 @@ test "a double click on Remove removes one build" {
   tab = open_small_shop()
   tab.double_click("Remove")
   expect tab.count(css(".block")) == 2
+}
+
+test "moving a build to the day that it's on doesn't put off the day before's" {
+  tab = open_shop(queue_of_heights([90, 400, 20]))
+  tab.press_in("Build 3", "enter")
+  expect tab.is_visible("Wed 3 Mar, 12:32")
+  tab.click("Move")
+  tab.click("Move build")
+  tab.press_in("Build 2", "enter")
+  expect tab.is_visible("Tue 2 Mar, 14:31")
 }
