@@ -10,6 +10,11 @@ import ./printing { Printer, Quantity }
 // A point on one printer's row of the calendar.
 pub data Slot { printer: PrinterId, at: Minute }
 
+// Where a build goes if just its day is given.
+pub fn slot_on(plan: Plan, printer: PrinterId, day: Day) -> Slot {
+  Slot { printer, at: start_of(day) }
+}
+
 pub data Copies { order: OrderId, from: Place, count: Quantity }
 
 pub type Destination = waiting | build(BuildId) | new_build(Slot)

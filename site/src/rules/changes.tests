@@ -232,3 +232,26 @@ test "a change leaves no build empty, the others in their turn, and the past alo
     plan = outcome.plan
   }
 }
+
+test "a build that's moved to a day goes ahead of that day's, and delays none that ends on it" (
+  heights: [u8; 4],
+  weekday: clock.Weekday,
+) {
+  var plan = empty_plan()
+  for position, height in heights {
+    order = plan.add_order(details(part(1 + 3 * Int(height), 0.1)), 1)
+    build = plan.open_build(position / 3, :steel, at(0, 0))
+    plan.place(order, build, 1)
+  }
+
+  day = monday + weekday
+  after = loads(apply(plan, :move_build(4, slot_on(plan, 0, day)), at(0, 0)).plan)
+  starts = Map.of(after, load => load)
+  for was in bookings_of(plan)[..3] {
+    if day_of(was.run.load.start) >= day {
+      expect starts[was.id] > starts[4]
+    } else if day_of(was.run.unload.start) <= day {
+      expect starts[was.id] <= was.run.load.start
+    }
+  }
+}

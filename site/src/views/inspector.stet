@@ -3,8 +3,8 @@ import icons { Icon }
 import time
 import widgets/menus
 import ../desk
-import ../rules/changes { Slot }
-import ../rules/clock { day_of, start_of }
+import ../rules/changes { slot_on }
+import ../rules/clock { day_of }
 import ../rules/forecast { Booking }
 import ../rules/plan { PrinterId }
 import ../words
@@ -67,7 +67,7 @@ view MoveForm(booking: Booking) {
 
   fn submit() {
     day = @date else return
-    slot = Slot { printer: @printer, at: start_of(day.day_number()) }
+    slot = slot_on(desk.saved_plan, @printer, day.day_number())
     if desk.make(:move_build(booking.id, slot)) is not none { menus.close_popover() }
   }
 
