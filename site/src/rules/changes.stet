@@ -10,9 +10,16 @@ import ./printing { Printer, Quantity }
 // A point on one printer's row of the calendar.
 pub data Slot { printer: PrinterId, at: Minute }
 
-// Where a build goes if just its day is given.
+// Where a build goes if just its day is given. That's behind an earlier one which comes out on that
+// day, and ahead of the day's own.
 pub fn slot_on(plan: Plan, printer: PrinterId, day: Day) -> Slot {
-  Slot { printer, at: start_of(day) }
+  overnight = bookings_of(plan).filter(booking => {
+    booking.build.printer == printer
+      and booking.run.load.start < start_of(day)
+      and day_of(booking.run.unload.start) == day
+  })
+
+  Slot { printer, at: overnight.first()?.run.unload.start else start_of(day) }
 }
 
 pub data Copies { order: OrderId, from: Place, count: Quantity }
