@@ -9,15 +9,30 @@ It's a web page with no server, written in Stet. Stet's pages are experimental, 
     stet test           # runs the tests, some of them in Chromium
     stet release        # writes the site to site/dist
 
+## Questions for the owner
+
+The brief doesn't settle these. The first three can mislead someone, so decide them before a release.
+
+1. **Should waiting copies count as late once they can't be printed in time?** They only do after their due day. So dragging the example's late thrusters back to the tray says "No longer late", though nothing would then print them. The alternative is to mark an order that no place could deliver in time.
+2. **Should what has happened be locked?** These count as corrections of the past, and give no warning:
+   - Deleting or editing an order changes the loaded builds that it's in. Deleting the example's turbine wheels while they print ends that build 10.5 hours sooner, and adds $197 to the thrusters' share.
+   - A day off or an extra shift covers its whole day. If Ana loads a build at 06:00 and is given the day off at 08:00, it's open to parts again. If Ben is called in at 15:00 on a Saturday, he's shown as unloading at 09:00.
+
+   The alternative is for people to confirm each load and unload, and for orders to be canceled in place of deleted.
+3. **Should Undo be refused if it puts parts in a loaded build?** It warns, since it may be mending a slip. An old file's past builds count as printed, with no warning.
+4. **Should finished builds be archived?** They're all kept. So a plate's usable area can't be set below that of its fullest old build, and with 600 builds Place takes some seconds to open.
+5. **Is the browser's storage safe enough?** A browser that's killed can lose its last minute of changes. A reload loses a form that wasn't saved, and another tab's save of the same person or printer resets that form. A plan that can't be read is set aside under the key `plan.unread` at the next change, and the page can't bring it back.
+6. **Do clock changes and years matter?** A build that runs while the clocks change ends an hour from when it's shown. Dates are shown without a year, so a mistyped one is easy to miss.
+
 ## Using it
 
 The first visit opens an example, with a late order and a wasted weekend to put right.
 
 - **Drag waiting parts** onto a build to share it, or onto a free day to start one. As many copies go as will fit. Escape cancels. Without dragging, **Place** lists every build that can take them and some times for a new one, with the best first, and **Place all** takes the best for each order in turn.
-- **Drag a build** to another day or printer, or use **Move**.
+- **Drag a build** to another day or printer, or use **Move**, which puts it ahead of the builds that are loaded on that day, but behind an earlier one that's unloaded on it.
 - **Click a build** to see its plate, who loads and unloads it, and each part's share of its cost. From there, add or take out single copies, or drag a part elsewhere.
 - **Click a day in someone's row** for a day off or an extra shift.
-- **Orders** lists and edits the orders. If another tab changes one while its form is open, Save brings that change into the form first. **Workshop** has the usual hours and the printers' settings.
+- **Orders** lists and edits the orders. If another tab changes one while its form is open, Save brings that change into the form first. **Workshop** has the usual hours and the printers' settings, and a change there applies from now on.
 - Any change can be undone, with the button or Ctrl+Z, until the page is reloaded or another tab changes the plan. The plan is saved in the browser. The folder button downloads it, opens one, or clears the example away, and asks before it replaces a plan.
 
 ## The rules that it keeps
@@ -28,7 +43,7 @@ These are proved, for every plan. Each is about the calls that finish: that none
 
 - A build holds one alloy, and its parts' footprints never add up to more than the plate's usable area. That holds through any edit to an order or a printer too.
 - Every ordered copy is counted exactly once, either in a build or as waiting. That's true of the saved plan, and of the lists that the calendar and the tray are drawn from.
-- Each build is on the calendar once, in its turn, with its own copies of its own orders' parts. It's timed and priced for those on its own printer, and prints for just that long, without a break.
+- Each build is on the calendar once, in its turn, with its own copies of its own orders' parts. It's timed and priced for those by its own printer's settings, or the ones that it was loaded with, and prints for just that long, without a break.
 - Each load and unload falls wholly within the shift of the person who does it, on a day that they work. A printer takes nothing else until it has been unloaded, and nobody is at both printers at once.
 - An order is ready when the last of its builds is unloaded. It's late just if one of its builds is unloaded after its due day, or that day has passed with copies still waiting, and by just that many days. A build is flagged as late by the same test.
 
@@ -43,7 +58,7 @@ These are proved, for every plan. Each is about the calls that finish: that none
 - Working out a change always ends.
 - Place all changes no order, and takes no copy out of a build.
 
-The compiler checks that every handler saves by way of those changes, apart from Place all, which is made of them, and Undo, Redo and the folder button, which put a whole plan back.
+The compiler checks that every handler saves by way of `desk.try_change`, apart from Place all, which is made of those changes, and Undo, Redo and the folder button, which put a whole plan back. That `try_change` saves what those changes give is only tested. It's proved, by Stet's experimental model of a page, that the folder button only replaces the plan after a yes.
 
 **Lengths and costs** (printing.stet and costs.stet)
 
@@ -59,6 +74,7 @@ These are only tested:
 - That any other fair change is accepted, such as a move, a new build or an edit.
 - The totals of costs, the saving from a shared plate, and what a drag says it would change.
 - The suggestions, and that Place all places anything, and keeps out of the past and of loaded builds.
+- Undo's warning, and that two tabs' edits to one order are both kept.
 - That the page makes the change that was meant, at the right time, and everything that it draws or says. Most figures are read back on a small plan that was worked out by hand, in views/small_shop.tests.
 
 A saved plan or a file is checked as it's read, and refused if it breaks one of the first two rules. It's only tested that a file is also refused if an id or a time in it is so extreme that a change would overflow.
@@ -76,7 +92,7 @@ A saved plan or a file is checked as it's read, and refused if it breaks one of 
 
 - Parts fit by area alone. The plate's picture has true areas and heights, but it isn't a nesting, and a part's height isn't checked against the printer's.
 - There's no time for cooling or for changing alloy. The four alloys' layers and melt rates are illustrative, and each printer's melt speed scales them.
-- It's a plan and not a log. Changing a past day's rota or a loaded build works out past builds again too. One whose loading then falls after now is open to parts again.
+- It's a plan and not a log. Changing a past day's rota or a loaded build works out past builds again too. One whose loading then falls after now is open to parts again, and keeps any earlier settings until it's moved or a printer is saved. Earlier usual hours and a loaded build's settings can't be corrected.
 
 ## The code
 

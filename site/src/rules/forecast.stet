@@ -139,7 +139,8 @@ pub fn Forecast.new(plan: Plan, now: Minute) -> Forecast {
     result.deliveries.get(id) is some(delivery) and foretells(delivery, order, result.bookings, now)
   }
 
-  // A customer who'd be kept waiting is never missed, and there are no false alarms.
+  // No late build or passed due day is missed, and there are no false alarms. Waiting copies that
+  // can't be printed in time don't count until their due day has passed.
   claim every id, order in plan.orders {
     is_in_late_build = any booking in result.bookings { makes_late(booking, order) }
     result.deliveries.get(id) is some(delivery)
