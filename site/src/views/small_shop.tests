@@ -12,7 +12,7 @@ import ../rules/orders { Details }
 import ../rules/plan { Plan }
 
 // The days from the fixtures' Monday to the page's.
-const today = 49
+pub const today = 49
 
 fn small_shop() -> Plan {
   var plan = empty_plan()

@@ -1,4 +1,7 @@
 import test_tabs { css, open_tab, wait }
+import ../rules/fixtures { part }
+import ../rules/printing { CubicCm }
+import ./bare_shop { add_build, add_order, bare_shop, pollux, statuses }
 import ./small_shop { open_shop, open_small_shop, queue_of_heights }
 
 with test_tabs
@@ -122,4 +125,28 @@ test "a long list of places scrolls to its last one" {
   tab.press("end")
   last = tab.bounding_box(css("[role=menuitem]:last-child:focus"))
   expect 0.0 <= last.y and last.y + last.height <= 700.0
+}
+
+test "waiting liners are late if not even one could be unloaded by tomorrow" {
+  // Pollux would finish the larger at 18:14 on Tuesday, and the smaller at 17:59. Chloe goes at
+  // 19:00.
+  is_late = each(true, false)
+  volume: CubicCm = if is_late { 380.0 } else { 375.0 }
+  var plan = bare_shop()
+  add_order(edit plan, "Liner", part(220, volume, footprint: 110, alloy: :inconel), 4, due_in: 1)
+  tab = open_shop(plan)
+  expect tab.texts(css(".figure-late .amount")) == [if is_late { "1" } else { "0" }]
+  expect tab.has_text(css("#waiting-1"), "Can't be on time") == is_late
+  expect statuses(tab) == [if is_late { "1 day late" } else { "Waiting" }]
+}
+
+test "a waiting liner is only held up by a loaded build, on the one printer that takes it" {
+  (footprint, steel_day, status) =
+    each((600, 0, "1 day late"), (110, 0, "Waiting"), (600, 1, "Waiting"))
+  var plan = bare_shop()
+  liner = part(220, 380.0, footprint: footprint, alloy: :inconel)
+  add_order(edit plan, "Liner", liner, 1, due_in: 2)
+  steel = add_order(edit plan, "Block", part(60, 200.0, footprint: 50), 3)
+  add_build(edit plan, pollux, steel_day, [steel])
+  expect statuses(open_shop(plan)) == [status, "On time"]
 }
