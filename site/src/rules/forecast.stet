@@ -1,4 +1,5 @@
 // What will come of a plan: when each build runs, what it costs, and which orders are late.
+import ./best_case { could_be_out_by }
 import ./clock { Minute, day_of }
 import ./costs { Dollars }
 import ./crew { Crew, job_minutes }
@@ -139,13 +140,13 @@ pub fn Forecast.new(plan: Plan, now: Minute) -> Forecast {
     result.deliveries.get(id) is some(delivery) and foretells(delivery, order, result.bookings, now)
   }
 
-  // No late build or passed due day is missed, and there are no false alarms. Waiting copies that
-  // can't be printed in time don't count until their due day has passed.
+  // An order is late just if one of its builds is, or there's no way to have a waiting copy out in
+  // time.
   claim every id, order in plan.orders {
     is_in_late_build = any booking in result.bookings { makes_late(booking, order) }
+    has_time = could_be_out_by(plan, result.bookings, order.details.part, now, deadline(order) - 1)
     result.deliveries.get(id) is some(delivery)
-      and (delivery.days_late > 0)
-        == (is_in_late_build or (order.waiting > 0 and now >= deadline(order)))
+      and (delivery.days_late > 0) == (is_in_late_build or (order.waiting > 0 and not has_time))
   }
 
   bookings = bookings_of(plan)
