@@ -39,13 +39,14 @@ The first visit opens an example, with a late order and a wasted weekend to put 
 
 These are proved, for every plan. Each is about the calls that finish: that none panics, as by an overflow, is only tested.
 
-**The plan and its calendar** (plan.stet, schedule.stet and forecast.stet)
+**The plan and its calendar** (plan.stet, schedule.stet, forecast.stet and best_case.stet)
 
 - A build holds one alloy, and its parts' footprints never add up to more than the plate's usable area. That holds through any edit to an order or a printer too.
 - Every ordered copy is counted exactly once, either in a build or as waiting. That's true of the saved plan, and of the lists that the calendar and the tray are drawn from.
 - Each build is on the calendar once, in its turn, with its own copies of its own orders' parts. It's timed and priced for those by its own printer's settings, or the ones that it was loaded with, and prints for just that long, without a break.
 - Each load and unload falls wholly within the shift of the person who does it, on a day that they work. A printer takes nothing else until it has been unloaded, and nobody is at both printers at once.
-- An order is ready when the last of its builds is unloaded. It's late just if one of its builds is unloaded after its due day, or that day has passed with copies still waiting, and by just that many days. A build is flagged as late by the same test.
+- An order is ready when the last of its builds is unloaded. It's late just if one of its builds is unloaded after its due day, or the best case of its waiting copies is after that day, and by the greater number of days. A build is flagged as late just if it's unloaded after the due day of an order in it.
+- The best case is the soonest that one copy could be unloaded, alone in a new build on a printer whose plate takes it. That build goes ahead of every build that isn't loaded yet, gets the usual notice, and waits until the printer's loaded builds are unloaded. Its loading and unloading each need an hour that someone is in for, whatever the other printer needs. If neither plate takes the part, the best case is now.
 
 **Every drop and edit** (changes.stet)
 
@@ -91,6 +92,7 @@ A saved plan or a file is checked as it's read, and refused if it breaks one of 
 ## What it doesn't do
 
 - Parts fit by area alone. The plate's picture has true areas and heights, but it isn't a nesting, and a part's height isn't checked against the printer's.
+- The best case looks at one copy, and at no other waiting order. So a card in the tray that doesn't say "Can't be on time" may still come out late.
 - There's no time for cooling or for changing alloy. The four alloys' layers and melt rates are illustrative, and each printer's melt speed scales them.
 - It's a plan and not a log. Changing a past day's rota or a loaded build works out past builds again too. One whose loading then falls after now is open to parts again, and keeps any earlier settings until it's moved or a printer is saved. Earlier usual hours and a loaded build's settings can't be corrected.
 

@@ -1,11 +1,12 @@
 // Everything that a person can do to a plan. A change is a value, so the same one can be previewed
 // during a drag, weighed against others, and then made.
-import ./clock { Day, Minute, day_of, minutes_per_hour, start_of }
+import ./clock { Day, Minute, day_of, start_of }
 import ./crew { PersonId, Shift, UsualHours, Week }
 import ./forecast { Booking, bookings_of }
 import ./orders { BuildId, Details, Order, OrderId, Place, is_same_order }
 import ./plan { Build, Plan, PrinterId, Refusal, differ_only_at, empties_only, has_same_workshop }
 import ./printing { Printer, Quantity }
+import ./schedule { soonest_load }
 
 // A point on one printer's row of the calendar.
 pub data Slot { printer: PrinterId, at: Minute }
@@ -225,9 +226,6 @@ fn put_in_slot(edit plan: Plan, calendar: Calendar, id: BuildId, slot: Slot) {
   plan.move_build(id, slot.printer, next?.id)
   plan.hold_until(id, max(start_of(day_of(slot.at)), soonest_load(calendar.now)))
 }
-
-// This leaves at least an hour to finish filling a build before it counts as started.
-fn soonest_load(now: Minute) -> Minute { (now.ceil_div(minutes_per_hour) + 1) * minutes_per_hour }
 
 // When a build shrinks or goes, those behind it move up. This stops them from moving up to any
 // sooner than a new build could be loaded. Holding one back can free someone to load another

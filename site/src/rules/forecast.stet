@@ -1,5 +1,5 @@
 // What will come of a plan: when each build runs, what it costs, and which orders are late.
-import ./best_case { could_be_out_by }
+import ./best_case { best_case_for, could_be_out_by, is_best_case }
 import ./clock { Minute, day_of }
 import ./costs { Dollars }
 import ./crew { Crew, job_minutes }
@@ -126,10 +126,17 @@ fn book(plan: Plan, queue: [Build], runs: [Run]) -> List<Booking> {
   })
 }
 
-// `ready` is when the last of an order's placed copies will have been unloaded.
-pub data Delivery { ready: Minute?, days_late: Int }
+// `ready` is when the last of an order's placed copies will have been unloaded, and `best_case` is
+// the soonest that one of its waiting copies could be. Each is none if it has no such copies.
+pub data Delivery { ready: Minute?, best_case: Minute?, days_late: Int }
 
 pub fn Delivery.is_late(self) -> Bool { @days_late > 0 }
+
+pub fn Delivery.has_late_waiting_copies(self, order: Order) -> Bool {
+  claim result == (@best_case is some(best) and best >= deadline(order))
+
+  @best_case is some(soonest) and days_past_due(order, soonest) > 0
+}
 
 pub data Forecast { bookings: List<Booking>, deliveries: Map<OrderId, Delivery> }
 
@@ -137,7 +144,8 @@ pub fn Forecast.new(plan: Plan, now: Minute) -> Forecast {
   claim result.bookings == bookings_of(plan)
   claim every id, _ in result.deliveries { plan.orders.has(id) }
   claim every id, order in plan.orders {
-    result.deliveries.get(id) is some(delivery) and foretells(delivery, order, result.bookings, now)
+    result.deliveries.get(id) is some(delivery)
+      and foretells(delivery, order, plan, result.bookings, now)
   }
 
   // An order is late just if one of its builds is, or there's no way to have a waiting copy out in
@@ -165,22 +173,41 @@ pub fn Forecast.new(plan: Plan, now: Minute) -> Forecast {
     invariant every done, _ in deliveries { plan.orders.has(done) }
     invariant every done, seen in plan.orders {
       _rest.has(done)
-        or (deliveries.get(done) is some(delivery) and foretells(delivery, seen, bookings, now))
+        or (deliveries.get(done) is some(delivery)
+          and foretells(delivery, seen, plan, bookings, now))
     }
 
     ready = last_unloading(order, unloaded)
     prove is_last_unloading(ready, order, bookings)
-    deliveries[id] = Delivery { ready, days_late: days_late(order, ready, now) }
+    best: Minute? = if order.waiting > 0 {
+      best_case_for(plan, bookings, order.details.part, now)
+    } else {
+      none
+    }
+
+    deliveries[id] = Delivery { ready, best_case: best, days_late: days_late(order, ready, best) }
   }
 
   Forecast { bookings, deliveries }
 }
 
 // An order is ready when the last of its builds has been unloaded, and late by the days from its
-// due day to then, or to today if that's later and copies are waiting.
-spec fn foretells(delivery: Delivery, order: Order, bookings: [Booking], now: Minute) -> Bool {
-  is_last_unloading(delivery.ready, order, bookings)
-    and delivery.days_late == days_overdue(order, delivery.ready, now)
+// due day to then, or to the best case of its waiting copies if that's later.
+spec fn foretells(
+  delivery: Delivery,
+  order: Order,
+  plan: Plan,
+  bookings: [Booking],
+  now: Minute,
+) -> Bool {
+  has_its_best_case = match delivery.best_case {
+    some(best) => order.waiting > 0 and is_best_case(plan, bookings, order.details.part, now, best)
+    none => order.waiting == 0
+  }
+
+  has_its_best_case
+    and is_last_unloading(delivery.ready, order, bookings)
+    and delivery.days_late == days_overdue(order, delivery.ready, delivery.best_case)
 }
 
 spec fn is_last_unloading(ready: Minute?, order: Order, bookings: [Booking]) -> Bool {
@@ -191,10 +218,10 @@ spec fn is_last_unloading(ready: Minute?, order: Order, bookings: [Booking]) -> 
 
 spec fn unloaded_at(booking: Booking) -> Int { booking.run.unload.start + job_minutes }
 
-spec fn days_overdue(order: Order, ready: Minute?, now: Minute) -> Int {
+spec fn days_overdue(order: Order, ready: Minute?, best: Minute?) -> Int {
   due = Int(order.details.due.day_number())
   placed = if ready is some(last) { last.floor_div(1440) - due } else { 0 }
-  waiting = if order.waiting > 0 { now.floor_div(1440) - due } else { 0 }
+  waiting = if best is some(soonest) { soonest.floor_div(1440) - due } else { 0 }
   max(0, max(placed, waiting))
 }
 
@@ -216,15 +243,14 @@ fn last_unloading(order: Order, unloaded: Map<BuildId, Minute>) -> Minute? {
   order.placed.keys().filter_map(build => unloaded.get(build)).max()
 }
 
-// An order is on time if it's all unloaded by the end of its due day. Copies that are still waiting
-// can't be ready before today.
-fn days_late(order: Order, ready: Minute?, now: Minute) -> Int {
+// An order is on time if it's all unloaded by the end of its due day.
+fn days_late(order: Order, ready: Minute?, best: Minute?) -> Int {
   spec comes_out_late = ready is some(unloaded) and unloaded >= deadline(order)
-  claim (result > 0) == (comes_out_late or (order.waiting > 0 and now >= deadline(order)))
-  claim result == days_overdue(order, ready, now)
+  claim (result > 0) == (comes_out_late or (best is some(soonest) and soonest >= deadline(order)))
+  claim result == days_overdue(order, ready, best)
 
   placed = ready.map(minute => days_past_due(order, minute)) else 0
-  waiting = if order.waiting > 0 { days_past_due(order, now) } else { 0 }
+  waiting = best.map(minute => days_past_due(order, minute)) else 0
   max(placed, waiting)
 }
 

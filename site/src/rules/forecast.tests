@@ -2,14 +2,21 @@ import ./fixtures { at, friday_build }
 
 test "one more copy can miss the last shift of the week" {
   expect Forecast(friday_build(5), at(0, 0)).delivery(1)
-    == Delivery { ready: at(4, 16), days_late: 0 }
+    == Delivery { ready: at(4, 16), best_case: at(0, 11, minute: 30), days_late: 0 }
   expect Forecast(friday_build(6), at(0, 0)).delivery(1)
-    == Delivery { ready: at(7, 9), days_late: 3 }
+    == Delivery { ready: at(7, 9), best_case: at(0, 11, minute: 30), days_late: 3 }
 }
 
-test "waiting copies make an order late once its day has passed" {
-  expect Forecast(friday_build(5), at(4, 23)).late_orders() == []
+test "waiting copies make an order late once none could be out on its day" {
+  // From 08:00 the first printer is taken. The second needs three and a half hours for a copy.
+  expect Forecast(friday_build(5), at(4, 11)).late_orders() == []
+  expect Forecast(friday_build(5), at(4, 11, minute: 1)).delivery(1).days_late == 3
   expect Forecast(friday_build(5), at(5, 0)).late_orders() == [1]
+}
+
+test "an order is as late as the later of its placed and its waiting copies" {
+  expect Forecast(friday_build(6), at(4, 9)).delivery(1).days_late == 3
+  expect Forecast(friday_build(6), at(7, 15)).delivery(1).days_late == 4
 }
 
 test "an order that's split is ready when its last build is unloaded" {
@@ -17,7 +24,7 @@ test "an order that's split is ready when its last build is unloaded" {
   build = plan.open_build(1, :steel, at(0, 0))
   plan.place(1, build, 5)
   outlook = Forecast(plan, at(20, 0))
-  expect outlook.delivery(1) == Delivery { ready: at(4, 16), days_late: 0 }
+  expect outlook.delivery(1) == Delivery { ready: at(4, 16), best_case: none, days_late: 0 }
 
   // Each build is timed and priced for its own printer.
   expect outlook.bookings.map(it => (it.run.finish, it.cost.units))

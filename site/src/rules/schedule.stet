@@ -1,10 +1,15 @@
 // Decides when each build is loaded and unloaded, and by whom. Times are never stored or chosen by
 // hand. They all come from here, so none can fall outside staffed hours.
-import ./clock { Minute }
+import ./clock { Minute, minutes_per_hour }
 import ./crew { Crew, PersonId, crew_size, job_minutes }
 
 // A build in a printer's queue.
 pub data Request { not_before: Minute, print_minutes: Size }
+
+// This leaves at least an hour to finish filling a build before it counts as started.
+pub fn soonest_load(now: Minute) -> Minute {
+  (now.ceil_div(minutes_per_hour) + 1) * minutes_per_hour
+}
 
 // One person loading or unloading a printer.
 pub data Job { person: PersonId, start: Minute }

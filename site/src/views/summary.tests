@@ -26,9 +26,10 @@ test "the hours and the cost are for the days shown, and the orders for the whol
   expect tab.texts(css(".zero .amount")) == ["0 h", "$0"]
 }
 
-test "an order that's still waiting turns late at midnight, with nothing pressed" {
+test "an order that's still waiting turns late when its time runs out, with nothing pressed" {
+  // The hook prints for 84 minutes, and Max goes at 20:00. So it has to be loaded at 16:00.
   tab = open_small_shop()
-  wait(14h + 58m)
+  wait(5h + 58m)
   expect tab.texts(css(".figure-late .note")) == ["Valve, Clip"]
   wait(3m)
   expect tab.texts(css(".figure-late .note")) == ["Valve, Clip, Hook"]

@@ -51,6 +51,7 @@ li.held { opacity: .45; }
 strong { font-size: .82rem; }
 small { font-size: .72rem; color: var(--muted-foreground); }
 .alloy { color: light-dark(var(--alloy), hsl(var(--hue) 65% 72%)); font-weight: 600; }
+.badge { justify-self: start; margin-top: .15rem; }
 .overdue { color: var(--late); font-weight: 600; }
 
 /* Beside the open build, the list scrolls, so the calendar stays in reach of a drag. */

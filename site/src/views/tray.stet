@@ -37,14 +37,15 @@ pub view Tray() {
       <ul tabindex="-1">
         for copies in @waiting key copies.order {
           order = desk.saved_plan.orders.get(copies.order) else continue
-          <Card copies={copies} details={order.details}/>
+          is_late = desk.saved_outlook.delivery(copies.order).has_late_waiting_copies(order)
+          <Card copies={copies} details={order.details} is_late={is_late}/>
         }
       </ul>
     }
   </section>
 }
 
-view Card(copies: Copies, details: Details) {
+view Card(copies: Copies, details: Details, is_late: Bool) {
   live due = details.due.day_number()
 
   <li class="alloy-{details.part.alloy.name}" class.held={hand.held == some(:copies(copies))}>
@@ -59,6 +60,7 @@ view Card(copies: Copies, details: Details) {
         <small>
           "{details.part.height} mm · {details.part.footprint} cm² · {details.part.volume} cm³"
         </small>
+        if is_late { <span class="badge danger">"Can't be on time"</span> }
       </div>
     </div>
     <menus.Menu

@@ -150,3 +150,10 @@ test "a waiting liner is only held up by a loaded build, on the one printer that
   add_build(edit plan, pollux, steel_day, [steel])
   expect statuses(open_shop(plan)) == [status, "On time"]
 }
+
+test "a card doesn't give up on its waiting copies because the placed ones are late" {
+  tab = open_small_shop()
+  tab.click("Take out one Valve")
+  expect tab.texts(css(".figure-late .note")) == ["Valve, Clip"] and tab.is_visible("Valve × 1")
+  expect tab.texts(css("#tray .part:has(.badge) strong")) == ["Clip × 6"]
+}
