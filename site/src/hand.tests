@@ -73,8 +73,21 @@ test "dragging the late build to an earlier day saves its order" {
   point_at_day(tab, 1, 1)
   expect tab.is_visible("No longer late: Thruster")
   expect tab.texts(css(".figure-late .note")) == ["−1"]
+  expect tab.count(css(".figure-late .better")) == 1
   tab.pointer_up()
   expect tab.is_visible("Tue 2 Mar, 06:00") and tab.texts(css(".figure-late .amount")) == ["0"]
+}
+
+test "dragging late parts to the tray isn't good news" {
+  tab = open_tab("/")
+  grab(tab, "#placed-2")
+  tab.point_at(css("#tray"), 50.0, 20.0)
+  expect tab.texts(css(".drag-card strong")) == ["4 copies back to waiting"]
+  expect tab.texts(css(".remark")) == ["Still to place: Thruster"]
+  expect tab.count(css(".tone-good")) == 0 and tab.count(css(".figure-late .better")) == 0
+  tab.pointer_up()
+  tab.click("Orders")
+  expect tab.texts(css("tbody tr:first-child :is(.name, .badge)")) == ["Thruster", "Waiting"]
 }
 
 test "parts can be dragged from a build to another, and back to the tray" {
