@@ -52,6 +52,10 @@ pub fn remarks(effect: Effect) -> List<Remark> {
     said.push(Remark { tone: :good, text: "No longer late: {effect.no_longer_late.join(", ")}" })
   }
 
+  if not effect.still_to_place.is_empty() {
+    said.push(Remark { tone: :neutral, text: "Still to place: {effect.still_to_place.join(", ")}" })
+  }
+
   said
 }
 

@@ -3,7 +3,7 @@ import ./changes { Outcome }
 import ./clock { Minute }
 import ./costs { Dollars }
 import ./forecast { Booking, Forecast }
-import ./orders { BuildId }
+import ./orders { BuildId, Order }
 
 pub data Effect {
   // The build that's moved or added to, as it would then be.
@@ -16,19 +16,23 @@ pub data Effect {
   added_cost: Dollars,
   newly_late: List<Text>,
   no_longer_late: List<Text>,
+  // These stop counting as late too, but have copies that nothing would print.
+  still_to_place: List<Text>,
 }
 
 pub fn Effect.new(before: Forecast, outcome: Outcome, after: Forecast) -> Effect {
   booking = copy after.bookings.first_where(it => it.id == outcome.build)
   earlier = copy before.bookings.first_where(it => it.id == outcome.build)
+  relieved = late_only_in(before, after, outcome)
   Effect {
     booking,
     is_new_build: booking is not none and earlier is none,
     moved: outcome.moved,
     added_minutes: print_minutes(booking) - print_minutes(earlier),
     added_cost: total_cost(after) - total_cost(before),
-    newly_late: late_only_in(after, before, outcome),
-    no_longer_late: late_only_in(before, after, outcome),
+    newly_late: names(late_only_in(after, before, outcome)),
+    no_longer_late: names(relieved.filter(order => order.waiting == 0)),
+    still_to_place: names(relieved.filter(order => order.waiting > 0)),
   }
 }
 
@@ -38,13 +42,15 @@ fn total_cost(outlook: Forecast) -> Dollars {
   Dollars.units(outlook.bookings.sum(it => it.cost.units))
 }
 
-// The names of the orders that are late in one forecast and not in the other.
-fn late_only_in(one: Forecast, other: Forecast, outcome: Outcome) -> List<Text> {
+// The orders that are late in one forecast and not in the other.
+fn late_only_in(one: Forecast, other: Forecast, outcome: Outcome) -> List<Order> {
   also_late = Set.of(other.late_orders())
   one.late_orders()
     .filter(id => not also_late.has(id))
-    .filter_map(id => outcome.plan.orders.get(id)?.details.name)
+    .filter_map(id => outcome.plan.orders.get(id))
 }
+
+fn names(listed: [Order]) -> List<Text> { listed.map(order => order.details.name) }
 
 // The builds in `after` that count as loaded with copies that didn't count as loaded in them
 // before.

@@ -28,7 +28,7 @@ dt, .note {
 
 .difference { margin-right: .5rem; font-size: .85rem; font-weight: 700; color: var(--late); }
 .difference.better { color: var(--good); }
-.figure-cost .difference { color: var(--foreground); }
+.difference.neutral, .figure-cost .difference { color: var(--foreground); }
 
 @media (max-width: 46rem) {
   .summary { grid-template-columns: repeat(6, minmax(0, 1fr)); }

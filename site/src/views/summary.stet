@@ -1,5 +1,6 @@
 // The figures along the top of the page.
 import ../desk
+import ../rules/effects { Effect }
 import ../rules/usage { Totals }
 import ../words { nearest_dollars, nearest_hours }
 
@@ -29,6 +30,10 @@ pub view Summary() {
   live late_names = desk.outlook.late_orders().map(id => desk.plan.orders[id].details.name)
   live orders_waiting = desk.plan.orders.count((_, order) => order.waiting > 0)
 
+  // Fewer late orders isn't good news if one of them is still to place.
+  live is_any_put_off = desk.trial is :allowed(outcome)
+    and not Effect(desk.saved_outlook, outcome, desk.outlook).still_to_place.is_empty()
+
   <dl class="summary panel">
     for figure in Figure.all {
       amount = figure.amount(@totals)
@@ -38,7 +43,8 @@ pub view Summary() {
         <dd class="amount">{figure.write(amount)}</dd>
         <dd class="note">
           if difference != 0 {
-            <span class="difference" class.better={difference < 0}>
+            is_neutral = figure == :late and difference < 0 and @is_any_put_off
+            <span class="difference" class.better={difference < 0 and not is_neutral} class.neutral={is_neutral}>
               "{words.sign(difference)}{figure.write(difference.abs())}"
             </span>
           }
