@@ -1,7 +1,7 @@
 // The example's people and printers, for a test that brings its own orders and builds. Days count
 // from Monday 1 March, on which the page opens at 09:00.
 import test_tabs { BrowserTab, css }
-import ../rules/fixtures { at, details, monday }
+import ../rules/fixtures { at, details, monday, part }
 import ../rules/orders { OrderId }
 import ../rules/plan { Plan, PrinterId }
 import ../rules/printing { Part, Quantity }
@@ -30,6 +30,14 @@ pub fn add_order(
 pub fn add_build(edit plan: Plan, printer: PrinterId, day: Int, ids: [OrderId]) {
   build = plan.open_build(printer, plan.order(ids[0]).details.part.alloy, at(today + day, 0))
   for id in ids { plan.place(id, build, plan.order(id).waiting) }
+}
+
+// Ana loads build 1 at 06:00 on that day, with steel blocks that each take 8 h 20 min to melt.
+pub fn blocks_on_castor(copies: Quantity, day: Int) -> Plan {
+  var plan = bare_shop()
+  blocks = add_order(edit plan, "Block", part(60, 100.0, footprint: 50), copies)
+  add_build(edit plan, castor, day, [blocks])
+  plan
 }
 
 pub fn statuses(tab: BrowserTab) -> List<Text> {

@@ -1,0 +1,100 @@
+import test_tabs { BrowserTab, css, open_tab, role, wait }
+import ./rules/fixtures { part }
+import ./views/bare_shop { add_build, add_order, bare_shop, blocks_on_castor, castor }
+import ./views/small_shop { open_shop }
+
+with test_tabs
+
+const question = "Change what has already happened?"
+
+fn asks_about(tab: BrowserTab, builds: Str) -> Bool {
+  tab.is_visible(question) and tab.screen().contains("This changes {builds}, which")
+}
+
+// Build 1 was loaded last Monday, with two copies each of A and B.
+fn open_delivered_orders() -> BrowserTab {
+  var plan = bare_shop()
+  a = add_order(edit plan, "A", part(60, 60.0, footprint: 50), 2)
+  b = add_order(edit plan, "B", part(100, 60.0, footprint: 50), 2)
+  add_build(edit plan, castor, -7, [a, b])
+  tab = open_shop(plan)
+  tab.click("Orders")
+  tab
+}
+
+fn costs(tab: BrowserTab) -> List<Text> { tab.texts(css("tbody tr > :nth-child(9)")) }
+
+test "deleting a delivered order asks before it raises its neighbor's cost" {
+  tab = open_delivered_orders()
+  tab.click("Delete B")
+  expect asks_about(tab, "build 1")
+  tab.click("Cancel")
+  expect costs(tab) == ["$750.00", "$870.00"] and tab.is_disabled("Undo")
+  expect tab.count(css(".toast")) == 0
+
+  tab.click("Delete B")
+  tab.click("Change it")
+  expect costs(tab) == ["$900.00"] and tab.has_text(css(".toast"), "Deleted B.")
+  tab.click("Undo")
+  expect costs(tab) == ["$750.00", "$870.00"] and tab.is_disabled("Undo")
+}
+
+test "a delivered part's new height asks, and a no keeps what was typed" {
+  tab = open_delivered_orders()
+  saved = tab.stored(:local, "plan")
+  tab.click("Edit B")
+  tab.type("Height (mm)", "60")
+  tab.click("Save order")
+  expect asks_about(tab, "build 1")
+  tab.press("escape")
+  expect tab.value("Height (mm)") == "60" and tab.stored(:local, "plan") == saved
+
+  tab.click("Save order")
+  tab.click("Change it")
+  expect costs(tab) == ["$750.00", "$750.00"] and not tab.is_visible("Save order")
+  tab.click("Undo")
+  expect tab.stored(:local, "plan") == saved and tab.is_disabled("Undo")
+}
+
+test "a delivered order's name, due day, drawing or extra copies ask nothing" {
+  tab = open_delivered_orders()
+  edits = [
+    ("Due on", "2027-02-01"), ("Copies ordered", "3"), ("Drawn as", "tube"), ("Part name", "C"),
+  ]
+  for (field, text) in edits {
+    saved = tab.stored(:local, "plan")
+    tab.click("Edit B")
+    tab.type(field, text)
+    tab.click("Save order")
+    expect not tab.is_visible(question) and tab.stored(:local, "plan") != saved
+  }
+}
+
+test "a day off only asks if that person has already loaded a build on it" {
+  tab = open_shop(blocks_on_castor(3, 0))
+  for day in ["Chloe works on Mon 1 Mar", "Ana works on Tue 2 Mar"] {
+    tab.click(day)
+    expect not tab.is_visible(question) and tab.attribute(day, "aria-pressed") == "false"
+  }
+
+  tab.click("Ana works on Mon 1 Mar")
+  expect asks_about(tab, "build 1")
+  tab.click("Change it")
+  expect tab.is_visible("Ben loads it") and tab.is_visible("Mon 1 Mar, 09:00")
+}
+
+test "an extra shift asks if it would have unloaded a build already" {
+  plan = blocks_on_castor(2, 4)
+  open_shop(plan).close()
+  wait(24h * 5 + 6h)
+  tab = open_shop(plan)
+  expect tab.is_visible("Sat 6 Mar, 02:40") and tab.is_visible("Mon 8 Mar, 06:00")
+  tab.click("Ben works on Sun 7 Mar")
+  expect not tab.is_visible(question) and tab.is_visible("Sun 7 Mar, 09:00")
+  tab.click("Undo")
+
+  tab.click("Ben works on Sat 6 Mar")
+  expect asks_about(tab, "build 1")
+  tab.click("Change it")
+  expect tab.is_visible("Ben unloads it") and tab.is_visible("Sat 6 Mar, 09:00")
+}
