@@ -1,7 +1,10 @@
+import json
 import test_tabs { BrowserTab, css, open_tab, role, wait }
-import ./rules/fixtures { part }
-import ./views/bare_shop { add_build, add_order, bare_shop, blocks_on_castor, castor }
-import ./views/small_shop { open_shop }
+import ./rules/fixtures { at, part }
+import ./rules/forecast { bookings_of }
+import ./rules/plan { Plan }
+import ./views/bare_shop { add_build, add_order, bare_shop, blocks_on_castor, castor, pollux }
+import ./views/small_shop { open_shop, today }
 
 with test_tabs
 
@@ -97,4 +100,62 @@ test "an extra shift asks if it would have unloaded a build already" {
   expect asks_about(tab, "build 1")
   tab.click("Change it")
   expect tab.is_visible("Ben unloads it") and tab.is_visible("Sat 6 Mar, 09:00")
+}
+
+// Build 1 is long over, and build 2 was unloaded this morning. Builds 3 and 4 are printing, and
+// build 5 is still to come. Each has the order of its own number, and order 6 is waiting.
+fn busy_shop() -> Plan {
+  var plan = bare_shop()
+  for id in 1..=6 {
+    add_order(edit plan, "Part {id}", part(60, 100.0, footprint: 50), 2)
+  }
+
+  builds = [(castor, -5), (castor, -3), (castor, -3), (pollux, 0), (pollux, 1)]
+  for position, (printer, day) in builds { add_build(edit plan, printer, day, [position + 1]) }
+  plan
+}
+
+// What has happened to a build by the time that the page opens.
+fn story(saved: Text?, build: Int) -> Text? {
+  now = at(today, 9)
+  bookings = bookings_of(json.decode<Plan>(saved else panic("nothing is saved")))
+  booking = try bookings.first_where(it => it.id == build and it.run.load.start < now)
+  jobs = [booking.run.load, booking.run.unload].filter(job => job.start < now)
+  contents = booking.lots.map(lot => "{lot.copies} of {lot.order}, {json.encode(lot.part)}")
+  (contents.sorted() + jobs.map(job => "{job.person} at {job.start}")).join("; ")
+}
+
+test "whatever is done to an order or a day, the question names just the builds that it rewrites" {
+  set_time_limit(120s)
+  tab = open_shop(busy_shop())
+  saved = tab.stored(:local, "plan")
+  if each(true, false) {
+    tab.click("Previous week")
+    day = each("Wed 24 Feb", "Thu 25 Feb", "Sat 27 Feb", "Mon 1 Mar", "Tue 2 Mar")
+    tab.click("{each("Ana", "Ben")} works on {day}")
+  } else {
+    tab.click("Orders")
+    name = "Part {each(1, 2, 4, 5, 6)}"
+    field = each("", "Copies ordered", "Height (mm)", "Footprint (cm²)", "Metal (cm³)")
+    tab.click(if field == "" { "Delete {name}" } else { "Edit {name}" })
+    if field != "" {
+      tab.type(field, "25")
+      tab.click("Save order")
+    }
+  }
+
+  asked = tab.screen()
+  if tab.is_visible(question) {
+    expect tab.stored(:local, "plan") == saved
+    tab.click("Change it")
+  }
+
+  changed = tab.stored(:local, "plan")
+  expect changed != saved
+  match [1, 2, 3, 4, 5].filter(build => story(changed, build) != story(saved, build)) {
+    [] => expect not asked.contains(question)
+    [a] => expect asked.contains("changes build {a}, which")
+    [a, b] => expect asked.contains("changes builds {a} and {b}, which")
+    [a, b, c, ..] => expect asked.contains("changes builds {a}, {b} and {c}, which")
+  }
 }
