@@ -33,6 +33,7 @@ The first visit opens an example, with a late order and a wasted weekend to put 
 - **Click a build** to see its plate, who loads and unloads it, and each part's share of its cost. From there, add or take out single copies, or drag a part elsewhere.
 - **Click a day in someone's row** for a day off or an extra shift.
 - **Orders** lists and edits the orders. If another tab changes one while its form is open, Save brings that change into the form first. **Workshop** has the usual hours and the printers' settings, and a change there applies from now on.
+- If a change to an order or a day would alter what has already happened, the page asks first, and names the builds. If another build is drawn in while the question is open, it asks again.
 - Any change can be undone, with the button or Ctrl+Z, until the page is reloaded or another tab changes the plan. The plan is saved in the browser. The folder button downloads it, opens one, or clears the example away, and asks before it replaces a plan.
 
 ## The rules that it keeps
@@ -48,10 +49,11 @@ These are proved, for every plan. Each is about the calls that finish: that none
 - An order is ready when the last of its builds is unloaded. It's late just if one of its builds is unloaded after its due day, or the best case of its waiting copies is after that day, and by the greater number of days. A build is flagged as late just if it's unloaded after the due day of an order in it.
 - The best case is the soonest that one copy could be unloaded, alone in a new build on a printer whose plate takes it. That build goes ahead of every build that isn't loaded yet, gets the usual notice, and waits until the printer's loaded builds are unloaded. Its loading and unloading each need an hour that someone is in for, whatever the other printer needs. If neither plate takes the part, the best case is now.
 
-**Every drop and edit** (changes.stet)
+**Every drop and edit** (changes.stet and past.stet)
 
 - Moving copies takes them from where it says and puts them where it says, and moves no others. Removing a build sends just its own copies back to wait. Only editing or deleting an order changes its part or its quantity, and a person or a printer only changes when that's asked for.
 - A build whose loading time has passed, on the calendar as it stood before the change, takes no more parts.
+- Editing or deleting an order, or clicking a day in someone's row, waits for a yes if it would change a loaded build's copies, their sizes, or who loads it or when. So it does if it would change who unloads a build or when, and that unloading begins before now, with or without the change.
 - New usual hours apply from now on. Who was at work in the past only changes when that very day is corrected.
 - A printer's new speeds and rate apply to the builds that aren't loaded yet. A loaded one keeps those that it had, until it's moved.
 - No build is added or brought forward to less than an hour from now. One that's dropped goes on that printer, and isn't loaded before that day. The others stay on their printers. A change never sets a build's earliest loading time later than the start of the day it's dropped on, or than it was, except to at most two hours from now.
@@ -59,7 +61,7 @@ These are proved, for every plan. Each is about the calls that finish: that none
 - Working out a change always ends.
 - Place all changes no order, and takes no copy out of a build.
 
-The compiler checks that every handler saves by way of `desk.try_change`, apart from Place all, which is made of those changes, and Undo, Redo and the folder button, which put a whole plan back. That `try_change` saves what those changes give is only tested. It's proved, by Stet's experimental model of a page, that the folder button only replaces the plan after a yes.
+The compiler checks that every handler saves by way of `desk.try_change`, apart from Place all, which is made of those changes, and Undo, Redo and the folder button, which put a whole plan back. That `try_change` saves what those changes give is only tested. It's proved, by Stet's experimental model of a page, that the folder button only replaces the plan after a yes, and that `try_change` is only given leave to alter some builds' past after a yes to the question about them.
 
 **Lengths and costs** (printing.stet and costs.stet)
 
@@ -75,6 +77,7 @@ These are only tested:
 - That any other fair change is accepted, such as a move, a new build or an edit.
 - The totals of costs, the saving from a shared plate, and what a drag says it would change.
 - The suggestions, and that Place all places anything, and keeps out of the past and of loaded builds.
+- That the page asks about the past at no other time, which builds it names, and that a no changes nothing.
 - Undo's warning, and that two tabs' edits to one order are both kept.
 - That the page makes the change that was meant, at the right time, and everything that it draws or says. Most figures are read back on a small plan that was worked out by hand, in views/small_shop.tests.
 

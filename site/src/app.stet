@@ -4,6 +4,7 @@ import widgets/shortcuts
 import widgets/tabs
 import widgets/toasts
 import widgets/tooltips
+import ./asking
 import ./desk
 import ./hand
 import ./views/calendar { Calendar }
@@ -16,8 +17,8 @@ import ./views/summary { Summary }
 import ./views/tray { Tray }
 import ./views/workshop { Workshop }
 
-// Every drop and edit goes through try_change, and so has the claims of changes.apply. Only Undo,
-// Redo, the plan menu and Place all put a whole plan in the saved one's place.
+// Every drop and edit goes through try_change, and so has the claims of past.apply_as_agreed. Only
+// Undo, Redo, the plan menu and Place all put a whole plan in the saved one's place.
 claim never uses Storage.set except [
   desk.try_change,
   desk.replace_plan,
@@ -29,6 +30,12 @@ claim never uses desk.replace_plan except [plan_menu.switch_to, tray.place_all]
 
 // The plan is only swapped for another once the person has agreed to that.
 claim before plan_menu.switch_to(_, _) { dialog.confirm returned true }
+
+// Leave to alter some builds' past is only given after a yes to the question about those builds.
+claim before desk.try_change(_, agreed) {
+  agreed.is_empty()
+    or (asking.agrees_to_alter(agreed) returned true and dialog.confirm returned true)
+}
 
 table Screen | label: Str {
   builds     | "Builds"

@@ -125,37 +125,118 @@ fn story(saved: Text?, build: Int) -> Text? {
   (contents.sorted() + jobs.map(job => "{job.person} at {job.start}")).join("; ")
 }
 
-test "whatever is done to an order or a day, the question names just the builds that it rewrites" {
-  set_time_limit(120s)
-  tab = open_shop(busy_shop())
-  saved = tab.stored(:local, "plan")
-  if each(true, false) {
-    tab.click("Previous week")
-    day = each("Wed 24 Feb", "Thu 25 Feb", "Sat 27 Feb", "Mon 1 Mar", "Tue 2 Mar")
-    tab.click("{each("Ana", "Ben")} works on {day}")
-  } else {
-    tab.click("Orders")
-    name = "Part {each(1, 2, 4, 5, 6)}"
-    field = each("", "Copies ordered", "Height (mm)", "Footprint (cm²)", "Metal (cm³)")
-    tab.click(if field == "" { "Delete {name}" } else { "Edit {name}" })
-    if field != "" {
-      tab.type(field, "25")
-      tab.click("Save order")
-    }
-  }
-
+// Agrees to any question, compares it with what the change then did, and undoes the change.
+fn check_question(tab: BrowserTab, saved: Text?) {
   asked = tab.screen()
-  if tab.is_visible(question) {
+  if asked.contains(question) {
     expect tab.stored(:local, "plan") == saved
     tab.click("Change it")
   }
 
   changed = tab.stored(:local, "plan")
   expect changed != saved
-  match [1, 2, 3, 4, 5].filter(build => story(changed, build) != story(saved, build)) {
+  rewritten = [1, 2, 3, 4, 5].filter(id => story(changed, id) != story(saved, id)).map(id => "{id}")
+  match rewritten {
     [] => expect not asked.contains(question)
-    [a] => expect asked.contains("changes build {a}, which")
-    [a, b] => expect asked.contains("changes builds {a} and {b}, which")
-    [a, b, c, ..] => expect asked.contains("changes builds {a}, {b} and {c}, which")
+    [only] => expect asked.contains("changes build {only}, which")
+    else => {
+      last = rewritten.size - 1
+      expect asked.contains("builds {rewritten[..last].join(", ")} and {rewritten[last]}, which")
+    }
   }
+
+  tab.click("Undo")
+}
+
+test "whichever day is clicked, the question names just the builds that it rewrites" {
+  set_time_limit(120s)
+  tab = open_shop(busy_shop())
+  saved = tab.stored(:local, "plan")
+  tab.click("Previous week")
+  for day in ["Wed 24 Feb", "Thu 25 Feb", "Sat 27 Feb", "Mon 1 Mar", "Tue 2 Mar"] {
+    for name in ["Ana", "Ben"] {
+      tab.click("{name} works on {day}")
+      check_question(tab, saved)
+    }
+  }
+}
+
+test "whatever is done to an order, the question names just the builds that it rewrites" {
+  set_time_limit(120s)
+  tab = open_shop(busy_shop())
+  saved = tab.stored(:local, "plan")
+  name = "Part {each(1, 2, 4, 5, 6)}"
+  tab.click("Orders")
+  for field in ["Copies ordered", "Height (mm)", "Footprint (cm²)", "Metal (cm³)"] {
+    tab.click("Edit {name}")
+    tab.type(field, "25")
+    tab.click("Save order")
+    check_question(tab, saved)
+  }
+
+  tab.click("Delete {name}")
+  check_question(tab, saved)
+}
+
+test "the question names the first three builds, and counts the other loaded ones" {
+  (count, named) = each((3, "builds 1, 2 and 3"), (5, "builds 1, 2, 3 and 2 more"))
+  var plan = bare_shop()
+  pins = add_order(edit plan, "Pin", part(10, 1.0), 9)
+  for position in 0..=count {
+    day = if position == count { 1 } else { -7 }
+    build = plan.open_build(position % 2, :steel, at(today + day, 0))
+    plan.place(pins, build, 1)
+  }
+
+  tab = open_shop(plan)
+  tab.click("Orders")
+  tab.click("Delete Pin")
+  expect asks_about(tab, named)
+}
+
+test "a yes doesn't cover a build that's loaded while the question is open" {
+  var plan = blocks_on_castor(2, 0)
+  plan.take_back(1, 1, 1)
+  add_build(edit plan, pollux, 0, [1])
+  plan.hold_until(2, at(today, 9, minute: 1))
+  tab = open_shop(plan)
+  tab.click("Orders")
+  tab.click("Delete Block")
+  expect asks_about(tab, "build 1")
+  wait(3m)
+  tab.click("Change it")
+  expect asks_about(tab, "builds 1 and 2") and tab.stored(:local, "plan") == json.encode(plan)
+  wait(1s)
+  tab.click("Change it")
+  expect tab.has_text(css(".toast"), "Deleted Block.")
+}
+
+test "a yes doesn't overwrite what another tab did to the order while the question was open" {
+  (one, two) = (open_delivered_orders(), open_tab("/"))
+  two.click("Orders")
+  for (tab, field, text) in [(one, "Height (mm)", "60"), (two, "Copies ordered", "20")] {
+    tab.click("Edit B")
+    tab.type(field, text)
+    tab.click("Save order")
+  }
+
+  one.click("Change it")
+  expect two.is_visible("18 waiting") and one.has_text(role(:alert), "another tab")
+  expect one.value("Height (mm)") == "60" and one.value("Copies ordered") == "20"
+}
+
+test "a yes in each of two tabs gives the day off once, and doesn't take it back" {
+  (one, two) = (open_shop(blocks_on_castor(3, 0)), open_tab("/"))
+  for button in ["Ana works on Mon 1 Mar", "Change it"] {
+    for tab in [one, two] { tab.click(button) }
+  }
+
+  expect one.attribute("Ana works on Mon 1 Mar", "aria-pressed") == "false"
+}
+
+test "moving, removing or emptying a loaded build asks nothing" {
+  tab = open_shop(blocks_on_castor(3, 0))
+  buttons: List<Text> = each(["Remove"], ["Take out one Block"], ["Move", "Move build"])
+  for button in buttons { tab.click(button) }
+  expect not tab.is_visible(question) and tab.is_enabled("Undo")
 }

@@ -8,6 +8,7 @@ import ./rules/clock { Day, Minute, day_of }
 import ./rules/effects
 import ./rules/forecast { Forecast, bookings_of }
 import ./rules/orders { BuildId }
+import ./rules/past
 import ./rules/plan { Plan, Refusal }
 import ./rules/sample
 import ./rules/usage { Span }
@@ -85,12 +86,13 @@ pub fn open(build: BuildId) {
   bring_into_view(build)
 }
 
-// Makes a change and saves it, as one step that can be undone.
-pub fn try_change(change: Change) -> Outcome fails Refusal {
+// Makes a change and saves it, as one step that can be undone. `agreed` has the builds whose past
+// the person has agreed to alter.
+pub fn try_change(change: Change, agreed: [BuildId] = []) -> Outcome fails Refusal {
   was_open = @open_booking?.id
   time = check_time()
   (before, outcome) = @store.change(saved => {
-    made = changes.apply(saved, change, time)
+    made = past.apply_as_agreed(saved, change, time, agreed)
     (replace(edit saved, made.plan), made)
   })
 
@@ -103,10 +105,12 @@ pub fn try_change(change: Change) -> Outcome fails Refusal {
 // Makes a change, or tells the person why it can't be made.
 pub fn make(change: Change) -> ignorable Outcome? {
   try_change(change) catch refusal {
-    toasts.show(sentences.explain(refusal), kind: :warning)
+    show_refusal(refusal)
     return none
   }
 }
+
+pub fn show_refusal(refusal: Refusal) { toasts.show(sentences.explain(refusal), kind: :warning) }
 
 pub fn replace_plan(next: Plan) {
   if next == @saved_plan { return }

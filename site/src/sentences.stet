@@ -14,7 +14,20 @@ pub fn explain(refusal: Refusal) -> Text {
     :already_placed(count) => "Builds already hold {words.copies(count)}. Take some out first."
     :started(build) => "Build {build} has already been loaded."
     :past => "That day has passed."
+    :alters_past(builds) => warn_of_altering(builds)
   }
+}
+
+pub fn warn_of_altering(builds: [BuildId]) -> Text {
+  which = match builds {
+    [] => panic("no build is altered")
+    [a] => "build {a}, which has"
+    [a, b] => "builds {a} and {b}, which have"
+    [a, b, c] => "builds {a}, {b} and {c}, which have"
+    [a, b, c, ..] => "builds {a}, {b}, {c} and {builds.size - 3} more, which have"
+  }
+
+  "This changes {which} already been loaded."
 }
 
 pub fn warn_of_backdating(builds: [BuildId]) -> Text {

@@ -33,6 +33,7 @@ pub type Refusal =
   | already_placed(copies: Int)
   | started(BuildId)
   | past
+  | alters_past(List<BuildId>)
 
 pub type Plan {
   pub crew: Crew,

@@ -4,6 +4,7 @@ import icons { Icon }
 import time
 import extra/data_table { DataTable, FilterOption, actions_column, column }
 import widgets/toasts
+import ../asking
 import ../desk
 import ../rules/clock { Minute }
 import ../rules/costs { Dollars }
@@ -127,8 +128,10 @@ view Places(order: Order, on.show_build: BuildId) {
   </span>
 }
 
-fn delete(entry: Entry) {
-  if desk.make(:remove_order(entry.id)) is not none {
+action delete(entry: Entry) {
+  skip if running
+
+  if await asking.make(:remove_order(entry.id), () => true) {
     toasts.show("Deleted {entry.name}. Undo brings it back.")
   }
 }

@@ -1,6 +1,7 @@
 // The dialog for a new order, or for changing one.
 import time
 import widgets/dialog
+import ../asking
 import ../desk
 import ../rules/changes { Change }
 import ../rules/orders { Details, OrderId, Shape }
@@ -80,14 +81,21 @@ pub view OrderForm(id: OrderId?, on.close) {
   var problem: Text? = none
   live title = if id is none { "New order" } else { "Edit order" }
 
-  fn save() {
+  // Brings in any edit that another tab has made to this order, and returns whether there was one.
+  fn catch_up() -> Bool {
     saved = draft_of(id)
     if id is some(order) and desk.saved_plan.orders.has(order) and saved != @shown {
       @draft = @draft.caught_up(@shown, saved)
       @shown = saved
       @problem = "This order was changed in another tab. Check the fields, and save again."
-      return
+      return true
     }
+
+    false
+  }
+
+  fn save() {
+    if catch_up() { return }
 
     (some(details), some(quantity)) = (@draft.details(), @draft.quantity) else {
       @problem = "Give the part a name."
@@ -103,16 +111,16 @@ pub view OrderForm(id: OrderId?, on.close) {
       :add_order(details, quantity)
     }
 
-    _ = desk.try_change(change) catch refusal {
+    is_saved = await asking.try_change(change, () => not catch_up()) catch refusal {
       @problem = sentences.explain(refusal)
       return
     }
 
-    on.close()
+    if is_saved { await on.close() }
   }
 
   <dialog.AlertDialog aria-label={@title} on.close={on.close()}>
-    <form class="pairs" on.submit={save()}>
+    <form class="pairs" on.submit={await save()}>
       <header class="whole">
         <h2>{@title}</h2>
         if @draft.details() is some(details) { <Thumbnail details={details}/> }

@@ -1,7 +1,8 @@
 // A row for each person, under the printers. Pressing a day gives a day off or an extra shift.
+import ../asking
 import ../desk
-import ../rules/clock { minutes_per_day }
-import ../rules/crew { Person, Shift, crew_size }
+import ../rules/clock { Day, minutes_per_day }
+import ../rules/crew { Person, PersonId, Shift, crew_size }
 import ../words
 
 pub view Rota() {
@@ -17,7 +18,7 @@ pub view Rota() {
           aria-label="{person.name} works on {words.date(day)}"
           aria-pressed={is_in}
           data-tip={tip(person, shift, is_in)}
-          on.click={desk.make(:toggle_day(id, day))}
+          on.click={toggle(id, day, is_in)}
         >
           <span
             style.left="{percent_of_day(shift.from)}%"
@@ -27,6 +28,13 @@ pub view Rota() {
       }
     </div>
   }
+}
+
+action toggle(id: PersonId, day: Day, was_in: Bool) {
+  skip if running
+
+  // If another tab has done this meanwhile, a second toggle would take it back.
+  await asking.make(:toggle_day(id, day), () => desk.saved_plan.crew[id].works_on(day) == was_in)
 }
 
 fn percent_of_day(minutes: Int) -> F64 { F64(minutes * 100) / F64(minutes_per_day) }

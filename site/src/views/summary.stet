@@ -44,7 +44,11 @@ pub view Summary() {
         <dd class="note">
           if difference != 0 {
             is_neutral = figure == :late and difference < 0 and @is_any_put_off
-            <span class="difference" class.better={difference < 0 and not is_neutral} class.neutral={is_neutral}>
+            <span
+              class="difference"
+              class.better={difference < 0 and not is_neutral}
+              class.neutral={is_neutral}
+            >
               "{words.sign(difference)}{figure.write(difference.abs())}"
             </span>
           }

@@ -1,0 +1,64 @@
+// What has already happened isn't altered by a change to an order or to someone's day, unless the
+// person has agreed to that.
+import ./changes { Change, Outcome, apply }
+import ./clock { Minute }
+import ./forecast { Booking, bookings_of }
+import ./orders { BuildId }
+import ./plan { Plan, Refusal }
+
+// Makes a change, unless it needs a yes for some build that isn't among those `agreed` to.
+pub fn apply_as_agreed(before: Plan, change: Change, now: Minute, agreed: [BuildId]) -> Outcome
+    fails Refusal {
+  claim if succeeds { identical(result, apply(before, change, now)) }
+
+  // A change that's otherwise allowed is held up just if it would alter some other build's past.
+  claim if apply(before, change, now) returns made {
+    succeeds
+      == (change is not (:edit_order(_, _, _) | :remove_order(_) | :toggle_day(_, _))
+        or every was in bookings_of(before) {
+          agreed.has(was.id) or keeps_its_past(was, bookings_of(made.plan), now)
+        })
+  }
+
+  outcome = apply(before, change, now)
+  if change is :edit_order(_, _, _) | :remove_order(_) | :toggle_day(_, _) {
+    altered = altered_builds(bookings_of(before), bookings_of(outcome.plan), now)
+    if not altered.all(id => agreed.has(id)) { fail Refusal.alters_past(altered) }
+  }
+
+  outcome
+}
+
+// The lowest numbers come first.
+fn altered_builds(before: [Booking], after: [Booking], now: Minute) -> List<BuildId> {
+  proved require before.all_distinct(it => it.id) and after.all_distinct(it => it.id)
+  claim every was in before { result.has(was.id) == not keeps_its_past(was, after, now) }
+  claim every id in result {
+    any was in before { was.id == id }
+  }
+
+  before.filter(was => is_altered(was, after, now)).map(was => was.id).sorted()
+}
+
+fn is_altered(was: Booking, after: [Booking], now: Minute) -> Bool {
+  claim if after.all_distinct(it => it.id) { result == not keeps_its_past(was, after, now) }
+
+  booking = after.first_where(it => it.id == was.id) else return was.has_started(now)
+  is_loaded_otherwise = booking.lots != was.lots or booking.run.load != was.run.load
+  is_unloading_past = min(was.run.unload.start, booking.run.unload.start) < now
+  (was.has_started(now) and is_loaded_otherwise)
+    or (is_unloading_past and booking.run.unload != was.run.unload)
+}
+
+// A loaded build still has the same copies, of the same sizes, and the same loading. An unloading
+// that begins before now, on either calendar, is the same on both.
+spec fn keeps_its_past(was: Booking, after: [Booking], now: Minute) -> Bool {
+  keeps_loading = was.run.load.start >= now or any it in after {
+    it.id == was.id and it.lots == was.lots and it.run.load == was.run.load
+  }
+
+  keeps_loading and every it in after {
+    is_past = was.run.unload.start < now or it.run.unload.start < now
+    if it.id == was.id and is_past { it.run.unload == was.run.unload }
+  }
+}
