@@ -255,3 +255,14 @@ test "a build that's moved to a day goes ahead of that day's, and delays none th
     }
   }
 }
+
+test "deleting a waiting order doesn't move a cent between the parts of a delivered build" {
+  var plan = empty_plan()
+  for _ in 1..=4 { plan.add_order(details(part(20, 0.1)), 1) }
+  build = plan.open_build(0, :steel, at(0, 0))
+  for order in 2..=4 { plan.place(order, build, 1) }
+  for either in [plan, apply(plan, :remove_order(1), at(7, 0)).plan] {
+    shares = forecast.Forecast(either, at(7, 0)).order_costs(either)
+    expect [2, 3, 4].map(order => shares[order].units) == [60_67, 60_67, 60_66]
+  }
+}
