@@ -283,7 +283,10 @@ pub fn Plan.drop_empty_builds(edit self) {
 pub fn Plan.remove_order(edit self, id: OrderId) {
   claim differ_only_at(old @orders, @orders, id) and not @orders.has(id)
 
-  _ = @orders.swap_remove(id) else fail Refusal.gone
+  if not @orders.has(id) { fail Refusal.gone }
+
+  // The others keep their sequence, which decides who pays a build's odd cents.
+  @orders.retain((other, _) => other != id)
 }
 
 // Changes an order, as long as its copies can all stay in the builds that they're in.
