@@ -1,5 +1,6 @@
 import test_tabs { css, wait }
-import ./views/small_shop { open_small_shop }
+import ./views/bare_shop { blocks_on_castor, reopened_at_old_rate }
+import ./views/small_shop { open_shop, open_small_shop }
 
 with test_tabs
 
@@ -54,4 +55,27 @@ test "Undo and Redo warn just when they put parts in the past" {
   if has_passed { wait(3m) }
   tab.click(steps[steps.size - 1])
   expect tab.count(css(".toast")) == if has_passed { 1 } else { 0 }
+}
+
+test "a build keeps its old rate while it's loaded, and not once it's reopened" {
+  tab = open_shop(blocks_on_castor(3, 0))
+  tab.click("Workshop")
+  tab.type(css("#printer-0 [name=rate]"), "100")
+  for button in ["Save Castor", "Builds"] { tab.click(button) }
+  expect tab.texts(css(".total strong")) == ["$1,800.00"]
+
+  for button in ["Ana works on Mon 1 Mar", "Change it"] { tab.click(button) }
+  expect tab.texts(css(".total strong")) == ["$3,000.00"] and not tab.is_visible("Already loaded")
+  wait(2m)
+  expect tab.texts(css(".total strong")) == ["$3,000.00"] and tab.is_visible("Already loaded")
+  tab.click("Undo")
+  expect tab.texts(css(".total strong")) == ["$1,800.00"]
+}
+
+test "a reopened build that was saved with an old rate loses it for good" {
+  tab = open_shop(reopened_at_old_rate())
+  expect tab.texts(css(".total strong")) == ["$3,000.00"] and tab.is_disabled("Undo")
+  wait(2m)
+  tab.reload()
+  expect tab.texts(css(".total strong")) == ["$3,000.00"] and tab.is_visible("Already loaded")
 }

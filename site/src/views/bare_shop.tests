@@ -4,7 +4,7 @@ import test_tabs { BrowserTab, css }
 import ../rules/fixtures { at, details, monday, part }
 import ../rules/orders { OrderId }
 import ../rules/plan { Plan, PrinterId }
-import ../rules/printing { Part, Quantity }
+import ../rules/printing { Part, Printer, Quantity }
 import ../rules/sample
 import ./small_shop { today }
 
@@ -37,6 +37,15 @@ pub fn blocks_on_castor(copies: Quantity, day: Int) -> Plan {
   var plan = bare_shop()
   blocks = add_order(edit plan, "Block", part(60, 100.0, footprint: 50), copies)
   add_build(edit plan, castor, day, [blocks])
+  plan
+}
+
+// An earlier version of the page could save this. Build 1 is to be loaded at 09:00 and takes 30
+// hours, and it still has the $60 rate of a printer that now costs $100.
+pub fn reopened_at_old_rate() -> Plan {
+  var plan = blocks_on_castor(3, 0)
+  plan.set_printer(castor, Printer { ..plan.printers[castor], hourly_rate: 100 }, [1])
+  plan.crew[0].toggle(monday + today)
   plan
 }
 

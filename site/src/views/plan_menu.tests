@@ -1,4 +1,6 @@
+import json
 import test_tabs { BrowserTab, css, open_tab }
+import ./bare_shop { reopened_at_old_rate }
 import ./small_shop { open_small_shop }
 
 with test_tabs
@@ -72,4 +74,13 @@ test "a file whose count of builds is damaged is turned away" {
   saved = tab.stored(:local, "plan") else ""
   open_plan(tab, saved.replace(`"next_build":4`, `"next_build":9223372036854775807`))
   expect tab.has_text(css(".toast"), "That file isn't a plan")
+}
+
+test "a file's build that isn't loaded yet goes by its printer's present rate" {
+  tab = open_tab("/")
+  open_plan(tab, json.encode(reopened_at_old_rate()))
+  tab.click("Replace it")
+  expect tab.texts(css(".total strong")) == ["$3,000.00"]
+  tab.click("Undo")
+  expect tab.is_visible("Build 2 on Pollux") and tab.is_disabled("Undo")
 }
