@@ -1,6 +1,7 @@
 // Everything that a person can do to a plan. A change is a value, so the same one can be previewed
 // during a drag, weighed against others, and then made.
 import ./clock { Day, Minute, day_of, start_of }
+import ./costs
 import ./crew { PersonId, Shift, UsualHours, Week }
 import ./forecast { Booking, bookings_of }
 import ./orders { BuildId, Details, Order, OrderId, Place, is_same_order }
@@ -67,6 +68,9 @@ pub fn apply(before: Plan, change: Change, now: Minute) -> Outcome fails Refusal
   claim if succeeds {
     keeps_past_settings(before, bookings_of(before), change, result.plan, now)
   }
+
+  // A build that isn't loaded is timed and priced by its printer as it's set now.
+  claim if succeeds { goes_by_present_settings(result.plan, now) }
 
   // No build is added or brought forward to within an hour from now, or into the past.
   claim if succeeds {
@@ -388,6 +392,17 @@ spec fn keeps_past_settings(
       every was in before.builds {
         was.id != build.id or after.settings_for(build) == before.settings_for(was)
       }
+    }
+  }
+}
+
+spec fn goes_by_present_settings(plan: Plan, now: Minute) -> Bool {
+  every booking in bookings_of(plan) {
+    printer = plan.printers[booking.build.printer]
+    if booking.run.load.start >= now {
+      booking.estimate == printer.estimate(booking.lots)
+        and booking.cost == costs.machine_cost(printer, booking.lots)
+        and plan.settings_for(booking.build) == printer
     }
   }
 }

@@ -126,9 +126,9 @@ test "a slower, dearer printer doesn't reopen or reprice what it has already pri
   expect apply(plan, from_tray(1, :build(2)), at(4, 12)) fails :started(2)
 }
 
-type Few = Int where 1 <= it <= 3
+pub type Few = Int where 1 <= it <= 3
 
-type Step =
+pub type Step =
   | fill(order: Few, build: Few, count: Few)
   | open(order: Few, printer: PrinterId, hour: u8)
   | pass(order: Few, from: Few, to: Few)
@@ -137,8 +137,10 @@ type Step =
   | toggle(person: PersonId, day: clock.Weekday)
   | new_hours(person: PersonId, arrival: Few, day_off: clock.Weekday)
   | refit(printer: PrinterId, lasers: Few, price: Few)
+  | resize(order: Few, height: Few)
+  | cancel(order: Few)
 
-fn Step.change(self) -> Change {
+pub fn Step.change(self) -> Change {
   match self {
     :fill(order, build, count) => from_tray(count, :build(build), order: order)
     :open(order, printer, hour) =>
@@ -155,6 +157,8 @@ fn Step.change(self) -> Change {
     }
     :refit(id, lasers, price) =>
       :set_printer(id, Printer { ..empty_plan().printers[id], lasers, hourly_rate: 60 * price })
+    :resize(order, height) => :edit_order(order, details(part(60 * height - 40, 12.0)), 20)
+    :cancel(order) => :remove_order(order)
   }
 }
 
@@ -164,16 +168,19 @@ test "after any changes, the calendar shows every placed copy once, on a plate t
   var plan = friday_build(2), now = at(0, 0)
   plan.add_order(details(part(200, 60.0, footprint: 45)), 9)
   plan.add_order(details(part(90, 30.0, footprint: 30, alloy: :titanium)), 8)
+  var quantities = Map.of([(1, 10), (2, 9), (3, 8)], entry => entry)
   for step in steps {
     now += 200
     plan = (apply(plan, step.change(), now) catch _ { continue }).plan
+    if step is :resize(order, _) { quantities[order] = 20 }
+    if step is :cancel(order) { quantities.swap_remove(order) }
     bookings = bookings_of(plan)
     for booking in bookings {
       expect 0 < booking.area() <= plan.printers[booking.build.printer].usable_area
       expect booking.lots.all(lot => lot.part.alloy == booking.build.alloy)
     }
 
-    for (id, ordered) in [(1, 10), (2, 9), (3, 8)] {
+    for id, ordered in quantities {
       shown = bookings.flat_map(it => it.lots).filter(lot => lot.order == id).sum(lot => lot.copies)
       expect shown + plan.order(id).waiting == ordered
     }
@@ -181,7 +188,7 @@ test "after any changes, the calendar shows every placed copy once, on a plate t
 }
 
 // Three builds compete for one early riser, who leaves before the others come.
-fn short_staffed() -> Plan {
+pub fn short_staffed() -> Plan {
   var plan = empty_plan()
   plan.crew[0] = weekday_worker(5, 7)
   plan.add_order(details(part(20, 12.0)), 20)
@@ -264,5 +271,31 @@ test "deleting a waiting order doesn't move a cent between the parts of a delive
   for either in [plan, apply(plan, :remove_order(1), at(7, 0)).plan] {
     shares = forecast.Forecast(either, at(7, 0)).order_costs(either)
     expect [2, 3, 4].map(order => shares[order].units) == [60_67, 60_67, 60_66]
+  }
+}
+
+test "a build goes by its old settings for just as long as it stays loaded" (
+  steps: List<(Step, u8)>,
+) {
+  var plan = short_staffed(), now = at(0, 5)
+  for round, (step, minutes) in steps {
+    now += minutes / 4
+    for id in 0..2 {
+      refitted = Printer { ..plan.printers[id], lasers: 1 + (round + 2) % 4, hourly_rate: round }
+      plan = apply(plan, :set_printer(id, refitted), now).plan
+    }
+
+    outcome = apply(plan, step.change(), now) catch _ { continue }
+    for booking in bookings_of(outcome.plan) {
+      expected = if booking.has_started(now) {
+        plan.settings_for(plan.build(booking.id))
+      } else {
+        outcome.plan.printers[booking.build.printer]
+      }
+
+      expect outcome.plan.settings_for(booking.build) == expected
+    }
+
+    plan = outcome.plan
   }
 }
