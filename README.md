@@ -55,13 +55,13 @@ These are proved, for every plan. Each is about the calls that finish: that none
 - A build whose loading time has passed, on the calendar as it stood before the change, takes no more parts.
 - Editing or deleting an order, or clicking a day in someone's row, waits for a yes if it would change a loaded build's copies, their sizes, or who loads it or when. So it does if it would change who unloads a build or when, and that unloading begins before now, with or without the change.
 - New usual hours apply from now on. Who was at work in the past only changes when that very day is corrected.
-- A printer's new speeds and rate apply to the builds that aren't loaded yet. A loaded one keeps those that it had, until it's moved.
+- After any change, a build that isn't loaded is timed and priced by its printer as it's set now, and one that stays loaded keeps the speeds and the rate that it had. Where a build is reopened, this rests on a check in every such call, which panics if its new length has changed which builds are loaded.
 - No build is added or brought forward to less than an hour from now. One that's dropped goes on that printer, and isn't loaded before that day. The others stay on their printers. A change never sets a build's earliest loading time later than the start of the day it's dropped on, or than it was, except to at most two hours from now.
 - Waiting copies of the right alloy are never refused by a build that has room and isn't loaded yet, and as many go as will fit.
 - Working out a change always ends.
 - Place all changes no order, and takes no copy out of a build.
 
-The compiler checks that every handler saves by way of `desk.try_change`, apart from Place all, which is made of those changes, and Undo, Redo and the folder button, which put a whole plan back. That `try_change` saves what those changes give is only tested. It's proved, by Stet's experimental model of a page, that the folder button only replaces the plan after a yes, and that `try_change` is only given leave to alter some builds' past after a yes to the question about them.
+The compiler checks that every handler saves by way of `desk.try_change`, apart from Place all, which is made of those changes, and Undo, Redo and the folder button, which put a whole plan back. The page itself only saves to take earlier settings off builds that aren't loaded. That `try_change` saves what those changes give is only tested. It's proved, by Stet's experimental model of a page, that the folder button only replaces the plan after a yes, and that `try_change` is only given leave to alter some builds' past after a yes to the question about them.
 
 **Lengths and costs** (printing.stet and costs.stet)
 
@@ -74,6 +74,7 @@ These are only tested:
 - That no printer waits while someone is free to see to it, and the idle and blocked hours. Both are compared with slow models.
 - That a build is loaded as early as it can be, where in its queue a dropped build goes, that the others keep their turns, and that an emptied build goes.
 - That changes to coming builds, coming days, usual hours or printers leave a loaded build's loading, finish and cost alone, and its unloading once that has begun.
+- That a build that isn't loaded also gets the present settings when it comes from a save or a file.
 - That any other fair change is accepted, such as a move, a new build or an edit.
 - The totals of costs, the saving from a shared plate, and what a drag says it would change.
 - The suggestions, and that Place all places anything, and keeps out of the past and of loaded builds.
@@ -98,7 +99,7 @@ A saved plan or a file is checked as it's read, and refused if it breaks one of 
 - Parts fit by area alone. The plate's picture has true areas and heights, but it isn't a nesting, and a part's height isn't checked against the printer's.
 - The best case looks at one copy, and at no other waiting order. So a card in the tray that doesn't say "Can't be on time" may still come out late.
 - There's no time for cooling or for changing alloy. The four alloys' layers and melt rates are illustrative, and each printer's melt speed scales them.
-- It's a plan and not a log. Changing a past day's rota or a loaded build works out past builds again too. One whose loading then falls after now is open to parts again, and keeps any earlier settings until it's moved or a printer is saved. Earlier usual hours and a loaded build's settings can't be corrected.
+- It's a plan and not a log. Changing a past day's rota or a loaded build works out past builds again too. One whose loading then falls after now is open to parts again, and loses any earlier settings. So does one that stops counting as loaded because the computer's clock is put back. Earlier usual hours and a loaded build's settings can't be corrected.
 
 ## The code
 

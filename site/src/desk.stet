@@ -47,6 +47,19 @@ pub live is_save_unreadable = @store.is_unreadable
 pub live saved_plan = @store.value
 pub live saved_outlook = Forecast(@saved_plan, @now)
 
+// A save, a file or Undo can bring stale settings. They're dropped from what's saved, or they'd
+// count again once their build was loaded.
+task drop_stale_settings {
+  run while @saved_outlook.bookings.any(booking => booking.has_stale_settings(@now))
+
+  save_present_settings()
+}
+
+pub fn save_present_settings() {
+  time = check_time()
+  @store.change(saved => changes.drop_stale_settings(edit saved, time))
+}
+
 // The change that the drag in progress would make.
 var proposal: Change? = none
 

@@ -1,4 +1,4 @@
-import test_tabs { css, wait }
+import test_tabs { css, open_tab, wait }
 import ./views/bare_shop { blocks_on_castor, reopened_at_old_rate }
 import ./views/small_shop { open_shop, open_small_shop }
 
@@ -78,4 +78,18 @@ test "a reopened build that was saved with an old rate loses it for good" {
   wait(2m)
   tab.reload()
   expect tab.texts(css(".total strong")) == ["$3,000.00"] and tab.is_visible("Already loaded")
+}
+
+test "a tab that hasn't looked at the clock lately doesn't drop a loaded build's rate" {
+  // Build 2 is loaded at 08:00 on Tuesday. The idle tab opens at 08:00:50, and next looks at
+  // 08:01:50.
+  open_small_shop().close()
+  wait(23h + 50s)
+  (idle, tab) = (open_small_shop(), open_tab("/"))
+  wait(30s)
+  tab.click("Workshop")
+  tab.type(css("#printer-1 [name=rate]"), "60")
+  tab.click("Save Two")
+  idle.press_in("Build 2", "enter")
+  expect idle.texts(css(".total strong")) == ["$840.00"] and tab.is_enabled("Undo")
 }

@@ -64,9 +64,12 @@ pub fn apply(before: Plan, change: Change, now: Minute) -> Outcome fails Refusal
   // Who was at work in the past stays as it was, unless that very day is being corrected.
   claim if succeeds { keeps_past_rota(before, change, result.plan, now) }
 
-  // A loaded build keeps its speeds and its rate unless it's moved. The others follow the printer.
+  // A build that stays loaded keeps its speeds and its rate.
   claim if succeeds {
-    keeps_past_settings(before, bookings_of(before), change, result.plan, now)
+    every booking in bookings_of(result.plan) {
+      booking.run.load.start >= now
+        or keeps_past_settings(before, bookings_of(before), change, result.plan, booking.build, now)
+    }
   }
 
   // A build that isn't loaded is timed and priced by its printer as it's set now.
@@ -93,8 +96,23 @@ pub fn apply(before: Plan, change: Change, now: Minute) -> Outcome fails Refusal
   var outcome = carry_out(before, change, calendar)
   outcome.plan.drop_empty_builds()
   prove changes_builds_as_asked(before, change, outcome, now)
-  keep_out_of_the_past(edit outcome.plan, calendar)
+  spec unsettled = outcome.plan
+  settle(edit outcome.plan, calendar)
+  prove every at, build in outcome.plan.builds {
+    if build.loaded_with == unsettled.builds[at].loaded_with {
+      keeps_past_settings(before, calendar.bookings, change, outcome.plan, build, now)
+    }
+  }
+
   outcome
+}
+
+// A plan that didn't come from `apply` just now, such as a file, may have stale settings.
+pub fn drop_stale_settings(edit plan: Plan, now: Minute) {
+  claim goes_by_present_settings(plan, now) and only_settles(old plan, plan, now)
+
+  calendar = Calendar { bookings: bookings_of(plan), now }
+  settle(edit plan, calendar)
 }
 
 fn carry_out(before: Plan, change: Change, calendar: Calendar) -> Outcome {
@@ -114,7 +132,9 @@ fn carry_out(before: Plan, change: Change, calendar: Calendar) -> Outcome {
   }
 
   claim if succeeds {
-    keeps_past_settings(before, calendar.bookings, change, result.plan, calendar.now)
+    every build in result.plan.builds {
+      keeps_past_settings(before, calendar.bookings, change, result.plan, build, calendar.now)
+    }
   }
 
   claim if change is :move_copies(copies, :build(id)) and not calendar.has_started(id) {
@@ -231,16 +251,36 @@ fn put_in_slot(edit plan: Plan, calendar: Calendar, id: BuildId, slot: Slot) {
   plan.hold_until(id, max(start_of(day_of(slot.at)), soonest_load(calendar.now)))
 }
 
+// Gives every build its notice, and then gives those that aren't loaded the present settings. That
+// can shorten them, so the builds behind them need their notice again.
+fn settle(edit plan: Plan, calendar: Calendar) {
+  proved require gives_new_builds_notice(plan, calendar)
+  claim succeeds and only_settles(old plan, plan, calendar.now)
+  claim gives_notice(calendar.bookings, bookings_of(plan), calendar.now)
+  claim goes_by_present_settings(plan, calendar.now)
+
+  now = calendar.now
+  bookings = keep_out_of_the_past(edit plan, calendar)
+  reopened = bookings.filter(it => it.has_stale_settings(now)).map(it => it.id)
+  if reopened.is_empty() { return }
+
+  plan.forget_settings(reopened)
+  retimed = keep_out_of_the_past(edit plan, calendar)
+  if retimed.any(
+    it => it.has_stale_settings(now) or (it.has_started(now) and reopened.has(it.id))
+  ) {
+    panic("the length of a coming build changed which builds are loaded")
+  }
+}
+
 // When a build shrinks or goes, those behind it move up. This stops them from moving up to any
 // sooner than a new build could be loaded. Holding one back can free someone to load another
-// sooner, hence the loop.
-fn keep_out_of_the_past(edit plan: Plan, calendar: Calendar) {
-  proved require every build in plan.builds {
-    build.not_before >= calendar.now + 60 or any was in calendar.bookings { was.id == build.id }
-  }
-
+// sooner, hence the loop. It returns the bookings that result.
+fn keep_out_of_the_past(edit plan: Plan, calendar: Calendar) -> List<Booking> {
+  proved require gives_new_builds_notice(plan, calendar)
   claim succeeds and only_holds_back(old plan, plan, calendar.now)
   claim gives_notice(calendar.bookings, bookings_of(plan), calendar.now)
+  claim if succeeds { result == bookings_of(plan) }
 
   soonest = soonest_load(calendar.now)
   limits = Map.of(calendar.bookings, it => (it.id, min(it.run.load.start, soonest)))
@@ -248,11 +288,12 @@ fn keep_out_of_the_past(edit plan: Plan, calendar: Calendar) {
     decreases plan.builds.count(build => needs_holding(build, limits))
     invariant only_holds_back(old plan, plan, calendar.now)
 
-    too_early = bookings_of(plan).filter(booking => {
+    bookings = bookings_of(plan)
+    too_early = bookings.filter(booking => {
       limits.get(booking.id) is some(limit) and booking.run.load.start < limit
     })
 
-    if too_early.is_empty() { return }
+    if too_early.is_empty() { return bookings }
     prove every booking in too_early {
       any was in old plan.builds {
         was.id == booking.id and limits.get(was.id) is some(limit) and was.not_before <= limit
@@ -274,6 +315,12 @@ fn keep_out_of_the_past(edit plan: Plan, calendar: Calendar) {
   }
 }
 
+spec fn gives_new_builds_notice(plan: Plan, calendar: Calendar) -> Bool {
+  every build in plan.builds {
+    build.not_before >= calendar.now + 60 or any was in calendar.bookings { was.id == build.id }
+  }
+}
+
 spec fn needs_holding(build: Build, limits: Map<BuildId, Minute>) -> Bool {
   limits.get(build.id) is some(limit) and build.not_before < limit
 }
@@ -285,6 +332,19 @@ spec fn only_holds_back(before: Plan, after: Plan, now: Minute) -> Bool {
     and every at, build in after.builds {
       stays_put(before.builds[at], build, now)
         and build.loaded_with == before.builds[at].loaded_with
+    }
+}
+
+// Builds may be held back, and those that aren't loaded may lose their earlier settings.
+spec fn only_settles(before: Plan, after: Plan, now: Minute) -> Bool {
+  identical(after.orders, before.orders)
+    and has_same_workshop(before, after)
+    and after.builds.size == before.builds.size
+    and every at, build in after.builds {
+      is_loaded = any it in bookings_of(after) { it.id == build.id and it.run.load.start < now }
+      stays_put(before.builds[at], build, now)
+        and (build.loaded_with == before.builds[at].loaded_with
+          or (build.loaded_with is none and not is_loaded))
     }
 }
 
@@ -381,17 +441,16 @@ spec fn keeps_past_settings(
   bookings: [Booking],
   change: Change,
   after: Plan,
+  build: Build,
   now: Minute,
 ) -> Bool {
-  every build in after.builds {
-    is_moved = change is :move_build(id, _) and id == build.id
-    is_loaded = any it in bookings { it.id == build.id and it.run.load.start < now }
-    if is_moved or (change is :set_printer(_, _) and not is_loaded) {
-      after.settings_for(build) == after.printers[build.printer]
-    } else {
-      every was in before.builds {
-        was.id != build.id or after.settings_for(build) == before.settings_for(was)
-      }
+  is_moved = change is :move_build(id, _) and id == build.id
+  is_loaded = any it in bookings { it.id == build.id and it.run.load.start < now }
+  if is_moved or (change is :set_printer(_, _) and not is_loaded) {
+    after.settings_for(build) == after.printers[build.printer]
+  } else {
+    every was in before.builds {
+      was.id != build.id or after.settings_for(build) == before.settings_for(was)
     }
   }
 }

@@ -24,6 +24,11 @@ pub fn Booking.area(self) -> Int { @lots.sum(lot => lot.area()) }
 
 pub fn Booking.has_started(self, now: Minute) -> Bool { @run.load.start < now }
 
+// It isn't loaded, and yet has the settings that it was once loaded with.
+pub fn Booking.has_stale_settings(self, now: Minute) -> Bool {
+  not @has_started(now) and @build.loaded_with is not none
+}
+
 // The first printer's builds in the order that they run, and then the second's.
 pub fn bookings_of(plan: Plan) -> List<Booking> {
   // Every build is there once, in its turn.

@@ -252,6 +252,13 @@ pub fn Plan.hold_until(edit self, id: BuildId, not_before: Earliest) {
   @builds[@position_of(id)].not_before = not_before
 }
 
+// These builds go by their printers' present settings from here on.
+pub fn Plan.forget_settings(edit self, ids: [BuildId]) {
+  @builds = @builds.map(build => {
+    Build { ..build, loaded_with: if ids.has(build.id) { none } else { build.loaded_with } }
+  })
+}
+
 // Removes a build. Its copies go back to wait.
 pub fn Plan.remove_build(edit self, id: BuildId) {
   claim if succeeds { empties_only(old @orders, @orders, id) }
