@@ -92,6 +92,7 @@ A saved plan or a file is checked as it's read, and refused if it breaks one of 
 - Machine cost is the hourly rate for loading, printing and unloading. Time spent blocked is shown, but not charged. A part pays for melting its own metal, and shares the handling and each layer that it reaches by plate area, so a short part doesn't pay for a tall neighbor's layers. "Each" is a share divided by its copies, and rounded.
 - A weekend hour is idle if that printer isn't printing or being worked on. The idle, blocked and cost totals are for both printers over the days shown, and a build's cost counts on the day that it's loaded.
 - A drag says "No longer late" only of an order that would have no copies waiting. One that stops counting as late but has some is "Still to place", and then the fall in Late orders isn't shown in green.
+- A due date, the calendar's heading, and a time of loading, finishing, unloading or being ready show their year when it isn't this year.
 - Suggestions put lateness first, and then the printer time that each copy ties up, so the first isn't always the cheapest. Place all is greedy, and makes up to 40 placements at a press.
 
 ## What it doesn't do

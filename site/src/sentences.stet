@@ -1,4 +1,5 @@
 // What the page says about a change.
+import ./rules/clock { Day }
 import ./rules/effects { Effect }
 import ./rules/orders { BuildId }
 import ./rules/plan { Plan, Refusal }
@@ -46,15 +47,18 @@ pub fn headline(effect: Effect, plan: Plan) -> Text {
   "{words.copies(effect.moved)} into {build} on {printer}"
 }
 
-pub fn remarks(effect: Effect) -> List<Remark> {
+pub fn remarks(effect: Effect, today: Day) -> List<Remark> {
   var said = List<Remark>()
   if effect.booking is some(booking) {
     if effect.moved == 0 or effect.is_new_build {
-      said.push(Remark { tone: :neutral, text: "Loaded {words.moment(booking.run.load.start)}" })
+      said.push(Remark {
+        tone: :neutral,
+        text: "Loaded {words.moment(booking.run.load.start, today)}",
+      })
     }
 
     if effect.added_minutes != 0 or effect.added_cost != 0.00 { said.push(growth(effect)) }
-    said.push(unloading(booking.run))
+    said.push(unloading(booking.run, today))
   }
 
   if not effect.newly_late.is_empty() {
@@ -78,8 +82,8 @@ fn growth(effect: Effect) -> Remark {
   Remark { tone: :neutral, text: "{time} of printing, {cost}" }
 }
 
-fn unloading(run: Run) -> Remark {
-  ends = "Ends {words.moment(run.finish)}"
+fn unloading(run: Run, today: Day) -> Remark {
+  ends = "Ends {words.moment(run.finish, today)}"
   if run.minutes_blocked() == 0 {
     return Remark { tone: :good, text: "{ends}, with someone there" }
   }

@@ -1,5 +1,5 @@
 import ./rules/changes { Copies, Destination, Slot, apply }
-import ./rules/fixtures { at, details, empty_plan, part }
+import ./rules/fixtures { at, details, empty_plan, monday, part }
 import ./rules/forecast { Forecast }
 
 test "an order that stops being late is good news just if none of it is left waiting" {
@@ -19,8 +19,8 @@ test "an order that stops being late is good news just if none of it is left wai
   copies = Copies { order, from: :build(build), count: each(1..=6) }
   outcome = apply(plan, :move_copies(copies, to), now)
   after = Forecast(outcome.plan, now)
-  said =
-    remarks(Effect(Forecast(plan, now), outcome, after)).filter(it => it.text.contains("Widget"))
+  effect = Effect(Forecast(plan, now), outcome, after)
+  said = remarks(effect, monday).filter(it => it.text.contains("Widget"))
   if after.delivery(order).is_late() {
     expect said == []
   } else if outcome.plan.order(order).waiting == 0 {

@@ -10,10 +10,18 @@ const days_in_400_years = 146_097
 
 fn date_of(day: Day) -> time.Date { time.Date.from_day_number(day.floor_mod(days_in_400_years)) }
 
+fn year_of(day: Day) -> Int { date_of(day).year + 400 * day.floor_div(days_in_400_years) }
+
 pub fn short_day(day: Day) -> Text { "{weekdays[weekday(day)]} {date_of(day).day}" }
 
-pub fn date(day: Day) -> Text {
+pub fn day_and_month(day: Day) -> Text {
   "{short_day(day)} {time.month_names[date_of(day).month - 1].first_bytes(3)}"
+}
+
+// Another year than today's is shown, in four digits so that 0027 doesn't pass for 2027.
+pub fn date(day: Day, today: Day) -> Text {
+  if year_of(day) == year_of(today) { return day_and_month(day) }
+  "{day_and_month(day)} {year_of(day).zero_pad(4)}"
 }
 
 pub fn time_of_day(minute: Minute) -> Text {
@@ -21,7 +29,9 @@ pub fn time_of_day(minute: Minute) -> Text {
   "{(since_midnight / 60).zero_pad(2)}:{(since_midnight % 60).zero_pad(2)}"
 }
 
-pub fn moment(minute: Minute) -> Text { "{date(day_of(minute))}, {time_of_day(minute)}" }
+pub fn moment(minute: Minute, today: Day) -> Text {
+  "{date(day_of(minute), today)}, {time_of_day(minute)}"
+}
 
 pub fn length(minutes: Int) -> Text {
   match (minutes / 60, minutes % 60) {

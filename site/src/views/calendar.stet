@@ -39,6 +39,9 @@ pub view Calendar() {
 }
 
 view Toolbar() {
+  live first_day = words.date(day_of(desk.span.from), desk.today)
+  live last_day = words.date(day_of(desk.span.to) - 1, desk.today)
+
   <header>
     <div class="pager">
       <button class="icon ghost small" aria-label="Previous week" on.click={desk.turn_weeks(-1)}>
@@ -49,7 +52,7 @@ view Toolbar() {
         <Icon name={icons.chevron_right}/>
       </button>
     </div>
-    <h2>"{words.date(day_of(desk.span.from))} to {words.date(day_of(desk.span.to) - 1)}"</h2>
+    <h2>"{@first_day} to {@last_day}"</h2>
     <ul class="legend" aria-label="Key">
       <li><i class="staffed"></i>"Someone in"</li>
       <li><i class="unstaffed"></i>"Nobody in"</li>

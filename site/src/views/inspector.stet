@@ -93,7 +93,7 @@ view Timeline(booking: Booking) {
   <ol class="timeline">
     <li>
       <strong>"{desk.plan.crew[@run.load.person].name} loads it"</strong>
-      <p>{words.moment(@run.load.start)}</p>
+      <p>{words.moment(@run.load.start, desk.today)}</p>
     </li>
     <li>
       <strong>"It prints for {words.length(@estimate.minutes())}"</strong>
@@ -104,7 +104,7 @@ view Timeline(booking: Booking) {
     </li>
     <li class.blocked={@run.minutes_blocked() > 0}>
       <strong>"It finishes"</strong>
-      <p>{words.moment(@run.finish)}</p>
+      <p>{words.moment(@run.finish, desk.today)}</p>
       <p class="verdict">
         if @run.minutes_blocked() > 0 {
           "It blocks the printer for {words.length(@run.minutes_blocked())}"
@@ -115,7 +115,7 @@ view Timeline(booking: Booking) {
     </li>
     <li>
       <strong>"{desk.plan.crew[@run.unload.person].name} unloads it"</strong>
-      <p>{words.moment(@run.unload.start)}</p>
+      <p>{words.moment(@run.unload.start, desk.today)}</p>
     </li>
   </ol>
 }

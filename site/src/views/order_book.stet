@@ -96,8 +96,8 @@ pub view OrderBook(on.show_build: BuildId) {
         match field {
           "name" => <span class="name"><Thumbnail details={order.details}/>{entry.name}</span>
           "places" => <Places order={order} on.show_build={on.show_build(value)}/>
-          "due" => <span title="{entry.due}">{words.date(entry.due.day_number())}</span>
-          "ready" => if entry.ready is some(minute) { "{words.moment(minute)}" }
+          "due" => <span title="{entry.due}">{words.date(entry.due.day_number(), desk.today)}</span>
+          "ready" => if entry.ready is some(minute) { "{words.moment(minute, desk.today)}" }
           "status" => <span class="badge {entry.status.tone}">
             if entry.status == :late {
               "{entry.days_late.with_noun("day", "days")} late"

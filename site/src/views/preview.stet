@@ -8,7 +8,7 @@ import ./plate { Thumbnail }
 pub view Consequences(effect: Effect) {
   <span class="consequences">
     <strong>{sentences.headline(effect, desk.saved_plan)}</strong>
-    for remark in sentences.remarks(effect) key remark.text {
+    for remark in sentences.remarks(effect, desk.today) key remark.text {
       <span class="remark tone-{remark.tone.name}">{remark.text}</span>
     }
   </span>

@@ -15,7 +15,7 @@ pub view Rota() {
         <button
           class="plain"
           class.unusual={is_in != person.usually_works_on(day)}
-          aria-label="{person.name} works on {words.date(day)}"
+          aria-label="{person.name} works on {words.day_and_month(day)}"
           aria-pressed={is_in}
           data-tip={tip(person, shift, is_in)}
           on.click={toggle(id, day, is_in)}

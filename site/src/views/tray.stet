@@ -55,7 +55,7 @@ view Card(copies: Copies, details: Details, is_late: Bool) {
         <strong>"{details.name} × {copies.count}"</strong>
         <small>
           <span class="alloy">{details.part.alloy.label}</span>" · "
-          <span class.overdue={@due < desk.today}>"due {words.date(@due)}"</span>
+          <span class.overdue={@due < desk.today}>"due {words.date(@due, desk.today)}"</span>
         </small>
         <small>
           "{details.part.height} mm · {details.part.footprint} cm² · {details.part.volume} cm³"
