@@ -84,3 +84,26 @@ test "a file's build that isn't loaded yet goes by its printer's present rate" {
   tab.click("Undo")
   expect tab.is_visible("Build 2 on Pollux") and tab.is_disabled("Undo")
 }
+
+test "an unreadable save can be downloaded, even after a change and a reload" {
+  offer = "Download the unreadable save"
+  tab = open_tab("/")
+  tab.click("Plan file")
+  expect tab.is_visible("Download this plan") and not tab.is_visible(offer)
+
+  tab.store(:local, "plan", `{"crew":`)
+  tab.reload()
+  expect tab.has_text(css(".alert"), "this is the example. The folder button can download it.")
+  choose(tab, offer)
+
+  tab.click("New order")
+  for field in ["Part name", "Height (mm)", "Footprint (cm²)", "Metal (cm³)"] {
+    tab.type(field, "10")
+  }
+
+  tab.click("Save order")
+  tab.reload()
+  expect tab.is_visible("10 × 1")
+  choose(tab, offer)
+  expect tab.downloads().map(file => file.body.utf8_lossy()) == [`{"crew":`, `{"crew":`]
+}
