@@ -107,3 +107,22 @@ test "an unreadable save can be downloaded, even after a change and a reload" {
   choose(tab, offer)
   expect tab.downloads().map(file => file.body.utf8_lossy()) == [`{"crew":`, `{"crew":`]
 }
+
+test "every unreadable save that the browser holds is offered once, byte for byte" {
+  set_time_limit(120s)
+  saves: List<Text> = [" \{\"é\": \"\\u00e9 🔩\"\r\n", "", `{"crew":[]}`]
+  tab = open_tab("/")
+  for position, save in saves {
+    if position > 0 { tab.click("Ben works on Sat 6 Mar") }
+    tab.store(:local, "plan", save)
+  }
+
+  // The last one is still in place, or has been set aside, or there was no room for that.
+  if each(true, false) {
+    tab.set_storage_full(each(true, false))
+    tab.click("Ben works on Sat 6 Mar")
+  }
+
+  for number in 1..=3 { choose(tab, "Download unreadable save {number} of 3") }
+  expect tab.downloads().map(file => file.body.utf8_lossy()) == saves
+}
