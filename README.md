@@ -34,7 +34,7 @@ The first visit opens an example, with a late order and a wasted weekend to put 
 - **Click a day in someone's row** for a day off or an extra shift.
 - **Orders** lists and edits the orders. If another tab changes one while its form is open, Save brings that change into the form first. **Workshop** has the usual hours and the printers' settings, and a change there applies from now on.
 - If a change to an order or a day would alter what has already happened, the page asks first, and names the builds. If another build is drawn in while the question is open, it asks again.
-- Any change can be undone, with the button or Ctrl+Z, until the page is reloaded or another tab changes the plan. The plan is saved in the browser. The folder button downloads it, opens one, or clears the example away, and asks before it replaces a plan.
+- Any change can be undone, with the button or Ctrl+Z, until the page is reloaded or another tab changes the plan. The plan is saved in the browser. The folder button downloads it, opens one, or clears the example away, and asks before it replaces a plan. For as long as the browser holds any saves that couldn't be read, it also offers each of those, exactly as it was stored.
 
 ## The rules that it keeps
 

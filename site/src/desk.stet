@@ -40,12 +40,28 @@ var first_plan = sample.example(day_of(read_wall_clock()))
 
 var history = History<Plan>.new(max_steps: 200)
 
+const plan_key = "plan"
+
 // Undo would erase another tab's work, so a change from there clears the history.
-live store = storage.slot("plan", @first_plan, on.outside_change: @history.clear())
+live store = storage.slot(plan_key, @first_plan, on.outside_change: @history.clear())
 
 pub live is_save_unreadable = @store.is_unreadable
 pub live saved_plan = @store.value
 pub live saved_outlook = Forecast(@saved_plan, @now)
+
+// The oldest come first. Before the slot saves over one, it sets that aside as "plan.unread", or
+// "plan.unread.2" and so on.
+pub fn unreadable_saves() -> List<Text> {
+  var saves = Storage.keys(:local)
+    .filter(name => name.starts_with("{plan_key}.unread"))
+    .sorted_by(name => (name.size, name[..]))
+    .filter_map(name => Storage.get(:local, name))
+  if @is_save_unreadable and Storage.get(:local, plan_key) is some(latest) and not saves.has(latest) {
+    saves.push(latest)
+  }
+
+  saves
+}
 
 // A save, a file or Undo can bring stale settings. They're dropped from what's saved, or they'd
 // count again once their build was loaded.

@@ -21,7 +21,10 @@ pub view PlanMenu() {
     view label() { <Icon name={icons.folder_open}/> }
     <div class="stack" style.--gap="0.4rem">
       <small class="muted">"The plan is kept in this browser. To pass it on, download it."</small>
-      <button on.click={download()}>"Download this plan"</button>
+      <button on.click={download(json.encode(desk.saved_plan), "build-plan.json")}>
+        "Download this plan"
+      </button>
+      <UnreadableSaves key={desk.is_save_unreadable}/>
       <uploads.FileButton
         accept=".json"
         multiple={false}
@@ -39,8 +42,23 @@ pub view PlanMenu() {
   </menus.Popover>
 }
 
-fn download() {
-  Files.download(File([json.encode(desk.saved_plan)], "build-plan.json"))
+// This looks at what the browser holds each time that the menu opens.
+view UnreadableSaves() {
+  var saves = desk.unreadable_saves()
+
+  for at, save in @saves key at {
+    <button on.click={download(save, "unreadable-plan.json")}>
+      if @saves.size == 1 {
+        "Download the unreadable save"
+      } else {
+        "Download unreadable save {at + 1} of {@saves.size}"
+      }
+    </button>
+  }
+}
+
+fn download(text: Str, name: Str) {
+  Files.download(File([text], name))
   menus.close_popover()
 }
 
