@@ -94,7 +94,7 @@ view Page() {
       </div>
       if desk.is_save_unreadable {
         <p class="alert warning">
-          "The plan that was saved here couldn't be read, so this is the example. The folder button can download it."
+          "The plan that was saved here couldn't be read, so this is the example. The folder button can download the unreadable save."
         </p>
       }
     </header>

@@ -93,7 +93,7 @@ test "an unreadable save can be downloaded, even after a change and a reload" {
 
   tab.store(:local, "plan", `{"crew":`)
   tab.reload()
-  expect tab.has_text(css(".alert"), "this is the example. The folder button can download it.")
+  expect tab.has_text(css(".alert"), "folder button can download the unreadable save.")
   choose(tab, offer)
 
   tab.click("New order")
