@@ -56,7 +56,9 @@ pub fn unreadable_saves() -> List<Text> {
     .filter(name => name.starts_with("{plan_key}.unread"))
     .sorted_by(name => (name.size, name[..]))
     .filter_map(name => Storage.get(:local, name))
-  if @is_save_unreadable and Storage.get(:local, plan_key) is some(latest) and not saves.has(latest) {
+  if @is_save_unreadable
+      and Storage.get(:local, plan_key) is some(latest)
+      and not saves.has(latest) {
     saves.push(latest)
   }
 
