@@ -9,21 +9,6 @@ It's a web page with no server, written in Stet. Stet's pages are experimental, 
     stet test           # runs the tests, some of them in Chromium
     stet release        # writes the site to site/dist
 
-## Questions for the owner
-
-The brief doesn't settle these. The first three can mislead someone, so decide them before a release.
-
-1. **Should waiting copies count as late once they can't be printed in time?** They only do after their due day. So dragging the example's late thrusters back to the tray says "No longer late", though nothing would then print them. The alternative is to mark an order that no place could deliver in time.
-2. **Should what has happened be locked?** These count as corrections of the past, and give no warning:
-   - Deleting or editing an order changes the loaded builds that it's in. Deleting the example's turbine wheels while they print ends that build 10.5 hours sooner, and adds $197 to the thrusters' share.
-   - A day off or an extra shift covers its whole day. If Ana loads a build at 06:00 and is given the day off at 08:00, it's open to parts again. If Ben is called in at 15:00 on a Saturday, he's shown as unloading at 09:00.
-
-   The alternative is for people to confirm each load and unload, and for orders to be canceled in place of deleted.
-3. **Should Undo be refused if it puts parts in a loaded build?** It warns, since it may be mending a slip. An old file's past builds count as printed, with no warning.
-4. **Should finished builds be archived?** They're all kept. So a plate's usable area can't be set below that of its fullest old build, and with 600 builds Place takes some seconds to open.
-5. **Is the browser's storage safe enough?** A browser that's killed can lose its last minute of changes. A reload loses a form that wasn't saved, and another tab's save of the same person or printer resets that form. A plan that can't be read is set aside under the key `plan.unread` at the next change, and the page can't bring it back.
-6. **Do clock changes and years matter?** A build that runs while the clocks change ends an hour from when it's shown. Dates are shown without a year, so a mistyped one is easy to miss.
-
 ## Using it
 
 The first visit opens an example, with a late order and a wasted weekend to put right.
@@ -78,7 +63,7 @@ These are only tested:
 - That any other fair change is accepted, such as a move, a new build or an edit.
 - The totals of costs, the saving from a shared plate, and what a drag says it would change.
 - The suggestions, and that Place all places anything, and keeps out of the past and of loaded builds.
-- That the page asks about the past at no other time, which builds it names, and that a no changes nothing.
+- That the page asks about the past at no other time, which builds it names, that a no changes nothing, and that a loaded build that isn't named keeps its finish and its shares.
 - Undo's warning, and that two tabs' edits to one order are both kept.
 - That the page makes the change that was meant, at the right time, and everything that it draws or says. Most figures are read back on a small plan that was worked out by hand, in views/small_shop.tests.
 
@@ -87,8 +72,8 @@ A saved plan or a file is checked as it's read, and refused if it breaks one of 
 ## What was decided where the brief is silent
 
 - Loading and unloading each take one person an hour. A shift can't cross midnight, and everyone has at least one usual working day. Times are those of the wall clock, with no allowance for daylight saving.
-- A build is loaded as early as it can be from the day that it was dropped on, and at least an hour from now, rounded up to a whole hour. That goes for one that moves up its queue too, though one that was already due sooner isn't put off for it. Undo and opening a file bring back a plan's own times, even if those have passed. Undo and Redo warn if that puts parts in a build whose loading time has passed.
-- Once a build's loading time has passed it takes no more parts. It can still be moved or emptied, in case it didn't really happen.
+- A build is loaded as early as it can be from the day that it was dropped on, and at least an hour from now, rounded up to a whole hour. That goes for one that moves up its queue too, though one that was already due sooner isn't put off for it.
+- Once a build's loading time has passed it takes no more parts. It can still be moved, removed or emptied with no question, in case it didn't really happen.
 - Machine cost is the hourly rate for loading, printing and unloading. Time spent blocked is shown, but not charged. A part pays for melting its own metal, and shares the handling and each layer that it reaches by plate area, so a short part doesn't pay for a tall neighbor's layers. "Each" is a share divided by its copies, and rounded.
 - A weekend hour is idle if that printer isn't printing or being worked on. The idle, blocked and cost totals are for both printers over the days shown, and a build's cost counts on the day that it's loaded.
 - A drag says "No longer late" only of an order that would have no copies waiting. One that stops counting as late but has some is "Still to place", and then the fall in Late orders isn't shown in green.
@@ -101,9 +86,14 @@ A saved plan or a file is checked as it's read, and refused if it breaks one of 
 - The best case looks at one copy, and at no other waiting order. So a card in the tray that doesn't say "Can't be on time" may still come out late.
 - There's no time for cooling or for changing alloy. The four alloys' layers and melt rates are illustrative, and each printer's melt speed scales them.
 - It's a plan and not a log. Changing a past day's rota or a loaded build works out past builds again too. One whose loading then falls after now is open to parts again, and loses any earlier settings. So does one that stops counting as loaded because the computer's clock is put back. Earlier usual hours and a loaded build's settings can't be corrected.
+- Undo, Redo and files bring back a plan's own times, even if those have passed. Undo and Redo warn if that puts parts in a build whose loading time has passed, and don't refuse. A file's past builds count as printed, with no warning.
+- Finished builds are all kept. So a plate's usable area can't be set below that of its fullest old build, and with 600 builds Place takes some seconds to open.
+- A build that runs while the clocks change ends an hour from when it's shown.
+- A reload loses a form that wasn't saved, and another tab's save of the same person or printer resets that form.
+- A browser that's killed can lose its last minute of changes.
 
 ## The code
 
-In site/src, rules/ has the rules and their claims, and drawing/ has the plate's geometry. Neither has any state or views. The lemmas that the claims need are in rules/proofs/. desk.stet is the page's state, hand.stet is the drag, and views/ is what's shown.
+In site/src, rules/ has the rules and their claims, and drawing/ has the plate's geometry. Neither has any state or views. The lemmas that the claims need are in rules/proofs/. desk.stet is the page's state, asking.stet is the question about the past, hand.stet is the drag, and views/ is what's shown.
 
 It uses Stet's look, data table, undo, dialog, tabs, menus, toasts, tooltips, shortcuts, file button and icons, and the drag helper of extra/sortable. It leaves out that package's lists, since a drop here picks a time or merges into a build, where they pick a place in an order. It also leaves out extra/zoomable, whose drag to pan would compete with dragging builds, and extra/panes, since the panels have to stack on a phone.
