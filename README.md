@@ -21,6 +21,17 @@ The first visit opens an example, with a late order and a wasted weekend to put 
 - If a change to an order or a day would alter what has already happened, the page asks first, and names the builds. If another build is drawn in while the question is open, it asks again.
 - Any change can be undone, with the button or Ctrl+Z, until the page is reloaded or another tab changes the plan. The plan is saved in the browser. The folder button downloads it, opens one, or clears the example away, and asks before it replaces a plan. For as long as the browser holds any saves that couldn't be read, it also offers each of those, exactly as it was stored.
 
+## Reporting how a build went
+
+Each loaded build, and each printer's next one, has a **Report** button. A report says who loaded it and when, when printing stopped or will stop, and how many of each order's copies are scrap. It can be corrected or withdrawn.
+
+- **Times.** The build runs as reported, and its unloading is worked out as usual. Its loading has first call on its person, and other work fits around it. The loading must have begun before now, and the stop must be after its hour. It's refused if that person isn't in for the whole hour, is reported to be loading another build, or if the printer wouldn't have been unloaded by then. If it alters another build's past, the page asks first.
+- **Scrap** goes back to waiting at once, and counts only there. It keeps its room on the plate. A build with only scrap is marked "Failed", and still has to be unloaded. Lowering the scrap takes copies back from waiting, and is refused if too few are there.
+- **Cost** is the rate that the build was loaded with, for its real printing time and two hours. It's shared in the estimate's proportions, and scrap pays like good copies.
+- **A report stands.** Its build can't be moved or removed, or gain or lose copies, and any other change that would make its loading impossible is refused. Editing or deleting one of its orders may alter its shares, but not its cost. It goes with its last order.
+- **Withdrawing** gives the build its estimated length and all its copies again. It's then loaded as early as it can be from the reported minute.
+- **An order is done** when no copies wait, and every build with good copies of it is reported and has been unloaded. It then sorts last, and doesn't count in Late orders.
+
 ## The rules that it keeps
 
 These are proved, for every plan. Each is about the calls that finish: that none panics, as by an overflow, is only tested.
