@@ -1,10 +1,10 @@
-// Decides when each build is loaded and unloaded, and by whom. Times are never stored or chosen by
-// hand. They all come from here, so none can fall outside staffed hours.
+// Decides when each build is loaded and unloaded, and by whom. Every such time comes from here,
+// even one that was reported, so none can fall outside staffed hours.
 import ./clock { Minute, minutes_per_hour }
 import ./crew { Crew, PersonId, crew_size, job_minutes }
 
-// A build in a printer's queue.
-pub data Request { not_before: Minute, print_minutes: Size }
+// A build in a printer's queue, with its loading if that has been `reported`.
+pub data Request { not_before: Minute, print_minutes: Size, reported: Job? = none }
 
 // This leaves at least an hour to finish filling a build before it counts as started.
 pub fn soonest_load(now: Minute) -> Minute {
@@ -15,6 +15,18 @@ pub fn soonest_load(now: Minute) -> Minute {
 pub data Job { person: PersonId, start: Minute }
 
 pub fn Job.end(self) -> Minute { @start + job_minutes }
+
+pub fn Job.clashes_with(self, other: Job) -> Bool {
+  claim result == not can_both_happen(self, other)
+
+  @person == other.person and @start < other.end() and other.start < @end()
+}
+
+pub fn Job.is_in_shift(self, crew: Crew) -> Bool {
+  claim result == is_staffed(crew, self)
+
+  crew[@person].next_start(@start) == @start
+}
 
 // A build's time in its printer. Printing goes on from the end of `load` until `finish`.
 pub data Run { load: Job, finish: Minute, unload: Job }
@@ -49,7 +61,8 @@ pub spec fn carries_out(crew: Crew, queue: [Request], runs: [Run]) -> Bool {
 }
 
 // Returns the runs of the two printers' queues. Whichever printer needs someone first is served
-// first.
+// first, but a reported loading has first call on its person. One that couldn't have happened is
+// worked out like any other.
 pub fn schedule(crew: Crew, first: [Request], second: [Request]) -> (List<Run>, List<Run>) {
   claim carries_out(crew, first, result.0) and carries_out(crew, second, result.1)
   claim terminates
@@ -60,42 +73,67 @@ pub fn schedule(crew: Crew, first: [Request], second: [Request]) -> (List<Run>, 
   }
 
   var one = Progress { queue: first }, two = Progress { queue: second }
-  var free_from: [Minute; crew_size] = [0; crew_size]
+  reported = (first + second).filter_map(request => request.reported)
+
+  // This leaves out the reported loadings, before which someone may still be free.
+  var free_from: [Minute; crew_size] = [Int.min_value(); crew_size]
   while not (one.is_done() and two.is_done()) {
     decreases 2 * (one.queue.size + two.queue.size) - one.jobs.size - two.jobs.size
-    invariant every job in one.jobs {
-      is_staffed(crew, job) and job.start + job_minutes <= free_from[job.person]
-    }
-
-    invariant every job in two.jobs {
-      is_staffed(crew, job) and job.start + job_minutes <= free_from[job.person]
-    }
-
+    invariant every job in one.jobs { is_booked(crew, free_from, reported, job) }
+    invariant every job in two.jobs { is_booked(crew, free_from, reported, job) }
     invariant every a in one.jobs {
       every b in two.jobs { can_both_happen(a, b) }
     }
 
     is_first_next = two.is_done() or (not one.is_done() and one.ready_at() <= two.ready_at())
+    as_reported = if is_first_next {
+      one.reported_job(crew, two.jobs)
+    } else {
+      two.reported_job(crew, one.jobs)
+    }
+
     edit next = if is_first_next { one } else { two }
-    job = soonest_job(crew, free_from, next.ready_at())
+    job = as_reported else soonest_job(crew, free_from, reported, next.ready_at())
     next.jobs.push(job)
-    free_from[job.person] = job.end()
+    if as_reported is none { free_from[job.person] = job.end() }
   }
 
   (one.runs(), two.runs())
 }
 
-// Gives a job to whoever can begin it soonest.
-fn soonest_job(crew: Crew, free_from: [Minute; crew_size], ready: Minute) -> Job {
-  claim is_staffed(crew, result) and result.start >= max(ready, free_from[result.person])
+spec fn is_booked(crew: Crew, free_from: [Minute; crew_size], reported: [Job], job: Job) -> Bool {
+  is_staffed(crew, job) and (job.start + job_minutes <= free_from[job.person] or reported.has(job))
+}
 
-  var best = Job { person: 0, start: crew[0].next_start(max(ready, free_from[0])) }
+// Gives a job to whoever can begin it soonest.
+fn soonest_job(crew: Crew, free_from: [Minute; crew_size], reported: [Job], ready: Minute) -> Job {
+  claim is_staffed(crew, result) and result.start >= max(ready, free_from[result.person])
+  claim every loading in reported { can_both_happen(result, loading) }
+
+  var best = fit_around(crew, reported, 0, max(ready, free_from[0]))
   for person in 1..crew_size {
-    start = crew[person].next_start(max(ready, free_from[person]))
-    if start < best.start { best = Job { person, start } }
+    job = fit_around(crew, reported, person, max(ready, free_from[person]))
+    if job.start < best.start { best = job }
   }
 
   best
+}
+
+// This person's first hour at work, from `ready` on, that's clear of the reported loadings.
+fn fit_around(crew: Crew, reported: [Job], person: PersonId, ready: Minute) -> Job {
+  claim result.person == person and result.start >= ready and is_staffed(crew, result)
+  claim every loading in reported { can_both_happen(result, loading) }
+  claim terminates
+
+  spec last = reported.map(loading => loading.start).max() else 0
+  var from = ready
+  loop {
+    decreases max(0, last + job_minutes - from)
+
+    job = Job { person, start: crew[person].next_start(from) }
+    clash = reported.first_where(loading => loading.clashes_with(job)) else return job
+    from = clash.end()
+  }
 }
 
 // How far one printer has got through its queue. Its jobs are a load, an unload, a load and so on.
@@ -125,6 +163,14 @@ fn Progress.ready_at(self) -> Minute {
   } else {
     max(latest.end(), request.not_before)
   }
+}
+
+// The printer's next job, if that's a reported loading which could have happened.
+fn Progress.reported_job(self, crew: Crew, elsewhere: [Job]) -> Job? {
+  if @jobs.size % 2 == 1 { return none }
+  job = try @queue[@jobs.size / 2].reported
+  is_free = job.is_in_shift(crew) and not elsewhere.any(other => other.clashes_with(job))
+  if is_free and job.start >= @ready_at() { job } else { none }
 }
 
 fn Progress.runs(self) -> List<Run> {
