@@ -1,6 +1,6 @@
 // What a build costs in machine time, and each part's share of that.
 import ./crew { job_minutes }
-import ./printing { Estimate, Lot, Printer }
+import ./printing { Estimate, HourlyDollars, Lot, Printer }
 
 part proofs/costs
 
@@ -11,13 +11,20 @@ const microseconds_per_second = 1_000_000
 
 // The printer is charged for while it's loaded, prints and is unloaded, to the nearest cent. The
 // hours that it waits for someone are no part's doing, so they're shown but not charged.
+pub fn charge(hourly_rate: HourlyDollars, print_minutes: Size) -> Dollars {
+  claim result >= 0.00
+  claim (result.units * 60 - (print_minutes + 2 * job_minutes) * hourly_rate * 100).abs() <= 30
+
+  Dollars.units(((print_minutes + handling_minutes) * hourly_rate * 100 + 30) / 60)
+}
+
+// What a build costs if it takes as long as its estimate.
 pub fn machine_cost(printer: Printer, lots: [Lot]) -> Dollars {
   claim result >= 0.00
   spec charged_minutes = printer.estimate(lots).minutes() + 2 * job_minutes
   claim (result.units * 60 - charged_minutes * printer.hourly_rate * 100).abs() <= 30
 
-  minutes = printer.estimate(lots).minutes() + handling_minutes
-  Dollars.units((minutes * printer.hourly_rate * 100 + 30) / 60)
+  charge(printer.hourly_rate, printer.estimate(lots).minutes())
 }
 
 // How much more these lots would cost if each had a build to itself.
@@ -25,21 +32,24 @@ pub fn saved_by_sharing(printer: Printer, lots: [Lot]) -> Dollars {
   Dollars.units(lots.sum(lot => machine_cost(printer, [lot]).units)) - machine_cost(printer, lots)
 }
 
-// Each lot's share of the machine cost, in proportion to the time that it causes.
-pub fn shares(printer: Printer, lots: [Lot]) -> List<Dollars> {
+// Each lot's share of a build's cost, in proportion to the time that it's estimated to cause.
+pub fn shares(printer: Printer, lots: [Lot], cost: Dollars) -> List<Dollars> {
+  require cost >= 0.00
   claim result.size == lots.size
-  claim lots.is_empty() or result.sum(share => share.units) == machine_cost(printer, lots).units
+  claim lots.is_empty() or result.sum(share => share.units) == cost.units
   claim every share in result { share >= 0.00 }
-  claim are_in_proportion(printer, lots, machine_cost(printer, lots), result)
+  claim are_in_proportion(printer, lots, cost, result)
 
-  // A short part never pays for a tall neighbor's layers, or for anyone else's metal.
-  claim every at, lot in lots {
-    pays_for_at_most(printer, result[at].units, seconds_alone(printer, lot))
+  // At the estimated cost, a short part never pays for a tall neighbor's layers, or for anyone
+  // else's metal.
+  claim if cost == machine_cost(printer, lots) {
+    every at, lot in lots {
+      pays_for_at_most(printer, result[at].units, seconds_alone(printer, lot))
+    }
   }
 
   if lots.is_empty() { return [] }
   weights = lots.map(lot => microseconds_caused(printer, lots, lot))
-  cost = machine_cost(printer, lots)
   split = cost.split_by_weights(weights) else panic("every lot takes some time")
   prove every at, lot in lots { weights[at] == time_caused(printer, lots, lot) }
   prove every weight in weights { weight > 0 }
@@ -48,7 +58,10 @@ pub fn shares(printer: Printer, lots: [Lot]) -> List<Dollars> {
     is_within_a_cent(split[at].units, cost.units, weight, weights.sum())
   }
 
-  proof nobody_overpays(printer, lots, printer.estimate(lots), cost, split)
+  proof if cost == machine_cost(printer, lots) {
+    nobody_overpays(printer, lots, printer.estimate(lots), cost, split)
+  }
+
   split
 }
 

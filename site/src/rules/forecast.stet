@@ -24,6 +24,14 @@ pub fn Booking.area(self) -> Int { @lots.sum(lot => lot.area()) }
 
 pub fn Booking.has_started(self, now: Minute) -> Bool { @run.load.start < now }
 
+// What each lot pays.
+pub fn Booking.shares(self, plan: Plan) -> List<Dollars> {
+  claim result == costs.shares(plan.settings_for(@build), @lots, @cost)
+  claim @lots.is_empty() or result.sum(share => share.units) == @cost.units
+
+  costs.shares(plan.settings_for(@build), @lots, @cost)
+}
+
 // It isn't loaded, and yet has the settings that it was once loaded with.
 pub fn Booking.has_stale_settings(self, now: Minute) -> Bool {
   not @has_started(now) and @build.loaded_with is not none
@@ -298,7 +306,7 @@ pub fn Booking.is_late(self, plan: Plan) -> Bool {
 pub fn Forecast.order_costs(self, plan: Plan) -> Map<OrderId, Dollars> {
   var totals = Map<OrderId, Dollars>()
   for booking in @bookings {
-    for at, share in costs.shares(plan.settings_for(booking.build), booking.lots) {
+    for at, share in booking.shares(plan) {
       totals.get_or_insert(booking.lots[at].order, 0.00) += share
     }
   }

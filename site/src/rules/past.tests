@@ -14,7 +14,7 @@ fn happened(plan: Plan, id: BuildId, now: Minute) -> (List<Lot>, List<Job>)? {
 // What follows from that: when the build finishes, and what each order pays.
 fn figures(plan: Plan, id: BuildId, now: Minute) -> (Minute, List<(Int, Dollars)>)? {
   booking = try loaded(plan, id, now)
-  shares = costs.shares(plan.settings_for(booking.build), booking.lots)
+  shares = booking.shares(plan)
   (booking.run.finish, List.filled_by(shares.size, lot => (booking.lots[lot].order, shares[lot])))
 }
 

@@ -26,7 +26,7 @@ data Share {
 Share is fields.Fields
 
 fn shares_of(plan: Plan, booking: Booking) -> List<Share> {
-  totals = costs.shares(plan.settings_for(booking.build), booking.lots)
+  totals = booking.shares(plan)
   List.filled_by(totals.size, at => {
     lot = booking.lots[at]
     order = plan.orders[lot.order]
