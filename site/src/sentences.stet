@@ -16,6 +16,13 @@ pub fn explain(refusal: Refusal) -> Text {
     :started(build) => "Build {build} has already been loaded."
     :past => "That day has passed."
     :alters_past(builds) => warn_of_altering(builds)
+    :not_yet => "The loading has to have begun before now."
+    :stops_too_soon => "Printing has to stop after the hour of loading."
+    :not_in(who) => "{who} isn't in for the whole hour of that loading."
+    :loading_another(who, build) => "{who} is reported to be loading build {build} in that hour."
+    :printer_taken(build) => "Build {build} wouldn't have been unloaded by then."
+    :reported(build) => "Build {build} has been reported, so it stays as it is, with all its copies."
+    :upsets_report(build) => "Build {build} couldn't then have been loaded as its report says."
   }
 }
 

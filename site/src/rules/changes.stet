@@ -7,6 +7,7 @@ import ./forecast { Booking, bookings_of }
 import ./orders { BuildId, Details, Order, OrderId, Place, is_same_order }
 import ./plan { Build, Plan, PrinterId, Refusal, differ_only_at, empties_only, has_same_workshop }
 import ./printing { Printer, Quantity }
+import ./reports { Account, are_as_reported, records }
 import ./schedule { soonest_load }
 
 // A point on one printer's row of the calendar.
@@ -38,8 +39,18 @@ pub type Change =
   | toggle_day(PersonId, Day)
   | set_person(PersonId, Text, Shift, Week)
   | set_printer(PrinterId, Printer)
+  | report(BuildId, Account)
+  | withdraw_report(BuildId)
 
-// `build` is the one that was moved or added to, and `moved` is how many copies went.
+// The build whose report this makes, corrects or withdraws.
+pub fn Change.reports_on(self) -> BuildId? {
+  match self {
+    :report(id, _) | :withdraw_report(id) => id
+    else => none
+  }
+}
+
+// `build` is the one that was moved, added to or reported on, and `moved` is how many copies went.
 pub data Outcome { plan: Plan, build: BuildId? = none, moved: Int = 0 }
 
 pub fn apply(before: Plan, change: Change, now: Minute) -> Outcome fails Refusal {
@@ -75,17 +86,26 @@ pub fn apply(before: Plan, change: Change, now: Minute) -> Outcome fails Refusal
   // A build that isn't loaded is timed and priced by its printer as it's set now.
   claim if succeeds { goes_by_present_settings(result.plan, now) }
 
-  // No build is added or brought forward to within an hour from now, or into the past.
+  // Every reported build is loaded just as its report says, and keeps its copies.
+  claim if succeeds { are_as_reported(bookings_of(result.plan)) }
+  claim if succeeds { keeps_reported_builds(before, change, result.plan) }
+
+  // No unreported build is added or brought forward to within an hour from now, or into the past.
   claim if succeeds {
     gives_notice(bookings_of(before), bookings_of(result.plan), now)
   }
 
-  // Waiting copies that suit a build are never refused, and as many go as will fit.
+  // Waiting copies that suit a build are only refused for a report's sake, and as many go as will
+  // fit.
   claim if change is :move_copies(copies, :build(id)) {
     every booking in bookings_of(before) {
       is_open = booking.id == id and booking.run.load.start >= now
       if is_open and fitting(before, copies, booking.build) > 0 {
-        succeeds and result.moved == fitting(before, copies, booking.build)
+        if succeeds {
+          result.moved == fitting(before, copies, booking.build)
+        } else {
+          fails :upsets_report(_) and any build in before.builds { build.report is not none }
+        }
       }
     }
   }
@@ -97,22 +117,45 @@ pub fn apply(before: Plan, change: Change, now: Minute) -> Outcome fails Refusal
   outcome.plan.drop_empty_builds()
   prove changes_builds_as_asked(before, change, outcome, now)
   spec unsettled = outcome.plan
-  settle(edit outcome.plan, calendar)
+  bookings = settle(edit outcome.plan, calendar)
   prove every at, build in outcome.plan.builds {
     if build.loaded_with == unsettled.builds[at].loaded_with {
       keeps_past_settings(before, calendar.bookings, change, outcome.plan, build, now)
     }
   }
 
+  reports.check_loadings(bookings, if change is :report(id, _) { id } else { none })
   outcome
 }
 
-// A plan that didn't come from `apply` just now, such as a file, may have stale settings.
-pub fn drop_stale_settings(edit plan: Plan, now: Minute) {
-  claim goes_by_present_settings(plan, now) and only_settles(old plan, plan, now)
+// While a reported build is on the calendar, only its own report changes its loading, its finish or
+// its cost.
+pub proof fn a_report_stands(before: Plan, change: Change, now: Minute) {
+  require are_as_reported(bookings_of(before))
+  claim if apply(before, change, now) returns outcome {
+    every was in bookings_of(before) {
+      is_own = change is :report(id, _) | :withdraw_report(id) and id == was.id
+      was.build.report is none or is_own or every it in bookings_of(outcome.plan) {
+        it.id != was.id
+          or (it.run.load == was.run.load
+            and it.run.finish == was.run.finish
+            and it.cost == was.cost)
+      }
+    }
+  }
+}
 
-  calendar = Calendar { bookings: bookings_of(plan), now }
-  settle(edit plan, calendar)
+// A plan that didn't come from `apply` just now, such as a file, may have stale settings. If the
+// clock has been put back, a reported loading may depend on those, and then they stay.
+pub fn drop_stale_settings(edit plan: Plan, now: Minute) {
+  claim only_settles(old plan, plan, now)
+  claim identical(plan, old plan) or are_as_reported(bookings_of(plan))
+  claim goes_by_present_settings(plan, now)
+    or (identical(plan, old plan) and any build in plan.builds { build.report is not none })
+
+  var settled = plan
+  bookings = settle(edit settled, Calendar { bookings: bookings_of(plan), now })
+  if not bookings.any(reports.is_upset) { plan = settled }
 }
 
 fn carry_out(before: Plan, change: Change, calendar: Calendar) -> Outcome {
@@ -130,6 +173,8 @@ fn carry_out(before: Plan, change: Change, calendar: Calendar) -> Outcome {
   claim if succeeds {
     changes_builds_as_asked(before, change, result, calendar.now)
   }
+
+  claim if succeeds { keeps_reported_builds(before, change, result.plan) }
 
   claim if succeeds {
     every build in result.plan.builds {
@@ -162,6 +207,14 @@ fn carry_out(before: Plan, change: Change, calendar: Calendar) -> Outcome {
       outcome.plan.crew[id].name = name
     }
     :set_printer(id, printer) => outcome.plan.set_printer(id, printer, calendar.loaded())
+    :report(id, account) => {
+      outcome.plan.set_report(id, reports.report_of(before, id, account, calendar.now))
+      outcome.build = id
+    }
+    :withdraw_report(id) => {
+      outcome.plan.withdraw_report(id)
+      outcome.build = id
+    }
   }
 
   outcome
@@ -252,17 +305,19 @@ fn put_in_slot(edit plan: Plan, calendar: Calendar, id: BuildId, slot: Slot) {
 }
 
 // Gives every build its notice, and then gives those that aren't loaded the present settings. That
-// can shorten them, so the builds behind them need their notice again.
-fn settle(edit plan: Plan, calendar: Calendar) {
+// can shorten them, so the builds behind them need their notice again. It returns the bookings that
+// result.
+fn settle(edit plan: Plan, calendar: Calendar) -> List<Booking> {
   proved require gives_new_builds_notice(plan, calendar)
   claim succeeds and only_settles(old plan, plan, calendar.now)
   claim gives_notice(calendar.bookings, bookings_of(plan), calendar.now)
   claim goes_by_present_settings(plan, calendar.now)
+  claim if succeeds { result == bookings_of(plan) }
 
   now = calendar.now
   bookings = keep_out_of_the_past(edit plan, calendar)
   reopened = bookings.filter(it => it.has_stale_settings(now)).map(it => it.id)
-  if reopened.is_empty() { return }
+  if reopened.is_empty() { return bookings }
 
   plan.forget_settings(reopened)
   retimed = keep_out_of_the_past(edit plan, calendar)
@@ -271,6 +326,8 @@ fn settle(edit plan: Plan, calendar: Calendar) {
   ) {
     panic("the length of a coming build changed which builds are loaded")
   }
+
+  retimed
 }
 
 // When a build shrinks or goes, those behind it move up. This stops them from moving up to any
@@ -290,7 +347,9 @@ fn keep_out_of_the_past(edit plan: Plan, calendar: Calendar) -> List<Booking> {
 
     bookings = bookings_of(plan)
     too_early = bookings.filter(booking => {
-      limits.get(booking.id) is some(limit) and booking.run.load.start < limit
+      booking.build.report is none
+        and limits.get(booking.id) is some(limit)
+        and booking.run.load.start < limit
     })
 
     if too_early.is_empty() { return bookings }
@@ -460,7 +519,8 @@ spec fn goes_by_present_settings(plan: Plan, now: Minute) -> Bool {
     printer = plan.printers[booking.build.printer]
     if booking.run.load.start >= now {
       booking.estimate == printer.estimate(booking.lots)
-        and booking.cost == costs.machine_cost(printer, booking.lots)
+        and (booking.build.report is not none
+          or booking.cost == costs.machine_cost(printer, booking.lots))
         and plan.settings_for(booking.build) == printer
     }
   }
@@ -473,7 +533,7 @@ spec fn changes_only_person(before: Plan, after: Plan, id: PersonId) -> Bool {
 
 // A build that's dropped in a slot goes there, and each of the others stays on its printer and
 // isn't let start any sooner. None is held back beyond its day, apart from the notice that it
-// needs.
+// needs. A build's report only changes when that's asked for.
 spec fn changes_builds_as_asked(
   before: Plan,
   change: Change,
@@ -484,6 +544,17 @@ spec fn changes_builds_as_asked(
     match change {
       :move_build(id, slot) if build.id == id => is_in_slot(build, slot, now)
       :move_copies(_, :new_build(slot)) if outcome.build == build.id => is_in_slot(build, slot, now)
+      :report(id, account) if build.id == id => any was in before.builds {
+        is_retimed(was, build, account.load.start, now)
+          and account.load.start < now
+          and build.report is some(report)
+          and records(before, was, account, report)
+      }
+      :withdraw_report(id) if build.id == id => any was in before.builds {
+        was.report is some(report)
+          and is_retimed(was, build, report.start, now)
+          and build.report is none
+      }
       else => any was in before.builds { stays_put(was, build, now) }
     }
   }
@@ -492,25 +563,45 @@ spec fn changes_builds_as_asked(
 spec fn is_in_slot(build: Build, slot: Slot, now: Minute) -> Bool {
   build.printer == slot.printer
     and build.loaded_with is none
+    and build.report is none
     and build.not_before >= slot.at.floor_div(1440) * 1440
     and now + 60 <= build.not_before <= max(slot.at.floor_div(1440) * 1440, now + 120)
 }
 
 spec fn stays_put(was: Build, build: Build, now: Minute) -> Bool {
+  is_retimed(was, build, was.not_before, now) and build.report == was.report
+}
+
+spec fn is_retimed(was: Build, build: Build, from: Minute, now: Minute) -> Bool {
   (build.id, build.printer, build.alloy) == (was.id, was.printer, was.alloy)
-    and was.not_before <= build.not_before <= max(was.not_before, now + 120)
+    and from <= build.not_before <= max(from, now + 120)
+}
+
+// A reported build isn't moved, and only loses copies when their order is deleted.
+spec fn keeps_reported_builds(before: Plan, change: Change, after: Plan) -> Bool {
+  every build in before.builds {
+    is_moved = change is :move_build(moved, _) and moved == build.id
+    build.report is none
+      or (not is_moved and every id: OrderId {
+        is_deleted = change is :remove_order(deleted) and deleted == id
+        is_deleted or after.copies(id, build.id) == before.copies(id, build.id)
+      })
+  }
 }
 
 pub spec fn gives_notice(before: [Booking], after: [Booking], now: Minute) -> Bool {
   every booking in after {
     start = booking.run.load.start
-    start >= now + 60 or any was in before { was.id == booking.id and was.run.load.start <= start }
+    booking.build.report is not none
+      or start >= now + 60
+      or any was in before { was.id == booking.id and was.run.load.start <= start }
   }
 }
 
 // How many of some waiting copies a build has room for. It's 0 if they don't suit it or aren't
-// waiting.
+// waiting, or if it's reported.
 spec fn fitting(plan: Plan, copies: Copies, build: Build) -> Int {
+  if build.report is not none { return 0 }
   order = plan.orders.get(copies.order) else return 0
   part = order.details.part
   if copies.from != :waiting or copies.count > order.waiting or part.alloy != build.alloy {

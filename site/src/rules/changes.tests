@@ -65,7 +65,7 @@ test "removing a build doesn't pull the next one into the past" {
 }
 
 // Build 1 is loaded at 08:00 on Monday and prints for 28 hours, with build 2 behind it.
-fn two_on_monday() -> Plan {
+pub fn two_on_monday() -> Plan {
   var plan = empty_plan()
   order = plan.add_order(details(part(20, 324.0)), 3)
   for _ in 0..2 {

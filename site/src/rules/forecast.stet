@@ -80,16 +80,22 @@ spec fn are_in_turn(plan: Plan, bookings: [Booking]) -> Bool {
 }
 
 // A booking has its own build's parts, is timed and priced for those on its own printer, and prints
-// for just that long.
+// for just that long. If it's reported, its length and its cost are those of its report.
 spec fn shows_its_build(plan: Plan, booking: Booking) -> Bool {
   printer = plan.settings_for(booking.build)
   run = booking.run
+  has_its_length_and_cost = match booking.build.report {
+    some(report) => run.finish == run.load.start + report.stop - report.start
+      and booking.cost == costs.charge(report.hourly_rate, report.print_minutes())
+    none => run.finish == run.load.start + job_minutes + booking.estimate.minutes()
+      and booking.cost == costs.machine_cost(printer, booking.lots)
+  }
+
   booking.id == booking.build.id
     and plan.are_lots_of(booking.id, booking.lots)
     and booking.estimate == printer.estimate(booking.lots)
-    and booking.cost == costs.machine_cost(printer, booking.lots)
+    and has_its_length_and_cost
     and run.load.start >= booking.build.not_before
-    and run.finish == run.load.start + job_minutes + booking.estimate.minutes()
     and run.unload.start >= run.finish
 }
 
@@ -112,14 +118,19 @@ fn requests(plan: Plan, queue: [Build]) -> List<Request> {
   claim result.size == queue.size
   claim every at, build in queue {
     result[at].not_before == build.not_before
-      and result[at].print_minutes
-        == plan.settings_for(build).estimate(plan.lots(build.id)).minutes()
+      and result[at].print_minutes == print_minutes(plan, build)
   }
 
-  queue.map(build => {
-    estimate = plan.settings_for(build).estimate(plan.lots(build.id))
-    Request { not_before: build.not_before, print_minutes: estimate.minutes() }
+  queue.map(build => Request {
+    not_before: build.not_before,
+    print_minutes: print_minutes(plan, build),
+    reported: build.report?.load(),
   })
+}
+
+fn print_minutes(plan: Plan, build: Build) -> Size {
+  if build.report is some(report) { return report.print_minutes() }
+  plan.settings_for(build).estimate(plan.lots(build.id)).minutes()
 }
 
 fn book(plan: Plan, queue: [Build], runs: [Run]) -> List<Booking> {
@@ -134,7 +145,11 @@ fn book(plan: Plan, queue: [Build], runs: [Run]) -> List<Booking> {
     build = queue[at]
     printer = plan.settings_for(build)
     lots = plan.lots(build.id)
-    cost = costs.machine_cost(printer, lots)
+    cost = match build.report {
+      some(report) => costs.charge(report.hourly_rate, report.print_minutes())
+      none => costs.machine_cost(printer, lots)
+    }
+
     Booking { id: build.id, build, estimate: printer.estimate(lots), lots, cost, run: runs[at] }
   })
 }

@@ -1,5 +1,5 @@
-// What has already happened isn't altered by a change to an order or to someone's day, unless the
-// person has agreed to that.
+// What has already happened isn't altered by a change to an order, to someone's day or to another
+// build's report, unless the person has agreed to that.
 import ./changes { Change, Outcome, apply }
 import ./clock { Minute }
 import ./forecast { Booking, bookings_of }
@@ -13,16 +13,18 @@ pub fn apply_as_agreed(before: Plan, change: Change, now: Minute, agreed: [Build
 
   // A change that's otherwise allowed is held up just if it would alter some other build's past.
   claim if apply(before, change, now) returns made {
-    succeeds
-      == (change is not (:edit_order(_, _, _) | :remove_order(_) | :toggle_day(_, _))
-        or every was in bookings_of(before) {
-          agreed.has(was.id) or keeps_its_past(was, bookings_of(made.plan), now)
-        })
+    succeeds == every was in bookings_of(before) {
+      not needs_a_yes(change, was.id)
+        or agreed.has(was.id)
+        or keeps_its_past(was, bookings_of(made.plan), now)
+    }
   }
 
   outcome = apply(before, change, now)
-  if change is :edit_order(_, _, _) | :remove_order(_) | :toggle_day(_, _) {
-    altered = altered_builds(bookings_of(before), bookings_of(outcome.plan), now)
+  own = change.reports_on()
+  if own is not none or change is :edit_order(_, _, _) | :remove_order(_) | :toggle_day(_, _) {
+    altered =
+      altered_builds(bookings_of(before), bookings_of(outcome.plan), now).filter(id => id != own)
     if not altered.all(id => agreed.has(id)) { fail Refusal.alters_past(altered) }
   }
 
@@ -48,6 +50,15 @@ fn is_altered(was: Booking, after: [Booking], now: Minute) -> Bool {
   is_unloading_past = min(was.run.unload.start, booking.run.unload.start) < now
   (was.has_started(now) and is_loaded_otherwise)
     or (is_unloading_past and booking.run.unload != was.run.unload)
+}
+
+// Whether a change has to ask before it alters this build's past.
+spec fn needs_a_yes(change: Change, build: BuildId) -> Bool {
+  match change {
+    :edit_order(_, _, _) | :remove_order(_) | :toggle_day(_, _) => true
+    :report(own, _) | :withdraw_report(own) => build != own
+    else => false
+  }
 }
 
 // A loaded build still has the same copies, of the same sizes, and the same loading. An unloading

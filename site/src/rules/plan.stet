@@ -2,9 +2,10 @@
 // proved to keep the claims below.
 import json { Json }
 import ./clock { Minute }
-import ./crew { Crew }
+import ./crew { Crew, PersonId, job_minutes }
 import ./orders { BuildId, Details, Order, OrderId, is_same_order }
-import ./printing { Alloy, Lot, Printer, Quantity }
+import ./printing { Alloy, HourlyDollars, Lot, Printer, Quantity }
+import ./schedule { Job }
 
 pub const printer_count = 2
 
@@ -15,6 +16,15 @@ pub type Earliest = Minute where -(1 << 39) <= it <= 1 << 39
 
 pub type Orders = Map<OrderId, Order>
 
+// How a build really went. It has the rate that the build was loaded with, so that its cost
+// depends on nothing else, not even on the computer's clock.
+pub data Report { loader: PersonId, start: Earliest, stop: Earliest, hourly_rate: HourlyDollars }
+  where start + job_minutes < stop
+
+pub fn Report.load(self) -> Job { Job { person: @loader, start: @start } }
+
+pub fn Report.print_minutes(self) -> Size { @stop - @start - job_minutes }
+
 pub data Build {
   key id: BuildId,
   printer: PrinterId,
@@ -22,6 +32,7 @@ pub data Build {
   not_before: Earliest,
   // The printer's settings when this was loaded, if they've been changed since.
   loaded_with: Printer? = none,
+  report: Report? = none,
 }
 
 // Why a change can't be made. Something is `gone` if it was removed after the change was chosen.
@@ -34,6 +45,13 @@ pub type Refusal =
   | started(BuildId)
   | past
   | alters_past(List<BuildId>)
+  | not_yet
+  | stops_too_soon
+  | not_in(who: Text)
+  | loading_another(who: Text, build: BuildId)
+  | printer_taken(by: BuildId)
+  | reported(BuildId)
+  | upsets_report(BuildId)
 
 pub type Plan {
   pub crew: Crew,
@@ -84,6 +102,17 @@ pub fn Plan.build(self, id: BuildId) -> Build { @builds[@position_of(id)] }
 
 fn Plan.position_of(self, id: BuildId) -> Size {
   @builds.find_where(build => build.id == id) else fail Refusal.gone
+}
+
+// A reported build stays where it is, with the copies that it has.
+fn Plan.check_unreported(self, id: BuildId) {
+  claim fails == @is_reported(id)
+
+  if @builds.any(build => build.id == id and build.report is not none) { fail Refusal.reported(id) }
+}
+
+pub spec fn Plan.is_reported(self, id: BuildId) -> Bool {
+  any build in @builds { build.id == id and build.report is not none }
 }
 
 // The speeds and the rate that a build is timed and priced by.
@@ -198,16 +227,20 @@ pub fn Plan.place(edit self, id: OrderId, into: BuildId, count: Quantity) {
   claim if succeeds { @copies(id, into) == old @copies(id, into) + count }
   claim differ_only_at(old @orders, @orders, id)
   claim differs_only_in((old @orders).get(id), @orders.get(id), into)
+  claim if (old self).is_reported(into) { fails }
 
-  // Copies that suit a build and fit in it are never refused.
+  // Copies that suit an unreported build and fit in it are never refused.
   claim if (old @orders).get(id) is some(order) and count <= order.waiting {
     every build in old @builds {
       part = order.details.part
       fits = part.footprint * count <= (old self).free_area(build)
-      if build.id == into and build.alloy == part.alloy and fits { succeeds }
+      if build.id == into and build.report is none and build.alloy == part.alloy and fits {
+        succeeds
+      }
     }
   }
 
+  @check_unreported(into)
   build = @build(into)
   free = @free_area(build)
   edit order = @orders.get(id) else fail Refusal.gone
@@ -226,11 +259,12 @@ pub fn Plan.place(edit self, id: OrderId, into: BuildId, count: Quantity) {
 // Sends some of a build's copies back to wait.
 pub fn Plan.take_back(edit self, id: OrderId, from: BuildId, count: Quantity) {
   claim if fails { identical(self, old self) }
-  claim succeeds == (count <= old @copies(id, from))
+  claim succeeds == (count <= old @copies(id, from) and not (old self).is_reported(from))
   claim if succeeds { @copies(id, from) == old @copies(id, from) - count }
   claim differ_only_at(old @orders, @orders, id)
   claim differs_only_in((old @orders).get(id), @orders.get(id), from)
 
+  @check_unreported(from)
   edit order = @orders.get(id) else fail Refusal.gone
   if count > order.copies_in(:build(from)) { fail Refusal.gone }
   order.take_back(from, count)
@@ -241,6 +275,7 @@ pub fn Plan.move_build(edit self, id: BuildId, printer: PrinterId, ahead_of: Bui
   claim identical(@orders, old @orders)
   claim if fails { identical(self, old self) }
 
+  @check_unreported(id)
   from = @position_of(id)
   if area_of(@orders, id) > @printers[printer].usable_area { fail Refusal.overfills(id) }
   moved = Build { ..@builds.remove(from), printer, loaded_with: none }
@@ -250,6 +285,20 @@ pub fn Plan.move_build(edit self, id: BuildId, printer: PrinterId, ahead_of: Bui
 
 pub fn Plan.hold_until(edit self, id: BuildId, not_before: Earliest) {
   @builds[@position_of(id)].not_before = not_before
+}
+
+pub fn Plan.set_report(edit self, id: BuildId, report: Report) {
+  edit build = @builds[@position_of(id)]
+  build.report = report
+  build.not_before = report.start
+}
+
+// The build is left to be loaded as early as it can be from the reported minute.
+pub fn Plan.withdraw_report(edit self, id: BuildId) {
+  report = @build(id).report else fail Refusal.gone
+  edit build = @builds[@position_of(id)]
+  build.report = none
+  build.not_before = report.start
 }
 
 // These builds go by their printers' present settings from here on.
@@ -264,6 +313,7 @@ pub fn Plan.remove_build(edit self, id: BuildId) {
   claim if succeeds { empties_only(old @orders, @orders, id) }
   claim has_same_workshop(old self, self)
 
+  @check_unreported(id)
   lots = @lots(@build(id).id)
   for at, lot in lots {
     invariant every order: OrderId {

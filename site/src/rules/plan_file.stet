@@ -2,14 +2,19 @@
 import json
 import ./forecast { bookings_of }
 import ./plan { Plan }
+import ./reports
 
 // This is half of Earliest's reach, which leaves room for more builds after the last.
 const latest_unloading = 1 << 38
 
 // Decoding checks the plan's rules. A damaged file may keep those, and still have a number that
-// the next change would overflow.
+// the next change would overflow, or a reported loading that couldn't have happened.
 pub fn parse(text: Str) -> Plan? {
+  claim if result is some(plan) { reports.are_as_reported(bookings_of(plan)) }
+
   opened = try json.try_decode<Plan>(text)
-  is_in_reach = bookings_of(opened).all(booking => booking.run.unload.start <= latest_unloading)
+  bookings = bookings_of(opened)
+  if bookings.any(reports.is_upset) { return none }
+  is_in_reach = bookings.all(booking => booking.run.unload.start <= latest_unloading)
   if is_in_reach and opened.has_ordinary_ids() { opened } else { none }
 }

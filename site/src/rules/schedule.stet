@@ -31,6 +31,8 @@ pub fn Job.is_in_shift(self, crew: Crew) -> Bool {
 // A build's time in its printer. Printing goes on from the end of `load` until `finish`.
 pub data Run { load: Job, finish: Minute, unload: Job }
 
+pub fn Run.print_minutes(self) -> Int { @finish - @load.end() }
+
 // How long the finished build blocks its printer before someone comes.
 pub fn Run.minutes_blocked(self) -> Int { @unload.start - @finish }
 
