@@ -21,6 +21,9 @@ pub fn explain(refusal: Refusal) -> Text {
     :not_in(who) => "{who} isn't in for the whole hour of that loading."
     :loading_another(who, build) => "{who} is reported to be loading build {build} in that hour."
     :printer_taken(build) => "Build {build} wouldn't have been unloaded by then."
+    :scrap_out_of_range(part, most) => "The scrap of {part} has to be from 0 to {most}."
+    :too_few_waiting(part, needed, waiting) =>
+      "That takes {words.copies(needed)} of {part} back from waiting, which has {waiting}."
     :reported(build) => "Build {build} has been reported, so it stays as it is, with all its copies."
     :upsets_report(build) => "Build {build} couldn't then have been loaded as its report says."
   }

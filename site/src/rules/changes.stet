@@ -5,7 +5,10 @@ import ./costs
 import ./crew { PersonId, Shift, UsualHours, Week }
 import ./forecast { Booking, bookings_of }
 import ./orders { BuildId, Details, Order, OrderId, Place, is_same_order }
-import ./plan { Build, Plan, PrinterId, Refusal, differ_only_at, empties_only, has_same_workshop }
+import ./plan {
+  Build, Plan, PrinterId, Refusal, differ_only_at, differ_only_in_scrap, empties_only,
+  has_same_workshop,
+}
 import ./printing { Printer, Quantity }
 import ./reports { Account, are_as_reported, records }
 import ./schedule { soonest_load }
@@ -208,7 +211,11 @@ fn carry_out(before: Plan, change: Change, calendar: Calendar) -> Outcome {
     }
     :set_printer(id, printer) => outcome.plan.set_printer(id, printer, calendar.loaded())
     :report(id, account) => {
-      outcome.plan.set_report(id, reports.report_of(before, id, account, calendar.now))
+      outcome.plan.set_report(
+        id,
+        reports.report_of(before, id, account, calendar.now),
+        account.scrap,
+      )
       outcome.build = id
     }
     :withdraw_report(id) => {
@@ -446,8 +453,14 @@ spec fn changes_orders_as_asked(before: Plan, change: Change, outcome: Outcome) 
       and order.details == details
       and order.quantity == quantity
       and identical(order.placed, earlier.placed)
+      and identical(order.scrapped, earlier.scrapped)
     :remove_order(id) => differ_only_at(was, orders, id) and not orders.has(id)
     :remove_build(id) => empties_only(was, orders, id)
+    :report(build, account) => differ_only_in_scrap(was, orders, build) and every id, _ in orders {
+      outcome.plan.scrap(id, build) == (account.scrap.get(id) else 0)
+    }
+    :withdraw_report(build) => differ_only_in_scrap(was, orders, build)
+      and every id, _ in orders { outcome.plan.scrap(id, build) == 0 }
     else => identical(orders, was)
   }
 }
@@ -462,11 +475,13 @@ spec fn is_destination(before: Plan, to: Destination, build: BuildId?) -> Bool {
 
 // An order's waiting copies are the rest of its quantity, so this settles those too.
 spec fn has_moved(before: Order, after: Order, from: Place, to: BuildId?, count: Int) -> Bool {
-  is_same_order(before, after) and every id: BuildId {
-    taken = if from == :build(id) { count } else { 0 }
-    added = if to == id { count } else { 0 }
-    (after.placed.get(id) else 0) == (before.placed.get(id) else 0) - taken + added
-  }
+  is_same_order(before, after)
+    and identical(after.scrapped, before.scrapped)
+    and every id: BuildId {
+      taken = if from == :build(id) { count } else { 0 }
+      added = if to == id { count } else { 0 }
+      (after.placed.get(id) else 0) == (before.placed.get(id) else 0) - taken + added
+    }
 }
 
 spec fn changes_workshop_as_asked(before: Plan, change: Change, after: Plan, now: Minute) -> Bool {

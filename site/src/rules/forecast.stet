@@ -24,7 +24,12 @@ pub fn Booking.area(self) -> Int { @lots.sum(lot => lot.area()) }
 
 pub fn Booking.has_started(self, now: Minute) -> Bool { @run.load.start < now }
 
-// What each lot pays.
+// Everything on its plate is scrap.
+pub fn Booking.has_failed(self, plan: Plan) -> Bool {
+  @build.report is not none and @lots.all(lot => plan.orders[lot.order].good_in(@id) == 0)
+}
+
+// What each lot pays, for its scrap as for its good copies.
 pub fn Booking.shares(self, plan: Plan) -> List<Dollars> {
   claim result == costs.shares(plan.settings_for(@build), @lots, @cost)
   claim @lots.is_empty() or result.sum(share => share.units) == @cost.units
@@ -57,7 +62,7 @@ pub fn bookings_of(plan: Plan) -> List<Booking> {
   // What's on the calendar keeps the plan's rules too.
   claim every booking in result { suits_its_plate(plan, booking) }
   claim every id, order in plan.orders {
-    result.sum(booking => copies_among(booking.lots, id)) + order.waiting == order.quantity
+    result.sum(booking => good_copies(booking, id, order)) + order.waiting == order.quantity
   }
 
   first = plan.builds.filter(build => build.printer == 0)
@@ -66,12 +71,16 @@ pub fn bookings_of(plan: Plan) -> List<Booking> {
   bookings = book(plan, first, runs.0) + book(plan, second, runs.1)
   proof each_build_once(plan, bookings)
   prove every id, order in plan.orders {
-    bookings.sum(booking => copies_among(booking.lots, id)) + order.waiting == order.quantity
+    bookings.sum(booking => good_copies(booking, id, order)) + order.waiting == order.quantity
   } by {
     each_copy_once(plan, bookings, id)
   }
 
   bookings
+}
+
+spec fn good_copies(booking: Booking, id: OrderId, order: Order) -> Int {
+  copies_among(booking.lots, id) - (order.scrapped.get(booking.id) else 0)
 }
 
 spec fn are_in_turn(plan: Plan, bookings: [Booking]) -> Bool {
@@ -154,7 +163,7 @@ fn book(plan: Plan, queue: [Build], runs: [Run]) -> List<Booking> {
   })
 }
 
-// `ready` is when the last of an order's placed copies will have been unloaded, and `best_case` is
+// `ready` is when the last of an order's good copies will have been unloaded, and `best_case` is
 // the soonest that one of its waiting copies could be. Each is none if it has no such copies.
 pub data Delivery { ready: Minute?, best_case: Minute?, days_late: Int }
 
@@ -219,8 +228,8 @@ pub fn Forecast.new(plan: Plan, now: Minute) -> Forecast {
   Forecast { bookings, deliveries }
 }
 
-// An order is ready when the last of its builds has been unloaded, and late by the days from its
-// due day to then, or to the best case of its waiting copies if that's later.
+// An order is ready when the last build with good copies of it has been unloaded, and late by the
+// days from its due day to then, or to the best case of its waiting copies if that's later.
 spec fn foretells(
   delivery: Delivery,
   order: Order,
@@ -239,9 +248,14 @@ spec fn foretells(
 }
 
 spec fn is_last_unloading(ready: Minute?, order: Order, bookings: [Booking]) -> Bool {
-  last = ready else return order.placed.is_empty()
-  is_one_of_them = any it in bookings { order.placed.has(it.id) and unloaded_at(it) == last }
-  is_one_of_them and every it in bookings { not order.placed.has(it.id) or unloaded_at(it) <= last }
+  last = ready else return every build, _ in order.placed { not has_good_copies(order, build) }
+  is_one_of_them = any it in bookings { has_good_copies(order, it.id) and unloaded_at(it) == last }
+  is_one_of_them
+    and every it in bookings { not has_good_copies(order, it.id) or unloaded_at(it) <= last }
+}
+
+spec fn has_good_copies(order: Order, build: BuildId) -> Bool {
+  order.placed.get(build) is some(copies) and copies > (order.scrapped.get(build) else 0)
 }
 
 spec fn unloaded_at(booking: Booking) -> Int { booking.run.unload.start + job_minutes }
@@ -256,19 +270,26 @@ spec fn days_overdue(order: Order, ready: Minute?, best: Minute?) -> Int {
 // The midnight at the end of an order's due day.
 spec fn deadline(order: Order) -> Int { (Int(order.details.due.day_number()) + 1) * 1440 }
 
-// This build holds some of an order's copies, and isn't unloaded by the end of its due day.
+// This build holds good copies of an order, and isn't unloaded by the end of its due day.
 spec fn makes_late(booking: Booking, order: Order) -> Bool {
-  order.placed.has(booking.id) and unloaded_at(booking) >= deadline(order)
+  has_good_copies(order, booking.id) and unloaded_at(booking) >= deadline(order)
 }
 
 fn last_unloading(order: Order, unloaded: Map<BuildId, Minute>) -> Minute? {
   claim every build, _ in order.placed {
-    if unloaded.get(build) is some(minute) { result is some(last) and minute <= last }
+    if has_good_copies(order, build) and unloaded.get(build) is some(minute) {
+      result is some(last) and minute <= last
+    }
   }
 
-  claim result is none or any build, _ in order.placed { unloaded.get(build) == result }
+  claim result is none or any build, _ in order.placed {
+    has_good_copies(order, build) and unloaded.get(build) == result
+  }
 
-  order.placed.keys().filter_map(build => unloaded.get(build)).max()
+  order.placed.keys()
+    .filter(build => order.good_in(build) > 0)
+    .filter_map(build => unloaded.get(build))
+    .max()
 }
 
 // An order is on time if it's all unloaded by the end of its due day.
@@ -302,11 +323,11 @@ pub fn Forecast.late_orders(self) -> List<OrderId> {
   @deliveries.keys().filter(id => @delivery(id).is_late())
 }
 
-// Whether this build comes out of its printer too late for one of the orders in it.
+// Whether this build comes out of its printer too late with good copies of an order.
 pub fn Booking.is_late_for(self, order: Order) -> Bool {
-  claim if order.placed.has(@id) { result == makes_late(self, order) }
+  claim result == makes_late(self, order)
 
-  days_past_due(order, @run.unload.end()) > 0
+  order.good_in(@id) > 0 and days_past_due(order, @run.unload.end()) > 0
 }
 
 pub fn Booking.is_late(self, plan: Plan) -> Bool {

@@ -24,10 +24,13 @@ pub type Order {
   pub details: Details,
   pub readonly quantity: Quantity,
   pub readonly waiting: Int,
+  // What's on each build's plate, and how much of that turned out to be scrap.
   pub readonly placed: Map<BuildId, Quantity>,
+  pub readonly scrapped: Map<BuildId, Quantity> = Map(),
 }
-  // Every copy is counted once, either in a build or as waiting.
-  claim @waiting >= 0 and @waiting + @placed.values().sum() == @quantity
+  // Every copy is counted once, either as good in a build or as waiting.
+  claim @waiting >= 0 and @waiting + @placed.values().sum() - @scrapped.values().sum() == @quantity
+  claim every build, scrap in @scrapped { @placed.get(build) is some(copies) and scrap <= copies }
 
 pub Order is Json
 
@@ -47,6 +50,10 @@ pub fn Order.copies_in(self, place: Place) -> Int {
   }
 }
 
+pub fn Order.scrap_in(self, build: BuildId) -> Int { @scrapped.get(build) else 0 }
+
+pub fn Order.good_in(self, build: BuildId) -> Int { @copies_in(:build(build)) - @scrap_in(build) }
+
 pub fn Order.copies_placed(self) -> Int { @quantity - @waiting }
 
 pub fn Order.area_in(self, build: BuildId) -> Int {
@@ -63,11 +70,19 @@ pub fn Order.place(edit self, build: BuildId, count: Quantity) {
 
 // Sends some of a build's copies back to wait.
 pub fn Order.take_back(edit self, build: BuildId, count: Int) {
-  require 0 <= count <= @copies_in(:build(build))
+  require 0 <= count <= @good_in(build)
 
   left = @copies_in(:build(build)) - count
   if left == 0 { _ = @placed.swap_remove(build) } else { @placed[build] = left }
   @waiting += count
+}
+
+// Says how many of a build's copies are scrap. Each of those waits to be printed again.
+pub fn Order.set_scrap(edit self, build: BuildId, count: Int) {
+  require 0 <= count <= @copies_in(:build(build)), @scrap_in(build) - count <= @waiting
+
+  @waiting += count - @scrap_in(build)
+  if count == 0 { _ = @scrapped.swap_remove(build) } else { @scrapped[build] = count }
 }
 
 // Only waiting copies are added or dropped.

@@ -16,6 +16,9 @@ pub type Earliest = Minute where -(1 << 39) <= it <= 1 << 39
 
 pub type Orders = Map<OrderId, Order>
 
+// How many of each order's copies in one build are scrap. An order that's left out has none.
+pub type Scrap = Map<OrderId, Int>
+
 // How a build really went. It has the rate that the build was loaded with, so that its cost
 // depends on nothing else, not even on the computer's clock.
 pub data Report { loader: PersonId, start: Earliest, stop: Earliest, hourly_rate: HourlyDollars }
@@ -50,6 +53,8 @@ pub type Refusal =
   | not_in(who: Text)
   | loading_another(who: Text, build: BuildId)
   | printer_taken(by: BuildId)
+  | scrap_out_of_range(part: Text, most: Int)
+  | too_few_waiting(part: Text, needed: Int, waiting: Int)
   | reported(BuildId)
   | upsets_report(BuildId)
 
@@ -67,6 +72,13 @@ pub type Plan {
   claim every _, order in @orders {
     every id, _ in order.placed {
       any build in @builds { build.id == id and build.alloy == order.details.part.alloy }
+    }
+  }
+  // Only a reported build has scrap.
+  // allow(slow-guard): A plan has a few hundred builds at most.
+  claim every _, order in @orders {
+    every id, _ in order.scrapped {
+      any build in @builds { build.id == id and build.report is not none }
     }
   }
   // No build exceeds its plate's usable area.
@@ -128,10 +140,15 @@ pub fn Plan.free_area(self, build: Build) -> Int {
   @printers[build.printer].usable_area - area_of(@orders, build.id)
 }
 
-// How many of an order's copies the plan has in a build.
+// How many of an order's copies the plan has in a build, counting scrap.
 pub spec fn Plan.copies(self, id: OrderId, build: BuildId) -> Int {
   order = @orders.get(id) else return 0
   order.placed.get(build) else 0
+}
+
+pub spec fn Plan.scrap(self, id: OrderId, build: BuildId) -> Int {
+  order = @orders.get(id) else return 0
+  order.scrapped.get(build) else 0
 }
 
 // How many of an order's copies are in these lots.
@@ -188,8 +205,23 @@ pub spec fn differ_only_at(before: Orders, after: Orders, id: OrderId) -> Bool {
 // how many wait.
 spec fn differs_only_in(before: Order?, after: Order?, build: BuildId) -> Bool {
   (some(was), some(order)) = (before, after) else return before is none and after is none
-  is_same_order(was, order) and every other: BuildId {
+  is_same_order(was, order) and identical(order.scrapped, was.scrapped) and every other: BuildId {
     other == build or order.placed.get(other) == was.placed.get(other)
+  }
+}
+
+// Nothing differs, except perhaps how much of one build is scrap, and so how many copies wait.
+pub spec fn differ_only_in_scrap(before: Orders, after: Orders, build: BuildId) -> Bool {
+  every id: OrderId {
+    match (before.get(id), after.get(id)) {
+      (some(was), some(order)) => is_same_order(was, order)
+        and identical(order.placed, was.placed)
+        and every other: BuildId {
+          other == build or order.scrapped.get(other) == was.scrapped.get(other)
+        }
+      (none, none) => true
+      else => false
+    }
   }
 }
 
@@ -287,18 +319,43 @@ pub fn Plan.hold_until(edit self, id: BuildId, not_before: Earliest) {
   @builds[@position_of(id)].not_before = not_before
 }
 
-pub fn Plan.set_report(edit self, id: BuildId, report: Report) {
+pub fn Plan.set_report(edit self, id: BuildId, report: Report, scrap: Scrap) {
+  if scrap.any((order, _) => not @orders.has(order)) { fail Refusal.gone }
   edit build = @builds[@position_of(id)]
   build.report = report
   build.not_before = report.start
+  @set_scrap(id, scrap)
 }
 
-// The build is left to be loaded as early as it can be from the reported minute.
+// The build has all its copies again, and is loaded as early as it can be from the reported minute.
 pub fn Plan.withdraw_report(edit self, id: BuildId) {
   report = @build(id).report else fail Refusal.gone
+  @set_scrap(id, Map())
   edit build = @builds[@position_of(id)]
   build.report = none
   build.not_before = report.start
+}
+
+fn Plan.set_scrap(edit self, build: BuildId, scrap: Scrap) {
+  proved require @is_reported(build)
+  claim differ_only_in_scrap(old @orders, @orders, build)
+  claim if succeeds {
+    every id, _ in @orders { @scrap(id, build) == (scrap.get(id) else 0) }
+  }
+
+  claim has_same_workshop(old self, self) and @builds == old @builds
+
+  for id in @orders.keys() {
+    edit order = @orders[id]
+    count = scrap.get(id) else 0
+    (copies, was) = (order.copies_in(:build(build)), order.scrap_in(build))
+    if not (0 <= count <= copies) { fail Refusal.scrap_out_of_range(order.details.name, copies) }
+    if was - count > order.waiting {
+      fail Refusal.too_few_waiting(order.details.name, was - count, order.waiting)
+    }
+
+    order.set_scrap(build, count)
+  }
 }
 
 // These builds go by their printers' present settings from here on.

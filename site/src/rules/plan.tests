@@ -85,3 +85,9 @@ test "a plate can't shrink from under a build" {
   plan.set_printer(0, Printer { ..printer, usable_area: 60 }, [])
   expect plan.free_area(plan.build(1)) == 0
 }
+
+test "a plan that was saved before there were reports is still read" {
+  kim = `{"name":"Kim","shift":{"from":480,"to":960},"week":[true,true,true,true,true,false,false],"exceptions":[],"past_hours":[]}`
+  rest = `"printers":[{"name":"One","usable_area":100,"lasers":1,"melt_percent":100,"recoat_seconds":9,"hourly_rate":60},{"name":"Two","usable_area":200,"lasers":2,"melt_percent":100,"recoat_seconds":9,"hourly_rate":120}],"orders":[[1,{"details":{"name":"Widget","customer":"Acme","shape":"block","part":{"alloy":"steel","height":20,"footprint":10,"volume":12.0},"due":"2027-02-10"},"quantity":12,"waiting":6,"placed":[[1,6]]}]],"builds":[{"id":1,"printer":0,"alloy":"steel","not_before":29993760}],"next_order":2,"next_build":2}`
+  expect json.try_decode<Plan>(`{"crew":[` + "{kim},{kim},{kim}],{rest}") == half_placed()
+}

@@ -2,11 +2,11 @@
 import ./clock { Minute }
 import ./forecast { Booking }
 import ./orders { BuildId }
-import ./plan { Build, Plan, Refusal, Report }
+import ./plan { Build, Plan, Refusal, Report, Scrap }
 import ./schedule { Job }
 
 // What was entered, before any of it is checked.
-pub data Account { load: Job, stop: Minute }
+pub data Account { load: Job, stop: Minute, scrap: Scrap = Map() }
 
 // This checks all that doesn't depend on the calendar.
 pub fn report_of(plan: Plan, id: BuildId, account: Account, now: Minute) -> Report fails Refusal {

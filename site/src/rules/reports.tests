@@ -1,7 +1,10 @@
 import json
-import ./changes { Change, Copies, Slot, apply, drop_stale_settings, two_on_monday }
-import ./fixtures { at, monday, plain_printer }
-import ./forecast { bookings_of }
+import ./changes {
+  Change, Copies, Few, Slot, Step, apply, drop_stale_settings, short_staffed, two_on_monday,
+}
+import ./crew { PersonId }
+import ./fixtures { at, details, friday_build, monday, part, plain_printer }
+import ./forecast { Forecast, bookings_of }
 import ./past { apply_as_agreed }
 import ./plan_file
 import ./printing { Printer }
@@ -81,4 +84,138 @@ test "a file with an impossible report isn't opened" {
     ("{at(2, 9)}", "{at(1, 15)}"),
   )
   expect saved.contains(good) and plan_file.parse(saved.replace(good, bad)) is none
+}
+
+// Build 1 has six copies, and comes out on Monday, which is three days late for them.
+fn scrap(count: Int) -> Change {
+  account = Account { load: Job { person: 0, start: at(4, 8) }, stop: at(4, 16) }
+  :report(1, Account { ..account, scrap: Map.of([1], order => (order, count)) })
+}
+
+test "scrap waits again, and keeps its room on the plate" {
+  plan = apply(friday_build(6), scrap(2), at(4, 9)).plan
+  expect (plan.order(1).waiting, plan.order(1).good_in(1), plan.free_area(plan.build(1)))
+    == (6, 4, 40)
+  expect apply(plan, :withdraw_report(1), at(4, 9)).plan.orders == friday_build(6).orders
+  expect apply(plan, scrap(each(-1, 7, Int.min_value())), at(4, 9)) fails :scrap_out_of_range(
+    "Widget",
+    6,
+  )
+}
+
+test "a build with only scrap stays, and makes nothing late or ready" {
+  count = each(5, 6)
+  plan = apply(friday_build(6), scrap(count), at(4, 9)).plan
+  outlook = Forecast(plan, at(4, 9))
+  [booking] = outlook.bookings else panic("the build has gone")
+  expect booking.has_failed(plan) == (count == 6) and booking.is_late(plan) == (count == 5)
+  expect outlook.delivery(1).is_late() == (count == 5)
+  expect (outlook.delivery(1).ready is none) == (count == 6)
+}
+
+test "scrap can only be lowered by as many copies as are waiting" {
+  var plan = apply(friday_build(6), scrap(6), at(4, 9)).plan
+  plan = apply(plan, :edit_order(1, details(part(20, 12.0)), 2), at(4, 9)).plan
+  expect apply(plan, scrap(4), at(4, 9)).plan.order(1).waiting == 0
+  expect apply(plan, scrap(3), at(4, 9)) fails :too_few_waiting("Widget", 3, 2)
+  expect apply(plan, :withdraw_report(1), at(4, 9)) fails :too_few_waiting("Widget", 6, 2)
+}
+
+test "a failed build's order asks before it's changed, and takes the build with it" {
+  plan = apply(friday_build(6), scrap(6), at(4, 9)).plan
+  change: Change = each(:remove_order(1), :edit_order(1, details(part(40, 12.0)), 10))
+  expect apply_as_agreed(plan, change, at(4, 9), []) fails :alters_past([1])
+  expect apply(plan, :remove_order(1), at(4, 9)).plan.builds == []
+  expect apply(
+    plan,
+    :edit_order(1, details(part(20, 12.0, alloy: :inconel)), 10),
+    at(4, 9),
+  ) fails :other_alloy(:steel)
+}
+
+test "a saved plan whose scrap doesn't add up isn't read" {
+  saved = json.encode(apply(friday_build(6), scrap(2), at(4, 9)).plan)
+  (good, bad) = each((`[[1,2]]`, `[[1,3]]`), (`[[1,2]]`, `[[2,2]]`), (`"report":`, `"other":`))
+  expect saved.contains(good) and json.try_decode<Plan>(saved.replace(good, bad)) is none
+}
+
+type Event =
+  | step(Step)
+  | tell(build: Few, person: PersonId, later_by: i8, hours: Few, scrapped: Few)
+  | confirm(build: Few)
+  | withdraw(build: Few)
+
+fn Event.change(self, plan: Plan) -> Change? {
+  match self {
+    :step(step) => step.change()
+    :tell(build, person, later_by, hours, scrapped) => {
+      booking = try bookings_of(plan).first_where(it => it.id == build)
+      start = plan.crew[person].next_start(booking.run.load.start + later_by)
+      bad = Map.of(booking.lots, lot => (lot.order, scrapped - 1))
+      :report(build, Account {
+        load: Job { person, start },
+        stop: start + 100 * hours * hours,
+        scrap: bad,
+      })
+    }
+    :confirm(build) => {
+      run = (try bookings_of(plan).first_where(it => it.id == build)).run
+      :report(build, Account { load: run.load, stop: run.finish })
+    }
+    :withdraw(build) => :withdraw_report(build)
+  }
+}
+
+test "whatever else happens, reports stand, copies add up and the plan can be read back" (
+  events: List<(Event, u8)>,
+) {
+  var plan = short_staffed(), now = at(0, each(6, 30))
+  for (event, minutes) in events {
+    now += minutes
+    change = event.change(plan) else continue
+    before = bookings_of(plan)
+    plan = (apply(plan, change, now) catch refusal {
+      // Nothing that's still to come can upset a loading that has begun.
+      expect not (event is :step(:fill(_, _, _) | :open(_, _, _)) and refusal is :upsets_report(_))
+      continue
+    }).plan
+
+    after = bookings_of(plan)
+    for was in before.filter(it => it.build.report is not none and it.id != change.reports_on()) {
+      kept = after.first_where(it => it.id == was.id) else {
+        expect was.lots.all(lot => not plan.orders.has(lot.order))
+        continue
+      }
+
+      expect (kept.run.load, kept.run.finish, kept.cost) == (was.run.load, was.run.finish, was.cost)
+    }
+
+    if event is :confirm(_) {
+      expect after.map(it => (it.run, it.cost)) == before.map(it => (it.run, it.cost))
+    }
+
+    for id, order in plan.orders {
+      expect order.waiting + after.sum(it => order.good_in(it.id)) == order.quantity
+    }
+
+    paid = Forecast(plan, now).order_costs(plan).values().sum(cost => cost.units)
+    expect paid == after.sum(it => it.cost.units)
+    expect plan_file.parse(json.encode(plan)) == plan
+  }
+}
+
+test "a build that has been loaded can always be reported just as the calendar has it" (
+  events: List<(Event, u8)>,
+) {
+  var plan = short_staffed(), now = at(0, each(6, 30))
+  for (event, minutes) in events {
+    now += minutes
+    plan = (apply(plan, event.change(plan) else continue, now) catch _ { continue }).plan
+  }
+
+  for booking in bookings_of(plan).filter(it => it.has_started(now)) {
+    bad = Map.of(booking.lots, lot => (lot.order, plan.order(lot.order).scrap_in(booking.id)))
+    account = Account { load: booking.run.load, stop: booking.run.finish, scrap: bad }
+    expect apply_as_agreed(plan, :report(booking.id, account), now, []) succeeds
+  }
 }

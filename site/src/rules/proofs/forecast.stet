@@ -30,15 +30,17 @@ proof fn each_copy_once(plan: Plan, bookings: [Booking], id: OrderId) {
   require plan.orders.has(id)
   require every build in plan.builds { bookings.count(booking => booking.id == build.id) == 1 }
   require every booking in bookings { plan.are_lots_of(booking.id, booking.lots) }
-  claim bookings.sum(booking => copies_among(booking.lots, id)) + plan.orders[id].waiting
+  claim bookings.sum(booking => good_copies(booking, id, plan.orders[id])) + plan.orders[id].waiting
     == plan.orders[id].quantity
 
-  placed = plan.orders[id].placed
+  (placed, scrapped) = (plan.orders[id].placed, plan.orders[id].scrapped)
   sum_by_build(bookings, placed, placed.size)
+  sum_by_build(bookings, scrapped, scrapped.size)
   sum_same(
     bookings,
-    booking => copies_among(booking.lots, id),
-    booking => among_first(placed, placed.size, booking.id),
+    booking => good_copies(booking, id, plan.orders[id]),
+    booking => among_first(placed, placed.size, booking.id)
+      - among_first(scrapped, scrapped.size, booking.id),
   )
 }
 
