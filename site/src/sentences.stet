@@ -24,7 +24,8 @@ pub fn explain(refusal: Refusal) -> Text {
     :scrap_out_of_range(part, most) => "The scrap of {part} has to be from 0 to {most}."
     :too_few_waiting(part, needed, waiting) =>
       "That takes {words.copies(needed)} of {part} back from waiting, which has {waiting}."
-    :reported(build) => "Build {build} has been reported, so it stays as it is, with all its copies."
+    :reported(build) =>
+      "Build {build} has been reported, so it stays as it is, with all its copies."
     :upsets_report(build) => "Build {build} couldn't then have been loaded as its report says."
   }
 }

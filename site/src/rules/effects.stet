@@ -42,11 +42,11 @@ fn total_cost(outlook: Forecast) -> Dollars {
   Dollars.units(outlook.bookings.sum(it => it.cost.units))
 }
 
-// The orders that are late in one forecast and not in the other.
+// The orders that are late in one forecast and not in the other. One that's done late is still
+// late.
 fn late_only_in(one: Forecast, other: Forecast, outcome: Outcome) -> List<Order> {
-  also_late = Set.of(other.late_orders())
   one.late_orders()
-    .filter(id => not also_late.has(id))
+    .filter(id => not (other.deliveries.get(id)?.is_late() else false))
     .filter_map(id => outcome.plan.orders.get(id))
 }
 

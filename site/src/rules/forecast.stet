@@ -24,6 +24,10 @@ pub fn Booking.area(self) -> Int { @lots.sum(lot => lot.area()) }
 
 pub fn Booking.has_started(self, now: Minute) -> Bool { @run.load.start < now }
 
+fn Booking.is_done(self, now: Minute) -> Bool {
+  @build.report is not none and @run.unload.end() <= now
+}
+
 // Everything on its plate is scrap.
 pub fn Booking.has_failed(self, plan: Plan) -> Bool {
   @build.report is not none and @lots.all(lot => plan.orders[lot.order].good_in(@id) == 0)
@@ -165,7 +169,7 @@ fn book(plan: Plan, queue: [Build], runs: [Run]) -> List<Booking> {
 
 // `ready` is when the last of an order's good copies will have been unloaded, and `best_case` is
 // the soonest that one of its waiting copies could be. Each is none if it has no such copies.
-pub data Delivery { ready: Minute?, best_case: Minute?, days_late: Int }
+pub data Delivery { ready: Minute?, best_case: Minute?, days_late: Int, is_done: Bool = false }
 
 pub fn Delivery.is_late(self) -> Bool { @days_late > 0 }
 
@@ -205,6 +209,7 @@ pub fn Forecast.new(plan: Plan, now: Minute) -> Forecast {
   }
 
   prove every build in plan.builds { unloaded.has(build.id) }
+  finished = Set.of(bookings.filter(it => it.is_done(now)).map(it => it.id))
   var deliveries = Map<OrderId, Delivery>()
   for id, order in plan.orders {
     invariant every done, _ in deliveries { plan.orders.has(done) }
@@ -222,7 +227,14 @@ pub fn Forecast.new(plan: Plan, now: Minute) -> Forecast {
       none
     }
 
-    deliveries[id] = Delivery { ready, best_case: best, days_late: days_late(order, ready, best) }
+    is_done = order.waiting == 0
+      and order.placed.all((build, _) => order.good_in(build) == 0 or finished.has(build))
+    deliveries[id] = Delivery {
+      ready,
+      best_case: best,
+      days_late: days_late(order, ready, best),
+      is_done,
+    }
   }
 
   Forecast { bookings, deliveries }
@@ -245,6 +257,14 @@ spec fn foretells(
   has_its_best_case
     and is_last_unloading(delivery.ready, order, bookings)
     and delivery.days_late == days_overdue(order, delivery.ready, delivery.best_case)
+    and delivery.is_done == is_delivered(order, bookings, now)
+}
+
+// No copies wait, and every build with good copies of it is reported and has been unloaded.
+spec fn is_delivered(order: Order, bookings: [Booking], now: Minute) -> Bool {
+  order.waiting == 0 and every it in bookings {
+    if has_good_copies(order, it.id) { it.build.report is not none and unloaded_at(it) <= now }
+  }
 }
 
 spec fn is_last_unloading(ready: Minute?, order: Order, bookings: [Booking]) -> Bool {
@@ -317,10 +337,13 @@ pub fn Forecast.delivery(self, id: OrderId) -> Delivery {
   @deliveries.get(id) else panic("the forecast is of another plan")
 }
 
+// An order that's done no longer counts, however late it was.
 pub fn Forecast.late_orders(self) -> List<OrderId> {
-  claim every id, delivery in @deliveries { result.has(id) == (delivery.days_late > 0) }
+  claim every id, delivery in @deliveries {
+    result.has(id) == (delivery.days_late > 0 and not delivery.is_done)
+  }
 
-  @deliveries.keys().filter(id => @delivery(id).is_late())
+  @deliveries.keys().filter(id => @delivery(id).is_late() and not @delivery(id).is_done)
 }
 
 // Whether this build comes out of its printer too late with good copies of an order.

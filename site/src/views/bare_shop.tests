@@ -1,11 +1,16 @@
 // The example's people and printers, for a test that brings its own orders and builds. Days count
 // from Monday 1 March, on which the page opens at 09:00.
 import test_tabs { BrowserTab, css }
+import ../rules/changes { apply }
+import ../rules/clock { Minute }
 import ../rules/fixtures { at, details, monday, part }
-import ../rules/orders { OrderId }
+import ../rules/forecast { bookings_of }
+import ../rules/orders { BuildId, OrderId }
 import ../rules/plan { Plan, PrinterId }
 import ../rules/printing { Part, Printer, Quantity }
+import ../rules/reports { Account }
 import ../rules/sample
+import ../rules/schedule { Job }
 import ./small_shop { today }
 
 pub const castor = 0
@@ -47,6 +52,13 @@ pub fn reopened_at_old_rate() -> Plan {
   plan.set_printer(castor, Printer { ..plan.printers[castor], hourly_rate: 100 }, [1])
   plan.crew[0].toggle(monday + today)
   plan
+}
+
+// Reports that Ana loaded a build when the calendar says, with this many of order 1 as scrap.
+pub fn add_report(edit plan: Plan, build: BuildId, stop: Minute, scrap: Int = 0) {
+  start = bookings_of(plan).first_where(it => it.id == build)?.run.load.start else panic("no build")
+  account = Account { load: Job { person: 0, start }, stop, scrap: Map.of([1], id => (id, scrap)) }
+  plan = apply(plan, :report(build, account), at(today, 9)).plan
 }
 
 pub fn statuses(tab: BrowserTab) -> List<Text> {

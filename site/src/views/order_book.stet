@@ -19,6 +19,7 @@ table Status | label: Str | tone: Literal {
   late       | "Late"     | "danger"
   waiting    | "Waiting"  | "warning"
   on_time    | "On time"  | "success"
+  done       | "Done"     | ""
 }
 
 data Entry {
@@ -37,6 +38,12 @@ data Entry {
 
 Entry is fields.Fields
 
+fn Entry.verdict(self) -> Text {
+  if @days_late == 0 { return @status.label }
+  late = "{@days_late.with_noun("day", "days")} late"
+  if @status == :done { "Done, {late}" } else { late }
+}
+
 fn entries_of(plan: Plan, outlook: Forecast) -> List<Entry> {
   order_costs = outlook.order_costs(plan)
   plan.orders.keys().sorted().map(id => {
@@ -50,7 +57,9 @@ fn entries_of(plan: Plan, outlook: Forecast) -> List<Entry> {
       quantity: order.quantity,
       due: order.details.due,
       ready: if order.waiting == 0 { delivery.ready } else { none },
-      status: if delivery.is_late() {
+      status: if delivery.is_done {
+        :done
+      } else if delivery.is_late() {
         :late
       } else if order.waiting > 0 {
         :waiting
@@ -98,13 +107,7 @@ pub view OrderBook(on.show_build: BuildId) {
           "places" => <Places order={order} on.show_build={on.show_build(value)}/>
           "due" => <span title="{entry.due}">{words.date(entry.due.day_number(), desk.today)}</span>
           "ready" => if entry.ready is some(minute) { "{words.moment(minute, desk.today)}" }
-          "status" => <span class="badge {entry.status.tone}">
-            if entry.status == :late {
-              "{entry.days_late.with_noun("day", "days")} late"
-            } else {
-              "{entry.status.label}"
-            }
-          </span>
+          "status" => <span class="badge {entry.status.tone}">{entry.verdict()}</span>
           "cost" => if entry.cost is some(cost) { "{words.dollars_and_cents(cost)}" }
           "actions" => <Actions entry={entry} on.edit={@editing = entry.id}/>
           else => "{@table.cell_text(entry, field)}"
@@ -120,9 +123,16 @@ pub view OrderBook(on.show_build: BuildId) {
 view Places(order: Order, on.show_build: BuildId) {
   <span class="places">
     for build in order.placed.keys().sorted() {
-      <button class="link" on.click={on.show_build(build)}>
-        "{order.copies_in(:build(build))} in build {build}"
-      </button>
+      if order.good_in(build) > 0 {
+        <button class="link" on.click={on.show_build(build)}>
+          "{order.good_in(build)} in build {build}"
+        </button>
+      }
+      if order.scrap_in(build) > 0 {
+        <button class="link" on.click={on.show_build(build)}>
+          "{order.scrap_in(build)} scrapped in build {build}"
+        </button>
+      }
     }
     if order.waiting > 0 { <span class="muted">"{order.waiting} waiting"</span> }
   </span>

@@ -1,5 +1,9 @@
 import test_tabs { BrowserTab, css, open_tab, role }
-import ./small_shop { open_small_shop }
+import ../rules/fixtures { at, part }
+import ./bare_shop {
+  add_build, add_order, add_report, bare_shop, blocks_on_castor, castor, pollux, statuses,
+}
+import ./small_shop { open_shop, open_small_shop, today }
 
 with test_tabs
 
@@ -74,4 +78,45 @@ test "every order has its own row, and a split one is ready with its last build"
     "Strut | Corvus | Titanium | 2 | 2 in build 3 | Thu 11 Mar | Wed 10 Mar, 12:00 | On time | $2,640.00",
   ]
   expect tab.texts(css("tbody .badge.success")) == ["On time"]
+}
+
+test "orders that are done sort last, and don't count as late" {
+  var plan = bare_shop()
+  for (name, printer, day, due_in) in [
+    ("A", castor, -14, -15),
+    ("B", castor, -7, -3),
+    ("C", pollux, -5, -6),
+    ("D", pollux, 1, 9),
+  ] {
+    order = add_order(edit plan, name, part(60, 12.0), 1, due_in: due_in)
+    add_build(edit plan, printer, day, [order])
+  }
+
+  add_report(edit plan, 1, at(today - 13, 6))
+  add_report(edit plan, 2, at(today - 7, 12))
+  tab = open_shop(plan)
+  expect statuses(tab) == ["1 day late", "On time", "Done, 2 days late", "Done"]
+  expect tab.texts(css(".figure-late dd")) == ["1", "C"]
+}
+
+test "scrap is listed, and its order is done once the reprint is reported" {
+  var plan = blocks_on_castor(3, -7)
+  add_report(edit plan, 1, at(today - 6, 11), scrap: 1)
+  add_build(edit plan, pollux, -5, [1])
+  is_reported = each(false, true)
+  if is_reported { add_report(edit plan, 2, at(today - 5, 12)) }
+  tab = open_shop(plan)
+  expect statuses(tab) == [if is_reported { "Done" } else { "On time" }]
+  expect tab.texts(css(".places > *")) == ["2 in build 1", "1 scrapped in build 1", "1 in build 2"]
+  tab.click("1 scrapped in build 1")
+  expect tab.is_visible("Build 1 on Castor")
+}
+
+test "an order doesn't wait for its failed build to be unloaded" {
+  var plan = blocks_on_castor(1, -7)
+  add_report(edit plan, 1, at(today + 30, 11), scrap: 1)
+  add_build(edit plan, pollux, -5, [1])
+  add_report(edit plan, 2, at(today - 5, 12))
+  tab = open_shop(plan)
+  expect statuses(tab) == ["Done"] and tab.is_visible("Wed 24 Feb, 13:00")
 }
