@@ -45,6 +45,15 @@ pub fn blocks_on_castor(copies: Quantity, day: Int) -> Plan {
   plan
 }
 
+// Build 1 was loaded last Monday, with two copies each of A and B, which were due the next day.
+pub fn delivered_pairs() -> Plan {
+  var plan = bare_shop()
+  a = add_order(edit plan, "A", part(60, 60.0, footprint: 50), 2, due_in: -6)
+  b = add_order(edit plan, "B", part(100, 60.0, footprint: 50), 2, due_in: -6)
+  add_build(edit plan, castor, -7, [a, b])
+  plan
+}
+
 // An earlier version of the page could save this. Build 1 is to be loaded at 09:00 and takes 30
 // hours, and it still has the $60 rate of a printer that now costs $100.
 pub fn reopened_at_old_rate() -> Plan {

@@ -52,5 +52,6 @@ figcaption strong { color: var(--foreground); }
 .timeline li::after { top: .6rem; bottom: -.6rem; left: 4px; border-left: 2px solid var(--alloy); }
 .timeline li.blocked::after { border-left: 2px dotted #eda226; }
 
+.timeline .estimate { color: var(--foreground); }
 .timeline .verdict { color: var(--good); font-weight: 600; }
 .timeline .blocked .verdict { color: var(--wasted); }

@@ -38,12 +38,20 @@ pub view Inspector() {
 }
 
 view Heading(booking: Booking) {
+  live is_reported = booking.build.report is not none
+
   <header>
     <h2>"Build {booking.id} on {desk.plan.printers[booking.build.printer].name}"</h2>
     <span class="alloy">"{booking.build.alloy.label} {booking.build.alloy.grade}"</span>
-    if booking.has_started(desk.now) { <span class="badge">"Already loaded"</span> }
+    if booking.has_failed(desk.plan) {
+      <span class="badge danger">"Failed"</span>
+    } else if @is_reported {
+      <span class="badge">"Reported"</span>
+    } else if booking.has_started(desk.now) {
+      <span class="badge">"Already loaded"</span>
+    }
     <div class="actions">
-      <menus.Popover class="ghost small" popup_label="Move this build">
+      <menus.Popover class="ghost small" popup_label="Move this build" disabled={@is_reported}>
         view label() { <Icon name={icons.calendar}/>"Move" }
         <MoveForm booking={booking} key={booking.id}/>
       </menus.Popover>
@@ -52,6 +60,7 @@ view Heading(booking: Booking) {
         key={booking.id}
         class="ghost small"
         data-tip="Its parts go back to wait"
+        disabled={@is_reported}
         on.click={desk.make(:remove_build(booking.id))}
       >
         <Icon name={icons.trash}/>"Remove"
@@ -96,7 +105,10 @@ view Timeline(booking: Booking) {
       <p>{words.moment(@run.load.start, desk.today)}</p>
     </li>
     <li>
-      <strong>"It prints for {words.length(@estimate.minutes())}"</strong>
+      <strong>"It prints for {words.length(@run.print_minutes())}"</strong>
+      if booking.build.report is not none {
+        <p class="estimate">"The estimate was {words.length(@estimate.minutes())}"</p>
+      }
       <p>
         "{words.length(@layer_minutes)} for {@estimate.layers.with_commas()} layers, to {@tallest} mm"
       </p>

@@ -1,5 +1,7 @@
 import test_tabs { css, open_tab, wait }
-import ./small_shop { open_shop, open_small_shop, queue_of_heights }
+import ../rules/fixtures { at }
+import ./bare_shop { add_report, delivered_pairs }
+import ./small_shop { open_shop, open_small_shop, queue_of_heights, today }
 
 with test_tabs
 
@@ -149,4 +151,20 @@ test "moving a build to the day that it's on doesn't put off the day before's" {
   tab.click("Move build")
   tab.press_in("Build 2", "enter")
   expect tab.is_visible("Tue 2 Mar, 14:31")
+}
+
+test "a reported build shows its real time, its estimate and its scrap, and no saving" {
+  var plan = delivered_pairs()
+  expect open_shop(plan).count(css(".saving")) == 1
+  add_report(edit plan, 1, at(today - 5, 11), scrap: 2)
+  tab = open_shop(plan)
+  expect tab.texts(css(".inspector header .badge")) == ["Reported"]
+  expect tab.is_visible("It prints for 52 h") and tab.is_visible("The estimate was 25 h")
+  expect tab.name_of(css(".plate")) == "The plate, with 4 copies, 2 scrapped"
+  expect tab.count(css(".piece.scrap")) == 2
+  expect tab.texts(css("figcaption")) == ["34% full · 200 of 576 cm²"]
+  expect tab.texts(css(".shares tbody tr"))
+    == ["A 2 scrapped 2 $750.00 $1,500.00", "B Late 2 $870.00 $1,740.00"]
+  expect tab.count(css(".saving")) == 0
+  for button in ["Move", "Remove", "Take out one B", "Add one A"] { expect tab.is_disabled(button) }
 }

@@ -81,10 +81,28 @@
 
 .late :global(svg) { fill: currentColor; }
 
+.block.failed { background: repeating-linear-gradient(135deg, #667085 0 4px, #545d6e 4px 8px); }
+
+.mark {
+  position: absolute;
+  top: calc(100% + 4px);
+  left: 0;
+  display: flex;
+  align-items: center;
+  gap: .15rem;
+  font-size: .68rem;
+  font-weight: 600;
+  line-height: 1;
+  white-space: nowrap;
+  pointer-events: none;
+}
+
+.mark.danger { color: var(--late); }
+
 /* This shows how much of the plate is taken. */
 .fill { position: absolute; bottom: 0; left: 0; height: 4px; background: #ffffff8c; }
 
-@container (max-width: 82px) { .cost, .wait span { display: none; } }
+@container (max-width: 82px) { .cost, .caption, .wait span { display: none; } }
 @container (max-width: 52px) { .word, .detail { display: none; } .late { top: auto; bottom: 4px; } }
 
 @media (prefers-reduced-motion: no-preference) {

@@ -41,6 +41,7 @@ pub view Stretch(from: Minute, to: Minute, children: view(), ...div) {
 view Block(booking: Booking) {
   live run = booking.run
   live is_late = booking.is_late(desk.plan)
+  live has_failed = booking.has_failed(desk.plan)
 
   <div
     id="build-{booking.id}"
@@ -59,6 +60,7 @@ view Block(booking: Booking) {
     <Stretch class="run" from={@run.load.start} to={@run.finish}>
       <button
         class="block plain"
+        class.failed={@has_failed}
         aria-label="Build {booking.id}"
         aria-pressed={desk.open_booking?.id == booking.id}
         on.click={desk.open(booking.id)}
@@ -72,7 +74,7 @@ view Block(booking: Booking) {
         </strong>
         <span class="detail">{booking.build.alloy.label}</span>
         <span class="detail">
-          {words.hours(booking.estimate.minutes())}
+          {words.hours(@run.print_minutes())}
           <span class="cost">" · {words.dollars(booking.cost)}"</span>
         </span>
         <span
@@ -80,6 +82,14 @@ view Block(booking: Booking) {
           style.width="{booking.area() * 100 / desk.plan.printers[booking.build.printer].usable_area}%"
         ></span>
       </button>
+      // This hangs below the block, since a build that crashed may be too narrow for any words.
+      if @has_failed {
+        <span class="mark danger">"Failed"</span>
+      } else if booking.build.report is not none {
+        <span class="mark" role="img" aria-label="Reported">
+          <Icon name={icons.clipboard_check}/><span class="caption">"Reported"</span>
+        </span>
+      }
     </Stretch>
   </div>
 }

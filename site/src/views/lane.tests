@@ -1,5 +1,7 @@
 import test_tabs { css }
-import ./small_shop { open_small_shop, style_of }
+import ../rules/fixtures { at }
+import ./bare_shop { add_report, blocks_on_castor }
+import ./small_shop { open_shop, open_small_shop, style_of, today }
 
 with test_tabs
 
@@ -31,4 +33,21 @@ test "a wait is drawn from the finish to the unloading, and cut at the week's ed
   tab.click("Next week")
   expect style_of(tab, "#build-1 .wait").contains("left: 0%; width: 4.762%")
   expect style_of(tab, "#build-1 .unload").contains("left: 4.762%; width: 0.595%")
+}
+
+test "a reported build is marked, and has its real length and cost" {
+  var plan = blocks_on_castor(3, 0)
+  expect open_shop(plan).count(css(".mark")) == 0
+  add_report(edit plan, 1, at(today + 1, 17), scrap: 2)
+  tab = open_shop(plan)
+  expect tab.name_of(css("#build-1 .mark")) == "Reported"
+  expect tab.texts(css("#build-1 .detail")) == ["Steel", "34 h · $2,160"]
+}
+
+test "a failed build says so, however short it was" {
+  var plan = blocks_on_castor(3, 0)
+  add_report(edit plan, 1, at(today, 7, minute: 1), scrap: 3)
+  tab = open_shop(plan)
+  expect tab.texts(css("#build-1 .mark")) == ["Failed"]
+  expect tab.bounding_box(css(".mark")).width > 25.0
 }

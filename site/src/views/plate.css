@@ -16,3 +16,12 @@ polygon {
 }
 
 .footprint polygon { fill-opacity: .3; }
+
+/* Scrap is a gray ghost with a broken red outline, so it doesn't rest on color alone. */
+.scrap polygon {
+  --saturation: 0%;
+  fill-opacity: .45;
+  stroke: var(--late);
+  stroke-width: 1px;
+  stroke-dasharray: 3 2;
+}

@@ -14,20 +14,23 @@ const plate_thickness = 1.4
 // How far round the color wheel a lot's hue is from its alloy's.
 pub fn tint(lot_index: Int) -> Int { lot_index * 67 }
 
-type Piece { shape: Shape, footprint: Int, height: F64, tint: Int }
+type Piece { shape: Shape, footprint: Int, height: F64, tint: Int, is_scrap: Bool = false }
 
 // The tallest go at the back, where they hide nothing.
 fn pieces_of(plan: Plan, booking: Booking) -> List<Piece> {
   var pieces = List<Piece>()
   for at, lot in booking.lots {
-    shape = plan.orders[lot.order].details.shape
+    order = plan.orders[lot.order]
     height = F64(lot.part.height) / 10.0
-    pieces.grow_by(lot.copies, Piece {
-      shape,
+    good = Piece {
+      shape: order.details.shape,
       footprint: lot.part.footprint,
       height,
       tint: tint(at),
-    })
+    }
+
+    pieces.grow_by(order.good_in(booking.id), good)
+    pieces.grow_by(order.scrap_in(booking.id), Piece { ..good, is_scrap: true })
   }
 
   pieces.sorted_by(piece => -piece.height)
@@ -41,16 +44,18 @@ pub view Plate(plan: Plan, booking: Booking) {
   live headroom = max(@pieces.first()?.height else 0.0, @side * 0.25) + 1.0
   live half_width = (@side + 2.5) * across
   live slab = Tile { x: -1.0, y: -1.0, width: @side + 2.0, depth: @side + 2.0 }
+  live scrap = @pieces.count(piece => piece.is_scrap)
+  live of_which = if @scrap > 0 { ", {@scrap} scrapped" } else { "" }
 
   <svg
     class="plate"
     viewBox="{-@half_width} {-@headroom} {2.0 * @half_width} {@headroom + 2.0 * (@side + 1.5) * down + plate_thickness}"
     role="img"
-    aria-label="The plate, with {words.copies(@pieces.size)}"
+    aria-label="The plate, with {words.copies(@pieces.size)}{@of_which}"
   >
     <g class="slab"><Faces faces={solids.cuboid(@slab, -plate_thickness, 0.0)}/></g>
     for at, piece in @pieces key at {
-      <g class="footprint" style.--tint={piece.tint}>
+      <g class="footprint" class.scrap={piece.is_scrap} style.--tint={piece.tint}>
         <Faces faces={[solids.flat(@places[at], 0.0, 66)]}/>
       </g>
     }
@@ -60,7 +65,9 @@ pub view Plate(plan: Plan, booking: Booking) {
       } else {
         solids.solid(piece.shape, @places[at], piece.height)
       }
-      <g class="piece" style.--tint={piece.tint}><Faces faces={faces}/></g>
+      <g class="piece" class.scrap={piece.is_scrap} style.--tint={piece.tint}>
+        <Faces faces={faces}/>
+      </g>
     }
   </svg>
 }

@@ -17,6 +17,7 @@ data Share {
   name: Text,
   tint: Int,
   copies: Int,
+  scrap: Int,
   waiting: Int,
   is_late: Bool,
   each: Dollars,
@@ -35,6 +36,7 @@ fn shares_of(plan: Plan, booking: Booking) -> List<Share> {
       name: order.details.name,
       tint: tint(at),
       copies: lot.copies,
+      scrap: order.scrap_in(booking.id),
       waiting: order.waiting,
       is_late: booking.is_late_for(order),
       each: totals[at].div(lot.copies, :half_up),
@@ -71,7 +73,11 @@ pub view Shares(booking: Booking) {
         }
       }
     </data_table.Table>
-    if @saving > 0.00 {
+    if booking.build.report is not none {
+      <small>
+        "The real cost is shared in the estimate's proportions, and scrap pays like good copies. While it's reported, this build can't be moved or removed, and keeps its copies."
+      </small>
+    } else if @saving > 0.00 {
       <p class="saving">
         "Sharing this plate saves {words.dollars(@saving)} over separate builds."
       </p>
@@ -95,10 +101,13 @@ view PartName(share: Share, booking: Booking) {
     <i style.--tint={share.tint}></i>
     {share.name}
     if share.is_late { <span class="badge danger">"Late"</span> }
+    if share.scrap > 0 { <span class="badge warning">"{share.scrap} scrapped"</span> }
   </span>
 }
 
 view Stepper(share: Share, booking: Booking) {
+  live is_reported = booking.build.report is not none
+
   fn take_one_out() {
     desk.make(
       :move_copies(Copies { order: share.order, from: :build(booking.id), count: 1 }, :waiting)
@@ -112,14 +121,19 @@ view Stepper(share: Share, booking: Booking) {
   }
 
   <span class="stepper">
-    <button class="icon small" aria-label="Take out one {share.name}" on.click={take_one_out()}>
+    <button
+      class="icon small"
+      aria-label="Take out one {share.name}"
+      disabled={@is_reported}
+      on.click={take_one_out()}
+    >
       <Icon name={icons.minus}/>
     </button>
     <span>"{share.copies}"</span>
     <button
       class="icon small"
       aria-label="Add one {share.name}"
-      disabled={share.waiting == 0 or booking.has_started(desk.now)}
+      disabled={share.waiting == 0 or booking.has_started(desk.now) or @is_reported}
       on.click={add_one()}
     >
       <Icon name={icons.plus}/>
