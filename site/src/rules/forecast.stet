@@ -333,6 +333,12 @@ pub fn Forecast.queue(self, printer: PrinterId) -> List<Booking> {
   @bookings.filter(booking => booking.build.printer == printer)
 }
 
+// A printer's next build may have been loaded early.
+pub fn Forecast.can_report(self, booking: Booking, now: Minute) -> Bool {
+  next = @queue(booking.build.printer).first_where(it => not it.has_started(now))?.id
+  booking.has_started(now) or booking.id == next or booking.build.report is not none
+}
+
 pub fn Forecast.delivery(self, id: OrderId) -> Delivery {
   @deliveries.get(id) else panic("the forecast is of another plan")
 }

@@ -45,6 +45,21 @@ pub fn blocks_on_castor(copies: Quantity, day: Int) -> Plan {
   plan
 }
 
+// Adds an order of steel blocks, in a build of its own.
+pub fn add_blocks(edit plan: Plan, name: Str, copies: Quantity, printer: PrinterId, day: Int, due_in: Int = 9) {
+  blocks = add_order(edit plan, name, part(60, 100.0, footprint: 50), copies, due_in: due_in)
+  add_build(edit plan, printer, day, [blocks])
+}
+
+// Ana loaded build 1 at 06:00, and it's to finish at 11:00 on Tuesday, when A is due. Build 2 is
+// behind it.
+pub fn running_plan() -> Plan {
+  var plan = bare_shop()
+  add_blocks(edit plan, "A", 3, castor, 0, due_in: 1)
+  add_blocks(edit plan, "B", 1, castor, 0)
+  plan
+}
+
 // Build 1 was loaded last Monday, with two copies each of A and B, which were due the next day.
 pub fn delivered_pairs() -> Plan {
   var plan = bare_shop()

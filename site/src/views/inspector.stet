@@ -6,17 +6,22 @@ import ../desk
 import ../rules/changes { slot_on }
 import ../rules/clock { day_of }
 import ../rules/forecast { Booking }
+import ../rules/orders { BuildId }
 import ../rules/plan { PrinterId }
 import ../words
 import ./plate { Plate }
+import ./report_form { ReportForm }
 import ./shares { Shares }
 
 pub view Inspector() {
+  // The form stays with its own build, even if another is opened behind it.
+  var reporting: BuildId? = none
+
   <section class="inspector panel" aria-label="Open build">
     if desk.open_booking is some(booking) {
       usable_area = desk.plan.printers[booking.build.printer].usable_area
       <div class="alloy-{booking.build.alloy.name}">
-        <Heading booking={booking}/>
+        <Heading booking={booking} on.report={@reporting = booking.id}/>
         <div class="body">
           <figure>
             <Plate plan={desk.plan} booking={booking}/>
@@ -34,10 +39,11 @@ pub view Inspector() {
         "There are no builds yet. Drag a waiting part onto a printer's row to start one."
       </p>
     }
+    if @reporting is some(id) { <ReportForm id={id} key={id} on.close={@reporting = none}/> }
   </section>
 }
 
-view Heading(booking: Booking) {
+view Heading(booking: Booking, on.report) {
   live is_reported = booking.build.report is not none
 
   <header>
@@ -51,6 +57,11 @@ view Heading(booking: Booking) {
       <span class="badge">"Already loaded"</span>
     }
     <div class="actions">
+      if desk.outlook.can_report(booking, desk.now) {
+        <button class="ghost small" data-tip="Say how it really went" on.click={on.report()}>
+          <Icon name={icons.clipboard_check}/>"Report"
+        </button>
+      }
       <menus.Popover class="ghost small" popup_label="Move this build" disabled={@is_reported}>
         view label() { <Icon name={icons.calendar}/>"Move" }
         <MoveForm booking={booking} key={booking.id}/>

@@ -56,7 +56,7 @@ fn Draft.caught_up(self, shown: Draft, saved: Draft) -> Draft {
   }
 }
 
-fn newer<T: Equal + Copy>(entered: T, shown: T, saved: T) -> T {
+pub fn newer<T: Equal + Copy>(entered: T, shown: T, saved: T) -> T {
   if entered == shown { saved } else { entered }
 }
 
