@@ -1,0 +1,263 @@
+// Whole stories of reporting, with figures that were worked out by hand. The page opens at 09:00 on
+// Monday 1 March.
+import test_tabs { BrowserTab, css, wait }
+import ../rules/plan { Plan }
+import ./bare_shop {
+  add_blocks, bare_shop, castor, delivered_pairs, pollux, running_plan, statuses,
+}
+import ./report_form { open_report }
+import ./small_shop { open_shop }
+
+with test_tabs
+
+const question = "Change what has already happened?"
+
+fn loaded_at(time: Str) -> (Text, Text) { ("Loading began at", time) }
+
+fn stop_on(date: Str) -> (Text, Text) { ("Printing stops on", date) }
+
+fn stop_at(time: Str) -> (Text, Text) { ("Printing stops at", time) }
+
+fn save_with(tab: BrowserTab, entries: [(Text, Text)]) {
+  for (field, text) in entries { tab.type(field, text) }
+  tab.click("Save report")
+}
+
+fn report(tab: BrowserTab, build: Int, entries: [(Text, Text)]) {
+  open_report(tab, build)
+  save_with(tab, entries)
+}
+
+fn refusal(tab: BrowserTab) -> List<Text> { tab.texts(css("dialog .alert")) }
+
+// A build's loading, printing time, finish, unloading and cost.
+fn story(tab: BrowserTab, build: Int) -> Text {
+  tab.click("Builds")
+  tab.press_in("Build {build}", "enter")
+  steps = tab.texts(css(".timeline strong"))
+  times = tab.texts(css(".timeline li:not(:nth-child(2)) > strong + p"))
+  cost = tab.texts(css(".total strong"))[0]
+  "{steps[0]} {times[0]}. {steps[1]}, to {times[1]}. {steps[3]} {times[2]}. {cost}"
+}
+
+fn order_costs(tab: BrowserTab) -> List<Text> {
+  tab.click("Orders")
+  tab.texts(css(".order-book tbody tr > :nth-child(9)"))
+}
+
+fn late_orders(tab: BrowserTab) -> Text { tab.texts(css(".figure-late .amount"))[0] }
+
+fn asks_about(tab: BrowserTab, build: Int) -> Bool {
+  tab.is_visible(question) and tab.screen().contains("This changes build {build}, which")
+}
+
+test "late and slow" {
+  tab = open_shop(running_plan())
+  report(tab, 1, [loaded_at("07:30"), stop_at("18:30")])
+  expect not tab.is_visible(question) and tab.is_visible("The estimate was 28 h")
+  reported = "Ana loads it Mon 1 Mar, 07:30. It prints for 34 h, to Tue 2 Mar, 18:30. Ana unloads it Wed 3 Mar, 06:00. $2,160.00"
+  expect story(tab, 1) == reported
+  expect story(tab, 2).starts_with("Ana loads it Wed 3 Mar, 07:00.")
+  expect statuses(tab) == ["1 day late", "On time"]
+
+  tab.click("Workshop")
+  tab.type(css("#printer-0 [name=rate]"), "100")
+  tab.click("Save Castor")
+  expect story(tab, 1) == reported
+
+  for button in ["Report", "Withdraw report"] { tab.click(button) }
+  expect story(tab, 1)
+    == "Ana loads it Mon 1 Mar, 07:30. It prints for 28 h, to Tue 2 Mar, 12:30. Ana unloads it Tue 2 Mar, 12:30. $1,800.00"
+  expect statuses(tab) == ["On time", "On time"]
+
+  // A report that comes after the new rate goes by the old one too.
+  report(tab, 1, [stop_at("18:30")])
+  expect story(tab, 1) == reported
+}
+
+test "a crash" {
+  set_time_limit(120s)
+  tab = open_shop(running_plan())
+  open_report(tab, 1)
+  tab.click("All scrap")
+  save_with(tab, [stop_on("2027-03-01"), stop_at("08:00")])
+  crash = "Ana loads it Mon 1 Mar, 06:00. It prints for 1 h, to Mon 1 Mar, 08:00. Ana unloads it Mon 1 Mar, 08:00. $180.00"
+  expect story(tab, 1) == crash and tab.texts(css(".inspector header .badge")) == ["Failed"]
+  expect story(tab, 2).starts_with("Ana loads it Mon 1 Mar, 10:00.")
+  expect statuses(tab) == ["Waiting", "On time"]
+  expect tab.texts(css("tbody tr:first-child .places > *"))
+    == ["3 scrapped in build 1", "3 waiting"]
+
+  tab.click("Builds")
+  tab.point_at(css("#waiting-1"), 8.0, 8.0)
+  tab.pointer_down()
+  tab.point_at(css("#lane-1"), tab.bounding_box(css("#lane-1")).width / 28.0, 30.0)
+  tab.pointer_up()
+  for _ in ["as it is", "after a reload"] {
+    expect story(tab, 3).ends_with("$1,545.00") and story(tab, 1) == crash
+    expect order_costs(tab)[0] == "$1,725.00" and statuses(tab) == ["On time", "On time"]
+
+    report(tab, 1, [("Scrap of A (out of 3)", "2")])
+    expect refusal(tab) == ["That takes 1 copy of A back from waiting, which has 0."]
+    tab.click("Withdraw report")
+    expect refusal(tab) == ["That takes 3 copies of A back from waiting, which has 0."]
+    tab.click("Cancel")
+    tab.reload()
+  }
+}
+
+test "a refusal says why, changes nothing, and keeps what was typed" {
+  tab = open_shop(running_plan())
+  saved = tab.stored(:local, "plan")
+  mistakes: List<(List<(Text, Text)>, Text)> = [
+    ([("Loaded by", "1"), loaded_at("08:00")], "Ben isn't in for the whole hour of that loading."),
+    ([loaded_at("05:59")], "Ana isn't in for the whole hour of that loading."),
+    ([loaded_at("09:00")], "The loading has to have begun before now."),
+    ([stop_on("2027-03-01"), stop_at("07:00")], "Printing has to stop after the hour of loading."),
+    ([("Scrap of A (out of 3)", "4")], "The scrap of A has to be from 0 to 3."),
+  ]
+
+  for (entries, reason) in mistakes {
+    report(tab, 1, entries)
+    expect refusal(tab) == [reason] and tab.stored(:local, "plan") == saved
+    for (field, text) in entries { expect tab.value(field) == text }
+    tab.click("Cancel")
+  }
+
+  expect tab.is_disabled("Undo")
+  report(tab, 1, [stop_on("2027-03-01"), stop_at("07:01")])
+  expect story(tab, 1).ends_with("$121.00")
+}
+
+fn report_one_bad_part(tab: BrowserTab) {
+  report(tab, 1, [stop_on("2027-02-23"), stop_at("11:00"), ("Scrap of B (out of 2)", "1")])
+}
+
+// The build is a week old, so the calendar has to be turned back to it.
+fn open_last_week() -> BrowserTab {
+  tab = open_shop(delivered_pairs())
+  tab.click("Previous week")
+  tab
+}
+
+test "one bad part" {
+  tab = open_last_week()
+  expect order_costs(tab) == ["$750.00", "$870.00"] and statuses(tab) == ["On time", "On time"]
+  report_one_bad_part(tab)
+  expect story(tab, 1).ends_with("$1,800.00")
+  expect order_costs(tab) == ["$966.67", "$833.33"] and statuses(tab) == ["6 days late", "Done"]
+  expect tab.is_visible("1 waiting") and late_orders(tab) == "1"
+
+  report(tab, 1, [stop_on("2027-02-24"), ("Scrap of B (out of 2)", "0")])
+  expect order_costs(tab) == ["$1,500.00", "$1,740.00"]
+  expect statuses(tab) == ["Done, 1 day late", "Done, 1 day late"] and late_orders(tab) == "0"
+}
+
+test "a report stands" {
+  tab = open_last_week()
+  report_one_bad_part(tab)
+  saved = tab.stored(:local, "plan")
+  for button in ["Move", "Remove", "Take out one A", "Take out one B"] {
+    expect tab.is_disabled(button)
+  }
+
+  tab.click("Ana works on Mon 22 Feb")
+  expect tab.has_text(css(".toast"), "Build 1 couldn't then have been loaded as its report says.")
+  expect not tab.is_visible(question) and tab.stored(:local, "plan") == saved
+
+  for button in ["Orders", "Edit B"] { tab.click(button) }
+  tab.type("Height (mm)", "60")
+  tab.click("Save order")
+  expect asks_about(tab, 1)
+  tab.click("Change it")
+  expect order_costs(tab) == ["$900.00", "$900.00"]
+
+  tab.click("Delete B")
+  expect asks_about(tab, 1)
+  tab.click("Change it")
+  expect order_costs(tab) == ["$1,800.00"] and story(tab, 1).contains("to Tue 23 Feb, 11:00.")
+}
+
+test "neither a reported build nor its parts can be dragged" {
+  tab = open_shop(running_plan())
+  report(tab, 1, [])
+  saved = tab.stored(:local, "plan")
+  tab.point_at(css(each("#build-1 .block", "#placed-1")), 8.0, 8.0)
+  tab.pointer_down()
+  tab.point_at(css("#lane-1"), 300.0, 30.0)
+  expect tab.texts(css(".drag-card"))
+    == ["Build 1 has been reported, so it stays as it is, with all its copies."]
+  tab.pointer_up()
+  expect tab.stored(:local, "plan") == saved
+}
+
+// Ana loaded build 1 on Castor on Friday, and it finished on Saturday.
+fn friday_blocks() -> Plan {
+  var plan = bare_shop()
+  add_blocks(edit plan, "A", 2, castor, -3)
+  plan
+}
+
+test "first call" {
+  var plan = friday_blocks()
+  add_blocks(edit plan, "B", 6, pollux, -3)
+  add_blocks(edit plan, "C", 3, castor, -3)
+  tab = open_shop(plan)
+  tab.click("Previous week")
+  expect story(tab, 2).contains("Ana unloads it Mon 1 Mar, 07:00.")
+  expect story(tab, 3).starts_with("Ana loads it Mon 1 Mar, 08:00.")
+
+  report(tab, 3, [loaded_at("06:30")])
+  expect refusal(tab) == ["Build 1 wouldn't have been unloaded by then."]
+  save_with(tab, [loaded_at("07:00"), stop_at("12:00")])
+  expect asks_about(tab, 2)
+  tab.press("escape")
+  expect tab.value("Loading began at") == "07:00" and tab.is_disabled("Undo")
+
+  for button in ["Save report", "Change it"] { tab.click(button) }
+  expect story(tab, 2).contains("Ana unloads it Mon 1 Mar, 08:00.")
+  expect story(tab, 3).starts_with("Ana loads it Mon 1 Mar, 07:00. It prints for 28 h,")
+}
+
+test "still printing" {
+  var plan = friday_blocks()
+  add_blocks(edit plan, "B", 3, castor, -3)
+  plan.add_order(plan.order(2).details, 1)
+  tab = open_shop(plan)
+  tab.click("Previous week")
+  expect story(tab, 2).starts_with("Ana loads it Mon 1 Mar, 07:00.")
+  is_second_reported = each(false, true)
+  if is_second_reported { report(tab, 2, []) }
+
+  report(tab, 1, [stop_on("2027-03-01"), stop_at("12:00")])
+  if is_second_reported {
+    expect refusal(tab) == ["Build 2 couldn't then have been loaded as its report says."]
+    return
+  }
+
+  expect asks_about(tab, 2)
+  tab.click("Change it")
+  expect story(tab, 1).ends_with("$4,740.00")
+  expect story(tab, 2).starts_with("Ana loads it Mon 1 Mar, 13:00.")
+  tab.press_in("Place B", "enter")
+  expect tab.is_visible("1 copy into build 2 on Castor")
+}
+
+test "loaded early" {
+  set_time_limit(120s)
+  var plan = running_plan()
+  add_blocks(edit plan, "C", 3, pollux, 2)
+  tab = open_shop(plan)
+  report(tab, 1, [])
+  report(tab, 3, [("Loading began on", "2027-03-01"), loaded_at("06:59")])
+  expect refusal(tab) == ["Ana is reported to be loading build 1 in that hour."]
+  save_with(tab, [loaded_at("07:00"), stop_on("2027-03-01"), stop_at("23:00")])
+  expect story(tab, 3).ends_with("Ana unloads it Tue 2 Mar, 06:00. $1,530.00")
+
+  expect statuses(tab) == ["On time", "On time", "On time"]
+  wait(22h - 1m)
+  expect not tab.is_visible("Done")
+  wait(1m + 5s)
+  expect tab.texts(css("tbody .badge")) == ["On time", "On time", "Done"]
+  expect tab.texts(css("tbody .name")) == ["A", "B", "C"]
+}
