@@ -81,7 +81,12 @@
 
 .late :global(svg) { fill: currentColor; }
 
-.block.failed { background: repeating-linear-gradient(135deg, #667085 0 4px, #545d6e 4px 8px); }
+.block.failed {
+  border: solid #d92d20;
+  border-width: 0 0 0 2px;
+  border-bottom-left-radius: 0;
+  background: repeating-linear-gradient(135deg, #667085 0 4px, #545d6e 4px 8px);
+}
 
 .mark {
   position: absolute;
@@ -97,7 +102,17 @@
   pointer-events: none;
 }
 
-.mark.danger { color: var(--late); }
+/* This touches its block like a flag, since it may reach under the next one. */
+.mark.danger {
+  top: 100%;
+  padding: 2px 4px 3px;
+  border-radius: 0 4px 4px;
+  background: #d92d20;
+  color: white;
+}
+
+.run:has(.failed) { z-index: 1; }
+div:has(.failed) + div .mark:not(.danger) { left: min(2.2rem, 100% - 1em); }
 
 /* This shows how much of the plate is taken. */
 .fill { position: absolute; bottom: 0; left: 0; height: 4px; background: #ffffff8c; }

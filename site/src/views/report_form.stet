@@ -140,7 +140,7 @@ pub view ReportForm(id: BuildId, on.close) {
           <input required inputmode="numeric" value={edit @draft.rows[at].scrap}/>
         </label>
       }
-      <button type="button" on.click={scrap_all()}>"All scrap"</button>
+      <button type="button" class="scrap-all" on.click={scrap_all()}>"All scrap"</button>
       if @problem is some(problem) { <p class="alert danger whole" role="alert">{problem}</p> }
       <footer class="whole">
         if @is_reported {

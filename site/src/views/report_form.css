@@ -1,0 +1,1 @@
+.scrap-all { align-self: end; }
