@@ -53,10 +53,11 @@ fn late_only_in(one: Forecast, other: Forecast, outcome: Outcome) -> List<Order>
 fn names(listed: [Order]) -> List<Text> { listed.map(order => order.details.name) }
 
 // The builds in `after` that count as loaded with copies that didn't count as loaded in them
-// before.
+// before. A reported build is left out, since its report says that they were.
 pub fn backdated(before: [Booking], after: [Booking], now: Minute) -> List<BuildId> {
   loaded = Map.of(before.filter(it => it.has_started(now)), it => (it.id, it.lots))
   after
+    .filter(booking => booking.build.report is none)
     .filter(
       booking => booking.has_started(now) and booking.lots.any(lot => {
         lot.copies

@@ -75,6 +75,17 @@ test "a report, a correction and a withdrawal are each one step of Undo" {
   expect tab.is_disabled("Undo")
 }
 
+test "Redo doesn't tell anyone to take parts out of a build that's reported as loaded early" {
+  var plan = running_plan()
+  add_blocks(edit plan, "C", 3, pollux, 2)
+  tab = open_shop(plan)
+  open_report(tab, 3)
+  tab.type("Loading began on", "2027-03-01")
+  tab.type("Loading began at", "07:00")
+  for button in ["Save report", "Undo", "Redo"] { tab.click(button) }
+  expect tab.count(css("#build-3 .mark")) == 1 and tab.count(css(".toast")) == 0
+}
+
 test "saving doesn't overwrite what another tab has reported meanwhile" {
   (one, two) = (open_shop(running_plan()), open_tab("/"))
   for tab in [one, two] { open_report(tab, 1) }
