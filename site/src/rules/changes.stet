@@ -13,6 +13,8 @@ import ./printing { Printer, Quantity }
 import ./reports { Account, are_as_reported, records }
 import ./schedule { soonest_load }
 
+part proofs/changes
+
 // A point on one printer's row of the calendar.
 pub data Slot { printer: PrinterId, at: Minute }
 
@@ -117,6 +119,7 @@ pub fn apply(before: Plan, change: Change, now: Minute) -> Outcome fails Refusal
 
   calendar = Calendar { bookings: bookings_of(before), now }
   var outcome = carry_out(before, change, calendar)
+  proof spared_builds_keep_their_copies(before, change, outcome)
   outcome.plan.drop_empty_builds()
   prove changes_builds_as_asked(before, change, outcome, now)
   spec unsettled = outcome.plan
@@ -158,6 +161,10 @@ pub fn drop_stale_settings(edit plan: Plan, now: Minute) {
 
   var settled = plan
   bookings = settle(edit settled, Calendar { bookings: bookings_of(plan), now })
+  prove every booking in bookings {
+    any build in plan.builds { build.report == booking.build.report }
+  }
+
   if not bookings.any(reports.is_upset) { plan = settled }
 }
 
@@ -177,7 +184,7 @@ fn carry_out(before: Plan, change: Change, calendar: Calendar) -> Outcome {
     changes_builds_as_asked(before, change, result, calendar.now)
   }
 
-  claim if succeeds { keeps_reported_builds(before, change, result.plan) }
+  claim if succeeds { spares_reported_builds(before, change) }
 
   claim if succeeds {
     every build in result.plan.builds {
@@ -246,6 +253,13 @@ fn move_copies(take plan: Plan, calendar: Calendar, copies: Copies, to: Destinat
 
   claim if succeeds { has_same_workshop(plan, result.plan) }
   claim if to is :build(id) and calendar.has_started(id) { fails }
+  claim if succeeds { spares_reported_builds(plan, :move_copies(copies, to)) }
+  claim if succeeds {
+    every build in result.plan.builds {
+      plan.builds.has(build) or every was in plan.builds { was.id != build.id }
+    }
+  }
+
   claim if succeeds {
     changes_builds_as_asked(plan, :move_copies(copies, to), result, calendar.now)
   }
@@ -289,6 +303,8 @@ fn room_for(plan: Plan, part: printing.Part, id: BuildId) -> Int {
 // is loaded as early as it can be from the slot's day on.
 fn put_in_slot(edit plan: Plan, calendar: Calendar, id: BuildId, slot: Slot) {
   claim identical(plan.orders, old plan.orders) and has_same_workshop(old plan, plan)
+  claim if (old plan).is_reported(id) { fails }
+  claim every was in old plan.builds { was.id == id or plan.builds.has(was) }
   claim if succeeds {
     every build in plan.builds {
       if build.id == id {

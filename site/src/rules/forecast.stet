@@ -24,10 +24,6 @@ pub fn Booking.area(self) -> Int { @lots.sum(lot => lot.area()) }
 
 pub fn Booking.has_started(self, now: Minute) -> Bool { @run.load.start < now }
 
-fn Booking.is_done(self, now: Minute) -> Bool {
-  @build.report is not none and @run.unload.end() <= now
-}
-
 // Everything on its plate is scrap.
 pub fn Booking.has_failed(self, plan: Plan) -> Bool {
   @build.report is not none and @lots.all(lot => plan.orders[lot.order].good_in(@id) == 0)
@@ -209,7 +205,7 @@ pub fn Forecast.new(plan: Plan, now: Minute) -> Forecast {
   }
 
   prove every build in plan.builds { unloaded.has(build.id) }
-  finished = Set.of(bookings.filter(it => it.is_done(now)).map(it => it.id))
+  finished = finished_builds(bookings, now)
   var deliveries = Map<OrderId, Delivery>()
   for id, order in plan.orders {
     invariant every done, _ in deliveries { plan.orders.has(done) }
@@ -227,8 +223,8 @@ pub fn Forecast.new(plan: Plan, now: Minute) -> Forecast {
       none
     }
 
-    is_done = order.waiting == 0
-      and order.placed.all((build, _) => order.good_in(build) == 0 or finished.has(build))
+    is_done = is_all_out(order, finished)
+    proof done_means_delivered(order, bookings, finished, now)
     deliveries[id] = Delivery {
       ready,
       best_case: best,
@@ -295,6 +291,21 @@ spec fn makes_late(booking: Booking, order: Order) -> Bool {
   has_good_copies(order, booking.id) and unloaded_at(booking) >= deadline(order)
 }
 
+// The builds that are reported, and have been unloaded.
+fn finished_builds(bookings: [Booking], now: Minute) -> Set<BuildId> {
+  proved require bookings.all_distinct(it => it.id)
+  claim lists_finished(result, bookings, now)
+
+  finished = bookings.filter(it => it.build.report is not none and it.run.unload.end() <= now)
+  Set.of(finished.map(it => it.id))
+}
+
+spec fn lists_finished(ids: Set<BuildId>, bookings: [Booking], now: Minute) -> Bool {
+  every it in bookings {
+    ids.has(it.id) == (it.build.report is not none and unloaded_at(it) <= now)
+  }
+}
+
 fn last_unloading(order: Order, unloaded: Map<BuildId, Minute>) -> Minute? {
   claim every build, _ in order.placed {
     if has_good_copies(order, build) and unloaded.get(build) is some(minute) {
@@ -310,6 +321,16 @@ fn last_unloading(order: Order, unloaded: Map<BuildId, Minute>) -> Minute? {
     .filter(build => order.good_in(build) > 0)
     .filter_map(build => unloaded.get(build))
     .max()
+}
+
+fn is_all_out(order: Order, finished: Set<BuildId>) -> Bool {
+  claim result
+    == (order.waiting == 0 and every build, _ in order.placed {
+      not has_good_copies(order, build) or finished.has(build)
+    })
+
+  order.waiting == 0
+    and order.placed.all((build, _) => order.good_in(build) == 0 or finished.has(build))
 }
 
 // An order is on time if it's all unloaded by the end of its due day.

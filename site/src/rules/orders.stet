@@ -80,6 +80,11 @@ pub fn Order.take_back(edit self, build: BuildId, count: Int) {
 // Says how many of a build's copies are scrap. Each of those waits to be printed again.
 pub fn Order.set_scrap(edit self, build: BuildId, count: Int) {
   require 0 <= count <= @copies_in(:build(build)), @scrap_in(build) - count <= @waiting
+  claim is_same_order(old self, self) and identical(@placed, old @placed)
+  claim @scrap_in(build) == count
+  claim every other: BuildId {
+    other == build or @scrapped.get(other) == (old @scrapped).get(other)
+  }
 
   @waiting += count - @scrap_in(build)
   if count == 0 { _ = @scrapped.swap_remove(build) } else { @scrapped[build] = count }

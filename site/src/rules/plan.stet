@@ -345,7 +345,11 @@ fn Plan.set_scrap(edit self, build: BuildId, scrap: Scrap) {
 
   claim has_same_workshop(old self, self) and @builds == old @builds
 
-  for id in @orders.keys() {
+  ids = @orders.keys()
+  for at, id in ids {
+    invariant differ_only_in_scrap(old @orders, @orders, build)
+    invariant every done in ids[..at] { @scrap(done, build) == (scrap.get(done) else 0) }
+
     edit order = @orders[id]
     count = scrap.get(id) else 0
     (copies, was) = (order.copies_in(:build(build)), order.scrap_in(build))
@@ -369,6 +373,8 @@ pub fn Plan.forget_settings(edit self, ids: [BuildId]) {
 pub fn Plan.remove_build(edit self, id: BuildId) {
   claim if succeeds { empties_only(old @orders, @orders, id) }
   claim has_same_workshop(old self, self)
+  claim if (old self).is_reported(id) { fails }
+  claim every build in @builds { (old @builds).has(build) }
 
   @check_unreported(id)
   lots = @lots(@build(id).id)

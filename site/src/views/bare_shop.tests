@@ -46,7 +46,14 @@ pub fn blocks_on_castor(copies: Quantity, day: Int) -> Plan {
 }
 
 // Adds an order of steel blocks, in a build of its own.
-pub fn add_blocks(edit plan: Plan, name: Str, copies: Quantity, printer: PrinterId, day: Int, due_in: Int = 9) {
+pub fn add_blocks(
+  edit plan: Plan,
+  name: Str,
+  copies: Quantity,
+  printer: PrinterId,
+  day: Int,
+  due_in: Int = 9,
+) {
   blocks = add_order(edit plan, name, part(60, 100.0, footprint: 50), copies, due_in: due_in)
   add_build(edit plan, printer, day, [blocks])
 }

@@ -39,7 +39,9 @@ pub view Inspector() {
         "There are no builds yet. Drag a waiting part onto a printer's row to start one."
       </p>
     }
-    if @reporting is some(id) { <ReportForm id={id} key={id} on.close={@reporting = none}/> }
+    if @reporting is some(id) {
+      <ReportForm id={id} key={id} on.close={@reporting = none}/>
+    }
   </section>
 }
 

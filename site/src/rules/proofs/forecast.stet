@@ -73,3 +73,17 @@ proof fn one_more_build(bookings: [Booking], placed: Map<BuildId, Quantity>, cou
 
   if bookings.size > 0 { one_more_build(bookings[..bookings.size - 1], placed, count) }
 }
+
+proof fn done_means_delivered(
+  order: Order,
+  bookings: [Booking],
+  finished: Set<BuildId>,
+  now: Minute,
+) {
+  require lists_finished(finished, bookings, now)
+  require every build, _ in order.placed {
+    any it in bookings { it.id == build }
+  }
+
+  claim is_all_out(order, finished) == is_delivered(order, bookings, now)
+}
