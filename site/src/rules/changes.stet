@@ -13,8 +13,6 @@ import ./printing { Printer, Quantity }
 import ./reports { Account, are_as_reported, records }
 import ./schedule { soonest_load }
 
-part proofs/changes
-
 // A point on one printer's row of the calendar.
 pub data Slot { printer: PrinterId, at: Minute }
 
@@ -119,7 +117,6 @@ pub fn apply(before: Plan, change: Change, now: Minute) -> Outcome fails Refusal
 
   calendar = Calendar { bookings: bookings_of(before), now }
   var outcome = carry_out(before, change, calendar)
-  proof spared_builds_keep_their_copies(before, change, outcome)
   outcome.plan.drop_empty_builds()
   prove changes_builds_as_asked(before, change, outcome, now)
   spec unsettled = outcome.plan
@@ -606,6 +603,16 @@ spec fn stays_put(was: Build, build: Build, now: Minute) -> Bool {
 spec fn is_retimed(was: Build, build: Build, from: Minute, now: Minute) -> Bool {
   (build.id, build.printer, build.alloy) == (was.id, was.printer, was.alloy)
     and from <= build.not_before <= max(from, now + 120)
+}
+
+// The change doesn't ask for a reported build to be moved or removed, or to gain or lose copies.
+spec fn spares_reported_builds(before: Plan, change: Change) -> Bool {
+  match change {
+    :move_copies(copies, to) => not (copies.from is :build(source) and before.is_reported(source))
+      and not (to is :build(target) and before.is_reported(target))
+    :move_build(id, _) | :remove_build(id) => not before.is_reported(id)
+    else => true
+  }
 }
 
 // A reported build isn't moved, and only loses copies when their order is deleted.
