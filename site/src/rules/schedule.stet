@@ -22,6 +22,27 @@ pub fn Job.clashes_with(self, other: Job) -> Bool {
   @person == other.person and @start < other.end() and other.start < @end()
 }
 
+// Finds a job that clashes with this one. It only looks at those nearby, since there may be a year
+// of them.
+fn Job.clash_among(self, jobs: [Job]) -> Job? {
+  proved require are_in_order(jobs)
+  claim match result {
+    some(clash) => jobs.has(clash) and not can_both_happen(self, clash)
+    none => every other in jobs { can_both_happen(self, other) }
+  }
+
+  (hour_before, hour_after) = (@start - job_minutes, @end())
+  from = jobs.partition_point(other => other.start <= hour_before)
+  to = jobs.partition_point(other => other.start < hour_after)
+  jobs[from..to].first_where(other => other.person == @person)
+}
+
+spec fn are_in_order(jobs: [Job]) -> Bool {
+  every later in 0..jobs.size {
+    every earlier in 0..later { jobs[earlier].start <= jobs[later].start }
+  }
+}
+
 pub fn Job.is_in_shift(self, crew: Crew) -> Bool {
   claim result == is_staffed(crew, self)
 
@@ -75,7 +96,7 @@ pub fn schedule(crew: Crew, first: [Request], second: [Request]) -> (List<Run>, 
   }
 
   var one = Progress { queue: first }, two = Progress { queue: second }
-  reported = (first + second).filter_map(request => request.reported)
+  reported = (first + second).filter_map(request => request.reported).sorted_by(job => job.start)
 
   // This leaves out the reported loadings, before which someone may still be free.
   var free_from: [Minute; crew_size] = [Int.min_value(); crew_size]
@@ -109,6 +130,7 @@ spec fn is_booked(crew: Crew, free_from: [Minute; crew_size], reported: [Job], j
 
 // Gives a job to whoever can begin it soonest.
 fn soonest_job(crew: Crew, free_from: [Minute; crew_size], reported: [Job], ready: Minute) -> Job {
+  proved require are_in_order(reported)
   claim is_staffed(crew, result) and result.start >= max(ready, free_from[result.person])
   claim every loading in reported { can_both_happen(result, loading) }
 
@@ -123,6 +145,7 @@ fn soonest_job(crew: Crew, free_from: [Minute; crew_size], reported: [Job], read
 
 // This person's first hour at work, from `ready` on, that's clear of the reported loadings.
 fn fit_around(crew: Crew, reported: [Job], person: PersonId, ready: Minute) -> Job {
+  proved require are_in_order(reported)
   claim result.person == person and result.start >= ready and is_staffed(crew, result)
   claim every loading in reported { can_both_happen(result, loading) }
   claim terminates
@@ -133,7 +156,7 @@ fn fit_around(crew: Crew, reported: [Job], person: PersonId, ready: Minute) -> J
     decreases max(0, last + job_minutes - from)
 
     job = Job { person, start: crew[person].next_start(from) }
-    clash = reported.first_where(loading => loading.clashes_with(job)) else return job
+    clash = job.clash_among(reported) else return job
     from = clash.end()
   }
 }
@@ -169,9 +192,11 @@ fn Progress.ready_at(self) -> Minute {
 
 // The printer's next job, if that's a reported loading which could have happened.
 fn Progress.reported_job(self, crew: Crew, elsewhere: [Job]) -> Job? {
+  proved require are_in_order(elsewhere)
+
   if @jobs.size % 2 == 1 { return none }
   job = try @queue[@jobs.size / 2].reported
-  is_free = job.is_in_shift(crew) and not elsewhere.any(other => other.clashes_with(job))
+  is_free = job.is_in_shift(crew) and job.clash_among(elsewhere) is none
   if is_free and job.start >= @ready_at() { job } else { none }
 }
 
