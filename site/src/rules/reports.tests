@@ -87,7 +87,7 @@ test "a file with an impossible report isn't opened" {
 }
 
 // Build 1 has six copies, and comes out on Monday, which is three days late for them.
-fn scrap(count: Int) -> Change {
+pub fn scrap(count: Int) -> Change {
   account = Account { load: Job { person: 0, start: at(4, 8) }, stop: at(4, 16) }
   :report(1, Account { ..account, scrap: Map.of([1], order => (order, count)) })
 }

@@ -109,6 +109,24 @@ test "a form whose build has gone says so, and keeps what was typed" {
     and one.value(scrap_of_a) == "2"
 }
 
+test "a wildly mistyped year can be seen and put right" {
+  tab = open_shop(running_plan())
+  (field, wrong, right, shown) = each(
+    ("Loading began on", "1227-03-01", "2027-03-01", "Mon 1 Mar 1227, 06:00"),
+    ("Printing stops on", "9999-12-31", "2027-03-02", "Fri 31 Dec 9999, 11:00"),
+  )
+
+  for date in [wrong, right] {
+    open_report(tab, 1)
+    tab.type(field, date)
+    tab.click("Save report")
+    expect tab.is_visible(shown) == (date == wrong)
+    tab.click("Orders")
+  }
+
+  expect tab.is_visible("$1,800.00") and tab.is_visible("Tue 2 Mar, 12:00")
+}
+
 test "the form fits a phone" {
   tab = open_shop(running_plan())
   tab.resize(360, 740)
