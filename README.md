@@ -23,7 +23,7 @@ The first visit opens an example, with a late order and a wasted weekend to put 
 
 ## Reporting how a build went
 
-Each loaded build, and each printer's next one, has a **Report** button. A report says who loaded it and when, when printing stopped or will stop, and how many of each order's copies are scrap. It can be corrected or withdrawn.
+Each loaded build, and each printer's next one, has a **Report** button. A report says who loaded it and when, when printing stopped or will stop, and how many of each order's copies are scrap. It can be corrected or withdrawn. If another tab changes the build while the form is open, saving brings that change into the form first.
 
 - **Times.** The build runs as reported, and its unloading is worked out as usual. Its loading has first call on its person, and other work fits around it. The loading must have begun before now, and the stop must be after its hour. It's refused if that person isn't in for the whole hour, is reported to be loading another build, or if the printer wouldn't have been unloaded by then. If it alters another build's past, the page asks first.
 - **Scrap** goes back to waiting at once, and counts only there. It keeps its room on the plate. A build with only scrap is marked "Failed", and still has to be unloaded. Lowering the scrap takes copies back from waiting, and is refused if too few are there.
@@ -38,36 +38,45 @@ These are proved, for every plan. Each is about the calls that finish: that none
 
 **The plan and its calendar** (plan.stet, schedule.stet, forecast.stet and best_case.stet)
 
-- A build holds one alloy, and its parts' footprints never add up to more than the plate's usable area. That holds through any edit to an order or a printer too.
-- Every ordered copy is counted exactly once, either in a build or as waiting. That's true of the saved plan, and of the lists that the calendar and the tray are drawn from.
-- Each build is on the calendar once, in its turn, with its own copies of its own orders' parts. It's timed and priced for those by its own printer's settings, or the ones that it was loaded with, and prints for just that long, without a break.
-- Each load and unload falls wholly within the shift of the person who does it, on a day that they work. A printer takes nothing else until it has been unloaded, and nobody is at both printers at once.
-- An order is ready when the last of its builds is unloaded. It's late just if one of its builds is unloaded after its due day, or the best case of its waiting copies is after that day, and by the greater number of days. A build is flagged as late just if it's unloaded after the due day of an order in it.
+- A build holds one alloy, and its parts' footprints, scrap included, never add up to more than the plate's usable area. That holds through any edit to an order or a printer too.
+- Every ordered copy is counted exactly once, either as good in a build or as waiting. That's true of the saved plan, and of the lists that the calendar and the tray are drawn from. Only a reported build has scrap.
+- Each build is on the calendar once, in its turn, with its own copies of its own orders' parts. It's timed and priced for those by its own printer's settings, or the ones that it was loaded with, or else by its report. It prints for just that long, without a break.
+- Each load and unload falls wholly within the shift of the person who does it, on a day that they work. A printer takes nothing else until it has been unloaded, and nobody is at both printers at once. That holds whatever is reported.
+- An order is ready when the last build with good copies of it is unloaded. It's late just if such a build is unloaded after its due day, or the best case of its waiting copies is after that day, and by the greater number of days. A build is flagged as late just if it's unloaded after the due day of an order with good copies in it.
+- An order is done just if no copies wait, and every build with good copies of it is reported and has been unloaded. Late orders counts those that are late and not done.
 - The best case is the soonest that one copy could be unloaded, alone in a new build on a printer whose plate takes it. That build goes ahead of every build that isn't loaded yet, gets the usual notice, and waits until the printer's loaded builds are unloaded. Its loading and unloading each need an hour that someone is in for, whatever the other printer needs. If neither plate takes the part, the best case is now.
 
 **Every drop and edit** (changes.stet and past.stet)
 
 - Moving copies takes them from where it says and puts them where it says, and moves no others. Removing a build sends just its own copies back to wait. Only editing or deleting an order changes its part or its quantity, and a person or a printer only changes when that's asked for.
 - A build whose loading time has passed, on the calendar as it stood before the change, takes no more parts.
-- Editing or deleting an order, or clicking a day in someone's row, waits for a yes if it would change a loaded build's copies, their sizes, or who loads it or when. So it does if it would change who unloads a build or when, and that unloading begins before now, with or without the change.
+- Editing or deleting an order, or clicking a day in someone's row, waits for a yes if it would change a loaded build's copies, their sizes, or who loads it or when. So it does if it would change who unloads a build or when, and that unloading begins before now, with or without the change. Making, correcting or withdrawing a report does the same for every build but its own.
 - New usual hours apply from now on. Who was at work in the past only changes when that very day is corrected.
-- After any change, a build that isn't loaded is timed and priced by its printer as it's set now, and one that stays loaded keeps the speeds and the rate that it had. Where a build is reopened, this rests on a check in every such call, which panics if its new length has changed which builds are loaded.
-- No build is added or brought forward to less than an hour from now. One that's dropped goes on that printer, and isn't loaded before that day. The others stay on their printers. A change never sets a build's earliest loading time later than the start of the day it's dropped on, or than it was, except to at most two hours from now.
-- Waiting copies of the right alloy are never refused by a build that has room and isn't loaded yet, and as many go as will fit.
+- After any change, an unreported build that isn't loaded is timed and priced by its printer as it's set now, and one that stays loaded keeps the speeds and the rate that it had. Where a build is reopened, this rests on a check in every such call, which panics if its new length has changed which builds are loaded.
+- No unreported build is added or brought forward to less than an hour from now. One that's dropped goes on that printer, and isn't loaded before that day. The others stay on their printers. Apart from its own report, a change never sets a build's earliest loading time later than the start of the day it's dropped on, or than it was, except to at most two hours from now.
+- Waiting copies of the right alloy go into an unreported build that has room and isn't loaded yet, as many as will fit. The only refusal is that they would upset a reported loading, so there's none in a plan without reports. That they don't upset one that has begun is only tested.
 - Working out a change always ends.
 - Place all changes no order, and takes no copy out of a build.
+
+**Reports** (reports.stet and changes.stet)
+
+- A report that's accepted has the person, the times and the scrap that were asked for, and its loading began before now. Its rate is the one that the build had when it was first reported. No other change alters a report or its scrap, except that a deleted order takes its own scrap with it.
+- After any change, and in any file that's opened, each reported build is loaded and finishes just as its report says.
+- From such a plan, only a build's own report changes its loading, its finish or its cost. It isn't moved, and its plate only loses copies when their order is deleted.
+- A withdrawal leaves the build with no report and no scrap, and doesn't let it be loaded before the reported minute.
 
 The compiler checks that every handler saves by way of `desk.try_change`, apart from Place all, which is made of those changes, and Undo, Redo and the folder button, which put a whole plan back. The page itself only saves to take earlier settings off builds that aren't loaded. That `try_change` saves what those changes give is only tested. It's proved, by Stet's experimental model of a page, that the folder button only replaces the plan after a yes, and that `try_change` is only given leave to alter some builds' past after a yes to the question about them.
 
 **Lengths and costs** (printing.stet and costs.stet)
 
-- A build's layers are those of its tallest part, and its melting time is the sum of its parts', each rounded up to a second. Its cost is the hourly rate for that time and for two hours of handling.
-- The parts' shares add up to the build's machine cost, to the cent, and none is negative. Each is within a cent of the proportion that's described below, with times counted in microseconds.
-- A short part doesn't pay for a tall neighbor's layers. The time that it answers for doesn't depend on how far others rise above it, and its share is never more than its own layers, metal and handling would cost alone, plus a minute and two cents of rounding.
+- A build's layers are those of its tallest part, and its melting time is the sum of its parts', each rounded up to a second. Its cost is the hourly rate for that time, or for the reported one, and for two hours of handling.
+- The parts' shares, scrap included, add up to the build's machine cost, to the cent, and none is negative. Each is within a cent of the proportion that's described below, with times counted in microseconds.
+- A short part doesn't pay for a tall neighbor's layers. The time that it answers for doesn't depend on how far others rise above it, and in an unreported build its share is never more than its own layers, metal and handling would cost alone, plus a minute and two cents of rounding.
 
 These are only tested:
 
-- That no printer waits while someone is free to see to it, and the idle and blocked hours. Both are compared with slow models.
+- That no printer waits while someone is free to see to it, that other work fits around a reported loading, and the idle and blocked hours. All are compared with slow models.
+- That a report which could be true is accepted, which reason or build a refusal names, which builds have a Report button, and which are marked "Failed".
 - That a build is loaded as early as it can be, where in its queue a dropped build goes, that the others keep their turns, and that an emptied build goes.
 - That changes to coming builds, coming days, usual hours or printers leave a loaded build's loading, finish and cost alone, and its unloading once that has begun.
 - That a build that isn't loaded also gets the present settings when it comes from a save or a file.
@@ -75,7 +84,7 @@ These are only tested:
 - The totals of costs, the saving from a shared plate, and what a drag says it would change.
 - The suggestions, and that Place all places anything, and keeps out of the past and of loaded builds.
 - That the page asks about the past at no other time, which builds it names, that a no changes nothing, and that a loaded build that isn't named keeps its finish and its shares.
-- Undo's warning, and that two tabs' edits to one order are both kept.
+- Undo's warning, and that two tabs' edits to one order or one report are both kept.
 - That the page makes the change that was meant, at the right time, and everything that it draws or says. Most figures are read back on a small plan that was worked out by hand, in views/small_shop.tests.
 
 A saved plan or a file is checked as it's read, and refused if it breaks one of the first two rules. It's only tested that a file is also refused if an id or a time in it is so extreme that a change would overflow.
@@ -84,11 +93,13 @@ A saved plan or a file is checked as it's read, and refused if it breaks one of 
 
 - Loading and unloading each take one person an hour. A shift can't cross midnight, and everyone has at least one usual working day. Times are those of the wall clock, with no allowance for daylight saving.
 - A build is loaded as early as it can be from the day that it was dropped on, and at least an hour from now, rounded up to a whole hour. That goes for one that moves up its queue too, though one that was already due sooner isn't put off for it.
-- Once a build's loading time has passed it takes no more parts. It can still be moved, removed or emptied with no question, in case it didn't really happen.
+- Once a build's loading time has passed it takes no more parts. Until it's reported, it can still be moved, removed or emptied with no question, in case it didn't really happen.
 - Machine cost is the hourly rate for loading, printing and unloading. Time spent blocked is shown, but not charged. A part pays for melting its own metal, and shares the handling and each layer that it reaches by plate area, so a short part doesn't pay for a tall neighbor's layers. "Each" is a share divided by its copies, and rounded.
 - A weekend hour is idle if that printer isn't printing or being worked on. The idle, blocked and cost totals are for both printers over the days shown, and a build's cost counts on the day that it's loaded.
 - A drag says "No longer late" only of an order that would have no copies waiting. One that stops counting as late but has some is "Still to place", and then the fall in Late orders isn't shown in green.
 - A due date, the calendar's heading, and a time of loading, finishing, unloading or being ready show their year when it isn't this year.
+- Withdrawing a report asks about other builds' past as making one does, and is refused if the estimated length would upset another report. If a change would upset several, the refusal names the earliest.
+- A reported build's "Each" counts scrap as copies. An order that's done late keeps the red flags on its build and its due day.
 - Suggestions put lateness first, and then the printer time that each copy ties up, so the first isn't always the cheapest. Place all is greedy, and makes up to 40 placements at a press.
 
 ## What it doesn't do
@@ -96,8 +107,10 @@ A saved plan or a file is checked as it's read, and refused if it breaks one of 
 - Parts fit by area alone. The plate's picture has true areas and heights, but it isn't a nesting, and a part's height isn't checked against the printer's.
 - The best case looks at one copy, and at no other waiting order. So a card in the tray that doesn't say "Can't be on time" may still come out late.
 - There's no time for cooling or for changing alloy. The four alloys' layers and melt rates are illustrative, and each printer's melt speed scales them.
-- It's a plan and not a log. Changing a past day's rota or a loaded build works out past builds again too. One whose loading then falls after now is open to parts again, and loses any earlier settings. So does one that stops counting as loaded because the computer's clock is put back. Earlier usual hours and a loaded build's settings can't be corrected.
-- Undo, Redo and files bring back a plan's own times, even if those have passed. Undo and Redo warn if that puts parts in a build whose loading time has passed, and don't refuse. A file's past builds count as printed, with no warning.
+- Apart from reports, it's a plan and not a log. An unloading can't be reported. Changing a past day's rota or a loaded build works out past builds again too. One whose loading then falls after now is open to parts again, and loses any earlier settings. So does one that stops counting as loaded because the computer's clock is put back. Earlier usual hours and a loaded build's settings can't be corrected.
+- Earlier rates are only kept for builds that the calendar had as loaded when the rate changed. So a build that's reported as loaded early, after a change of rate, goes by the new one.
+- A report outlasts a clock that's put back, but until the clock catches up, a change that would upset it is refused. A save that was edited by hand to hold an impossible report is shown with that build at a possible time, and takes no change that leaves it impossible.
+- Undo, Redo and files bring back a plan's own times, even if those have passed. Undo and Redo warn if that puts parts in an unreported build whose loading time has passed, and don't refuse. A file's past builds count as printed, with no warning.
 - Finished builds are all kept. So a plate's usable area can't be set below that of its fullest old build, and with 600 builds Place takes some seconds to open.
 - A build that runs while the clocks change ends an hour from when it's shown.
 - A reload loses a form that wasn't saved, and another tab's save of the same person or printer resets that form.
