@@ -32,6 +32,15 @@ Each loaded build, and each printer's next one, has a **Report** button. A repor
 - **Withdrawing** gives the build its estimated length and all its copies again. It's then loaded as early as it can be from the reported minute.
 - **An order is done** when no copies wait, and every build with good copies of it is reported and has been unloaded. It then sorts last, and doesn't count in Late orders.
 
+## Changing a plate's usable area
+
+A new usable area applies from now on, as a new rate does, and nothing is asked.
+
+- **Only that printer's builds that aren't loaded have to fit,** and an exact fit will do. If some don't, it's refused, and the one that's first in the queue is named. Drops, Place, Place all and the best case go by the new area.
+- **A loaded build keeps the plate that it was loaded on,** however often the area changes. Its picture, its "% full", its bar on the calendar and a change to the footprint of one of its orders all go by that plate.
+- **A build that's moved or reopened goes on the present plate.** If it wouldn't fit there, the move or the change that would reopen it is refused, and names it.
+- **A clock that's put back can't be refused.** So a build that then stops counting as loaded keeps its plate if it's reported, or if it doesn't fit the present one. It takes no more parts while it doesn't.
+
 ## The rules that it keeps
 
 These are proved, for every plan. Each is about the calls that finish: that none panics, as by an overflow, is only tested.
@@ -109,9 +118,9 @@ A saved plan or a file is checked as it's read, and refused if it breaks one of 
 - There's no time for cooling or for changing alloy. The four alloys' layers and melt rates are illustrative, and each printer's melt speed scales them.
 - Apart from reports, it's a plan and not a log. An unloading can't be reported. Changing a past day's rota or a loaded build works out past builds again too. One whose loading then falls after now is open to parts again, and loses any earlier settings. So does one that stops counting as loaded because the computer's clock is put back. Earlier usual hours and a loaded build's settings can't be corrected.
 - Earlier rates are only kept for builds that the calendar had as loaded when the rate changed. So a build that's reported as loaded early, after a change of rate, goes by the new one.
-- A report outlasts a clock that's put back, but until the clock catches up, a change that would upset it is refused. A save that was edited by hand to hold an impossible report is shown with that build at a possible time, and takes no change that leaves it impossible.
+- A report outlasts a clock that's put back, but until the clock catches up, a change that would upset it is refused. A build that isn't loaded only keeps earlier speeds if giving that very build the present ones would upset a reported loading. A save that was edited by hand to hold an impossible report is shown with that build at a possible time, and takes no change that leaves it impossible.
 - Undo, Redo and files bring back a plan's own times, even if those have passed. Undo and Redo warn if that puts parts in an unreported build whose loading time has passed, and don't refuse. A file's past builds count as printed, with no warning.
-- Finished builds are all kept. So a plate's usable area can't be set below that of its fullest old build, and with 600 builds Place takes some seconds to open.
+- Finished builds are all kept, and with 600 of them Place takes some seconds to open.
 - A build that runs while the clocks change ends an hour from when it's shown.
 - A reload loses a form that wasn't saved, and another tab's save of the same person or printer resets that form.
 - A browser that's killed can lose its last minute of changes.
