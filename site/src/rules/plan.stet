@@ -4,7 +4,7 @@ import json { Json }
 import ./clock { Minute }
 import ./crew { Crew, PersonId, job_minutes }
 import ./orders { BuildId, Details, Order, OrderId, is_same_order }
-import ./printing { Alloy, HourlyDollars, Lot, Printer, Quantity }
+import ./printing { Alloy, HourlyDollars, Lot, Printer, Quantity, SquareCm }
 import ./schedule { Job }
 
 pub const printer_count = 2
@@ -132,6 +132,14 @@ pub fn Plan.settings_for(self, build: Build) -> Printer {
   claim build.loaded_with is not none or result == @printers[build.printer]
 
   build.loaded_with else @printers[build.printer]
+}
+
+// The usable area of the plate that a build is on. An earlier version of the page let a loaded
+// build's parts be corrected to outgrow that, up to its printer's area, and then it goes by that.
+pub fn Plan.plate_of(self, build: Build) -> SquareCm {
+  present = @printers[build.printer].usable_area
+  loaded_on = build.loaded_with?.usable_area else return present
+  if area_of(@orders, build.id) <= loaded_on { loaded_on } else { present }
 }
 
 pub fn Plan.free_area(self, build: Build) -> Int {
@@ -422,11 +430,14 @@ pub fn Plan.edit_order(edit self, id: OrderId, details: Details, quantity: Quant
 
   var edited = @orders
   edited[id] = order
-  check_plates(@builds, @printers, edited)
+  for build in @builds {
+    if area_of(edited, build.id) > @plate_of(build) { fail Refusal.overfills(build.id) }
+  }
+
   @orders = edited
 }
 
-// The builds that have been `loaded` keep the settings that they ran with.
+// The builds that have been `loaded` keep the settings that they ran with, and their plates.
 pub fn Plan.set_printer(edit self, id: PrinterId, printer: Printer, loaded: [BuildId]) {
   claim if fails { identical(self, old self) }
 
@@ -434,7 +445,8 @@ pub fn Plan.set_printer(edit self, id: PrinterId, printer: Printer, loaded: [Bui
   edited[id] = printer
   check_plates(@builds, edited, @orders)
   @builds = @builds.map(build => {
-    settings = if loaded.has(build.id) { @settings_for(build) } else { edited[build.printer] }
+    kept = Printer { ..@settings_for(build), usable_area: @plate_of(build) }
+    settings = if loaded.has(build.id) { kept } else { edited[build.printer] }
     Build { ..build, loaded_with: if settings == edited[build.printer] { none } else { settings } }
   })
 

@@ -19,7 +19,7 @@ pub view Inspector() {
 
   <section class="inspector panel" aria-label="Open build">
     if desk.open_booking is some(booking) {
-      usable_area = desk.plan.printers[booking.build.printer].usable_area
+      usable_area = desk.plan.plate_of(booking.build)
       <div class="alloy-{booking.build.alloy.name}">
         <Heading booking={booking} on.report={@reporting = booking.id}/>
         <div class="body">

@@ -79,7 +79,7 @@ view Block(booking: Booking) {
         </span>
         <span
           class="fill"
-          style.width="{booking.area() * 100 / desk.plan.printers[booking.build.printer].usable_area}%"
+          style.width="{booking.area() * 100 / desk.plan.plate_of(booking.build)}%"
         ></span>
       </button>
       // This hangs below the block, since a build that crashed may be too narrow for any words.

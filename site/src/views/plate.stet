@@ -37,7 +37,7 @@ fn pieces_of(plan: Plan, booking: Booking) -> List<Piece> {
 }
 
 pub view Plate(plan: Plan, booking: Booking) {
-  live area = plan.printers[booking.build.printer].usable_area
+  live area = plan.plate_of(booking.build)
   live side = F64(@area).sqrt()
   live pieces = pieces_of(plan, booking)
   live places = tiles.lay_out(@pieces.map(piece => piece.footprint), @area)
