@@ -68,7 +68,7 @@ pub fn unreadable_saves() -> List<Text> {
 // A save, a file or Undo can bring stale settings. They're dropped from what's saved, or they'd
 // count again once their build was loaded.
 task drop_stale_settings {
-  run while @saved_outlook.bookings.any(booking => booking.has_stale_settings(@now))
+  run while @saved_outlook.bookings.any(booking => booking.has_stale_settings(@saved_plan, @now))
 
   save_present_settings()
 }

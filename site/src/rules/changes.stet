@@ -53,6 +53,11 @@ pub fn Change.reports_on(self) -> BuildId? {
   }
 }
 
+// Waiting copies only go into a build that isn't loaded, which alters nothing before it.
+fn Change.is_fill(self) -> Bool {
+  self is :move_copies(copies, :build(_)) and copies.from == :waiting
+}
+
 // `build` is the one that was moved, added to or reported on, and `moved` is how many copies went.
 pub data Outcome { plan: Plan, build: BuildId? = none, moved: Int = 0 }
 
@@ -78,7 +83,7 @@ pub fn apply(before: Plan, change: Change, now: Minute) -> Outcome fails Refusal
   // Who was at work in the past stays as it was, unless that very day is being corrected.
   claim if succeeds { keeps_past_rota(before, change, result.plan, now) }
 
-  // A build that stays loaded keeps its speeds and its rate.
+  // A build that stays loaded keeps its speeds, its rate and its plate.
   claim if succeeds {
     every booking in bookings_of(result.plan) {
       booking.run.load.start >= now
@@ -128,7 +133,22 @@ pub fn apply(before: Plan, change: Change, now: Minute) -> Outcome fails Refusal
   }
 
   reports.check_loadings(bookings, if change is :report(id, _) { id } else { none })
+  if not change.is_fill() { check_plates(outcome.plan, bookings, calendar) }
   outcome
+}
+
+// A change can reopen a build that was loaded on a larger plate, and then it has to fit the present
+// one. A build that the clock has reopened may not fit already, and that holds up no other change.
+fn check_plates(plan: Plan, bookings: [Booking], calendar: Calendar) {
+  for booking in bookings {
+    if not booking.is_coming(calendar.now) { continue }
+    if booking.area() <= plan.printers[booking.build.printer].usable_area { continue }
+    was_as_full = calendar.bookings.any(was => {
+      was.id == booking.id and was.is_coming(calendar.now) and was.area() >= booking.area()
+    })
+
+    if not was_as_full { fail Refusal.overfills(booking.id) }
+  }
 }
 
 // While a reported build is on the calendar, only its own report changes its loading, its finish or
@@ -239,7 +259,7 @@ fn Calendar.has_started(self, id: BuildId) -> Bool {
 }
 
 fn Calendar.loaded(self) -> List<BuildId> {
-  @bookings.filter(booking => booking.has_started(@now)).map(booking => booking.id)
+  @bookings.filter(booking => not booking.is_coming(@now)).map(booking => booking.id)
 }
 
 // Moves as many of the copies as will fit, and leaves the rest where they were.
@@ -292,6 +312,7 @@ fn room_for(plan: Plan, part: printing.Part, id: BuildId) -> Int {
   build = plan.build(id)
   free = plan.free_area(build)
   if part.alloy != build.alloy { fail Refusal.other_alloy(build.alloy) }
+  if free < 0 { fail Refusal.overfills(id) }
   if part.footprint > free { fail Refusal.no_room(free) }
   free / part.footprint
 }
@@ -336,13 +357,13 @@ fn settle(edit plan: Plan, calendar: Calendar) -> List<Booking> {
 
   now = calendar.now
   bookings = keep_out_of_the_past(edit plan, calendar)
-  reopened = bookings.filter(it => it.has_stale_settings(now)).map(it => it.id)
+  reopened = bookings.filter(it => it.has_stale_settings(plan, now)).map(it => it.id)
   if reopened.is_empty() { return bookings }
 
   plan.forget_settings(reopened)
   retimed = keep_out_of_the_past(edit plan, calendar)
   if retimed.any(
-    it => it.has_stale_settings(now) or (it.has_started(now) and reopened.has(it.id))
+    it => it.has_stale_settings(plan, now) or (it.has_started(now) and reopened.has(it.id))
   ) {
     panic("the length of a coming build changed which builds are loaded")
   }
@@ -423,7 +444,7 @@ spec fn only_settles(before: Plan, after: Plan, now: Minute) -> Bool {
       is_loaded = any it in bookings_of(after) { it.id == build.id and it.run.load.start < now }
       stays_put(before.builds[at], build, now)
         and (build.loaded_with == before.builds[at].loaded_with
-          or (build.loaded_with is none and not is_loaded))
+          or (build.loaded_with == before.lasting_settings(before.builds[at]) and not is_loaded))
     }
 }
 
@@ -532,26 +553,37 @@ spec fn keeps_past_settings(
   now: Minute,
 ) -> Bool {
   is_moved = change is :move_build(id, _) and id == build.id
-  is_loaded = any it in bookings { it.id == build.id and it.run.load.start < now }
-  if is_moved or (change is :set_printer(_, _) and not is_loaded) {
+  is_refitted = change is :set_printer(id, _) and id == build.printer
+  is_loaded = any it in bookings {
+    it.id == build.id and (it.run.load.start < now or it.build.report is not none)
+  }
+
+  if is_moved or (is_refitted and not is_loaded) {
     after.settings_for(build) == after.printers[build.printer]
   } else {
     every was in before.builds {
-      was.id != build.id or after.settings_for(build) == before.settings_for(was)
+      settings = before.settings_for(was)
+      usable_area = if is_refitted { before.plate_of(was) } else { settings.usable_area }
+      was.id != build.id or after.settings_for(build) == Printer { ..settings, usable_area }
     }
   }
 }
 
 spec fn goes_by_present_settings(plan: Plan, now: Minute) -> Bool {
   every booking in bookings_of(plan) {
-    printer = plan.printers[booking.build.printer]
-    if booking.run.load.start >= now {
-      booking.estimate == printer.estimate(booking.lots)
-        and (booking.build.report is not none
-          or booking.cost == costs.machine_cost(printer, booking.lots))
-        and plan.settings_for(booking.build) == printer
-    }
+    booking.run.load.start < now or has_present_settings(plan, booking)
   }
+}
+
+// It can only be on another plate if it's reported, or if it would overfill the present one.
+spec fn has_present_settings(plan: Plan, booking: Booking) -> Bool {
+  (printer, settings) = (plan.printers[booking.build.printer], plan.settings_for(booking.build))
+  is_reported = booking.build.report is not none
+  keeps_plate = is_reported or booking.area() > printer.usable_area
+  booking.estimate == printer.estimate(booking.lots)
+    and (is_reported or booking.cost == costs.machine_cost(printer, booking.lots))
+    and Printer { ..settings, usable_area: printer.usable_area } == printer
+    and (keeps_plate or settings == printer)
 }
 
 spec fn changes_only_person(before: Plan, after: Plan, id: PersonId) -> Bool {

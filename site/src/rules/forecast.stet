@@ -24,6 +24,11 @@ pub fn Booking.area(self) -> Int { @lots.sum(lot => lot.area()) }
 
 pub fn Booking.has_started(self, now: Minute) -> Bool { @run.load.start < now }
 
+// A report says that it was loaded, even if the clock has been put back since.
+pub fn Booking.is_coming(self, now: Minute) -> Bool {
+  not @has_started(now) and @build.report is none
+}
+
 // Everything on its plate is scrap.
 pub fn Booking.has_failed(self, plan: Plan) -> Bool {
   @build.report is not none and @lots.all(lot => plan.orders[lot.order].good_in(@id) == 0)
@@ -38,8 +43,8 @@ pub fn Booking.shares(self, plan: Plan) -> List<Dollars> {
 }
 
 // It isn't loaded, and yet has the settings that it was once loaded with.
-pub fn Booking.has_stale_settings(self, now: Minute) -> Bool {
-  not @has_started(now) and @build.loaded_with is not none
+pub fn Booking.has_stale_settings(self, plan: Plan, now: Minute) -> Bool {
+  not @has_started(now) and @build.loaded_with != plan.lasting_settings(@build)
 }
 
 // The first printer's builds in the order that they run, and then the second's.
@@ -118,8 +123,7 @@ spec fn can_both_run(earlier: Booking, later: Booking) -> Bool {
 }
 
 spec fn suits_its_plate(plan: Plan, booking: Booking) -> Bool {
-  booking.lots.sum(lot => lot.part.footprint * lot.copies)
-      <= plan.printers[booking.build.printer].usable_area
+  booking.lots.sum(lot => lot.part.footprint * lot.copies) <= plan.plate_of(booking.build)
     and booking.lots.all(lot => lot.part.alloy == booking.build.alloy)
 }
 

@@ -81,10 +81,12 @@ pub type Plan {
       any build in @builds { build.id == id and build.report is not none }
     }
   }
-  // No build exceeds its plate's usable area.
+  // No build exceeds its plate's usable area. Only one that has been loaded has a plate of its own.
   // allow(slow-guard): A plan has a few hundred builds at most.
   claim every build in @builds {
     area_of(@orders, build.id) <= @printers[build.printer].usable_area
+      or (build.loaded_with is some(settings)
+        and area_of(@orders, build.id) <= settings.usable_area)
   }
   // An id means one thing.
   // allow(slow-guard): A plan has a few hundred builds at most.
@@ -142,6 +144,21 @@ pub fn Plan.plate_of(self, build: Build) -> SquareCm {
   if area_of(@orders, build.id) <= loaded_on { loaded_on } else { present }
 }
 
+fn Plan.fits_on(self, build: Build, printer: Printer) -> Bool {
+  area_of(@orders, build.id) <= printer.usable_area
+}
+
+// What's left of a build's earlier settings once it doesn't count as loaded. That's nothing, except
+// the plate of one that's reported or that doesn't fit the present plate.
+pub fn Plan.lasting_settings(self, build: Build) -> Printer? {
+  printer = @printers[build.printer]
+  usable_area = @plate_of(build)
+  if usable_area == printer.usable_area { return none }
+  if build.report is none and @fits_on(build, printer) { return none }
+  Printer { ..printer, usable_area }
+}
+
+// The room for more parts, which is always that of the present plate.
 pub fn Plan.free_area(self, build: Build) -> Int {
   claim result + area_of(@orders, build.id) == @printers[build.printer].usable_area
 
@@ -373,7 +390,7 @@ fn Plan.set_scrap(edit self, build: BuildId, scrap: Scrap) {
 // These builds go by their printers' present settings from here on.
 pub fn Plan.forget_settings(edit self, ids: [BuildId]) {
   @builds = @builds.map(build => {
-    Build { ..build, loaded_with: if ids.has(build.id) { none } else { build.loaded_with } }
+    if ids.has(build.id) { Build { ..build, loaded_with: @lasting_settings(build) } } else { build }
   })
 }
 
@@ -441,26 +458,19 @@ pub fn Plan.edit_order(edit self, id: OrderId, details: Details, quantity: Quant
 pub fn Plan.set_printer(edit self, id: PrinterId, printer: Printer, loaded: [BuildId]) {
   claim if fails { identical(self, old self) }
 
-  var edited = @printers
-  edited[id] = printer
-  check_plates(@builds, edited, @orders)
-  @builds = @builds.map(build => {
-    kept = Printer { ..@settings_for(build), usable_area: @plate_of(build) }
-    settings = if loaded.has(build.id) { kept } else { edited[build.printer] }
-    Build { ..build, loaded_with: if settings == edited[build.printer] { none } else { settings } }
+  too_full = @builds.first_where(build => {
+    build.printer == id and not loaded.has(build.id) and not @fits_on(build, printer)
   })
 
-  @printers = edited
-}
-
-fn check_plates(builds: [Build], printers: [Printer; printer_count], orders: Map<OrderId, Order>) {
-  claim succeeds == every build in builds {
-    area_of(orders, build.id) <= printers[build.printer].usable_area
-  }
-
-  for build in builds {
-    if area_of(orders, build.id) > printers[build.printer].usable_area {
-      fail Refusal.overfills(build.id)
+  if too_full is some(build) { fail Refusal.overfills(build.id) }
+  @builds = @builds.map(build => {
+    if build.printer != id { return build }
+    kept = Printer { ..@settings_for(build), usable_area: @plate_of(build) }
+    Build {
+      ..build,
+      loaded_with: if loaded.has(build.id) and kept != printer { kept } else { none },
     }
-  }
+  })
+
+  @printers[id] = printer
 }

@@ -1,10 +1,13 @@
 // A new usable area applies from now on. In `friday_build`, each copy takes 10 of the 100 cm².
 import json
-import ./changes { Change, apply }
-import ./fixtures { at, details, friday_build, part, plain_printer }
-import ./plan { Plan }
+import ./changes { Change, Copies, Slot, apply, drop_stale_settings, short_staffed }
+import ./fixtures { at, details, friday_build, monday, part, plain_printer }
+import ./forecast { bookings_of }
+import ./past { apply_as_agreed }
+import ./plan { Plan, PrinterId }
 import ./plan_file
 import ./printing { Printer, SquareCm }
+import ./reports { Event, scrap }
 
 fn area(usable_area: SquareCm) -> Change {
   :set_printer(0, Printer { ..plain_printer(), usable_area })
@@ -36,5 +39,125 @@ fn outgrown_save() -> Text {
 test "a saved build that has outgrown its own plate still opens, and keeps the one it was shown on" {
   plan = plan_file.parse(outgrown_save()) else panic("it wasn't read")
   expect plates(plan) == [150] and apply(plan, footprint(31), at(5, 0)) fails :overfills(1)
-  expect plates(apply(plan, area(200), at(5, 0)).plan) == [150]
+  expect plates(apply(plan, area(each(40, 200)), at(5, 0)).plan) == [150]
+}
+
+test "only a build that isn't loaded has to fit a smaller plate" {
+  expect apply(friday_build(5), area(49), at(4, 8)) fails :overfills(1)
+  expect plates(apply(friday_build(5), area(50), at(4, 8)).plan) == [50]
+  expect plates(apply(friday_build(5), area(1), at(4, 8, minute: 1)).plan) == [100]
+}
+
+test "a refusal names the first in the queue, which needn't be the oldest or the fullest" {
+  var plan = friday_build(6)
+  build = plan.open_build(0, :steel, at(1, 0))
+  plan.place(1, build, 3)
+  plan.move_build(build, 0, 1)
+  expect apply(plan, area(29), at(0, 0)) fails :overfills(2)
+  expect apply(plan, area(30), at(0, 0)) fails :overfills(1)
+}
+
+// Build 1 was loaded with 50 cm² at 08:00 on Friday. An hour later, its printer's plate shrank and
+// its rate went up from $60 to $90.
+fn shrunk_to(usable_area: SquareCm) -> Plan {
+  printer = Printer { ..plain_printer(), usable_area, hourly_rate: 90 }
+  apply(friday_build(5), :set_printer(0, printer), at(4, 9)).plan
+}
+
+test "a build that's moved or reopened has to fit the present plate" {
+  change: Change =
+    each(:move_build(1, Slot { printer: 0, at: at(7, 0) }), :toggle_day(2, monday + 4))
+
+  // Only the third person is left to have loaded it.
+  var tight = shrunk_to(49), exact = shrunk_to(50)
+  for person in 0..2 {
+    tight = apply(tight, :toggle_day(person, monday + 4), at(4, 9)).plan
+    exact = apply(exact, :toggle_day(person, monday + 4), at(4, 9)).plan
+  }
+
+  expect plates(tight) == [100] and plates(exact) == [100]
+  expect apply(tight, change, at(4, 9)) fails :overfills(1)
+  expect plates(apply(exact, change, at(4, 9)).plan) == [50]
+}
+
+fn fill(build: Int) -> Change {
+  :move_copies(Copies { order: 1, from: :waiting, count: 4 }, :build(build))
+}
+
+test "with the clock put back, a build gets the present rate, and the present plate if it fits" {
+  (usable_area, plate) = each((49, 100), (50, 50))
+  var plan = shrunk_to(usable_area)
+  drop_stale_settings(edit plan, at(0, 0))
+  expect plates(plan) == [plate] and bookings_of(plan)[0].cost == 720.00
+  expect not bookings_of(plan)[0].has_stale_settings(plan, at(0, 0))
+}
+
+test "a build that the clock leaves too full gets no fuller, and holds up no other change" {
+  (plan, now) = (shrunk_to(40), at(0, 0))
+  expect apply(plan, fill(1), now) fails :overfills(1)
+  expect apply(plan, footprint(11), now) fails :overfills(1)
+  expect apply(plan, :set_printer(1, plain_printer()), now) succeeds
+
+  one = Copies { order: 1, from: :waiting, count: 1 }
+  opened = apply(plan, :move_copies(one, :new_build(Slot { printer: 0, at: at(1, 0) })), now).plan
+  expect plates(opened) == [40, 100] and apply(opened, fill(2), now).moved == 3
+
+  emptier = Change.move_copies(Copies { ..one, from: :build(1) }, :waiting)
+  expect plates(apply(plan, emptier, now).plan) == [40]
+}
+
+test "a reported build keeps its plate, whatever the clock says" {
+  reported = apply(friday_build(6), scrap(2), at(4, 9)).plan
+  var plan = apply(reported, area(each(59, 80, 150)), each(at(0, 0), at(4, 9))).plan
+  drop_stale_settings(edit plan, at(0, 0))
+  expect plates(plan) == [100]
+}
+
+type Tens = Int where 1 <= it <= 8
+type Happening = event(Event) | new_area(printer: PrinterId, tens: Tens)
+
+test "whatever happens, a build is on the plate that its printer had when it was loaded" (
+  happenings: List<(Happening, u8)>,
+) {
+  var plan = short_staffed(), now = at(0, each(4, 6, 30))
+
+  // The model notes each build's plate when it first sees the build loaded.
+  var noted = Map<Int, Int>()
+  for (happening, minutes) in happenings {
+    now += minutes
+    before = bookings_of(plan)
+    for it in before.filter(it => it.has_started(now) and not noted.has(it.id)) {
+      noted[it.id] = plan.printers[it.build.printer].usable_area
+    }
+
+    match happening {
+      :event(event) =>
+        plan = (apply(plan, event.change(plan) else continue, now) catch _ { continue }).plan
+      :new_area(id, tens) => {
+        change = Change.set_printer(id, Printer { ..plan.printers[id], usable_area: 10 * tens })
+        too_full = before.first_where(it => {
+          it.build.printer == id and not it.has_started(now) and it.area() > 10 * tens
+        })
+
+        refitted = (apply_as_agreed(plan, change, now, []) catch refusal {
+          expect too_full is some(first) and refusal == :overfills(first.id)
+          continue
+        }).plan
+
+        expect too_full is none and refitted.printers[id].usable_area == 10 * tens
+        expect bookings_of(refitted).map(it => (it.lots, it.run, it.cost, it.shares(refitted)))
+          == before.map(it => (it.lots, it.run, it.cost, it.shares(plan)))
+        plan = refitted
+      }
+    }
+
+    after = bookings_of(plan)
+    noted.retain((id, _) => after.any(it => it.id == id and it.has_started(now)))
+    for it in after {
+      plate = noted.get(it.id) else plan.printers[it.build.printer].usable_area
+      expect plan.plate_of(it.build) == plate and it.area() <= plate
+    }
+
+    expect plan_file.parse(json.encode(plan)) == plan
+  }
 }

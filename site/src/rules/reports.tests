@@ -139,13 +139,13 @@ test "a saved plan whose scrap doesn't add up isn't read" {
   expect saved.contains(good) and json.try_decode<Plan>(saved.replace(good, bad)) is none
 }
 
-type Event =
+pub type Event =
   | step(Step)
   | tell(build: Few, person: PersonId, later_by: i8, hours: Few, scrapped: Few)
   | confirm(build: Few)
   | withdraw(build: Few)
 
-fn Event.change(self, plan: Plan) -> Change? {
+pub fn Event.change(self, plan: Plan) -> Change? {
   match self {
     :step(step) => step.change()
     :tell(build, person, later_by, hours, scrapped) => {
