@@ -61,9 +61,9 @@ pub fn newer<T: Equal + Copy>(entered: T, shown: T, saved: T) -> T {
 }
 
 // Catches sizes that can't be right, which usually means that one is in the wrong unit.
-fn size_problem(part: Part) -> Text? {
+fn size_problem(id: OrderId?, part: Part) -> Text? {
   largest = desk.saved_plan.printers.map(printer => printer.usable_area).max() else 0
-  if part.footprint > largest {
+  if part.footprint > largest and not is_on_plate_over(largest, id) {
     return "That fits neither plate. The larger one has {largest} cm²."
   }
 
@@ -73,6 +73,13 @@ fn size_problem(part: Part) -> Text? {
   }
 
   none
+}
+
+// An order that was loaded on a larger plate than there is now goes by that one, in the rules.
+fn is_on_plate_over(area: Int, id: OrderId?) -> Bool {
+  plan = desk.saved_plan
+  order = plan.orders.get(id else return false) else return false
+  plan.builds.any(build => order.placed.has(build.id) and plan.plate_of(build) > area)
 }
 
 pub view OrderForm(id: OrderId?, on.close) {
@@ -102,7 +109,7 @@ pub view OrderForm(id: OrderId?, on.close) {
       return
     }
 
-    @problem = size_problem(details.part)
+    @problem = size_problem(id, details.part)
     if @problem is not none { return }
 
     change: Change = if id is some(order) {

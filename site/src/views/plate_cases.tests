@@ -1,8 +1,9 @@
 // Whole stories of changing a usable area, with figures that were worked out by hand. The page
 // opens at 09:00 on Monday 1 March.
 import test_tabs { BrowserTab, css }
+import ../rules/fixtures { part }
 import ../rules/plan { Plan }
-import ./bare_shop { add_blocks, bare_shop, castor }
+import ./bare_shop { add_blocks, add_build, add_order, bare_shop, castor }
 import ./small_shop { open_shop, style_of }
 
 with test_tabs
@@ -55,4 +56,26 @@ test "larger" {
   expect look_at(tab, 10, 1) == was and castors_row(tab) == ["1 laser", "700 cm²"]
   set_footprint(tab, 58)
   expect tab.texts(css("dialog .alert")) == ["Build 1 wouldn't fit on the plate."]
+}
+
+test "an old order can be corrected, though its part now fits neither plate" {
+  var plan = bare_shop()
+  ring = add_order(edit plan, "A", part(60, 100.0, footprint: 500), 1)
+  add_build(edit plan, castor, -7, [ring])
+  add_order(edit plan, "B", part(60, 100.0), 1)
+  tab = open_shop(plan)
+  set_castor(tab, 400)
+  tab.type(css("#printer-1 [name=area]"), "450")
+  tab.click("Save Pollux")
+
+  set_footprint(tab, 577)
+  expect tab.texts(css("dialog .alert")) == ["Build 1 wouldn't fit on the plate."]
+  tab.type("Footprint (cm²)", "576")
+  for button in ["Save order", "Change it"] { tab.click(button) }
+  expect look_at(tab, 1, 1).fullness == "100% full · 576 of 576 cm²"
+
+  for button in ["Orders", "Edit B"] { tab.click(button) }
+  tab.type("Footprint (cm²)", "451")
+  tab.click("Save order")
+  expect tab.texts(css("dialog .alert")) == ["That fits neither plate. The larger one has 450 cm²."]
 }
