@@ -6,13 +6,13 @@ with test_tabs
 const lugs = "#waiting-9"
 const impellers = "#waiting-11"
 
-fn grab(tab: BrowserTab, selector: Str) {
+pub fn grab(tab: BrowserTab, selector: Str) {
   tab.point_at(css(selector), 8.0, 8.0)
   tab.pointer_down()
 }
 
 // Points at noon on one of the fortnight's days, where the first is 0.
-fn point_at_day(tab: BrowserTab, printer: Int, day: Int) {
+pub fn point_at_day(tab: BrowserTab, printer: Int, day: Int) {
   lane = css("#lane-{printer}")
   tab.point_at(lane, tab.bounding_box(lane).width * (F64(day) + 0.5) / 14.0, 30.0)
 }

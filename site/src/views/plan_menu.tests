@@ -5,17 +5,17 @@ import ./small_shop { open_small_shop }
 
 with test_tabs
 
-fn choose(tab: BrowserTab, button: Str) {
+pub fn choose(tab: BrowserTab, button: Str) {
   tab.click("Plan file")
   tab.click(button)
 }
 
-fn agree_to(tab: BrowserTab, button: Str) {
+pub fn agree_to(tab: BrowserTab, button: Str) {
   choose(tab, button)
   tab.click("Replace it")
 }
 
-fn open_plan(tab: BrowserTab, contents: [u8]) {
+pub fn open_plan(tab: BrowserTab, contents: [u8]) {
   tab.click("Plan file")
   tab.add_file("plan.json", "application/json", contents)
   tab.type(css("input[type=file]"), "plan.json")

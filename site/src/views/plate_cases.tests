@@ -1,9 +1,12 @@
 // Whole stories of changing a usable area, with figures that were worked out by hand. The page
 // opens at 09:00 on Monday 1 March.
-import test_tabs { BrowserTab, css }
+import test_tabs { BrowserTab, css, wait }
+import ../hand { grab, point_at_day }
 import ../rules/fixtures { part }
 import ../rules/plan { Plan }
-import ./bare_shop { add_blocks, add_build, add_order, bare_shop, castor }
+import ./bare_shop { add_blocks, add_build, add_order, bare_shop, castor, pollux }
+import ./plan_menu { agree_to, choose, open_plan }
+import ./report_form { open_report }
 import ./small_shop { open_shop, style_of }
 
 with test_tabs
@@ -48,12 +51,130 @@ fn look_at(tab: BrowserTab, copies: Int, build: Int) -> Look {
   }
 }
 
+test "smaller" {
+  tab = open_shop(old_plan())
+  was = look_at(tab, 10, 1)
+  expect (was.fullness, was.cost) == (as_loaded, "$5,300.00") and was.times.has("Thu 25 Feb, 21:20")
+  set_castor(tab, 400)
+  expect tab.count(css("dialog[open]")) == 0 and not tab.is_visible("Not saved yet")
+  expect look_at(tab, 10, 1) == was and castors_row(tab) == ["1 laser", "400 cm²"]
+
+  tab.click("Undo")
+  expect castors_row(tab) == ["1 laser", "576 cm²"] and tab.is_disabled("Undo")
+  tab.click("Redo")
+  expect castors_row(tab) == ["1 laser", "400 cm²"]
+  tab.reload()
+  expect look_at(tab, 10, 1) == was and castors_row(tab) == ["1 laser", "400 cm²"]
+
+  choose(tab, "Download this plan")
+  agree_to(tab, "Go back to the example")
+  open_plan(tab, tab.downloads()[0].body)
+  tab.click("Replace it")
+  expect look_at(tab, 10, 1) == was and castors_row(tab) == ["1 laser", "400 cm²"]
+}
+
+test "new work" {
+  var plan = old_plan()
+  add_order(edit plan, "B", part(60, 100.0, footprint: 50), 10)
+  add_order(edit plan, "Ring", part(60, 100.0, footprint: 450), 1)
+  tab = open_shop(plan)
+  set_castor(tab, 400)
+  tab.click("Builds")
+  grab(tab, "#waiting-2")
+  point_at_day(tab, castor, 1)
+  tab.pointer_up()
+  expect tab.texts(css("#tray strong")) == ["B × 2", "Ring × 1"]
+  made = look_at(tab, 8, 2)
+  expect (made.fullness, made.cost) == ("100% full · 400 of 400 cm²", "$4,300.00")
+
+  tab.press_in("Place Ring", "enter")
+  expect tab.texts(css(".consequences strong")) == ["1 copy into a new build on Pollux"]
+}
+
+test "Place all and the best case go by the new area" {
+  // Pollux is busy until Wednesday, and Castor could have the ring out on Tuesday.
+  var plan = old_plan()
+  add_blocks(edit plan, "B", 14, pollux, 0)
+  add_order(edit plan, "Ring", part(60, 100.0, footprint: 450), 1, due_in: 1)
+  tab = open_shop(plan)
+  expect not tab.is_visible("Can't be on time")
+  set_castor(tab, 400)
+  tab.click("Builds")
+  expect tab.is_visible("Can't be on time")
+  tab.click("Place all")
+  wait(1s)
+  expect look_at(tab, 1, 3).fullness == "61% full · 450 of 729 cm²"
+}
+
+test "coming builds" {
+  var plan = old_plan()
+  add_blocks(edit plan, "B", 5, castor, 2)
+  add_blocks(edit plan, "C", 6, castor, 7)
+  tab = open_shop(plan)
+  saved = tab.stored(:local, "plan")
+  for (area, build) in [(249, 2), (299, 3)] {
+    set_castor(tab, area)
+    expect tab.texts(css("#printer-0 .alert")) == ["Build {build} wouldn't fit on the plate."]
+    expect tab.value(css("#printer-0 [name=area]")) == "{area}"
+    expect tab.is_disabled("Undo") and tab.stored(:local, "plan") == saved
+  }
+
+  set_castor(tab, 300)
+  expect look_at(tab, 5, 2).fullness == "83% full · 250 of 300 cm²"
+  expect look_at(tab, 6, 3).fullness == "100% full · 300 of 300 cm²"
+}
+
+fn printing_plan() -> Plan {
+  var plan = bare_shop()
+  add_blocks(edit plan, "A", 10, castor, 0)
+  plan
+}
+
+test "still printing" {
+  tab = open_shop(printing_plan())
+  set_castor(tab, 400)
+  open_report(tab, 1)
+  expect (tab.value("Loaded by"), tab.value("Loading began at")) == ("0", "06:00")
+  tab.type("Printing stops on", "2027-03-05")
+  tab.type("Printing stops at", "07:00")
+  tab.type("Scrap of A (out of 10)", "1")
+  tab.click("Save report")
+  expect tab.texts(css(".total strong")) == ["$5,880.00"] and castors_row(tab)[1] == "400 cm²"
+
+  for area in [300, 700] {
+    set_castor(tab, area)
+    tab.click("Builds")
+    expect tab.texts(css(".total strong")) == ["$5,880.00"] and castors_row(tab)[1] == "{area} cm²"
+    expect tab.texts(css("figcaption")) == [as_loaded]
+  }
+}
+
+test "a day off can't reopen a build that no longer fits" {
+  tab = open_shop(printing_plan())
+  set_castor(tab, 400)
+  for button in ["Builds", "Ana works on Mon 1 Mar"] { tab.click(button) }
+  expect tab.has_text(css(".toast"), "Build 1 wouldn't fit on the plate.")
+  expect tab.is_visible("Already loaded") and tab.texts(css("figcaption")) == [as_loaded]
+}
+
 test "larger" {
   tab = open_shop(old_plan())
   was = look_at(tab, 10, 1)
   expect was.fullness == as_loaded and was.bar.contains("width: 86%")
   set_castor(tab, 700)
   expect look_at(tab, 10, 1) == was and castors_row(tab) == ["1 laser", "700 cm²"]
+  set_footprint(tab, 58)
+  expect tab.texts(css("dialog .alert")) == ["Build 1 wouldn't fit on the plate."]
+}
+
+test "correcting an old order" {
+  tab = open_shop(old_plan())
+  set_castor(tab, 400)
+  set_footprint(tab, 57)
+  expect tab.screen().contains("This changes build 1, which has already been loaded.")
+  tab.click("Change it")
+  corrected = look_at(tab, 10, 1)
+  expect (corrected.fullness, corrected.cost) == ("98% full · 570 of 576 cm²", "$5,300.00")
   set_footprint(tab, 58)
   expect tab.texts(css("dialog .alert")) == ["Build 1 wouldn't fit on the plate."]
 }
