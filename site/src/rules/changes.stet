@@ -103,22 +103,42 @@ pub fn apply(before: Plan, change: Change, now: Minute) -> Outcome fails Refusal
     gives_notice(bookings_of(before), bookings_of(result.plan), now)
   }
 
-  // Waiting copies that suit a build are only refused for a report's sake, and as many go as will
-  // fit.
+  // Waiting copies go into an open build that suits them, as many as will fit. They're refused just
+  // if, with them in it, some reported build wouldn't be loaded as its report says.
   claim if change is :move_copies(copies, :build(id)) {
     every booking in bookings_of(before) {
       is_open = booking.id == id and booking.run.load.start >= now
       if is_open and fitting(before, copies, booking.build) > 0 {
-        if succeeds {
-          result.moved == fitting(before, copies, booking.build)
-        } else {
-          fails :upsets_report(_) and any build in before.builds { build.report is not none }
-        }
+        work_out(before, change, now) returns trial
+          and trial.outcome.moved == fitting(before, copies, booking.build)
+          and if are_as_reported(bookings_of(trial.outcome.plan)) {
+            succeeds and result.moved == trial.outcome.moved
+          } else {
+            fails :upsets_report(_)
+          }
       }
     }
   }
 
   claim terminates
+
+  Trial { outcome, calendar, bookings } = take work_out(before, change, now)
+  reports.check_loadings(bookings, if change is :report(id, _) { id } else { none })
+  if not change.is_fill() { check_plates(outcome.plan, bookings, calendar) }
+  outcome
+}
+
+// What a change would lead to, with the calendar before it and the bookings after it.
+type Trial { outcome: Outcome, calendar: Calendar, bookings: List<Booking> }
+
+// Makes a change, without yet asking whether the reports and the reopened builds can stand it.
+fn work_out(before: Plan, change: Change, now: Minute) -> Trial fails Refusal {
+  // It does just what was asked, so nothing else can be what upsets a report.
+  claim if succeeds {
+    changes_orders_as_asked(before, change, result.outcome)
+      and changes_workshop_as_asked(before, change, result.outcome.plan, now)
+      and changes_builds_as_asked(before, change, result.outcome, now)
+  }
 
   calendar = Calendar { bookings: bookings_of(before), now }
   var outcome = carry_out(before, change, calendar)
@@ -132,9 +152,7 @@ pub fn apply(before: Plan, change: Change, now: Minute) -> Outcome fails Refusal
     }
   }
 
-  reports.check_loadings(bookings, if change is :report(id, _) { id } else { none })
-  if not change.is_fill() { check_plates(outcome.plan, bookings, calendar) }
-  outcome
+  Trial { outcome, calendar, bookings }
 }
 
 // A change can reopen a build that was loaded on a larger plate, and then it has to fit the present

@@ -74,6 +74,19 @@ test "a report outlasts a clock that's put back" {
   ) fails :reported(2)
 }
 
+test "with the clock put back, copies are only refused if they would hold up a reported loading" {
+  // Build 1 comes out at 13:00 on Tuesday, and build 2 was loaded at 15:00. A pin takes an hour.
+  var plan = apply(two_on_monday(), report(2, at(1, 15), at(2, 9)), at(3, 0)).plan
+  pins = plan.add_order(details(part(20, 12.0)), 2)
+  one = Copies { order: pins, from: :waiting, count: 1 }
+  expect apply(plan, :move_copies(one, :build(1)), at(0, 0)).moved == 1
+  expect apply(
+    plan,
+    :move_copies(Copies { ..one, count: 2 }, :build(1)),
+    at(0, 0),
+  ) fails :upsets_report(2)
+}
+
 test "a file with an impossible report isn't opened" {
   saved = json.encode(second_reported())
   expect plan_file.parse(saved) == second_reported()
