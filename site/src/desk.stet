@@ -65,10 +65,14 @@ pub fn unreadable_saves() -> List<Text> {
   saves
 }
 
+live stale_builds = changes.stale_builds(@saved_plan, @saved_outlook.bookings, @now)
+
 // A save, a file or Undo can bring stale settings. They're dropped from what's saved, or they'd
-// count again once their build was loaded.
+// count again once their build was loaded. Some may have to stay, so each new plan gets its own
+// try.
 task drop_stale_settings {
-  run while @saved_outlook.bookings.any(booking => booking.has_stale_settings(@saved_plan, @now))
+  run while not @stale_builds.is_empty()
+  restart on @saved_plan, @stale_builds
 
   save_present_settings()
 }

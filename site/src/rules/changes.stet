@@ -187,20 +187,51 @@ pub proof fn a_report_stands(before: Plan, change: Change, now: Minute) {
 }
 
 // A plan that didn't come from `apply` just now, such as a file, may have stale settings. If the
-// clock has been put back, a reported loading may depend on those, and then they stay.
+// clock has been put back, a reported loading may depend on some of those, and just those stay.
 pub fn drop_stale_settings(edit plan: Plan, now: Minute) {
   claim only_settles(old plan, plan, now)
   claim identical(plan, old plan) or are_as_reported(bookings_of(plan))
-  claim goes_by_present_settings(plan, now)
-    or (identical(plan, old plan) and any build in plan.builds { build.report is not none })
 
-  var settled = plan
-  bookings = settle(edit settled, Calendar { bookings: bookings_of(plan), now })
-  prove every booking in bookings {
-    any build in plan.builds { build.report == booking.build.report }
+  // A build that isn't loaded has the present settings, unless giving them to that very build would
+  // upset a reported loading.
+  claim every booking in bookings_of(plan) {
+    booking.run.load.start < now
+      or has_present_settings(plan, booking)
+      or not are_as_reported(bookings_of(refreshed(plan, [booking.id], now)))
   }
 
-  if not bookings.any(reports.is_upset) { plan = settled }
+  // A build that gets shorter may make room for one that was passed over, hence the loop.
+  loop {
+    stale = stale_builds(plan, bookings_of(plan), now)
+    if stale.is_empty() { return }
+    if try_refresh(edit plan, stale, now) { continue }
+
+    var is_stuck = true
+    for id in stale {
+      if try_refresh(edit plan, [id], now) { is_stuck = false }
+    }
+
+    if is_stuck { return }
+  }
+}
+
+// Returns false, and changes nothing, if that would upset a reported loading.
+fn try_refresh(edit plan: Plan, ids: [BuildId], now: Minute) -> Bool {
+  fresh = refreshed(plan, ids, now)
+  if bookings_of(fresh).any(reports.is_upset) { return false }
+  plan = fresh
+  true
+}
+
+// The plan as it would be if these builds had the present settings.
+fn refreshed(take plan: Plan, ids: [BuildId], now: Minute) -> Plan {
+  // Nothing else changes that could upset a report.
+  claim succeeds and only_settles(plan, result, now) and every at, build in result.builds {
+    ids.has(build.id) or build.loaded_with == plan.builds[at].loaded_with
+  }
+
+  _ = refresh(edit plan, ids, Calendar { bookings: bookings_of(plan), now })
+  plan
 }
 
 fn carry_out(before: Plan, change: Change, calendar: Calendar) -> Outcome {
@@ -375,15 +406,30 @@ fn settle(edit plan: Plan, calendar: Calendar) -> List<Booking> {
 
   now = calendar.now
   bookings = keep_out_of_the_past(edit plan, calendar)
-  reopened = bookings.filter(it => it.has_stale_settings(plan, now)).map(it => it.id)
+  reopened = stale_builds(plan, bookings, now)
   if reopened.is_empty() { return bookings }
 
-  plan.forget_settings(reopened)
+  retimed = refresh(edit plan, reopened, calendar)
+  if retimed.any(it => it.has_stale_settings(plan, now)) {
+    panic("the length of a coming build reopened another")
+  }
+
+  retimed
+}
+
+pub fn stale_builds(plan: Plan, bookings: [Booking], now: Minute) -> List<BuildId> {
+  bookings.filter(it => it.has_stale_settings(plan, now)).map(it => it.id)
+}
+
+// Gives some builds that aren't loaded the present settings. It returns the bookings that result.
+fn refresh(edit plan: Plan, ids: [BuildId], calendar: Calendar) -> List<Booking> {
+  proved require gives_new_builds_notice(plan, calendar)
+  claim succeeds and only_settles(old plan, plan, calendar.now)
+
+  plan.forget_settings(ids)
   retimed = keep_out_of_the_past(edit plan, calendar)
-  if retimed.any(
-    it => it.has_stale_settings(plan, now) or (it.has_started(now) and reopened.has(it.id))
-  ) {
-    panic("the length of a coming build changed which builds are loaded")
+  if retimed.any(it => it.has_started(calendar.now) and ids.has(it.id)) {
+    panic("the length of a coming build had it loaded already")
   }
 
   retimed

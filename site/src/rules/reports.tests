@@ -74,6 +74,27 @@ test "a report outlasts a clock that's put back" {
   ) fails :reported(2)
 }
 
+// Both printers have become slower and dearer since builds 1 to 3 were loaded. At that speed,
+// build 1 would hold up build 2, which is reported. Build 3 is on the other printer.
+pub fn slowed_down() -> Plan {
+  var plan = second_reported()
+  build = plan.open_build(1, :steel, at(0, 0))
+  plan.place(1, build, 1)
+  for id in 0..2 {
+    slower = Printer { ..plan.printers[id], melt_percent: 50, hourly_rate: 90 }
+    plan = apply(plan, :set_printer(id, slower), at(3, 0)).plan
+  }
+
+  plan
+}
+
+test "a report only keeps the present settings from the build that would upset it" {
+  var plan = slowed_down()
+  drop_stale_settings(edit plan, at(0, 0))
+  expect plan.builds.map(build => plan.settings_for(build).melt_percent) == [100, 50, 50]
+  expect bookings_of(plan).map(it => it.cost) == [1800.00, 1200.00, 2700.00]
+}
+
 test "with the clock put back, copies are only refused if they would hold up a reported loading" {
   // Build 1 comes out at 13:00 on Tuesday, and build 2 was loaded at 15:00. A pin takes an hour.
   var plan = apply(two_on_monday(), report(2, at(1, 15), at(2, 9)), at(3, 0)).plan

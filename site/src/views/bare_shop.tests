@@ -85,6 +85,25 @@ pub fn reopened_at_old_rate() -> Plan {
   plan
 }
 
+// This was saved on Thursday, so the page's clock has been put back. Both printers have become
+// slower and dearer since their builds were loaded on Tuesday. At that speed, build 1 would hold up
+// build 2, which is reported. Build 3 is on Pollux.
+pub fn saved_on_thursday() -> Plan {
+  var plan = bare_shop()
+  add_blocks(edit plan, "A", 3, castor, 1)
+  add_blocks(edit plan, "B", 1, castor, 1)
+  add_blocks(edit plan, "C", 3, pollux, 1)
+  thursday = at(today + 3, 12)
+  run = bookings_of(plan)[1].run
+  plan = apply(plan, :report(2, Account { load: run.load, stop: run.finish }), thursday).plan
+  for id in [castor, pollux] {
+    slower = Printer { ..plan.printers[id], melt_percent: 50, hourly_rate: 100 }
+    plan = apply(plan, :set_printer(id, slower), thursday).plan
+  }
+
+  plan
+}
+
 // Reports that Ana loaded a build when the calendar says, with this many of order 1 as scrap.
 pub fn add_report(edit plan: Plan, build: BuildId, stop: Minute, scrap: Int = 0) {
   start = bookings_of(plan).first_where(it => it.id == build)?.run.load.start else panic("no build")

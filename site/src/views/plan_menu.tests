@@ -1,7 +1,7 @@
 import json
 import test_tabs { BrowserTab, css, open_tab }
-import ./bare_shop { reopened_at_old_rate }
-import ./small_shop { open_small_shop }
+import ./bare_shop { reopened_at_old_rate, saved_on_thursday }
+import ./small_shop { open_shop, open_small_shop }
 
 with test_tabs
 
@@ -125,4 +125,16 @@ test "every unreadable save that the browser holds is offered once, byte for byt
 
   for number in 1..=3 { choose(tab, "Download unreadable save {number} of 3") }
   expect tab.downloads().map(file => file.body.utf8_lossy()) == saves
+}
+
+test "a build that has to keep its old settings doesn't let the next file's keep theirs" {
+  tab = open_shop(saved_on_thursday())
+  for (build, cost) in [(1, "$1,800.00"), (3, "$2,966.67")] {
+    tab.press_in("Build {build}", "enter")
+    expect tab.texts(css(".total strong")) == [cost]
+  }
+
+  open_plan(tab, json.encode(reopened_at_old_rate()))
+  tab.click("Replace it")
+  expect tab.texts(css(".total strong")) == ["$3,000.00"]
 }
