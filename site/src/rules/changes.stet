@@ -197,41 +197,53 @@ pub fn drop_stale_settings(edit plan: Plan, now: Minute) {
   claim every booking in bookings_of(plan) {
     booking.run.load.start < now
       or has_present_settings(plan, booking)
-      or not are_as_reported(bookings_of(refreshed(plan, [booking.id], now)))
+      or would_upset_a_report(plan, booking.id, Calendar { bookings: bookings_of(plan), now })
   }
 
   // A build that gets shorter may make room for one that was passed over, hence the loop.
+  var calendar = Calendar { bookings: bookings_of(plan), now }
   loop {
-    stale = stale_builds(plan, bookings_of(plan), now)
+    stale = stale_builds(plan, calendar.bookings, now)
     if stale.is_empty() { return }
-    if try_refresh(edit plan, stale, now) { continue }
+    if try_refresh(edit plan, stale, edit calendar) { continue }
 
     var is_stuck = true
     for id in stale {
-      if try_refresh(edit plan, [id], now) { is_stuck = false }
+      if try_refresh(edit plan, [id], edit calendar) { is_stuck = false }
     }
 
     if is_stuck { return }
   }
 }
 
+spec fn would_upset_a_report(plan: Plan, id: BuildId, calendar: Calendar) -> Bool {
+  refreshed(plan, [id], calendar) returns (fresh, _) and not are_as_reported(bookings_of(fresh))
+}
+
 // Returns false, and changes nothing, if that would upset a reported loading.
-fn try_refresh(edit plan: Plan, ids: [BuildId], now: Minute) -> Bool {
-  fresh = refreshed(plan, ids, now)
-  if bookings_of(fresh).any(reports.is_upset) { return false }
+fn try_refresh(edit plan: Plan, ids: [BuildId], edit calendar: Calendar) -> Bool {
+  proved require calendar.bookings == bookings_of(plan)
+
+  (fresh, bookings) = refreshed(plan, ids, calendar)
+  if bookings.any(reports.is_upset) { return false }
   plan = fresh
+  calendar.bookings = bookings
   true
 }
 
-// The plan as it would be if these builds had the present settings.
-fn refreshed(take plan: Plan, ids: [BuildId], now: Minute) -> Plan {
-  // Nothing else changes that could upset a report.
-  claim succeeds and only_settles(plan, result, now) and every at, build in result.builds {
-    ids.has(build.id) or build.loaded_with == plan.builds[at].loaded_with
-  }
+// The plan and its bookings, as they would be if these builds had the present settings.
+fn refreshed(take plan: Plan, ids: [BuildId], calendar: Calendar) -> (Plan, List<Booking>) {
+  proved require calendar.bookings == bookings_of(plan)
 
-  _ = refresh(edit plan, ids, Calendar { bookings: bookings_of(plan), now })
-  plan
+  // Nothing else changes that could upset a report.
+  claim succeeds
+    and only_settles(plan, result.0, calendar.now)
+    and every at, build in result.0.builds {
+      ids.has(build.id) or build.loaded_with == plan.builds[at].loaded_with
+    }
+
+  bookings = refresh(edit plan, ids, calendar)
+  (plan, bookings)
 }
 
 fn carry_out(before: Plan, change: Change, calendar: Calendar) -> Outcome {
