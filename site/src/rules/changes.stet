@@ -13,6 +13,8 @@ import ./printing { Printer, Quantity }
 import ./reports { Account, are_as_reported, records }
 import ./schedule { soonest_load }
 
+part proofs/changes
+
 // A point on one printer's row of the calendar.
 pub data Slot { printer: PrinterId, at: Minute }
 
@@ -94,6 +96,15 @@ pub fn apply(before: Plan, change: Change, now: Minute) -> Outcome fails Refusal
   // A build that isn't loaded is timed and priced by its printer as it's set now.
   claim if succeeds { goes_by_present_settings(result.plan, now) }
 
+  // Copies only go where the present plate has room. No other change leaves a coming build too full
+  // for that plate, unless it was so already.
+  claim if succeeds { fits_what_it_adds(change, result) }
+  claim if succeeds and not change.is_fill() {
+    every booking in bookings_of(result.plan) {
+      respects_the_plate(result.plan, booking, bookings_of(before), now)
+    }
+  }
+
   // Every reported build is loaded just as its report says, and keeps its copies.
   claim if succeeds { are_as_reported(bookings_of(result.plan)) }
   claim if succeeds { keeps_reported_builds(before, change, result.plan) }
@@ -106,13 +117,14 @@ pub fn apply(before: Plan, change: Change, now: Minute) -> Outcome fails Refusal
   // Waiting copies go into an open build that suits them, as many as will fit. They're refused just
   // if, with them in it, some reported build wouldn't be loaded as its report says.
   claim if change is :move_copies(copies, :build(id)) {
-    every booking in bookings_of(before) {
+    calendar = Calendar { bookings: bookings_of(before), now }
+    every booking in calendar.bookings {
       is_open = booking.id == id and booking.run.load.start >= now
       if is_open and fitting(before, copies, booking.build) > 0 {
-        work_out(before, change, now) returns trial
-          and trial.outcome.moved == fitting(before, copies, booking.build)
-          and if are_as_reported(bookings_of(trial.outcome.plan)) {
-            succeeds and result.moved == trial.outcome.moved
+        carry_out(before, change, calendar) returns filled
+          and filled.moved == fitting(before, copies, booking.build)
+          and if are_as_reported(settled(filled.plan, calendar).bookings) {
+            succeeds and result.moved == filled.moved
           } else {
             fails :upsets_report(_)
           }
@@ -122,42 +134,28 @@ pub fn apply(before: Plan, change: Change, now: Minute) -> Outcome fails Refusal
 
   claim terminates
 
-  Trial { outcome, calendar, bookings } = take work_out(before, change, now)
-  reports.check_loadings(bookings, if change is :report(id, _) { id } else { none })
-  if not change.is_fill() { check_plates(outcome.plan, bookings, calendar) }
-  outcome
-}
-
-// What a change would lead to, with the calendar before it and the bookings after it.
-type Trial { outcome: Outcome, calendar: Calendar, bookings: List<Booking> }
-
-// Makes a change, without yet asking whether the reports and the reopened builds can stand it.
-fn work_out(before: Plan, change: Change, now: Minute) -> Trial fails Refusal {
-  // It does just what was asked, so nothing else can be what upsets a report.
-  claim if succeeds {
-    changes_orders_as_asked(before, change, result.outcome)
-      and changes_workshop_as_asked(before, change, result.outcome.plan, now)
-      and changes_builds_as_asked(before, change, result.outcome, now)
-  }
-
   calendar = Calendar { bookings: bookings_of(before), now }
-  var outcome = carry_out(before, change, calendar)
-  outcome.plan.drop_empty_builds()
-  prove changes_builds_as_asked(before, change, outcome, now)
+  outcome = carry_out(before, change, calendar)
   spec unsettled = outcome.plan
-  bookings = settle(edit outcome.plan, calendar)
-  prove every at, build in outcome.plan.builds {
+  Timetable { plan, bookings } = take settled(outcome.plan, calendar)
+  prove every at, build in plan.builds {
     if build.loaded_with == unsettled.builds[at].loaded_with {
-      keeps_past_settings(before, calendar.bookings, change, outcome.plan, build, now)
+      keeps_past_settings(before, calendar.bookings, change, plan, build, now)
     }
   }
 
-  Trial { outcome, calendar, bookings }
+  reports.check_loadings(bookings, if change is :report(id, _) { id } else { none })
+  if not change.is_fill() { check_plates(plan, bookings, calendar) }
+  Outcome { plan, build: outcome.build, moved: outcome.moved }
 }
 
 // A change can reopen a build that was loaded on a larger plate, and then it has to fit the present
 // one. A build that the clock has reopened may not fit already, and that holds up no other change.
 fn check_plates(plan: Plan, bookings: [Booking], calendar: Calendar) {
+  claim succeeds == every booking in bookings {
+    respects_the_plate(plan, booking, calendar.bookings, calendar.now)
+  }
+
   for booking in bookings {
     if not booking.is_coming(calendar.now) { continue }
     if booking.area() <= plan.printers[booking.build.printer].usable_area { continue }
@@ -189,61 +187,87 @@ pub proof fn a_report_stands(before: Plan, change: Change, now: Minute) {
 // A plan that didn't come from `apply` just now, such as a file, may have stale settings. If the
 // clock has been put back, a reported loading may depend on some of those, and just those stay.
 pub fn drop_stale_settings(edit plan: Plan, now: Minute) {
-  claim only_settles(old plan, plan, now)
-  claim identical(plan, old plan) or are_as_reported(bookings_of(plan))
+  claim is_tidied(old plan, plan, now)
 
   // A build that isn't loaded has the present settings, unless giving them to that very build would
   // upset a reported loading.
   claim every booking in bookings_of(plan) {
     booking.run.load.start < now
       or has_present_settings(plan, booking)
-      or would_upset_a_report(plan, booking.id, Calendar { bookings: bookings_of(plan), now })
+      or would_upset_a_report(plan, [booking.id], Calendar { bookings: bookings_of(plan), now })
   }
 
   // A build that gets shorter may make room for one that was passed over, hence the loop.
   var calendar = Calendar { bookings: bookings_of(plan), now }
   loop {
+    invariant calendar.now == now and calendar.shows(plan) and is_tidied(old plan, plan, now)
+
     stale = stale_builds(plan, calendar.bookings, now)
+    prove every booking in calendar.bookings {
+      booking.run.load.start < now or has_present_settings(plan, booking) or stale.has(booking.id)
+    }
+
     if stale.is_empty() { return }
     if try_refresh(edit plan, stale, edit calendar) { continue }
 
+    spec (was, earlier) = (plan, calendar)
     var is_stuck = true
-    for id in stale {
+    for at, id in stale {
+      invariant calendar.now == now and calendar.shows(plan) and is_tidied(old plan, plan, now)
+      invariant if is_stuck {
+        identical(plan, was)
+          and calendar == earlier
+          and every tried in stale[..at] { would_upset_a_report(was, [tried], earlier) }
+      }
+
       if try_refresh(edit plan, [id], edit calendar) { is_stuck = false }
+    }
+
+    prove if is_stuck {
+      every id in stale {
+        would_upset_a_report(plan, [id], Calendar { bookings: bookings_of(plan), now })
+      }
     }
 
     if is_stuck { return }
   }
 }
 
-spec fn would_upset_a_report(plan: Plan, id: BuildId, calendar: Calendar) -> Bool {
-  refreshed(plan, [id], calendar) returns (fresh, _) and not are_as_reported(bookings_of(fresh))
+spec fn is_tidied(before: Plan, after: Plan, now: Minute) -> Bool {
+  only_settles(before, after, now)
+    and (identical(after, before) or are_as_reported(bookings_of(after)))
+}
+
+spec fn would_upset_a_report(plan: Plan, ids: [BuildId], calendar: Calendar) -> Bool {
+  refreshed(plan, ids, calendar) returns fresh and not are_as_reported(fresh.bookings)
 }
 
 // Returns false, and changes nothing, if that would upset a reported loading.
 fn try_refresh(edit plan: Plan, ids: [BuildId], edit calendar: Calendar) -> Bool {
-  proved require calendar.bookings == bookings_of(plan)
-
-  (fresh, bookings) = refreshed(plan, ids, calendar)
-  if bookings.any(reports.is_upset) { return false }
-  plan = fresh
-  calendar.bookings = bookings
-  true
-}
-
-// The plan and its bookings, as they would be if these builds had the present settings.
-fn refreshed(take plan: Plan, ids: [BuildId], calendar: Calendar) -> (Plan, List<Booking>) {
-  proved require calendar.bookings == bookings_of(plan)
-
-  // Nothing else changes that could upset a report.
+  proved require calendar.shows(plan)
+  claim succeeds and calendar.now == old calendar.now and calendar.shows(plan)
   claim succeeds
-    and only_settles(plan, result.0, calendar.now)
-    and every at, build in result.0.builds {
-      ids.has(build.id) or build.loaded_with == plan.builds[at].loaded_with
+    and if result {
+      every first: Plan {
+        if is_tidied(first, old plan, calendar.now) { is_tidied(first, plan, calendar.now) }
+      }
+    } else {
+      identical(plan, old plan)
+        and calendar == old calendar
+        and would_upset_a_report(plan, ids, calendar)
     }
 
-  bookings = refresh(edit plan, ids, calendar)
-  (plan, bookings)
+  fresh = refreshed(plan, ids, calendar)
+  if fresh.bookings.any(reports.is_upset) { return false }
+  prove every first: Plan {
+    if is_tidied(first, plan, calendar.now) { only_settles(first, fresh.plan, calendar.now) }
+  } by {
+    settles_in_steps(first, plan, fresh, calendar)
+  }
+
+  plan = fresh.plan
+  calendar.bookings = fresh.bookings
+  true
 }
 
 fn carry_out(before: Plan, change: Change, calendar: Calendar) -> Outcome {
@@ -263,6 +287,7 @@ fn carry_out(before: Plan, change: Change, calendar: Calendar) -> Outcome {
   }
 
   claim if succeeds { spares_reported_builds(before, change) }
+  claim if succeeds { fits_what_it_adds(change, result) }
 
   claim if succeeds {
     every build in result.plan.builds {
@@ -309,11 +334,17 @@ fn carry_out(before: Plan, change: Change, calendar: Calendar) -> Outcome {
     }
   }
 
+  prove changes_orders_as_asked(before, change, outcome)
+  outcome.plan.drop_empty_builds()
   outcome
 }
 
 // The calendar as the person saw it before their change.
 type Calendar { bookings: List<Booking>, now: Minute }
+
+spec fn Calendar.shows(self, plan: Plan) -> Bool {
+  bookings_of(plan) returns _ and bookings_of(plan) == @bookings
+}
 
 fn Calendar.has_started(self, id: BuildId) -> Bool {
   @bookings.any(booking => booking.id == id and booking.has_started(@now))
@@ -332,6 +363,7 @@ fn move_copies(take plan: Plan, calendar: Calendar, copies: Copies, to: Destinat
   claim if succeeds { has_same_workshop(plan, result.plan) }
   claim if to is :build(id) and calendar.has_started(id) { fails }
   claim if succeeds { spares_reported_builds(plan, :move_copies(copies, to)) }
+  claim if succeeds { fits_what_it_adds(:move_copies(copies, to), result) }
   claim if succeeds {
     every build in result.plan.builds {
       plan.builds.has(build) or every was in plan.builds { was.id != build.id }
@@ -406,45 +438,54 @@ fn put_in_slot(edit plan: Plan, calendar: Calendar, id: BuildId, slot: Slot) {
   plan.hold_until(id, max(start_of(day_of(slot.at)), soonest_load(calendar.now)))
 }
 
-// Gives every build its notice, and then gives those that aren't loaded the present settings. That
-// can shorten them, so the builds behind them need their notice again. It returns the bookings that
-// result.
-fn settle(edit plan: Plan, calendar: Calendar) -> List<Booking> {
+// A plan, and the bookings that come of it.
+type Timetable { plan: Plan, bookings: List<Booking> }
+
+// Gives every build its notice, and then gives those that aren't loaded the present settings.
+fn settled(take plan: Plan, calendar: Calendar) -> Timetable {
   proved require gives_new_builds_notice(plan, calendar)
-  claim succeeds and only_settles(old plan, plan, calendar.now)
-  claim gives_notice(calendar.bookings, bookings_of(plan), calendar.now)
-  claim goes_by_present_settings(plan, calendar.now)
-  claim if succeeds { result == bookings_of(plan) }
+  claim succeeds and is_settled(plan, result, calendar)
+  claim succeeds and goes_by_present_settings(result.plan, calendar.now)
 
-  now = calendar.now
   bookings = keep_out_of_the_past(edit plan, calendar)
-  reopened = stale_builds(plan, bookings, now)
-  if reopened.is_empty() { return bookings }
+  reopened = stale_builds(plan, bookings, calendar.now)
+  if reopened.is_empty() { return Timetable { plan, bookings } }
 
-  retimed = refresh(edit plan, reopened, calendar)
-  if retimed.any(it => it.has_stale_settings(plan, now)) {
+  fresh = refreshed(plan, reopened, calendar)
+  if fresh.bookings.any(it => it.has_stale_settings(fresh.plan, calendar.now)) {
     panic("the length of a coming build reopened another")
   }
 
-  retimed
+  fresh
 }
 
 pub fn stale_builds(plan: Plan, bookings: [Booking], now: Minute) -> List<BuildId> {
   bookings.filter(it => it.has_stale_settings(plan, now)).map(it => it.id)
 }
 
-// Gives some builds that aren't loaded the present settings. It returns the bookings that result.
-fn refresh(edit plan: Plan, ids: [BuildId], calendar: Calendar) -> List<Booking> {
+// Gives some builds that aren't loaded the present settings. That can shorten them, so the builds
+// behind them need their notice again.
+fn refreshed(take plan: Plan, ids: [BuildId], calendar: Calendar) -> Timetable {
   proved require gives_new_builds_notice(plan, calendar)
-  claim succeeds and only_settles(old plan, plan, calendar.now)
+  claim succeeds and is_settled(plan, result, calendar)
+  claim succeeds and every at, build in result.plan.builds {
+    ids.has(build.id) or build.loaded_with == plan.builds[at].loaded_with
+  }
 
   plan.forget_settings(ids)
-  retimed = keep_out_of_the_past(edit plan, calendar)
-  if retimed.any(it => it.has_started(calendar.now) and ids.has(it.id)) {
+  bookings = keep_out_of_the_past(edit plan, calendar)
+  if bookings.any(it => it.has_started(calendar.now) and ids.has(it.id)) {
     panic("the length of a coming build had it loaded already")
   }
 
-  retimed
+  Timetable { plan, bookings }
+}
+
+spec fn is_settled(before: Plan, after: Timetable, calendar: Calendar) -> Bool {
+  bookings_of(after.plan) returns _
+    and bookings_of(after.plan) == after.bookings
+    and only_settles(before, after.plan, calendar.now)
+    and gives_notice(calendar.bookings, after.bookings, calendar.now)
 }
 
 // When a build shrinks or goes, those behind it move up. This stops them from moving up to any
@@ -655,11 +696,34 @@ spec fn goes_by_present_settings(plan: Plan, now: Minute) -> Bool {
 spec fn has_present_settings(plan: Plan, booking: Booking) -> Bool {
   (printer, settings) = (plan.printers[booking.build.printer], plan.settings_for(booking.build))
   is_reported = booking.build.report is not none
-  keeps_plate = is_reported or booking.area() > printer.usable_area
+  keeps_plate = is_reported or plan.free_area(booking.build) < 0
   booking.estimate == printer.estimate(booking.lots)
     and (is_reported or booking.cost == costs.machine_cost(printer, booking.lots))
     and Printer { ..settings, usable_area: printer.usable_area } == printer
     and (keeps_plate or settings == printer)
+}
+
+spec fn fits_what_it_adds(change: Change, outcome: Outcome) -> Bool {
+  change is not :move_copies(_, _) or every build in outcome.plan.builds {
+    build.id != outcome.build or outcome.plan.free_area(build) >= 0
+  }
+}
+
+// If it's unreported and isn't loaded, it fits its printer's plate, or else it was at least as full
+// and no more loaded before.
+spec fn respects_the_plate(plan: Plan, booking: Booking, before: [Booking], now: Minute) -> Bool {
+  if is_to_come(booking, now)
+      and booking.area() > plan.printers[booking.build.printer].usable_area {
+    any was in before {
+      was.id == booking.id and is_to_come(was, now) and was.area() >= booking.area()
+    }
+  } else {
+    true
+  }
+}
+
+spec fn is_to_come(booking: Booking, now: Minute) -> Bool {
+  booking.run.load.start >= now and booking.build.report is none
 }
 
 spec fn changes_only_person(before: Plan, after: Plan, id: PersonId) -> Bool {

@@ -139,9 +139,16 @@ pub fn Plan.settings_for(self, build: Build) -> Printer {
 // The usable area of the plate that a build is on. An earlier version of the page let a loaded
 // build's parts be corrected to outgrow that, up to its printer's area, and then it goes by that.
 pub fn Plan.plate_of(self, build: Build) -> SquareCm {
+  claim result == @settings_for(build).usable_area or @has_outgrown_its_plate(build)
+  claim if @builds.has(build) { area_of(@orders, build.id) <= result }
+
   present = @printers[build.printer].usable_area
   loaded_on = build.loaded_with?.usable_area else return present
   if area_of(@orders, build.id) <= loaded_on { loaded_on } else { present }
+}
+
+pub spec fn Plan.has_outgrown_its_plate(self, build: Build) -> Bool {
+  area_of(@orders, build.id) > @settings_for(build).usable_area
 }
 
 fn Plan.fits_on(self, build: Build, printer: Printer) -> Bool {
@@ -285,6 +292,9 @@ pub fn Plan.place(edit self, id: OrderId, into: BuildId, count: Quantity) {
   claim differ_only_at(old @orders, @orders, id)
   claim differs_only_in((old @orders).get(id), @orders.get(id), into)
   claim if (old self).is_reported(into) { fails }
+  claim if succeeds {
+    every build in @builds { build.id != into or @free_area(build) >= 0 }
+  }
 
   // Copies that suit an unreported build and fit in it are never refused.
   claim if (old @orders).get(id) is some(order) and count <= order.waiting {
@@ -437,6 +447,9 @@ pub fn Plan.remove_order(edit self, id: OrderId) {
 // Changes an order, as long as its copies can all stay in the builds that they're in.
 pub fn Plan.edit_order(edit self, id: OrderId, details: Details, quantity: Quantity) {
   claim if fails { identical(self, old self) }
+  claim if succeeds {
+    every build in @builds { area_of(@orders, build.id) <= (old self).plate_of(build) }
+  }
 
   var order = copy @order(id)
   alloy = order.details.part.alloy
@@ -458,6 +471,19 @@ pub fn Plan.edit_order(edit self, id: OrderId, details: Details, quantity: Quant
 pub fn Plan.set_printer(edit self, id: PrinterId, printer: Printer, loaded: [BuildId]) {
   claim if fails { identical(self, old self) }
 
+  // Only this printer's other builds have to fit, and the first in its queue that doesn't is named.
+  claim succeeds
+    == every build in old @builds { not (old self).is_in_the_way(build, id, printer, loaded) }
+
+  claim if fails {
+    any at, build in @builds {
+      fails :overfills(named)
+        and named == build.id
+        and @is_in_the_way(build, id, printer, loaded)
+        and every ahead in @builds[..at] { not @is_in_the_way(ahead, id, printer, loaded) }
+    }
+  }
+
   too_full = @builds.first_where(build => {
     build.printer == id and not loaded.has(build.id) and not @fits_on(build, printer)
   })
@@ -473,4 +499,16 @@ pub fn Plan.set_printer(edit self, id: PrinterId, printer: Printer, loaded: [Bui
   })
 
   @printers[id] = printer
+}
+
+spec fn Plan.is_in_the_way(
+  self,
+  build: Build,
+  id: PrinterId,
+  printer: Printer,
+  loaded: [BuildId],
+) -> Bool {
+  build.printer == id
+    and not loaded.has(build.id)
+    and area_of(@orders, build.id) > printer.usable_area
 }
