@@ -3,13 +3,13 @@
 import ./clock { Day, Minute, day_of, start_of }
 import ./costs
 import ./crew { PersonId, Shift, UsualHours, Week }
-import ./forecast { Booking, bookings_of }
+import ./forecast { Booking, bookings_of, covered, differ_only_in_plates }
 import ./orders { BuildId, Details, Order, OrderId, Place, is_same_order }
 import ./plan {
   Build, Plan, PrinterId, Refusal, differ_only_at, differ_only_in_scrap, empties_only,
   has_same_workshop,
 }
-import ./printing { Printer, Quantity }
+import ./printing { Printer, Quantity, SquareCm }
 import ./reports { Account, are_as_reported, records }
 import ./schedule { soonest_load }
 
@@ -132,6 +132,10 @@ pub fn apply(before: Plan, change: Change, now: Minute) -> Outcome fails Refusal
     }
   }
 
+  // A change that can be carried out is only refused for a report's sake, or for a plate's.
+  claim if succeeds { is_worked_out(before, change, now, result.plan) }
+  claim if fails { has_an_obstacle(before, change, now) }
+
   claim terminates
 
   calendar = Calendar { bookings: bookings_of(before), now }
@@ -182,6 +186,51 @@ pub proof fn a_report_stands(before: Plan, change: Change, now: Minute) {
       }
     }
   }
+}
+
+// A new usable area is accepted just if that printer's coming builds fit it. It alters no build's
+// copies, times or cost, and no loaded build's plate or shares.
+pub proof fn a_new_area_applies_from_now_on(
+  before: Plan,
+  id: PrinterId,
+  usable_area: SquareCm,
+  now: Minute,
+) {
+  require bookings_of(before) returns _ and are_as_reported(bookings_of(before))
+  require has_no_empty_build(before)
+  require every it in bookings_of(before) { not it.has_stale_settings(before, now) }
+
+  spec change = Change.set_printer(id, Printer { ..before.printers[id], usable_area })
+  spec is_too_small = any it in bookings_of(before) {
+    it.build.printer == id and is_to_come(it, now) and covered(it) > usable_area
+  }
+
+  claim if apply(before, change, now) fails _ { is_too_small }
+  claim if apply(before, change, now) returns outcome {
+    not is_too_small and every was in bookings_of(before) {
+      any it in bookings_of(outcome.plan) {
+        it.id == was.id
+          and it.lots == was.lots
+          and it.run == was.run
+          and it.cost == was.cost
+          and (is_to_come(was, now) or keeps_plate_and_shares(before, was, outcome.plan, it))
+      }
+    }
+  }
+
+  calendar = Calendar { bookings: bookings_of(before), now }
+  in_the_way(before, id, Printer { ..before.printers[id], usable_area }, calendar)
+  if carry_out(before, change, calendar) returns made {
+    if bookings_of(made.plan) returns _ {
+      refitting_alters_nothing(before, made.plan, id, usable_area, calendar)
+    }
+  }
+}
+
+spec fn keeps_plate_and_shares(before: Plan, was: Booking, after: Plan, it: Booking) -> Bool {
+  after.plate_of(it.build) == before.plate_of(was.build)
+    and (before.has_outgrown_its_plate(was.build)
+      or after.settings_for(it.build) == before.settings_for(was.build))
 }
 
 // A plan that didn't come from `apply` just now, such as a file, may have stale settings. If the
@@ -288,6 +337,16 @@ fn carry_out(before: Plan, change: Change, calendar: Calendar) -> Outcome {
 
   claim if succeeds { spares_reported_builds(before, change) }
   claim if succeeds { fits_what_it_adds(change, result) }
+
+  claim if change is :set_printer(id, printer) {
+    succeeds == every build in before.builds {
+      not before.is_in_the_way(build, id, printer, calendar.loaded())
+    }
+  }
+
+  claim if succeeds and change is :set_printer(id, printer) and has_no_empty_build(before) {
+    before.is_refitted(result.plan, id, printer, calendar.loaded())
+  }
 
   claim if succeeds {
     every build in result.plan.builds {
@@ -446,9 +505,17 @@ fn settled(take plan: Plan, calendar: Calendar) -> Timetable {
   proved require gives_new_builds_notice(plan, calendar)
   claim succeeds and is_settled(plan, result, calendar)
   claim succeeds and goes_by_present_settings(result.plan, calendar.now)
+  claim succeeds and bookings_of(plan) returns _
+  claim if succeeds and moves_none_up(calendar.bookings, bookings_of(plan)) {
+    identical(result.plan, plan)
+      or any it in bookings_of(plan) { it.has_stale_settings(plan, calendar.now) }
+  }
 
   bookings = keep_out_of_the_past(edit plan, calendar)
+  prove only_settles(old plan, plan, calendar.now)
   reopened = stale_builds(plan, bookings, calendar.now)
+  prove reopened.is_empty()
+    == every it in bookings { not it.has_stale_settings(plan, calendar.now) }
   if reopened.is_empty() { return Timetable { plan, bookings } }
 
   fresh = refreshed(plan, reopened, calendar)
@@ -495,13 +562,18 @@ fn keep_out_of_the_past(edit plan: Plan, calendar: Calendar) -> List<Booking> {
   proved require gives_new_builds_notice(plan, calendar)
   claim succeeds and only_holds_back(old plan, plan, calendar.now)
   claim gives_notice(calendar.bookings, bookings_of(plan), calendar.now)
-  claim if succeeds { result == bookings_of(plan) }
+  claim succeeds and bookings_of(plan) returns _ and result == bookings_of(plan)
+  claim bookings_of(old plan) returns _
+  claim if moves_none_up(calendar.bookings, bookings_of(old plan)) { identical(plan, old plan) }
 
   soonest = soonest_load(calendar.now)
   limits = Map.of(calendar.bookings, it => (it.id, min(it.run.load.start, soonest)))
   loop {
     decreases plan.builds.count(build => needs_holding(build, limits))
     invariant only_holds_back(old plan, plan, calendar.now)
+    invariant identical(plan, old plan)
+      or (bookings_of(old plan) returns _
+        and not moves_none_up(calendar.bookings, bookings_of(old plan)))
 
     bookings = bookings_of(plan)
     too_early = bookings.filter(booking => {
@@ -535,6 +607,12 @@ fn keep_out_of_the_past(edit plan: Plan, calendar: Calendar) -> List<Booking> {
 spec fn gives_new_builds_notice(plan: Plan, calendar: Calendar) -> Bool {
   every build in plan.builds {
     build.not_before >= calendar.now + 60 or any was in calendar.bookings { was.id == build.id }
+  }
+}
+
+spec fn moves_none_up(before: [Booking], after: [Booking]) -> Bool {
+  every was in before {
+    every it in after { it.id != was.id or it.run.load.start >= was.run.load.start }
   }
 }
 
@@ -719,6 +797,29 @@ spec fn respects_the_plate(plan: Plan, booking: Booking, before: [Booking], now:
     }
   } else {
     true
+  }
+}
+
+spec fn is_worked_out(before: Plan, change: Change, now: Minute, after: Plan) -> Bool {
+  calendar = Calendar { bookings: bookings_of(before), now }
+  carry_out(before, change, calendar) returns made
+    and settled(made.plan, calendar) returns timetable
+    and identical(after, timetable.plan)
+}
+
+spec fn has_an_obstacle(before: Plan, change: Change, now: Minute) -> Bool {
+  calendar = Calendar { bookings: bookings_of(before), now }
+  carry_out(before, change, calendar) fails _
+    or (carry_out(before, change, calendar) returns made
+      and settled(made.plan, calendar) returns after
+      and not (are_as_reported(after.bookings) and every it in after.bookings {
+        respects_the_plate(after.plan, it, calendar.bookings, now)
+      }))
+}
+
+spec fn has_no_empty_build(plan: Plan) -> Bool {
+  every build in plan.builds {
+    any _, order in plan.orders { order.placed.has(build.id) }
   }
 }
 

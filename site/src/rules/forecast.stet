@@ -4,8 +4,8 @@ import ./clock { Minute, day_of }
 import ./costs { Dollars }
 import ./crew { Crew, job_minutes }
 import ./orders { BuildId, Order, OrderId }
-import ./plan { Build, Plan, PrinterId, copies_among }
-import ./printing { Estimate, Lot, Quantity }
+import ./plan { Build, Plan, PrinterId, area_of, copies_among }
+import ./printing { Estimate, Lot, Printer, Quantity }
 import ./schedule { Request, Run, carries_out, is_staffed, need_nobody_twice }
 
 part proofs/forecast
@@ -64,6 +64,10 @@ pub fn bookings_of(plan: Plan) -> List<Booking> {
     every earlier in 0..later { can_both_run(result[earlier], result[later]) }
   }
 
+  // It depends on nothing but these, which lets two plans' calendars be compared.
+  claim are_scheduled(plan, result)
+  claim every booking in result { booking.lots == plan.lots(booking.id) }
+
   // What's on the calendar keeps the plan's rules too.
   claim every booking in result { suits_its_plate(plan, booking) }
   claim every id, order in plan.orders {
@@ -86,6 +90,23 @@ pub fn bookings_of(plan: Plan) -> List<Booking> {
 
 spec fn good_copies(booking: Booking, id: OrderId, order: Order) -> Int {
   copies_among(booking.lots, id) - (order.scrapped.get(booking.id) else 0)
+}
+
+spec fn are_scheduled(plan: Plan, bookings: [Booking]) -> Bool {
+  (first, second) = (queue_on(plan.builds, 0), queue_on(plan.builds, 1))
+  requests(plan, first) returns _
+    and requests(plan, second) returns _
+    and are_runs_of(plan.crew, requests(plan, first), requests(plan, second), bookings)
+}
+
+spec fn queue_on(builds: [Build], printer: Int) -> [Build] {
+  builds.filter(build => build.printer == printer)
+}
+
+spec fn are_runs_of(crew: Crew, first: [Request], second: [Request], bookings: [Booking]) -> Bool {
+  schedule.schedule(crew, first, second) returns _
+    and bookings.map(booking => booking.run)
+      == schedule.schedule(crew, first, second).0 + schedule.schedule(crew, first, second).1
 }
 
 spec fn are_in_turn(plan: Plan, bookings: [Booking]) -> Bool {
@@ -122,8 +143,13 @@ spec fn can_both_run(earlier: Booking, later: Booking) -> Bool {
   }
 }
 
+pub spec fn covered(booking: Booking) -> Int {
+  booking.lots.sum(lot => lot.part.footprint * lot.copies)
+}
+
 spec fn suits_its_plate(plan: Plan, booking: Booking) -> Bool {
-  booking.lots.sum(lot => lot.part.footprint * lot.copies) <= plan.plate_of(booking.build)
+  covered(booking) <= plan.plate_of(booking.build)
+    and covered(booking) == area_of(plan.orders, booking.id)
     and booking.lots.all(lot => lot.part.alloy == booking.build.alloy)
 }
 
@@ -132,6 +158,7 @@ fn requests(plan: Plan, queue: [Build]) -> List<Request> {
   claim every at, build in queue {
     result[at].not_before == build.not_before
       and result[at].print_minutes == print_minutes(plan, build)
+      and result[at].reported == build.report?.load()
   }
 
   queue.map(build => Request {
@@ -153,6 +180,7 @@ fn book(plan: Plan, queue: [Build], runs: [Run]) -> List<Booking> {
   claim every at, booking in result { booking.build == queue[at] and booking.run == runs[at] }
   claim every booking in result { shows_its_build(plan, booking) }
   claim every booking in result { suits_its_plate(plan, booking) }
+  claim every booking in result { booking.lots == plan.lots(booking.id) }
 
   List.filled_by(queue.size, at => {
     build = queue[at]

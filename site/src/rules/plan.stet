@@ -106,7 +106,7 @@ pub fn Plan.has_ordinary_ids(self) -> Bool {
   ids.all(id => 1 <= id <= 1 << 40)
 }
 
-fn area_of(orders: Map<OrderId, Order>, build: BuildId) -> Int {
+pub fn area_of(orders: Map<OrderId, Order>, build: BuildId) -> Int {
   orders.values().sum(order => order.area_in(build))
 }
 
@@ -471,6 +471,8 @@ pub fn Plan.edit_order(edit self, id: OrderId, details: Details, quantity: Quant
 pub fn Plan.set_printer(edit self, id: PrinterId, printer: Printer, loaded: [BuildId]) {
   claim if fails { identical(self, old self) }
 
+  claim if succeeds { (old self).is_refitted(self, id, printer, loaded) }
+
   // Only this printer's other builds have to fit, and the first in its queue that doesn't is named.
   claim succeeds
     == every build in old @builds { not (old self).is_in_the_way(build, id, printer, loaded) }
@@ -501,7 +503,7 @@ pub fn Plan.set_printer(edit self, id: PrinterId, printer: Printer, loaded: [Bui
   @printers[id] = printer
 }
 
-spec fn Plan.is_in_the_way(
+pub spec fn Plan.is_in_the_way(
   self,
   build: Build,
   id: PrinterId,
@@ -511,4 +513,26 @@ spec fn Plan.is_in_the_way(
   build.printer == id
     and not loaded.has(build.id)
     and area_of(@orders, build.id) > printer.usable_area
+}
+
+// Of this printer's builds, those that are `loaded` keep their settings and their plates, and the
+// others have none of their own. No build changes in any other way.
+pub spec fn Plan.is_refitted(
+  self,
+  after: Plan,
+  id: PrinterId,
+  printer: Printer,
+  loaded: [BuildId],
+) -> Bool {
+  after.builds.size == @builds.size and every at, was in @builds {
+    build = after.builds[at]
+    kept = Printer { ..@settings_for(was), usable_area: @plate_of(was) }
+    if was.printer != id {
+      build == was
+    } else if loaded.has(was.id) and kept != printer {
+      build == Build { ..was, loaded_with: kept }
+    } else {
+      build == Build { ..was, loaded_with: none }
+    }
+  }
 }

@@ -87,3 +87,71 @@ proof fn done_means_delivered(
 
   claim is_all_out(order, finished) == is_delivered(order, bookings, now)
 }
+
+// Nothing differs but some usable areas.
+pub spec fn differ_only_in_plates(one: Plan, other: Plan) -> Bool {
+  identical(one.crew, other.crew)
+    and identical(one.orders, other.orders)
+    and are_twins(one, other, one.builds, other.builds)
+}
+
+spec fn are_twins(one: Plan, other: Plan, these: [Build], those: [Build]) -> Bool {
+  these.size == those.size and every at, build in these { is_twin(one, other, build, those[at]) }
+}
+
+pub spec fn is_twin(one: Plan, other: Plan, build: Build, twin: Build) -> Bool {
+  settings = other.settings_for(twin)
+  Build { ..build, loaded_with: twin.loaded_with } == twin
+    and Printer { ..one.settings_for(build), usable_area: settings.usable_area } == settings
+}
+
+proof fn twin_queues(one: Plan, other: Plan, these: [Build], those: [Build], printer: Int) {
+  require are_twins(one, other, these, those)
+  claim are_twins(one, other, queue_on(these, printer), queue_on(those, printer))
+
+  if these.size > 0 {
+    twin_queues(one, other, these[..these.size - 1], those[..these.size - 1], printer)
+  }
+}
+
+proof fn same_lots(one: Plan, other: Plan, id: BuildId) {
+  require identical(one.orders, other.orders)
+  claim one.lots(id) == other.lots(id)
+}
+
+proof fn same_requests(one: Plan, other: Plan, these: [Build], those: [Build]) {
+  require identical(one.orders, other.orders) and are_twins(one, other, these, those)
+  require requests(one, these) returns _ and requests(other, those) returns _
+  claim requests(one, these) == requests(other, those)
+
+  prove every at, build in these {
+    print_minutes(one, build) == print_minutes(other, those[at])
+  } by {
+    same_lots(one, other, build.id)
+  }
+}
+
+// No time or cost depends on a usable area.
+pub proof fn plates_alter_no_booking(one: Plan, other: Plan) {
+  require differ_only_in_plates(one, other)
+  require bookings_of(one) returns _ and bookings_of(other) returns _
+  claim bookings_of(one).size == bookings_of(other).size and every at, was in bookings_of(one) {
+    it = bookings_of(other)[at]
+    is_twin(one, other, was.build, it.build)
+      and it.lots == was.lots
+      and it.run == was.run
+      and it.cost == was.cost
+  }
+
+  prove are_scheduled(one, bookings_of(one))
+  prove are_scheduled(other, bookings_of(other))
+
+  twin_queues(one, other, one.builds, other.builds, 0)
+  twin_queues(one, other, one.builds, other.builds, 1)
+  same_requests(one, other, queue_on(one.builds, 0), queue_on(other.builds, 0))
+  same_requests(one, other, queue_on(one.builds, 1), queue_on(other.builds, 1))
+  prove bookings_of(one).map(it => it.run) == bookings_of(other).map(it => it.run)
+  prove every build in one.builds { one.lots(build.id) == other.lots(build.id) } by {
+    same_lots(one, other, build.id)
+  }
+}
