@@ -553,6 +553,17 @@ spec fn is_settled(before: Plan, after: Timetable, calendar: Calendar) -> Bool {
     and bookings_of(after.plan) == after.bookings
     and only_settles(before, after.plan, calendar.now)
     and gives_notice(calendar.bookings, after.bookings, calendar.now)
+    and delays_none(before, after.plan, calendar)
+}
+
+// A build is only held back if it's unreported, and to no later than the calendar had it already.
+spec fn delays_none(before: Plan, after: Plan, calendar: Calendar) -> Bool {
+  after.builds.size == before.builds.size and every at, build in after.builds {
+    build.not_before == before.builds[at].not_before
+      or (build.report is none and any was in calendar.bookings {
+        was.id == build.id and build.not_before <= was.run.load.start
+      })
+  }
 }
 
 // When a build shrinks or goes, those behind it move up. This stops them from moving up to any
@@ -563,6 +574,7 @@ fn keep_out_of_the_past(edit plan: Plan, calendar: Calendar) -> List<Booking> {
   claim succeeds and only_holds_back(old plan, plan, calendar.now)
   claim gives_notice(calendar.bookings, bookings_of(plan), calendar.now)
   claim succeeds and bookings_of(plan) returns _ and result == bookings_of(plan)
+  claim delays_none(old plan, plan, calendar)
   claim bookings_of(old plan) returns _
   claim if moves_none_up(calendar.bookings, bookings_of(old plan)) { identical(plan, old plan) }
 
@@ -571,6 +583,7 @@ fn keep_out_of_the_past(edit plan: Plan, calendar: Calendar) -> List<Booking> {
   loop {
     decreases plan.builds.count(build => needs_holding(build, limits))
     invariant only_holds_back(old plan, plan, calendar.now)
+    invariant delays_none(old plan, plan, calendar)
     invariant identical(plan, old plan)
       or (bookings_of(old plan) returns _
         and not moves_none_up(calendar.bookings, bookings_of(old plan)))
@@ -583,25 +596,56 @@ fn keep_out_of_the_past(edit plan: Plan, calendar: Calendar) -> List<Booking> {
     })
 
     if too_early.is_empty() { return bookings }
-    prove every booking in too_early {
-      any was in old plan.builds {
-        was.id == booking.id and limits.get(was.id) is some(limit) and was.not_before <= limit
+    prove not moves_none_up(calendar.bookings, bookings)
+    prove every build in plan.builds {
+      if any it in too_early { it.id == build.id } {
+        build.report is none and needs_holding(build, limits)
       }
     }
 
-    spec unheld = plan.builds
-    for at, booking in too_early {
-      invariant only_holds_back(old plan, plan, calendar.now)
-      invariant if at == 0 {
-        plan.builds == unheld
-      } else {
-        plan.builds.count(build => needs_holding(build, limits))
-          < unheld.count(build => needs_holding(build, limits))
-      }
-
-      plan.hold_until(booking.id, limits[booking.id])
-    }
+    hold_back(edit plan, too_early, limits)
   }
+}
+
+fn hold_back(edit plan: Plan, too_early: [Booking], limits: Map<BuildId, Minute>) {
+  proved require not too_early.is_empty() and every it in too_early {
+    any build in plan.builds { build.id == it.id and needs_holding(build, limits) }
+  }
+
+  claim succeeds and are_held(old plan, plan, too_early, limits)
+  claim plan.builds.count(build => needs_holding(build, limits))
+    < (old plan).builds.count(build => needs_holding(build, limits))
+
+  for at, booking in too_early {
+    invariant are_held(old plan, plan, too_early, limits)
+    invariant if at == 0 {
+      plan.builds == old plan.builds
+    } else {
+      plan.builds.count(build => needs_holding(build, limits))
+        < (old plan).builds.count(build => needs_holding(build, limits))
+    }
+
+    plan.hold_until(booking.id, limits[booking.id])
+  }
+}
+
+// Nothing differs, except that some of these builds now wait until their limits.
+spec fn are_held(
+  before: Plan,
+  after: Plan,
+  too_early: [Booking],
+  limits: Map<BuildId, Minute>,
+) -> Bool {
+  identical(after.orders, before.orders)
+    and has_same_workshop(before, after)
+    and after.builds.size == before.builds.size
+    and every at, build in after.builds {
+      was = before.builds[at]
+      is_held = limits.get(build.id) is some(limit)
+        and build.not_before == limit
+        and any it in too_early { it.id == build.id }
+      Build { ..build, not_before: was.not_before } == was and (is_held or build == was)
+    }
 }
 
 spec fn gives_new_builds_notice(plan: Plan, calendar: Calendar) -> Bool {
