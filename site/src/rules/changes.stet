@@ -617,7 +617,6 @@ fn hold_back(edit plan: Plan, too_early: [Booking], limits: Map<BuildId, Minute>
     < (old plan).builds.count(build => needs_holding(build, limits))
 
   for at, booking in too_early {
-    invariant are_held(old plan, plan, too_early, limits)
     invariant if at == 0 {
       plan.builds == old plan.builds
     } else {

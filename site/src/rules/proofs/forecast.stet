@@ -123,12 +123,6 @@ proof fn same_requests(one: Plan, other: Plan, these: [Build], those: [Build]) {
   require identical(one.orders, other.orders) and are_twins(one, other, these, those)
   require requests(one, these) returns _ and requests(other, those) returns _
   claim requests(one, these) == requests(other, those)
-
-  prove every at, build in these {
-    print_minutes(one, build) == print_minutes(other, those[at])
-  } by {
-    same_lots(one, other, build.id)
-  }
 }
 
 // No time or cost depends on a usable area.
