@@ -93,6 +93,11 @@ test "a report only keeps the present settings from the build that would upset i
   drop_stale_settings(edit plan, at(0, 0))
   expect plan.builds.map(build => plan.settings_for(build).melt_percent) == [100, 50, 50]
   expect bookings_of(plan).map(it => it.cost) == [1800.00, 1200.00, 2700.00]
+
+  // A change would give build 1 the present speed too, so it has to wait for the clock.
+  pins = plan.add_order(details(part(20, 12.0)), 1)
+  fill = Change.move_copies(Copies { order: pins, from: :waiting, count: 1 }, :build(3))
+  expect apply(plan, fill, at(0, 0)) fails :upsets_report(2)
 }
 
 test "with the clock put back, copies are only refused if they would hold up a reported loading" {
