@@ -39,7 +39,7 @@ A new usable area applies from now on, as a new rate does, and nothing is asked.
 - **Only that printer's builds that aren't loaded have to fit,** and an exact fit will do. If some don't, it's refused, and the one that's first in the queue is named. Drops, Place, Place all and the best case go by the new area.
 - **A loaded build keeps the plate that it was loaded on,** however often the area changes. Its picture, its "% full", its bar on the calendar and a change to the footprint of one of its orders all go by that plate.
 - **A build that's moved or reopened goes on the present plate.** If it wouldn't fit there, the move or the change that would reopen it is refused, and names it.
-- **A clock that's put back can't be refused.** So a build that then stops counting as loaded keeps its plate if it's reported, or if it doesn't fit the present one. It takes no more parts while it doesn't.
+- **A clock that's put back can't be refused.** So a build that then stops counting as loaded keeps its plate if it's reported, or if it doesn't fit the present one. An unreported one that doesn't fit can't get any fuller.
 
 ## The rules that it keeps
 
@@ -47,7 +47,7 @@ These are proved, for every plan. Each is about the calls that finish: that none
 
 **The plan and its calendar** (plan.stet, schedule.stet, forecast.stet and best_case.stet)
 
-- A build holds one alloy, and its parts' footprints, scrap included, never add up to more than the plate's usable area. That holds through any edit to an order or a printer too.
+- A build holds one alloy, and its parts' footprints, scrap included, never add up to more than the usable area of its plate, which is its printer's or the one that it was loaded on. That holds through any edit to an order or a printer too. An edit to an order never takes a build beyond the plate that it has.
 - Every ordered copy is counted exactly once, either as good in a build or as waiting. That's true of the saved plan, and of the lists that the calendar and the tray are drawn from. Only a reported build has scrap.
 - Each build is on the calendar once, in its turn, with its own copies of its own orders' parts. It's timed and priced for those by its own printer's settings, or the ones that it was loaded with, or else by its report. It prints for just that long, without a break.
 - Each load and unload falls wholly within the shift of the person who does it, on a day that they work. A printer takes nothing else until it has been unloaded, and nobody is at both printers at once. That holds whatever is reported.
@@ -61,9 +61,12 @@ These are proved, for every plan. Each is about the calls that finish: that none
 - A build whose loading time has passed, on the calendar as it stood before the change, takes no more parts.
 - Editing or deleting an order, or clicking a day in someone's row, waits for a yes if it would change a loaded build's copies, their sizes, or who loads it or when. So it does if it would change who unloads a build or when, and that unloading begins before now, with or without the change. Making, correcting or withdrawing a report does the same for every build but its own.
 - New usual hours apply from now on. Who was at work in the past only changes when that very day is corrected.
-- After any change, an unreported build that isn't loaded is timed and priced by its printer as it's set now, and one that stays loaded keeps the speeds and the rate that it had. Where a build is reopened, this rests on a check in every such call, which panics if its new length has changed which builds are loaded.
+- After any change, an unreported build that isn't loaded is timed and priced by its printer as it's set now, and one that stays loaded keeps the speeds, the rate and the plate that it had. Where a build is reopened, this rests on a check in every such call, which panics if its new length has changed which builds are loaded.
+- A new usable area is accepted just if that printer's unreported builds that aren't loaded all fit it. It alters no build's copies, times or cost, and no loaded build's plate, or the settings that its shares are worked out from. That's for a plan with no empty build, no impossible report and no earlier settings still to be dropped. That the page's own plans have no empty build is only tested, and so is a build that outgrew its plate in an earlier version of the page.
+- Copies only go where the present plate has room. No other change leaves an unreported build that isn't loaded too full for that plate, unless it was so already. That adding waiting copies to a build reopens no other is only tested.
 - No unreported build is added or brought forward to less than an hour from now. One that's dropped goes on that printer, and isn't loaded before that day. The others stay on their printers. Apart from its own report, a change never sets a build's earliest loading time later than the start of the day it's dropped on, or than it was, except to at most two hours from now.
-- Waiting copies of the right alloy go into an unreported build that has room and isn't loaded yet, as many as will fit. The only refusal is that they would upset a reported loading, so there's none in a plan without reports. That they don't upset one that has begun is only tested.
+- Waiting copies of the right alloy go into an unreported build that has room and isn't loaded yet, as many as will fit. They're refused just if, on the calendar with those copies in and the present settings, some reported build wouldn't be loaded as its report says. That they don't upset a loading that has begun is only tested.
+- A build from a save or a file that isn't loaded is given the present settings, unless giving them to that very build would leave a reported loading upset. It can only stay on another plate if it's reported or wouldn't fit. That the page asks for this is only tested.
 - Working out a change always ends.
 - Place all changes no order, and takes no copy out of a build.
 
@@ -87,8 +90,8 @@ These are only tested:
 - That no printer waits while someone is free to see to it, that other work fits around a reported loading, and the idle and blocked hours. All are compared with slow models.
 - That a report which could be true is accepted, which reason or build a refusal names, which builds have a Report button, and which are marked "Failed".
 - That a build is loaded as early as it can be, where in its queue a dropped build goes, that the others keep their turns, and that an emptied build goes.
-- That changes to coming builds, coming days, usual hours or printers leave a loaded build's loading, finish and cost alone, and its unloading once that has begun.
-- That a build that isn't loaded also gets the present settings when it comes from a save or a file.
+- That changes to coming builds, coming days, usual hours or a printer's speeds and rate leave a loaded build's loading, finish and cost alone, and its unloading once that has begun.
+- That dropping a save's earlier settings always ends, and that a reported build keeps its plate when the clock is put back.
 - That any other fair change is accepted, such as a move, a new build or an edit.
 - The totals of costs, the saving from a shared plate, and what a drag says it would change.
 - The suggestions, and that Place all places anything, and keeps out of the past and of loaded builds.
@@ -116,11 +119,12 @@ A saved plan or a file is checked as it's read, and refused if it breaks one of 
 - Parts fit by area alone. The plate's picture has true areas and heights, but it isn't a nesting, and a part's height isn't checked against the printer's.
 - The best case looks at one copy, and at no other waiting order. So a card in the tray that doesn't say "Can't be on time" may still come out late.
 - There's no time for cooling or for changing alloy. The four alloys' layers and melt rates are illustrative, and each printer's melt speed scales them.
-- Apart from reports, it's a plan and not a log. An unloading can't be reported. Changing a past day's rota or a loaded build works out past builds again too. One whose loading then falls after now is open to parts again, and loses any earlier settings. So does one that stops counting as loaded because the computer's clock is put back. Earlier usual hours and a loaded build's settings can't be corrected.
-- Earlier rates are only kept for builds that the calendar had as loaded when the rate changed. So a build that's reported as loaded early, after a change of rate, goes by the new one.
-- A report outlasts a clock that's put back, but until the clock catches up, a change that would upset it is refused. A build that isn't loaded only keeps earlier speeds if giving that very build the present ones would upset a reported loading. A save that was edited by hand to hold an impossible report is shown with that build at a possible time, and takes no change that leaves it impossible.
-- Undo, Redo and files bring back a plan's own times, even if those have passed. Undo and Redo warn if that puts parts in an unreported build whose loading time has passed, and don't refuse. A file's past builds count as printed, with no warning.
+- Apart from reports, it's a plan and not a log. An unloading can't be reported. Changing a past day's rota or a loaded build works out past builds again too. One whose loading then falls after now is open to parts again, and loses any earlier settings. So does one that stops counting as loaded because the computer's clock is put back, though that may keep its plate. Earlier usual hours and a loaded build's settings can't be corrected.
+- Earlier rates are only kept for builds that the calendar had as loaded when the rate changed. So a build that's reported as loaded early, after a change of rate, goes by the new one. The same goes for the usable area.
+- A report outlasts a clock that's put back, but until the clock catches up, a change that would upset it is refused. A build that isn't loaded only keeps earlier speeds if giving that very build the present ones would upset a reported loading. A change always gives it those, so while it keeps them even a change elsewhere is refused. With 600 builds, finding such builds takes some seconds. A save that was edited by hand to hold an impossible report is shown with that build at a possible time, and takes no change that leaves it impossible.
+- Undo, Redo and files bring back a plan's own times, even if those have passed, and its own plates, even for a build that has been loaded since. Undo and Redo warn if that puts parts in an unreported build whose loading time has passed, and don't refuse. A file's past builds count as printed, with no warning.
 - Finished builds are all kept, and with 600 of them Place takes some seconds to open.
+- An earlier version of the page let a loaded build's parts be corrected to outgrow the plate that it was loaded on, if the printer's had grown. Such a build stays on the larger plate that it was shown with, and may go back to its own if its parts fit that again. The other way round, an earlier version can't open a plan with a build that's too full for its printer's present plate.
 - A build that runs while the clocks change ends an hour from when it's shown.
 - A reload loses a form that wasn't saved, and another tab's save of the same person or printer resets that form.
 - A browser that's killed can lose its last minute of changes.
