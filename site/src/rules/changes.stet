@@ -394,7 +394,18 @@ fn carry_out(before: Plan, change: Change, calendar: Calendar) -> Outcome {
   }
 
   prove changes_orders_as_asked(before, change, outcome)
+  prove changes_builds_as_asked(before, change, outcome, calendar.now)
+  spec made = outcome.plan
+  prove every build in made.builds {
+    keeps_past_settings(before, calendar.bookings, change, made, build, calendar.now)
+  }
+
   outcome.plan.drop_empty_builds()
+  prove every build in outcome.plan.builds {
+    keeps_past_settings(before, calendar.bookings, change, made, build, calendar.now)
+  }
+
+  prove outcome.plan.printers == made.printers
   outcome
 }
 
