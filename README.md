@@ -43,63 +43,86 @@ A new usable area applies from now on, as a new rate does, and nothing is asked.
 
 ## The rules that it keeps
 
-These are proved, for every plan. Each is about the calls that finish: that none panics, as by an overflow, is only tested.
+The rules under the next five headings are proved, for every plan. Here a build is *loaded* once its loading time on the calendar has passed, and *open* if it's neither loaded nor reported. A printer's *settings* are its speeds, its rate and its plate.
+
+The proofs share three limits, and REVIEWS.md lists the bugs that are known.
+
+- They're about how the plan is worked out. That the page makes the change that was meant, at the right time, and shows the result correctly is only tested.
+- The rules about a change don't cover Undo, Redo or the folder button, which put a whole plan back. Place all is made of ordinary changes, but goes by the minute that it's pressed, so it can add to a build that's loaded while it works.
+- That no calculation stops with an error, such as an overflow, is only tested.
 
 **The plan and its calendar** (plan.stet, schedule.stet, forecast.stet and best_case.stet)
 
-- A build holds one alloy, and its parts' footprints, scrap included, never add up to more than the usable area of its plate, which is its printer's or the one that it was loaded on. That holds through any edit to an order or a printer too. An edit to an order never takes a build beyond the plate that it has.
-- Every ordered copy is counted exactly once, either as good in a build or as waiting. That's true of the saved plan, and of the lists that the calendar and the tray are drawn from. Only a reported build has scrap.
-- Each build is on the calendar once, in its turn, with its own copies of its own orders' parts. It's timed and priced for those by its own printer's settings, or the ones that it was loaded with, or else by its report. It prints for just that long, without a break.
-- Each load and unload falls wholly within the shift of the person who does it, on a day that they work. A printer takes nothing else until it has been unloaded, and nobody is at both printers at once. That holds whatever is reported.
-- An order is ready when the last build with good copies of it is unloaded. It's late just if such a build is unloaded after its due day, or the best case of its waiting copies is after that day, and by the greater number of days. A build is flagged as late just if it's unloaded after the due day of an order with good copies in it.
+- A build holds one alloy. Its parts, scrap included, never cover more than its plate, which is its printer's or the one that it was loaded on.
+- Every ordered copy is counted exactly once, either as good in a build or as waiting. Only a reported build has scrap.
+- Each build is on the calendar once, in its turn, with just its own copies. It's timed and priced by its report, or else by the settings that it was loaded with, or else by its printer's. It prints without a break.
+- Each load and unload falls wholly within a shift of the person who does it, going by their hours when it begins.
+- A printer takes nothing else until it has been unloaded, and nobody is at both printers at once, whatever is reported.
+- An order is ready when the last build with good copies of it is unloaded.
+- An order is late just if that unloading, or the best case of its waiting copies, is after its due day. The later of the two gives the days late. A build is flagged as late just if its own good copies come out after their due day.
 - An order is done just if no copies wait, and every build with good copies of it is reported and has been unloaded. Late orders counts those that are late and not done.
-- The best case is the soonest that one copy could be unloaded, alone in a new build on a printer whose plate takes it. That build goes ahead of every build that isn't loaded yet, gets the usual notice, and waits until the printer's loaded builds are unloaded. Its loading and unloading each need an hour that someone is in for, whatever the other printer needs. If neither plate takes the part, the best case is now.
+- The best case is the soonest that one copy could be unloaded, alone in a new build on a printer whose plate takes it. That build gets the usual notice, waits only for that printer's loaded builds, and needs someone in to load and unload it. If neither plate takes the part, the best case is now.
 
 **Every drop and edit** (changes.stet and past.stet)
 
-- Moving copies takes them from where it says and puts them where it says, and moves no others. Removing a build sends just its own copies back to wait. Only editing or deleting an order changes its part or its quantity, and a person or a printer only changes when that's asked for.
-- A build whose loading time has passed, on the calendar as it stood before the change, takes no more parts.
-- Editing or deleting an order, or clicking a day in someone's row, waits for a yes if it would change a loaded build's copies, their sizes, or who loads it or when. So it does if it would change who unloads a build or when, and that unloading begins before now, with or without the change. Making, correcting or withdrawing a report does the same for every build but its own.
-- New usual hours apply from now on. Who was at work in the past only changes when that very day is corrected.
-- After any change, an unreported build that isn't loaded is timed and priced by its printer as it's set now, and one that stays loaded keeps the speeds, the rate and the plate that it had. Where a build is reopened, this rests on a check in every such call, which panics if its new length has changed which builds are loaded.
-- A new usable area is accepted just if that printer's unreported builds that aren't loaded all fit it. It alters no build's copies, times or cost, and no loaded build's plate, or the settings that its shares are worked out from. That's for a plan with no empty build, no impossible report and no earlier settings still to be dropped. That the page's own plans have no empty build is only tested, and so is a build that outgrew its plate in an earlier version of the page.
-- Copies only go where the present plate has room. No other change leaves an unreported build that isn't loaded too full for that plate, unless it was so already. That adding waiting copies to a build reopens no other is only tested.
-- No unreported build is added or brought forward to less than an hour from now. One that's dropped goes on that printer, and isn't loaded before that day. The others stay on their printers. Apart from its own report, a change never sets a build's earliest loading time later than the start of the day it's dropped on, or than it was, except to at most two hours from now.
-- Waiting copies of the right alloy go into an unreported build that has room and isn't loaded yet, as many as will fit. They're refused just if, on the calendar with those copies in and the present settings, some reported build wouldn't be loaded as its report says. That they don't upset a loading that has begun is only tested.
-- A build from a save or a file that isn't loaded is given the present settings, unless giving them to that very build would leave a reported loading upset. It can only stay on another plate if it's reported or wouldn't fit. That the page asks for this is only tested.
-- Working out a change always ends.
+- Copies that are moved go where they're sent, and no others move. Removing a build sends just its own copies back to wait.
+- An order's part and quantity, a person and a printer only change when that's asked for.
+- A loaded build takes no more parts.
+- Waiting copies of the right alloy go into an open build that has room, as many as will fit. They're refused just if a reported build then couldn't be loaded as its report says. That this never happens to a loading that has begun is only tested.
+- A build that's dropped goes on that printer, and isn't loaded before that day. The others stay on their printers.
+- No unreported build is added or brought forward to less than an hour from now. Unless a build is dropped on a later day or reported, its earliest loading time is never put off to more than two hours from now.
+- Editing or deleting an order, or clicking a day in someone's row, waits for a yes if it would alter a build's past. That means a loaded build's copies or their sizes, who loads it or when, or an unloading that begins before now, with or without the change. Making, correcting or withdrawing a report does the same for every build but its own.
+- New usual hours apply from now on. Who was at work in the past only changes when that very day is clicked.
 - Place all changes no order, and takes no copy out of a build.
+- Working out a change always ends.
+
+**Plates and settings** (changes.stet and plan.stet)
+
+- A new usable area is accepted just if that printer's open builds all fit it. It alters no build's copies, times or cost, and no loaded build's plate or shares.
+- After any change, an open build is timed and priced by its printer as it's set now, and one that stays loaded keeps its settings. For a build that the change reopens, this is checked on every call, which stops with an error if it's broken.
+- Copies only go where the present plate has room, and an edit to an order never takes a build beyond its plate.
+- No change leaves an open build too full for the present plate, unless it was so already. When the change is adding waiting copies, this is proved for the build that gets them, and only tested for the others.
+- A build from a save or a file that isn't loaded gets the present settings, unless giving them to that very build would leave a report impossible. Apart from that, it can only stay on another plate if it's reported or wouldn't fit.
+
+The rule on a new usable area is proved for a plan with no empty build, no impossible report, and no old settings still to be dropped. That the page makes no empty build is only tested. So are the plate and shares of a build that outgrew its plate in an earlier version of the page.
 
 **Reports** (reports.stet and changes.stet)
 
-- A report that's accepted has the person, the times and the scrap that were asked for, and its loading began before now. Its rate is the one that the build had when it was first reported. No other change alters a report or its scrap, except that a deleted order takes its own scrap with it.
+- An accepted report has the person, the times and the scrap that were entered, and its loading began before now. Its rate is the one that the build had when it was first reported.
+- No other change alters a report or its scrap, except that a deleted order takes its own scrap with it.
 - After any change, and in any file that's opened, each reported build is loaded and finishes just as its report says.
-- From such a plan, only a build's own report changes its loading, its finish or its cost. It isn't moved, and its plate only loses copies when their order is deleted.
+- Only its own report changes a reported build's loading, finish or cost, unless the save was edited by hand to hold an impossible report. The build isn't moved, and only loses copies when their order is deleted.
 - A withdrawal leaves the build with no report and no scrap, and doesn't let it be loaded before the reported minute.
 
-The compiler checks that every handler saves by way of `desk.try_change`, apart from Place all, which is made of those changes, and Undo, Redo and the folder button, which put a whole plan back. The page itself only saves to take earlier settings off builds that aren't loaded. That `try_change` saves what those changes give is only tested. It's proved, by Stet's experimental model of a page, that the folder button only replaces the plan after a yes, and that `try_change` is only given leave to alter some builds' past after a yes to the question about them.
+It isn't proved that a true report is accepted, and some aren't. The calendar decides which printer was unloaded first, and refuses a report that needs the other order.
 
 **Lengths and costs** (printing.stet and costs.stet)
 
-- A build's layers are those of its tallest part, and its melting time is the sum of its parts', each rounded up to a second. Its cost is the hourly rate for that time, or for the reported one, and for two hours of handling.
-- The parts' shares, scrap included, add up to the build's machine cost, to the cent, and none is negative. Each is within a cent of the proportion that's described below, with times counted in microseconds.
-- A short part doesn't pay for a tall neighbor's layers. The time that it answers for doesn't depend on how far others rise above it, and in an unreported build its share is never more than its own layers, metal and handling would cost alone, plus a minute and two cents of rounding.
+- A build's layers are those of its tallest part, and its melting time is the sum of its parts'. Its cost is the hourly rate for its printing time, estimated or reported, and two hours of handling.
+- The parts' shares, scrap included, add up to the build's cost, to the cent, and none is negative. Each is within a cent of the proportion that's described below.
+- A short part doesn't pay for a tall neighbor's layers. In an unreported build, its share is never more than it would cost alone, plus a minute and two cents of rounding.
 
-These are only tested:
+**What's checked on the page itself**
+
+- The compiler checks that the page only saves in five ways: a drop or an edit, Place all, Undo and Redo, the folder button, and dropping old settings from builds that aren't loaded.
+- Stet's experimental model of a page proves that the folder button only replaces the plan after a yes. It also proves that leave to alter some builds' past is only given after a yes to the question about those builds.
+- A save or a file is checked as it's read. It's refused if a build mixes alloys or is too full, or if an order's copies don't add up.
+
+**What's only tested**
 
 - That no printer waits while someone is free to see to it, that other work fits around a reported loading, and the idle and blocked hours. All are compared with slow models.
-- That a report which could be true is accepted, which reason or build a refusal names, which builds have a Report button, and which are marked "Failed".
+- That a report is accepted if its person is free and the calendar has its printer unloaded in time, and that any other fair change is accepted, such as a move, a new build or an edit.
+- Which reason or build a refusal names, which builds have a Report button, and which are marked "Failed".
 - That a build is loaded as early as it can be, where in its queue a dropped build goes, that the others keep their turns, and that an emptied build goes.
 - That changes to coming builds, coming days, usual hours or a printer's speeds and rate leave a loaded build's loading, finish and cost alone, and its unloading once that has begun.
-- That dropping a save's earlier settings always ends, and that a reported build keeps its plate when the clock is put back.
-- That any other fair change is accepted, such as a move, a new build or an edit.
+- That the page drops a save's old settings, that this always ends, and that a reported build keeps its plate when the clock is put back.
 - The totals of costs, the saving from a shared plate, and what a drag says it would change.
-- The suggestions, and that Place all places anything, and keeps out of the past and of loaded builds.
+- The suggestions, and that Place all places anything, and keeps out of the past and of builds that were loaded when it was pressed.
 - That the page asks about the past at no other time, which builds it names, that a no changes nothing, and that a loaded build that isn't named keeps its finish and its shares.
 - Undo's warning, and that two tabs' edits to one order or one report are both kept.
-- That the page makes the change that was meant, at the right time, and everything that it draws or says. Most figures are read back on a small plan that was worked out by hand, in views/small_shop.tests.
+- That a file is refused if an id or a time in it is so extreme that a change would overflow.
 
-A saved plan or a file is checked as it's read, and refused if it breaks one of the first two rules. It's only tested that a file is also refused if an id or a time in it is so extreme that a change would overflow.
+Most of the page's figures are read back on a small plan that was worked out by hand, in views/small_shop.tests.
 
 ## What was decided where the brief is silent
 
