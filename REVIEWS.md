@@ -39,3 +39,42 @@ README.md allows each of these. I tried them, and each could hurt.
 4. **Should Undo warn when it changes a loaded build's plate?** Set Castor to 400, with eight blocks on it for Tuesday. Once they're loaded, press Undo. The build goes from "100% full · 400 of 400 cm²" to "69% full · 400 of 576 cm²", with no warning.
 5. **Should a build that's reported as loaded early go by the plate of that time?** With eight blocks on Castor for Wednesday, set its area to 400 and its rate to $100. Then report the build as loaded today at 06:00, before either change. It gets both. The ticket settles the rate, but doesn't name the plate.
 6. **Should a clock that's put back stop every change?** Two builds are queued on Castor from Tuesday. On Thursday, report the second, and then halve the printers' melt speeds. Open the plan with the clock at Monday. Even an extra shift for Sat 13 Mar is refused, with "Build 2 couldn't then have been loaded as its report says", and nothing points to the clock.
+
+## 8 January 2027, a second look, at 7e8a5d2
+
+This looks where the review above didn't, and starts from the same day, shop and blocks. The code is unchanged, so that review's bugs still stand. Everything on the page was seen in the built site in Chromium, with its clock set, and with mouse, touch and key events.
+
+**Tried, with no fault found.**
+- Ctrl+Z in each kind of field, behind a form or a question, and after Remove. Double clicks on Save order, Place all and a place in the menu. Dragging parts out of a build by finger, and dragging at six widths of screen.
+- Odd numbers for a height, a volume and a rate, broken characters in a name, and searching and sorting Orders. Opening one file twice, one with a byte order mark, an empty one, and two plans in one file.
+- With 600 builds and 1,800 orders, a drag, a drop, Undo, a new rate and deleting the oldest order each took about a second or less. Opening the page and Place took 3 s.
+- In the rules, 1,500 random histories with reports. In 266,730 trial changes to coming builds, coming days, usual hours or speeds, no loaded build's loading changed, and none was refused for a report's sake. The same goes for 79,342 reports that agreed with the calendar. Changes to loaded builds led to question 1.
+
+### Bugs, worst first
+
+**1. A build that's loaded after a new rate or area can get the old one.**
+- Input: the calendar has build 1 (ten blocks) loaded on Castor today at 06:00, but it wasn't loaded. At 09:00, set Castor's rate to $100. On Tuesday at 09:00, report that Ana loaded it on Tue 2 Mar at 06:00, and that it stops on Fri 5 Mar at 21:20.
+- Right: $8,833.33, for 88 h 20 min at $100. README.md says that a change in Workshop "applies from now on", and that the cost is "the rate that the build was loaded with". Its exception, which the ticket keeps, is for a build that's loaded early.
+- Seen: $5,300.00, with no warning. If Castor is also set to 400 cm² on Monday, the report is still accepted, and shows "86% full · 500 of 576 cm²". That's 500 cm² loaded a day after the plate shrank to 400, which SPEC.md rules out.
+- It also happens to a build that has no report of its own. Build 1 (two blocks) was loaded on Castor on Fri 26 Feb, and the calendar has build 2 (ten blocks) loaded today at 07:00. Set the rate to $100. Then report that build 1 stops today at 20:00, and say yes, which puts build 2 at 07:00 on Tuesday. Build 2 costs $8,833.33 if that's reported today at 10:00, and $5,300.00 if it's reported on Tuesday at 09:00. With an area of 400 in place of the new rate, the same report is refused today and accepted on Tuesday.
+
+**2. A slow tap on a build that's printing starts it over.**
+- Input: Ana loaded build 1 (ten blocks of order A, due Tue 2 Mar) on Castor on Fri 26 Feb at 06:00. It's unreported, and finishes tonight at 21:20. Rest a finger on it for 0.3 s, and lift it without moving. Or click it with a mouse that slips down 5 pixels, or drag it away and back to the very same spot.
+- Right: the plan stays as it was, since the build wasn't taken to another day or printer. README.md lets a loaded build be moved with no question, but a tap is how a build is opened.
+- Seen: it's now to be loaded today at 10:00 and to finish on Fri 5 Mar at 01:20, and A is late. The drag's card shows only while the build is held, and there's no notice afterward. Undo puts it back, until a reload.
+- It loses its rate too. If Castor had been set to $100 first, reporting Friday's true loading after a reload gives $8,833.33, where it cost $5,300.00.
+
+**3. "Clear all orders and builds" can take back another tab's printer settings and days off.**
+- Input: open the page in two tabs. In one, choose "Clear all orders and builds", and leave the question open. In the other, set Castor to 400 cm² and $100, and give Ben Fri 5 Mar off. In the first, press "Replace it".
+- Right: the orders and builds go, and the printers and people stay as they are now, as they do with one tab.
+- Seen: in both tabs Castor is back at 576 cm² and $60, and Ben works on Friday. The notice is only "Cleared. Undo brings back what you had."
+
+### For the owner to decide
+
+README.md allows each of these. I tried them, and each could hurt.
+
+1. **Should taking a copy out of a loaded build ask before it alters another's past?** Build 1 (eight blocks) was loaded on Castor on Fri 26 Feb. Ana loaded build 2 (two blocks, due today) on Pollux today at 06:00, and it's on time. Take one block out of build 1. Build 2 is now loaded at 07:00 and unloaded on Tuesday, and its order is late, with no question or notice. Done at 06:30, it stops counting as loaded at all. In the random histories, moving or removing a loaded build could do the same.
+2. **Should a card say "Can't be on time" when it can?** It's 15:10 on Fri 5 Mar, and a build of one block is to be loaded on Pollux at 16:00. A waiting steel part of 60 mm, 50 cm² and 400 cm³ is due on Monday. Its card says "Can't be on time", and it counts in Late orders. Yet Place puts it in that build, on time. The best case only looks at new builds, so it's wrong just when there are minutes left to act.
+3. **Should correcting a mistyped report put the later builds back?** Builds 1 and 2 (two blocks each) were loaded on Castor on Mon 22 and Wed 24 Feb, and build 2's order was due on the 26th. Report build 1's stop as 23 March by mistake, say yes, and then correct it to 23 February. Build 2 is left to be printed again today at 10:00, and its order is late. It's like the earlier review's question 1, but a typing slip is enough.
+4. **Should two builds that ran in the other order be easier to report?** With the same two builds, report that build 2 was the one loaded on Mon 22 Feb. It's refused with "Build 1 wouldn't have been unloaded by then", though Castor was empty. Moving build 1 to today first lets both be reported, but nothing says so.
+5. **Should it be possible to come in early, or go home early, on one day?** A report that Ana loaded build 1 today at 05:45 is refused, even after her hours are changed to start at 05:00. And once she's reported as loading it at 06:00, today can't be made her day off, so the calendar goes on counting on her if she goes home ill.
