@@ -1,4 +1,7 @@
+import json
 import test_tabs { BrowserTab, css, open_blank_tab, open_tab, wait }
+import ./rules/plan { Plan }
+import ./views/bare_shop { add_blocks, bare_shop, castor, pollux }
 import ./views/small_shop { open_shop, open_small_shop, queue_of_heights }
 
 with test_tabs
@@ -243,4 +246,51 @@ test "parts go into the build that they're over, however short it and its neighb
       expect tab.texts(css(".drag-card strong")) == ["1 copy into build {at + 1} on One"]
     }
   }
+}
+
+// Ana loaded build 1 on Friday, and it finishes tonight, a day before it's due. Build 2 is late,
+// so it's the one that the page opens.
+fn printing_since_friday() -> Plan {
+  var plan = bare_shop()
+  add_blocks(edit plan, "A", 10, castor, -3, due_in: 1)
+  add_blocks(edit plan, "B", 2, pollux, 2, due_in: 1)
+  plan
+}
+
+fn open_with_touch(plan: Plan, width: Int = 1280) -> BrowserTab {
+  tab = open_blank_tab()
+  tab.add_touch_screen()
+  tab.resize(width, 800)
+  tab.store(:local, "plan", json.encode(plan))
+  tab.visit("/")
+  tab
+}
+
+type Gesture = rest | slip | there_and_back
+
+test "a slow tap or a slipped click only opens a build that's printing" {
+  tab = open_with_touch(printing_since_friday())
+  (block, lane) = (css("#build-1 .block"), css("#lane-0"))
+  expect tab.is_visible("Build 2 on Pollux")
+  gesture = each(Gesture.rest, Gesture.slip, Gesture.there_and_back)
+  if gesture == :rest {
+    tab.finger_down(block, 30.0, 20.0)
+    wait(400ms)
+    tab.finger_up()
+  } else {
+    tab.point_at(lane, 30.0, 25.0)
+    tab.pointer_down()
+    if gesture == :there_and_back { point_at_day(tab, pollux, 7) }
+    tab.point_at(lane, 30.0, if gesture == :slip { 31.0 } else { 25.0 })
+    tab.pointer_up()
+  }
+
+  expect tab.is_visible("Build 1 on Castor") and tab.is_visible("Mon 1 Mar, 21:20")
+  expect tab.texts(css(".figure-late .note")) == ["B"] and tab.is_disabled("Undo")
+
+  tab.point_at(lane, 30.0, 25.0)
+  tab.pointer_down()
+  tab.point_at(css("#lane-1"), 30.0, 25.0)
+  tab.pointer_up()
+  expect tab.is_visible("Build 1 on Pollux") and tab.is_enabled("Undo")
 }
