@@ -1,8 +1,9 @@
 import json
 import test_tabs { BrowserTab, css, open_blank_tab, open_tab, wait }
+import ./rules/fixtures { at }
 import ./rules/plan { Plan }
-import ./views/bare_shop { add_blocks, bare_shop, castor, pollux }
-import ./views/small_shop { open_shop, open_small_shop, queue_of_heights }
+import ./views/bare_shop { add_blocks, add_report, bare_shop, blocks_on_castor, castor, pollux }
+import ./views/small_shop { open_shop, open_small_shop, queue_of_heights, today }
 
 with test_tabs
 
@@ -293,4 +294,64 @@ test "a slow tap or a slipped click only opens a build that's printing" {
   tab.point_at(css("#lane-1"), 30.0, 25.0)
   tab.pointer_up()
   expect tab.is_visible("Build 1 on Pollux") and tab.is_enabled("Undo")
+}
+
+// Build 1 is printing, build 2 is to come, build 3 is reported and build 4 is queued behind
+// build 1.
+fn builds_of_each_kind() -> Plan {
+  var plan = printing_since_friday()
+  add_blocks(edit plan, "C", 3, pollux, 0)
+  plan.move_build(3, pollux, 2)
+  add_blocks(edit plan, "D", 4, castor, 0)
+  add_report(edit plan, 3, at(today + 1, 12))
+  plan
+}
+
+test "any build that's let go within 10 pixels of its spot is opened, and nothing changes" {
+  set_time_limit(120s)
+  tab = open_with_touch(builds_of_each_kind())
+  saved = tab.stored(:local, "plan")
+  is_carried_off = each(false, true)
+  for (right, down) in [(10.0, 0.0), (-10.0, 0.0), (0.0, 10.0), (-7.0, -7.0)] {
+    for build in 1..=4 {
+      printer = if build is 1 | 4 { castor } else { pollux }
+      lane = css("#lane-{printer}")
+      x = tab.bounding_box(css("#build-{build} .block")).x - tab.bounding_box(lane).x + 20.0
+      tab.point_at(lane, x, 25.0)
+      tab.pointer_down()
+      if is_carried_off { point_at_day(tab, 1 - printer, 9) }
+      tab.point_at(lane, x + right, 25.0 + down)
+      expect tab.count(css(".remark, .tone-bad")) == 0
+      tab.pointer_up()
+      expect tab.attribute("Build {build}", "aria-pressed") == "true"
+      expect tab.stored(:local, "plan") == saved and tab.count(css(".toast")) == 0
+    }
+  }
+}
+
+test "a build that's let go just beyond 10 pixels is dropped there" {
+  tab = open_with_touch(printing_since_friday())
+  (right, down) = each((11.0, 0.0), (0.0, 11.0), (8.0, 8.0))
+  tab.point_at(css("#lane-0"), 30.0, 25.0)
+  tab.pointer_down()
+  tab.point_at(css("#lane-0"), 30.0 + right, 25.0 + down)
+  tab.pointer_up()
+  expect tab.is_visible("Mon 1 Mar, 10:00") and tab.is_enabled("Undo")
+}
+
+test "on a phone, a build's spot scrolls with the calendar, but a slip doesn't scroll it" {
+  tab = open_with_touch(blocks_on_castor(10, 2), width: 390)
+  days = css("#days")
+  near_edge = tab.bounding_box(days).width - 20.0
+  tab.finger_down(days, near_edge, 55.0)
+  wait(400ms)
+
+  // The finger comes back to the same place on the screen, whether or not that has scrolled.
+  reach = each(9.0, 18.0)
+  tab.finger_move(days, near_edge + reach, 55.0)
+  for _ in 0..20 { wait(50ms) }
+  tab.finger_move(days, near_edge, 55.0)
+  tab.finger_up()
+  expect tab.is_enabled("Undo") == (reach > 10.0)
+  expect tab.is_visible("Wed 3 Mar, 06:00") == (reach <= 10.0)
 }
