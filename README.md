@@ -14,7 +14,7 @@ It's a web page with no server, written in Stet. Stet's pages are experimental, 
 The first visit opens an example, with a late order and a wasted weekend to put right.
 
 - **Drag waiting parts** onto a build to share it, or onto a free day to start one. As many copies go as will fit. Escape cancels. Without dragging, **Place** lists every build that can take them and some times for a new one, with the best first, and **Place all** takes the best for each order in turn.
-- **Drag a build** to another day or printer, or use **Move**, which puts it ahead of the builds that are loaded on that day, but behind an earlier one that's unloaded on it.
+- **Drag a build** to another day or printer, or use **Move**, which puts it ahead of the builds that are loaded on that day, but behind an earlier one that's unloaded on it. A build that's let go within 10 pixels of the spot on the calendar where it was picked up is just opened.
 - **Click a build** to see its plate, who loads and unloads it, and each part's share of its cost. From there, add or take out single copies, or drag a part elsewhere.
 - **Click a day in someone's row** for a day off or an extra shift.
 - **Orders** lists and edits the orders. If another tab changes one while its form is open, Save brings that change into the form first. **Workshop** has the usual hours and the printers' settings, and a change there applies from now on.

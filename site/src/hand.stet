@@ -9,8 +9,14 @@ import ./rules/forecast { Booking }
 import ./rules/orders { BuildId }
 import ./rules/plan { printer_count }
 
-// A build is held by a point that's `grip` minutes after its loading.
-pub type Held = copies(Copies) | build(BuildId, grip: Int)
+// A point on the calendar that begins at `first`, in pixels from the corner of its lanes.
+pub data Spot { first: Minute, x: F64, y: F64 }
+
+// A build is held by a point that's `grip` minutes after its loading, and was picked up at `spot`.
+pub type Held = copies(Copies) | build(BuildId, grip: Int, spot: Spot)
+
+// A slow tap or a click that slips is a drag too, so this many pixels don't count as a move.
+const slip = 10.0
 
 // Even the shortest build catches what's dropped within this many minutes of its loading.
 const least_target_minutes = 240
@@ -37,8 +43,17 @@ pub fn press_copies(copies: Copies, event: PointerEvent, on_handle: Bool = false
 
 pub fn press_build(booking: Booking, event: PointerEvent) {
   lane = page.rect("#lane-{booking.build.printer}") else return
+  spot = spot_at(Point { x: event.client_x, y: event.client_y }) else return
   grip = minute_at(lane, event.client_x) - booking.run.load.start
-  @drag.begin(:build(booking.id, grip), event.handle)
+  @drag.begin(:build(booking.id, grip, spot), event.handle)
+}
+
+// The build that's held, if it's still where it was picked up, or is back there.
+fn unmoved_build() -> BuildId? {
+  :build(id, _, from) = try @held else return none
+  to = try spot_at(@drag.pointer)
+  (right, down) = (to.x - from.x, to.y - from.y)
+  if to.first == from.first and right * right + down * down <= slip * slip { id } else { none }
 }
 
 // On a small screen, the drop may be out of sight when the drag begins.
@@ -46,10 +61,11 @@ task scroll_near_edges {
   run while @held is not none
 
   days = document.get_element_by_id("days")?.as<HTMLElement>() else return
-  var last_frame = await Window.next_frame()
+  var last_frame = await Window.next_frame(), has_moved = false
   loop {
     frame = await Window.next_frame()
-    @drag.scroll_near_edges(days, frame - last_frame)
+    has_moved = has_moved or unmoved_build() is none
+    if has_moved { @drag.scroll_near_edges(days, frame - last_frame) }
     last_frame = frame
     desk.propose(aim())
   }
@@ -61,8 +77,9 @@ fn lift(thing: Held) {
 }
 
 fn drop() {
-  change = aim()
+  (change, unmoved) = (aim(), unmoved_build())
   let_go()
+  if unmoved is some(build) { desk.open(build) }
   desk.make(change else return)
 }
 
@@ -74,7 +91,8 @@ pub fn let_go() {
 
 fn aim() -> Change? {
   match try @held {
-    :build(id, grip) => {
+    :build(id, grip, _) => {
+      if unmoved_build() is not none { return none }
       slot = try slot_at(@drag.pointer)
 
       // The grip alone mustn't carry the build's start back into yesterday.
@@ -111,6 +129,11 @@ fn slot_at(point: Point) -> Slot? {
   }
 
   none
+}
+
+fn spot_at(point: Point) -> Spot? {
+  lane = try page.rect("#lane-0")
+  Spot { first: desk.span.from, x: point.x - lane.x, y: point.y - lane.y }
 }
 
 fn minute_at(lane: Rect, x: F64) -> Minute {
