@@ -261,3 +261,40 @@ test "loaded early" {
   expect tab.texts(css("tbody .badge")) == ["On time", "On time", "Done"]
   expect tab.texts(css("tbody .name")) == ["A", "B", "C"]
 }
+
+// Both printers finished over the weekend, and build 3 is on Castor for today. Pollux finished
+// first if it had two blocks, and second if it had six.
+fn open_monday_morning(blocks_on_pollux: Int) -> BrowserTab {
+  var plan = friday_blocks()
+  add_blocks(edit plan, "B", blocks_on_pollux, pollux, -3)
+  add_blocks(edit plan, "C", 3, castor, 0)
+  tab = open_shop(plan)
+  tab.click("Previous week")
+  tab
+}
+
+test "Monday morning" {
+  tab = open_monday_morning(2)
+  report(tab, 3, [loaded_at("06:30")])
+  expect refusal(tab) == ["Build 1 wouldn't have been unloaded by then."]
+  save_with(tab, [loaded_at("07:00"), stop_on("2027-03-02"), stop_at("12:00")])
+  expect refusal(tab) == [] and tab.screen().contains("This changes builds 1 and 2, which")
+  tab.click("Change it")
+  expect story(tab, 1).contains("Ana unloads it Mon 1 Mar, 06:00.")
+  expect story(tab, 2).contains("Ana unloads it Mon 1 Mar, 08:00.")
+  expect story(tab, 3).starts_with("Ana loads it Mon 1 Mar, 07:00.")
+  expect story(tab, 3).ends_with("$1,800.00")
+}
+
+test "a crash on the printer that was unloaded second" {
+  tab = open_monday_morning(6)
+  report(tab, 3, [loaded_at("07:00"), stop_on("2027-03-02"), stop_at("12:00")])
+  tab.click("Change it")
+  open_report(tab, 2)
+  tab.click("All scrap")
+  save_with(tab, [stop_on("2027-02-26"), stop_at("22:00")])
+  expect refusal(tab) == [] and not tab.is_visible(question)
+  expect story(tab, 2).ends_with("Ana unloads it Mon 1 Mar, 08:00. $1,440.00")
+  expect tab.texts(css(".inspector header .badge")) == ["Failed"]
+  expect tab.texts(css("#tray strong")) == ["B × 6"]
+}
