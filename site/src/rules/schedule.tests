@@ -60,31 +60,63 @@ fn Rota.person(self) -> Person {
   person
 }
 
+// The first person who's in for the hour from `now`, and has none of these jobs in it.
+fn who_is_free(staff: Crew, taken: [Job], now: Minute) -> Job? {
+  person = try [0, 1, 2].first_where(who => {
+    shift = staff[who].shift
+    staff[who].works_on(now / 1440)
+      and shift.from <= now % 1440 <= shift.to - 60
+      and not taken.any(it => it.person == who and (it.start - now).abs() < 60)
+  })
+
+  Job { person, start: now }
+}
+
+// The first unloading that would have a printer empty for the reported loading that follows it.
+fn in_time(staff: Crew, taken: [Job], queue: [Request], jobs: [Job], now: Minute) -> Job? {
+  turn = jobs.size / 2
+  reload = try (try queue.get(turn + 1)).reported
+  load = try (jobs.get(2 * turn) else queue[turn].reported)
+  for start in max(now, load.start + 60 + queue[turn].print_minutes)..reload.start - 59 by 15 {
+    if who_is_free(staff, taken, start) is some(job) { return job }
+  }
+
+  none
+}
+
 // Lives through the days a quarter of an hour at a time, and returns each printer's jobs. It's none
 // if a printer is still taken when a reported loading begins.
 fn act_out(staff: Crew, queues: [List<Request>; 2]) -> [List<Job>; 2]? {
-  promised = (queues[0] + queues[1]).filter_map(it => it.reported)
+  var taken = (queues[0] + queues[1]).filter_map(it => it.reported)
   var jobs = [List<Job>(), List<Job>()]
   var calling_since = queues.map(queue => queue.first()?.not_before)
-  var busy_until = [0, 0, 0], now = at(0, 0)
+  var goes_ahead: [Job?; 2] = [none, none]
+  var now = at(0, 0)
   while calling_since.any(since => since is not none) {
     for printer in [0, 1].sorted_by(either => calling_since[either] else 0) {
       if (calling_since[printer] else continue) > now { continue }
-      done = jobs[printer].size
-      load: Job? = if done % 2 == 0 { queues[printer][done / 2].reported } else { none }
-      if load is some(missed) and missed.start < now { return none }
-      person = load?.person
-        else [0, 1, 2].first_where(who => {
-          shift = staff[who].shift
-          busy_until[who] <= now
-            and not promised.any(it => it.person == who and (it.start - now).abs() < 60)
-            and staff[who].works_on(now / 1440)
-            and shift.from <= now % 1440 <= shift.to - 60
-        })
-        else continue
+      (done, other) = (jobs[printer].size, 1 - printer)
+      promised = if done % 2 == 0 {
+        queues[printer][done / 2].reported
+      } else {
+        goes_ahead[printer]
+      }
 
-      jobs[printer].push(Job { person, start: now })
-      busy_until[person] = now + 60
+      if promised is some(missed) and missed.start < now { return none }
+      if promised is none
+          and goes_ahead[other] is none
+          and who_is_free(staff, taken, now) is some(wanted)
+          and in_time(staff, taken, queues[other], jobs[other], now) is some(unloading)
+          and in_time(staff, taken + [wanted], queues[other], jobs[other], now) is none {
+        goes_ahead[other] = unloading
+        taken.push(unloading)
+      }
+
+      job = promised else who_is_free(staff, taken, now) else continue
+      if job.start > now { continue }
+      if done % 2 == 1 { goes_ahead[printer] = none }
+      jobs[printer].push(job)
+      taken.push(job)
       count = jobs[printer].size
       calling_since[printer] = queues[printer].get(count / 2).map(next => {
         if count % 2 == 1 { now + 60 + next.print_minutes } else { max(now + 60, next.not_before) }
@@ -147,5 +179,56 @@ test "a reported loading is kept just if its printer is free, and other work fit
       wanted = (tried[0] + tried[1]).filter_map(it => it.reported)
       expect not wanted.all(load => (one + two).any(run => run.load == load))
     }
+  }
+}
+
+// One job of a day that really happened: on which printer, after how long a pause, and for a
+// loading, how long the build then printed.
+type Deed { is_first: Bool, pause: Offset, print: Offset }
+
+// Each loading is reported, and nothing says who unloaded which printer when. The jobs go round the
+// `helpers` people who can begin soonest.
+fn reports_of(staff: Crew, deeds: [Deed], helpers: Int) -> [List<Request>; 2] {
+  var queues = [List<Request>(), List<Request>()], is_loaded = [false, false]
+  var ready = [at(4, 8); 2], free = [at(4, 8); 3]
+  for position, deed in deeds {
+    printer = if deed.is_first { 0 } else { 1 }
+    from = ready[printer] + 15 * max(0, deed.pause - 5)
+    chances =
+      [0, 1, 2].map(id => Job { person: id, start: staff[id].next_start(max(from, free[id])) })
+    job = chances.sorted_by(it => it.start)[position % helpers]
+    (free[job.person], ready[printer]) = (job.end(), job.end())
+    is_loaded[printer] = not is_loaded[printer]
+    if is_loaded[printer] {
+      print_minutes = 15 * (1 + deed.print * deed.print)
+      queues[printer].push(Request { not_before: job.start, print_minutes, reported: job })
+      ready[printer] += print_minutes
+    }
+  }
+
+  queues
+}
+
+test "whatever people do who are in one at a time, a true report of every loading is kept" (
+  deeds: List<Deed>,
+) {
+  staff = [weekday_worker(6, 11), weekday_worker(11, 13), weekday_worker(15, 19)]
+  queues = reports_of(staff, deeds, 1)
+  (one, two) = schedule(staff, queues[0], queues[1])
+  expect (one + two).map(run => run.load) == (queues[0] + queues[1]).filter_map(it => it.reported)
+}
+
+test "an unloading only goes ahead if a reported loading can't wait for it" (
+  rotas: [Rota; 3],
+  deeds: List<Deed>,
+) {
+  staff = [rotas[0].person(), rotas[1].person(), rotas[2].person()]
+  queues = reports_of(staff, deeds[..min(deeds.size, 16)], each(1, 2))
+  (one, two) = schedule(staff, queues[0], queues[1])
+  if act_out(staff, queues) is some(expected) {
+    expect one.flat_map(run => [run.load, run.unload]) == expected[0]
+    expect two.flat_map(run => [run.load, run.unload]) == expected[1]
+  } else {
+    expect (one + two).map(run => run.load) != (queues[0] + queues[1]).filter_map(it => it.reported)
   }
 }
