@@ -26,6 +26,7 @@ The first visit opens an example, with a late order and a wasted weekend to put 
 Each loaded build, and each printer's next one, has a **Report** button. A report says who loaded it and when, when printing stopped or will stop, and how many of each order's copies are scrap. It can be corrected or withdrawn. If another tab changes the build while the form is open, saving brings that change into the form first.
 
 - **Times.** The build runs as reported, and its unloading is worked out as usual. Its loading has first call on its person, and other work fits around it. The loading must have begun before now, and the stop must be after its hour. It's refused if that person isn't in for the whole hour, is reported to be loading another build, or if the printer wouldn't have been unloaded by then. If it alters another build's past, the page asks first.
+- **Turns.** Whichever printer needs someone first is seen to first. But an unloading goes ahead of the other printer's unreported work if waiting would make the reported loading after it impossible.
 - **Scrap** goes back to waiting at once, and counts only there. It keeps its room on the plate. A build with only scrap is marked "Failed", and still has to be unloaded. Lowering the scrap takes copies back from waiting, and is refused if too few are there.
 - **Cost** is the rate that the build was loaded with, for its real printing time and two hours. It's shared in the estimate's proportions, and scrap pays like good copies.
 - **A report stands.** Its build can't be moved or removed, or gain or lose copies, and any other change that would make its loading impossible is refused. Editing or deleting one of its orders may alter its shares, but not its cost. It goes with its last order.
@@ -94,7 +95,7 @@ The rule on a new usable area is proved for a plan with no empty build, no impos
 - Only its own report changes a reported build's loading, finish or cost, unless the save was edited by hand to hold an impossible report. The build isn't moved, and only loses copies when their order is deleted.
 - A withdrawal leaves the build with no report and no scrap, and doesn't let it be loaded before the reported minute.
 
-It isn't proved that a true report is accepted, and some aren't. The calendar decides which printer was unloaded first, and refuses a report that needs the other order.
+It isn't proved that a true report is accepted, and "What it doesn't do" says which aren't.
 
 **Lengths and costs** (printing.stet and costs.stet)
 
@@ -110,8 +111,8 @@ It isn't proved that a true report is accepted, and some aren't. The calendar de
 
 **What's only tested**
 
-- That no printer waits while someone is free to see to it, that other work fits around a reported loading, and the idle and blocked hours. All are compared with slow models.
-- That a report is accepted if its person is free and the calendar has its printer unloaded in time, and that any other fair change is accepted, such as a move, a new build or an edit.
+- That no printer waits while someone is free to see to it, that other work fits around a reported loading, when an unloading goes ahead, and the idle and blocked hours. All are compared with slow models.
+- That a report is accepted if its person is free and the calendar has its printer unloaded in time, that true reports of every loading all stand if people are in one at a time, and that any other fair change is accepted, such as a move, a new build or an edit.
 - Which reason or build a refusal names, which builds have a Report button, and which are marked "Failed".
 - That a build is loaded as early as it can be, where in its queue a dropped build goes, that the others keep their turns, and that an emptied build goes.
 - That changes to coming builds, coming days, usual hours or a printer's speeds and rate leave a loaded build's loading, finish and cost alone, and its unloading once that has begun.
@@ -143,6 +144,7 @@ Most of the page's figures are read back on a small plan that was worked out by 
 - The best case looks at one copy, and at no other waiting order. So a card in the tray that doesn't say "Can't be on time" may still come out late.
 - There's no time for cooling or for changing alloy. The four alloys' layers and melt rates are illustrative, and each printer's melt speed scales them.
 - Apart from reports, it's a plan and not a log. An unloading can't be reported. Changing a past day's rota or a loaded build works out past builds again too. One whose loading then falls after now is open to parts again, and loses any earlier settings. So does one that stops counting as loaded because the computer's clock is put back, though that may keep its plate. Earlier usual hours and a loaded build's settings can't be corrected.
+- An unloading only goes ahead for a report on the very next build in its queue, and an unreported loading always waits its turn. If that keeps a true report out, first report the unreported builds that came before it, on both printers. An unloading still goes to whoever can begin it soonest, so with several people in, a report that needs someone else to have done it can be refused. So is one that needs two builds on one printer to have run in the other order, until one is moved.
 - Earlier rates are only kept for builds that the calendar had as loaded when the rate changed. So a build that's reported as loaded early, after a change of rate, goes by the new one. The same goes for the usable area.
 - A report outlasts a clock that's put back, but until the clock catches up, a change that would upset it is refused. A build that isn't loaded only keeps earlier speeds if giving that very build the present ones would upset a reported loading. A change always gives it those, so while it keeps them even a change elsewhere is refused. With 600 builds, finding such builds takes some seconds. A save that was edited by hand to hold an impossible report is shown with that build at a possible time, and takes no change that leaves it impossible.
 - Undo, Redo and files bring back a plan's own times, even if those have passed, and its own plates, even for a build that has been loaded since. Undo and Redo warn if that puts parts in an unreported build whose loading time has passed, and don't refuse. A file's past builds count as printed, with no warning.

@@ -84,8 +84,8 @@ pub spec fn carries_out(crew: Crew, queue: [Request], runs: [Run]) -> Bool {
 }
 
 // Returns the runs of the two printers' queues. Whichever printer needs someone first is served
-// first, but a reported loading has first call on its person. One that couldn't have happened is
-// worked out like any other.
+// first, but a reported loading has first call on its person, and the unloading before it goes
+// ahead if it has to. A loading that couldn't have happened is worked out like any other.
 pub fn schedule(crew: Crew, first: [Request], second: [Request]) -> (List<Run>, List<Run>) {
   claim carries_out(crew, first, result.0) and carries_out(crew, second, result.1)
   claim terminates
@@ -108,17 +108,17 @@ pub fn schedule(crew: Crew, first: [Request], second: [Request]) -> (List<Run>, 
       every b in two.jobs { can_both_happen(a, b) }
     }
 
-    is_first_next = two.is_done() or (not one.is_done() and one.ready_at() <= two.ready_at())
-    as_reported = if is_first_next {
-      one.reported_job(crew, two.jobs)
+    // Other work fits around a reported loading anyway, so that needn't wait for its turn.
+    if one.reported_job(crew, two.jobs) is some(loading) {
+      one.jobs.push(loading)
+    } else if two.reported_job(crew, one.jobs) is some(loading) {
+      two.jobs.push(loading)
     } else {
-      two.reported_job(crew, one.jobs)
+      edit next = if is_first_next(crew, free_from, reported, one, two) { one } else { two }
+      job = soonest_job(crew, free_from, reported, next.ready_at())
+      next.jobs.push(job)
+      free_from[job.person] = job.end()
     }
-
-    edit next = if is_first_next { one } else { two }
-    job = as_reported else soonest_job(crew, free_from, reported, next.ready_at())
-    next.jobs.push(job)
-    if as_reported is none { free_from[job.person] = job.end() }
   }
 
   (one.runs(), two.runs())
@@ -126,6 +126,45 @@ pub fn schedule(crew: Crew, first: [Request], second: [Request]) -> (List<Run>, 
 
 spec fn is_booked(crew: Crew, free_from: [Minute; crew_size], reported: [Job], job: Job) -> Bool {
   is_staffed(crew, job) and (job.start + job_minutes <= free_from[job.person] or reported.has(job))
+}
+
+fn is_first_next(
+  crew: Crew,
+  free_from: [Minute; crew_size],
+  reported: [Job],
+  one: Progress,
+  two: Progress,
+) -> Bool {
+  proved require are_in_order(reported)
+
+  if one.is_done() or two.is_done() { return two.is_done() }
+  if one.ready_at() <= two.ready_at() {
+    not cannot_wait(crew, free_from, reported, two, one)
+      or cannot_wait(crew, free_from, reported, one, two)
+  } else {
+    cannot_wait(crew, free_from, reported, one, two)
+      and not cannot_wait(crew, free_from, reported, two, one)
+  }
+}
+
+// Whether a printer could be unloaded in time for the reported loading that follows, but not if the
+// other printer's next job came first.
+fn cannot_wait(
+  crew: Crew,
+  free_from: [Minute; crew_size],
+  reported: [Job],
+  printer: Progress,
+  other: Progress,
+) -> Bool {
+  proved require are_in_order(reported)
+
+  if not printer.is_loaded() { return false }
+  reload = printer.queue.get(printer.jobs.size / 2 + 1)?.reported else return false
+  theirs = soonest_job(crew, free_from, reported, other.ready_at())
+  var free_later = free_from
+  free_later[theirs.person] = theirs.end()
+  soonest_job(crew, free_later, reported, printer.ready_at()).end() > reload.start
+    and soonest_job(crew, free_from, reported, printer.ready_at()).end() <= reload.start
 }
 
 // Gives a job to whoever can begin it soonest.
@@ -178,12 +217,13 @@ type Progress { queue: List<Request>, jobs: List<Job> = [] }
 
 fn Progress.is_done(self) -> Bool { @jobs.size == 2 * @queue.size }
 
+fn Progress.is_loaded(self) -> Bool { @jobs.size % 2 == 1 }
+
 // When the printer next needs someone.
 fn Progress.ready_at(self) -> Minute {
   request = @queue[@jobs.size / 2]
   latest = @jobs.last() else return request.not_before
-  is_loaded = @jobs.size % 2 == 1
-  if is_loaded {
+  if @is_loaded() {
     latest.end() + request.print_minutes
   } else {
     max(latest.end(), request.not_before)
@@ -194,7 +234,7 @@ fn Progress.ready_at(self) -> Minute {
 fn Progress.reported_job(self, crew: Crew, elsewhere: [Job]) -> Job? {
   proved require are_in_order(elsewhere)
 
-  if @jobs.size % 2 == 1 { return none }
+  if @is_done() or @is_loaded() { return none }
   job = try @queue[@jobs.size / 2].reported
   is_free = job.is_in_shift(crew) and job.clash_among(elsewhere) is none
   if is_free and job.start >= @ready_at() { job } else { none }

@@ -225,10 +225,16 @@ test "an unloading only goes ahead if a reported loading can't wait for it" (
   staff = [rotas[0].person(), rotas[1].person(), rotas[2].person()]
   queues = reports_of(staff, deeds[..min(deeds.size, 16)], each(1, 2))
   (one, two) = schedule(staff, queues[0], queues[1])
-  if act_out(staff, queues) is some(expected) {
-    expect one.flat_map(run => [run.load, run.unload]) == expected[0]
-    expect two.flat_map(run => [run.load, run.unload]) == expected[1]
-  } else {
-    expect (one + two).map(run => run.load) != (queues[0] + queues[1]).filter_map(it => it.reported)
-  }
+  jobs = [one, two].map(either => either.flat_map(run => [run.load, run.unload]))
+  is_kept =
+    (one + two).map(run => run.load) == (queues[0] + queues[1]).filter_map(it => it.reported)
+  expect act_out(staff, queues) == if is_kept { some([jobs[0], jobs[1]]) } else { none }
+}
+
+test "if neither unloading can wait, the printers take their turns" {
+  // Both finish on Friday night, the second one sooner. One person is in before 07:00 on Monday.
+  staff = [weekday_worker(6, 14), weekday_worker(7, 14), weekday_worker(10, 18)]
+  reloads = [0, 1].map(person => reported_at(Job { person, start: at(7, 7) }))
+  (first, second) = schedule(staff, [request(4, 13), reloads[0]], [request(4, 11), reloads[1]])
+  expect second[1].load == reloads[1].reported and first[1].load != reloads[0].reported
 }
