@@ -12,26 +12,26 @@ with test_tabs
 
 const question = "Change what has already happened?"
 
-fn loaded_at(time: Str) -> (Text, Text) { ("Loading began at", time) }
+pub fn loaded_at(time: Str) -> (Text, Text) { ("Loading began at", time) }
 
-fn stop_on(date: Str) -> (Text, Text) { ("Printing stops on", date) }
+pub fn stop_on(date: Str) -> (Text, Text) { ("Printing stops on", date) }
 
-fn stop_at(time: Str) -> (Text, Text) { ("Printing stops at", time) }
+pub fn stop_at(time: Str) -> (Text, Text) { ("Printing stops at", time) }
 
 fn save_with(tab: BrowserTab, entries: [(Text, Text)]) {
   for (field, text) in entries { tab.type(field, text) }
   tab.click("Save report")
 }
 
-fn report(tab: BrowserTab, build: Int, entries: [(Text, Text)]) {
+pub fn report(tab: BrowserTab, build: Int, entries: [(Text, Text)]) {
   open_report(tab, build)
   save_with(tab, entries)
 }
 
-fn refusal(tab: BrowserTab) -> List<Text> { tab.texts(css("dialog .alert")) }
+pub fn refusal(tab: BrowserTab) -> List<Text> { tab.texts(css("dialog .alert")) }
 
 // A build's loading, printing time, finish, unloading and cost.
-fn story(tab: BrowserTab, build: Int) -> Text {
+pub fn story(tab: BrowserTab, build: Int) -> Text {
   tab.click("Builds")
   tab.press_in("Build {build}", "enter")
   steps = tab.texts(css(".timeline strong"))
@@ -192,7 +192,7 @@ test "neither a reported build nor its parts can be dragged" {
 }
 
 // Ana loaded build 1 on Castor on Friday, and it finished on Saturday.
-fn friday_blocks() -> Plan {
+pub fn friday_blocks() -> Plan {
   var plan = bare_shop()
   add_blocks(edit plan, "A", 2, castor, -3)
   plan

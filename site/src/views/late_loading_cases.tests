@@ -1,0 +1,78 @@
+// Whole stories of a build that's loaded later than the calendar had it, after its printer was
+// given other settings. The page opens at 09:00 on Monday 1 March.
+import test_tabs { BrowserTab, css, open_tab, wait }
+import ./bare_shop { add_blocks, blocks_on_castor, castor }
+import ./report_cases { friday_blocks, loaded_at, refusal, report, stop_at, stop_on, story }
+import ./small_shop { open_shop }
+
+with test_tabs
+
+fn set_castor(tab: BrowserTab, field: Str, value: Int) {
+  tab.click("Workshop")
+  tab.type(css("#printer-0 [name={field}]"), "{value}")
+  tab.click("Save Castor")
+}
+
+// The calendar is turned back a week, so that it shows the builds that are over.
+fn come_back_after(tab: BrowserTab, time: Duration) -> BrowserTab {
+  tab.close()
+  wait(time)
+  later = open_tab("/")
+  later.click("Previous week")
+  later
+}
+
+fn report_tuesday(tab: BrowserTab) {
+  day = ("Loading began on", "2027-03-02")
+  report(tab, 1, [day, loaded_at("06:00"), stop_on("2027-03-05"), stop_at("21:20")])
+}
+
+fn too_full(build: Int) -> List<Text> {
+  ["Build {build} wouldn't fit on the plate. Take copies out first."]
+}
+
+test "a build that's loaded a day late has that day's rate" {
+  monday = open_shop(blocks_on_castor(10, 0))
+  set_castor(monday, "rate", 100)
+  tab = come_back_after(monday, 48h)
+  set_castor(tab, "rate", 120)
+  report_tuesday(tab)
+  expect tab.texts(css(".total strong")) == ["$8,833.33"]
+  tab.reload()
+  expect story(tab, 1).ends_with("$8,833.33")
+}
+
+test "a build that's loaded a day late has to fit that day's plate" {
+  monday = open_shop(blocks_on_castor(10, 0))
+  set_castor(monday, "area", 400)
+  tab = come_back_after(monday, 48h)
+  report_tuesday(tab)
+  expect refusal(tab) == too_full(1)
+  for button in ["Cancel", "Take out one Block", "Take out one Block"] { tab.click(button) }
+  report_tuesday(tab)
+  expect tab.texts(css("figcaption")) == ["100% full · 400 of 400 cm²"]
+  expect tab.texts(css(".inspector header .badge")) == ["Reported"]
+}
+
+// The calendar has build 2 loaded at 07:00, but build 1 goes on printing until 20:00.
+fn report_overrun(field: Str, value: Int, after: Duration) -> BrowserTab {
+  var plan = friday_blocks()
+  add_blocks(edit plan, "B", 10, castor, 0)
+  monday = open_shop(plan)
+  set_castor(monday, field, value)
+  tab = come_back_after(monday, after)
+  report(tab, 1, [stop_on("2027-03-01"), stop_at("20:00")])
+  tab
+}
+
+test "an overrun gives the next build the new rate, whenever it's entered" {
+  tab = report_overrun("rate", 100, each(1h, 24h))
+  tab.click("Change it")
+  expect story(tab, 1).ends_with("$5,220.00")
+  expect story(tab, 2).starts_with("Ana loads it Tue 2 Mar, 07:00.")
+  expect story(tab, 2).ends_with("$8,833.33")
+}
+
+test "an overrun is refused if the next build wouldn't fit the new plate, whenever it's entered" {
+  expect refusal(report_overrun("area", 400, each(1h, 24h))) == too_full(2)
+}
