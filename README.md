@@ -42,6 +42,13 @@ A new usable area applies from now on, as a new rate does, and nothing is asked.
 - **A build that's moved or reopened goes on the present plate.** If it wouldn't fit there, the move or the change that would reopen it is refused, and names it.
 - **A clock that's put back can't be refused.** So a build that then stops counting as loaded keeps its plate if it's reported, or if it doesn't fit the present one. An unreported one that doesn't fit can't get any fuller.
 
+## A loading that moves
+
+The plan keeps a record of each printer's earlier settings, and of when they were replaced.
+
+- **A build whose loading moves later goes by the speeds, the rate and the plate that its printer had at the new time,** whether its own report or any other change moves it, and however late that's entered. So does one whose report is corrected to an earlier time. New speeds change its length, and the builds behind it go by where they then end up.
+- **If it wouldn't fit that plate,** the change is refused, names it, and says to take copies out first. That also goes for a build that's too full because the clock was put back, if a change would put it off to when its plate had shrunk.
+
 ## The rules that it keeps
 
 The rules under the next five headings are proved, for every plan. Here a build is *loaded* once its loading time on the calendar has passed, and *open* if it's neither loaded nor reported. A printer's *settings* are its speeds, its rate and its plate.
@@ -69,18 +76,20 @@ The proofs share three limits, and REVIEWS.md lists the bugs that are known.
 - Copies that are moved go where they're sent, and no others move. Removing a build sends just its own copies back to wait.
 - An order's part and quantity, a person and a printer only change when that's asked for.
 - A loaded build takes no more parts.
-- Waiting copies of the right alloy go into an open build that has room, as many as will fit. They're refused just if a reported build then couldn't be loaded as its report says. That this never happens to a loading that has begun is only tested.
+- Waiting copies of the right alloy go into an open build that has room, as many as will fit. They're refused just if a reported build then couldn't be loaded as its report says, or a build would be put off to a plate that it doesn't fit. That this never happens to a loading that has begun is only tested.
 - A build that's dropped goes on that printer, and isn't loaded before that day. The others stay on their printers.
 - No unreported build is added or brought forward to less than an hour from now. Unless a build is dropped on a later day or reported, its earliest loading time is never put off to more than two hours from now.
 - Editing or deleting an order, or clicking a day in someone's row, waits for a yes if it would alter a build's past. That means a loaded build's copies or their sizes, who loads it or when, or an unloading that begins before now, with or without the change. Making, correcting or withdrawing a report does the same for every build but its own.
 - New usual hours apply from now on. Who was at work in the past only changes when that very day is clicked.
 - Place all changes no order, and takes no copy out of a build.
-- Working out a change always ends.
+- Working out a change always ends. That the moved builds' settings and times have come to agree by then is checked on every call, which stops with an error if they haven't.
 
 **Plates and settings** (changes.stet and plan.stet)
 
 - A new usable area is accepted just if that printer's open builds all fit it. It alters no build's copies, times or cost, and no loaded build's plate or shares.
-- After any change, an open build is timed and priced by its printer as it's set now, and one that stays loaded keeps its settings. For a build that the change reopens, this is checked on every call, which stops with an error if it's broken.
+- After any change, an open build is timed and priced by its printer as it's set now, and one that stays loaded keeps its settings, unless the next rule applies. For a build that the change reopens, this is checked on every call, which stops with an error if it's broken.
+- A build whose loading moves later, past a change of settings that's on record, gets what its printer had at the new time, and fits that plate. The same goes for a reported one that's corrected to before such a change.
+- Each change of a printer's settings goes on record, from that minute on, and nothing else alters the record.
 - Copies only go where the present plate has room, and an edit to an order never takes a build beyond its plate.
 - No change leaves an open build too full for the present plate, unless it was so already. When the change is adding waiting copies, this is proved for the build that gets them, and only tested for the others.
 - A build from a save or a file that isn't loaded gets the present settings, unless giving them to that very build would leave a report impossible. Apart from that, it can only stay on another plate if it's reported or wouldn't fit.
@@ -89,7 +98,7 @@ The rule on a new usable area is proved for a plan with no empty build, no impos
 
 **Reports** (reports.stet and changes.stet)
 
-- An accepted report has the person, the times and the scrap that were entered, and its loading began before now. Its rate is the one that the build had when it was first reported.
+- An accepted report has the person, the times and the scrap that were entered, and its loading began before now. Its rate is the one that the build had, or that of its new time by the rule above.
 - No other change alters a report or its scrap, except that a deleted order takes its own scrap with it.
 - After any change, and in any file that's opened, each reported build is loaded and finishes just as its report says.
 - Only its own report changes a reported build's loading, finish or cost, unless the save was edited by hand to hold an impossible report. The build isn't moved, and only loses copies when their order is deleted.
@@ -143,9 +152,9 @@ Most of the page's figures are read back on a small plan that was worked out by 
 - Parts fit by area alone. The plate's picture has true areas and heights, but it isn't a nesting, and a part's height isn't checked against the printer's.
 - The best case looks at one copy, and at no other waiting order. So a card in the tray that doesn't say "Can't be on time" may still come out late.
 - There's no time for cooling or for changing alloy. The four alloys' layers and melt rates are illustrative, and each printer's melt speed scales them.
-- Apart from reports, it's a plan and not a log. An unloading can't be reported. Changing a past day's rota or a loaded build works out past builds again too. One whose loading then falls after now is open to parts again, and loses any earlier settings. So does one that stops counting as loaded because the computer's clock is put back, though that may keep its plate. Earlier usual hours and a loaded build's settings can't be corrected.
-- An unloading only goes ahead for a report on the very next build in its queue, and an unreported loading always waits its turn. If that keeps a true report out, first report the unreported builds that came before it, on both printers. An unloading still goes to whoever can begin it soonest, so with several people in, a report that needs someone else to have done it can be refused. So is one that needs two builds on one printer to have run in the other order, until one is moved.
-- Earlier rates are only kept for builds that the calendar had as loaded when the rate changed. So a build that's reported as loaded early, after a change of rate, goes by the new one. The same goes for the usable area.
+- Apart from reports, it's a plan and not a log. An unloading can't be reported. Changing a past day's rota or a loaded build works out past builds again too. One whose loading then falls after now is open to parts again, and loses any earlier settings. So does one that stops counting as loaded because the computer's clock is put back, though that may keep its plate. Earlier usual hours and earlier settings can't be corrected.
+- An unloading only goes ahead for a report on the very next build in its queue, and an unreported loading always waits its turn. If that keeps a true report out, first report the unreported builds that came before it, on both printers. An unloading still goes to whoever can begin it soonest, so with several people in, a report that needs someone else to have done it can be refused. A report that needs two builds on one printer to have run in the other order is refused until one is moved.
+- A build that's first reported as loaded earlier than the calendar had it keeps its settings, even if they came after that time. Settings that an earlier version of the page replaced aren't on record, so a build keeps those wherever its loading moves, unless that's past a later change. The record goes by the computer's clock, even if that was wrong.
 - A report outlasts a clock that's put back, but until the clock catches up, a change that would upset it is refused. A build that isn't loaded only keeps earlier speeds if giving that very build the present ones would upset a reported loading. A change always gives it those, so while it keeps them even a change elsewhere is refused. With 600 builds, finding such builds takes some seconds. A save that was edited by hand to hold an impossible report is shown with that build at a possible time, and takes no change that leaves it impossible.
 - Undo, Redo and files bring back a plan's own times, even if those have passed, and its own plates, even for a build that has been loaded since. Undo and Redo warn if that puts parts in an unreported build whose loading time has passed, and don't refuse. A file's past builds count as printed, with no warning.
 - Finished builds are all kept, and with 600 of them Place takes some seconds to open.

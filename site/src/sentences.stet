@@ -12,6 +12,7 @@ pub fn explain(refusal: Refusal) -> Text {
     :other_alloy(holds) => "A build holds one alloy, and this one holds {holds.label}."
     :no_room(free) => "Not even one copy fits in the {free} cm² that's free."
     :overfills(build) => "Build {build} wouldn't fit on the plate."
+    :too_full_to_move(build) => "Build {build} wouldn't fit on the plate. Take copies out first."
     :already_placed(count) => "Builds already hold {words.copies(count)}. Take some out first."
     :started(build) => "Build {build} has already been loaded."
     :past => "That day has passed."

@@ -19,7 +19,7 @@ test "a part that fits neither plate goes by the present moment" {
 
 test "a copy goes ahead of a build until that's loaded, and then waits for its unloading" {
   var plan = friday_build(6)
-  plan.set_printer(1, Printer { ..plan.printers[1], usable_area: 9 }, [])
+  plan.set_printer(1, Printer { ..plan.printers[1], usable_area: 9 }, [], at(0, 0))
   expect best(plan, at(4, 8)) == at(4, 13)
   expect best(plan, at(4, 8, minute: 1)) == at(7, 13)
 }

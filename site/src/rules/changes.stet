@@ -6,11 +6,11 @@ import ./crew { PersonId, Shift, UsualHours, Week }
 import ./forecast { Booking, bookings_of, covered, differ_only_in_plates }
 import ./orders { BuildId, Details, Order, OrderId, Place, is_same_order }
 import ./plan {
-  Build, Plan, PrinterId, Refusal, differ_only_at, differ_only_in_scrap, empties_only,
-  has_same_workshop,
+  Build, Plan, PrinterId, Refusal, area_of, differ_only_at, differ_only_in_scrap, empties_only,
+  has_same_printers, has_same_workshop,
 }
 import ./printing { Printer, Quantity, SquareCm }
-import ./reports { Account, are_as_reported, records }
+import ./reports { Account, are_as_reported, has_rate, rate_of, records }
 import ./schedule { soonest_load }
 
 part proofs/changes
@@ -85,11 +85,27 @@ pub fn apply(before: Plan, change: Change, now: Minute) -> Outcome fails Refusal
   // Who was at work in the past stays as it was, unless that very day is being corrected.
   claim if succeeds { keeps_past_rota(before, change, result.plan, now) }
 
-  // A build that stays loaded keeps its speeds, its rate and its plate.
+  // A build that stays loaded keeps its speeds, its rate and its plate, unless its loading is moved
+  // across a change of those. Then it gets what its printer had at the new time.
   claim if succeeds {
     every booking in bookings_of(result.plan) {
       booking.run.load.start >= now
+        or crosses_a_change(result.plan, bookings_of(before), booking)
         or keeps_past_settings(before, bookings_of(before), change, result.plan, booking.build, now)
+    }
+  }
+
+  claim if succeeds {
+    every booking in bookings_of(result.plan) {
+      not crosses_a_change(result.plan, bookings_of(before), booking)
+        or has_settings_of_its_time(result.plan, booking, now)
+    }
+  }
+
+  // A report has the rate that its build had, or else that of its new time in the same way.
+  claim if succeeds and change is :report(id, _) {
+    every booking in bookings_of(result.plan) {
+      booking.id != id or has_its_rate(before, result.plan, booking)
     }
   }
 
@@ -115,7 +131,8 @@ pub fn apply(before: Plan, change: Change, now: Minute) -> Outcome fails Refusal
   }
 
   // Waiting copies go into an open build that suits them, as many as will fit. They're refused just
-  // if, with them in it, some reported build wouldn't be loaded as its report says.
+  // if, with them in it, some reported build wouldn't be loaded as its report says, or a build
+  // would be put off to a plate that it doesn't fit.
   claim if change is :move_copies(copies, :build(id)) {
     calendar = Calendar { bookings: bookings_of(before), now }
     every booking in calendar.bookings {
@@ -123,10 +140,13 @@ pub fn apply(before: Plan, change: Change, now: Minute) -> Outcome fails Refusal
       if is_open and fitting(before, copies, booking.build) > 0 {
         carry_out(before, change, calendar) returns filled
           and filled.moved == fitting(before, copies, booking.build)
-          and if are_as_reported(settled(filled.plan, calendar).bookings) {
-            succeeds and result.moved == filled.moved
-          } else {
+          and worked_out(filled.plan, calendar) returns after
+          and if not are_as_reported(after.bookings) {
             fails :upsets_report(_)
+          } else if not fit_their_new_plates(after.plan, after.bookings, calendar) {
+            fails :too_full_to_move(_)
+          } else {
+            succeeds and result.moved == filled.moved
           }
       }
     }
@@ -139,23 +159,53 @@ pub fn apply(before: Plan, change: Change, now: Minute) -> Outcome fails Refusal
   claim terminates
 
   calendar = Calendar { bookings: bookings_of(before), now }
+  prove every it in calendar.bookings { calendar.has_started(it.id) == (it.run.load.start < now) }
   outcome = carry_out(before, change, calendar)
   spec unsettled = outcome.plan
-  Timetable { plan, bookings } = take settled(outcome.plan, calendar)
+  Timetable { plan, bookings } = take worked_out(outcome.plan, calendar)
   prove every at, build in plan.builds {
     if build.loaded_with == unsettled.builds[at].loaded_with {
       keeps_past_settings(before, calendar.bookings, change, plan, build, now)
     }
   }
 
+  prove every it in bookings {
+    it.run.load.start >= now
+      or crosses_a_change(plan, calendar.bookings, it)
+      or any at, build in plan.builds {
+        build == it.build and build.loaded_with == unsettled.builds[at].loaded_with
+      }
+  }
+
   reports.check_loadings(bookings, if change is :report(id, _) { id } else { none })
+  proof if change is :report(id, account) {
+    rate_is_right(before, id, account, unsettled, plan, calendar)
+  }
+
+  check_new_plates(plan, bookings, calendar)
   if not change.is_fill() { check_plates(plan, bookings, calendar) }
   Outcome { plan, build: outcome.build, moved: outcome.moved }
+}
+
+// A build that takes on other settings has to fit their plate.
+fn check_new_plates(plan: Plan, bookings: [Booking], calendar: Calendar) {
+  claim succeeds == fit_their_new_plates(plan, bookings, calendar)
+  claim if fails { fails :too_full_to_move(_) }
+
+  for booking in bookings {
+    (id, start) = (booking.build.printer, booking.run.load.start)
+    settings = if start < calendar.now { plan.settings_at(id, start) } else { plan.printers[id] }
+    if booking.area() > settings.usable_area
+        and calendar.needs_new_settings(plan, booking.id, start) {
+      fail Refusal.too_full_to_move(booking.id)
+    }
+  }
 }
 
 // A change can reopen a build that was loaded on a larger plate, and then it has to fit the present
 // one. A build that the clock has reopened may not fit already, and that holds up no other change.
 fn check_plates(plan: Plan, bookings: [Booking], calendar: Calendar) {
+  proved require calendar.bookings.all_distinct(it => it.id)
   claim succeeds == every booking in bookings {
     respects_the_plate(plan, booking, calendar.bookings, calendar.now)
   }
@@ -163,11 +213,9 @@ fn check_plates(plan: Plan, bookings: [Booking], calendar: Calendar) {
   for booking in bookings {
     if not booking.is_coming(calendar.now) { continue }
     if booking.area() <= plan.printers[booking.build.printer].usable_area { continue }
-    was_as_full = calendar.bookings.any(was => {
-      was.id == booking.id and was.is_coming(calendar.now) and was.area() >= booking.area()
-    })
-
-    if not was_as_full { fail Refusal.overfills(booking.id) }
+    was = calendar.bookings.first_where(it => it.id == booking.id and it.is_coming(calendar.now))
+      else fail Refusal.too_full_to_move(booking.id)
+    if booking.area() > was.area() { fail Refusal.overfills(booking.id) }
   }
 }
 
@@ -338,6 +386,11 @@ fn carry_out(before: Plan, change: Change, calendar: Calendar) -> Outcome {
   claim if succeeds { spares_reported_builds(before, change) }
   claim if succeeds { fits_what_it_adds(change, result) }
 
+  claim if succeeds and change is :report(id, account) {
+    is_new = calendar.needs_new_settings(before, id, account.load.start)
+    is_priced(before, result.plan, id, is_new)
+  }
+
   claim if change is :set_printer(id, printer) {
     succeeds == every build in before.builds {
       not before.is_in_the_way(build, id, printer, calendar.loaded())
@@ -378,13 +431,12 @@ fn carry_out(before: Plan, change: Change, calendar: Calendar) -> Outcome {
       outcome.plan.crew[id].set_hours(UsualHours { shift, week }, calendar.now)
       outcome.plan.crew[id].name = name
     }
-    :set_printer(id, printer) => outcome.plan.set_printer(id, printer, calendar.loaded())
+    :set_printer(id, printer) =>
+      outcome.plan.set_printer(id, printer, calendar.loaded(), calendar.now)
     :report(id, account) => {
-      outcome.plan.set_report(
-        id,
-        reports.report_of(before, id, account, calendar.now),
-        account.scrap,
-      )
+      has_new_rate = calendar.needs_new_settings(before, id, account.load.start)
+      report = reports.report_of(before, id, account, has_new_rate, calendar.now)
+      outcome.plan.set_report(id, report, account.scrap)
       outcome.build = id
     }
     :withdraw_report(id) => {
@@ -422,6 +474,13 @@ fn Calendar.has_started(self, id: BuildId) -> Bool {
 
 fn Calendar.loaded(self) -> List<BuildId> {
   @bookings.filter(booking => not booking.is_coming(@now)).map(booking => booking.id)
+}
+
+// Whether a build has to take on other settings, if its loading is moved to `start`.
+fn Calendar.needs_new_settings(self, plan: Plan, id: BuildId, start: Minute) -> Bool {
+  claim result == any was in @bookings { was.id == id and would_cross(plan, was, start) }
+
+  @bookings.any(was => was.id == id and was.needs_new_settings(plan, start))
 }
 
 // Moves as many of the copies as will fit, and leaves the rest where they were.
@@ -510,6 +569,122 @@ fn put_in_slot(edit plan: Plan, calendar: Calendar, id: BuildId, slot: Slot) {
 
 // A plan, and the bookings that come of it.
 type Timetable { plan: Plan, bookings: List<Booking> }
+
+// Settles a plan, and gives each loaded build that has moved the settings of its new time. That can
+// change its length, and so the times of those after it. Each round therefore starts afresh, and
+// gets at least one more build right.
+fn worked_out(plan: Plan, calendar: Calendar) -> Timetable {
+  proved require gives_new_builds_notice(plan, calendar)
+  claim succeeds
+    and bookings_of(result.plan) returns _
+    and bookings_of(result.plan) == result.bookings
+  claim succeeds and only_retimes(plan, result.plan, calendar.now)
+  claim succeeds and gives_notice(calendar.bookings, result.bookings, calendar.now)
+  claim succeeds and goes_by_present_settings(result.plan, calendar.now)
+  claim succeeds and have_right_settings(plan, result, calendar)
+  claim succeeds and bookings_of(plan) returns _
+  claim if succeeds and moves_none(calendar.bookings, bookings_of(plan)) {
+    identical(result.plan, plan)
+      or any it in bookings_of(plan) { it.has_stale_settings(plan, calendar.now) }
+  }
+
+  var given = Map<BuildId, Printer>()
+  for round in 0..=plan.builds.size {
+    invariant if round == 0 {
+      given.is_empty()
+    } else {
+      bookings_of(plan) returns _
+        and (not moves_none(calendar.bookings, bookings_of(plan))
+          or any it in bookings_of(plan) { it.has_stale_settings(plan, calendar.now) })
+    }
+
+    var tried = plan
+    tried.give_settings(given)
+    spec unsettled = tried
+    timetable = settled(tried, calendar)
+    called_for = settings_called_for(timetable, calendar)
+    if called_for == given {
+      proof settings_are_right(plan, given, unsettled, timetable, calendar)
+      return timetable
+    }
+
+    given = called_for
+  }
+
+  panic("a build's length decided when it was loaded")
+}
+
+fn settings_called_for(timetable: Timetable, calendar: Calendar) -> Map<BuildId, Printer> {
+  proved require timetable.bookings.all_distinct(it => it.id)
+  claim are_called_for(result, timetable, calendar)
+  claim result.is_empty() or not moves_none(calendar.bookings, timetable.bookings)
+
+  var called_for = Map<BuildId, Printer>()
+  for booking in timetable.bookings {
+    start = booking.run.load.start
+    if start < calendar.now and calendar.needs_new_settings(timetable.plan, booking.id, start) {
+      called_for[booking.id] = timetable.plan.settings_at(booking.build.printer, start)
+    }
+  }
+
+  called_for
+}
+
+spec fn are_called_for(
+  given: Map<BuildId, Printer>,
+  timetable: Timetable,
+  calendar: Calendar,
+) -> Bool {
+  every it in timetable.bookings {
+    start = it.run.load.start
+    if start < calendar.now and crosses_a_change(timetable.plan, calendar.bookings, it) {
+      given.get(it.id) == timetable.plan.settings_at(it.build.printer, start)
+    } else {
+      not given.has(it.id)
+    }
+  }
+}
+
+// A build that can't be loaded yet gets no settings of its own.
+spec fn have_right_settings(before: Plan, after: Timetable, calendar: Calendar) -> Bool {
+  are_loaded_right = every it in after.bookings {
+    it.run.load.start >= calendar.now or has_settings_called_for(before, after.plan, it, calendar)
+  }
+
+  are_loaded_right
+    and after.plan.builds.size == before.builds.size
+    and every at, was in before.builds {
+      was.not_before < calendar.now
+        or was.loaded_with is not none
+        or after.plan.builds[at].loaded_with is none
+    }
+}
+
+// A loaded build whose loading has crossed a change has the settings of its new time, if it fits.
+// Any other has those that it had.
+spec fn has_settings_called_for(
+  before: Plan,
+  after: Plan,
+  booking: Booking,
+  calendar: Calendar,
+) -> Bool {
+  if crosses_a_change(after, calendar.bookings, booking) {
+    settings = after.settings_at(booking.build.printer, booking.run.load.start)
+    covered(booking) > settings.usable_area or booking.build.loaded_with == settings
+  } else {
+    any was in before.builds {
+      was.id == booking.id and was.loaded_with == booking.build.loaded_with
+    }
+  }
+}
+
+// Builds may be held back, or given other settings.
+spec fn only_retimes(before: Plan, after: Plan, now: Minute) -> Bool {
+  identical(after.orders, before.orders)
+    and has_same_workshop(before, after)
+    and after.builds.size == before.builds.size
+    and every at, build in after.builds { stays_put(before.builds[at], build, now) }
+}
 
 // Gives every build its notice, and then gives those that aren't loaded the present settings.
 fn settled(take plan: Plan, calendar: Calendar) -> Timetable {
@@ -670,6 +845,12 @@ spec fn moves_none_up(before: [Booking], after: [Booking]) -> Bool {
   }
 }
 
+spec fn moves_none(before: [Booking], after: [Booking]) -> Bool {
+  every was in before {
+    every it in after { it.id != was.id or it.run.load.start == was.run.load.start }
+  }
+}
+
 spec fn needs_holding(build: Build, limits: Map<BuildId, Minute>) -> Bool {
   limits.get(build.id) is some(limit) and build.not_before < limit
 }
@@ -774,9 +955,8 @@ spec fn changes_workshop_as_asked(before: Plan, change: Change, after: Plan, now
     :set_person(id, name, shift, week) => changes_only_person(before, after, id)
       and after.crew[id].name == name
       and after.crew[id].has_new_hours(before.crew[id], UsualHours { shift, week }, now)
-    :set_printer(id, printer) => identical(after.crew, before.crew)
-      and after.printers[id] == printer
-      and after.printers[1 - id] == before.printers[1 - id]
+    :set_printer(id, printer) =>
+      identical(after.crew, before.crew) and before.is_set_from(after, id, printer, now)
     else => has_same_workshop(before, after)
   }
 }
@@ -815,6 +995,62 @@ spec fn keeps_past_settings(
       usable_area = if is_refitted { before.plate_of(was) } else { settings.usable_area }
       was.id != build.id or after.settings_for(build) == Printer { ..settings, usable_area }
     }
+  }
+}
+
+// Its loading has moved later, past a time at which its printer was set anew. For a build that was
+// reported already, a move the other way counts too.
+spec fn crosses_a_change(plan: Plan, before: [Booking], booking: Booking) -> Bool {
+  any was in before {
+    was.id == booking.id and would_cross(plan, was, booking.run.load.start)
+  }
+}
+
+spec fn would_cross(plan: Plan, was: Booking, to: Minute) -> Bool {
+  any past in plan.past_settings[was.build.printer] {
+    from = was.run.load.start
+    from < past.until <= to or (was.build.report is not none and to < past.until <= from)
+  }
+}
+
+// What its printer had when it was loaded, or has now if that's still to come.
+spec fn settings_of_its_time(plan: Plan, booking: Booking, now: Minute) -> Printer {
+  (id, start) = (booking.build.printer, booking.run.load.start)
+  if start < now { plan.settings_at(id, start) } else { plan.printers[id] }
+}
+
+// It has those, and fits their plate. Only an impossible report from a save that was edited by hand
+// can be moved to after now.
+spec fn has_settings_of_its_time(plan: Plan, booking: Booking, now: Minute) -> Bool {
+  settings = settings_of_its_time(plan, booking, now)
+  is_impossible = booking.run.load.start >= now and booking.build.report is not none
+  covered(booking) <= settings.usable_area
+    and (is_impossible or plan.settings_for(booking.build) == settings)
+}
+
+spec fn is_priced(before: Plan, after: Plan, id: BuildId, is_new: Bool) -> Bool {
+  every build in after.builds {
+    build.id != id or every was in before.builds {
+      was.id != id or (build.report is some(report) and has_rate(before, was, is_new, report))
+    }
+  }
+}
+
+spec fn has_its_rate(before: Plan, after: Plan, booking: Booking) -> Bool {
+  if crosses_a_change(after, bookings_of(before), booking) {
+    rate_of(after, booking.build)
+      == after.settings_at(booking.build.printer, booking.run.load.start).hourly_rate
+  } else {
+    every was in before.builds {
+      was.id != booking.id or rate_of(after, booking.build) == rate_of(before, was)
+    }
+  }
+}
+
+spec fn fit_their_new_plates(plan: Plan, bookings: [Booking], calendar: Calendar) -> Bool {
+  every it in bookings {
+    not crosses_a_change(plan, calendar.bookings, it)
+      or covered(it) <= settings_of_its_time(plan, it, calendar.now).usable_area
   }
 }
 
@@ -857,7 +1093,7 @@ spec fn respects_the_plate(plan: Plan, booking: Booking, before: [Booking], now:
 spec fn is_worked_out(before: Plan, change: Change, now: Minute, after: Plan) -> Bool {
   calendar = Calendar { bookings: bookings_of(before), now }
   carry_out(before, change, calendar) returns made
-    and settled(made.plan, calendar) returns timetable
+    and worked_out(made.plan, calendar) returns timetable
     and identical(after, timetable.plan)
 }
 
@@ -865,10 +1101,12 @@ spec fn has_an_obstacle(before: Plan, change: Change, now: Minute) -> Bool {
   calendar = Calendar { bookings: bookings_of(before), now }
   carry_out(before, change, calendar) fails _
     or (carry_out(before, change, calendar) returns made
-      and settled(made.plan, calendar) returns after
-      and not (are_as_reported(after.bookings) and every it in after.bookings {
-        respects_the_plate(after.plan, it, calendar.bookings, now)
-      }))
+      and worked_out(made.plan, calendar) returns after
+      and not (are_as_reported(after.bookings)
+        and fit_their_new_plates(after.plan, after.bookings, calendar)
+        and every it in after.bookings {
+          respects_the_plate(after.plan, it, calendar.bookings, now)
+        }))
 }
 
 spec fn has_no_empty_build(plan: Plan) -> Bool {
@@ -882,7 +1120,7 @@ spec fn is_to_come(booking: Booking, now: Minute) -> Bool {
 }
 
 spec fn changes_only_person(before: Plan, after: Plan, id: PersonId) -> Bool {
-  after.printers == before.printers
+  has_same_printers(before, after)
     and every other, person in after.crew { other == id or identical(person, before.crew[other]) }
 }
 
@@ -903,7 +1141,7 @@ spec fn changes_builds_as_asked(
         is_retimed(was, build, account.load.start, now)
           and account.load.start < now
           and build.report is some(report)
-          and records(before, was, account, report)
+          and records(account, report)
       }
       :withdraw_report(id) if build.id == id => any was in before.builds {
         was.report is some(report)

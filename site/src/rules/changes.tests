@@ -274,12 +274,14 @@ test "deleting a waiting order doesn't move a cent between the parts of a delive
   }
 }
 
-test "a build goes by its old settings for just as long as it stays loaded" (
+test "a build goes by its old settings for just as long as it stays loaded before they were replaced" (
   steps: List<(Step, u8)>,
 ) {
   var plan = short_staffed(), now = at(0, 5)
+  var replaced: List<(Minute, [Printer; 2])> = []
   for round, (step, minutes) in steps {
     now += minutes / 4
+    replaced.push((now, plan.printers))
     for id in 0..2 {
       refitted = Printer { ..plan.printers[id], lasers: 1 + (round + 2) % 4, hourly_rate: round }
       plan = apply(plan, :set_printer(id, refitted), now).plan
@@ -287,13 +289,8 @@ test "a build goes by its old settings for just as long as it stays loaded" (
 
     outcome = apply(plan, step.change(), now) catch _ { continue }
     for booking in bookings_of(outcome.plan) {
-      expected = if booking.has_started(now) {
-        plan.settings_for(plan.build(booking.id))
-      } else {
-        outcome.plan.printers[booking.build.printer]
-      }
-
-      expect outcome.plan.settings_for(booking.build) == expected
+      printers = replaced.first_where(it => booking.has_started(it.0))?.1 else outcome.plan.printers
+      expect outcome.plan.settings_for(booking.build) == printers[booking.build.printer]
     }
 
     plan = outcome.plan

@@ -38,12 +38,16 @@ pub data Build {
   report: Report? = none,
 }
 
+// Settings that a printer no longer has. They still go for a loading that began before `until`.
+pub data PastSettings { settings: Printer, until: Minute }
+
 // Why a change can't be made. Something is `gone` if it was removed after the change was chosen.
 pub type Refusal =
   | gone
   | other_alloy(holds: Alloy)
   | no_room(free: Int)
   | overfills(BuildId)
+  | too_full_to_move(BuildId)
   | already_placed(copies: Int)
   | started(BuildId)
   | past
@@ -61,6 +65,8 @@ pub type Refusal =
 pub type Plan {
   pub crew: Crew,
   pub readonly printers: [Printer; printer_count],
+  // Each printer's are in the order that they were replaced.
+  pub readonly past_settings: [List<PastSettings>; printer_count] = [[], []],
   pub readonly orders: Map<OrderId, Order> = Map(),
   // Each printer runs its builds in this order.
   pub readonly builds: List<Build> = [],
@@ -134,6 +140,14 @@ pub fn Plan.settings_for(self, build: Build) -> Printer {
   claim build.loaded_with is not none or result == @printers[build.printer]
 
   build.loaded_with else @printers[build.printer]
+}
+
+// What a printer was last set to by this time. If the clock was put back, a later change may have
+// the earlier time, and it still wins.
+pub fn Plan.settings_at(self, id: PrinterId, minute: Minute) -> Printer {
+  past = @past_settings[id]
+  replaced = past.find_last_where(it => it.until <= minute) else -1
+  past.get(replaced + 1)?.settings else @printers[id]
 }
 
 // The usable area of the plate that a build is on. An earlier version of the page let a loaded
@@ -223,7 +237,11 @@ pub fn Plan.lots(self, build: BuildId) -> List<Lot> {
 }
 
 pub spec fn has_same_workshop(before: Plan, after: Plan) -> Bool {
-  identical(after.crew, before.crew) and after.printers == before.printers
+  identical(after.crew, before.crew) and has_same_printers(before, after)
+}
+
+pub spec fn has_same_printers(before: Plan, after: Plan) -> Bool {
+  after.printers == before.printers and after.past_settings == before.past_settings
 }
 
 // No order but this one is added, changed or removed.
@@ -344,7 +362,7 @@ pub fn Plan.move_build(edit self, id: BuildId, printer: PrinterId, ahead_of: Bui
 
   @check_unreported(id)
   from = @position_of(id)
-  if area_of(@orders, id) > @printers[printer].usable_area { fail Refusal.overfills(id) }
+  if area_of(@orders, id) > @printers[printer].usable_area { fail Refusal.too_full_to_move(id) }
   moved = Build { ..@builds.remove(from), printer, loaded_with: none }
   to = @builds.find_where(build => build.id == ahead_of) else @builds.size
   @builds.insert(to, moved)
@@ -402,6 +420,32 @@ pub fn Plan.forget_settings(edit self, ids: [BuildId]) {
   @builds = @builds.map(build => {
     if ids.has(build.id) { Build { ..build, loaded_with: @lasting_settings(build) } } else { build }
   })
+}
+
+// Gives some builds other settings. One that wouldn't fit its new plate stays on the one it has.
+pub fn Plan.give_settings(edit self, given: Map<BuildId, Printer>) {
+  claim (old self).is_given(self, given)
+  claim if given.is_empty() { identical(self, old self) }
+
+  @builds = @builds.map(build => {
+    settings = given.get(build.id) else return build
+    usable_area = if @fits_on(build, settings) { settings.usable_area } else { @plate_of(build) }
+    Build { ..build, loaded_with: Printer { ..settings, usable_area } }
+  })
+}
+
+pub spec fn Plan.is_given(self, after: Plan, given: Map<BuildId, Printer>) -> Bool {
+  identical(after.orders, @orders)
+    and has_same_workshop(self, after)
+    and after.builds.size == @builds.size
+    and every at, was in @builds {
+      build = after.builds[at]
+      match given.get(was.id) {
+        some(settings) => build == Build { ..was, loaded_with: build.loaded_with }
+          and (build.loaded_with == settings or area_of(@orders, was.id) > settings.usable_area)
+        none => build == was
+      }
+    }
 }
 
 // Removes a build. Its copies go back to wait.
@@ -468,9 +512,16 @@ pub fn Plan.edit_order(edit self, id: OrderId, details: Details, quantity: Quant
 }
 
 // The builds that have been `loaded` keep the settings that they ran with, and their plates.
-pub fn Plan.set_printer(edit self, id: PrinterId, printer: Printer, loaded: [BuildId]) {
+pub fn Plan.set_printer(
+  edit self,
+  id: PrinterId,
+  printer: Printer,
+  loaded: [BuildId],
+  now: Minute,
+) {
   claim if fails { identical(self, old self) }
 
+  claim if succeeds { (old self).is_set_from(self, id, printer, now) }
   claim if succeeds { (old self).is_refitted(self, id, printer, loaded) }
 
   // Only this printer's other builds have to fit, and the first in its queue that doesn't is named.
@@ -500,7 +551,44 @@ pub fn Plan.set_printer(edit self, id: PrinterId, printer: Printer, loaded: [Bui
     }
   })
 
+  if printer != @printers[id] {
+    @past_settings[id].push(PastSettings { settings: @printers[id], until: now })
+  }
+
   @printers[id] = printer
+}
+
+// One printer has these settings from `now` on, and the change is on record. Nothing else about the
+// printers differs, now or at any earlier time.
+pub spec fn Plan.is_set_from(
+  self,
+  after: Plan,
+  id: PrinterId,
+  printer: Printer,
+  now: Minute,
+) -> Bool {
+  if printer == @printers[id] { return has_same_printers(self, after) }
+  after.printers[id] == printer
+    and after.printers[1 - id] == @printers[1 - id]
+    and after.past_settings[id]
+      == @past_settings[id] + [PastSettings { settings: @printers[id], until: now }]
+    and after.past_settings[1 - id] == @past_settings[1 - id]
+}
+
+// What's on record is what the printer really had: its new settings from that minute on, and
+// whatever it had already for every earlier one.
+pub proof fn settings_go_on_record(
+  before: Plan,
+  after: Plan,
+  id: PrinterId,
+  printer: Printer,
+  now: Minute,
+) {
+  require before.is_set_from(after, id, printer, now) and printer != before.printers[id]
+  claim every minute: Minute {
+    after.settings_at(id, minute)
+      == if minute < now { before.settings_at(id, minute) } else { printer }
+  }
 }
 
 pub spec fn Plan.is_in_the_way(

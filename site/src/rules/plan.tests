@@ -56,7 +56,7 @@ test "a build moves to the other printer only if it fits that plate" {
   expect plan.builds.map(build => build.id) == [1, 2]
 
   plan.place(1, 1, 5)
-  expect plan.move_build(1, 0, none) fails :overfills(1)
+  expect plan.move_build(1, 0, none) fails :too_full_to_move(1)
   plan.take_back(1, 1, 1)
   plan.move_build(1, 0, none)
 }
@@ -81,8 +81,10 @@ test "an order can't be edited out of the builds that it's in" {
 test "a plate can't shrink from under a build" {
   var plan = half_placed()
   printer = plan.printers[0]
-  expect plan.set_printer(0, Printer { ..printer, usable_area: 59 }, []) fails :overfills(1)
-  plan.set_printer(0, Printer { ..printer, usable_area: 60 }, [])
+  expect plan.set_printer(0, Printer { ..printer, usable_area: 59 }, [], at(0, 0)) fails :overfills(
+    1
+  )
+  plan.set_printer(0, Printer { ..printer, usable_area: 60 }, [], at(0, 0))
   expect plan.free_area(plan.build(1)) == 0
 }
 

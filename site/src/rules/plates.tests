@@ -76,7 +76,7 @@ test "a build that's moved or reopened has to fit the present plate" {
   }
 
   expect plates(tight) == [100] and plates(exact) == [100]
-  expect apply(tight, change, at(4, 9)) fails :overfills(1)
+  expect apply(tight, change, at(4, 9)) fails :too_full_to_move(1)
   expect plates(apply(exact, change, at(4, 9)).plan) == [50]
 }
 
@@ -121,8 +121,10 @@ test "whatever happens, a build is on the plate that its printer had when it was
 ) {
   var plan = short_staffed(), now = at(0, each(4, 6, 30))
 
-  // The model notes each build's plate when it first sees the build loaded.
+  // The model notes each build's plate when it first sees the build loaded, and again if its
+  // loading is put off or corrected across a change to its printer.
   var noted = Map<Int, Int>()
+  var refits = plan.printers.map(printer => List.filled(1, (0, printer)))
   for (happening, minutes) in happenings {
     now += minutes
     before = bookings_of(plan)
@@ -151,7 +153,21 @@ test "whatever happens, a build is on the plate that its printer had when it was
       }
     }
 
+    for id, printer in plan.printers {
+      if refits[id].last()?.1 != printer { refits[id].push((now, printer)) }
+    }
+
     after = bookings_of(plan)
+    for it in after {
+      was = before.first_where(other => other.id == it.id) else continue
+      known = refits[it.build.printer]
+      [from, to] = [was, it].map(either => known.count(refit => refit.0 <= either.run.load.start))
+        else panic("there are two")
+      if to > from or (to < from and was.build.report is not none) {
+        noted[it.id] = known[to - 1].1.usable_area
+      }
+    }
+
     noted.retain((id, _) => after.any(it => it.id == id and it.has_started(now)))
     for it in after {
       plate = noted.get(it.id) else plan.printers[it.build.printer].usable_area

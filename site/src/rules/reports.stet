@@ -8,11 +8,20 @@ import ./schedule { Job }
 // What was entered, before any of it is checked.
 pub data Account { load: Job, stop: Minute, scrap: Scrap = Map() }
 
-// This checks all that doesn't depend on the calendar.
-pub fn report_of(plan: Plan, id: BuildId, account: Account, now: Minute) -> Report fails Refusal {
+// This checks all that doesn't depend on the calendar. A build that `has_new_rate` gets its
+// printer's at the reported time.
+pub fn report_of(
+  plan: Plan,
+  id: BuildId,
+  account: Account,
+  has_new_rate: Bool,
+  now: Minute,
+) -> Report fails Refusal {
+  claim if succeeds { account.load.start < now and records(account, result) }
   claim if succeeds {
-    account.load.start < now
-      and every build in plan.builds { build.id != id or records(plan, build, account, result) }
+    every build in plan.builds {
+      build.id != id or has_rate(plan, build, has_new_rate, result)
+    }
   }
 
   build = plan.build(id)
@@ -27,7 +36,12 @@ pub fn report_of(plan: Plan, id: BuildId, account: Account, now: Minute) -> Repo
     }
   }
 
-  hourly_rate = build.report?.hourly_rate else plan.settings_for(build).hourly_rate
+  hourly_rate = if has_new_rate {
+    plan.settings_at(build.printer, load.start).hourly_rate
+  } else {
+    build.report?.hourly_rate else plan.settings_for(build).hourly_rate
+  }
+
   Report { loader: load.person, start: load.start, stop: account.stop, hourly_rate }
 }
 
@@ -61,16 +75,27 @@ pub spec fn are_as_reported(bookings: [Booking]) -> Bool {
   }
 }
 
-// A report has what was entered, and the rate that its build was loaded with.
-pub spec fn records(plan: Plan, build: Build, account: Account, report: Report) -> Bool {
-  rate = if build.report is some(earlier) {
-    earlier.hourly_rate
+// The rate that a build is priced by.
+pub spec fn rate_of(plan: Plan, build: Build) -> Int {
+  if build.report is some(report) {
+    report.hourly_rate
   } else {
     plan.settings_for(build).hourly_rate
   }
+}
 
+pub spec fn has_rate(plan: Plan, build: Build, is_new: Bool, report: Report) -> Bool {
+  report.hourly_rate
+    == if is_new {
+      plan.settings_at(build.printer, report.start).hourly_rate
+    } else {
+      rate_of(plan, build)
+    }
+}
+
+// A report has what was entered.
+pub spec fn records(account: Account, report: Report) -> Bool {
   report.loader == account.load.person
     and report.start == account.load.start
     and report.stop == account.stop
-    and report.hourly_rate == rate
 }

@@ -1,9 +1,11 @@
 // Which of its printer's settings a build goes by, when its loading moves.
 import json
-import ./changes { Change, Few, apply, short_staffed }
+import ./changes {
+  Change, Copies, Few, Slot, apply, drop_stale_settings, short_staffed, two_on_monday,
+}
 import ./clock { Minute }
 import ./costs
-import ./fixtures { at }
+import ./fixtures { at, details, friday_build, monday, part, plain_printer }
 import ./forecast { Booking, bookings_of }
 import ./plan { Plan, PrinterId }
 import ./plan_file
@@ -83,4 +85,71 @@ test "a build goes by what its printer was set to when it was loaded, however la
     plan = after
     expect plan_file.parse(json.encode(plan)) == plan
   }
+}
+
+fn set(plan: Plan, now: Minute, rate: Int, area: Int = 100, lasers: Int = 1) -> Plan {
+  printer = Printer { ..plain_printer(), hourly_rate: rate, usable_area: area, lasers }
+  apply(plan, :set_printer(0, printer), now).plan
+}
+
+fn loaded_at(start: Minute, stop: Minute) -> Change {
+  :report(1, Account { load: Job { person: 0, start }, stop })
+}
+
+test "a new rate goes for a loading from its very minute" {
+  plan = set(friday_build(5), at(4, 9), 90)
+  (start, dollars) = each((at(4, 8, minute: 59), 180), (at(4, 9), 270))
+  expect bookings_of(apply(plan, loaded_at(start, start + 120), at(4, 12)).plan)[0].cost.units
+    == 100 * dollars
+}
+
+test "correcting a mistyped day gives a build its own rate and plate back" {
+  was = set(friday_build(5), at(4, 9), 90, area: 50)
+  mistyped = apply(was, loaded_at(at(7, 8), at(7, 10)), at(8, 0)).plan
+  corrected = apply(mistyped, loaded_at(at(4, 8), at(4, 10)), at(8, 0)).plan
+  expect [mistyped, corrected].map(it => (bookings_of(it)[0].cost, it.plate_of(it.builds[0])))
+    == [(270.00, 50), (180.00, 100)]
+}
+
+test "a build that's first reported as loaded early goes by the present rate" {
+  plan = set(friday_build(5), at(3, 9), 90)
+  expect bookings_of(apply(plan, loaded_at(at(3, 8), at(3, 10)), at(3, 12)).plan)[0].cost == 270.00
+}
+
+test "the build behind one that gets faster is judged by where it then ends up" {
+  // Build 1 was to be loaded on Monday, and is put off a day. By then the printer is faster, so
+  // build 2 is loaded on Wednesday morning, before the plate shrinks.
+  var plan = set(two_on_monday(), at(1, 7), 60, lasers: 2)
+  plan = set(plan, at(2, 12), 90, area: 5)
+  for person in 0..3 {
+    plan = apply(plan, :toggle_day(person, monday), at(3, 0)).plan
+  }
+
+  expect bookings_of(plan).map(it => (it.run.load.start, it.cost, plan.plate_of(it.build)))
+    == [(at(1, 8), 990.00, 100), (at(2, 9), 990.00, 100)]
+}
+
+test "a save from before there was a record keeps its builds' settings, until they're changed again" {
+  saved = json.encode(set(friday_build(5), at(4, 9), 90))
+  older = json.decode<Plan>(saved.replace(`"past_settings":`, `"unknown":`))
+  expect older.past_settings[0].is_empty()
+
+  plan = set(older, at(7, 9), 120)
+  (start, dollars) = each((at(4, 8, minute: 30), 180), (at(7, 9), 360))
+  expect bookings_of(apply(plan, loaded_at(start, start + 120), at(8, 0)).plan)[0].cost.units
+    == 100 * dollars
+}
+
+test "with the clock put back, a build that's too full isn't put off to when the plate had shrunk" {
+  // Build 1 was loaded at 08:00 on Friday, an hour before the plate shrank.
+  (plan, now) = (set(friday_build(5), at(4, 9), 60, area: 40), at(0, 0))
+  one = Copies { order: 1, from: :waiting, count: 1 }
+  ahead = apply(plan, :move_copies(one, :new_build(Slot { printer: 0, at: at(3, 0) })), now).plan
+  expect apply(ahead, :edit_order(1, details(part(20, 300.0)), 10), now) fails :too_full_to_move(1)
+}
+
+test "a rate that was set while the clock ran ahead doesn't bring the old one back" {
+  var plan = set(friday_build(5), at(365, 0), 90)
+  drop_stale_settings(edit plan, at(0, 0))
+  expect bookings_of(apply(plan, loaded_at(at(4, 9), at(4, 11)), at(5, 0)).plan)[0].cost == 270.00
 }

@@ -80,7 +80,7 @@ pub fn delivered_pairs() -> Plan {
 // hours, and it still has the $60 rate of a printer that now costs $100.
 pub fn reopened_at_old_rate() -> Plan {
   var plan = blocks_on_castor(3, 0)
-  plan.set_printer(castor, Printer { ..plan.printers[castor], hourly_rate: 100 }, [1])
+  plan.set_printer(castor, Printer { ..plan.printers[castor], hourly_rate: 100 }, [1], at(today, 9))
   plan.crew[0].toggle(monday + today)
   plan
 }

@@ -72,7 +72,7 @@ proof fn refitting_alters_nothing(
     not before.is_in_the_way(build, id, printer, calendar.loaded())
   }
 
-  claim moves_none_up(calendar.bookings, bookings_of(after)) and are_as_reported(bookings_of(after))
+  claim moves_none(calendar.bookings, bookings_of(after)) and are_as_reported(bookings_of(after))
   claim every it in bookings_of(after) { not it.has_stale_settings(after, now) }
   claim every it in bookings_of(after) { respects_the_plate(after, it, calendar.bookings, now) }
   claim every was in calendar.bookings {
@@ -96,5 +96,62 @@ proof fn refitting_alters_nothing(
     any position, build in before.builds {
       build == was.build and after.builds[position] == bookings_of(after)[at].build
     }
+  }
+}
+
+// A round that calls for just the settings that it was given has every build's right.
+proof fn settings_are_right(
+  plan: Plan,
+  given: Map<BuildId, Printer>,
+  tried: Plan,
+  after: Timetable,
+  calendar: Calendar,
+) {
+  require plan.is_given(tried, given) and is_settled(tried, after, calendar)
+  require are_called_for(given, after, calendar)
+  claim have_right_settings(plan, after, calendar)
+
+  prove every it in after.bookings { covered(it) == area_of(plan.orders, it.id) }
+  prove every it in after.bookings {
+    any at, build in after.plan.builds { build == it.build and plan.builds[at].id == it.id }
+  }
+
+  prove every build in after.plan.builds {
+    any it in after.bookings { it.build == build }
+  }
+}
+
+// A report is priced before the calendar is worked out, which then has its loading at that time.
+proof fn rate_is_right(
+  before: Plan,
+  id: BuildId,
+  account: Account,
+  made: Plan,
+  after: Plan,
+  calendar: Calendar,
+) {
+  require bookings_of(after) returns _ and are_as_reported(bookings_of(after))
+  require calendar.shows(before) and has_same_workshop(before, made)
+  require is_priced(before, made, id, calendar.needs_new_settings(before, id, account.load.start))
+  require changes_builds_as_asked(
+    before,
+    :report(id, account),
+    Outcome { plan: made },
+    calendar.now,
+  )
+  require only_retimes(made, after, calendar.now)
+  claim every it in bookings_of(after) { it.id != id or has_its_rate(before, after, it) }
+
+  prove every it in bookings_of(after) {
+    any build in made.builds {
+      (build.id, build.printer, build.report) == (it.id, it.build.printer, it.build.report)
+    }
+  }
+
+  prove every it in bookings_of(after) { it.id != id or it.run.load.start == account.load.start }
+  prove every it in bookings_of(after) {
+    it.id != id
+      or crosses_a_change(after, calendar.bookings, it)
+        == calendar.needs_new_settings(before, id, account.load.start)
   }
 }
