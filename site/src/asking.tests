@@ -4,6 +4,7 @@ import ./rules/fixtures { at, part }
 import ./rules/forecast { bookings_of }
 import ./rules/plan { Plan }
 import ./views/bare_shop { add_build, add_order, bare_shop, blocks_on_castor, castor, pollux }
+import ./views/plan_menu { agree_to, choose }
 import ./views/small_shop { open_shop, today }
 
 with test_tabs
@@ -239,4 +240,30 @@ test "moving, removing or emptying a loaded build asks nothing" {
   buttons: List<Text> = each(["Remove"], ["Take out one Block"], ["Move", "Move build"])
   for button in buttons { tab.click(button) }
   expect not tab.is_visible(question) and tab.is_enabled("Undo")
+}
+
+const plan_changed = "The plan has changed since you were asked, so nothing was done."
+
+test "a yes to deleting an order deletes nothing if another tab has replaced the plan" {
+  var plan = bare_shop()
+  ids = ["A", "B"].map(name => add_order(edit plan, name, part(60, 100.0, footprint: 50), 1))
+  add_build(edit plan, castor, -7, ids)
+  (one, two) = (open_shop(plan), open_tab("/"))
+  for button in ["Orders", "Delete B"] { one.click(button) }
+  agree_to(two, "Go back to the example")
+  one.click("Change it")
+  expect one.count(css(".order-book tbody tr")) == 13 and not one.screen().contains("Deleted")
+  expect one.has_text(css(".toast"), plan_changed)
+}
+
+test "a yes to clearing the orders keeps the settings and days off that another tab has saved" {
+  (one, two) = (open_tab("/"), open_tab("/"))
+  choose(one, "Clear all orders and builds")
+  for button in ["Ben works on Fri 5 Mar", "Workshop"] { two.click(button) }
+  two.type(css("#printer-0 [name=rate]"), "100")
+  two.click("Save Castor")
+  one.click("Replace it")
+  expect one.count(css(".block, #tray li")) == 0
+  expect one.attribute("Ben works on Fri 5 Mar", "aria-pressed") == "false"
+  expect two.value(css("#printer-0 [name=rate]")) == "100"
 }
