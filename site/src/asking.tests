@@ -3,8 +3,11 @@ import test_tabs { BrowserTab, css, open_tab, role, wait }
 import ./rules/fixtures { at, part }
 import ./rules/forecast { bookings_of }
 import ./rules/plan { Plan }
-import ./views/bare_shop { add_build, add_order, bare_shop, blocks_on_castor, castor, pollux }
-import ./views/plan_menu { agree_to, choose }
+import ./views/bare_shop {
+  add_blocks, add_build, add_order, add_report, bare_shop, blocks_on_castor, castor, pollux,
+}
+import ./views/plan_menu { agree_to, choose, open_plan }
+import ./views/report_form { open_report }
 import ./views/small_shop { open_shop, today }
 
 with test_tabs
@@ -266,4 +269,71 @@ test "a yes to clearing the orders keeps the settings and days off that another 
   expect one.count(css(".block, #tray li")) == 0
   expect one.attribute("Ben works on Fri 5 Mar", "aria-pressed") == "false"
   expect two.value(css("#printer-0 [name=rate]")) == "100"
+}
+
+type Question = delete | resize | day_off | report | withdraw | clear | example | file
+
+// Build 1 is reported as short, so build 2 was loaded the next morning. Plans with other `names`,
+// or with other numbers of `copies`, have all the same ids.
+fn two_builds_over(names: [Str] = ["A", "B"], copies: Int = 3) -> Plan {
+  var plan = bare_shop()
+  add_blocks(edit plan, names[0], copies, castor, -7)
+  add_report(edit plan, 1, at(today - 7, 20))
+  add_blocks(edit plan, names[1], copies, castor, -7)
+  plan
+}
+
+// Returns the button that says yes.
+fn ask(tab: BrowserTab, kind: Question) -> Text {
+  tab.click("Previous week")
+  match kind {
+    :delete => for button in ["Orders", "Delete B"] { tab.click(button) }
+    :resize => {
+      for button in ["Orders", "Edit B"] { tab.click(button) }
+      tab.type("Height (mm)", "70")
+      tab.click("Save order")
+    }
+    :day_off => tab.click("Ana works on Tue 23 Feb")
+    :report => {
+      open_report(tab, 1)
+      tab.type("Printing stops on", "2027-02-23")
+      tab.click("Save report")
+    }
+    :withdraw => {
+      open_report(tab, 1)
+      tab.click("Withdraw report")
+    }
+    :clear => choose(tab, "Clear all orders and builds")
+    :example => choose(tab, "Go back to the example")
+    :file => open_plan(tab, json.encode(blocks_on_castor(1, 0)))
+  }
+
+  if kind is :clear | :example | :file { "Replace it" } else { "Change it" }
+}
+
+test "whatever the question, a yes does nothing to a plan that another tab has put in its place" {
+  set_time_limit(120s)
+  tab = open_shop(two_builds_over())
+  yes = ask(tab, each(Question.all))
+  other = each(two_builds_over(names: ["X", "Y"]), two_builds_over(copies: 2), bare_shop())
+  tab.store(:local, "plan", json.encode(other))
+  tab.click(yes)
+  expect tab.stored(:local, "plan") == json.encode(other)
+  expect tab.screen().contains(plan_changed) or tab.screen().contains("changed in another tab")
+}
+
+test "whatever the question, a yes keeps what another tab has done to something else" {
+  set_time_limit(120s)
+  (one, two) = (open_shop(two_builds_over()), open_tab("/"))
+  kind = each(Question.all)
+  yes = ask(one, kind)
+  two.click("Ben works on Fri 5 Mar")
+  saved = two.stored(:local, "plan")
+  one.click(yes)
+  expect two.attribute("Ben works on Fri 5 Mar", "aria-pressed") == "false"
+
+  // A whole plan can't be brought in without losing that.
+  is_refused = kind is :example | :file
+  expect (one.stored(:local, "plan") == saved) == is_refused
+  expect one.screen().contains(plan_changed) == is_refused
 }
