@@ -19,6 +19,7 @@ The first visit opens an example, with a late order and a wasted weekend to put 
 - **Click a day in someone's row** for a day off or an extra shift.
 - **Orders** lists and edits the orders. If another tab changes one while its form is open, Save brings that change into the form first. **Workshop** has the usual hours and the printers' settings, and a change there applies from now on.
 - If a change to an order or a day would alter what has already happened, the page asks first, and names the builds. If another build is drawn in while the question is open, it asks again.
+- A yes only does what its question was about. If another tab has changed that order, that day, or the parts or the loading of a build that was named, nothing is done, and the page says so. The same goes for replacing a plan that has changed at all, and for clearing orders that have. Clearing keeps the people and printers as they are by then.
 - Any change can be undone, with the button or Ctrl+Z, until the page is reloaded or another tab changes the plan. The plan is saved in the browser. The folder button downloads it, opens one, or clears the example away, and asks before it replaces a plan. For as long as the browser holds any saves that couldn't be read, it also offers each of those, exactly as it was stored.
 
 ## Reporting how a build went
@@ -129,7 +130,7 @@ It isn't proved that a true report is accepted, and "What it doesn't do" says wh
 - The totals of costs, the saving from a shared plate, and what a drag says it would change.
 - The suggestions, and that Place all places anything, and keeps out of the past and of builds that were loaded when it was pressed.
 - That the page asks about the past at no other time, which builds it names, that a no changes nothing, and that a loaded build that isn't named keeps its finish and its shares.
-- Undo's warning, and that two tabs' edits to one order or one report are both kept.
+- Undo's warning, that two tabs' edits to one order or one report are both kept, and that a yes does nothing once another tab has changed what it was about.
 - That a file is refused if an id or a time in it is so extreme that a change would overflow.
 
 Most of the page's figures are read back on a small plan that was worked out by hand, in views/small_shop.tests.

@@ -3,17 +3,21 @@ import widgets/dialog
 import ./desk
 import ./rules/changes { Change }
 import ./rules/orders { BuildId }
+import ./rules/past { Subject }
 import ./rules/plan { Refusal }
 import ./sentences
 
 // Returns whether the change was made. The clock and other tabs go on while the question is open.
-// So a yes only counts if the change `is_still_meant`, and only for the builds that it was about.
+// So a yes only counts if the change `is_still_meant`, and only for the very things that it was
+// about.
 pub fn try_change(change: Change, is_still_meant: fn() -> Bool) -> Bool fails Refusal {
   var altered = List<BuildId>()
   loop {
     if not altered.is_empty() {
+      subject = subject_of(change, altered)
       is_agreed = await agrees_to_alter(altered)
       if not (is_agreed and is_still_meant()) { return false }
+      if subject_of(change, altered) != subject { fail Refusal.plan_changed }
     }
 
     _ = desk.try_change(change, agreed: altered) catch :alters_past(builds) {
@@ -26,11 +30,15 @@ pub fn try_change(change: Change, is_still_meant: fn() -> Bool) -> Bool fails Re
 }
 
 // This does the same, but tells the person why if the change is refused.
-pub fn make(change: Change, is_still_meant: fn() -> Bool) -> ignorable Bool {
-  await try_change(change, is_still_meant) catch refusal {
+pub fn make(change: Change) -> ignorable Bool {
+  await try_change(change, () => true) catch refusal {
     desk.show_refusal(refusal)
     false
   }
+}
+
+fn subject_of(change: Change, builds: [BuildId]) -> Subject {
+  past.subject_of(desk.saved_plan, desk.saved_outlook.bookings, change, builds)
 }
 
 fn agrees_to_alter(builds: [BuildId]) -> Bool {

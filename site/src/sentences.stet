@@ -17,6 +17,7 @@ pub fn explain(refusal: Refusal) -> Text {
     :started(build) => "Build {build} has already been loaded."
     :past => "That day has passed."
     :alters_past(builds) => warn_of_altering(builds)
+    :plan_changed => "The plan has changed since you were asked, so nothing was done."
     :not_yet => "The loading has to have begun before now."
     :stops_too_soon => "Printing has to stop after the hour of loading."
     :not_in(who) => "{who} isn't in for the whole hour of that loading."

@@ -3,8 +3,10 @@
 import ./changes { Change, Outcome, apply }
 import ./clock { Minute }
 import ./forecast { Booking, bookings_of }
-import ./orders { BuildId }
-import ./plan { Plan, Refusal }
+import ./orders { BuildId, Details }
+import ./plan { Plan, PrinterId, Refusal }
+import ./printing { Lot, Name, Quantity }
+import ./schedule { Job }
 
 // Makes a change, unless it needs a yes for some build that isn't among those `agreed` to.
 pub fn apply_as_agreed(before: Plan, change: Change, now: Minute, agreed: [BuildId]) -> Outcome
@@ -29,6 +31,29 @@ pub fn apply_as_agreed(before: Plan, change: Change, now: Minute, agreed: [Build
   }
 
   outcome
+}
+
+// What a question is about. An id isn't enough, since another tab may put a plan in this one's
+// place that uses the same ids for other things.
+pub type Subject { target: Target, builds: List<(BuildId, PrinterId, Job, List<(Name, Lot)>)> }
+
+type Target = nothing | order(Details, Quantity) | day(name: Text, is_in: Bool)
+
+// It has what the change is made to, and the loadings of the builds that the question `names`.
+pub fn subject_of(plan: Plan, bookings: [Booking], change: Change, names: [BuildId]) -> Subject {
+  target: Target = match change {
+    :edit_order(id, _, _) | :remove_order(id) =>
+      plan.orders.get(id).map(order => Target.order(order.details, order.quantity)) else :nothing
+    :toggle_day(id, day) => :day(plan.crew[id].name, plan.crew[id].works_on(day))
+    else => :nothing
+  }
+
+  builds = bookings.filter(it => names.has(it.id) or it.id == change.reports_on()).map(it => {
+    lots = it.lots.map(lot => (plan.orders[lot.order].details.name, lot))
+    (it.id, it.build.printer, it.run.load, lots)
+  })
+
+  Subject { target, builds }
 }
 
 // The lowest numbers come first.

@@ -52,6 +52,7 @@ pub type Refusal =
   | started(BuildId)
   | past
   | alters_past(List<BuildId>)
+  | plan_changed
   | not_yet
   | stops_too_soon
   | not_in(who: Text)

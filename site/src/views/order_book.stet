@@ -141,7 +141,7 @@ view Places(order: Order, on.show_build: BuildId) {
 action delete(entry: Entry) {
   skip if running
 
-  if await asking.make(:remove_order(entry.id), () => true) {
+  if await asking.make(:remove_order(entry.id)) {
     toasts.show("Deleted {entry.name}. Undo brings it back.")
   }
 }

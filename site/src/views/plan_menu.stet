@@ -32,9 +32,7 @@ pub view PlanMenu() {
       >
         "Open a plan"
       </uploads.FileButton>
-      <button on.click={offer(Plan(desk.saved_plan.crew, desk.saved_plan.printers), "Cleared.")}>
-        "Clear all orders and builds"
-      </button>
+      <button on.click={offer(none, "Cleared.")}>"Clear all orders and builds"</button>
       <button on.click={offer(sample.example(desk.today), "This is the example.")}>
         "Go back to the example"
       </button>
@@ -72,10 +70,12 @@ action open_file(file: File) {
   }
 }
 
-action offer(next: Plan, notice: Text) {
+// With no `next` plan, this clears the orders and builds, and keeps the people and printers.
+action offer(next: Plan?, notice: Text) {
   skip if running
 
   menus.close_popover()
+  asked_about = copy desk.saved_plan
   is_agreed = await dialog.confirm(
     "Replace this plan?",
     detail: "Undo only brings it back until this page is reloaded or closed, or another tab makes a change. To keep it, download it first.",
@@ -83,7 +83,13 @@ action offer(next: Plan, notice: Text) {
     is_destructive: true,
   )
 
-  if is_agreed { switch_to(next, notice) }
+  if not is_agreed { return }
+
+  // A yes doesn't cover the loss of anything that another tab has done meanwhile.
+  plan = desk.saved_plan
+  is_as_asked = if next is none { plan.orders == asked_about.orders } else { plan == asked_about }
+  if not is_as_asked { return desk.show_refusal(:plan_changed) }
+  switch_to(next else Plan(plan.crew, plan.printers), notice)
 }
 
 fn switch_to(next: Plan, notice: Str) {

@@ -18,7 +18,7 @@ pub view Rota() {
           aria-label="{person.name} works on {words.day_and_month(day)}"
           aria-pressed={is_in}
           data-tip={tip(person, shift, is_in)}
-          on.click={toggle(id, day, is_in)}
+          on.click={toggle(id, day)}
         >
           <span
             style.left="{percent_of_day(shift.from)}%"
@@ -30,11 +30,10 @@ pub view Rota() {
   }
 }
 
-action toggle(id: PersonId, day: Day, was_in: Bool) {
+action toggle(id: PersonId, day: Day) {
   skip if running
 
-  // If another tab has done this meanwhile, a second toggle would take it back.
-  await asking.make(:toggle_day(id, day), () => desk.saved_plan.crew[id].works_on(day) == was_in)
+  await asking.make(:toggle_day(id, day))
 }
 
 fn percent_of_day(minutes: Int) -> F64 { F64(minutes * 100) / F64(minutes_per_day) }
