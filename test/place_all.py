@@ -66,7 +66,22 @@ def two_years():
 
 
 def histories():
+    """However the finished builds were kept up, they shouldn't matter to the coming ones."""
     yield "unreported", two_years()
+
+    plan = two_years()
+    for build in plan["builds"][:600]:
+        settings = plan["printers"][build["printer"]]
+        start = build["not_before"] + [7, 9][build["printer"]] * 60
+        build["not_before"] = start
+        build["report"] = {"loader": build["printer"], "start": start, "stop": start + 20 * 60,
+                           "hourly_rate": 50}
+        build["loaded_with"] = {**settings, "hourly_rate": 50}
+    plan["past_settings"] = [
+        [{"settings": {**settings, "hourly_rate": 50}, "until": (TODAY - 7 * weeks) * 1440}
+         for weeks in range(100, -1, -4)]
+        for settings in plan["printers"]]
+    yield "reported, with earlier settings", plan
 
 
 class Browser:
