@@ -7,6 +7,7 @@ It's a web page with no server, written in Stet. Stet's pages are experimental, 
     stet run --watch    # serves the page, and needs Node 22.15 or later
     stet prove          # proves the claims
     stet test           # runs the tests, some of them in Chromium
+    stet test --scripts # also times Place all in the built site, and needs Python 3
     stet release        # writes the site to site/dist
 
 ## Using it
@@ -128,7 +129,7 @@ It isn't proved that a true report is accepted, and "What it doesn't do" says wh
 - That changes to coming builds, coming days, usual hours or a printer's speeds and rate leave a loaded build's loading, finish and cost alone, and its unloading once that has begun.
 - That the page drops a save's old settings, that this always ends, and that a reported build keeps its plate when the clock is put back.
 - The totals of costs, the saving from a shared plate, and what a drag says it would change.
-- The suggestions, and that Place all places anything, and keeps out of the past and of builds that were loaded when it was pressed.
+- The suggestions, and that Place all places anything, takes under 10 seconds behind 600 builds, and keeps out of the past and of builds that were loaded when it was pressed.
 - That the page asks about the past at no other time, which builds it names, that a no changes nothing, and that a loaded build that isn't named keeps its finish and its shares.
 - Undo's warning, that two tabs' edits to one order or one report are both kept, and that a yes does nothing once another tab has changed what it was about.
 - That a file is refused if an id or a time in it is so extreme that a change would overflow.
@@ -158,7 +159,7 @@ Most of the page's figures are read back on a small plan that was worked out by 
 - A build that's first reported as loaded earlier than the calendar had it keeps its settings, even if they came after that time. Settings that an earlier version of the page replaced aren't on record, so a build keeps those wherever its loading moves, unless that's past a later change. The record goes by the computer's clock, even if that was wrong.
 - A report outlasts a clock that's put back, but until the clock catches up, a change that would upset it is refused. A build that isn't loaded only keeps earlier speeds if giving that very build the present ones would upset a reported loading. A change always gives it those, so while it keeps them even a change elsewhere is refused. With 600 builds, finding such builds takes some seconds. A save that was edited by hand to hold an impossible report is shown with that build at a possible time, and takes no change that leaves it impossible.
 - Undo, Redo and files bring back a plan's own times, even if those have passed, and its own plates, even for a build that has been loaded since. Undo and Redo warn if that puts parts in an unreported build whose loading time has passed, and don't refuse. A file's past builds count as printed, with no warning.
-- Finished builds are all kept, and with 600 of them Place takes some seconds to open.
+- Finished builds are all kept, and worked out again at each change. With 600 of them, Place all takes a second or two for 20 orders.
 - An earlier version of the page let a loaded build's parts be corrected to outgrow the plate that it was loaded on, if the printer's had grown. Such a build stays on the larger plate that it was shown with, and may go back to its own if its parts fit that again. The other way round, an earlier version can't open a plan with a build that's too full for its printer's present plate.
 - A build that runs while the clocks change ends an hour from when it's shown.
 - A reload loses a form that wasn't saved, and another tab's save of the same person or printer resets that form.

@@ -4,7 +4,7 @@ import ./clock { Minute, day_of }
 import ./costs { Dollars }
 import ./crew { Crew, job_minutes }
 import ./orders { BuildId, Order, OrderId }
-import ./plan { Build, Plan, PrinterId, area_of, copies_among }
+import ./plan { Build, Plan, PrinterId, area_of, copies_among, listed }
 import ./printing { Estimate, Lot, Printer, Quantity }
 import ./schedule { Request, Run, carries_out, is_staffed, need_nobody_twice }
 
@@ -83,8 +83,9 @@ pub fn bookings_of(plan: Plan) -> List<Booking> {
 
   first = plan.builds.filter(build => build.printer == 0)
   second = plan.builds.filter(build => build.printer == 1)
-  runs = schedule.schedule(plan.crew, requests(plan, first), requests(plan, second))
-  bookings = book(plan, first, runs.0) + book(plan, second, runs.1)
+  lots = plan.lots_by_build()
+  runs = schedule.schedule(plan.crew, requests(plan, lots, first), requests(plan, lots, second))
+  bookings = book(plan, lots, first, runs.0) + book(plan, lots, second, runs.1)
   proof each_build_once(plan, bookings)
   prove every id, order in plan.orders {
     bookings.sum(booking => good_copies(booking, id, order)) + order.waiting == order.quantity
@@ -101,9 +102,15 @@ spec fn good_copies(booking: Booking, id: OrderId, order: Order) -> Int {
 
 spec fn are_scheduled(plan: Plan, bookings: [Booking]) -> Bool {
   (first, second) = (queue_on(plan.builds, 0), queue_on(plan.builds, 1))
-  requests(plan, first) returns _
-    and requests(plan, second) returns _
-    and are_runs_of(plan.crew, requests(plan, first), requests(plan, second), bookings)
+  plan.lots_by_build() returns _
+    and requests(plan, plan.lots_by_build(), first) returns _
+    and requests(plan, plan.lots_by_build(), second) returns _
+    and are_runs_of(
+      plan.crew,
+      requests(plan, plan.lots_by_build(), first),
+      requests(plan, plan.lots_by_build(), second),
+      bookings,
+    )
 }
 
 spec fn queue_on(builds: [Build], printer: Int) -> [Build] {
@@ -160,29 +167,35 @@ spec fn suits_its_plate(plan: Plan, booking: Booking) -> Bool {
     and booking.lots.all(lot => lot.part.alloy == booking.build.alloy)
 }
 
-fn requests(plan: Plan, queue: [Build]) -> List<Request> {
+fn requests(plan: Plan, lots: Map<BuildId, List<Lot>>, queue: [Build]) -> List<Request> {
   claim result.size == queue.size
   claim every at, build in queue {
     result[at].not_before == build.not_before
-      and result[at].print_minutes == print_minutes(plan, build)
+      and result[at].print_minutes == print_minutes(plan, lots, build)
       and result[at].reported == build.report?.load()
   }
 
   queue.map(build => Request {
     not_before: build.not_before,
-    print_minutes: print_minutes(plan, build),
+    print_minutes: print_minutes(plan, lots, build),
     reported: build.report?.load(),
   })
 }
 
-fn print_minutes(plan: Plan, build: Build) -> Size {
+fn print_minutes(plan: Plan, lots: Map<BuildId, List<Lot>>, build: Build) -> Size {
   if build.report is some(report) { return report.print_minutes() }
-  plan.settings_for(build).estimate(plan.lots(build.id)).minutes()
+  plan.settings_for(build).estimate(lots.get(build.id) else []).minutes()
 }
 
-fn book(plan: Plan, queue: [Build], runs: [Run]) -> List<Booking> {
+fn book(
+  plan: Plan,
+  by_build: Map<BuildId, List<Lot>>,
+  queue: [Build],
+  runs: [Run],
+) -> List<Booking> {
   proved require every build in queue { plan.builds.has(build) }
-  proved require carries_out(plan.crew, requests(plan, queue), runs)
+  proved require every build in queue { listed(by_build, build.id) == plan.lots(build.id) }
+  proved require carries_out(plan.crew, requests(plan, by_build, queue), runs)
   claim result.size == queue.size
   claim every at, booking in result { booking.build == queue[at] and booking.run == runs[at] }
   claim every booking in result { shows_its_build(plan, booking) }
@@ -192,7 +205,7 @@ fn book(plan: Plan, queue: [Build], runs: [Run]) -> List<Booking> {
   List.filled_by(queue.size, at => {
     build = queue[at]
     printer = plan.settings_for(build)
-    lots = plan.lots(build.id)
+    lots: List<Lot> = by_build.get(build.id) else []
     cost = match build.report {
       some(report) => costs.charge(report.hourly_rate, report.print_minutes())
       none => costs.machine_cost(printer, lots)

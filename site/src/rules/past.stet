@@ -42,8 +42,8 @@ type Target = nothing | order(Details, Quantity) | day(name: Text, is_in: Bool)
 // It has what the change is made to, and the loadings of the builds that the question `names`.
 pub fn subject_of(plan: Plan, bookings: [Booking], change: Change, names: [BuildId]) -> Subject {
   target: Target = match change {
-    :edit_order(id, _, _) | :remove_order(id) =>
-      plan.orders.get(id).map(order => Target.order(order.details, order.quantity)) else :nothing
+    :edit_order(id, _, _) | :remove_order(id) if plan.orders.get(id) is some(order) =>
+      :order(order.details, order.quantity)
     :toggle_day(id, day) => :day(plan.crew[id].name, plan.crew[id].works_on(day))
     else => :nothing
   }

@@ -217,6 +217,7 @@ pub spec fn Plan.are_lots_of(self, build: BuildId, lots: [Lot]) -> Bool {
 
 pub fn Plan.lots(self, build: BuildId) -> List<Lot> {
   claim @are_lots_of(build, result)
+  claim result == lots_among(@orders, @orders.size, build)
   claim result.sum(lot => lot.area()) == area_of(@orders, build)
   claim every planned in @builds {
     planned.id != build or result.all(lot => lot.part.alloy == planned.alloy)
@@ -224,6 +225,7 @@ pub fn Plan.lots(self, build: BuildId) -> List<Lot> {
 
   var lots = List<Lot>()
   for id, order in @orders {
+    invariant lots == lots_among(@orders, @orders.size - _rest.size(), build)
     invariant lots.sum(lot => lot.area())
       == @orders.values()[..@orders.size - _rest.size()].sum(seen => seen.area_in(build))
     invariant every other, _ in @orders {
@@ -235,6 +237,52 @@ pub fn Plan.lots(self, build: BuildId) -> List<Lot> {
   }
 
   lots
+}
+
+// Every build's lots. It goes through the orders once, where `lots` would for each build.
+pub fn Plan.lots_by_build(self) -> Map<BuildId, List<Lot>> {
+  claim every build: BuildId {
+    listed(result, build) == lots_among(@orders, @orders.size, build)
+  }
+
+  var lots = Map<BuildId, List<Lot>>()
+  for id, order in @orders {
+    invariant every build: BuildId {
+      listed(lots, build) == lots_among(@orders, @orders.size - _rest.size(), build)
+    }
+
+    spec earlier = lots
+    for build, copies in order.placed {
+      invariant every other: BuildId {
+        listed(lots, other)
+          == if _rest.has(other) {
+            listed(earlier, other)
+          } else {
+            listed(earlier, other) + lot_in(id, order, other)
+          }
+      }
+
+      lots.get_or_insert(build, []).push(Lot { order: id, part: order.details.part, copies })
+    }
+  }
+
+  lots
+}
+
+pub spec fn listed(lots: Map<BuildId, List<Lot>>, build: BuildId) -> [Lot] {
+  lots.get(build) else []
+}
+
+// What the first `count` orders have in a build.
+spec fn lots_among(orders: Orders, count: Int, build: BuildId) -> [Lot] {
+  if count <= 0 or count > orders.size { return [] }
+  lots_among(orders, count - 1, build)
+    + lot_in(orders.keys()[count - 1], orders.values()[count - 1], build)
+}
+
+spec fn lot_in(id: OrderId, order: Order, build: BuildId) -> [Lot] {
+  copies = order.placed.get(build) else return []
+  [Lot { order: id, part: order.details.part, copies }]
 }
 
 pub spec fn has_same_workshop(before: Plan, after: Plan) -> Bool {
@@ -476,7 +524,25 @@ pub fn Plan.remove_build(edit self, id: BuildId) {
 pub fn Plan.drop_empty_builds(edit self) {
   claim identical(@orders, old @orders)
 
-  @builds = @builds.filter(build => @orders.any((_, order) => order.placed.has(build.id)))
+  used = @builds_in_use()
+  @builds = @builds.filter(build => used.has(build.id))
+}
+
+fn Plan.builds_in_use(self) -> Set<BuildId> {
+  claim every build: BuildId {
+    result.has(build) == any _, order in @orders { order.placed.has(build) }
+  }
+
+  var used = Set<BuildId>()
+  for _, order in @orders {
+    invariant every build: BuildId {
+      used.has(build) == any id, seen in @orders { not _rest.has(id) and seen.placed.has(build) }
+    }
+
+    for build, _ in order.placed { used.add(build) }
+  }
+
+  used
 }
 
 // Removes an order, along with its copies in every build.

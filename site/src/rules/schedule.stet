@@ -161,6 +161,8 @@ fn cannot_wait(
   if not printer.is_loaded() { return false }
   reload = printer.queue.get(printer.jobs.size / 2 + 1)?.reported else return false
   theirs = soonest_job(crew, free_from, reported, other.ready_at())
+  if theirs.end() <= printer.ready_at() { return false }
+
   var free_later = free_from
   free_later[theirs.person] = theirs.end()
   soonest_job(crew, free_later, reported, printer.ready_at()).end() > reload.start

@@ -121,8 +121,9 @@ proof fn same_lots(one: Plan, other: Plan, id: BuildId) {
 
 proof fn same_requests(one: Plan, other: Plan, these: [Build], those: [Build]) {
   require identical(one.orders, other.orders) and are_twins(one, other, these, those)
-  require requests(one, these) returns _ and requests(other, those) returns _
-  claim requests(one, these) == requests(other, those)
+  require requests(one, one.lots_by_build(), these) returns _
+  require requests(other, other.lots_by_build(), those) returns _
+  claim requests(one, one.lots_by_build(), these) == requests(other, other.lots_by_build(), those)
 }
 
 // No time or cost depends on a usable area.
@@ -139,6 +140,7 @@ pub proof fn plates_alter_no_booking(one: Plan, other: Plan) {
 
   prove are_scheduled(one, bookings_of(one))
   prove are_scheduled(other, bookings_of(other))
+  prove one.lots_by_build() returns _ and other.lots_by_build() returns _
 
   twin_queues(one, other, one.builds, other.builds, 0)
   twin_queues(one, other, one.builds, other.builds, 1)
