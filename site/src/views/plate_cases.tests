@@ -2,12 +2,14 @@
 // opens at 09:00 on Monday 1 March.
 import test_tabs { BrowserTab, css, wait }
 import ../hand { grab, point_at_day }
-import ../rules/fixtures { part }
+import ../rules/changes { apply }
+import ../rules/fixtures { at, part }
 import ../rules/plan { Plan }
-import ./bare_shop { add_blocks, add_build, add_order, bare_shop, castor, pollux }
+import ../rules/printing { Printer }
+import ./bare_shop { add_blocks, add_build, add_order, bare_shop, blocks_on_castor, castor, pollux }
 import ./plan_menu { agree_to, choose, open_plan }
 import ./report_form { open_report }
-import ./small_shop { open_shop, style_of }
+import ./small_shop { open_shop, style_of, today }
 
 with test_tabs
 
@@ -199,4 +201,32 @@ test "an old order can be corrected, though its part now fits neither plate" {
   tab.type("Footprint (cm²)", "451")
   tab.click("Save order")
   expect tab.texts(css("dialog .alert")) == ["That fits neither plate. The larger one has 450 cm²."]
+}
+
+const too_full = "Too full for the present plate"
+
+// Build 1 was loaded at 06:00 on Tuesday, and Castor's plate shrank three hours later.
+fn shrunk_on_tuesday() -> Plan {
+  plan = blocks_on_castor(10, 1)
+  smaller = Printer { ..plan.printers[castor], usable_area: 400 }
+  apply(plan, :set_printer(castor, smaller), at(today + 1, 9)).plan
+}
+
+fn marks(tab: BrowserTab) -> List<Text> {
+  tab.texts(css("#build-1 .mark, .inspector header .badge"))
+}
+
+test "a build that's loaded isn't marked as too full for a plate that came later" {
+  wait(24h)
+  expect marks(open_shop(shrunk_on_tuesday())) == ["Already loaded"]
+}
+
+test "with the clock put back, a build that doesn't fit is marked until it does" {
+  tab = open_shop(shrunk_on_tuesday())
+  for _ in 0..2 {
+    expect marks(tab) == [too_full, too_full]
+    tab.click("Take out one Block")
+  }
+
+  expect marks(tab) == [] and tab.texts(css("figcaption")) == ["100% full · 400 of 400 cm²"]
 }
