@@ -211,8 +211,7 @@ fn check_plates(plan: Plan, bookings: [Booking], calendar: Calendar) {
   }
 
   for booking in bookings {
-    if not booking.is_coming(calendar.now) { continue }
-    if booking.area() <= plan.printers[booking.build.printer].usable_area { continue }
+    if not booking.is_too_full(plan, calendar.now) { continue }
     was = calendar.bookings.first_where(it => it.id == booking.id and it.is_coming(calendar.now))
       else fail Refusal.too_full_to_move(booking.id)
     if booking.area() > was.area() { fail Refusal.overfills(booking.id) }

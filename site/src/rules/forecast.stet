@@ -29,6 +29,13 @@ pub fn Booking.is_coming(self, now: Minute) -> Bool {
   not @has_started(now) and @build.report is none
 }
 
+// It's still to be loaded, and doesn't fit. That can happen if the clock is put back.
+pub fn Booking.is_too_full(self, plan: Plan, now: Minute) -> Bool {
+  claim result == (@build.report is none and @run.load.start >= now and covered(self) > plan.printers[@build.printer].usable_area)
+
+  @is_coming(now) and @area() > plan.printers[@build.printer].usable_area
+}
+
 // Everything on its plate is scrap.
 pub fn Booking.has_failed(self, plan: Plan) -> Bool {
   @build.report is not none and @lots.all(lot => plan.orders[lot.order].good_in(@id) == 0)

@@ -57,6 +57,8 @@ view Heading(booking: Booking, on.report) {
       <span class="badge">"Reported"</span>
     } else if booking.has_started(desk.now) {
       <span class="badge">"Already loaded"</span>
+    } else if booking.is_too_full(desk.plan, desk.now) {
+      <span class="badge danger">"Too full for the present plate"</span>
     }
     <div class="actions">
       if desk.outlook.can_report(booking, desk.now) {

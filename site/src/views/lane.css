@@ -111,7 +111,7 @@
   color: white;
 }
 
-.run:has(.failed) { z-index: 1; }
+.run:has(.danger) { z-index: 1; }
 div:has(.failed) + div .mark:not(.danger) { left: min(2.2rem, 100% - 1em); }
 
 /* This shows how much of the plate is taken. */

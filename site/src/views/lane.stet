@@ -85,6 +85,8 @@ view Block(booking: Booking) {
       // This hangs below the block, since a build that crashed may be too narrow for any words.
       if @has_failed {
         <span class="mark danger">"Failed"</span>
+      } else if booking.is_too_full(desk.plan, desk.now) {
+        <span class="mark danger">"Too full for the present plate"</span>
       } else if booking.build.report is not none {
         <span class="mark" role="img" aria-label="Reported">
           <Icon name={icons.clipboard_check}/><span class="caption">"Reported"</span>
