@@ -6,7 +6,9 @@ import ../rules/changes { apply }
 import ../rules/fixtures { at, part }
 import ../rules/plan { Plan }
 import ../rules/printing { Printer }
-import ./bare_shop { add_blocks, add_build, add_order, bare_shop, blocks_on_castor, castor, pollux }
+import ./bare_shop {
+  add_blocks, add_build, add_order, bare_shop, blocks_on_castor, castor, pollux, statuses,
+}
 import ./plan_menu { agree_to, choose, open_plan }
 import ./report_form { open_report }
 import ./small_shop { open_shop, style_of, today }
@@ -188,8 +190,7 @@ test "an old order can be corrected, though its part now fits neither plate" {
   add_order(edit plan, "B", part(60, 100.0), 1)
   tab = open_shop(plan)
   set_castor(tab, 400)
-  tab.type(css("#printer-1 [name=area]"), "450")
-  tab.click("Save Pollux")
+  set_pollux(tab, 450)
 
   set_footprint(tab, 577)
   expect tab.texts(css("dialog .alert")) == ["Build 1 wouldn't fit on the plate."]
@@ -229,4 +230,36 @@ test "with the clock put back, a build that doesn't fit is marked until it does"
   }
 
   expect marks(tab) == [] and tab.texts(css("figcaption")) == ["100% full · 400 of 400 cm²"]
+}
+
+fn set_pollux(tab: BrowserTab, area: Int) {
+  tab.click("Workshop")
+  tab.type(css("#printer-1 [name=area]"), "{area}")
+  tab.click("Save Pollux")
+}
+
+// What the tray and then Orders say about the plan's orders.
+fn badges(tab: BrowserTab) -> List<Text> {
+  tab.click("Builds")
+  tab.texts(css("#tray .badge")) + statuses(tab)
+}
+
+test "a waiting part that fits neither plate is marked, and its due day can still be moved" {
+  var plan = bare_shop()
+  add_order(edit plan, "A", part(60, 100.0, footprint: 700), 1)
+  tab = open_shop(plan)
+  expect badges(tab) == ["Waiting"]
+  set_pollux(tab, 600)
+  expect badges(tab) == ["Fits neither plate", "Fits neither plate", "Waiting"]
+
+  tab.click("Edit A")
+  tab.type("Due on", "2027-03-12")
+  tab.click("Save order")
+  expect tab.is_visible("Fri 12 Mar")
+  set_footprint(tab, 701)
+  expect tab.texts(css("dialog .alert")) == ["That fits neither plate. The larger one has 600 cm²."]
+  tab.click("Cancel")
+
+  set_pollux(tab, 700)
+  expect badges(tab) == ["Waiting"]
 }
