@@ -263,3 +263,33 @@ test "a waiting part that fits neither plate is marked, and its due day can stil
   set_pollux(tab, 700)
   expect badges(tab) == ["Waiting"]
 }
+
+// Two copies of A wait, and take 700 cm² each. B is as large, and its only copy has been printed.
+fn shrunk_under_two_orders() -> Plan {
+  var plan = bare_shop()
+  add_order(edit plan, "A", part(60, 100.0, footprint: 700), 2)
+  printed = add_order(edit plan, "B", part(60, 100.0, footprint: 700), 1)
+  add_build(edit plan, pollux, -7, [printed])
+  smaller = Printer { ..plan.printers[pollux], usable_area: 600 }
+  apply(plan, :set_printer(pollux, smaller), at(today, 8)).plan
+}
+
+test "an edit is refused for fitting neither plate just if it asks for more that doesn't fit" {
+  (footprint, copies) = (each(600, 601, 700, 701), each(1, 2, 3))
+  tab = open_shop(shrunk_under_two_orders())
+  for button in ["Orders", "Edit A"] { tab.click(button) }
+  tab.type("Footprint (cm²)", "{footprint}")
+  tab.type("Copies ordered", "{copies}")
+  tab.click("Save order")
+  is_refused = footprint > 700 or (footprint > 600 and copies > 2)
+  expect tab.is_disabled("Undo") == is_refused
+  if is_refused { tab.click("Cancel") }
+
+  marked: List<Text> = if footprint > 600 {
+    ["Fits neither plate", "Fits neither plate"]
+  } else {
+    []
+  }
+
+  expect badges(tab) == marked + ["Waiting", "On time"]
+}
