@@ -42,6 +42,7 @@ A new usable area applies from now on, as a new rate does, and nothing is asked.
 - **Only that printer's builds that aren't loaded have to fit,** and an exact fit will do. If some don't, it's refused, and the one that's first in the queue is named. Drops, Place, Place all and the best case go by the new area.
 - **A loaded build keeps the plate that it was loaded on,** however often the area changes. Its picture, its "% full", its bar on the calendar and a change to the footprint of one of its orders all go by that plate.
 - **A build that's moved or reopened goes on the present plate.** If it wouldn't fit there, the move or the change that would reopen it is refused, and names it.
+- **A waiting part that fits neither plate** is marked so, in the tray and in Orders. An edit is only refused for that reason if it raises the footprint or the quantity.
 - **A clock that's put back can't be refused.** So a build that then stops counting as loaded keeps its plate if it's reported, or if it doesn't fit the present one. An unreported one that doesn't fit can't get any fuller, and is marked "Too full for the present plate" on the calendar and when it's opened.
 
 ## A loading that moves
@@ -70,7 +71,7 @@ The proofs share three limits, and REVIEWS.md lists the bugs that are known.
 - A printer takes nothing else until it has been unloaded, and nobody is at both printers at once, whatever is reported.
 - An order is ready when the last build with good copies of it is unloaded.
 - An order is late just if that unloading, or the best case of its waiting copies, is after its due day. The later of the two gives the days late. A build is flagged as late just if its own good copies come out after their due day.
-- A build counts as too full just if it's open and covers more than its printer's present plate.
+- A build counts as too full just if it's open and covers more than its printer's present plate. An order counts as fitting neither plate just if copies wait and its part is larger than both.
 - An order is done just if no copies wait, and every build with good copies of it is reported and has been unloaded. Late orders counts those that are late and not done.
 - The best case is the soonest that one copy could be unloaded, alone in a new build on a printer whose plate takes it. That build gets the usual notice, waits only for that printer's loaded builds, and needs someone in to load and unload it. If neither plate takes the part, the best case is now.
 

@@ -180,6 +180,17 @@ pub fn Plan.lasting_settings(self, build: Build) -> Printer? {
   Printer { ..printer, usable_area }
 }
 
+pub fn Plan.largest_plate(self) -> SquareCm {
+  max(@printers[0].usable_area, @printers[1].usable_area)
+}
+
+// Some of its copies wait, and no build could take one.
+pub fn Plan.has_no_plate_for(self, order: Order) -> Bool {
+  claim result == (order.waiting > 0 and every printer in @printers { order.details.part.footprint > printer.usable_area })
+
+  order.waiting > 0 and order.details.part.footprint > @largest_plate()
+}
+
 // The room for more parts, which is always that of the present plate.
 pub fn Plan.free_area(self, build: Build) -> Int {
   claim result + area_of(@orders, build.id) == @printers[build.printer].usable_area

@@ -61,9 +61,11 @@ pub fn newer<T: Equal + Copy>(entered: T, shown: T, saved: T) -> T {
 }
 
 // Catches sizes that can't be right, which usually means that one is in the wrong unit.
-fn size_problem(id: OrderId?, part: Part) -> Text? {
-  largest = desk.saved_plan.printers.map(printer => printer.usable_area).max() else 0
-  if part.footprint > largest and not is_on_plate_over(largest, id) {
+fn size_problem(id: OrderId?, part: Part, quantity: Quantity) -> Text? {
+  largest = desk.saved_plan.largest_plate()
+  if part.footprint > largest
+      and asks_for_more(id, part, quantity)
+      and not is_on_plate_over(largest, id) {
     return "That fits neither plate. The larger one has {largest} cm²."
   }
 
@@ -73,6 +75,12 @@ fn size_problem(id: OrderId?, part: Part) -> Text? {
   }
 
   none
+}
+
+// A plate may have shrunk since an order was taken, and that shouldn't hold up other edits to it.
+fn asks_for_more(id: OrderId?, part: Part, quantity: Quantity) -> Bool {
+  order = desk.saved_plan.orders.get(id else return true) else return true
+  part.footprint > order.details.part.footprint or quantity > order.quantity
 }
 
 // An order that was loaded on a larger plate than there is now goes by that one, in the rules.
@@ -109,7 +117,7 @@ pub view OrderForm(id: OrderId?, on.close) {
       return
     }
 
-    @problem = size_problem(id, details.part)
+    @problem = size_problem(id, details.part, quantity)
     if @problem is not none { return }
 
     change: Change = if id is some(order) {

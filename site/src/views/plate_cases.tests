@@ -280,6 +280,7 @@ test "an edit is refused for fitting neither plate just if it asks for more that
   for button in ["Orders", "Edit A"] { tab.click(button) }
   tab.type("Footprint (cm²)", "{footprint}")
   tab.type("Copies ordered", "{copies}")
+  tab.type("Due on", "2027-03-12")
   tab.click("Save order")
   is_refused = footprint > 700 or (footprint > 600 and copies > 2)
   expect tab.is_disabled("Undo") == is_refused

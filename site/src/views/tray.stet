@@ -38,14 +38,20 @@ pub view Tray() {
         for copies in @waiting key copies.order {
           order = desk.saved_plan.orders.get(copies.order) else continue
           is_late = desk.saved_outlook.delivery(copies.order).has_late_waiting_copies(order)
-          <Card copies={copies} details={order.details} is_late={is_late}/>
+          is_too_large = desk.saved_plan.has_no_plate_for(order)
+          <Card
+            copies={copies}
+            details={order.details}
+            is_late={is_late}
+            is_too_large={is_too_large}
+          />
         }
       </ul>
     }
   </section>
 }
 
-view Card(copies: Copies, details: Details, is_late: Bool) {
+view Card(copies: Copies, details: Details, is_late: Bool, is_too_large: Bool) {
   live due = details.due.day_number()
 
   <li class="alloy-{details.part.alloy.name}" class.held={hand.held == some(:copies(copies))}>
@@ -60,6 +66,7 @@ view Card(copies: Copies, details: Details, is_late: Bool) {
         <small>
           "{details.part.height} mm · {details.part.footprint} cm² · {details.part.volume} cm³"
         </small>
+        if is_too_large { <span class="badge danger">"Fits neither plate"</span> }
         if is_late { <span class="badge danger">"Can't be on time"</span> }
       </div>
     </div>
