@@ -1,7 +1,8 @@
 import json
 import test_tabs { BrowserTab, css, open_tab }
-import ./bare_shop { reopened_at_old_rate, saved_on_thursday }
-import ./small_shop { open_shop, open_small_shop }
+import ../rules/fixtures { at }
+import ./bare_shop { bare_shop, castor, reopened_at_old_rate, saved_on_thursday }
+import ./small_shop { open_shop, open_small_shop, today }
 
 with test_tabs
 
@@ -137,4 +138,14 @@ test "a build that has to keep its old settings doesn't let the next file's keep
   open_plan(tab, json.encode(reopened_at_old_rate()))
   tab.click("Replace it")
   expect tab.texts(css(".total strong")) == ["$3,000.00"]
+}
+
+test "a file whose only build is empty is turned away" {
+  var plan = bare_shop()
+  _ = plan.open_build(castor, :steel, at(today + 1, 0))
+  tab = open_small_shop()
+  saved = tab.stored(:local, "plan")
+  open_plan(tab, json.encode(plan))
+  expect tab.texts(css(".toast")) == ["That file isn't a plan, or it breaks one of the rules."]
+  expect tab.stored(:local, "plan") == saved and not tab.is_visible("Replace it")
 }
