@@ -31,7 +31,10 @@ pub fn Booking.is_coming(self, now: Minute) -> Bool {
 
 // It's still to be loaded, and doesn't fit. That can happen if the clock is put back.
 pub fn Booking.is_too_full(self, plan: Plan, now: Minute) -> Bool {
-  claim result == (@build.report is none and @run.load.start >= now and covered(self) > plan.printers[@build.printer].usable_area)
+  claim result
+    == (@build.report is none
+      and @run.load.start >= now
+      and covered(self) > plan.printers[@build.printer].usable_area)
 
   @is_coming(now) and @area() > plan.printers[@build.printer].usable_area
 }

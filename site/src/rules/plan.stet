@@ -186,7 +186,9 @@ pub fn Plan.largest_plate(self) -> SquareCm {
 
 // Some of its copies wait, and no build could take one.
 pub fn Plan.has_no_plate_for(self, order: Order) -> Bool {
-  claim result == (order.waiting > 0 and every printer in @printers { order.details.part.footprint > printer.usable_area })
+  claim result
+    == (order.waiting > 0
+      and every printer in @printers { order.details.part.footprint > printer.usable_area })
 
   order.waiting > 0 and order.details.part.footprint > @largest_plate()
 }

@@ -11,6 +11,9 @@ const latest_unloading = 1 << 38
 // the next change would overflow, or a reported loading that couldn't have happened.
 pub fn parse(text: Str) -> Plan? {
   claim if result is some(plan) { reports.are_as_reported(bookings_of(plan)) }
+  claim if result is some(plan) {
+    every booking in bookings_of(plan) { booking.lots.size > 0 }
+  }
 
   opened = try json.try_decode<Plan>(text)
   bookings = bookings_of(opened)

@@ -135,7 +135,9 @@ view Places(order: Order, on.show_build: BuildId) {
       }
     }
     if order.waiting > 0 { <span class="muted">"{order.waiting} waiting"</span> }
-    if desk.saved_plan.has_no_plate_for(order) { <span class="badge danger">"Fits neither plate"</span> }
+    if desk.saved_plan.has_no_plate_for(order) {
+      <span class="badge danger">"Fits neither plate"</span>
+    }
   </span>
 }
 
