@@ -120,7 +120,7 @@ It isn't proved that a true report is accepted, and "What it doesn't do" says wh
 
 - The compiler checks that the page only saves in five ways: a drop or an edit, Place all, Undo and Redo, the folder button, and dropping old settings from builds that aren't loaded.
 - Stet's experimental model of a page proves that the folder button only replaces the plan after a yes. It also proves that leave to alter some builds' past is only given after a yes to the question about those builds.
-- A save or a file is checked as it's read. It's refused if a build mixes alloys or is too full, or if an order's copies don't add up.
+- A save or a file is checked as it's read. It's refused if a build mixes alloys or is too full, or if an order's copies don't add up. It's proved that a file with an empty build is refused too. A save that has one still opens, and loses that build at the next change.
 
 **What's only tested**
 

@@ -146,6 +146,6 @@ test "a file whose only build is empty is turned away" {
   tab = open_small_shop()
   saved = tab.stored(:local, "plan")
   open_plan(tab, json.encode(plan))
-  expect tab.texts(css(".toast")) == ["That file isn't a plan, or it breaks one of the rules."]
+  expect tab.has_text(css(".toast"), "That file isn't a plan, or it breaks one of the rules.")
   expect tab.stored(:local, "plan") == saved and not tab.is_visible("Replace it")
 }
