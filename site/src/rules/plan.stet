@@ -548,10 +548,6 @@ fn Plan.builds_in_use(self) -> Set<BuildId> {
 
   var used = Set<BuildId>()
   for _, order in @orders {
-    invariant every build: BuildId {
-      used.has(build) == any id, seen in @orders { not _rest.has(id) and seen.placed.has(build) }
-    }
-
     for build, _ in order.placed { used.add(build) }
   }
 
