@@ -4,11 +4,11 @@ A calendar for three people and two metal printers. Drag an ordered part over a 
 
 It's a web page with no server, written in Stet. Stet's pages are experimental, and this one has only been tried in Chromium.
 
-    stet run --watch    # serves the page, and needs Node 22.15 or later
-    stet prove          # proves the claims
-    stet test           # runs the tests, some of them in Chromium
-    stet test --scripts # also times Place all in the built site, and needs Python 3
-    stet release        # writes the site to site/dist
+    stet run --watch       # serves the page, and needs Node 22.15 or later
+    stet prove             # proves the claims
+    stet test              # runs the tests, some of them in Chromium
+    stet test --scripts    # also times Place all in the built site, and needs Python 3
+    stet release           # writes the site to site/dist
 
 ## Using it
 
@@ -56,7 +56,7 @@ The plan keeps a record of each printer's earlier settings, and of when they wer
 
 The rules under the next five headings are proved, for every plan. Here a build is *loaded* once its loading time on the calendar has passed, and *open* if it's neither loaded nor reported. A printer's *settings* are its speeds, its rate and its plate.
 
-The proofs share three limits, and REVIEWS.md lists the bugs that are known.
+The proofs share three limits. Of the bugs in REVIEWS.md, the only one that's left is the one about Place all in the second of these.
 
 - They're about how the plan is worked out. That the page makes the change that was meant, at the right time, and shows the result correctly is only tested.
 - The rules about a change don't cover Undo, Redo or the folder button, which put a whole plan back. Place all is made of ordinary changes, but goes by the minute that it's pressed, so it can add to a build that's loaded while it works.
@@ -80,7 +80,7 @@ The proofs share three limits, and REVIEWS.md lists the bugs that are known.
 - Copies that are moved go where they're sent, and no others move. Removing a build sends just its own copies back to wait.
 - An order's part and quantity, a person and a printer only change when that's asked for.
 - A loaded build takes no more parts.
-- Waiting copies of the right alloy go into an open build that has room, as many as will fit. They're refused just if a reported build then couldn't be loaded as its report says, or a build would be put off to a plate that it doesn't fit. That this never happens to a loading that has begun is only tested.
+- Waiting copies of the right alloy go into an open build that has room, as many as will fit. They're refused just if a reported build then couldn't be loaded as its report says, or a build would be put off to a plate that it doesn't fit. That they never upset a loading that has begun is only tested.
 - A build that's dropped goes on that printer, and isn't loaded before that day. The others stay on their printers.
 - No unreported build is added or brought forward to less than an hour from now. Unless a build is dropped on a later day or reported, its earliest loading time is never put off to more than two hours from now.
 - Editing or deleting an order, or clicking a day in someone's row, waits for a yes if it would alter a build's past. That means a loaded build's copies or their sizes, who loads it or when, or an unloading that begins before now, with or without the change. Making, correcting or withdrawing a report does the same for every build but its own.
@@ -169,6 +169,6 @@ Most of the page's figures are read back on a small plan that was worked out by 
 
 ## The code
 
-In site/src, rules/ has the rules and their claims, and drawing/ has the plate's geometry. Neither has any state or views. The lemmas that the claims need are in rules/proofs/. desk.stet is the page's state, asking.stet is the question about the past, hand.stet is the drag, and views/ is what's shown.
+In site/src, rules/ has the rules and their claims, and drawing/ has the plate's geometry. Neither has any state or views. The lemmas that the claims need are in rules/proofs/. desk.stet is the page's state, asking.stet is the question about the past, hand.stet is the drag, and views/ is what's shown. test/ has the script that times Place all.
 
 It uses Stet's look, data table, undo, dialog, tabs, menus, toasts, tooltips, shortcuts, file button and icons, and the drag helper of extra/sortable. It leaves out that package's lists, since a drop here picks a time or merges into a build, where they pick a place in an order. It also leaves out extra/zoomable, whose drag to pan would compete with dragging builds, and extra/panes, since the panels have to stack on a phone.
