@@ -1,12 +1,10 @@
 import ./costs { Dollars }
 import ./fixtures {
-  at, details, empty_plan, friday_build, monday, part, plain_printer, weekday_worker,
+  at, details, empty_plan, friday_build, from_tray, monday, part, plain_printer, short_staffed,
+  two_on_monday, weekday_worker,
 }
+import ./histories { Step }
 import ./schedule { Job }
-
-fn from_tray(count: Quantity, to: Destination, order: OrderId = 1) -> Change {
-  :move_copies(Copies { order, from: :waiting, count }, to)
-}
 
 fn loads(plan: Plan) -> List<(BuildId, Minute)> {
   bookings_of(plan).map(it => (it.id, it.run.load.start))
@@ -64,18 +62,6 @@ test "removing a build doesn't pull the next one into the past" {
   expect loads(apply(two_on_friday(), :remove_build(1), at(9, 0)).plan) == [(2, at(7, 9))]
 }
 
-// Build 1 is loaded at 08:00 on Monday and prints for 28 hours, with build 2 behind it.
-pub fn two_on_monday() -> Plan {
-  var plan = empty_plan()
-  order = plan.add_order(details(part(20, 324.0)), 3)
-  for _ in 0..2 {
-    build = plan.open_build(0, :steel, at(0, 0))
-    plan.place(order, build, 1)
-  }
-
-  plan
-}
-
 test "a build that moves up is still at least an hour away, so it can be filled" {
   expect loads(two_on_monday()) == [(1, at(0, 8)), (2, at(1, 14))]
   change: Change = each(
@@ -126,42 +112,6 @@ test "a slower, dearer printer doesn't reopen or reprice what it has already pri
   expect apply(plan, from_tray(1, :build(2)), at(4, 12)) fails :started(2)
 }
 
-pub type Few = Int where 1 <= it <= 3
-
-pub type Step =
-  | fill(order: Few, build: Few, count: Few)
-  | open(order: Few, printer: PrinterId, hour: u8)
-  | pass(order: Few, from: Few, to: Few)
-  | shift(build: Few, printer: PrinterId, hour: u8)
-  | scrap(build: Few)
-  | toggle(person: PersonId, day: clock.Weekday)
-  | new_hours(person: PersonId, arrival: Few, day_off: clock.Weekday)
-  | refit(printer: PrinterId, lasers: Few, price: Few)
-  | resize(order: Few, height: Few)
-  | cancel(order: Few)
-
-pub fn Step.change(self) -> Change {
-  match self {
-    :fill(order, build, count) => from_tray(count, :build(build), order: order)
-    :open(order, printer, hour) =>
-      from_tray(2, :new_build(Slot { printer, at: at(0, hour) }), order: order)
-    :pass(order, from, to) =>
-      :move_copies(Copies { order, from: :build(from), count: 2 }, :build(to))
-    :shift(build, printer, hour) => :move_build(build, Slot { printer, at: at(0, hour) })
-    :scrap(build) => :remove_build(build)
-    :toggle(person, day) => :toggle_day(person, monday + day)
-    :new_hours(person, arrival, day_off) => {
-      var week = [true; 7]
-      week[day_off] = false
-      :set_person(person, "Kim", weekday_worker(u16(4 * arrival), u16(4 * arrival + 7)).shift, week)
-    }
-    :refit(id, lasers, price) =>
-      :set_printer(id, Printer { ..empty_plan().printers[id], lasers, hourly_rate: 60 * price })
-    :resize(order, height) => :edit_order(order, details(part(60 * height - 40, 12.0)), 20)
-    :cancel(order) => :remove_order(order)
-  }
-}
-
 test "after any changes, the calendar shows every placed copy once, on a plate that suits it" (
   steps: List<Step>,
 ) {
@@ -185,21 +135,6 @@ test "after any changes, the calendar shows every placed copy once, on a plate t
       expect shown + plan.order(id).waiting == ordered
     }
   }
-}
-
-// Three builds compete for one early riser, who leaves before the others come.
-pub fn short_staffed() -> Plan {
-  var plan = empty_plan()
-  plan.crew[0] = weekday_worker(5, 7)
-  plan.add_order(details(part(20, 12.0)), 20)
-  plan.add_order(details(part(200, 60.0)), 20)
-  plan.add_order(details(part(90, 30.0)), 20)
-  for order in 1..=3 {
-    build = plan.open_build(order / 3, :steel, at(0, 0))
-    plan.place(order, build, 2)
-  }
-
-  plan
 }
 
 // What's settled about a build once it's loaded. `unload` is none until that has begun.

@@ -1,10 +1,13 @@
-// Round-numbered values that the rules' tests share.
+// Round-numbered values, plans and changes that the rules' tests share.
 import time
+import ./changes { Change, Copies, Destination }
 import ./clock { Minute }
 import ./crew { Crew, Person, Shift }
-import ./orders { Details }
+import ./orders { BuildId, Details, OrderId }
 import ./plan { Plan }
-import ./printing { Alloy, CubicCm, Part, Printer }
+import ./printing { Alloy, CubicCm, Part, Printer, Quantity }
+import ./reports { Account }
+import ./schedule { Job }
 
 // Monday 11 January 2027.
 pub const monday = 20_829
@@ -52,4 +55,45 @@ pub fn friday_build(copies: Int) -> Plan {
   build = plan.open_build(0, :steel, at(4, 0))
   plan.place(1, build, copies)
   plan
+}
+
+// Build 1 is loaded at 08:00 on Monday and prints for 28 hours, with build 2 behind it.
+pub fn two_on_monday() -> Plan {
+  var plan = empty_plan()
+  order = plan.add_order(details(part(20, 324.0)), 3)
+  for _ in 0..2 {
+    build = plan.open_build(0, :steel, at(0, 0))
+    plan.place(order, build, 1)
+  }
+
+  plan
+}
+
+// Three builds compete for one early riser, who leaves before the others come.
+pub fn short_staffed() -> Plan {
+  var plan = empty_plan()
+  plan.crew[0] = weekday_worker(5, 7)
+  plan.add_order(details(part(20, 12.0)), 20)
+  plan.add_order(details(part(200, 60.0)), 20)
+  plan.add_order(details(part(90, 30.0)), 20)
+  for order in 1..=3 {
+    build = plan.open_build(order / 3, :steel, at(0, 0))
+    plan.place(order, build, 2)
+  }
+
+  plan
+}
+
+pub fn from_tray(count: Quantity, to: Destination, order: OrderId = 1) -> Change {
+  :move_copies(Copies { order, from: :waiting, count }, to)
+}
+
+pub fn report_times(id: BuildId, start: Minute, stop: Minute, person: Int = 0) -> Change {
+  :report(id, Account { load: Job { person, start }, stop })
+}
+
+// A report on `friday_build`. It then comes out on Monday, which is three days late.
+pub fn report_scrap(count: Int) -> Change {
+  account = Account { load: Job { person: 0, start: at(4, 8) }, stop: at(4, 16) }
+  :report(1, Account { ..account, scrap: Map.of([1], order => (order, count)) })
 }

@@ -1,6 +1,6 @@
-import ./changes { Step, short_staffed }
 import ./costs { Dollars }
-import ./fixtures { at }
+import ./fixtures { at, short_staffed }
+import ./histories { Step }
 import ./printing { Lot }
 import ./schedule { Job }
 

@@ -1,11 +1,10 @@
 import ./advice
 import ./changes { apply }
-import ./fixtures { at, details, friday_build, part }
+import ./fixtures { at, details, friday_build, part, report_scrap }
 import ./forecast { Forecast }
-import ./reports { scrap }
 
 test "whichever number in a file is extreme, the file is refused or the plan can be worked on" {
-  reported = apply(friday_build(2), scrap(1), at(4, 9)).plan
+  reported = apply(friday_build(2), report_scrap(1), at(4, 9)).plan
   (original, now) = each((friday_build(2), at(0, 0)), (reported, at(4, 9)))
   saved = json.encode(original)
   expect parse(saved) == original

@@ -1,13 +1,15 @@
 // A new usable area applies from now on. In `friday_build`, each copy takes 10 of the 100 cm².
 import json
-import ./changes { Change, Copies, Slot, apply, drop_stale_settings, short_staffed }
-import ./fixtures { at, details, friday_build, monday, part, plain_printer }
+import ./changes { Change, Copies, Slot, apply, drop_stale_settings }
+import ./fixtures {
+  at, details, friday_build, monday, part, plain_printer, report_scrap, short_staffed,
+}
 import ./forecast { bookings_of }
+import ./histories { Event }
 import ./past { apply_as_agreed }
 import ./plan { Plan, PrinterId }
 import ./plan_file
 import ./printing { Printer, SquareCm }
-import ./reports { Event, scrap }
 
 fn area(usable_area: SquareCm) -> Change {
   :set_printer(0, Printer { ..plain_printer(), usable_area })
@@ -107,7 +109,7 @@ test "a build that the clock leaves too full gets no fuller, and holds up no oth
 }
 
 test "a reported build keeps its plate, whatever the clock says" {
-  reported = apply(friday_build(6), scrap(2), at(4, 9)).plan
+  reported = apply(friday_build(6), report_scrap(2), at(4, 9)).plan
   var plan = apply(reported, area(each(59, 80, 150)), each(at(0, 0), at(4, 9))).plan
   drop_stale_settings(edit plan, at(0, 0))
   expect plates(plan) == [100]

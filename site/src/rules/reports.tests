@@ -1,25 +1,22 @@
 import json
-import ./changes {
-  Change, Copies, Few, Slot, Step, apply, drop_stale_settings, short_staffed, two_on_monday,
+import ./changes { Change, Copies, Slot, apply, drop_stale_settings }
+import ./fixtures {
+  at, details, friday_build, monday, part, plain_printer, report_scrap, report_times, short_staffed,
+  two_on_monday,
 }
-import ./crew { PersonId }
-import ./fixtures { at, details, friday_build, monday, part, plain_printer }
 import ./forecast { Forecast, bookings_of }
+import ./histories { Event }
 import ./past { apply_as_agreed }
 import ./plan_file
 import ./printing { Printer }
 
-fn report(id: BuildId, start: Minute, stop: Minute, person: Int = 0) -> Change {
-  :report(id, Account { load: Job { person, start }, stop })
-}
-
 // Both builds are over. Build 2 is reported as loaded at 14:00 on Tuesday, as soon as it could be.
 fn second_reported() -> Plan {
-  apply(two_on_monday(), report(2, at(1, 14), at(2, 9)), at(3, 0)).plan
+  apply(two_on_monday(), report_times(2, at(1, 14), at(2, 9)), at(3, 0)).plan
 }
 
 test "a build runs as reported, and costs its real time and two hours" {
-  plan = apply(two_on_monday(), report(1, at(0, 9), at(0, 20), person: 2), at(0, 10)).plan
+  plan = apply(two_on_monday(), report_times(1, at(0, 9), at(0, 20), person: 2), at(0, 10)).plan
   [first, second] = bookings_of(plan) else panic("a build is missing")
   expect first.run.load == Job { person: 2, start: at(0, 9) } and first.run.finish == at(0, 20)
   expect first.cost == 720.00 and first.estimate.minutes() == 28 * 60
@@ -28,11 +25,11 @@ test "a build runs as reported, and costs its real time and two hours" {
 
 test "a report that can't be true is refused" {
   (plan, now) = (two_on_monday(), at(1, 16))
-  expect apply(plan, report(1, now, at(2, 0)), now) fails :not_yet
-  expect apply(plan, report(1, at(0, 8), at(0, 9)), now) fails :stops_too_soon
-  expect apply(plan, report(1, at(0, 15, minute: 1), at(2, 0)), now) fails :not_in("Kim")
-  expect apply(plan, report(2, at(1, 13, minute: 59), at(2, 0)), now) fails :printer_taken(1)
-  expect apply(plan, report(3, at(0, 8), at(2, 0)), now) fails :gone
+  expect apply(plan, report_times(1, now, at(2, 0)), now) fails :not_yet
+  expect apply(plan, report_times(1, at(0, 8), at(0, 9)), now) fails :stops_too_soon
+  expect apply(plan, report_times(1, at(0, 15, minute: 1), at(2, 0)), now) fails :not_in("Kim")
+  expect apply(plan, report_times(2, at(1, 13, minute: 59), at(2, 0)), now) fails :printer_taken(1)
+  expect apply(plan, report_times(3, at(0, 8), at(2, 0)), now) fails :gone
   expect apply(plan, :withdraw_report(1), now) fails :gone
 }
 
@@ -46,16 +43,16 @@ test "a reported build can't be moved or removed, or lose a copy" {
 }
 
 test "a change that would make a reported loading impossible names that build" {
-  change: Change = each(:toggle_day(0, monday + 1), report(1, at(0, 8), at(1, 13, minute: 1)))
+  change: Change = each(:toggle_day(0, monday + 1), report_times(1, at(0, 8), at(1, 13, minute: 1)))
   expect apply(second_reported(), change, at(3, 0)) fails :upsets_report(2)
 }
 
 test "a report asks about the other builds whose past it alters, and not about its own" {
-  later = report(1, at(0, 8), at(1, 14))
+  later = report_times(1, at(0, 8), at(1, 14))
   expect apply_as_agreed(two_on_monday(), later, at(1, 13), []) succeeds
   expect apply_as_agreed(two_on_monday(), later, at(1, 15), []) fails :alters_past([2])
 
-  plan = apply(two_on_monday(), report(1, at(0, 8), at(0, 10)), at(0, 11)).plan
+  plan = apply(two_on_monday(), report_times(1, at(0, 8), at(0, 10)), at(0, 11)).plan
   expect apply_as_agreed(plan, :withdraw_report(1), at(0, 13), []) fails :alters_past([2])
 }
 
@@ -76,7 +73,7 @@ test "a report outlasts a clock that's put back" {
 
 // Both printers have become slower and dearer since builds 1 to 3 were loaded. At that speed,
 // build 1 would hold up build 2, which is reported. Build 3 is on the other printer.
-pub fn slowed_down() -> Plan {
+fn slowed_down() -> Plan {
   var plan = second_reported()
   build = plan.open_build(1, :steel, at(0, 0))
   plan.place(1, build, 1)
@@ -102,7 +99,7 @@ test "a report only keeps the present settings from the build that would upset i
 
 test "with the clock put back, copies are only refused if they would hold up a reported loading" {
   // Build 1 comes out at 13:00 on Tuesday, and build 2 was loaded at 15:00. A pin takes an hour.
-  var plan = apply(two_on_monday(), report(2, at(1, 15), at(2, 9)), at(3, 0)).plan
+  var plan = apply(two_on_monday(), report_times(2, at(1, 15), at(2, 9)), at(3, 0)).plan
   pins = plan.add_order(details(part(20, 12.0)), 2)
   one = Copies { order: pins, from: :waiting, count: 1 }
   expect apply(plan, :move_copies(one, :build(1)), at(0, 0)).moved == 1
@@ -125,26 +122,21 @@ test "a file with an impossible report isn't opened" {
   expect saved.contains(good) and plan_file.parse(saved.replace(good, bad)) is none
 }
 
-// Build 1 has six copies, and comes out on Monday, which is three days late for them.
-pub fn scrap(count: Int) -> Change {
-  account = Account { load: Job { person: 0, start: at(4, 8) }, stop: at(4, 16) }
-  :report(1, Account { ..account, scrap: Map.of([1], order => (order, count)) })
-}
-
 test "scrap waits again, and keeps its room on the plate" {
-  plan = apply(friday_build(6), scrap(2), at(4, 9)).plan
+  plan = apply(friday_build(6), report_scrap(2), at(4, 9)).plan
   expect (plan.order(1).waiting, plan.order(1).good_in(1), plan.free_area(plan.build(1)))
     == (6, 4, 40)
   expect apply(plan, :withdraw_report(1), at(4, 9)).plan.orders == friday_build(6).orders
-  expect apply(plan, scrap(each(-1, 7, Int.min_value())), at(4, 9)) fails :scrap_out_of_range(
-    "Widget",
-    6,
-  )
+  expect apply(
+    plan,
+    report_scrap(each(-1, 7, Int.min_value())),
+    at(4, 9),
+  ) fails :scrap_out_of_range("Widget", 6)
 }
 
 test "a build with only scrap stays, and makes nothing late or ready" {
   count = each(5, 6)
-  plan = apply(friday_build(6), scrap(count), at(4, 9)).plan
+  plan = apply(friday_build(6), report_scrap(count), at(4, 9)).plan
   outlook = Forecast(plan, at(4, 9))
   [booking] = outlook.bookings else panic("the build has gone")
   expect booking.has_failed(plan) == (count == 6) and booking.is_late(plan) == (count == 5)
@@ -153,15 +145,15 @@ test "a build with only scrap stays, and makes nothing late or ready" {
 }
 
 test "scrap can only be lowered by as many copies as are waiting" {
-  var plan = apply(friday_build(6), scrap(6), at(4, 9)).plan
+  var plan = apply(friday_build(6), report_scrap(6), at(4, 9)).plan
   plan = apply(plan, :edit_order(1, details(part(20, 12.0)), 2), at(4, 9)).plan
-  expect apply(plan, scrap(4), at(4, 9)).plan.order(1).waiting == 0
-  expect apply(plan, scrap(3), at(4, 9)) fails :too_few_waiting("Widget", 3, 2)
+  expect apply(plan, report_scrap(4), at(4, 9)).plan.order(1).waiting == 0
+  expect apply(plan, report_scrap(3), at(4, 9)) fails :too_few_waiting("Widget", 3, 2)
   expect apply(plan, :withdraw_report(1), at(4, 9)) fails :too_few_waiting("Widget", 6, 2)
 }
 
 test "a failed build's order asks before it's changed, and takes the build with it" {
-  plan = apply(friday_build(6), scrap(6), at(4, 9)).plan
+  plan = apply(friday_build(6), report_scrap(6), at(4, 9)).plan
   change: Change = each(:remove_order(1), :edit_order(1, details(part(40, 12.0)), 10))
   expect apply_as_agreed(plan, change, at(4, 9), []) fails :alters_past([1])
   expect apply(plan, :remove_order(1), at(4, 9)).plan.builds == []
@@ -173,36 +165,9 @@ test "a failed build's order asks before it's changed, and takes the build with 
 }
 
 test "a saved plan whose scrap doesn't add up isn't read" {
-  saved = json.encode(apply(friday_build(6), scrap(2), at(4, 9)).plan)
+  saved = json.encode(apply(friday_build(6), report_scrap(2), at(4, 9)).plan)
   (good, bad) = each((`[[1,2]]`, `[[1,3]]`), (`[[1,2]]`, `[[2,2]]`), (`"report":`, `"other":`))
   expect saved.contains(good) and json.try_decode<Plan>(saved.replace(good, bad)) is none
-}
-
-pub type Event =
-  | step(Step)
-  | tell(build: Few, person: PersonId, later_by: i8, hours: Few, scrapped: Few)
-  | confirm(build: Few)
-  | withdraw(build: Few)
-
-pub fn Event.change(self, plan: Plan) -> Change? {
-  match self {
-    :step(step) => step.change()
-    :tell(build, person, later_by, hours, scrapped) => {
-      booking = try bookings_of(plan).first_where(it => it.id == build)
-      start = plan.crew[person].next_start(booking.run.load.start + later_by)
-      bad = Map.of(booking.lots, lot => (lot.order, scrapped - 1))
-      :report(build, Account {
-        load: Job { person, start },
-        stop: start + 100 * hours * hours,
-        scrap: bad,
-      })
-    }
-    :confirm(build) => {
-      run = (try bookings_of(plan).first_where(it => it.id == build)).run
-      :report(build, Account { load: run.load, stop: run.finish })
-    }
-    :withdraw(build) => :withdraw_report(build)
-  }
 }
 
 test "whatever else happens, reports stand, copies add up and the plan can be read back" (
@@ -215,7 +180,8 @@ test "whatever else happens, reports stand, copies add up and the plan can be re
     before = bookings_of(plan)
     plan = (apply(plan, change, now) catch refusal {
       // Nothing that's still to come can upset a loading that has begun.
-      expect not (event is :step(:fill(_, _, _) | :open(_, _, _)) and refusal is :upsets_report(_))
+      expect not (event is :step(:fill(_, _, _) | :new_build(_, _, _))
+        and refusal is :upsets_report(_))
       continue
     }).plan
 

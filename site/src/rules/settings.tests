@@ -1,16 +1,18 @@
 // Which of its printer's settings a build goes by, when its loading moves.
 import json
-import ./changes {
-  Change, Copies, Few, Slot, apply, drop_stale_settings, short_staffed, two_on_monday,
-}
+import ./changes { Change, Copies, Slot, apply, drop_stale_settings }
 import ./clock { Minute }
 import ./costs
-import ./fixtures { at, details, friday_build, monday, part, plain_printer }
+import ./fixtures {
+  at, details, friday_build, monday, part, plain_printer, report_times, short_staffed,
+  two_on_monday,
+}
 import ./forecast { Booking, bookings_of }
+import ./histories { Event, Few }
 import ./plan { Plan, PrinterId }
 import ./plan_file
 import ./printing { Printer }
-import ./reports { Account, Event }
+import ./reports { Account }
 import ./schedule { Job }
 
 type Happening =
@@ -92,28 +94,25 @@ fn set(plan: Plan, now: Minute, rate: Int, area: Int = 100, lasers: Int = 1) -> 
   apply(plan, :set_printer(0, printer), now).plan
 }
 
-fn loaded_at(start: Minute, stop: Minute) -> Change {
-  :report(1, Account { load: Job { person: 0, start }, stop })
-}
-
 test "a new rate goes for a loading from its very minute" {
   plan = set(friday_build(5), at(4, 9), 90)
   (start, dollars) = each((at(4, 8, minute: 59), 180), (at(4, 9), 270))
-  expect bookings_of(apply(plan, loaded_at(start, start + 120), at(4, 12)).plan)[0].cost.units
+  expect bookings_of(apply(plan, report_times(1, start, start + 120), at(4, 12)).plan)[0].cost.units
     == 100 * dollars
 }
 
 test "correcting a mistyped day gives a build its own rate and plate back" {
   was = set(friday_build(5), at(4, 9), 90, area: 50)
-  mistyped = apply(was, loaded_at(at(7, 8), at(7, 10)), at(8, 0)).plan
-  corrected = apply(mistyped, loaded_at(at(4, 8), at(4, 10)), at(8, 0)).plan
+  mistyped = apply(was, report_times(1, at(7, 8), at(7, 10)), at(8, 0)).plan
+  corrected = apply(mistyped, report_times(1, at(4, 8), at(4, 10)), at(8, 0)).plan
   expect [mistyped, corrected].map(it => (bookings_of(it)[0].cost, it.plate_of(it.builds[0])))
     == [(270.00, 50), (180.00, 100)]
 }
 
 test "a build that's first reported as loaded early goes by the present rate" {
   plan = set(friday_build(5), at(3, 9), 90)
-  expect bookings_of(apply(plan, loaded_at(at(3, 8), at(3, 10)), at(3, 12)).plan)[0].cost == 270.00
+  expect bookings_of(apply(plan, report_times(1, at(3, 8), at(3, 10)), at(3, 12)).plan)[0].cost
+    == 270.00
 }
 
 test "the build behind one that gets faster is judged by where it then ends up" {
@@ -136,7 +135,7 @@ test "a save from before there was a record keeps its builds' settings, until th
 
   plan = set(older, at(7, 9), 120)
   (start, dollars) = each((at(4, 8, minute: 30), 180), (at(7, 9), 360))
-  expect bookings_of(apply(plan, loaded_at(start, start + 120), at(8, 0)).plan)[0].cost.units
+  expect bookings_of(apply(plan, report_times(1, start, start + 120), at(8, 0)).plan)[0].cost.units
     == 100 * dollars
 }
 
@@ -151,5 +150,6 @@ test "with the clock put back, a build that's too full isn't put off to when the
 test "a rate that was set while the clock ran ahead doesn't bring the old one back" {
   var plan = set(friday_build(5), at(365, 0), 90)
   drop_stale_settings(edit plan, at(0, 0))
-  expect bookings_of(apply(plan, loaded_at(at(4, 9), at(4, 11)), at(5, 0)).plan)[0].cost == 270.00
+  expect bookings_of(apply(plan, report_times(1, at(4, 9), at(4, 11)), at(5, 0)).plan)[0].cost
+    == 270.00
 }
