@@ -3,51 +3,33 @@ import test_tabs { BrowserTab, css, open_tab, role, wait }
 import ./rules/fixtures { at, part }
 import ./rules/forecast { bookings_of }
 import ./rules/plan { Plan }
+import ./views/actions { agree_to, choose, open_orders, open_plan, open_report, set_printer }
 import ./views/bare_shop {
-  add_blocks, add_build, add_order, add_report, bare_shop, blocks_on_castor, castor, pollux,
+  add_blocks, add_build, add_order, add_report, bare_shop, blocks_on_castor, castor,
+  delivered_pairs, pollux, steel_block,
 }
-import ./views/plan_menu { agree_to, choose, open_plan }
-import ./views/report_form { open_report }
+import ./views/readings { asks_about, order_costs, question }
 import ./views/small_shop { open_shop, today }
 
 with test_tabs
 
-const question = "Change what has already happened?"
-
-fn asks_about(tab: BrowserTab, builds: Str) -> Bool {
-  tab.is_visible(question) and tab.screen().contains("This changes {builds}, which")
-}
-
-// Build 1 was loaded last Monday, with two copies each of A and B.
-fn open_delivered_orders() -> BrowserTab {
-  var plan = bare_shop()
-  a = add_order(edit plan, "A", part(60, 60.0, footprint: 50), 2)
-  b = add_order(edit plan, "B", part(100, 60.0, footprint: 50), 2)
-  add_build(edit plan, castor, -7, [a, b])
-  tab = open_shop(plan)
-  tab.click("Orders")
-  tab
-}
-
-fn costs(tab: BrowserTab) -> List<Text> { tab.texts(css("tbody tr > :nth-child(9)")) }
-
 test "deleting a delivered order asks before it raises its neighbor's cost" {
-  tab = open_delivered_orders()
+  tab = open_orders(delivered_pairs())
   tab.click("Delete B")
   expect asks_about(tab, "build 1")
   tab.click("Cancel")
-  expect costs(tab) == ["$750.00", "$870.00"] and tab.is_disabled("Undo")
+  expect order_costs(tab) == ["$750.00", "$870.00"] and tab.is_disabled("Undo")
   expect tab.count(css(".toast")) == 0
 
   tab.click("Delete B")
   tab.click("Change it")
-  expect costs(tab) == ["$900.00"] and tab.has_text(css(".toast"), "Deleted B.")
+  expect order_costs(tab) == ["$900.00"] and tab.has_text(css(".toast"), "Deleted B.")
   tab.click("Undo")
-  expect costs(tab) == ["$750.00", "$870.00"] and tab.is_disabled("Undo")
+  expect order_costs(tab) == ["$750.00", "$870.00"] and tab.is_disabled("Undo")
 }
 
 test "a delivered part's new height asks, and a no keeps what was typed" {
-  tab = open_delivered_orders()
+  tab = open_orders(delivered_pairs())
   saved = tab.stored(:local, "plan")
   tab.click("Edit B")
   tab.type("Height (mm)", "60")
@@ -58,13 +40,13 @@ test "a delivered part's new height asks, and a no keeps what was typed" {
 
   tab.click("Save order")
   tab.click("Change it")
-  expect costs(tab) == ["$750.00", "$750.00"] and not tab.is_visible("Save order")
+  expect order_costs(tab) == ["$750.00", "$750.00"] and not tab.is_visible("Save order")
   tab.click("Undo")
   expect tab.stored(:local, "plan") == saved and tab.is_disabled("Undo")
 }
 
 test "a delivered order's name, due day, drawing or extra copies ask nothing" {
-  tab = open_delivered_orders()
+  tab = open_orders(delivered_pairs())
   edits = [
     ("Due on", "2027-02-01"), ("Copies ordered", "3"), ("Drawn as", "tube"), ("Part name", "C"),
   ]
@@ -110,9 +92,7 @@ test "an extra shift asks if it would have unloaded a build already" {
 // build 5 is still to come. Each has the order of its own number, and order 6 is waiting.
 fn busy_shop() -> Plan {
   var plan = bare_shop()
-  for id in 1..=6 {
-    add_order(edit plan, "Part {id}", part(60, 100.0, footprint: 50), 2)
-  }
+  for id in 1..=6 { add_order(edit plan, "Part {id}", steel_block, 2) }
 
   builds = [(castor, -5), (castor, -3), (castor, -3), (pollux, 0), (pollux, 1)]
   for position, (printer, day) in builds { add_build(edit plan, printer, day, [position + 1]) }
@@ -120,7 +100,7 @@ fn busy_shop() -> Plan {
 }
 
 // What has happened to a build by the time that the page opens.
-fn story(saved: Text?, build: Int) -> Text? {
+fn past_of(saved: Text?, build: Int) -> Text? {
   now = at(today, 9)
   bookings = bookings_of(json.decode<Plan>(saved else panic("nothing is saved")))
   booking = try bookings.first_where(it => it.id == build and it.run.load.start < now)
@@ -139,7 +119,8 @@ fn check_question(tab: BrowserTab, saved: Text?) {
 
   changed = tab.stored(:local, "plan")
   expect changed != saved
-  rewritten = [1, 2, 3, 4, 5].filter(id => story(changed, id) != story(saved, id)).map(id => "{id}")
+  rewritten =
+    [1, 2, 3, 4, 5].filter(id => past_of(changed, id) != past_of(saved, id)).map(id => "{id}")
   match rewritten {
     [] => expect not asked.contains(question)
     [only] => expect asked.contains("changes build {only}, which")
@@ -192,8 +173,7 @@ test "the question names the first three builds, and counts the other loaded one
     plan.place(pins, build, 1)
   }
 
-  tab = open_shop(plan)
-  tab.click("Orders")
+  tab = open_orders(plan)
   tab.click("Delete Pin")
   expect asks_about(tab, named)
 }
@@ -203,20 +183,19 @@ test "a yes doesn't cover a build that's loaded while the question is open" {
   plan.take_back(1, 1, 1)
   add_build(edit plan, pollux, 0, [1])
   plan.hold_until(2, at(today, 9, minute: 1))
-  tab = open_shop(plan)
-  tab.click("Orders")
-  tab.click("Delete Block")
+  tab = open_orders(plan)
+  tab.click("Delete A")
   expect asks_about(tab, "build 1")
   wait(3m)
   tab.click("Change it")
   expect asks_about(tab, "builds 1 and 2") and tab.stored(:local, "plan") == json.encode(plan)
   wait(1s)
   tab.click("Change it")
-  expect tab.has_text(css(".toast"), "Deleted Block.")
+  expect tab.has_text(css(".toast"), "Deleted A.")
 }
 
 test "a yes doesn't overwrite what another tab did to the order while the question was open" {
-  (one, two) = (open_delivered_orders(), open_tab("/"))
+  (one, two) = (open_orders(delivered_pairs()), open_tab("/"))
   two.click("Orders")
   for (tab, field, text) in [(one, "Height (mm)", "60"), (two, "Copies ordered", "20")] {
     tab.click("Edit B")
@@ -240,7 +219,7 @@ test "a yes in each of two tabs gives the day off once, and doesn't take it back
 
 test "moving, removing or emptying a loaded build asks nothing" {
   tab = open_shop(blocks_on_castor(3, 0))
-  buttons: List<Text> = each(["Remove"], ["Take out one Block"], ["Move", "Move build"])
+  buttons: List<Text> = each(["Remove"], ["Take out one A"], ["Move", "Move build"])
   for button in buttons { tab.click(button) }
   expect not tab.is_visible(question) and tab.is_enabled("Undo")
 }
@@ -249,7 +228,7 @@ const plan_changed = "The plan has changed since you were asked, so nothing was 
 
 test "a yes to deleting an order deletes nothing if another tab has replaced the plan" {
   var plan = bare_shop()
-  ids = ["A", "B"].map(name => add_order(edit plan, name, part(60, 100.0, footprint: 50), 1))
+  ids = ["A", "B"].map(name => add_order(edit plan, name, steel_block, 1))
   add_build(edit plan, castor, -7, ids)
   (one, two) = (open_shop(plan), open_tab("/"))
   for button in ["Orders", "Delete B"] { one.click(button) }
@@ -262,9 +241,8 @@ test "a yes to deleting an order deletes nothing if another tab has replaced the
 test "a yes to clearing the orders keeps the settings and days off that another tab has saved" {
   (one, two) = (open_tab("/"), open_tab("/"))
   choose(one, "Clear all orders and builds")
-  for button in ["Ben works on Fri 5 Mar", "Workshop"] { two.click(button) }
-  two.type(css("#printer-0 [name=rate]"), "100")
-  two.click("Save Castor")
+  two.click("Ben works on Fri 5 Mar")
+  set_printer(two, castor, "rate", 100)
   one.click("Replace it")
   expect one.count(css(".block, #tray li")) == 0
   expect one.attribute("Ben works on Fri 5 Mar", "aria-pressed") == "false"

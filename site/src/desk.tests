@@ -1,5 +1,6 @@
 import test_tabs { css, open_tab, wait }
-import ./views/bare_shop { blocks_on_castor, reopened_at_old_rate }
+import ./views/actions { set_printer }
+import ./views/bare_shop { blocks_on_castor, castor, reopened_at_old_rate }
 import ./views/small_shop { open_shop, open_small_shop }
 
 with test_tabs
@@ -59,9 +60,8 @@ test "Undo and Redo warn just when they put parts in the past" {
 
 test "a build keeps its old rate while it's loaded, and not once it's reopened" {
   tab = open_shop(blocks_on_castor(3, 0))
-  tab.click("Workshop")
-  tab.type(css("#printer-0 [name=rate]"), "100")
-  for button in ["Save Castor", "Builds"] { tab.click(button) }
+  set_printer(tab, castor, "rate", 100)
+  tab.click("Builds")
   expect tab.texts(css(".total strong")) == ["$1,800.00"]
 
   for button in ["Ana works on Mon 1 Mar", "Change it"] { tab.click(button) }
@@ -87,9 +87,7 @@ test "a tab that hasn't looked at the clock lately doesn't drop a loaded build's
   wait(23h + 50s)
   (idle, tab) = (open_small_shop(), open_tab("/"))
   wait(30s)
-  tab.click("Workshop")
-  tab.type(css("#printer-1 [name=rate]"), "60")
-  tab.click("Save Two")
+  set_printer(tab, 1, "rate", 60)
   idle.press_in("Build 2", "enter")
   expect idle.texts(css(".total strong")) == ["$840.00"] and tab.is_enabled("Undo")
 }

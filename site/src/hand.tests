@@ -2,6 +2,7 @@ import json
 import test_tabs { BrowserTab, css, open_blank_tab, open_tab, wait }
 import ./rules/fixtures { at }
 import ./rules/plan { Plan }
+import ./views/actions { grab, point_at_day }
 import ./views/bare_shop { add_blocks, add_report, bare_shop, blocks_on_castor, castor, pollux }
 import ./views/small_shop { open_shop, open_small_shop, queue_of_heights, today }
 
@@ -9,17 +10,6 @@ with test_tabs
 
 const lugs = "#waiting-9"
 const impellers = "#waiting-11"
-
-pub fn grab(tab: BrowserTab, selector: Str) {
-  tab.point_at(css(selector), 8.0, 8.0)
-  tab.pointer_down()
-}
-
-// Points at noon on one of the fortnight's days, where the first is 0.
-pub fn point_at_day(tab: BrowserTab, printer: Int, day: Int) {
-  lane = css("#lane-{printer}")
-  tab.point_at(lane, tab.bounding_box(lane).width * (F64(day) + 0.5) / 14.0, 30.0)
-}
 
 test "a drag shows what would happen, and the drop does just that" {
   tab = open_tab("/")

@@ -14,7 +14,7 @@ expect [dollars(1234.50), dollars_and_cents(1234.05)] == ["$1,235", "$1,234.05"]
 // What the order book and the tray say of an order with this due date.
 fn due_dates_shown(typed: Str) -> List<Text> {
   tab = open_shop(blocks_on_castor(2, 1))
-  for button in ["Take out one Block", "Orders", "Edit Block"] { tab.click(button) }
+  for button in ["Take out one A", "Orders", "Edit A"] { tab.click(button) }
   tab.type("Due on", typed)
   tab.click("Save order")
   in_book = tab.texts(css("tbody tr > :nth-child(6)"))
@@ -48,7 +48,7 @@ test "every time of a build shows its year unless that's this year" with test_ta
 
 test "a preview and the calendar's heading show another year" with test_tabs {
   tab = open_shop(blocks_on_castor(3, 305))
-  for button in ["Take out one Block", "Place Block"] { tab.click(button) }
+  for button in ["Take out one A", "Place A"] { tab.click(button) }
   expect tab.is_visible("Ends Mon 3 Jan 2028, 19:20, then waits 10 h 40 min")
   tab.click(css(".remark", text: "Loaded Mon 3 Jan 2028, 07:00"))
   expect tab.is_visible("Mon 3 Jan 2028 to Sun 16 Jan 2028")

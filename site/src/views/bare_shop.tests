@@ -1,6 +1,5 @@
 // The example's people and printers, for a test that brings its own orders and builds. Days count
 // from Monday 1 March, on which the page opens at 09:00.
-import test_tabs { BrowserTab, css }
 import ../rules/changes { apply }
 import ../rules/clock { Minute }
 import ../rules/fixtures { at, details, monday, part }
@@ -15,6 +14,9 @@ import ./small_shop { today }
 
 pub const castor = 0
 pub const pollux = 1
+
+// One takes Castor 8 h 20 min to melt.
+pub const steel_block = part(60, 100.0, footprint: 50)
 
 pub fn bare_shop() -> Plan {
   example = sample.example(monday + today)
@@ -37,14 +39,6 @@ pub fn add_build(edit plan: Plan, printer: PrinterId, day: Int, ids: [OrderId]) 
   for id in ids { plan.place(id, build, plan.order(id).waiting) }
 }
 
-// Ana loads build 1 at 06:00 on that day, with steel blocks that each take 8 h 20 min to melt.
-pub fn blocks_on_castor(copies: Quantity, day: Int) -> Plan {
-  var plan = bare_shop()
-  blocks = add_order(edit plan, "Block", part(60, 100.0, footprint: 50), copies)
-  add_build(edit plan, castor, day, [blocks])
-  plan
-}
-
 // Adds an order of steel blocks, in a build of its own.
 pub fn add_blocks(
   edit plan: Plan,
@@ -54,8 +48,15 @@ pub fn add_blocks(
   day: Int,
   due_in: Int = 9,
 ) {
-  blocks = add_order(edit plan, name, part(60, 100.0, footprint: 50), copies, due_in: due_in)
+  blocks = add_order(edit plan, name, steel_block, copies, due_in: due_in)
   add_build(edit plan, printer, day, [blocks])
+}
+
+// Ana loads build 1 at 06:00 on that day, with the blocks of order A.
+pub fn blocks_on_castor(copies: Quantity, day: Int) -> Plan {
+  var plan = bare_shop()
+  add_blocks(edit plan, "A", copies, castor, day)
+  plan
 }
 
 // Ana loaded build 1 at 06:00, and it's to finish at 11:00 on Tuesday, when A is due. Build 2 is
@@ -109,9 +110,4 @@ pub fn add_report(edit plan: Plan, build: BuildId, stop: Minute, scrap: Int = 0)
   start = bookings_of(plan).first_where(it => it.id == build)?.run.load.start else panic("no build")
   account = Account { load: Job { person: 0, start }, stop, scrap: Map.of([1], id => (id, scrap)) }
   plan = apply(plan, :report(build, account), at(today, 9)).plan
-}
-
-pub fn statuses(tab: BrowserTab) -> List<Text> {
-  tab.click("Orders")
-  tab.texts(css(".order-book tbody .badge"))
 }

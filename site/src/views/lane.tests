@@ -1,7 +1,8 @@
 import test_tabs { css }
 import ../rules/fixtures { at }
 import ./bare_shop { add_report, blocks_on_castor }
-import ./small_shop { open_shop, open_small_shop, style_of, today }
+import ./readings { style_of }
+import ./small_shop { open_shop, open_small_shop, today }
 
 with test_tabs
 

@@ -1,30 +1,17 @@
 // Whole stories of a build that's loaded later than the calendar had it, after its printer was
 // given other settings. The page opens at 09:00 on Monday 1 March.
-import test_tabs { BrowserTab, css, open_tab, wait }
+import test_tabs { BrowserTab, css }
+import ./actions { come_back_after, loaded_at, loaded_on, report, set_printer, stop_at, stop_on }
 import ./bare_shop { add_blocks, blocks_on_castor, castor }
-import ./report_cases { friday_blocks, loaded_at, refusal, report, stop_at, stop_on, story }
+import ./readings { refusal, story }
 import ./small_shop { open_shop }
 
 with test_tabs
 
-fn set_castor(tab: BrowserTab, field: Str, value: Int) {
-  tab.click("Workshop")
-  tab.type(css("#printer-0 [name={field}]"), "{value}")
-  tab.click("Save Castor")
-}
-
-// The calendar is turned back a week, so that it shows the builds that are over.
-fn come_back_after(tab: BrowserTab, time: Duration) -> BrowserTab {
-  tab.close()
-  wait(time)
-  later = open_tab("/")
-  later.click("Previous week")
-  later
-}
-
 fn report_tuesday(tab: BrowserTab) {
-  day = ("Loading began on", "2027-03-02")
-  report(tab, 1, [day, loaded_at("06:00"), stop_on("2027-03-05"), stop_at("21:20")])
+  report(tab, 1, [
+    loaded_on("2027-03-02"), loaded_at("06:00"), stop_on("2027-03-05"), stop_at("21:20"),
+  ])
 }
 
 fn too_full(build: Int) -> List<Text> {
@@ -33,9 +20,9 @@ fn too_full(build: Int) -> List<Text> {
 
 test "a build that's loaded a day late has that day's rate" {
   monday = open_shop(blocks_on_castor(10, 0))
-  set_castor(monday, "rate", 100)
+  set_printer(monday, castor, "rate", 100)
   tab = come_back_after(monday, 48h)
-  set_castor(tab, "rate", 120)
+  set_printer(tab, castor, "rate", 120)
   report_tuesday(tab)
   expect tab.texts(css(".total strong")) == ["$8,833.33"]
   tab.reload()
@@ -44,11 +31,11 @@ test "a build that's loaded a day late has that day's rate" {
 
 test "a build that's loaded a day late has to fit that day's plate" {
   monday = open_shop(blocks_on_castor(10, 0))
-  set_castor(monday, "area", 400)
+  set_printer(monday, castor, "area", 400)
   tab = come_back_after(monday, 48h)
   report_tuesday(tab)
   expect refusal(tab) == too_full(1)
-  for button in ["Cancel", "Take out one Block", "Take out one Block"] { tab.click(button) }
+  for button in ["Cancel", "Take out one A", "Take out one A"] { tab.click(button) }
   report_tuesday(tab)
   expect tab.texts(css("figcaption")) == ["100% full · 400 of 400 cm²"]
   expect tab.texts(css(".inspector header .badge")) == ["Reported"]
@@ -56,10 +43,10 @@ test "a build that's loaded a day late has to fit that day's plate" {
 
 // The calendar has build 2 loaded at 07:00, but build 1 goes on printing until 20:00.
 fn report_overrun(field: Str, value: Int, after: Duration) -> BrowserTab {
-  var plan = friday_blocks()
+  var plan = blocks_on_castor(2, -3)
   add_blocks(edit plan, "B", 10, castor, 0)
   monday = open_shop(plan)
-  set_castor(monday, field, value)
+  set_printer(monday, castor, field, value)
   tab = come_back_after(monday, after)
   report(tab, 1, [stop_on("2027-03-01"), stop_at("20:00")])
   tab

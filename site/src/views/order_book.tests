@@ -1,13 +1,12 @@
 import test_tabs { BrowserTab, css, open_tab, role }
 import ../rules/fixtures { at, part }
-import ./bare_shop {
-  add_build, add_order, add_report, bare_shop, blocks_on_castor, castor, pollux, statuses,
-}
+import ./bare_shop { add_build, add_order, add_report, bare_shop, blocks_on_castor, castor, pollux }
+import ./readings { statuses }
 import ./small_shop { open_shop, open_small_shop, today }
 
 with test_tabs
 
-fn open_orders() -> BrowserTab {
+fn open_example_orders() -> BrowserTab {
   tab = open_tab("/")
   tab.click("Orders")
   tab
@@ -18,7 +17,7 @@ fn first_row(tab: BrowserTab) -> Text {
 }
 
 test "the late order comes first, with its whole story" {
-  expect first_row(open_orders())
+  expect first_row(open_example_orders())
     == "Thruster | Apogee | Inconel | 4 | 4 in build 2 | Fri 5 Mar | Mon 8 Mar, 07:00 | 3 days late | $2,352.78"
 }
 
@@ -31,13 +30,13 @@ test "an order isn't ready while a copy is waiting" {
 }
 
 test "an order's build opens on the calendar" {
-  tab = open_orders()
+  tab = open_example_orders()
   tab.click("5 in build 1")
   expect tab.is_visible("Build 1 on Castor")
 }
 
 test "an edit that would break a build is refused, and another changes its length" {
-  tab = open_orders()
+  tab = open_example_orders()
   tab.click("Edit Thruster")
   refused = [
     ("Copies ordered", "3", "4", "Builds already hold 4 copies."),
@@ -59,7 +58,7 @@ test "an edit that would break a build is refused, and another changes its lengt
 }
 
 test "deleting an order takes its build too, unless that's shared" {
-  tab = open_orders()
+  tab = open_example_orders()
   tab.click("Delete Thruster")
   expect tab.has_text(css(".toast"), "Deleted Thruster.")
   tab.click("Delete Heat sink")

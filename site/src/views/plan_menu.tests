@@ -1,26 +1,11 @@
 import json
-import test_tabs { BrowserTab, css, open_tab }
+import test_tabs { css, open_tab }
 import ../rules/fixtures { at }
+import ./actions { agree_to, choose, open_plan }
 import ./bare_shop { bare_shop, castor, reopened_at_old_rate, saved_on_thursday }
 import ./small_shop { open_shop, open_small_shop, today }
 
 with test_tabs
-
-pub fn choose(tab: BrowserTab, button: Str) {
-  tab.click("Plan file")
-  tab.click(button)
-}
-
-pub fn agree_to(tab: BrowserTab, button: Str) {
-  choose(tab, button)
-  tab.click("Replace it")
-}
-
-pub fn open_plan(tab: BrowserTab, contents: [u8]) {
-  tab.click("Plan file")
-  tab.add_file("plan.json", "application/json", contents)
-  tab.type(css("input[type=file]"), "plan.json")
-}
 
 test "a plan comes back from its file" {
   tab = open_tab("/")

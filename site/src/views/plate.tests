@@ -1,5 +1,6 @@
 import test_tabs { css }
-import ./small_shop { open_small_shop, style_of }
+import ./readings { style_of }
+import ./small_shop { open_small_shop }
 
 with test_tabs
 

@@ -1,34 +1,20 @@
 // Whole stories of changing a usable area, with figures that were worked out by hand. The page
 // opens at 09:00 on Monday 1 March.
 import test_tabs { BrowserTab, css, wait }
-import ../hand { grab, point_at_day }
 import ../rules/changes { apply }
 import ../rules/fixtures { at, part }
 import ../rules/plan { Plan }
 import ../rules/printing { Printer }
+import ./actions { agree_to, choose, grab, open_plan, open_report, point_at_day, set_printer }
 import ./bare_shop {
-  add_blocks, add_build, add_order, bare_shop, blocks_on_castor, castor, pollux, statuses,
+  add_blocks, add_build, add_order, bare_shop, blocks_on_castor, castor, pollux, steel_block,
 }
-import ./plan_menu { agree_to, choose, open_plan }
-import ./report_form { open_report }
-import ./small_shop { open_shop, style_of, today }
+import ./readings { refusal, statuses, style_of }
+import ./small_shop { open_shop, today }
 
 with test_tabs
 
 const as_loaded = "86% full · 500 of 576 cm²"
-
-// Ana loaded build 1 on Castor last Monday, with the ten blocks of order A.
-fn old_plan() -> Plan {
-  var plan = bare_shop()
-  add_blocks(edit plan, "A", 10, castor, -7)
-  plan
-}
-
-fn set_castor(tab: BrowserTab, area: Int) {
-  tab.click("Workshop")
-  tab.type(css("#printer-0 [name=area]"), "{area}")
-  tab.click("Save Castor")
-}
 
 fn set_footprint(tab: BrowserTab, footprint: Int) {
   for button in ["Orders", "Edit A"] { tab.click(button) }
@@ -56,10 +42,10 @@ fn look_at(tab: BrowserTab, copies: Int, build: Int) -> Look {
 }
 
 test "smaller" {
-  tab = open_shop(old_plan())
+  tab = open_shop(blocks_on_castor(10, -7))
   was = look_at(tab, 10, 1)
   expect (was.fullness, was.cost) == (as_loaded, "$5,300.00") and was.times.has("Thu 25 Feb, 21:20")
-  set_castor(tab, 400)
+  set_printer(tab, castor, "area", 400)
   expect tab.count(css("dialog[open]")) == 0 and not tab.is_visible("Not saved yet")
   expect look_at(tab, 10, 1) == was and castors_row(tab) == ["1 laser", "400 cm²"]
 
@@ -78,11 +64,11 @@ test "smaller" {
 }
 
 test "new work" {
-  var plan = old_plan()
-  add_order(edit plan, "B", part(60, 100.0, footprint: 50), 10)
+  var plan = blocks_on_castor(10, -7)
+  add_order(edit plan, "B", steel_block, 10)
   add_order(edit plan, "Ring", part(60, 100.0, footprint: 450), 1)
   tab = open_shop(plan)
-  set_castor(tab, 400)
+  set_printer(tab, castor, "area", 400)
   tab.click("Builds")
   grab(tab, "#waiting-2")
   point_at_day(tab, castor, 1)
@@ -97,12 +83,12 @@ test "new work" {
 
 test "Place all and the best case go by the new area" {
   // Pollux is busy until Wednesday, and Castor could have the ring out on Tuesday.
-  var plan = old_plan()
+  var plan = blocks_on_castor(10, -7)
   add_blocks(edit plan, "B", 14, pollux, 0)
   add_order(edit plan, "Ring", part(60, 100.0, footprint: 450), 1, due_in: 1)
   tab = open_shop(plan)
   expect not tab.is_visible("Can't be on time")
-  set_castor(tab, 400)
+  set_printer(tab, castor, "area", 400)
   tab.click("Builds")
   expect tab.is_visible("Can't be on time")
   tab.click("Place all")
@@ -111,32 +97,26 @@ test "Place all and the best case go by the new area" {
 }
 
 test "coming builds" {
-  var plan = old_plan()
+  var plan = blocks_on_castor(10, -7)
   add_blocks(edit plan, "B", 5, castor, 2)
   add_blocks(edit plan, "C", 6, castor, 7)
   tab = open_shop(plan)
   saved = tab.stored(:local, "plan")
   for (area, build) in [(249, 2), (299, 3)] {
-    set_castor(tab, area)
+    set_printer(tab, castor, "area", area)
     expect tab.texts(css("#printer-0 .alert")) == ["Build {build} wouldn't fit on the plate."]
     expect tab.value(css("#printer-0 [name=area]")) == "{area}"
     expect tab.is_disabled("Undo") and tab.stored(:local, "plan") == saved
   }
 
-  set_castor(tab, 300)
+  set_printer(tab, castor, "area", 300)
   expect look_at(tab, 5, 2).fullness == "83% full · 250 of 300 cm²"
   expect look_at(tab, 6, 3).fullness == "100% full · 300 of 300 cm²"
 }
 
-fn printing_plan() -> Plan {
-  var plan = bare_shop()
-  add_blocks(edit plan, "A", 10, castor, 0)
-  plan
-}
-
 test "still printing" {
-  tab = open_shop(printing_plan())
-  set_castor(tab, 400)
+  tab = open_shop(blocks_on_castor(10, 0))
+  set_printer(tab, castor, "area", 400)
   open_report(tab, 1)
   expect (tab.value("Loaded by"), tab.value("Loading began at")) == ("0", "06:00")
   tab.type("Printing stops on", "2027-03-05")
@@ -146,7 +126,7 @@ test "still printing" {
   expect tab.texts(css(".total strong")) == ["$5,880.00"] and castors_row(tab)[1] == "400 cm²"
 
   for area in [300, 700] {
-    set_castor(tab, area)
+    set_printer(tab, castor, "area", area)
     tab.click("Builds")
     expect tab.texts(css(".total strong")) == ["$5,880.00"] and castors_row(tab)[1] == "{area} cm²"
     expect tab.texts(css("figcaption")) == [as_loaded]
@@ -154,33 +134,33 @@ test "still printing" {
 }
 
 test "a day off can't reopen a build that no longer fits" {
-  tab = open_shop(printing_plan())
-  set_castor(tab, 400)
+  tab = open_shop(blocks_on_castor(10, 0))
+  set_printer(tab, castor, "area", 400)
   for button in ["Builds", "Ana works on Mon 1 Mar"] { tab.click(button) }
   expect tab.has_text(css(".toast"), "Build 1 wouldn't fit on the plate.")
   expect tab.is_visible("Already loaded") and tab.texts(css("figcaption")) == [as_loaded]
 }
 
 test "larger" {
-  tab = open_shop(old_plan())
+  tab = open_shop(blocks_on_castor(10, -7))
   was = look_at(tab, 10, 1)
   expect was.fullness == as_loaded and was.bar.contains("width: 86%")
-  set_castor(tab, 700)
+  set_printer(tab, castor, "area", 700)
   expect look_at(tab, 10, 1) == was and castors_row(tab) == ["1 laser", "700 cm²"]
   set_footprint(tab, 58)
-  expect tab.texts(css("dialog .alert")) == ["Build 1 wouldn't fit on the plate."]
+  expect refusal(tab) == ["Build 1 wouldn't fit on the plate."]
 }
 
 test "correcting an old order" {
-  tab = open_shop(old_plan())
-  set_castor(tab, 400)
+  tab = open_shop(blocks_on_castor(10, -7))
+  set_printer(tab, castor, "area", 400)
   set_footprint(tab, 57)
   expect tab.screen().contains("This changes build 1, which has already been loaded.")
   tab.click("Change it")
   corrected = look_at(tab, 10, 1)
   expect (corrected.fullness, corrected.cost) == ("98% full · 570 of 576 cm²", "$5,300.00")
   set_footprint(tab, 58)
-  expect tab.texts(css("dialog .alert")) == ["Build 1 wouldn't fit on the plate."]
+  expect refusal(tab) == ["Build 1 wouldn't fit on the plate."]
 }
 
 test "an old order can be corrected, though its part now fits neither plate" {
@@ -189,11 +169,11 @@ test "an old order can be corrected, though its part now fits neither plate" {
   add_build(edit plan, castor, -7, [ring])
   add_order(edit plan, "B", part(60, 100.0), 1)
   tab = open_shop(plan)
-  set_castor(tab, 400)
-  set_pollux(tab, 450)
+  set_printer(tab, castor, "area", 400)
+  set_printer(tab, pollux, "area", 450)
 
   set_footprint(tab, 577)
-  expect tab.texts(css("dialog .alert")) == ["Build 1 wouldn't fit on the plate."]
+  expect refusal(tab) == ["Build 1 wouldn't fit on the plate."]
   tab.type("Footprint (cm²)", "576")
   for button in ["Save order", "Change it"] { tab.click(button) }
   expect look_at(tab, 1, 1).fullness == "100% full · 576 of 576 cm²"
@@ -201,7 +181,7 @@ test "an old order can be corrected, though its part now fits neither plate" {
   for button in ["Orders", "Edit B"] { tab.click(button) }
   tab.type("Footprint (cm²)", "451")
   tab.click("Save order")
-  expect tab.texts(css("dialog .alert")) == ["That fits neither plate. The larger one has 450 cm²."]
+  expect refusal(tab) == ["That fits neither plate. The larger one has 450 cm²."]
 }
 
 const too_full = "Too full for the present plate"
@@ -226,16 +206,10 @@ test "with the clock put back, a build that doesn't fit is marked until it does"
   tab = open_shop(shrunk_on_tuesday())
   for _ in 0..2 {
     expect marks(tab) == [too_full, too_full]
-    tab.click("Take out one Block")
+    tab.click("Take out one A")
   }
 
   expect marks(tab) == [] and tab.texts(css("figcaption")) == ["100% full · 400 of 400 cm²"]
-}
-
-fn set_pollux(tab: BrowserTab, area: Int) {
-  tab.click("Workshop")
-  tab.type(css("#printer-1 [name=area]"), "{area}")
-  tab.click("Save Pollux")
 }
 
 // What the tray and then Orders say about the plan's orders.
@@ -249,7 +223,7 @@ test "a waiting part that fits neither plate is marked, and its due day can stil
   add_order(edit plan, "A", part(60, 100.0, footprint: 700), 1)
   tab = open_shop(plan)
   expect badges(tab) == ["Waiting"]
-  set_pollux(tab, 600)
+  set_printer(tab, pollux, "area", 600)
   expect badges(tab) == ["Fits neither plate", "Fits neither plate", "Waiting"]
 
   tab.click("Edit A")
@@ -257,10 +231,10 @@ test "a waiting part that fits neither plate is marked, and its due day can stil
   tab.click("Save order")
   expect tab.is_visible("Fri 12 Mar")
   set_footprint(tab, 701)
-  expect tab.texts(css("dialog .alert")) == ["That fits neither plate. The larger one has 600 cm²."]
+  expect refusal(tab) == ["That fits neither plate. The larger one has 600 cm²."]
   tab.click("Cancel")
 
-  set_pollux(tab, 700)
+  set_printer(tab, pollux, "area", 700)
   expect badges(tab) == ["Waiting"]
 }
 

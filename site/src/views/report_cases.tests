@@ -1,55 +1,16 @@
 // Whole stories of reporting, with figures that were worked out by hand. The page opens at 09:00 on
 // Monday 1 March.
 import test_tabs { BrowserTab, css, wait }
-import ../rules/plan { Plan }
-import ./bare_shop {
-  add_blocks, bare_shop, castor, delivered_pairs, pollux, running_plan, statuses,
+import ./actions {
+  grab, loaded_at, loaded_on, open_report, report, save_with, set_printer, stop_at, stop_on,
 }
-import ./report_form { open_report }
+import ./bare_shop { add_blocks, blocks_on_castor, castor, delivered_pairs, pollux, running_plan }
+import ./readings { asks_about, order_costs, question, refusal, statuses, story }
 import ./small_shop { open_shop }
 
 with test_tabs
 
-const question = "Change what has already happened?"
-
-pub fn loaded_at(time: Str) -> (Text, Text) { ("Loading began at", time) }
-
-pub fn stop_on(date: Str) -> (Text, Text) { ("Printing stops on", date) }
-
-pub fn stop_at(time: Str) -> (Text, Text) { ("Printing stops at", time) }
-
-fn save_with(tab: BrowserTab, entries: [(Text, Text)]) {
-  for (field, text) in entries { tab.type(field, text) }
-  tab.click("Save report")
-}
-
-pub fn report(tab: BrowserTab, build: Int, entries: [(Text, Text)]) {
-  open_report(tab, build)
-  save_with(tab, entries)
-}
-
-pub fn refusal(tab: BrowserTab) -> List<Text> { tab.texts(css("dialog .alert")) }
-
-// A build's loading, printing time, finish, unloading and cost.
-pub fn story(tab: BrowserTab, build: Int) -> Text {
-  tab.click("Builds")
-  tab.press_in("Build {build}", "enter")
-  steps = tab.texts(css(".timeline strong"))
-  times = tab.texts(css(".timeline li:not(:nth-child(2)) > strong + p"))
-  cost = tab.texts(css(".total strong"))[0]
-  "{steps[0]} {times[0]}. {steps[1]}, to {times[1]}. {steps[3]} {times[2]}. {cost}"
-}
-
-fn order_costs(tab: BrowserTab) -> List<Text> {
-  tab.click("Orders")
-  tab.texts(css(".order-book tbody tr > :nth-child(9)"))
-}
-
 fn late_orders(tab: BrowserTab) -> Text { tab.texts(css(".figure-late .amount"))[0] }
-
-fn asks_about(tab: BrowserTab, build: Int) -> Bool {
-  tab.is_visible(question) and tab.screen().contains("This changes build {build}, which")
-}
 
 test "late and slow" {
   tab = open_shop(running_plan())
@@ -60,9 +21,7 @@ test "late and slow" {
   expect story(tab, 2).starts_with("Ana loads it Wed 3 Mar, 07:00.")
   expect statuses(tab) == ["1 day late", "On time"]
 
-  tab.click("Workshop")
-  tab.type(css("#printer-0 [name=rate]"), "100")
-  tab.click("Save Castor")
+  set_printer(tab, castor, "rate", 100)
   expect story(tab, 1) == reported
 
   for button in ["Report", "Withdraw report"] { tab.click(button) }
@@ -89,8 +48,7 @@ test "a crash" {
     == ["3 scrapped in build 1", "3 waiting"]
 
   tab.click("Builds")
-  tab.point_at(css("#waiting-1"), 8.0, 8.0)
-  tab.pointer_down()
+  grab(tab, "#waiting-1")
   tab.point_at(css("#lane-1"), tab.bounding_box(css("#lane-1")).width / 28.0, 30.0)
   tab.pointer_up()
   for _ in ["as it is", "after a reload"] {
@@ -168,12 +126,12 @@ test "a report stands" {
   for button in ["Orders", "Edit B"] { tab.click(button) }
   tab.type("Height (mm)", "60")
   tab.click("Save order")
-  expect asks_about(tab, 1)
+  expect asks_about(tab, "build 1")
   tab.click("Change it")
   expect order_costs(tab) == ["$900.00", "$900.00"]
 
   tab.click("Delete B")
-  expect asks_about(tab, 1)
+  expect asks_about(tab, "build 1")
   tab.click("Change it")
   expect order_costs(tab) == ["$1,800.00"] and story(tab, 1).contains("to Tue 23 Feb, 11:00.")
 }
@@ -182,8 +140,7 @@ test "neither a reported build nor its parts can be dragged" {
   tab = open_shop(running_plan())
   report(tab, 1, [])
   saved = tab.stored(:local, "plan")
-  tab.point_at(css(each("#build-1 .block", "#placed-1")), 8.0, 8.0)
-  tab.pointer_down()
+  grab(tab, each("#build-1 .block", "#placed-1"))
   tab.point_at(css("#lane-1"), 300.0, 30.0)
   expect tab.texts(css(".drag-card"))
     == ["Build 1 has been reported, so it stays as it is, with all its copies."]
@@ -191,15 +148,8 @@ test "neither a reported build nor its parts can be dragged" {
   expect tab.stored(:local, "plan") == saved
 }
 
-// Ana loaded build 1 on Castor on Friday, and it finished on Saturday.
-pub fn friday_blocks() -> Plan {
-  var plan = bare_shop()
-  add_blocks(edit plan, "A", 2, castor, -3)
-  plan
-}
-
 test "first call" {
-  var plan = friday_blocks()
+  var plan = blocks_on_castor(2, -3)
   add_blocks(edit plan, "B", 6, pollux, -3)
   add_blocks(edit plan, "C", 3, castor, -3)
   tab = open_shop(plan)
@@ -210,7 +160,7 @@ test "first call" {
   report(tab, 3, [loaded_at("06:30")])
   expect refusal(tab) == ["Build 1 wouldn't have been unloaded by then."]
   save_with(tab, [loaded_at("07:00"), stop_at("12:00")])
-  expect asks_about(tab, 2)
+  expect asks_about(tab, "build 2")
   tab.press("escape")
   expect tab.value("Loading began at") == "07:00" and tab.is_disabled("Undo")
 
@@ -220,7 +170,7 @@ test "first call" {
 }
 
 test "still printing" {
-  var plan = friday_blocks()
+  var plan = blocks_on_castor(2, -3)
   add_blocks(edit plan, "B", 3, castor, -3)
   plan.add_order(plan.order(2).details, 1)
   tab = open_shop(plan)
@@ -235,7 +185,7 @@ test "still printing" {
     return
   }
 
-  expect asks_about(tab, 2)
+  expect asks_about(tab, "build 2")
   tab.click("Change it")
   expect story(tab, 1).ends_with("$4,740.00")
   expect story(tab, 2).starts_with("Ana loads it Mon 1 Mar, 13:00.")
@@ -249,7 +199,7 @@ test "loaded early" {
   add_blocks(edit plan, "C", 3, pollux, 2)
   tab = open_shop(plan)
   report(tab, 1, [])
-  report(tab, 3, [("Loading began on", "2027-03-01"), loaded_at("06:59")])
+  report(tab, 3, [loaded_on("2027-03-01"), loaded_at("06:59")])
   expect refusal(tab) == ["Ana is reported to be loading build 1 in that hour."]
   save_with(tab, [loaded_at("07:00"), stop_on("2027-03-01"), stop_at("23:00")])
   expect story(tab, 3).ends_with("Ana unloads it Tue 2 Mar, 06:00. $1,530.00")
@@ -265,7 +215,7 @@ test "loaded early" {
 // Both printers finished over the weekend, and build 3 is on Castor for today. Pollux finished
 // first if it had two blocks, and second if it had six.
 fn open_monday_morning(blocks_on_pollux: Int) -> BrowserTab {
-  var plan = friday_blocks()
+  var plan = blocks_on_castor(2, -3)
   add_blocks(edit plan, "B", blocks_on_pollux, pollux, -3)
   add_blocks(edit plan, "C", 3, castor, 0)
   tab = open_shop(plan)
@@ -278,7 +228,7 @@ test "Monday morning" {
   report(tab, 3, [loaded_at("06:30")])
   expect refusal(tab) == ["Build 1 wouldn't have been unloaded by then."]
   save_with(tab, [loaded_at("07:00"), stop_on("2027-03-02"), stop_at("12:00")])
-  expect refusal(tab) == [] and tab.screen().contains("This changes builds 1 and 2, which")
+  expect refusal(tab) == [] and asks_about(tab, "builds 1 and 2")
   tab.click("Change it")
   expect story(tab, 1).contains("Ana unloads it Mon 1 Mar, 06:00.")
   expect story(tab, 2).contains("Ana unloads it Mon 1 Mar, 08:00.")

@@ -1,14 +1,9 @@
 import test_tabs { BrowserTab, css, open_tab, role }
+import ./actions { open_report }
 import ./bare_shop { add_blocks, castor, delivered_pairs, pollux, running_plan }
 import ./small_shop { open_shop }
 
 with test_tabs
-
-pub fn open_report(tab: BrowserTab, build: Int) {
-  tab.click("Builds")
-  tab.press_in("Build {build}", "enter")
-  tab.click("Report")
-}
 
 fn entries(tab: BrowserTab) -> List<Text> {
   [

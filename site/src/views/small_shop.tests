@@ -5,7 +5,7 @@
 // Build 2 is on Two, from 08:00 on Tuesday, with the other 3 valves, which are due on Wednesday.
 // Build 3 is on Two, from 08:00 the next Tuesday, with both struts. It ends on Kim's day off.
 import json
-import test_tabs { BrowserTab, css, open_blank_tab }
+import test_tabs { BrowserTab, open_blank_tab }
 import ../rules/crew { Person, Shift }
 import ../rules/fixtures { at, details, empty_plan, monday, part, weekday_worker }
 import ../rules/orders { Details }
@@ -68,8 +68,4 @@ pub fn open_shop(plan: Plan) -> BrowserTab {
   tab.store(:local, "plan", json.encode(plan))
   tab.visit("/")
   tab
-}
-
-pub fn style_of(tab: BrowserTab, selector: Str) -> Text {
-  tab.attribute(css(selector), "style") else ""
 }

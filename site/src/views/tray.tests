@@ -1,7 +1,8 @@
 import test_tabs { css, open_tab, wait }
 import ../rules/fixtures { part }
 import ../rules/printing { CubicCm }
-import ./bare_shop { add_build, add_order, bare_shop, pollux, statuses }
+import ./bare_shop { add_build, add_order, bare_shop, pollux }
+import ./readings { statuses }
 import ./small_shop { open_shop, open_small_shop, queue_of_heights }
 
 with test_tabs
