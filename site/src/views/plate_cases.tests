@@ -41,7 +41,7 @@ fn look_at(tab: BrowserTab, copies: Int, build: Int) -> Look {
   }
 }
 
-test "smaller" {
+test "a smaller plate leaves a finished build as it was, through Undo, a reload and a file" {
   tab = open_shop(blocks_on_castor(10, -7))
   was = look_at(tab, 10, 1)
   expect (was.fullness, was.cost) == (as_loaded, "$5,300.00") and was.times.has("Thu 25 Feb, 21:20")
@@ -63,7 +63,7 @@ test "smaller" {
   expect look_at(tab, 10, 1) == was and castors_row(tab) == ["1 laser", "400 cm²"]
 }
 
-test "new work" {
+test "drops and Place go by the new area" {
   var plan = blocks_on_castor(10, -7)
   add_order(edit plan, "B", steel_block, 10)
   add_order(edit plan, "Ring", part(60, 100.0, footprint: 450), 1)
@@ -96,7 +96,7 @@ test "Place all and the best case go by the new area" {
   expect look_at(tab, 1, 3).fullness == "61% full · 450 of 729 cm²"
 }
 
-test "coming builds" {
+test "a new area is refused until every coming build fits it, and names the first that doesn't" {
   var plan = blocks_on_castor(10, -7)
   add_blocks(edit plan, "B", 5, castor, 2)
   add_blocks(edit plan, "C", 6, castor, 7)
@@ -114,7 +114,7 @@ test "coming builds" {
   expect look_at(tab, 6, 3).fullness == "100% full · 300 of 300 cm²"
 }
 
-test "still printing" {
+test "a build that's printing when its plate shrinks can be reported, and keeps its plate" {
   tab = open_shop(blocks_on_castor(10, 0))
   set_printer(tab, castor, "area", 400)
   open_report(tab, 1)
@@ -141,7 +141,7 @@ test "a day off can't reopen a build that no longer fits" {
   expect tab.is_visible("Already loaded") and tab.texts(css("figcaption")) == [as_loaded]
 }
 
-test "larger" {
+test "a larger plate gives a finished build no more room" {
   tab = open_shop(blocks_on_castor(10, -7))
   was = look_at(tab, 10, 1)
   expect was.fullness == as_loaded and was.bar.contains("width: 86%")
@@ -151,7 +151,7 @@ test "larger" {
   expect refusal(tab) == ["Build 1 wouldn't fit on the plate."]
 }
 
-test "correcting an old order" {
+test "an old order's footprint can grow to fill the plate that it was loaded on, and no further" {
   tab = open_shop(blocks_on_castor(10, -7))
   set_printer(tab, castor, "area", 400)
   set_footprint(tab, 57)

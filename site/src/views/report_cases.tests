@@ -12,7 +12,7 @@ with test_tabs
 
 fn late_orders(tab: BrowserTab) -> Text { tab.texts(css(".figure-late .amount"))[0] }
 
-test "late and slow" {
+test "a late, slow build runs as reported, and keeps its rate through a new rate and a withdrawal" {
   tab = open_shop(running_plan())
   report(tab, 1, [loaded_at("07:30"), stop_at("18:30")])
   expect not tab.is_visible(question) and tab.is_visible("The estimate was 28 h")
@@ -34,7 +34,7 @@ test "late and slow" {
   expect story(tab, 1) == reported
 }
 
-test "a crash" {
+test "a crashed build's copies are printed again, and then its scrap can't be lowered" {
   set_time_limit(120s)
   tab = open_shop(running_plan())
   open_report(tab, 1)
@@ -98,7 +98,7 @@ fn open_last_week() -> BrowserTab {
   tab
 }
 
-test "one bad part" {
+test "a scrapped copy makes its order late, and pays its share of the real cost" {
   tab = open_last_week()
   expect order_costs(tab) == ["$750.00", "$870.00"] and statuses(tab) == ["On time", "On time"]
   report_one_bad_part(tab)
@@ -111,7 +111,7 @@ test "one bad part" {
   expect statuses(tab) == ["Done, 1 day late", "Done, 1 day late"] and late_orders(tab) == "0"
 }
 
-test "a report stands" {
+test "a reported build keeps its copies, its loading and its cost, whatever else is changed" {
   tab = open_last_week()
   report_one_bad_part(tab)
   saved = tab.stored(:local, "plan")
@@ -148,7 +148,7 @@ test "neither a reported build nor its parts can be dragged" {
   expect tab.stored(:local, "plan") == saved
 }
 
-test "first call" {
+test "a reported loading has first call on its person, so the other printer is unloaded later" {
   var plan = blocks_on_castor(2, -3)
   add_blocks(edit plan, "B", 6, pollux, -3)
   add_blocks(edit plan, "C", 3, castor, -3)
@@ -169,7 +169,7 @@ test "first call" {
   expect story(tab, 3).starts_with("Ana loads it Mon 1 Mar, 07:00. It prints for 28 h,")
 }
 
-test "still printing" {
+test "an overrun reopens the build behind it, and is refused if that one is reported" {
   var plan = blocks_on_castor(2, -3)
   add_blocks(edit plan, "B", 3, castor, -3)
   plan.add_order(plan.order(2).details, 1)
@@ -193,7 +193,7 @@ test "still printing" {
   expect tab.is_visible("1 copy into build 2 on Castor")
 }
 
-test "loaded early" {
+test "a printer's next build can be reported as loaded early, and is done once it's unloaded" {
   set_time_limit(120s)
   var plan = running_plan()
   add_blocks(edit plan, "C", 3, pollux, 2)
@@ -223,7 +223,7 @@ fn open_monday_morning(blocks_on_pollux: Int) -> BrowserTab {
   tab
 }
 
-test "Monday morning" {
+test "an unloading goes ahead of the printer that finished first, if a report needs that" {
   tab = open_monday_morning(2)
   report(tab, 3, [loaded_at("06:30")])
   expect refusal(tab) == ["Build 1 wouldn't have been unloaded by then."]
@@ -236,7 +236,7 @@ test "Monday morning" {
   expect story(tab, 3).ends_with("$1,800.00")
 }
 
-test "a crash on the printer that was unloaded second" {
+test "a crash can be reported on the printer that was unloaded second" {
   tab = open_monday_morning(6)
   report(tab, 3, [loaded_at("07:00"), stop_on("2027-03-02"), stop_at("12:00")])
   tab.click("Change it")
