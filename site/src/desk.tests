@@ -1,7 +1,8 @@
 import test_tabs { css, open_tab, wait }
+import ./rules/fixtures { at }
 import ./views/actions { set_printer }
-import ./views/bare_shop { blocks_on_castor, castor, reopened_at_old_rate }
-import ./views/small_shop { open_shop, open_small_shop }
+import ./views/bare_shop { blocks_on_castor, castor, pollux, reopened_at_old_rate }
+import ./views/small_shop { open_shop, open_small_shop, today }
 
 with test_tabs
 
@@ -90,4 +91,15 @@ test "a tab that hasn't looked at the clock lately doesn't drop a loaded build's
   set_printer(tab, 1, "rate", 60)
   idle.press_in("Build 2", "enter")
   expect idle.texts(css(".total strong")) == ["$840.00"] and tab.is_enabled("Undo")
+}
+
+test "a save with an empty build opens, and loses that build at the next change" {
+  var saved = blocks_on_castor(2, 1)
+  _ = saved.open_build(pollux, :steel, at(today + 1, 0))
+  tab = open_shop(saved)
+  expect tab.count(css(".block")) == 2 and tab.count(css(".alert, .toast")) == 0
+  expect tab.texts(css(".figure-cost .amount")) == ["$1,480"]
+  tab.click("Ben works on Fri 5 Mar")
+  expect tab.count(css(".block")) == 1 and tab.count(css("#build-2")) == 0
+  expect tab.texts(css(".figure-cost .amount")) == ["$1,300"]
 }

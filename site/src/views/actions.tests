@@ -9,6 +9,24 @@ pub fn open_orders(plan: Plan) -> BrowserTab {
   tab
 }
 
+// Saves a new order, which is of blocks unless it's given other sizes.
+pub fn enter_steel_order(
+  tab: BrowserTab,
+  name: Str,
+  copies: Int,
+  height: Int = 60,
+  footprint: Int = 50,
+) {
+  tab.click("New order")
+  tab.type("Part name", name)
+  tab.type("Copies ordered", "{copies}")
+  tab.type("Made of", "Steel 316L")
+  tab.type("Height (mm)", "{height}")
+  tab.type("Footprint (cm²)", "{footprint}")
+  tab.type("Metal (cm³)", "100")
+  tab.click("Save order")
+}
+
 pub fn grab(tab: BrowserTab, selector: Str) {
   tab.point_at(css(selector), 8.0, 8.0)
   tab.pointer_down()

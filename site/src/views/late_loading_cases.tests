@@ -1,7 +1,10 @@
 // Whole stories of a build that's loaded later than the calendar had it, after its printer was
 // given other settings. The page opens at 09:00 on Monday 1 March.
 import test_tabs { BrowserTab, css }
-import ./actions { come_back_after, loaded_at, loaded_on, report, set_printer, stop_at, stop_on }
+import ./actions {
+  agree_to, choose, come_back_after, loaded_at, loaded_on, open_plan, report, set_printer, stop_at,
+  stop_on,
+}
 import ./bare_shop { add_blocks, blocks_on_castor, castor }
 import ./readings { refusal, story }
 import ./small_shop { open_shop }
@@ -62,4 +65,40 @@ test "an overrun gives the next build the new rate, whenever it's entered" {
 
 test "an overrun is refused if the next build wouldn't fit the new plate, whenever it's entered" {
   expect refusal(report_overrun("area", 400, each(1h, 24h))) == too_full(2)
+}
+
+test "a build that's loaded a day late has that day's lasers, even once its report is withdrawn" {
+  monday = open_shop(blocks_on_castor(10, 0))
+  set_printer(monday, castor, "lasers", 2)
+  expect story(monday, 1).contains("It prints for 86 h 20 min")
+
+  tab = come_back_after(monday, 24h)
+  report_tuesday(tab)
+  expect story(tab, 1).ends_with("$5,300.00") and tab.is_visible("The estimate was 44 h 40 min")
+  for button in ["Report", "Withdraw report"] { tab.click(button) }
+  expect story(tab, 1)
+    == "Ana loads it Tue 2 Mar, 06:00. It prints for 44 h 40 min, to Thu 4 Mar, 03:40. Ana unloads it Thu 4 Mar, 06:00. $2,800.00"
+}
+
+test "earlier rates go with a plan's file" {
+  monday = open_shop(blocks_on_castor(10, 0))
+  set_printer(monday, castor, "rate", 100)
+  tab = come_back_after(monday, 24h)
+  set_printer(tab, castor, "rate", 120)
+  choose(tab, "Download this plan")
+  agree_to(tab, "Go back to the example")
+  open_plan(tab, tab.downloads()[0].body)
+  tab.click("Replace it")
+  report_tuesday(tab)
+  expect story(tab, 1).ends_with("$8,833.33")
+}
+
+test "a rate that's undone doesn't go on record" {
+  monday = open_shop(blocks_on_castor(10, 0))
+  set_printer(monday, castor, "rate", 100)
+  monday.click("Undo")
+  tab = come_back_after(monday, 24h)
+  set_printer(tab, castor, "rate", 120)
+  report_tuesday(tab)
+  expect story(tab, 1).ends_with("$5,300.00")
 }

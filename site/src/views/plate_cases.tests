@@ -5,7 +5,9 @@ import ../rules/changes { apply }
 import ../rules/fixtures { at, part }
 import ../rules/plan { Plan }
 import ../rules/printing { Printer }
-import ./actions { agree_to, choose, grab, open_plan, open_report, point_at_day, set_printer }
+import ./actions {
+  agree_to, choose, enter_steel_order, grab, open_plan, open_report, point_at_day, set_printer,
+}
 import ./bare_shop {
   add_blocks, add_build, add_order, bare_shop, blocks_on_castor, castor, pollux, steel_block,
 }
@@ -267,4 +269,20 @@ test "an edit is refused for fitting neither plate just if it asks for more that
   }
 
   expect badges(tab) == marked + ["Waiting", "On time"]
+}
+
+test "a part that was printed on a larger plate can have more copies, but not a new order" {
+  var plan = bare_shop()
+  ring = add_order(edit plan, "Ring", part(60, 100.0, footprint: 700), 1)
+  add_build(edit plan, pollux, -7, [ring])
+  tab = open_shop(plan)
+  set_printer(tab, pollux, "area", 600)
+  for button in ["Orders", "Edit Ring"] { tab.click(button) }
+  tab.type("Copies ordered", "2")
+  tab.click("Save order")
+  expect tab.count(css("dialog[open]")) == 0
+  expect tab.texts(css(".places > *")) == ["1 in build 1", "1 waiting", "Fits neither plate"]
+
+  enter_steel_order(tab, "Hoop", 1, footprint: 700)
+  expect refusal(tab) == ["That fits neither plate. The larger one has 600 cm²."]
 }

@@ -248,3 +248,20 @@ test "a crash can be reported on the printer that was unloaded second" {
   expect tab.texts(css(".inspector header .badge")) == ["Failed"]
   expect tab.texts(css("#tray strong")) == ["B × 6"]
 }
+
+test "an unloading goes ahead of the other printer's loading, if a report needs that" {
+  var plan = blocks_on_castor(8, -3)
+  add_blocks(edit plan, "B", 2, pollux, 0)
+  add_blocks(edit plan, "C", 3, castor, 0)
+  tab = open_shop(plan)
+  expect story(tab, 1).contains("to Mon 1 Mar, 04:40. Ana unloads it Mon 1 Mar, 07:00.")
+  expect story(tab, 2).starts_with("Ana loads it Mon 1 Mar, 06:00.")
+  expect story(tab, 3).starts_with("Ana loads it Mon 1 Mar, 08:00.")
+
+  report(tab, 3, [loaded_at("07:00"), stop_on("2027-03-02"), stop_at("12:00")])
+  expect asks_about(tab, "builds 1 and 2")
+  tab.click("Change it")
+  expect story(tab, 1).contains("Ana unloads it Mon 1 Mar, 06:00.")
+  expect story(tab, 2).starts_with("Ana loads it Mon 1 Mar, 08:00.")
+  expect story(tab, 2).contains("Ana unloads it Tue 2 Mar, 06:00.")
+}

@@ -1,7 +1,11 @@
 import test_tabs { BrowserTab, css, open_tab, role }
-import ./actions { open_report }
-import ./bare_shop { add_blocks, castor, delivered_pairs, pollux, running_plan }
-import ./small_shop { open_shop }
+import ../rules/fixtures { at }
+import ./actions { open_report, report, stop_at }
+import ./bare_shop {
+  add_blocks, add_report, blocks_on_castor, castor, delivered_pairs, pollux, running_plan,
+}
+import ./readings { refusal, story }
+import ./small_shop { open_shop, today }
 
 with test_tabs
 
@@ -92,6 +96,22 @@ test "saving doesn't overwrite what another tab has reported meanwhile" {
 
   one.click("Save report")
   expect two.is_visible("It prints for 30 h") and two.is_visible("1 scrapped")
+}
+
+test "a withdrawal waits for a second press if another tab has corrected the report" {
+  var plan = blocks_on_castor(3, 0)
+  add_report(edit plan, 1, at(today + 1, 11))
+  (one, two) = (open_shop(plan), open_tab("/"))
+  open_report(one, 1)
+  report(two, 1, [stop_at("12:00")])
+  one.click("Withdraw report")
+  expect refusal(one) == ["This build was changed in another tab. Check the fields, and try again."]
+  expect one.value("Printing stops at") == "12:00"
+  expect two.texts(css(".inspector header .badge")) == ["Reported"]
+
+  one.click("Withdraw report")
+  expect story(one, 1).contains("to Tue 2 Mar, 11:00.") and story(one, 1).ends_with("$1,800.00")
+  expect one.texts(css(".inspector header .badge")) == ["Already loaded"]
 }
 
 test "a form whose build has gone says so, and keeps what was typed" {

@@ -1,7 +1,7 @@
 import test_tabs { css, open_tab, wait }
 import ../rules/fixtures { part }
 import ../rules/printing { CubicCm }
-import ./bare_shop { add_build, add_order, bare_shop, pollux }
+import ./bare_shop { add_build, add_order, bare_shop, pollux, steel_block }
 import ./readings { statuses }
 import ./small_shop { open_shop, open_small_shop, queue_of_heights }
 
@@ -157,4 +157,19 @@ test "a card doesn't give up on its waiting copies because the placed ones are l
   tab.click("Take out one Valve")
   expect tab.texts(css(".figure-late .note")) == ["Valve, Clip"] and tab.is_visible("Valve × 1")
   expect tab.texts(css("#tray .part:has(.badge) strong")) == ["Clip × 6"]
+}
+
+test "Place all makes forty placements at a press" {
+  set_time_limit(120s)
+  var plan = bare_shop()
+  for number in 1..=45 {
+    add_order(edit plan, "Part {number}", steel_block, 1, due_in: 60)
+  }
+
+  tab = open_shop(plan)
+  for notice in ["Placed 40 copies. That leaves 5 waiting.", "Placed 5 copies."] {
+    tab.click("Place all")
+    wait(1s)
+    expect tab.is_visible(notice)
+  }
 }
