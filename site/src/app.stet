@@ -114,7 +114,7 @@ view Page() {
 
 view OpenScreen() {
   fn show_build(id: Int) {
-    desk.open(id)
+    desk.show_build(id)
     @screen = :builds
   }
 

@@ -169,7 +169,7 @@ test "the question names the first three builds, and counts the other loaded one
   pins = add_order(edit plan, "Pin", part(10, 1.0), 9)
   for position in 0..=count {
     day = if position == count { 1 } else { -7 }
-    build = plan.open_build(position % 2, :steel, at(today + day, 0))
+    build = plan.add_empty_build(position % 2, :steel, at(today + day, 0))
     plan.place(pins, build, 1)
   }
 

@@ -110,13 +110,13 @@ live wanted_build = if @trial is :allowed(outcome) and outcome.build is not none
   @chosen_build
 }
 
-// Until a build is chosen, the open one is whichever most needs a look.
-pub live open_booking = @outlook.bookings.max_by(booking => {
+// Until a build is chosen, the one that's shown is whichever most needs a look.
+pub live shown_booking = @outlook.bookings.max_by(booking => {
   is_ahead = booking.run.unload.end() > @now
   (booking.id == @wanted_build, is_ahead, booking.is_late(@plan), -booking.id)
 })
 
-pub fn open(build: BuildId) {
+pub fn show_build(build: BuildId) {
   @chosen_build = build
   bring_into_view(build)
 }
@@ -124,14 +124,14 @@ pub fn open(build: BuildId) {
 // Makes a change and saves it, as one step that can be undone. `agreed` has the builds whose past
 // the person has agreed to alter.
 pub fn try_change(change: Change, agreed: [BuildId] = []) -> Outcome fails Refusal {
-  was_open = @open_booking?.id
+  was_shown = @shown_booking?.id
   time = check_time()
   (before, outcome) = @store.change(saved => {
     made = past.apply_as_agreed(saved, change, time, agreed)
     (replace(edit saved, made.plan), made)
   })
 
-  @chosen_build = if outcome.build is none { was_open } else { outcome.build }
+  @chosen_build = if outcome.build is none { was_shown } else { outcome.build }
   if outcome.plan != before { @history.record(before) }
   if outcome.build is some(build) { bring_into_view(build) }
   outcome

@@ -95,7 +95,7 @@ test "a tab that hasn't looked at the clock lately doesn't drop a loaded build's
 
 test "a save with an empty build opens, and loses that build at the next change" {
   var saved = blocks_on_castor(2, 1)
-  _ = saved.open_build(pollux, :steel, at(today + 1, 0))
+  _ = saved.add_empty_build(pollux, :steel, at(today + 1, 0))
   tab = open_shop(saved)
   expect tab.count(css(".block")) == 2 and tab.count(css(".alert, .toast")) == 0
   expect tab.texts(css(".figure-cost .amount")) == ["$1,480"]

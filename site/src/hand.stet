@@ -79,7 +79,7 @@ fn lift(thing: Held) {
 fn drop() {
   (change, unmoved) = (aim(), unmoved_build())
   let_go()
-  if unmoved is some(build) { desk.open(build) }
+  if unmoved is some(build) { desk.show_build(build) }
   desk.make(change else return)
 }
 

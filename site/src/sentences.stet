@@ -14,7 +14,7 @@ pub fn explain(refusal: Refusal) -> Text {
     :overfills(build) => "Build {build} wouldn't fit on the plate."
     :too_full_to_move(build) => "Build {build} wouldn't fit on the plate. Take copies out first."
     :already_placed(count) => "Builds already hold {words.copies(count)}. Take some out first."
-    :started(build) => "Build {build} has already been loaded."
+    :already_loaded(build) => "Build {build} has already been loaded."
     :past => "That day has passed."
     :alters_past(builds) => warn_of_altering(builds)
     :plan_changed => "The plan has changed since you were asked, so nothing was done."

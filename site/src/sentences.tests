@@ -8,7 +8,7 @@ test "an order that stops being late is good news just if none of it is left wai
   // Build 1 has six copies on their due day, which is one too many to be out before the weekend.
   var plan = empty_plan()
   order = plan.add_order(details(part(20, 12.0), due_in: 4), each(6, 7))
-  build = plan.open_build(0, :steel, at(4, 0))
+  build = plan.add_empty_build(0, :steel, at(4, 0))
   plan.place(order, build, 6)
 
   now = each(at(0, 0), at(4, 7), at(4, 15))
@@ -38,7 +38,7 @@ test "a late order that a drag gets done isn't called no longer late" {
   plan.crew[0] = weekday_worker(6, 14)
   for printer in 0..2 {
     order = plan.add_order(details(part(200, 12.0), due_in: 4), 1)
-    build = plan.open_build(printer, :steel, at(4, 0))
+    build = plan.add_empty_build(printer, :steel, at(4, 0))
     plan.place(order, build, 1)
   }
 

@@ -53,7 +53,7 @@ fn minutes_tied_up(outlook: Forecast) -> Int {
 
 fn destinations(plan: Plan, outlook: Forecast, copies: Copies, now: Minute) -> List<Destination> {
   alloy = plan.orders.get(copies.order)?.details.part.alloy else return []
-  shared = outlook.bookings.filter(it => it.build.alloy == alloy and not it.has_started(now))
+  shared = outlook.bookings.filter(it => it.build.alloy == alloy and not it.is_loaded(now))
   slots = openings(outlook, 0, now) + openings(outlook, 1, now)
   shared.map(booking => Destination.build(booking.id))
     + slots.map(slot => Destination.new_build(slot))

@@ -30,9 +30,7 @@ test "placing everything leaves the loaded builds as they were" {
   now = at(each(2, 3, 4, 7), each(6, 7, 15))
   plan = sample.example(monday)
   loaded = [plan, place_all(plan, now)].map(either => {
-    Forecast(either, now).bookings
-      .filter(it => it.has_started(now))
-      .map(it => (it.lots, it.run.load))
+    Forecast(either, now).bookings.filter(it => it.is_loaded(now)).map(it => (it.lots, it.run.load))
   })
 
   expect loaded[0] == loaded[1]

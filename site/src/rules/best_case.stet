@@ -48,7 +48,7 @@ fn first_loading(plan: Plan, bookings: [Booking], printer: PrinterId, now: Minut
       (start >= ready) == is_free_at(bookings[..at], printer, now, start)
     }
 
-    if booking.build.printer == printer and booking.has_started(now) {
+    if booking.build.printer == printer and booking.is_loaded(now) {
       ready = max(ready, booking.run.unload.end())
     }
   }

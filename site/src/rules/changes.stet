@@ -130,20 +130,20 @@ pub fn apply(before: Plan, change: Change, now: Minute) -> Outcome fails Refusal
     gives_notice(bookings_of(before), bookings_of(result.plan), now)
   }
 
-  // Waiting copies go into an open build that suits them, as many as will fit. They're refused just
-  // if, with them in it, some reported build wouldn't be loaded as its report says, or a build
+  // Waiting copies go into a coming build that suits them, as many as will fit. They're refused
+  // just if, with them in it, some reported build wouldn't be loaded as its report says, or a build
   // would be put off to a plate that it doesn't fit.
   claim if change is :move_copies(copies, :build(id)) {
-    calendar = Calendar { bookings: bookings_of(before), now }
-    every booking in calendar.bookings {
-      is_open = booking.id == id and booking.run.load.start >= now
-      if is_open and fitting(before, copies, booking.build) > 0 {
-        carry_out(before, change, calendar) returns filled
+    baseline = Baseline { bookings: bookings_of(before), now }
+    every booking in baseline.bookings {
+      is_target = booking.id == id and booking.run.load.start >= now
+      if is_target and fitting(before, copies, booking.build) > 0 {
+        carry_out(before, change, baseline) returns filled
           and filled.moved == fitting(before, copies, booking.build)
-          and worked_out(filled.plan, calendar) returns after
+          and worked_out(filled.plan, baseline) returns after
           and if not are_as_reported(after.bookings) {
             fails :upsets_report(_)
-          } else if not fit_their_new_plates(after.plan, after.bookings, calendar) {
+          } else if not fit_their_new_plates(after.plan, after.bookings, baseline) {
             fails :too_full_to_move(_)
           } else {
             succeeds and result.moved == filled.moved
@@ -158,20 +158,20 @@ pub fn apply(before: Plan, change: Change, now: Minute) -> Outcome fails Refusal
 
   claim terminates
 
-  calendar = Calendar { bookings: bookings_of(before), now }
-  prove every it in calendar.bookings { calendar.has_started(it.id) == (it.run.load.start < now) }
-  outcome = carry_out(before, change, calendar)
+  baseline = Baseline { bookings: bookings_of(before), now }
+  prove every it in baseline.bookings { baseline.is_loaded(it.id) == (it.run.load.start < now) }
+  outcome = carry_out(before, change, baseline)
   spec unsettled = outcome.plan
-  Timetable { plan, bookings } = take worked_out(outcome.plan, calendar)
+  Timetable { plan, bookings } = take worked_out(outcome.plan, baseline)
   prove every at, build in plan.builds {
     if build.loaded_with == unsettled.builds[at].loaded_with {
-      keeps_past_settings(before, calendar.bookings, change, plan, build, now)
+      keeps_past_settings(before, baseline.bookings, change, plan, build, now)
     }
   }
 
   prove every it in bookings {
     it.run.load.start >= now
-      or crosses_a_change(plan, calendar.bookings, it)
+      or crosses_a_change(plan, baseline.bookings, it)
       or any at, build in plan.builds {
         build == it.build and build.loaded_with == unsettled.builds[at].loaded_with
       }
@@ -179,40 +179,41 @@ pub fn apply(before: Plan, change: Change, now: Minute) -> Outcome fails Refusal
 
   reports.check_loadings(bookings, if change is :report(id, _) { id } else { none })
   proof if change is :report(id, account) {
-    rate_is_right(before, id, account, unsettled, plan, calendar)
+    rate_is_right(before, id, account, unsettled, plan, baseline)
   }
 
-  check_new_plates(plan, bookings, calendar)
-  if not change.is_fill() { check_plates(plan, bookings, calendar) }
+  check_new_plates(plan, bookings, baseline)
+  if not change.is_fill() { check_plates(plan, bookings, baseline) }
   Outcome { plan, build: outcome.build, moved: outcome.moved }
 }
 
 // A build that takes on other settings has to fit their plate.
-fn check_new_plates(plan: Plan, bookings: [Booking], calendar: Calendar) {
-  claim succeeds == fit_their_new_plates(plan, bookings, calendar)
+fn check_new_plates(plan: Plan, bookings: [Booking], baseline: Baseline) {
+  claim succeeds == fit_their_new_plates(plan, bookings, baseline)
   claim if fails { fails :too_full_to_move(_) }
 
   for booking in bookings {
     (id, start) = (booking.build.printer, booking.run.load.start)
-    settings = if start < calendar.now { plan.settings_at(id, start) } else { plan.printers[id] }
+    settings = if start < baseline.now { plan.settings_at(id, start) } else { plan.printers[id] }
     if booking.area() > settings.usable_area
-        and calendar.needs_new_settings(plan, booking.id, start) {
+        and baseline.needs_new_settings(plan, booking.id, start) {
       fail Refusal.too_full_to_move(booking.id)
     }
   }
 }
 
 // A change can reopen a build that was loaded on a larger plate, and then it has to fit the present
-// one. A build that the clock has reopened may not fit already, and that holds up no other change.
-fn check_plates(plan: Plan, bookings: [Booking], calendar: Calendar) {
-  proved require calendar.bookings.all_distinct(it => it.id)
+// one. A build that the clock has reopened may not fit already. This check lets that one be, so
+// long as it gets no fuller, but `check_new_plates` can still refuse to put it off.
+fn check_plates(plan: Plan, bookings: [Booking], baseline: Baseline) {
+  proved require baseline.bookings.all_distinct(it => it.id)
   claim succeeds == every booking in bookings {
-    respects_the_plate(plan, booking, calendar.bookings, calendar.now)
+    respects_the_plate(plan, booking, baseline.bookings, baseline.now)
   }
 
   for booking in bookings {
-    if not booking.is_too_full(plan, calendar.now) { continue }
-    was = calendar.bookings.first_where(it => it.id == booking.id and it.is_coming(calendar.now))
+    if not booking.is_too_full(plan, baseline.now) { continue }
+    was = baseline.bookings.first_where(it => it.id == booking.id and it.is_coming(baseline.now))
       else fail Refusal.too_full_to_move(booking.id)
     if booking.area() > was.area() { fail Refusal.overfills(booking.id) }
   }
@@ -265,11 +266,11 @@ pub proof fn a_new_area_applies_from_now_on(
     }
   }
 
-  calendar = Calendar { bookings: bookings_of(before), now }
-  in_the_way(before, id, Printer { ..before.printers[id], usable_area }, calendar)
-  if carry_out(before, change, calendar) returns made {
+  baseline = Baseline { bookings: bookings_of(before), now }
+  in_the_way(before, id, Printer { ..before.printers[id], usable_area }, baseline)
+  if carry_out(before, change, baseline) returns made {
     if bookings_of(made.plan) returns _ {
-      refitting_alters_nothing(before, made.plan, id, usable_area, calendar)
+      refitting_alters_nothing(before, made.plan, id, usable_area, baseline)
     }
   }
 }
@@ -290,38 +291,38 @@ pub fn drop_stale_settings(edit plan: Plan, now: Minute) {
   claim every booking in bookings_of(plan) {
     booking.run.load.start < now
       or has_present_settings(plan, booking)
-      or would_upset_a_report(plan, [booking.id], Calendar { bookings: bookings_of(plan), now })
+      or would_upset_a_report(plan, [booking.id], Baseline { bookings: bookings_of(plan), now })
   }
 
   // A build that gets shorter may make room for one that was passed over, hence the loop.
-  var calendar = Calendar { bookings: bookings_of(plan), now }
+  var baseline = Baseline { bookings: bookings_of(plan), now }
   loop {
-    invariant calendar.now == now and calendar.shows(plan) and is_tidied(old plan, plan, now)
+    invariant baseline.now == now and baseline.shows(plan) and is_tidied(old plan, plan, now)
 
-    stale = stale_builds(plan, calendar.bookings, now)
-    prove every booking in calendar.bookings {
+    stale = stale_builds(plan, baseline.bookings, now)
+    prove every booking in baseline.bookings {
       booking.run.load.start < now or has_present_settings(plan, booking) or stale.has(booking.id)
     }
 
     if stale.is_empty() { return }
-    if try_refresh(edit plan, stale, edit calendar) { continue }
+    if try_refresh(edit plan, stale, edit baseline) { continue }
 
-    spec (was, earlier) = (plan, calendar)
+    spec (was, earlier) = (plan, baseline)
     var is_stuck = true
     for at, id in stale {
-      invariant calendar.now == now and calendar.shows(plan) and is_tidied(old plan, plan, now)
+      invariant baseline.now == now and baseline.shows(plan) and is_tidied(old plan, plan, now)
       invariant if is_stuck {
         identical(plan, was)
-          and calendar == earlier
+          and baseline == earlier
           and every tried in stale[..at] { would_upset_a_report(was, [tried], earlier) }
       }
 
-      if try_refresh(edit plan, [id], edit calendar) { is_stuck = false }
+      if try_refresh(edit plan, [id], edit baseline) { is_stuck = false }
     }
 
     prove if is_stuck {
       every id in stale {
-        would_upset_a_report(plan, [id], Calendar { bookings: bookings_of(plan), now })
+        would_upset_a_report(plan, [id], Baseline { bookings: bookings_of(plan), now })
       }
     }
 
@@ -334,79 +335,79 @@ spec fn is_tidied(before: Plan, after: Plan, now: Minute) -> Bool {
     and (identical(after, before) or are_as_reported(bookings_of(after)))
 }
 
-spec fn would_upset_a_report(plan: Plan, ids: [BuildId], calendar: Calendar) -> Bool {
-  refreshed(plan, ids, calendar) returns fresh and not are_as_reported(fresh.bookings)
+spec fn would_upset_a_report(plan: Plan, ids: [BuildId], baseline: Baseline) -> Bool {
+  refreshed(plan, ids, baseline) returns fresh and not are_as_reported(fresh.bookings)
 }
 
 // Returns false, and changes nothing, if that would upset a reported loading.
-fn try_refresh(edit plan: Plan, ids: [BuildId], edit calendar: Calendar) -> Bool {
-  proved require calendar.shows(plan)
-  claim succeeds and calendar.now == old calendar.now and calendar.shows(plan)
+fn try_refresh(edit plan: Plan, ids: [BuildId], edit baseline: Baseline) -> Bool {
+  proved require baseline.shows(plan)
+  claim succeeds and baseline.now == old baseline.now and baseline.shows(plan)
   claim succeeds
     and if result {
       every first: Plan {
-        if is_tidied(first, old plan, calendar.now) { is_tidied(first, plan, calendar.now) }
+        if is_tidied(first, old plan, baseline.now) { is_tidied(first, plan, baseline.now) }
       }
     } else {
       identical(plan, old plan)
-        and calendar == old calendar
-        and would_upset_a_report(plan, ids, calendar)
+        and baseline == old baseline
+        and would_upset_a_report(plan, ids, baseline)
     }
 
-  fresh = refreshed(plan, ids, calendar)
+  fresh = refreshed(plan, ids, baseline)
   if fresh.bookings.any(reports.is_upset) { return false }
   prove every first: Plan {
-    if is_tidied(first, plan, calendar.now) { only_settles(first, fresh.plan, calendar.now) }
+    if is_tidied(first, plan, baseline.now) { only_settles(first, fresh.plan, baseline.now) }
   } by {
-    settles_in_steps(first, plan, fresh, calendar)
+    settles_in_steps(first, plan, fresh, baseline)
   }
 
   plan = fresh.plan
-  calendar.bookings = fresh.bookings
+  baseline.bookings = fresh.bookings
   true
 }
 
-fn carry_out(before: Plan, change: Change, calendar: Calendar) -> Outcome {
+fn carry_out(before: Plan, change: Change, baseline: Baseline) -> Outcome {
   claim if succeeds { changes_orders_as_asked(before, change, result) }
   claim if succeeds {
-    changes_workshop_as_asked(before, change, result.plan, calendar.now)
+    changes_workshop_as_asked(before, change, result.plan, baseline.now)
   }
 
   claim if succeeds {
     every build in before.builds {
-      not calendar.has_started(build.id) or gains_nothing(before, result.plan, build.id)
+      not baseline.is_loaded(build.id) or gains_nothing(before, result.plan, build.id)
     }
   }
 
   claim if succeeds {
-    changes_builds_as_asked(before, change, result, calendar.now)
+    changes_builds_as_asked(before, change, result, baseline.now)
   }
 
   claim if succeeds { spares_reported_builds(before, change) }
   claim if succeeds { fits_what_it_adds(change, result) }
 
   claim if succeeds and change is :report(id, account) {
-    is_new = calendar.needs_new_settings(before, id, account.load.start)
+    is_new = baseline.needs_new_settings(before, id, account.load.start)
     is_priced(before, result.plan, id, is_new)
   }
 
   claim if change is :set_printer(id, printer) {
     succeeds == every build in before.builds {
-      not before.is_in_the_way(build, id, printer, calendar.loaded())
+      not before.is_in_the_way(build, id, printer, baseline.loaded_or_reported())
     }
   }
 
   claim if succeeds and change is :set_printer(id, printer) and has_no_empty_build(before) {
-    before.is_refitted(result.plan, id, printer, calendar.loaded())
+    before.is_refitted(result.plan, id, printer, baseline.loaded_or_reported())
   }
 
   claim if succeeds {
     every build in result.plan.builds {
-      keeps_past_settings(before, calendar.bookings, change, result.plan, build, calendar.now)
+      keeps_past_settings(before, baseline.bookings, change, result.plan, build, baseline.now)
     }
   }
 
-  claim if change is :move_copies(copies, :build(id)) and not calendar.has_started(id) {
+  claim if change is :move_copies(copies, :build(id)) and not baseline.is_loaded(id) {
     every build in before.builds {
       if build.id == id and fitting(before, copies, build) > 0 {
         succeeds and result.moved == fitting(before, copies, build)
@@ -416,9 +417,9 @@ fn carry_out(before: Plan, change: Change, calendar: Calendar) -> Outcome {
 
   var outcome = Outcome { plan: copy before }
   match change {
-    :move_copies(copies, to) => outcome = move_copies(outcome.plan, calendar, copies, to)
+    :move_copies(copies, to) => outcome = move_copies(outcome.plan, baseline, copies, to)
     :move_build(id, slot) => {
-      put_in_slot(edit outcome.plan, calendar, id, slot)
+      put_in_slot(edit outcome.plan, baseline, id, slot)
       outcome.build = id
     }
     :remove_build(id) => outcome.plan.remove_build(id)
@@ -427,14 +428,14 @@ fn carry_out(before: Plan, change: Change, calendar: Calendar) -> Outcome {
     :remove_order(id) => outcome.plan.remove_order(id)
     :toggle_day(person, day) => outcome.plan.crew[person].toggle(day)
     :set_person(id, name, shift, week) => {
-      outcome.plan.crew[id].set_hours(UsualHours { shift, week }, calendar.now)
+      outcome.plan.crew[id].set_hours(UsualHours { shift, week }, baseline.now)
       outcome.plan.crew[id].name = name
     }
     :set_printer(id, printer) =>
-      outcome.plan.set_printer(id, printer, calendar.loaded(), calendar.now)
+      outcome.plan.set_printer(id, printer, baseline.loaded_or_reported(), baseline.now)
     :report(id, account) => {
-      has_new_rate = calendar.needs_new_settings(before, id, account.load.start)
-      report = reports.report_of(before, id, account, has_new_rate, calendar.now)
+      has_new_rate = baseline.needs_new_settings(before, id, account.load.start)
+      report = reports.report_of(before, id, account, has_new_rate, baseline.now)
       outcome.plan.set_report(id, report, account.scrap)
       outcome.build = id
     }
@@ -445,15 +446,15 @@ fn carry_out(before: Plan, change: Change, calendar: Calendar) -> Outcome {
   }
 
   prove changes_orders_as_asked(before, change, outcome)
-  prove changes_builds_as_asked(before, change, outcome, calendar.now)
+  prove changes_builds_as_asked(before, change, outcome, baseline.now)
   spec made = outcome.plan
   prove every build in made.builds {
-    keeps_past_settings(before, calendar.bookings, change, made, build, calendar.now)
+    keeps_past_settings(before, baseline.bookings, change, made, build, baseline.now)
   }
 
   outcome.plan.drop_empty_builds()
   prove every build in outcome.plan.builds {
-    keeps_past_settings(before, calendar.bookings, change, made, build, calendar.now)
+    keeps_past_settings(before, baseline.bookings, change, made, build, baseline.now)
   }
 
   prove outcome.plan.printers == made.printers
@@ -461,35 +462,35 @@ fn carry_out(before: Plan, change: Change, calendar: Calendar) -> Outcome {
 }
 
 // The calendar as the person saw it before their change.
-type Calendar { bookings: List<Booking>, now: Minute }
+type Baseline { bookings: List<Booking>, now: Minute }
 
-spec fn Calendar.shows(self, plan: Plan) -> Bool {
+spec fn Baseline.shows(self, plan: Plan) -> Bool {
   bookings_of(plan) returns _ and bookings_of(plan) == @bookings
 }
 
-fn Calendar.has_started(self, id: BuildId) -> Bool {
-  @bookings.any(booking => booking.id == id and booking.has_started(@now))
+fn Baseline.is_loaded(self, id: BuildId) -> Bool {
+  @bookings.any(booking => booking.id == id and booking.is_loaded(@now))
 }
 
-fn Calendar.loaded(self) -> List<BuildId> {
+fn Baseline.loaded_or_reported(self) -> List<BuildId> {
   @bookings.filter(booking => not booking.is_coming(@now)).map(booking => booking.id)
 }
 
 // Whether a build has to take on other settings, if its loading is moved to `start`.
-fn Calendar.needs_new_settings(self, plan: Plan, id: BuildId, start: Minute) -> Bool {
+fn Baseline.needs_new_settings(self, plan: Plan, id: BuildId, start: Minute) -> Bool {
   claim result == any was in @bookings { was.id == id and would_cross(plan, was, start) }
 
   @bookings.any(was => was.id == id and was.needs_new_settings(plan, start))
 }
 
 // Moves as many of the copies as will fit, and leaves the rest where they were.
-fn move_copies(take plan: Plan, calendar: Calendar, copies: Copies, to: Destination) -> Outcome {
+fn move_copies(take plan: Plan, baseline: Baseline, copies: Copies, to: Destination) -> Outcome {
   claim if succeeds {
     changes_orders_as_asked(plan, :move_copies(copies, to), result)
   }
 
   claim if succeeds { has_same_workshop(plan, result.plan) }
-  claim if to is :build(id) and calendar.has_started(id) { fails }
+  claim if to is :build(id) and baseline.is_loaded(id) { fails }
   claim if succeeds { spares_reported_builds(plan, :move_copies(copies, to)) }
   claim if succeeds { fits_what_it_adds(:move_copies(copies, to), result) }
   claim if succeeds {
@@ -499,10 +500,10 @@ fn move_copies(take plan: Plan, calendar: Calendar, copies: Copies, to: Destinat
   }
 
   claim if succeeds {
-    changes_builds_as_asked(plan, :move_copies(copies, to), result, calendar.now)
+    changes_builds_as_asked(plan, :move_copies(copies, to), result, baseline.now)
   }
 
-  claim if to is :build(id) and not calendar.has_started(id) {
+  claim if to is :build(id) and not baseline.is_loaded(id) {
     every target in plan.builds {
       if target.id == id and fitting(plan, copies, target) > 0 {
         succeeds and result.moved == fitting(plan, copies, target)
@@ -513,11 +514,11 @@ fn move_copies(take plan: Plan, calendar: Calendar, copies: Copies, to: Destinat
   part = copy plan.order(copies.order).details.part
   build: BuildId? = match to {
     :waiting => none
-    :build(id) if calendar.has_started(id) => fail Refusal.started(id)
+    :build(id) if baseline.is_loaded(id) => fail Refusal.already_loaded(id)
     :build(id) => id
     :new_build(slot) => {
-      id = plan.open_build(slot.printer, part.alloy, slot.at)
-      put_in_slot(edit plan, calendar, id, slot)
+      id = plan.add_empty_build(slot.printer, part.alloy, slot.at)
+      put_in_slot(edit plan, baseline, id, slot)
       id
     }
   }
@@ -538,32 +539,32 @@ fn room_for(plan: Plan, part: printing.Part, id: BuildId) -> Int {
   free / part.footprint
 }
 
-// The build goes ahead of those whose middles are later than the slot, unless they've started, and
+// The build goes ahead of those whose middles are later than the slot, unless they're loaded, and
 // is loaded as early as it can be from the slot's day on.
-fn put_in_slot(edit plan: Plan, calendar: Calendar, id: BuildId, slot: Slot) {
+fn put_in_slot(edit plan: Plan, baseline: Baseline, id: BuildId, slot: Slot) {
   claim identical(plan.orders, old plan.orders) and has_same_workshop(old plan, plan)
   claim if (old plan).is_reported(id) { fails }
   claim every was in old plan.builds { was.id == id or plan.builds.has(was) }
   claim if succeeds {
     every build in plan.builds {
       if build.id == id {
-        is_in_slot(build, slot, calendar.now)
+        is_in_slot(build, slot, baseline.now)
       } else {
         (old plan.builds).has(build)
       }
     }
   }
 
-  if day_of(slot.at) < day_of(calendar.now) { fail Refusal.past }
-  next: read Booking? = calendar.bookings.first_where(other => {
+  if day_of(slot.at) < day_of(baseline.now) { fail Refusal.past }
+  next: read Booking? = baseline.bookings.first_where(other => {
     other.id != id
       and other.build.printer == slot.printer
-      and not other.has_started(calendar.now)
+      and not other.is_loaded(baseline.now)
       and (other.run.load.start + other.run.unload.end()) / 2 > slot.at
   })
 
   plan.move_build(id, slot.printer, next?.id)
-  plan.hold_until(id, max(start_of(day_of(slot.at)), soonest_load(calendar.now)))
+  plan.hold_until(id, max(start_of(day_of(slot.at)), soonest_load(baseline.now)))
 }
 
 // A plan, and the bookings that come of it.
@@ -572,19 +573,19 @@ type Timetable { plan: Plan, bookings: List<Booking> }
 // Settles a plan, and gives each loaded build that has moved the settings of its new time. That can
 // change its length, and so the times of those after it. Each round therefore starts afresh, and
 // gets at least one more build right.
-fn worked_out(plan: Plan, calendar: Calendar) -> Timetable {
-  proved require gives_new_builds_notice(plan, calendar)
+fn worked_out(plan: Plan, baseline: Baseline) -> Timetable {
+  proved require gives_new_builds_notice(plan, baseline)
   claim succeeds
     and bookings_of(result.plan) returns _
     and bookings_of(result.plan) == result.bookings
-  claim succeeds and only_retimes(plan, result.plan, calendar.now)
-  claim succeeds and gives_notice(calendar.bookings, result.bookings, calendar.now)
-  claim succeeds and goes_by_present_settings(result.plan, calendar.now)
-  claim succeeds and have_right_settings(plan, result, calendar)
+  claim succeeds and only_retimes(plan, result.plan, baseline.now)
+  claim succeeds and gives_notice(baseline.bookings, result.bookings, baseline.now)
+  claim succeeds and goes_by_present_settings(result.plan, baseline.now)
+  claim succeeds and have_right_settings(plan, result, baseline)
   claim succeeds and bookings_of(plan) returns _
-  claim if succeeds and moves_none(calendar.bookings, bookings_of(plan)) {
+  claim if succeeds and moves_none(baseline.bookings, bookings_of(plan)) {
     identical(result.plan, plan)
-      or any it in bookings_of(plan) { it.has_stale_settings(plan, calendar.now) }
+      or any it in bookings_of(plan) { it.has_stale_settings(plan, baseline.now) }
   }
 
   var given = Map<BuildId, Printer>()
@@ -593,17 +594,17 @@ fn worked_out(plan: Plan, calendar: Calendar) -> Timetable {
       given.is_empty()
     } else {
       bookings_of(plan) returns _
-        and (not moves_none(calendar.bookings, bookings_of(plan))
-          or any it in bookings_of(plan) { it.has_stale_settings(plan, calendar.now) })
+        and (not moves_none(baseline.bookings, bookings_of(plan))
+          or any it in bookings_of(plan) { it.has_stale_settings(plan, baseline.now) })
     }
 
     var tried = plan
     tried.give_settings(given)
     spec unsettled = tried
-    timetable = settled(tried, calendar)
-    called_for = settings_called_for(timetable, calendar)
+    timetable = settled(tried, baseline)
+    called_for = settings_called_for(timetable, baseline)
     if called_for == given {
-      proof settings_are_right(plan, given, unsettled, timetable, calendar)
+      proof settings_are_right(plan, given, unsettled, timetable, baseline)
       return timetable
     }
 
@@ -613,15 +614,15 @@ fn worked_out(plan: Plan, calendar: Calendar) -> Timetable {
   panic("a build's length decided when it was loaded")
 }
 
-fn settings_called_for(timetable: Timetable, calendar: Calendar) -> Map<BuildId, Printer> {
+fn settings_called_for(timetable: Timetable, baseline: Baseline) -> Map<BuildId, Printer> {
   proved require timetable.bookings.all_distinct(it => it.id)
-  claim are_called_for(result, timetable, calendar)
-  claim result.is_empty() or not moves_none(calendar.bookings, timetable.bookings)
+  claim are_called_for(result, timetable, baseline)
+  claim result.is_empty() or not moves_none(baseline.bookings, timetable.bookings)
 
   var called_for = Map<BuildId, Printer>()
   for booking in timetable.bookings {
     start = booking.run.load.start
-    if start < calendar.now and calendar.needs_new_settings(timetable.plan, booking.id, start) {
+    if start < baseline.now and baseline.needs_new_settings(timetable.plan, booking.id, start) {
       called_for[booking.id] = timetable.plan.settings_at(booking.build.printer, start)
     }
   }
@@ -632,11 +633,11 @@ fn settings_called_for(timetable: Timetable, calendar: Calendar) -> Map<BuildId,
 spec fn are_called_for(
   given: Map<BuildId, Printer>,
   timetable: Timetable,
-  calendar: Calendar,
+  baseline: Baseline,
 ) -> Bool {
   every it in timetable.bookings {
     start = it.run.load.start
-    if start < calendar.now and crosses_a_change(timetable.plan, calendar.bookings, it) {
+    if start < baseline.now and crosses_a_change(timetable.plan, baseline.bookings, it) {
       given.get(it.id) == timetable.plan.settings_at(it.build.printer, start)
     } else {
       not given.has(it.id)
@@ -645,15 +646,15 @@ spec fn are_called_for(
 }
 
 // A build that can't be loaded yet gets no settings of its own.
-spec fn have_right_settings(before: Plan, after: Timetable, calendar: Calendar) -> Bool {
+spec fn have_right_settings(before: Plan, after: Timetable, baseline: Baseline) -> Bool {
   are_loaded_right = every it in after.bookings {
-    it.run.load.start >= calendar.now or has_settings_called_for(before, after.plan, it, calendar)
+    it.run.load.start >= baseline.now or has_settings_called_for(before, after.plan, it, baseline)
   }
 
   are_loaded_right
     and after.plan.builds.size == before.builds.size
     and every at, was in before.builds {
-      was.not_before < calendar.now
+      was.not_before < baseline.now
         or was.loaded_with is not none
         or after.plan.builds[at].loaded_with is none
     }
@@ -665,9 +666,9 @@ spec fn has_settings_called_for(
   before: Plan,
   after: Plan,
   booking: Booking,
-  calendar: Calendar,
+  baseline: Baseline,
 ) -> Bool {
-  if crosses_a_change(after, calendar.bookings, booking) {
+  if crosses_a_change(after, baseline.bookings, booking) {
     settings = after.settings_at(booking.build.printer, booking.run.load.start)
     covered(booking) > settings.usable_area or booking.build.loaded_with == settings
   } else {
@@ -686,25 +687,25 @@ spec fn only_retimes(before: Plan, after: Plan, now: Minute) -> Bool {
 }
 
 // Gives every build its notice, and then gives those that aren't loaded the present settings.
-fn settled(take plan: Plan, calendar: Calendar) -> Timetable {
-  proved require gives_new_builds_notice(plan, calendar)
-  claim succeeds and is_settled(plan, result, calendar)
-  claim succeeds and goes_by_present_settings(result.plan, calendar.now)
+fn settled(take plan: Plan, baseline: Baseline) -> Timetable {
+  proved require gives_new_builds_notice(plan, baseline)
+  claim succeeds and is_settled(plan, result, baseline)
+  claim succeeds and goes_by_present_settings(result.plan, baseline.now)
   claim succeeds and bookings_of(plan) returns _
-  claim if succeeds and moves_none_up(calendar.bookings, bookings_of(plan)) {
+  claim if succeeds and moves_none_up(baseline.bookings, bookings_of(plan)) {
     identical(result.plan, plan)
-      or any it in bookings_of(plan) { it.has_stale_settings(plan, calendar.now) }
+      or any it in bookings_of(plan) { it.has_stale_settings(plan, baseline.now) }
   }
 
-  bookings = keep_out_of_the_past(edit plan, calendar)
-  prove only_settles(old plan, plan, calendar.now)
-  reopened = stale_builds(plan, bookings, calendar.now)
+  bookings = keep_out_of_the_past(edit plan, baseline)
+  prove only_settles(old plan, plan, baseline.now)
+  reopened = stale_builds(plan, bookings, baseline.now)
   prove reopened.is_empty()
-    == every it in bookings { not it.has_stale_settings(plan, calendar.now) }
+    == every it in bookings { not it.has_stale_settings(plan, baseline.now) }
   if reopened.is_empty() { return Timetable { plan, bookings } }
 
-  fresh = refreshed(plan, reopened, calendar)
-  if fresh.bookings.any(it => it.has_stale_settings(fresh.plan, calendar.now)) {
+  fresh = refreshed(plan, reopened, baseline)
+  if fresh.bookings.any(it => it.has_stale_settings(fresh.plan, baseline.now)) {
     panic("the length of a coming build reopened another")
   }
 
@@ -717,35 +718,35 @@ pub fn stale_builds(plan: Plan, bookings: [Booking], now: Minute) -> List<BuildI
 
 // Gives some builds that aren't loaded the present settings. That can shorten them, so the builds
 // behind them need their notice again.
-fn refreshed(take plan: Plan, ids: [BuildId], calendar: Calendar) -> Timetable {
-  proved require gives_new_builds_notice(plan, calendar)
-  claim succeeds and is_settled(plan, result, calendar)
+fn refreshed(take plan: Plan, ids: [BuildId], baseline: Baseline) -> Timetable {
+  proved require gives_new_builds_notice(plan, baseline)
+  claim succeeds and is_settled(plan, result, baseline)
   claim succeeds and every at, build in result.plan.builds {
     ids.has(build.id) or build.loaded_with == plan.builds[at].loaded_with
   }
 
   plan.forget_settings(ids)
-  bookings = keep_out_of_the_past(edit plan, calendar)
-  if bookings.any(it => it.has_started(calendar.now) and ids.has(it.id)) {
+  bookings = keep_out_of_the_past(edit plan, baseline)
+  if bookings.any(it => it.is_loaded(baseline.now) and ids.has(it.id)) {
     panic("the length of a coming build had it loaded already")
   }
 
   Timetable { plan, bookings }
 }
 
-spec fn is_settled(before: Plan, after: Timetable, calendar: Calendar) -> Bool {
+spec fn is_settled(before: Plan, after: Timetable, baseline: Baseline) -> Bool {
   bookings_of(after.plan) returns _
     and bookings_of(after.plan) == after.bookings
-    and only_settles(before, after.plan, calendar.now)
-    and gives_notice(calendar.bookings, after.bookings, calendar.now)
-    and delays_none(before, after.plan, calendar)
+    and only_settles(before, after.plan, baseline.now)
+    and gives_notice(baseline.bookings, after.bookings, baseline.now)
+    and delays_none(before, after.plan, baseline)
 }
 
 // A build is only held back if it's unreported, and to no later than the calendar had it already.
-spec fn delays_none(before: Plan, after: Plan, calendar: Calendar) -> Bool {
+spec fn delays_none(before: Plan, after: Plan, baseline: Baseline) -> Bool {
   after.builds.size == before.builds.size and every at, build in after.builds {
     build.not_before == before.builds[at].not_before
-      or (build.report is none and any was in calendar.bookings {
+      or (build.report is none and any was in baseline.bookings {
         was.id == build.id and build.not_before <= was.run.load.start
       })
   }
@@ -754,24 +755,24 @@ spec fn delays_none(before: Plan, after: Plan, calendar: Calendar) -> Bool {
 // When a build shrinks or goes, those behind it move up. This stops them from moving up to any
 // sooner than a new build could be loaded. Holding one back can free someone to load another
 // sooner, hence the loop. It returns the bookings that result.
-fn keep_out_of_the_past(edit plan: Plan, calendar: Calendar) -> List<Booking> {
-  proved require gives_new_builds_notice(plan, calendar)
-  claim succeeds and only_holds_back(old plan, plan, calendar.now)
-  claim gives_notice(calendar.bookings, bookings_of(plan), calendar.now)
+fn keep_out_of_the_past(edit plan: Plan, baseline: Baseline) -> List<Booking> {
+  proved require gives_new_builds_notice(plan, baseline)
+  claim succeeds and only_holds_back(old plan, plan, baseline.now)
+  claim gives_notice(baseline.bookings, bookings_of(plan), baseline.now)
   claim succeeds and bookings_of(plan) returns _ and result == bookings_of(plan)
-  claim delays_none(old plan, plan, calendar)
+  claim delays_none(old plan, plan, baseline)
   claim bookings_of(old plan) returns _
-  claim if moves_none_up(calendar.bookings, bookings_of(old plan)) { identical(plan, old plan) }
+  claim if moves_none_up(baseline.bookings, bookings_of(old plan)) { identical(plan, old plan) }
 
-  soonest = soonest_load(calendar.now)
-  limits = Map.of(calendar.bookings, it => (it.id, min(it.run.load.start, soonest)))
+  soonest = soonest_load(baseline.now)
+  limits = Map.of(baseline.bookings, it => (it.id, min(it.run.load.start, soonest)))
   loop {
     decreases plan.builds.count(build => needs_holding(build, limits))
-    invariant only_holds_back(old plan, plan, calendar.now)
-    invariant delays_none(old plan, plan, calendar)
+    invariant only_holds_back(old plan, plan, baseline.now)
+    invariant delays_none(old plan, plan, baseline)
     invariant identical(plan, old plan)
       or (bookings_of(old plan) returns _
-        and not moves_none_up(calendar.bookings, bookings_of(old plan)))
+        and not moves_none_up(baseline.bookings, bookings_of(old plan)))
 
     bookings = bookings_of(plan)
     too_early = bookings.filter(booking => {
@@ -781,7 +782,7 @@ fn keep_out_of_the_past(edit plan: Plan, calendar: Calendar) -> List<Booking> {
     })
 
     if too_early.is_empty() { return bookings }
-    prove not moves_none_up(calendar.bookings, bookings)
+    prove not moves_none_up(baseline.bookings, bookings)
     prove every build in plan.builds {
       if any it in too_early { it.id == build.id } {
         build.report is none and needs_holding(build, limits)
@@ -832,9 +833,9 @@ spec fn are_held(
     }
 }
 
-spec fn gives_new_builds_notice(plan: Plan, calendar: Calendar) -> Bool {
+spec fn gives_new_builds_notice(plan: Plan, baseline: Baseline) -> Bool {
   every build in plan.builds {
-    build.not_before >= calendar.now + 60 or any was in calendar.bookings { was.id == build.id }
+    build.not_before >= baseline.now + 60 or any was in baseline.bookings { was.id == build.id }
   }
 }
 
@@ -982,11 +983,11 @@ spec fn keeps_past_settings(
 ) -> Bool {
   is_moved = change is :move_build(id, _) and id == build.id
   is_refitted = change is :set_printer(id, _) and id == build.printer
-  is_loaded = any it in bookings {
+  is_loaded_or_reported = any it in bookings {
     it.id == build.id and (it.run.load.start < now or it.build.report is not none)
   }
 
-  if is_moved or (is_refitted and not is_loaded) {
+  if is_moved or (is_refitted and not is_loaded_or_reported) {
     after.settings_for(build) == after.printers[build.printer]
   } else {
     every was in before.builds {
@@ -1046,10 +1047,10 @@ spec fn has_its_rate(before: Plan, after: Plan, booking: Booking) -> Bool {
   }
 }
 
-spec fn fit_their_new_plates(plan: Plan, bookings: [Booking], calendar: Calendar) -> Bool {
+spec fn fit_their_new_plates(plan: Plan, bookings: [Booking], baseline: Baseline) -> Bool {
   every it in bookings {
-    not crosses_a_change(plan, calendar.bookings, it)
-      or covered(it) <= settings_of_its_time(plan, it, calendar.now).usable_area
+    not crosses_a_change(plan, baseline.bookings, it)
+      or covered(it) <= settings_of_its_time(plan, it, baseline.now).usable_area
   }
 }
 
@@ -1090,21 +1091,21 @@ spec fn respects_the_plate(plan: Plan, booking: Booking, before: [Booking], now:
 }
 
 spec fn is_worked_out(before: Plan, change: Change, now: Minute, after: Plan) -> Bool {
-  calendar = Calendar { bookings: bookings_of(before), now }
-  carry_out(before, change, calendar) returns made
-    and worked_out(made.plan, calendar) returns timetable
+  baseline = Baseline { bookings: bookings_of(before), now }
+  carry_out(before, change, baseline) returns made
+    and worked_out(made.plan, baseline) returns timetable
     and identical(after, timetable.plan)
 }
 
 spec fn has_an_obstacle(before: Plan, change: Change, now: Minute) -> Bool {
-  calendar = Calendar { bookings: bookings_of(before), now }
-  carry_out(before, change, calendar) fails _
-    or (carry_out(before, change, calendar) returns made
-      and worked_out(made.plan, calendar) returns after
+  baseline = Baseline { bookings: bookings_of(before), now }
+  carry_out(before, change, baseline) fails _
+    or (carry_out(before, change, baseline) returns made
+      and worked_out(made.plan, baseline) returns after
       and not (are_as_reported(after.bookings)
-        and fit_their_new_plates(after.plan, after.bookings, calendar)
+        and fit_their_new_plates(after.plan, after.bookings, baseline)
         and every it in after.bookings {
-          respects_the_plate(after.plan, it, calendar.bookings, now)
+          respects_the_plate(after.plan, it, baseline.bookings, now)
         }))
 }
 

@@ -13,7 +13,7 @@ fn loads(plan: Plan) -> List<(BuildId, Minute)> {
 // Build 1 is stuck in its printer over the weekend, with build 2 behind it.
 fn two_on_friday() -> Plan {
   var plan = friday_build(6)
-  build = plan.open_build(0, :steel, at(4, 0))
+  build = plan.add_empty_build(0, :steel, at(4, 0))
   plan.place(1, build, 1)
   plan
 }
@@ -41,7 +41,7 @@ test "a new build takes its turn by where it's dropped" {
   expect loads(plan) == [(3, at(2, 8)), (1, at(4, 8)), (2, at(7, 9))]
 }
 
-test "a build can jump the queue, but not past one that has started" {
+test "a build can jump the queue, but not past one that's loaded" {
   jump = Change.move_build(2, Slot { printer: 0, at: at(4, 0) })
   expect loads(apply(two_on_friday(), jump, at(0, 0)).plan) == [(2, at(4, 8)), (1, at(4, 12))]
   expect loads(apply(two_on_friday(), jump, at(4, 9)).plan) == [(1, at(4, 8)), (2, at(7, 9))]
@@ -49,7 +49,7 @@ test "a build can jump the queue, but not past one that has started" {
 
 test "nothing is added in the past" {
   now = at(4, 10, minute: 5)
-  expect apply(two_on_friday(), from_tray(1, :build(1)), now) fails :started(1)
+  expect apply(two_on_friday(), from_tray(1, :build(1)), now) fails :already_loaded(1)
   expect apply(two_on_friday(), :move_build(2, Slot { printer: 1, at: at(3, 23) }), now) fails :past
 
   today = apply(two_on_friday(), :move_build(2, Slot { printer: 1, at: at(4, 0) }), now)
@@ -93,7 +93,7 @@ test "new usual hours don't reopen a build that's printing" {
   }
 
   expect loads(plan)[0] == (1, at(0, 8))
-  expect apply(plan, from_tray(1, :build(1)), at(0, 10)) fails :started(1)
+  expect apply(plan, from_tray(1, :build(1)), at(0, 10)) fails :already_loaded(1)
 }
 
 test "taking on Saturdays doesn't unload a build that has been stuck since Friday" {
@@ -109,7 +109,7 @@ test "a slower, dearer printer doesn't reopen or reprice what it has already pri
   plan = apply(two_on_monday(), :set_printer(0, slower), at(4, 12)).plan
   expect loads(plan) == [(1, at(0, 8)), (2, at(1, 14))]
   expect bookings_of(plan).map(it => it.cost) == [1800.00, 1800.00]
-  expect apply(plan, from_tray(1, :build(2)), at(4, 12)) fails :started(2)
+  expect apply(plan, from_tray(1, :build(2)), at(4, 12)) fails :already_loaded(2)
 }
 
 test "after any changes, the calendar shows every placed copy once, on a plate that suits it" (
@@ -141,7 +141,7 @@ test "after any changes, the calendar shows every placed copy once, on a plate t
 type Settled { id: BuildId, load: Job, finish: Minute, cost: Dollars, unload: Job? }
 
 fn history(bookings: [Booking], now: Minute) -> List<Settled> {
-  bookings.filter(it => it.has_started(now)).map(it => Settled {
+  bookings.filter(it => it.is_loaded(now)).map(it => Settled {
     id: it.id,
     load: it.run.load,
     finish: it.run.finish,
@@ -166,7 +166,7 @@ test "a change leaves no build empty, the others in their turn, and the past alo
     expect after.map(it => it.id).filter(id => others.has(id)) == others
 
     // The past is only worked out again if a day that has begun or a loaded build is corrected.
-    loaded = before.filter(it => it.has_started(now))
+    loaded = before.filter(it => it.is_loaded(now))
     is_correction = (step is :toggle(_, day) and at(day, 0) < now)
       or loaded.any(it => it.id == outcome.build or it.lots != outcome.plan.lots(it.id))
     if not is_correction { expect history(after, now) == history(before, now) }
@@ -182,7 +182,7 @@ test "a build that's moved to a day goes ahead of that day's, and delays none th
   var plan = empty_plan()
   for position, height in heights {
     order = plan.add_order(details(part(1 + 3 * Int(height), 0.1)), 1)
-    build = plan.open_build(position / 3, :steel, at(0, 0))
+    build = plan.add_empty_build(position / 3, :steel, at(0, 0))
     plan.place(order, build, 1)
   }
 
@@ -201,7 +201,7 @@ test "a build that's moved to a day goes ahead of that day's, and delays none th
 test "deleting a waiting order doesn't move a cent between the parts of a delivered build" {
   var plan = empty_plan()
   for _ in 1..=4 { plan.add_order(details(part(20, 0.1)), 1) }
-  build = plan.open_build(0, :steel, at(0, 0))
+  build = plan.add_empty_build(0, :steel, at(0, 0))
   for order in 2..=4 { plan.place(order, build, 1) }
   for either in [plan, apply(plan, :remove_order(1), at(7, 0)).plan] {
     shares = forecast.Forecast(either, at(7, 0)).order_costs(either)
@@ -224,7 +224,7 @@ test "a build goes by its old settings for just as long as it stays loaded befor
 
     outcome = apply(plan, step.change(), now) catch _ { continue }
     for booking in bookings_of(outcome.plan) {
-      printers = replaced.first_where(it => booking.has_started(it.0))?.1 else outcome.plan.printers
+      printers = replaced.first_where(it => booking.is_loaded(it.0))?.1 else outcome.plan.printers
       expect outcome.plan.settings_for(booking.build) == printers[booking.build.printer]
     }
 

@@ -55,11 +55,11 @@ fn names(listed: [Order]) -> List<Text> { listed.map(order => order.details.name
 // The builds in `after` that count as loaded with copies that didn't count as loaded in them
 // before. A reported build is left out, since its report says that they were.
 pub fn backdated(before: [Booking], after: [Booking], now: Minute) -> List<BuildId> {
-  loaded = Map.of(before.filter(it => it.has_started(now)), it => (it.id, it.lots))
+  loaded = Map.of(before.filter(it => it.is_loaded(now)), it => (it.id, it.lots))
   after
     .filter(booking => booking.build.report is none)
     .filter(
-      booking => booking.has_started(now) and booking.lots.any(lot => {
+      booking => booking.is_loaded(now) and booking.lots.any(lot => {
         lot.copies
           > (loaded.get(booking.id)?.first_where(was => was.order == lot.order)?.copies else 0)
       })

@@ -52,7 +52,7 @@ pub fn details(of: Part, name: Str = "Widget", due_in: Int = 30) -> Details {
 pub fn friday_build(copies: Int) -> Plan {
   var plan = empty_plan()
   plan.add_order(details(part(20, 12.0), due_in: 4), 10)
-  build = plan.open_build(0, :steel, at(4, 0))
+  build = plan.add_empty_build(0, :steel, at(4, 0))
   plan.place(1, build, copies)
   plan
 }
@@ -62,7 +62,7 @@ pub fn two_on_monday() -> Plan {
   var plan = empty_plan()
   order = plan.add_order(details(part(20, 324.0)), 3)
   for _ in 0..2 {
-    build = plan.open_build(0, :steel, at(0, 0))
+    build = plan.add_empty_build(0, :steel, at(0, 0))
     plan.place(order, build, 1)
   }
 
@@ -77,7 +77,7 @@ pub fn short_staffed() -> Plan {
   plan.add_order(details(part(200, 60.0)), 20)
   plan.add_order(details(part(90, 30.0)), 20)
   for order in 1..=3 {
-    build = plan.open_build(order / 3, :steel, at(0, 0))
+    build = plan.add_empty_build(order / 3, :steel, at(0, 0))
     plan.place(order, build, 2)
   }
 

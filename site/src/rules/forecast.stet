@@ -22,11 +22,13 @@ pub data Booking {
 
 pub fn Booking.area(self) -> Int { @lots.sum(lot => lot.area()) }
 
-pub fn Booking.has_started(self, now: Minute) -> Bool { @run.load.start < now }
+// Its loading time on the calendar has passed. A report doesn't make it so, if the clock has been
+// put back to before that time.
+pub fn Booking.is_loaded(self, now: Minute) -> Bool { @run.load.start < now }
 
-// A report says that it was loaded, even if the clock has been put back since.
+// It's neither loaded nor reported, so it can take more parts.
 pub fn Booking.is_coming(self, now: Minute) -> Bool {
-  not @has_started(now) and @build.report is none
+  not @is_loaded(now) and @build.report is none
 }
 
 // It's still to be loaded, and doesn't fit. That can happen if the clock is put back.
@@ -54,7 +56,7 @@ pub fn Booking.shares(self, plan: Plan) -> List<Dollars> {
 
 // It isn't loaded, and yet has the settings that it was once loaded with.
 pub fn Booking.has_stale_settings(self, plan: Plan, now: Minute) -> Bool {
-  not @has_started(now) and @build.loaded_with != plan.lasting_settings(@build)
+  not @is_loaded(now) and @build.loaded_with != plan.lasting_settings(@build)
 }
 
 // Whether its printer was set anew between its loading and `start`, so that moving it there gives
@@ -418,8 +420,8 @@ pub fn Forecast.queue(self, printer: PrinterId) -> List<Booking> {
 
 // A printer's next build may have been loaded early.
 pub fn Forecast.can_report(self, booking: Booking, now: Minute) -> Bool {
-  next = @queue(booking.build.printer).first_where(it => not it.has_started(now))?.id
-  booking.has_started(now) or booking.id == next or booking.build.report is not none
+  next = @queue(booking.build.printer).first_where(it => not it.is_loaded(now))?.id
+  booking.is_loaded(now) or booking.id == next or booking.build.report is not none
 }
 
 pub fn Forecast.delivery(self, id: OrderId) -> Delivery {

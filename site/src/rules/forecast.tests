@@ -21,7 +21,7 @@ test "an order is as late as the later of its placed and its waiting copies" {
 
 test "an order that's split is ready when its last build is unloaded" {
   var plan = friday_build(5)
-  build = plan.open_build(1, :steel, at(0, 0))
+  build = plan.add_empty_build(1, :steel, at(0, 0))
   plan.place(1, build, 5)
   outlook = Forecast(plan, at(20, 0))
   expect outlook.delivery(1) == Delivery { ready: at(4, 16), best_case: none, days_late: 0 }

@@ -70,10 +70,10 @@ fn altered_builds(before: [Booking], after: [Booking], now: Minute) -> List<Buil
 fn is_altered(was: Booking, after: [Booking], now: Minute) -> Bool {
   claim if after.all_distinct(it => it.id) { result == not keeps_its_past(was, after, now) }
 
-  booking = after.first_where(it => it.id == was.id) else return was.has_started(now)
+  booking = after.first_where(it => it.id == was.id) else return was.is_loaded(now)
   is_loaded_otherwise = booking.lots != was.lots or booking.run.load != was.run.load
   is_unloading_past = min(was.run.unload.start, booking.run.unload.start) < now
-  (was.has_started(now) and is_loaded_otherwise)
+  (was.is_loaded(now) and is_loaded_otherwise)
     or (is_unloading_past and booking.run.unload != was.run.unload)
 }
 

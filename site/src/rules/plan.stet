@@ -49,7 +49,7 @@ pub type Refusal =
   | overfills(BuildId)
   | too_full_to_move(BuildId)
   | already_placed(copies: Int)
-  | started(BuildId)
+  | already_loaded(BuildId)
   | past
   | alters_past(List<BuildId>)
   | plan_changed
@@ -88,7 +88,8 @@ pub type Plan {
       any build in @builds { build.id == id and build.report is not none }
     }
   }
-  // No build exceeds its plate's usable area. Only one that has been loaded has a plate of its own.
+  // No build exceeds its plate's usable area. That's its printer's plate, or the one that it was
+  // loaded on, which it may still have after the clock is put back and it stops counting as loaded.
   // allow(slow-guard): A plan has a few hundred builds at most.
   claim every build in @builds {
     area_of(@orders, build.id) <= @printers[build.printer].usable_area
@@ -354,7 +355,7 @@ pub fn Plan.add_order(edit self, details: Details, quantity: Quantity) -> ignora
 }
 
 // Adds an empty build to the end of a printer's queue.
-pub fn Plan.open_build(
+pub fn Plan.add_empty_build(
   edit self,
   printer: PrinterId,
   alloy: Alloy,
@@ -587,34 +588,34 @@ pub fn Plan.edit_order(edit self, id: OrderId, details: Details, quantity: Quant
   @orders = edited
 }
 
-// The builds that have been `loaded` keep the settings that they ran with, and their plates.
+// The builds in `keeping`, which are those that are loaded or reported, keep their settings.
 pub fn Plan.set_printer(
   edit self,
   id: PrinterId,
   printer: Printer,
-  loaded: [BuildId],
+  keeping: [BuildId],
   now: Minute,
 ) {
   claim if fails { identical(self, old self) }
 
   claim if succeeds { (old self).is_set_from(self, id, printer, now) }
-  claim if succeeds { (old self).is_refitted(self, id, printer, loaded) }
+  claim if succeeds { (old self).is_refitted(self, id, printer, keeping) }
 
   // Only this printer's other builds have to fit, and the first in its queue that doesn't is named.
   claim succeeds
-    == every build in old @builds { not (old self).is_in_the_way(build, id, printer, loaded) }
+    == every build in old @builds { not (old self).is_in_the_way(build, id, printer, keeping) }
 
   claim if fails {
     any at, build in @builds {
       fails :overfills(named)
         and named == build.id
-        and @is_in_the_way(build, id, printer, loaded)
-        and every ahead in @builds[..at] { not @is_in_the_way(ahead, id, printer, loaded) }
+        and @is_in_the_way(build, id, printer, keeping)
+        and every ahead in @builds[..at] { not @is_in_the_way(ahead, id, printer, keeping) }
     }
   }
 
   too_full = @builds.first_where(build => {
-    build.printer == id and not loaded.has(build.id) and not @fits_on(build, printer)
+    build.printer == id and not keeping.has(build.id) and not @fits_on(build, printer)
   })
 
   if too_full is some(build) { fail Refusal.overfills(build.id) }
@@ -623,7 +624,7 @@ pub fn Plan.set_printer(
     kept = Printer { ..@settings_for(build), usable_area: @plate_of(build) }
     Build {
       ..build,
-      loaded_with: if loaded.has(build.id) and kept != printer { kept } else { none },
+      loaded_with: if keeping.has(build.id) and kept != printer { kept } else { none },
     }
   })
 
@@ -672,28 +673,28 @@ pub spec fn Plan.is_in_the_way(
   build: Build,
   id: PrinterId,
   printer: Printer,
-  loaded: [BuildId],
+  keeping: [BuildId],
 ) -> Bool {
   build.printer == id
-    and not loaded.has(build.id)
+    and not keeping.has(build.id)
     and area_of(@orders, build.id) > printer.usable_area
 }
 
-// Of this printer's builds, those that are `loaded` keep their settings and their plates, and the
+// Of this printer's builds, those in `keeping` keep their settings and their plates, and the
 // others have none of their own. No build changes in any other way.
 pub spec fn Plan.is_refitted(
   self,
   after: Plan,
   id: PrinterId,
   printer: Printer,
-  loaded: [BuildId],
+  keeping: [BuildId],
 ) -> Bool {
   after.builds.size == @builds.size and every at, was in @builds {
     build = after.builds[at]
     kept = Printer { ..@settings_for(was), usable_area: @plate_of(was) }
     if was.printer != id {
       build == was
-    } else if loaded.has(was.id) and kept != printer {
+    } else if keeping.has(was.id) and kept != printer {
       build == Build { ..was, loaded_with: kept }
     } else {
       build == Build { ..was, loaded_with: none }

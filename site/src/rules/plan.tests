@@ -4,7 +4,7 @@ import ./fixtures { at, details, empty_plan, part }
 fn half_placed() -> Plan {
   var plan = empty_plan()
   plan.add_order(details(part(20, 12.0)), 12)
-  build = plan.open_build(0, :steel, at(0, 0))
+  build = plan.add_empty_build(0, :steel, at(0, 0))
   plan.place(1, build, 6)
   plan
 }
@@ -49,7 +49,7 @@ test "a saved plan that breaks a rule isn't read" {
 
 test "a build moves to the other printer only if it fits that plate" {
   var plan = half_placed()
-  second = plan.open_build(1, :steel, at(0, 0))
+  second = plan.add_empty_build(1, :steel, at(0, 0))
   plan.move_build(1, 1, none)
   expect plan.builds.map(build => (build.id, build.printer)) == [(2, 1), (1, 1)]
   plan.move_build(1, 1, second)

@@ -52,7 +52,7 @@ test "only a build that isn't loaded has to fit a smaller plate" {
 
 test "a refusal names the first in the queue, which needn't be the oldest or the fullest" {
   var plan = friday_build(6)
-  build = plan.open_build(0, :steel, at(1, 0))
+  build = plan.add_empty_build(0, :steel, at(1, 0))
   plan.place(1, build, 3)
   plan.move_build(build, 0, 1)
   expect apply(plan, area(29), at(0, 0)) fails :overfills(2)
@@ -130,7 +130,7 @@ test "whatever happens, a build is on the plate that its printer had when it was
   for (happening, minutes) in happenings {
     now += minutes
     before = bookings_of(plan)
-    for it in before.filter(it => it.has_started(now) and not noted.has(it.id)) {
+    for it in before.filter(it => it.is_loaded(now) and not noted.has(it.id)) {
       noted[it.id] = plan.printers[it.build.printer].usable_area
     }
 
@@ -140,7 +140,7 @@ test "whatever happens, a build is on the plate that its printer had when it was
       :new_area(id, tens) => {
         change = Change.set_printer(id, Printer { ..plan.printers[id], usable_area: 10 * tens })
         too_full = before.first_where(it => {
-          it.build.printer == id and not it.has_started(now) and it.area() > 10 * tens
+          it.build.printer == id and not it.is_loaded(now) and it.area() > 10 * tens
         })
 
         refitted = (apply_as_agreed(plan, change, now, []) catch refusal {
@@ -170,7 +170,7 @@ test "whatever happens, a build is on the plate that its printer had when it was
       }
     }
 
-    noted.retain((id, _) => after.any(it => it.id == id and it.has_started(now)))
+    noted.retain((id, _) => after.any(it => it.id == id and it.is_loaded(now)))
     for it in after {
       plate = noted.get(it.id) else plan.printers[it.build.printer].usable_area
       expect plan.plate_of(it.build) == plate and it.area() <= plate

@@ -75,7 +75,7 @@ test "a report outlasts a clock that's put back" {
 // build 1 would hold up build 2, which is reported. Build 3 is on the other printer.
 fn slowed_down() -> Plan {
   var plan = second_reported()
-  build = plan.open_build(1, :steel, at(0, 0))
+  build = plan.add_empty_build(1, :steel, at(0, 0))
   plan.place(1, build, 1)
   for id in 0..2 {
     slower = Printer { ..plan.printers[id], melt_percent: 50, hourly_rate: 90 }
@@ -218,7 +218,7 @@ test "a build that has been loaded can always be reported just as the calendar h
     plan = (apply(plan, event.change(plan) else continue, now) catch _ { continue }).plan
   }
 
-  for booking in bookings_of(plan).filter(it => it.has_started(now)) {
+  for booking in bookings_of(plan).filter(it => it.is_loaded(now)) {
     bad = Map.of(booking.lots, lot => (lot.order, plan.order(lot.order).scrap_in(booking.id)))
     account = Account { load: booking.run.load, stop: booking.run.finish, scrap: bad }
     expect apply_as_agreed(plan, :report(booking.id, account), now, []) succeeds

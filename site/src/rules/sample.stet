@@ -54,7 +54,7 @@ pub fn example(today: Day) -> Plan {
   var plan = workshop()
   for (printer, on_weekday, items) in builds.sorted_by(build => next(build.1, today)) {
     day = next(on_weekday, today)
-    build = plan.open_build(printer, part_of(items[0]).alloy, start_of(day))
+    build = plan.add_empty_build(printer, part_of(items[0]).alloy, start_of(day))
     for item in items {
       order = add(edit plan, item, day)
       plan.place(order, build, item.copies) catch _ { panic("the example breaks a rule") }

@@ -6,7 +6,7 @@ import ./crew { Crew, PersonId, crew_size, job_minutes }
 // A build in a printer's queue, with its loading if that has been `reported`.
 pub data Request { not_before: Minute, print_minutes: Size, reported: Job? = none }
 
-// This leaves at least an hour to finish filling a build before it counts as started.
+// This leaves at least an hour to finish filling a build before it counts as loaded.
 pub fn soonest_load(now: Minute) -> Minute {
   (now.ceil_div(minutes_per_hour) + 1) * minutes_per_hour
 }
@@ -158,7 +158,7 @@ fn cannot_wait(
 ) -> Bool {
   proved require are_in_order(reported)
 
-  if not printer.is_loaded() { return false }
+  if not printer.holds_a_build() { return false }
   reload = printer.queue.get(printer.jobs.size / 2 + 1)?.reported else return false
   theirs = soonest_job(crew, free_from, reported, other.ready_at())
   if theirs.end() <= printer.ready_at() { return false }
@@ -219,13 +219,13 @@ type Progress { queue: List<Request>, jobs: List<Job> = [] }
 
 fn Progress.is_done(self) -> Bool { @jobs.size == 2 * @queue.size }
 
-fn Progress.is_loaded(self) -> Bool { @jobs.size % 2 == 1 }
+fn Progress.holds_a_build(self) -> Bool { @jobs.size % 2 == 1 }
 
 // When the printer next needs someone.
 fn Progress.ready_at(self) -> Minute {
   request = @queue[@jobs.size / 2]
   latest = @jobs.last() else return request.not_before
-  if @is_loaded() {
+  if @holds_a_build() {
     latest.end() + request.print_minutes
   } else {
     max(latest.end(), request.not_before)
@@ -236,7 +236,7 @@ fn Progress.ready_at(self) -> Minute {
 fn Progress.reported_job(self, crew: Crew, elsewhere: [Job]) -> Job? {
   proved require are_in_order(elsewhere)
 
-  if @is_done() or @is_loaded() { return none }
+  if @is_done() or @holds_a_build() { return none }
   job = try @queue[@jobs.size / 2].reported
   is_free = job.is_in_shift(crew) and job.clash_among(elsewhere) is none
   if is_free and job.start >= @ready_at() { job } else { none }

@@ -69,11 +69,9 @@ test "a build goes by what its printer was set to when it was loaded, however la
 
     for it in bookings_of(after) {
       was = before.get(it.id) else it
-      if it.has_started(now)
-          and it.run.load.start < was.run.load.start
-          and was.build.report is none {
+      if it.is_loaded(now) and it.run.load.start < was.run.load.start and was.build.report is none {
         kept[it.id] = plan.settings_for(was.build)
-      } else if not it.has_started(now) or entry_for(diary, it) != entry_for(diary, was) {
+      } else if not it.is_loaded(now) or entry_for(diary, it) != entry_for(diary, was) {
         kept.swap_remove(it.id)
       }
 

@@ -39,7 +39,7 @@ test "the idle and blocked hours agree with a look at each printer every hour" (
   for (printer, day, size) in builds {
     // This prints for a whole number of hours on either printer.
     order = planned.add_order(details(part(20 * (1 + Int(size) % 100), 24.0)), 1)
-    build = planned.open_build(printer, :steel, at(day, 0))
+    build = planned.add_empty_build(printer, :steel, at(day, 0))
     planned.place(order, build, 1)
   }
 

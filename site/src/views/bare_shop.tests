@@ -35,7 +35,7 @@ pub fn add_order(
 
 // The build has every waiting copy of these orders.
 pub fn add_build(edit plan: Plan, printer: PrinterId, day: Int, ids: [OrderId]) {
-  build = plan.open_build(printer, plan.order(ids[0]).details.part.alloy, at(today + day, 0))
+  build = plan.add_empty_build(printer, plan.order(ids[0]).details.part.alloy, at(today + day, 0))
   for id in ids { plan.place(id, build, plan.order(id).waiting) }
 }
 

@@ -1,4 +1,4 @@
-// The build that's open: its plate, its timeline and its costs.
+// The build that's shown: its plate, its timeline and its costs.
 import icons { Icon }
 import time
 import widgets/menus
@@ -18,7 +18,7 @@ pub view Inspector() {
   var reporting: BuildId? = none
 
   <section class="inspector panel" aria-label="Open build">
-    if desk.open_booking is some(booking) {
+    if desk.shown_booking is some(booking) {
       usable_area = desk.plan.plate_of(booking.build)
       <div class="alloy-{booking.build.alloy.name}">
         <Heading booking={booking} on.report={@reporting = booking.id}/>
@@ -55,7 +55,7 @@ view Heading(booking: Booking, on.report) {
       <span class="badge danger">"Failed"</span>
     } else if @is_reported {
       <span class="badge">"Reported"</span>
-    } else if booking.has_started(desk.now) {
+    } else if booking.is_loaded(desk.now) {
       <span class="badge">"Already loaded"</span>
     } else if booking.is_too_full(desk.plan, desk.now) {
       <span class="badge danger">"Too full for the present plate"</span>

@@ -5,7 +5,7 @@ import ./small_shop { open_shop, open_small_shop, queue_of_heights, today }
 
 with test_tabs
 
-test "the open build shows its timeline, its plate and each part's share" {
+test "the build that's shown has its timeline, its plate and each part's share" {
   tab = open_tab("/")
   expect tab.is_visible("Build 2 on Pollux")
   expect tab.texts(css(".timeline strong"))
@@ -51,7 +51,7 @@ test "the timeline names whoever is in when the build ends" {
   expect tab.is_visible("Ana loads it") and tab.is_visible("Ben unloads it")
 }
 
-test "a build stays open when one of its parts leaves" {
+test "a build is still shown when one of its parts leaves" {
   tab = open_tab("/")
   for _ in 0..3 { tab.click("Take out one Turbine wheel") }
   expect tab.is_visible("Build 2 on Pollux") and tab.count(css(".piece")) == 4

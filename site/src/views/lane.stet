@@ -62,8 +62,8 @@ view Block(booking: Booking) {
         class="block plain"
         class.failed={@has_failed}
         aria-label="Build {booking.id}"
-        aria-pressed={desk.open_booking?.id == booking.id}
-        on.click={desk.open(booking.id)}
+        aria-pressed={desk.shown_booking?.id == booking.id}
+        on.click={desk.show_build(booking.id)}
         on.pointerdown={hand.press_build(booking, event)}
       >
         <strong>

@@ -127,7 +127,7 @@ test "a build that has to keep its old settings doesn't let the next file's keep
 
 test "a file whose only build is empty is turned away" {
   var plan = bare_shop()
-  _ = plan.open_build(castor, :steel, at(today + 1, 0))
+  _ = plan.add_empty_build(castor, :steel, at(today + 1, 0))
   tab = open_small_shop()
   saved = tab.stored(:local, "plan")
   open_plan(tab, json.encode(plan))

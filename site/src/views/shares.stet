@@ -1,4 +1,4 @@
-// Each part's share of the open build's machine cost, with buttons to add and take out copies.
+// Each part's share of the shown build's machine cost, with buttons to add and take out copies.
 import fields
 import icons { Icon }
 import extra/data_table { column }
@@ -133,7 +133,7 @@ view Stepper(share: Share, booking: Booking) {
     <button
       class="icon small"
       aria-label="Add one {share.name}"
-      disabled={share.waiting == 0 or booking.has_started(desk.now) or @is_reported}
+      disabled={share.waiting == 0 or booking.is_loaded(desk.now) or @is_reported}
       on.click={add_one()}
     >
       <Icon name={icons.plus}/>

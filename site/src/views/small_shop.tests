@@ -37,9 +37,9 @@ fn small_shop() -> Plan {
     plan.add_order(Details { ..ordered, customer, shape: :bracket }, quantity)
   }
 
-  friday = plan.open_build(0, :steel, at(today + 4, 0))
-  tuesday = plan.open_build(1, :steel, at(today + 1, 0))
-  next_tuesday = plan.open_build(1, :titanium, at(today + 8, 0))
+  friday = plan.add_empty_build(0, :steel, at(today + 4, 0))
+  tuesday = plan.add_empty_build(1, :steel, at(today + 1, 0))
+  next_tuesday = plan.add_empty_build(1, :titanium, at(today + 8, 0))
   plan.place(1, friday, 2)
   plan.place(2, friday, 4)
   plan.place(1, tuesday, 3)
@@ -54,7 +54,7 @@ pub fn queue_of_heights(heights: [Int]) -> Plan {
   plan.add_order(details(part(1, 0.1), name: "Shim", due_in: today + 30), 1)
   for height in heights {
     order = plan.add_order(details(part(height, 0.1), due_in: today + 30), 1)
-    build = plan.open_build(0, :steel, at(today + 1, 0))
+    build = plan.add_empty_build(0, :steel, at(today + 1, 0))
     plan.place(order, build, 1)
   }
 

@@ -107,6 +107,8 @@ action place_all() {
     return toasts.show("The plan changed meanwhile, so nothing was placed.", kind: :warning)
   }
 
+  // There's no answer if the worker's script couldn't be loaded, as when the network has gone since
+  // the page opened. The work is then done here, though that holds up the page.
   before = count_waiting()
   desk.replace_plan(placed else advice.place_all(plan, now))
   left = count_waiting()

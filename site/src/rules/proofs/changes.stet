@@ -2,50 +2,50 @@
 part of changes
 
 // A build that has lost its settings isn't loaded after a later step either.
-proof fn settles_in_steps(first: Plan, middle: Plan, last: Timetable, calendar: Calendar) {
-  require calendar.shows(middle) and is_settled(middle, last, calendar)
+proof fn settles_in_steps(first: Plan, middle: Plan, last: Timetable, baseline: Baseline) {
+  require baseline.shows(middle) and is_settled(middle, last, baseline)
   require are_as_reported(last.bookings)
-  claim if is_tidied(first, middle, calendar.now) { only_settles(first, last.plan, calendar.now) }
+  claim if is_tidied(first, middle, baseline.now) { only_settles(first, last.plan, baseline.now) }
 
   prove every it in last.bookings {
     any build in middle.builds { build.id == it.id and build.report == it.build.report }
   }
 
   prove every it in last.bookings {
-    any was in calendar.bookings { was.id == it.id and was.build.report == it.build.report }
+    any was in baseline.bookings { was.id == it.id and was.build.report == it.build.report }
   }
 
-  prove if are_as_reported(calendar.bookings) {
+  prove if are_as_reported(baseline.bookings) {
     every it in last.bookings {
-      any was in calendar.bookings {
-        was.id == it.id and (was.run.load.start < calendar.now or it.run.load.start >= calendar.now)
+      any was in baseline.bookings {
+        was.id == it.id and (was.run.load.start < baseline.now or it.run.load.start >= baseline.now)
       }
     }
   }
 }
 
 // The plan and its calendar agree on which builds are too full for a printer.
-proof fn in_the_way(plan: Plan, id: PrinterId, printer: Printer, calendar: Calendar) {
-  require calendar.shows(plan)
-  claim if calendar.loaded() returns loaded {
-    (any build in plan.builds { plan.is_in_the_way(build, id, printer, loaded) })
-      == any it in calendar.bookings {
+proof fn in_the_way(plan: Plan, id: PrinterId, printer: Printer, baseline: Baseline) {
+  require baseline.shows(plan)
+  claim if baseline.loaded_or_reported() returns keeping {
+    (any build in plan.builds { plan.is_in_the_way(build, id, printer, keeping) })
+      == any it in baseline.bookings {
         it.build.printer == id
-          and is_to_come(it, calendar.now)
+          and is_to_come(it, baseline.now)
           and covered(it) > printer.usable_area
       }
   }
 
-  if calendar.loaded() returns loaded {
-    prove every it in calendar.bookings { loaded.has(it.id) == not is_to_come(it, calendar.now) }
+  if baseline.loaded_or_reported() returns keeping {
+    prove every it in baseline.bookings { keeping.has(it.id) == not is_to_come(it, baseline.now) }
     prove every build in plan.builds {
-      any it in calendar.bookings { it.build == build }
+      any it in baseline.bookings { it.build == build }
     }
 
-    prove every it in calendar.bookings {
-      plan.is_in_the_way(it.build, id, printer, loaded)
+    prove every it in baseline.bookings {
+      plan.is_in_the_way(it.build, id, printer, keeping)
         == (it.build.printer == id
-          and is_to_come(it, calendar.now)
+          and is_to_come(it, baseline.now)
           and covered(it) > printer.usable_area)
     }
   }
@@ -57,25 +57,26 @@ proof fn refitting_alters_nothing(
   after: Plan,
   id: PrinterId,
   usable_area: SquareCm,
-  calendar: Calendar,
+  baseline: Baseline,
 ) {
   spec printer = Printer { ..before.printers[id], usable_area }
-  spec now = calendar.now
+  spec now = baseline.now
 
-  require calendar.shows(before) and bookings_of(after) returns _
-  require are_as_reported(calendar.bookings)
-  require every it in calendar.bookings { not it.has_stale_settings(before, now) }
+  require baseline.shows(before) and bookings_of(after) returns _
+  require are_as_reported(baseline.bookings)
+  require every it in baseline.bookings { not it.has_stale_settings(before, now) }
   require identical(after.orders, before.orders)
   require changes_workshop_as_asked(before, :set_printer(id, printer), after, now)
-  require calendar.loaded() returns _ and before.is_refitted(after, id, printer, calendar.loaded())
+  require baseline.loaded_or_reported() returns _
+    and before.is_refitted(after, id, printer, baseline.loaded_or_reported())
   require every build in before.builds {
-    not before.is_in_the_way(build, id, printer, calendar.loaded())
+    not before.is_in_the_way(build, id, printer, baseline.loaded_or_reported())
   }
 
-  claim moves_none(calendar.bookings, bookings_of(after)) and are_as_reported(bookings_of(after))
+  claim moves_none(baseline.bookings, bookings_of(after)) and are_as_reported(bookings_of(after))
   claim every it in bookings_of(after) { not it.has_stale_settings(after, now) }
-  claim every it in bookings_of(after) { respects_the_plate(after, it, calendar.bookings, now) }
-  claim every was in calendar.bookings {
+  claim every it in bookings_of(after) { respects_the_plate(after, it, baseline.bookings, now) }
+  claim every was in baseline.bookings {
     any it in bookings_of(after) {
       it.id == was.id
         and it.lots == was.lots
@@ -85,14 +86,17 @@ proof fn refitting_alters_nothing(
     }
   }
 
-  prove every was in calendar.bookings { calendar.loaded().has(was.id) == not is_to_come(was, now) }
+  prove every was in baseline.bookings {
+    baseline.loaded_or_reported().has(was.id) == not is_to_come(was, now)
+  }
+
   prove every build in before.builds {
-    any was in calendar.bookings { was.build == build }
+    any was in baseline.bookings { was.build == build }
   }
 
   prove differ_only_in_plates(before, after)
   forecast.plates_alter_no_booking(before, after)
-  prove every at, was in calendar.bookings {
+  prove every at, was in baseline.bookings {
     any position, build in before.builds {
       build == was.build and after.builds[position] == bookings_of(after)[at].build
     }
@@ -105,11 +109,11 @@ proof fn settings_are_right(
   given: Map<BuildId, Printer>,
   tried: Plan,
   after: Timetable,
-  calendar: Calendar,
+  baseline: Baseline,
 ) {
-  require plan.is_given(tried, given) and is_settled(tried, after, calendar)
-  require are_called_for(given, after, calendar)
-  claim have_right_settings(plan, after, calendar)
+  require plan.is_given(tried, given) and is_settled(tried, after, baseline)
+  require are_called_for(given, after, baseline)
+  claim have_right_settings(plan, after, baseline)
 
   prove every it in after.bookings { covered(it) == area_of(plan.orders, it.id) }
   prove every it in after.bookings {
@@ -128,18 +132,18 @@ proof fn rate_is_right(
   account: Account,
   made: Plan,
   after: Plan,
-  calendar: Calendar,
+  baseline: Baseline,
 ) {
   require bookings_of(after) returns _ and are_as_reported(bookings_of(after))
-  require calendar.shows(before) and has_same_workshop(before, made)
-  require is_priced(before, made, id, calendar.needs_new_settings(before, id, account.load.start))
+  require baseline.shows(before) and has_same_workshop(before, made)
+  require is_priced(before, made, id, baseline.needs_new_settings(before, id, account.load.start))
   require changes_builds_as_asked(
     before,
     :report(id, account),
     Outcome { plan: made },
-    calendar.now,
+    baseline.now,
   )
-  require only_retimes(made, after, calendar.now)
+  require only_retimes(made, after, baseline.now)
   claim every it in bookings_of(after) { it.id != id or has_its_rate(before, after, it) }
 
   prove every it in bookings_of(after) {
@@ -151,7 +155,7 @@ proof fn rate_is_right(
   prove every it in bookings_of(after) { it.id != id or it.run.load.start == account.load.start }
   prove every it in bookings_of(after) {
     it.id != id
-      or crosses_a_change(after, calendar.bookings, it)
-        == calendar.needs_new_settings(before, id, account.load.start)
+      or crosses_a_change(after, baseline.bookings, it)
+        == baseline.needs_new_settings(before, id, account.load.start)
   }
 }
