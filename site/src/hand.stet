@@ -3,10 +3,10 @@ import browser
 import page { Rect }
 import extra/sortable/dragging { Point }
 import ./desk
-import ./rules/changes { Change, Copies, Slot }
+import ./rules/changes { Change, Slot }
 import ./rules/clock { Minute, start_of }
 import ./rules/forecast { Booking }
-import ./rules/orders { BuildId }
+import ./rules/orders { BuildId, Copies }
 import ./rules/plan { printer_count }
 
 // A point on the calendar that begins at `first`, in pixels from the corner of its lanes.

@@ -1,6 +1,7 @@
-import ./rules/changes { Copies, Destination, Slot, apply }
+import ./rules/changes { Destination, Slot, apply }
 import ./rules/fixtures { at, details, empty_plan, monday, part, weekday_worker }
 import ./rules/forecast { Forecast }
+import ./rules/orders { Copies }
 import ./rules/reports { Account }
 import ./rules/schedule { Job }
 

@@ -1,10 +1,10 @@
 // Suggests where waiting copies could go. It only proposes changes, which the plan checks like any
 // others, so bad advice can't break a rule.
-import ./changes { Change, Copies, Destination, Slot, still_orders, waiting_copies }
+import ./changes { Change, Destination, Slot, still_orders }
 import ./clock { Minute, minutes_per_day }
 import ./effects { Effect }
 import ./forecast { Forecast }
-import ./orders { BuildId }
+import ./orders { BuildId, Copies }
 import ./plan { Plan, PrinterId, has_same_workshop }
 
 // This keeps one request for a whole plan to a few seconds at worst.
@@ -99,7 +99,7 @@ spec fn only_places(before: Plan, after: Plan) -> Bool {
 fn next_placement(plan: Plan, now: Minute) -> Change? {
   claim if result is some(change) { change is :move_copies(moved, _) and moved.from == :waiting }
 
-  for copies in waiting_copies(plan) {
+  for copies in plan.waiting_copies() {
     if options(plan, copies, now).first() is some(best) { return best.change }
   }
 

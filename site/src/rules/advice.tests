@@ -15,14 +15,14 @@ test "parts ride along in a build that waits for Monday anyway, unless that make
 test "a part that fits no plate is left waiting, and doesn't hold up the rest" {
   var plan = friday_build(1)
   giant = plan.add_order(details(part(20, 12.0, footprint: 201), due_in: 1), 1)
-  expect waiting_copies(place_all(plan, at(0, 0))).map(copies => copies.order) == [giant]
+  expect place_all(plan, at(0, 0)).waiting_copies().map(copies => copies.order) == [giant]
 }
 
 test "on any day, the example's parts are all placed without making another order late" {
   days = each(0..7)
   now = at(days, 9)
   plan = place_all(sample.example(monday + days), now)
-  expect waiting_copies(plan).is_empty()
+  expect plan.waiting_copies().is_empty()
   expect Forecast(plan, now).late_orders().size == 1
 }
 

@@ -4,7 +4,7 @@ import ./clock { Day, Minute, day_of, start_of }
 import ./costs
 import ./crew { PersonId, Shift, UsualHours, Week }
 import ./forecast { Booking, bookings_of, covered, differ_only_in_plates }
-import ./orders { BuildId, Details, Order, OrderId, Place, is_same_order }
+import ./orders { BuildId, Copies, Details, Order, OrderId, Place, is_same_order }
 import ./plan {
   Build, Plan, PrinterId, Refusal, area_of, differ_only_at, differ_only_in_scrap, empties_only,
   has_same_printers, has_same_workshop,
@@ -29,8 +29,6 @@ pub fn slot_on(plan: Plan, printer: PrinterId, day: Day) -> Slot {
 
   Slot { printer, at: overnight.first()?.run.unload.start else start_of(day) }
 }
-
-pub data Copies { order: OrderId, from: Place, count: Quantity }
 
 pub type Destination = waiting | build(BuildId) | new_build(Slot)
 
@@ -876,25 +874,6 @@ spec fn only_settles(before: Plan, after: Plan, now: Minute) -> Bool {
         and (build.loaded_with == before.builds[at].loaded_with
           or (build.loaded_with == before.lasting_settings(before.builds[at]) and not is_loaded))
     }
-}
-
-// Each order's waiting copies, with those that are due soonest first.
-pub fn waiting_copies(plan: Plan) -> List<Copies> {
-  claim result.all_distinct(copies => copies.order)
-  claim every copies in result {
-    copies.from == :waiting
-      and plan.orders.get(copies.order) is some(order)
-      and copies.count == order.waiting
-  }
-
-  claim every id, order in plan.orders {
-    order.waiting == 0 or any copies in result { copies.order == id }
-  }
-
-  ids = plan.orders.keys().filter(id => plan.orders[id].waiting > 0)
-  ids
-    .sorted_by(id => (plan.orders[id].details.due.day_number(), id))
-    .map(id => Copies { order: id, from: :waiting, count: plan.orders[id].waiting })
 }
 
 // The rest of this file defines the words that the claims above use.

@@ -1,9 +1,9 @@
 // Round-numbered values, plans and changes that the rules' tests share.
 import time
-import ./changes { Change, Copies, Destination }
+import ./changes { Change, Destination }
 import ./clock { Minute }
 import ./crew { Crew, Person, Shift }
-import ./orders { BuildId, Details, OrderId }
+import ./orders { BuildId, Copies, Details, OrderId }
 import ./plan { Plan }
 import ./printing { Alloy, CubicCm, Part, Printer, Quantity }
 import ./reports { Account }

@@ -1,10 +1,11 @@
 // What can happen to a plan, in numbers so small that a generated history keeps meeting the same
 // orders and builds.
-import ./changes { Change, Copies, Slot }
+import ./changes { Change, Slot }
 import ./clock
 import ./crew { PersonId }
 import ./fixtures { at, details, empty_plan, from_tray, monday, part, weekday_worker }
 import ./forecast { bookings_of }
+import ./orders { Copies }
 import ./plan { Plan, PrinterId }
 import ./printing { Printer }
 import ./reports { Account }

@@ -8,6 +8,9 @@ pub type BuildId = Int
 
 pub type Place = waiting | build(BuildId)
 
+// Some of an order's copies, which are all in one place.
+pub data Copies { order: OrderId, from: Place, count: Quantity }
+
 // A part's shape only decides how it's drawn.
 pub table Shape | label: Str {
   block         | "Block"

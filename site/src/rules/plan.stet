@@ -3,7 +3,7 @@
 import json { Json }
 import ./clock { Minute }
 import ./crew { Crew, PersonId, job_minutes }
-import ./orders { BuildId, Details, Order, OrderId, is_same_order }
+import ./orders { BuildId, Copies, Details, Order, OrderId, is_same_order }
 import ./printing { Alloy, HourlyDollars, Lot, Printer, Quantity, SquareCm }
 import ./schedule { Job }
 
@@ -192,6 +192,25 @@ pub fn Plan.has_no_plate_for(self, order: Order) -> Bool {
       and every printer in @printers { order.details.part.footprint > printer.usable_area })
 
   order.waiting > 0 and order.details.part.footprint > @largest_plate()
+}
+
+// Each order's waiting copies, with those that are due soonest first.
+pub fn Plan.waiting_copies(self) -> List<Copies> {
+  claim result.all_distinct(copies => copies.order)
+  claim every copies in result {
+    copies.from == :waiting
+      and @orders.get(copies.order) is some(order)
+      and copies.count == order.waiting
+  }
+
+  claim every id, order in @orders {
+    order.waiting == 0 or any copies in result { copies.order == id }
+  }
+
+  ids = @orders.keys().filter(id => @orders[id].waiting > 0)
+  ids
+    .sorted_by(id => (@orders[id].details.due.day_number(), id))
+    .map(id => Copies { order: id, from: :waiting, count: @orders[id].waiting })
 }
 
 // The room for more parts, which is always that of the present plate.

@@ -1,11 +1,12 @@
 // A new usable area applies from now on. In `friday_build`, each copy takes 10 of the 100 cm².
 import json
-import ./changes { Change, Copies, Slot, apply, drop_stale_settings }
+import ./changes { Change, Slot, apply, drop_stale_settings }
 import ./fixtures {
   at, details, friday_build, monday, part, plain_printer, report_scrap, short_staffed,
 }
 import ./forecast { bookings_of }
 import ./histories { Event }
+import ./orders { Copies }
 import ./past { apply_as_agreed }
 import ./plan { Plan, PrinterId }
 import ./plan_file

@@ -1,11 +1,12 @@
 import json
-import ./changes { Change, Copies, Slot, apply, drop_stale_settings }
+import ./changes { Change, Slot, apply, drop_stale_settings }
 import ./fixtures {
   at, details, friday_build, monday, part, plain_printer, report_scrap, report_times, short_staffed,
   two_on_monday,
 }
 import ./forecast { Forecast, bookings_of }
 import ./histories { Event }
+import ./orders { Copies }
 import ./past { apply_as_agreed }
 import ./plan_file
 import ./printing { Printer }

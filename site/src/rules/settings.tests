@@ -1,6 +1,6 @@
 // Which of its printer's settings a build goes by, when its loading moves.
 import json
-import ./changes { Change, Copies, Slot, apply, drop_stale_settings }
+import ./changes { Change, Slot, apply, drop_stale_settings }
 import ./clock { Minute }
 import ./costs
 import ./fixtures {
@@ -9,6 +9,7 @@ import ./fixtures {
 }
 import ./forecast { Booking, bookings_of }
 import ./histories { Event, Few }
+import ./orders { Copies }
 import ./plan { Plan, PrinterId }
 import ./plan_file
 import ./printing { Printer }

@@ -4,10 +4,9 @@ import icons { Icon }
 import extra/data_table { column }
 import ../desk
 import ../hand
-import ../rules/changes { Copies }
 import ../rules/costs { Dollars }
 import ../rules/forecast { Booking }
-import ../rules/orders { OrderId }
+import ../rules/orders { Copies, OrderId }
 import ../rules/plan { Plan }
 import ../words
 import ./plate { tint }

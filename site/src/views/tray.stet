@@ -7,15 +7,14 @@ import widgets/toasts
 import ../desk
 import ../hand
 import ../rules/advice
-import ../rules/changes { Copies, waiting_copies }
-import ../rules/orders { Details }
+import ../rules/orders { Copies, Details }
 import ../words
 import ./plate { Thumbnail }
 import ./preview { Consequences }
 
 pub view Tray() {
   // This shows the saved plan, so that a card stays put while it's being dragged.
-  live waiting = waiting_copies(desk.saved_plan)
+  live waiting = desk.saved_plan.waiting_copies()
   live is_target = hand.held is some(:copies(copies)) and copies.from is not :waiting
 
   <section id="tray" class="tray panel" class.target={@is_target} aria-label="Waiting parts">
@@ -116,4 +115,4 @@ action place_all() {
   toasts.show("Placed {words.copies(before - left)}.{rest}")
 }
 
-fn count_waiting() -> Int { waiting_copies(desk.saved_plan).sum(copies => copies.count) }
+fn count_waiting() -> Int { desk.saved_plan.waiting_copies().sum(copies => copies.count) }
