@@ -1,11 +1,13 @@
-// The whole plan. Other files can only change it through the functions here, and each of those is
-// proved to keep the claims below.
+// The whole plan. Other files can only change it through the functions here and in settings.stet,
+// and each of those is proved to keep the claims below.
 import json { Json }
 import ./clock { Minute }
 import ./crew { Crew, PersonId, job_minutes }
 import ./orders { BuildId, Copies, Details, Order, OrderId, is_same_order }
 import ./printing { Alloy, HourlyDollars, Lot, Printer, Quantity, SquareCm }
 import ./schedule { Job }
+
+part settings
 
 pub const printer_count = 2
 
@@ -33,7 +35,7 @@ pub data Build {
   printer: PrinterId,
   alloy: Alloy,
   not_before: Earliest,
-  // The printer's settings when this was loaded, if they've been changed since.
+  // Settings that it goes by in place of its printer's. settings.stet says when it has these.
   loaded_with: Printer? = none,
   report: Report? = none,
 }
@@ -135,50 +137,6 @@ fn Plan.check_unreported(self, id: BuildId) {
 
 pub spec fn Plan.is_reported(self, id: BuildId) -> Bool {
   any build in @builds { build.id == id and build.report is not none }
-}
-
-// The speeds and the rate that a build is timed and priced by.
-pub fn Plan.settings_for(self, build: Build) -> Printer {
-  claim build.loaded_with is not none or result == @printers[build.printer]
-
-  build.loaded_with else @printers[build.printer]
-}
-
-// What a printer was last set to by this time. If the clock was put back, a later change may have
-// the earlier time, and it still wins.
-pub fn Plan.settings_at(self, id: PrinterId, minute: Minute) -> Printer {
-  past = @past_settings[id]
-  replaced = past.find_last_where(it => it.until <= minute) else -1
-  past.get(replaced + 1)?.settings else @printers[id]
-}
-
-// The usable area of the plate that a build is on. An earlier version of the page let a loaded
-// build's parts be corrected to outgrow that, up to its printer's area, and then it goes by that.
-pub fn Plan.plate_of(self, build: Build) -> SquareCm {
-  claim result == @settings_for(build).usable_area or @has_outgrown_its_plate(build)
-  claim if @builds.has(build) { area_of(@orders, build.id) <= result }
-
-  present = @printers[build.printer].usable_area
-  loaded_on = build.loaded_with?.usable_area else return present
-  if area_of(@orders, build.id) <= loaded_on { loaded_on } else { present }
-}
-
-pub spec fn Plan.has_outgrown_its_plate(self, build: Build) -> Bool {
-  area_of(@orders, build.id) > @settings_for(build).usable_area
-}
-
-fn Plan.fits_on(self, build: Build, printer: Printer) -> Bool {
-  area_of(@orders, build.id) <= printer.usable_area
-}
-
-// What's left of a build's earlier settings once it doesn't count as loaded. That's nothing, except
-// the plate of one that's reported or that doesn't fit the present plate.
-pub fn Plan.lasting_settings(self, build: Build) -> Printer? {
-  printer = @printers[build.printer]
-  usable_area = @plate_of(build)
-  if usable_area == printer.usable_area { return none }
-  if build.report is none and @fits_on(build, printer) { return none }
-  Printer { ..printer, usable_area }
 }
 
 pub fn Plan.largest_plate(self) -> SquareCm {
@@ -497,39 +455,6 @@ fn Plan.set_scrap(edit self, build: BuildId, scrap: Scrap) {
   }
 }
 
-// These builds go by their printers' present settings from here on.
-pub fn Plan.forget_settings(edit self, ids: [BuildId]) {
-  @builds = @builds.map(build => {
-    if ids.has(build.id) { Build { ..build, loaded_with: @lasting_settings(build) } } else { build }
-  })
-}
-
-// Gives some builds other settings. One that wouldn't fit its new plate stays on the one it has.
-pub fn Plan.give_settings(edit self, given: Map<BuildId, Printer>) {
-  claim (old self).is_given(self, given)
-  claim if given.is_empty() { identical(self, old self) }
-
-  @builds = @builds.map(build => {
-    settings = given.get(build.id) else return build
-    usable_area = if @fits_on(build, settings) { settings.usable_area } else { @plate_of(build) }
-    Build { ..build, loaded_with: Printer { ..settings, usable_area } }
-  })
-}
-
-pub spec fn Plan.is_given(self, after: Plan, given: Map<BuildId, Printer>) -> Bool {
-  identical(after.orders, @orders)
-    and has_same_workshop(self, after)
-    and after.builds.size == @builds.size
-    and every at, was in @builds {
-      build = after.builds[at]
-      match given.get(was.id) {
-        some(settings) => build == Build { ..was, loaded_with: build.loaded_with }
-          and (build.loaded_with == settings or area_of(@orders, was.id) > settings.usable_area)
-        none => build == was
-      }
-    }
-}
-
 // Removes a build. Its copies go back to wait.
 pub fn Plan.remove_build(edit self, id: BuildId) {
   claim if succeeds { empties_only(old @orders, @orders, id) }
@@ -605,118 +530,4 @@ pub fn Plan.edit_order(edit self, id: OrderId, details: Details, quantity: Quant
   }
 
   @orders = edited
-}
-
-// The builds in `keeping`, which are those that are loaded or reported, keep their settings.
-pub fn Plan.set_printer(
-  edit self,
-  id: PrinterId,
-  printer: Printer,
-  keeping: [BuildId],
-  now: Minute,
-) {
-  claim if fails { identical(self, old self) }
-
-  claim if succeeds { (old self).is_set_from(self, id, printer, now) }
-  claim if succeeds { (old self).is_refitted(self, id, printer, keeping) }
-
-  // Only this printer's other builds have to fit, and the first in its queue that doesn't is named.
-  claim succeeds
-    == every build in old @builds { not (old self).is_in_the_way(build, id, printer, keeping) }
-
-  claim if fails {
-    any at, build in @builds {
-      fails :overfills(named)
-        and named == build.id
-        and @is_in_the_way(build, id, printer, keeping)
-        and every ahead in @builds[..at] { not @is_in_the_way(ahead, id, printer, keeping) }
-    }
-  }
-
-  too_full = @builds.first_where(build => {
-    build.printer == id and not keeping.has(build.id) and not @fits_on(build, printer)
-  })
-
-  if too_full is some(build) { fail Refusal.overfills(build.id) }
-  @builds = @builds.map(build => {
-    if build.printer != id { return build }
-    kept = Printer { ..@settings_for(build), usable_area: @plate_of(build) }
-    Build {
-      ..build,
-      loaded_with: if keeping.has(build.id) and kept != printer { kept } else { none },
-    }
-  })
-
-  if printer != @printers[id] {
-    @past_settings[id].push(PastSettings { settings: @printers[id], until: now })
-  }
-
-  @printers[id] = printer
-}
-
-// One printer has these settings from `now` on, and the change is on record. Nothing else about the
-// printers differs, now or at any earlier time.
-pub spec fn Plan.is_set_from(
-  self,
-  after: Plan,
-  id: PrinterId,
-  printer: Printer,
-  now: Minute,
-) -> Bool {
-  if printer == @printers[id] { return has_same_printers(self, after) }
-  after.printers[id] == printer
-    and after.printers[1 - id] == @printers[1 - id]
-    and after.past_settings[id]
-      == @past_settings[id] + [PastSettings { settings: @printers[id], until: now }]
-    and after.past_settings[1 - id] == @past_settings[1 - id]
-}
-
-// What's on record is what the printer really had: its new settings from that minute on, and
-// whatever it had already for every earlier one.
-pub proof fn settings_go_on_record(
-  before: Plan,
-  after: Plan,
-  id: PrinterId,
-  printer: Printer,
-  now: Minute,
-) {
-  require before.is_set_from(after, id, printer, now) and printer != before.printers[id]
-  claim every minute: Minute {
-    after.settings_at(id, minute)
-      == if minute < now { before.settings_at(id, minute) } else { printer }
-  }
-}
-
-pub spec fn Plan.is_in_the_way(
-  self,
-  build: Build,
-  id: PrinterId,
-  printer: Printer,
-  keeping: [BuildId],
-) -> Bool {
-  build.printer == id
-    and not keeping.has(build.id)
-    and area_of(@orders, build.id) > printer.usable_area
-}
-
-// Of this printer's builds, those in `keeping` keep their settings and their plates, and the
-// others have none of their own. No build changes in any other way.
-pub spec fn Plan.is_refitted(
-  self,
-  after: Plan,
-  id: PrinterId,
-  printer: Printer,
-  keeping: [BuildId],
-) -> Bool {
-  after.builds.size == @builds.size and every at, was in @builds {
-    build = after.builds[at]
-    kept = Printer { ..@settings_for(was), usable_area: @plate_of(was) }
-    if was.printer != id {
-      build == was
-    } else if keeping.has(was.id) and kept != printer {
-      build == Build { ..was, loaded_with: kept }
-    } else {
-      build == Build { ..was, loaded_with: none }
-    }
-  }
 }
