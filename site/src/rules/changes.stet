@@ -1,7 +1,7 @@
 // Everything that a person can do to a plan. A change is a value, so the same one can be previewed
 // during a drag, weighed against others, and then made.
+import ./baseline { Baseline }
 import ./clock { Day, Minute, day_of, start_of }
-import ./costs
 import ./crew { PersonId, Shift, UsualHours, Week }
 import ./forecast { Booking, bookings_of, covered, differ_only_in_plates }
 import ./orders { BuildId, Copies, Details, Order, OrderId, Place, is_same_order }
@@ -10,8 +10,12 @@ import ./plan {
   has_same_printers, has_same_workshop,
 }
 import ./printing { Printer, Quantity, SquareCm }
-import ./reports { Account, are_as_reported, has_rate, rate_of, records }
+import ./reports { Account, are_as_reported, records }
 import ./schedule { soonest_load }
+import ./specs/settings {
+  crosses_a_change, goes_by_present_settings, has_its_rate, has_present_settings,
+  has_settings_of_its_time, is_priced, settings_of_time, would_cross,
+}
 
 part proofs/changes
 
@@ -187,16 +191,13 @@ pub fn apply(before: Plan, change: Change, now: Minute) -> Outcome fails Refusal
 
 // A build that takes on other settings has to fit their plate.
 fn check_new_plates(plan: Plan, bookings: [Booking], baseline: Baseline) {
+  proved require baseline.bookings.all_distinct(it => it.id)
   claim succeeds == fit_their_new_plates(plan, bookings, baseline)
   claim if fails { fails :too_full_to_move(_) }
 
   for booking in bookings {
-    (id, start) = (booking.build.printer, booking.run.load.start)
-    settings = if start < baseline.now { plan.settings_at(id, start) } else { plan.printers[id] }
-    if booking.area() > settings.usable_area
-        and baseline.needs_new_settings(plan, booking.id, start) {
-      fail Refusal.too_full_to_move(booking.id)
-    }
+    settings = baseline.new_settings(plan, booking.build, booking.run.load.start) else continue
+    if booking.area() > settings.usable_area { fail Refusal.too_full_to_move(booking.id) }
   }
 }
 
@@ -366,6 +367,7 @@ fn try_refresh(edit plan: Plan, ids: [BuildId], edit baseline: Baseline) -> Bool
 }
 
 fn carry_out(before: Plan, change: Change, baseline: Baseline) -> Outcome {
+  proved require baseline.bookings.all_distinct(it => it.id)
   claim if succeeds { changes_orders_as_asked(before, change, result) }
   claim if succeeds {
     changes_workshop_as_asked(before, change, result.plan, baseline.now)
@@ -385,7 +387,10 @@ fn carry_out(before: Plan, change: Change, baseline: Baseline) -> Outcome {
   claim if succeeds { fits_what_it_adds(change, result) }
 
   claim if succeeds and change is :report(id, account) {
-    is_new = baseline.needs_new_settings(before, id, account.load.start)
+    is_new = any was in baseline.bookings {
+      was.id == id and would_cross(before, was, account.load.start)
+    }
+
     is_priced(before, result.plan, id, is_new)
   }
 
@@ -432,8 +437,10 @@ fn carry_out(before: Plan, change: Change, baseline: Baseline) -> Outcome {
     :set_printer(id, printer) =>
       outcome.plan.set_printer(id, printer, baseline.loaded_or_reported(), baseline.now)
     :report(id, account) => {
-      has_new_rate = baseline.needs_new_settings(before, id, account.load.start)
-      report = reports.report_of(before, id, account, has_new_rate, baseline.now)
+      build = before.build(id)
+      rate = baseline.new_settings(before, build, account.load.start)?.hourly_rate
+        else before.rate_for(build)
+      report = reports.report_of(before, id, account, rate, baseline.now)
       outcome.plan.set_report(id, report, account.scrap)
       outcome.build = id
     }
@@ -457,28 +464,6 @@ fn carry_out(before: Plan, change: Change, baseline: Baseline) -> Outcome {
 
   prove outcome.plan.printers == made.printers
   outcome
-}
-
-// The calendar as the person saw it before their change.
-type Baseline { bookings: List<Booking>, now: Minute }
-
-spec fn Baseline.shows(self, plan: Plan) -> Bool {
-  bookings_of(plan) returns _ and bookings_of(plan) == @bookings
-}
-
-fn Baseline.is_loaded(self, id: BuildId) -> Bool {
-  @bookings.any(booking => booking.id == id and booking.is_loaded(@now))
-}
-
-fn Baseline.loaded_or_reported(self) -> List<BuildId> {
-  @bookings.filter(booking => not booking.is_coming(@now)).map(booking => booking.id)
-}
-
-// Whether a build has to take on other settings, if its loading is moved to `start`.
-fn Baseline.needs_new_settings(self, plan: Plan, id: BuildId, start: Minute) -> Bool {
-  claim result == any was in @bookings { was.id == id and would_cross(plan, was, start) }
-
-  @bookings.any(was => was.id == id and was.needs_new_settings(plan, start))
 }
 
 // Moves as many of the copies as will fit, and leaves the rest where they were.
@@ -572,6 +557,7 @@ type Timetable { plan: Plan, bookings: List<Booking> }
 // change its length, and so the times of those after it. Each round therefore starts afresh, and
 // gets at least one more build right.
 fn worked_out(plan: Plan, baseline: Baseline) -> Timetable {
+  proved require baseline.bookings.all_distinct(it => it.id)
   proved require gives_new_builds_notice(plan, baseline)
   claim succeeds
     and bookings_of(result.plan) returns _
@@ -613,16 +599,17 @@ fn worked_out(plan: Plan, baseline: Baseline) -> Timetable {
 }
 
 fn settings_called_for(timetable: Timetable, baseline: Baseline) -> Map<BuildId, Printer> {
+  proved require baseline.bookings.all_distinct(it => it.id)
   proved require timetable.bookings.all_distinct(it => it.id)
   claim are_called_for(result, timetable, baseline)
   claim result.is_empty() or not moves_none(baseline.bookings, timetable.bookings)
 
   var called_for = Map<BuildId, Printer>()
   for booking in timetable.bookings {
-    start = booking.run.load.start
-    if start < baseline.now and baseline.needs_new_settings(timetable.plan, booking.id, start) {
-      called_for[booking.id] = timetable.plan.settings_at(booking.build.printer, start)
-    }
+    if not booking.is_loaded(baseline.now) { continue }
+    settings =
+      baseline.new_settings(timetable.plan, booking.build, booking.run.load.start) else continue
+    called_for[booking.id] = settings
   }
 
   called_for
@@ -977,77 +964,11 @@ spec fn keeps_past_settings(
   }
 }
 
-// Its loading has moved later, past a time at which its printer was set anew. For a build that was
-// reported already, a move the other way counts too.
-spec fn crosses_a_change(plan: Plan, before: [Booking], booking: Booking) -> Bool {
-  any was in before {
-    was.id == booking.id and would_cross(plan, was, booking.run.load.start)
-  }
-}
-
-spec fn would_cross(plan: Plan, was: Booking, to: Minute) -> Bool {
-  any past in plan.past_settings[was.build.printer] {
-    from = was.run.load.start
-    from < past.until <= to or (was.build.report is not none and to < past.until <= from)
-  }
-}
-
-// What its printer had when it was loaded, or has now if that's still to come.
-spec fn settings_of_its_time(plan: Plan, booking: Booking, now: Minute) -> Printer {
-  (id, start) = (booking.build.printer, booking.run.load.start)
-  if start < now { plan.settings_at(id, start) } else { plan.printers[id] }
-}
-
-// It has those, and fits their plate. Only an impossible report from a save that was edited by hand
-// can be moved to after now.
-spec fn has_settings_of_its_time(plan: Plan, booking: Booking, now: Minute) -> Bool {
-  settings = settings_of_its_time(plan, booking, now)
-  is_impossible = booking.run.load.start >= now and booking.build.report is not none
-  covered(booking) <= settings.usable_area
-    and (is_impossible or plan.settings_for(booking.build) == settings)
-}
-
-spec fn is_priced(before: Plan, after: Plan, id: BuildId, is_new: Bool) -> Bool {
-  every build in after.builds {
-    build.id != id or every was in before.builds {
-      was.id != id or (build.report is some(report) and has_rate(before, was, is_new, report))
-    }
-  }
-}
-
-spec fn has_its_rate(before: Plan, after: Plan, booking: Booking) -> Bool {
-  if crosses_a_change(after, bookings_of(before), booking) {
-    rate_of(after, booking.build)
-      == after.settings_at(booking.build.printer, booking.run.load.start).hourly_rate
-  } else {
-    every was in before.builds {
-      was.id != booking.id or rate_of(after, booking.build) == rate_of(before, was)
-    }
-  }
-}
-
 spec fn fit_their_new_plates(plan: Plan, bookings: [Booking], baseline: Baseline) -> Bool {
   every it in bookings {
-    not crosses_a_change(plan, baseline.bookings, it)
-      or covered(it) <= settings_of_its_time(plan, it, baseline.now).usable_area
+    settings = settings_of_time(plan, it.build.printer, it.run.load.start, baseline.now)
+    not crosses_a_change(plan, baseline.bookings, it) or covered(it) <= settings.usable_area
   }
-}
-
-spec fn goes_by_present_settings(plan: Plan, now: Minute) -> Bool {
-  every booking in bookings_of(plan) {
-    booking.run.load.start < now or has_present_settings(plan, booking)
-  }
-}
-
-// It can only be on another plate if it's reported, or if it would overfill the present one.
-spec fn has_present_settings(plan: Plan, booking: Booking) -> Bool {
-  (printer, settings) = (plan.printers[booking.build.printer], plan.settings_for(booking.build))
-  is_reported = booking.build.report is not none
-  keeps_plate = is_reported or plan.free_area(booking.build) < 0
-  booking.estimate == printer.estimate(booking.lots)
-    and (is_reported or booking.cost == costs.machine_cost(printer, booking.lots))
-    and Printer { ..settings, usable_area: printer.usable_area } == printer
-    and (keeps_plate or settings == printer)
 }
 
 spec fn fits_what_it_adds(change: Change, outcome: Outcome) -> Bool {

@@ -59,13 +59,6 @@ pub fn Booking.has_stale_settings(self, plan: Plan, now: Minute) -> Bool {
   not @is_loaded(now) and @build.loaded_with != plan.lasting_settings(@build)
 }
 
-// Whether its printer was set anew between its loading and `start`, so that moving it there gives
-// it other settings. A build that's first reported as loaded early keeps those that it has.
-pub fn Booking.needs_new_settings(self, plan: Plan, start: Minute) -> Bool {
-  from = if @build.report is none { min(@run.load.start, start) } else { @run.load.start }
-  plan.past_settings[@build.printer].any(past => (past.until <= from) != (past.until <= start))
-}
-
 // The first printer's builds in the order that they run, and then the second's.
 pub fn bookings_of(plan: Plan) -> List<Booking> {
   // Every build is there once, in its turn.

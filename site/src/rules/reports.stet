@@ -2,29 +2,24 @@
 import ./clock { Minute }
 import ./forecast { Booking }
 import ./orders { BuildId }
-import ./plan { Build, Plan, Refusal, Report, Scrap }
+import ./plan { Plan, Refusal, Report, Scrap }
+import ./printing { HourlyDollars }
 import ./schedule { Job }
 
 // What was entered, before any of it is checked.
 pub data Account { load: Job, stop: Minute, scrap: Scrap = Map() }
 
-// This checks all that doesn't depend on the calendar. A build that `has_new_rate` gets its
-// printer's at the reported time.
+// This checks all that doesn't depend on the calendar.
 pub fn report_of(
   plan: Plan,
   id: BuildId,
   account: Account,
-  has_new_rate: Bool,
+  hourly_rate: HourlyDollars,
   now: Minute,
 ) -> Report fails Refusal {
   claim if succeeds { account.load.start < now and records(account, result) }
-  claim if succeeds {
-    every build in plan.builds {
-      build.id != id or has_rate(plan, build, has_new_rate, result)
-    }
-  }
+  claim if succeeds { result.hourly_rate == hourly_rate }
 
-  build = plan.build(id)
   load = account.load
   name = plan.crew[load.person].name
   if load.start >= now { fail Refusal.not_yet }
@@ -34,12 +29,6 @@ pub fn report_of(
     if other.id != id and other.report is some(report) and report.load().clashes_with(load) {
       fail Refusal.loading_another(name, other.id)
     }
-  }
-
-  hourly_rate = if has_new_rate {
-    plan.settings_at(build.printer, load.start).hourly_rate
-  } else {
-    build.report?.hourly_rate else plan.settings_for(build).hourly_rate
   }
 
   Report { loader: load.person, start: load.start, stop: account.stop, hourly_rate }
@@ -73,24 +62,6 @@ pub spec fn are_as_reported(bookings: [Booking]) -> Bool {
       it.run.load.person == report.loader and it.run.load.start == report.start
     }
   }
-}
-
-// The rate that a build is priced by.
-pub spec fn rate_of(plan: Plan, build: Build) -> Int {
-  if build.report is some(report) {
-    report.hourly_rate
-  } else {
-    plan.settings_for(build).hourly_rate
-  }
-}
-
-pub spec fn has_rate(plan: Plan, build: Build, is_new: Bool, report: Report) -> Bool {
-  report.hourly_rate
-    == if is_new {
-      plan.settings_at(build.printer, report.start).hourly_rate
-    } else {
-      rate_of(plan, build)
-    }
 }
 
 // A report has what was entered.

@@ -4,15 +4,16 @@
 // loading is still to come. The plan stores these for that:
 // - `Plan.printers` has the present settings.
 // - `Build.loaded_with` has a build's own, which it goes by in place of those. `settings_for` and
-//   `plate_of` read these two, and every length, cost and picture comes from them.
+//   `plate_of` choose between these two, and lengths, costs and pictures come from their answers.
 // - `Report.hourly_rate` has a reported build's rate, so that nothing else can alter its cost.
+//   It's the build's `rate_for` when it's reported, unless the report moves its loading as below.
 // - `Plan.past_settings` records when each printer was set anew. It's only read when a loading
 //   moves, and not to time or price a build, since an old save has no such record.
 //
 // A build's own settings change in three ways:
 // 1. Its printer is set anew. If it's loaded or reported, `set_printer` has it keep what it had.
-// 2. Its loading moves across a change that's on record. It then gets the settings of its new time,
-//    which `give_settings` stores.
+// 2. Its loading moves across a change that's on record. It then gets the settings of its new time.
+//    `settings_after_move` picks them, and `give_settings` stores them.
 // 3. It's *reopened*, which means that it stops counting as loaded, since a change has put it off
 //    or the clock has been put back. `forget_settings` then leaves it just its `lasting_settings`.
 //    A build that's dropped on a new day starts afresh in the same way, in `Plan.move_build`.
@@ -26,6 +27,11 @@ pub fn Plan.settings_for(self, build: Build) -> Printer {
   claim build.loaded_with is not none or result == @printers[build.printer]
 
   build.loaded_with else @printers[build.printer]
+}
+
+// The rate that a build is priced by.
+pub fn Plan.rate_for(self, build: Build) -> HourlyDollars {
+  build.report?.hourly_rate else @settings_for(build).hourly_rate
 }
 
 // The usable area of the plate that a build is on. An earlier version of the page let a loaded
@@ -88,6 +94,23 @@ pub fn Plan.set_printer(
   }
 
   @printers[id] = printer
+}
+
+// The settings that a build takes on if its loading moves `from` one time `to` another, where it's
+// on `printer`. It's none, and the build keeps those that it has, unless its printer was set anew
+// in between. An unreported build also keeps them if it moves earlier.
+pub fn Plan.settings_after_move(
+  self,
+  was: Build,
+  from: Minute,
+  printer: PrinterId,
+  to: Minute,
+  now: Minute,
+) -> Printer? {
+  since = if was.report is none { min(from, to) } else { from }
+  is_set_anew = @past_settings[was.printer].any(past => (past.until <= since) != (past.until <= to))
+  if not is_set_anew { return none }
+  if to < now { @settings_at(printer, to) } else { @printers[printer] }
 }
 
 // What a printer was last set to by this time. If the clock was put back, a later change may have

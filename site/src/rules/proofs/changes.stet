@@ -134,9 +134,13 @@ proof fn rate_is_right(
   after: Plan,
   baseline: Baseline,
 ) {
+  spec is_new = any was in baseline.bookings {
+    was.id == id and would_cross(before, was, account.load.start)
+  }
+
   require bookings_of(after) returns _ and are_as_reported(bookings_of(after))
   require baseline.shows(before) and has_same_workshop(before, made)
-  require is_priced(before, made, id, baseline.needs_new_settings(before, id, account.load.start))
+  require is_priced(before, made, id, is_new)
   require changes_builds_as_asked(
     before,
     :report(id, account),
@@ -144,6 +148,7 @@ proof fn rate_is_right(
     baseline.now,
   )
   require only_retimes(made, after, baseline.now)
+
   claim every it in bookings_of(after) { it.id != id or has_its_rate(before, after, it) }
 
   prove every it in bookings_of(after) {
@@ -154,8 +159,6 @@ proof fn rate_is_right(
 
   prove every it in bookings_of(after) { it.id != id or it.run.load.start == account.load.start }
   prove every it in bookings_of(after) {
-    it.id != id
-      or crosses_a_change(after, baseline.bookings, it)
-        == baseline.needs_new_settings(before, id, account.load.start)
+    it.id != id or crosses_a_change(after, baseline.bookings, it) == is_new
   }
 }
