@@ -11,6 +11,7 @@ import ./rules/orders { BuildId }
 import ./rules/past
 import ./rules/plan { Plan, Refusal }
 import ./rules/sample
+import ./rules/settling
 import ./rules/usage { Span }
 import ./sentences
 
@@ -65,7 +66,7 @@ pub fn unreadable_saves() -> List<Text> {
   saves
 }
 
-live stale_builds = changes.stale_builds(@saved_plan, @saved_outlook.bookings, @now)
+live stale_builds = settling.stale_builds(@saved_plan, @saved_outlook.bookings, @now)
 
 // A save, a file or Undo can bring stale settings. They're dropped from what's saved, or they'd
 // count again once their build was loaded. Some may have to stay, so each new plan gets its own

@@ -12,6 +12,10 @@ import ./plan {
 import ./printing { Printer, Quantity, SquareCm }
 import ./reports { Account, are_as_reported, records }
 import ./schedule { soonest_load }
+import ./settling {
+  Timetable, gives_notice, is_retimed, is_settled, moves_none, only_retimes, only_settles,
+  reset_settings, settle, stale_builds, stays_put,
+}
 import ./specs/settings {
   crosses_a_change, goes_by_present_settings, has_its_rate, has_present_settings,
   has_settings_of_its_time, is_priced, settings_of_time, would_cross,
@@ -142,7 +146,7 @@ pub fn apply(before: Plan, change: Change, now: Minute) -> Outcome fails Refusal
       if is_target and fitting(before, copies, booking.build) > 0 {
         carry_out(before, change, baseline) returns filled
           and filled.moved == fitting(before, copies, booking.build)
-          and worked_out(filled.plan, baseline) returns after
+          and settle(filled.plan, baseline) returns after
           and if not are_as_reported(after.bookings) {
             fails :upsets_report(_)
           } else if not fit_their_new_plates(after.plan, after.bookings, baseline) {
@@ -164,7 +168,7 @@ pub fn apply(before: Plan, change: Change, now: Minute) -> Outcome fails Refusal
   prove every it in baseline.bookings { baseline.is_loaded(it.id) == (it.run.load.start < now) }
   outcome = carry_out(before, change, baseline)
   spec unsettled = outcome.plan
-  Timetable { plan, bookings } = take worked_out(outcome.plan, baseline)
+  Timetable { plan, bookings } = take settle(outcome.plan, baseline)
   prove every at, build in plan.builds {
     if build.loaded_with == unsettled.builds[at].loaded_with {
       keeps_past_settings(before, baseline.bookings, change, plan, build, now)
@@ -304,7 +308,7 @@ pub fn drop_stale_settings(edit plan: Plan, now: Minute) {
     }
 
     if stale.is_empty() { return }
-    if try_refresh(edit plan, stale, edit baseline) { continue }
+    if try_reset(edit plan, stale, edit baseline) { continue }
 
     spec (was, earlier) = (plan, baseline)
     var is_stuck = true
@@ -316,7 +320,7 @@ pub fn drop_stale_settings(edit plan: Plan, now: Minute) {
           and every tried in stale[..at] { would_upset_a_report(was, [tried], earlier) }
       }
 
-      if try_refresh(edit plan, [id], edit baseline) { is_stuck = false }
+      if try_reset(edit plan, [id], edit baseline) { is_stuck = false }
     }
 
     prove if is_stuck {
@@ -335,11 +339,11 @@ spec fn is_tidied(before: Plan, after: Plan, now: Minute) -> Bool {
 }
 
 spec fn would_upset_a_report(plan: Plan, ids: [BuildId], baseline: Baseline) -> Bool {
-  refreshed(plan, ids, baseline) returns fresh and not are_as_reported(fresh.bookings)
+  reset_settings(plan, ids, baseline) returns fresh and not are_as_reported(fresh.bookings)
 }
 
 // Returns false, and changes nothing, if that would upset a reported loading.
-fn try_refresh(edit plan: Plan, ids: [BuildId], edit baseline: Baseline) -> Bool {
+fn try_reset(edit plan: Plan, ids: [BuildId], edit baseline: Baseline) -> Bool {
   proved require baseline.shows(plan)
   claim succeeds and baseline.now == old baseline.now and baseline.shows(plan)
   claim succeeds
@@ -353,7 +357,7 @@ fn try_refresh(edit plan: Plan, ids: [BuildId], edit baseline: Baseline) -> Bool
         and would_upset_a_report(plan, ids, baseline)
     }
 
-  fresh = refreshed(plan, ids, baseline)
+  fresh = reset_settings(plan, ids, baseline)
   if fresh.bookings.any(reports.is_upset) { return false }
   prove every first: Plan {
     if is_tidied(first, plan, baseline.now) { only_settles(first, fresh.plan, baseline.now) }
@@ -550,319 +554,6 @@ fn put_in_slot(edit plan: Plan, baseline: Baseline, id: BuildId, slot: Slot) {
   plan.hold_until(id, max(start_of(day_of(slot.at)), soonest_load(baseline.now)))
 }
 
-// A plan, and the bookings that come of it.
-type Timetable { plan: Plan, bookings: List<Booking> }
-
-// Settles a plan, and gives each loaded build that has moved the settings of its new time. That can
-// change its length, and so the times of those after it. Each round therefore starts afresh, and
-// gets at least one more build right.
-fn worked_out(plan: Plan, baseline: Baseline) -> Timetable {
-  proved require baseline.bookings.all_distinct(it => it.id)
-  proved require gives_new_builds_notice(plan, baseline)
-  claim succeeds
-    and bookings_of(result.plan) returns _
-    and bookings_of(result.plan) == result.bookings
-  claim succeeds and only_retimes(plan, result.plan, baseline.now)
-  claim succeeds and gives_notice(baseline.bookings, result.bookings, baseline.now)
-  claim succeeds and goes_by_present_settings(result.plan, baseline.now)
-  claim succeeds and have_right_settings(plan, result, baseline)
-  claim succeeds and bookings_of(plan) returns _
-  claim if succeeds and moves_none(baseline.bookings, bookings_of(plan)) {
-    identical(result.plan, plan)
-      or any it in bookings_of(plan) { it.has_stale_settings(plan, baseline.now) }
-  }
-
-  var given = Map<BuildId, Printer>()
-  for round in 0..=plan.builds.size {
-    invariant if round == 0 {
-      given.is_empty()
-    } else {
-      bookings_of(plan) returns _
-        and (not moves_none(baseline.bookings, bookings_of(plan))
-          or any it in bookings_of(plan) { it.has_stale_settings(plan, baseline.now) })
-    }
-
-    var tried = plan
-    tried.give_settings(given)
-    spec unsettled = tried
-    timetable = settled(tried, baseline)
-    called_for = settings_called_for(timetable, baseline)
-    if called_for == given {
-      proof settings_are_right(plan, given, unsettled, timetable, baseline)
-      return timetable
-    }
-
-    given = called_for
-  }
-
-  panic("a build's length decided when it was loaded")
-}
-
-fn settings_called_for(timetable: Timetable, baseline: Baseline) -> Map<BuildId, Printer> {
-  proved require baseline.bookings.all_distinct(it => it.id)
-  proved require timetable.bookings.all_distinct(it => it.id)
-  claim are_called_for(result, timetable, baseline)
-  claim result.is_empty() or not moves_none(baseline.bookings, timetable.bookings)
-
-  var called_for = Map<BuildId, Printer>()
-  for booking in timetable.bookings {
-    if not booking.is_loaded(baseline.now) { continue }
-    settings =
-      baseline.new_settings(timetable.plan, booking.build, booking.run.load.start) else continue
-    called_for[booking.id] = settings
-  }
-
-  called_for
-}
-
-spec fn are_called_for(
-  given: Map<BuildId, Printer>,
-  timetable: Timetable,
-  baseline: Baseline,
-) -> Bool {
-  every it in timetable.bookings {
-    start = it.run.load.start
-    if start < baseline.now and crosses_a_change(timetable.plan, baseline.bookings, it) {
-      given.get(it.id) == timetable.plan.settings_at(it.build.printer, start)
-    } else {
-      not given.has(it.id)
-    }
-  }
-}
-
-// A build that can't be loaded yet gets no settings of its own.
-spec fn have_right_settings(before: Plan, after: Timetable, baseline: Baseline) -> Bool {
-  are_loaded_right = every it in after.bookings {
-    it.run.load.start >= baseline.now or has_settings_called_for(before, after.plan, it, baseline)
-  }
-
-  are_loaded_right
-    and after.plan.builds.size == before.builds.size
-    and every at, was in before.builds {
-      was.not_before < baseline.now
-        or was.loaded_with is not none
-        or after.plan.builds[at].loaded_with is none
-    }
-}
-
-// A loaded build whose loading has crossed a change has the settings of its new time, if it fits.
-// Any other has those that it had.
-spec fn has_settings_called_for(
-  before: Plan,
-  after: Plan,
-  booking: Booking,
-  baseline: Baseline,
-) -> Bool {
-  if crosses_a_change(after, baseline.bookings, booking) {
-    settings = after.settings_at(booking.build.printer, booking.run.load.start)
-    covered(booking) > settings.usable_area or booking.build.loaded_with == settings
-  } else {
-    any was in before.builds {
-      was.id == booking.id and was.loaded_with == booking.build.loaded_with
-    }
-  }
-}
-
-// Builds may be held back, or given other settings.
-spec fn only_retimes(before: Plan, after: Plan, now: Minute) -> Bool {
-  identical(after.orders, before.orders)
-    and has_same_workshop(before, after)
-    and after.builds.size == before.builds.size
-    and every at, build in after.builds { stays_put(before.builds[at], build, now) }
-}
-
-// Gives every build its notice, and then gives those that aren't loaded the present settings.
-fn settled(take plan: Plan, baseline: Baseline) -> Timetable {
-  proved require gives_new_builds_notice(plan, baseline)
-  claim succeeds and is_settled(plan, result, baseline)
-  claim succeeds and goes_by_present_settings(result.plan, baseline.now)
-  claim succeeds and bookings_of(plan) returns _
-  claim if succeeds and moves_none_up(baseline.bookings, bookings_of(plan)) {
-    identical(result.plan, plan)
-      or any it in bookings_of(plan) { it.has_stale_settings(plan, baseline.now) }
-  }
-
-  bookings = keep_out_of_the_past(edit plan, baseline)
-  prove only_settles(old plan, plan, baseline.now)
-  reopened = stale_builds(plan, bookings, baseline.now)
-  prove reopened.is_empty()
-    == every it in bookings { not it.has_stale_settings(plan, baseline.now) }
-  if reopened.is_empty() { return Timetable { plan, bookings } }
-
-  fresh = refreshed(plan, reopened, baseline)
-  if fresh.bookings.any(it => it.has_stale_settings(fresh.plan, baseline.now)) {
-    panic("the length of a coming build reopened another")
-  }
-
-  fresh
-}
-
-pub fn stale_builds(plan: Plan, bookings: [Booking], now: Minute) -> List<BuildId> {
-  bookings.filter(it => it.has_stale_settings(plan, now)).map(it => it.id)
-}
-
-// Gives some builds that aren't loaded the present settings. That can shorten them, so the builds
-// behind them need their notice again.
-fn refreshed(take plan: Plan, ids: [BuildId], baseline: Baseline) -> Timetable {
-  proved require gives_new_builds_notice(plan, baseline)
-  claim succeeds and is_settled(plan, result, baseline)
-  claim succeeds and every at, build in result.plan.builds {
-    ids.has(build.id) or build.loaded_with == plan.builds[at].loaded_with
-  }
-
-  plan.forget_settings(ids)
-  bookings = keep_out_of_the_past(edit plan, baseline)
-  if bookings.any(it => it.is_loaded(baseline.now) and ids.has(it.id)) {
-    panic("the length of a coming build had it loaded already")
-  }
-
-  Timetable { plan, bookings }
-}
-
-spec fn is_settled(before: Plan, after: Timetable, baseline: Baseline) -> Bool {
-  bookings_of(after.plan) returns _
-    and bookings_of(after.plan) == after.bookings
-    and only_settles(before, after.plan, baseline.now)
-    and gives_notice(baseline.bookings, after.bookings, baseline.now)
-    and delays_none(before, after.plan, baseline)
-}
-
-// A build is only held back if it's unreported, and to no later than the calendar had it already.
-spec fn delays_none(before: Plan, after: Plan, baseline: Baseline) -> Bool {
-  after.builds.size == before.builds.size and every at, build in after.builds {
-    build.not_before == before.builds[at].not_before
-      or (build.report is none and any was in baseline.bookings {
-        was.id == build.id and build.not_before <= was.run.load.start
-      })
-  }
-}
-
-// When a build shrinks or goes, those behind it move up. This stops them from moving up to any
-// sooner than a new build could be loaded. Holding one back can free someone to load another
-// sooner, hence the loop. It returns the bookings that result.
-fn keep_out_of_the_past(edit plan: Plan, baseline: Baseline) -> List<Booking> {
-  proved require gives_new_builds_notice(plan, baseline)
-  claim succeeds and only_holds_back(old plan, plan, baseline.now)
-  claim gives_notice(baseline.bookings, bookings_of(plan), baseline.now)
-  claim succeeds and bookings_of(plan) returns _ and result == bookings_of(plan)
-  claim delays_none(old plan, plan, baseline)
-  claim bookings_of(old plan) returns _
-  claim if moves_none_up(baseline.bookings, bookings_of(old plan)) { identical(plan, old plan) }
-
-  soonest = soonest_load(baseline.now)
-  limits = Map.of(baseline.bookings, it => (it.id, min(it.run.load.start, soonest)))
-  loop {
-    decreases plan.builds.count(build => needs_holding(build, limits))
-    invariant only_holds_back(old plan, plan, baseline.now)
-    invariant delays_none(old plan, plan, baseline)
-    invariant identical(plan, old plan)
-      or (bookings_of(old plan) returns _
-        and not moves_none_up(baseline.bookings, bookings_of(old plan)))
-
-    bookings = bookings_of(plan)
-    too_early = bookings.filter(booking => {
-      booking.build.report is none
-        and limits.get(booking.id) is some(limit)
-        and booking.run.load.start < limit
-    })
-
-    if too_early.is_empty() { return bookings }
-    prove not moves_none_up(baseline.bookings, bookings)
-    prove every build in plan.builds {
-      if any it in too_early { it.id == build.id } {
-        build.report is none and needs_holding(build, limits)
-      }
-    }
-
-    hold_back(edit plan, too_early, limits)
-  }
-}
-
-fn hold_back(edit plan: Plan, too_early: [Booking], limits: Map<BuildId, Minute>) {
-  proved require not too_early.is_empty() and every it in too_early {
-    any build in plan.builds { build.id == it.id and needs_holding(build, limits) }
-  }
-
-  claim succeeds and are_held(old plan, plan, too_early, limits)
-  claim plan.builds.count(build => needs_holding(build, limits))
-    < (old plan).builds.count(build => needs_holding(build, limits))
-
-  for at, booking in too_early {
-    invariant if at == 0 {
-      plan.builds == old plan.builds
-    } else {
-      plan.builds.count(build => needs_holding(build, limits))
-        < (old plan).builds.count(build => needs_holding(build, limits))
-    }
-
-    plan.hold_until(booking.id, limits[booking.id])
-  }
-}
-
-// Nothing differs, except that some of these builds now wait until their limits.
-spec fn are_held(
-  before: Plan,
-  after: Plan,
-  too_early: [Booking],
-  limits: Map<BuildId, Minute>,
-) -> Bool {
-  identical(after.orders, before.orders)
-    and has_same_workshop(before, after)
-    and after.builds.size == before.builds.size
-    and every at, build in after.builds {
-      was = before.builds[at]
-      is_held = limits.get(build.id) is some(limit)
-        and build.not_before == limit
-        and any it in too_early { it.id == build.id }
-      Build { ..build, not_before: was.not_before } == was and (is_held or build == was)
-    }
-}
-
-spec fn gives_new_builds_notice(plan: Plan, baseline: Baseline) -> Bool {
-  every build in plan.builds {
-    build.not_before >= baseline.now + 60 or any was in baseline.bookings { was.id == build.id }
-  }
-}
-
-spec fn moves_none_up(before: [Booking], after: [Booking]) -> Bool {
-  every was in before {
-    every it in after { it.id != was.id or it.run.load.start >= was.run.load.start }
-  }
-}
-
-spec fn moves_none(before: [Booking], after: [Booking]) -> Bool {
-  every was in before {
-    every it in after { it.id != was.id or it.run.load.start == was.run.load.start }
-  }
-}
-
-spec fn needs_holding(build: Build, limits: Map<BuildId, Minute>) -> Bool {
-  limits.get(build.id) is some(limit) and build.not_before < limit
-}
-
-spec fn only_holds_back(before: Plan, after: Plan, now: Minute) -> Bool {
-  identical(after.orders, before.orders)
-    and has_same_workshop(before, after)
-    and after.builds.size == before.builds.size
-    and every at, build in after.builds {
-      stays_put(before.builds[at], build, now)
-        and build.loaded_with == before.builds[at].loaded_with
-    }
-}
-
-// Builds may be held back, and those that aren't loaded may lose their earlier settings.
-spec fn only_settles(before: Plan, after: Plan, now: Minute) -> Bool {
-  identical(after.orders, before.orders)
-    and has_same_workshop(before, after)
-    and after.builds.size == before.builds.size
-    and every at, build in after.builds {
-      is_loaded = any it in bookings_of(after) { it.id == build.id and it.run.load.start < now }
-      stays_put(before.builds[at], build, now)
-        and (build.loaded_with == before.builds[at].loaded_with
-          or (build.loaded_with == before.lasting_settings(before.builds[at]) and not is_loaded))
-    }
-}
-
 // The rest of this file defines the words that the claims above use.
 
 spec fn changes_orders_as_asked(before: Plan, change: Change, outcome: Outcome) -> Bool {
@@ -993,7 +684,7 @@ spec fn respects_the_plate(plan: Plan, booking: Booking, before: [Booking], now:
 spec fn is_worked_out(before: Plan, change: Change, now: Minute, after: Plan) -> Bool {
   baseline = Baseline { bookings: bookings_of(before), now }
   carry_out(before, change, baseline) returns made
-    and worked_out(made.plan, baseline) returns timetable
+    and settle(made.plan, baseline) returns timetable
     and identical(after, timetable.plan)
 }
 
@@ -1001,7 +692,7 @@ spec fn has_an_obstacle(before: Plan, change: Change, now: Minute) -> Bool {
   baseline = Baseline { bookings: bookings_of(before), now }
   carry_out(before, change, baseline) fails _
     or (carry_out(before, change, baseline) returns made
-      and worked_out(made.plan, baseline) returns after
+      and settle(made.plan, baseline) returns after
       and not (are_as_reported(after.bookings)
         and fit_their_new_plates(after.plan, after.bookings, baseline)
         and every it in after.bookings {
@@ -1061,15 +752,6 @@ spec fn is_in_slot(build: Build, slot: Slot, now: Minute) -> Bool {
     and now + 60 <= build.not_before <= max(slot.at.floor_div(1440) * 1440, now + 120)
 }
 
-spec fn stays_put(was: Build, build: Build, now: Minute) -> Bool {
-  is_retimed(was, build, was.not_before, now) and build.report == was.report
-}
-
-spec fn is_retimed(was: Build, build: Build, from: Minute, now: Minute) -> Bool {
-  (build.id, build.printer, build.alloy) == (was.id, was.printer, was.alloy)
-    and from <= build.not_before <= max(from, now + 120)
-}
-
 // The change doesn't ask for a reported build to be moved or removed, or to gain or lose copies.
 spec fn spares_reported_builds(before: Plan, change: Change) -> Bool {
   match change {
@@ -1089,15 +771,6 @@ spec fn keeps_reported_builds(before: Plan, change: Change, after: Plan) -> Bool
         is_deleted = change is :remove_order(deleted) and deleted == id
         is_deleted or after.copies(id, build.id) == before.copies(id, build.id)
       })
-  }
-}
-
-pub spec fn gives_notice(before: [Booking], after: [Booking], now: Minute) -> Bool {
-  every booking in after {
-    start = booking.run.load.start
-    booking.build.report is not none
-      or start >= now + 60
-      or any was in before { was.id == booking.id and was.run.load.start <= start }
   }
 }
 

@@ -284,6 +284,13 @@ pub spec fn has_same_printers(before: Plan, after: Plan) -> Bool {
   after.printers == before.printers and after.past_settings == before.past_settings
 }
 
+// The orders, people and printers are the same, and there are as many builds.
+pub spec fn differ_only_within_builds(before: Plan, after: Plan) -> Bool {
+  identical(after.orders, before.orders)
+    and has_same_workshop(before, after)
+    and after.builds.size == before.builds.size
+}
+
 // No order but this one is added, changed or removed.
 pub spec fn differ_only_at(before: Orders, after: Orders, id: OrderId) -> Bool {
   every other: OrderId {

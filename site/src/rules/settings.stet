@@ -224,15 +224,12 @@ pub spec fn Plan.is_refitted(
 }
 
 pub spec fn Plan.is_given(self, after: Plan, given: Map<BuildId, Printer>) -> Bool {
-  identical(after.orders, @orders)
-    and has_same_workshop(self, after)
-    and after.builds.size == @builds.size
-    and every at, was in @builds {
-      build = after.builds[at]
-      match given.get(was.id) {
-        some(settings) => build == Build { ..was, loaded_with: build.loaded_with }
-          and (build.loaded_with == settings or area_of(@orders, was.id) > settings.usable_area)
-        none => build == was
-      }
+  differ_only_within_builds(self, after) and every at, was in @builds {
+    build = after.builds[at]
+    match given.get(was.id) {
+      some(settings) => build == Build { ..was, loaded_with: build.loaded_with }
+        and (build.loaded_with == settings or area_of(@orders, was.id) > settings.usable_area)
+      none => build == was
     }
+  }
 }
