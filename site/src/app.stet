@@ -19,7 +19,7 @@ import ./views/workshop { Workshop }
 
 // Every drop and edit goes through try_change, and so has the claims of past.apply_as_agreed. Only
 // Undo, Redo, the plan menu and Place all put a whole plan in the saved one's place. The only other
-// save is that of changes.drop_stale_settings.
+// save is that of stale_settings.drop_stale_settings.
 claim never uses Storage.set except [
   desk.try_change,
   desk.save_present_settings,

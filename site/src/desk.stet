@@ -12,6 +12,7 @@ import ./rules/past
 import ./rules/plan { Plan, Refusal }
 import ./rules/sample
 import ./rules/settling
+import ./rules/stale_settings
 import ./rules/usage { Span }
 import ./sentences
 
@@ -80,7 +81,7 @@ task drop_stale_settings {
 
 pub fn save_present_settings() {
   time = check_time()
-  @store.change(saved => changes.drop_stale_settings(edit saved, time))
+  @store.change(saved => stale_settings.drop_stale_settings(edit saved, time))
 }
 
 // The change that the drag in progress would make.

@@ -1,6 +1,6 @@
 // A new usable area applies from now on. In `friday_build`, each copy takes 10 of the 100 cm².
 import json
-import ./changes { Change, Slot, apply, drop_stale_settings }
+import ./changes { Change, Slot, apply }
 import ./fixtures {
   at, details, friday_build, monday, part, plain_printer, report_scrap, short_staffed,
 }
@@ -11,6 +11,7 @@ import ./past { apply_as_agreed }
 import ./plan { Plan, PrinterId }
 import ./plan_file
 import ./printing { Printer, SquareCm }
+import ./stale_settings { drop_stale_settings }
 
 fn area(usable_area: SquareCm) -> Change {
   :set_printer(0, Printer { ..plain_printer(), usable_area })

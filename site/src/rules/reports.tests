@@ -1,5 +1,5 @@
 import json
-import ./changes { Change, Slot, apply, drop_stale_settings }
+import ./changes { Change, Slot, apply }
 import ./fixtures {
   at, details, friday_build, monday, part, plain_printer, report_scrap, report_times, short_staffed,
   two_on_monday,
@@ -10,6 +10,7 @@ import ./orders { Copies }
 import ./past { apply_as_agreed }
 import ./plan_file
 import ./printing { Printer }
+import ./stale_settings { drop_stale_settings }
 
 // Both builds are over. Build 2 is reported as loaded at 14:00 on Tuesday, as soon as it could be.
 fn second_reported() -> Plan {

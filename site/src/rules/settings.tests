@@ -1,6 +1,6 @@
 // Which of its printer's settings a build goes by, when its loading moves.
 import json
-import ./changes { Change, Slot, apply, drop_stale_settings }
+import ./changes { Change, Slot, apply }
 import ./clock { Minute }
 import ./costs
 import ./fixtures {
@@ -15,6 +15,7 @@ import ./plan_file
 import ./printing { Printer }
 import ./reports { Account }
 import ./schedule { Job }
+import ./stale_settings { drop_stale_settings }
 
 type Happening =
   | event(Event)
