@@ -9,6 +9,7 @@ import ./plan {
   Build, Plan, PrinterId, Refusal, area_of, differ_only_at, differ_only_in_scrap, empties_only,
   has_same_printers, has_same_workshop,
 }
+import ./plates { fit_their_new_plates, is_to_come, respects_the_plate }
 import ./printing { Printer, Quantity, SquareCm }
 import ./reports { Account, are_as_reported, records }
 import ./schedule { soonest_load }
@@ -17,7 +18,7 @@ import ./settling {
 }
 import ./specs/settings {
   crosses_a_change, goes_by_present_settings, has_its_rate, has_settings_of_its_time, is_priced,
-  settings_of_time, would_cross,
+  would_cross,
 }
 
 part proofs/changes
@@ -187,38 +188,9 @@ pub fn apply(before: Plan, change: Change, now: Minute) -> Outcome fails Refusal
     rate_is_right(before, id, account, unsettled, plan, baseline)
   }
 
-  check_new_plates(plan, bookings, baseline)
-  if not change.is_fill() { check_plates(plan, bookings, baseline) }
+  plates.check_moved_builds_fit(plan, bookings, baseline)
+  if not change.is_fill() { plates.check_coming_builds_fit(plan, bookings, baseline) }
   Outcome { plan, build: outcome.build, moved: outcome.moved }
-}
-
-// A build that takes on other settings has to fit their plate.
-fn check_new_plates(plan: Plan, bookings: [Booking], baseline: Baseline) {
-  proved require baseline.bookings.all_distinct(it => it.id)
-  claim succeeds == fit_their_new_plates(plan, bookings, baseline)
-  claim if fails { fails :too_full_to_move(_) }
-
-  for booking in bookings {
-    settings = baseline.new_settings(plan, booking.build, booking.run.load.start) else continue
-    if booking.area() > settings.usable_area { fail Refusal.too_full_to_move(booking.id) }
-  }
-}
-
-// A change can reopen a build that was loaded on a larger plate, and then it has to fit the present
-// one. A build that the clock has reopened may not fit already. This check lets that one be, so
-// long as it gets no fuller, but `check_new_plates` can still refuse to put it off.
-fn check_plates(plan: Plan, bookings: [Booking], baseline: Baseline) {
-  proved require baseline.bookings.all_distinct(it => it.id)
-  claim succeeds == every booking in bookings {
-    respects_the_plate(plan, booking, baseline.bookings, baseline.now)
-  }
-
-  for booking in bookings {
-    if not booking.is_too_full(plan, baseline.now) { continue }
-    was = baseline.bookings.first_where(it => it.id == booking.id and it.is_coming(baseline.now))
-      else fail Refusal.too_full_to_move(booking.id)
-    if booking.area() > was.area() { fail Refusal.overfills(booking.id) }
-  }
 }
 
 // While a reported build is on the calendar, only its own report changes its loading, its finish or
@@ -568,29 +540,9 @@ spec fn keeps_past_settings(
   }
 }
 
-spec fn fit_their_new_plates(plan: Plan, bookings: [Booking], baseline: Baseline) -> Bool {
-  every it in bookings {
-    settings = settings_of_time(plan, it.build.printer, it.run.load.start, baseline.now)
-    not crosses_a_change(plan, baseline.bookings, it) or covered(it) <= settings.usable_area
-  }
-}
-
 spec fn fits_what_it_adds(change: Change, outcome: Outcome) -> Bool {
   change is not :move_copies(_, _) or every build in outcome.plan.builds {
     build.id != outcome.build or outcome.plan.free_area(build) >= 0
-  }
-}
-
-// If it's unreported and isn't loaded, it fits its printer's plate, or else it was at least as full
-// and no more loaded before.
-spec fn respects_the_plate(plan: Plan, booking: Booking, before: [Booking], now: Minute) -> Bool {
-  if is_to_come(booking, now)
-      and booking.area() > plan.printers[booking.build.printer].usable_area {
-    any was in before {
-      was.id == booking.id and is_to_come(was, now) and was.area() >= booking.area()
-    }
-  } else {
-    true
   }
 }
 
@@ -617,10 +569,6 @@ spec fn has_no_empty_build(plan: Plan) -> Bool {
   every build in plan.builds {
     any _, order in plan.orders { order.placed.has(build.id) }
   }
-}
-
-spec fn is_to_come(booking: Booking, now: Minute) -> Bool {
-  booking.run.load.start >= now and booking.build.report is none
 }
 
 spec fn changes_only_person(before: Plan, after: Plan, id: PersonId) -> Bool {
