@@ -50,6 +50,8 @@ pub type Refusal =
   | no_room(free: Int)
   | overfills(BuildId)
   | too_full_to_move(BuildId)
+  | fits_neither_plate(largest: Int)
+  | too_much_metal
   | already_placed(copies: Int)
   | already_loaded(BuildId)
   | past

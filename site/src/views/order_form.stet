@@ -4,7 +4,8 @@ import widgets/dialog
 import ../asking
 import ../desk
 import ../rules/changes { Change }
-import ../rules/orders { Details, OrderId, Shape }
+import ../rules/order_sizes
+import ../rules/orders { Details, Order, OrderId, Shape }
 import ../rules/printing { Alloy, CubicCm, Millimeters, Name, Part, Quantity, SquareCm }
 import ../sentences
 import ./plate { Thumbnail }
@@ -22,9 +23,12 @@ data Draft {
   due: time.Date?,
 }
 
+// It's none for a new order, and for one that another tab has deleted.
+fn saved_order(id: OrderId?) -> Order? { desk.saved_plan.orders.get(try id) }
+
 fn draft_of(id: OrderId?) -> Draft {
   blank = Draft { due: time.Date.from_day_number(desk.today + 14) }
-  order = desk.saved_plan.orders.get(id else return blank) else return blank
+  order = saved_order(id) else return blank
   Details { name, customer, shape, part, due } = order.details
   Part { alloy, height, footprint, volume } = part
   Draft { name, customer, alloy, shape, height, footprint, volume, quantity: order.quantity, due }
@@ -60,36 +64,6 @@ pub fn newer<T: Equal + Copy>(entered: T, shown: T, saved: T) -> T {
   if entered == shown { saved } else { entered }
 }
 
-// Catches sizes that can't be right, which usually means that one is in the wrong unit.
-fn size_problem(id: OrderId?, part: Part, quantity: Quantity) -> Text? {
-  largest = desk.saved_plan.largest_plate()
-  if part.footprint > largest
-      and asks_for_more(id, part, quantity)
-      and not is_on_plate_over(largest, id) {
-    return "That fits neither plate. The larger one has {largest} cm²."
-  }
-
-  // Both sides are in tenths of a cubic centimeter.
-  if part.volume.units > part.footprint * part.height {
-    return "That's more metal than a solid block of this footprint and height would hold."
-  }
-
-  none
-}
-
-// A plate may have shrunk since an order was taken, and that shouldn't hold up other edits to it.
-fn asks_for_more(id: OrderId?, part: Part, quantity: Quantity) -> Bool {
-  order = desk.saved_plan.orders.get(id else return true) else return true
-  part.footprint > order.details.part.footprint or quantity > order.quantity
-}
-
-// An order that was loaded on a larger plate than there is now goes by that one, in the rules.
-fn is_on_plate_over(area: Int, id: OrderId?) -> Bool {
-  plan = desk.saved_plan
-  order = plan.orders.get(id else return false) else return false
-  plan.builds.any(build => order.placed.has(build.id) and plan.plate_of(build) > area)
-}
-
 pub view OrderForm(id: OrderId?, on.close) {
   var shown = draft_of(id)
   var draft = draft_of(id)
@@ -117,9 +91,12 @@ pub view OrderForm(id: OrderId?, on.close) {
       return
     }
 
-    @problem = size_problem(id, details.part, quantity)
-    if @problem is not none { return }
+    order_sizes.check(desk.saved_plan, saved_order(id), details.part, quantity) catch refusal {
+      @problem = sentences.explain(refusal)
+      return
+    }
 
+    @problem = none
     change: Change = if id is some(order) {
       :edit_order(order, details, quantity)
     } else {
