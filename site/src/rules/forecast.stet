@@ -46,6 +46,21 @@ pub fn Booking.has_failed(self, plan: Plan) -> Bool {
   @build.report is not none and @lots.all(lot => plan.orders[lot.order].good_in(@id) == 0)
 }
 
+pub table Mark | label: Str                       | is_warning: Bool {
+  failed       | "Failed"                         | true
+  reported     | "Reported"                       | false
+  loaded       | "Already loaded"                 | false
+  too_full     | "Too full for the present plate" | true
+}
+
+// The one thing that most needs saying about a build. A coming build that fits has no mark.
+pub fn Booking.mark(self, plan: Plan, now: Minute) -> Mark? {
+  if @has_failed(plan) { return :failed }
+  if @build.report is not none { return :reported }
+  if @is_loaded(now) { return :loaded }
+  if @is_too_full(plan, now) { :too_full } else { none }
+}
+
 // What each lot pays, for its scrap as for its good copies.
 pub fn Booking.shares(self, plan: Plan) -> List<Dollars> {
   claim result == costs.shares(plan.settings_for(@build), @lots, @cost)

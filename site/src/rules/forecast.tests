@@ -1,4 +1,5 @@
-import ./fixtures { at, friday_build }
+import ./changes { apply }
+import ./fixtures { at, friday_build, plain_printer, report_scrap }
 
 test "one more copy can miss the last shift of the week" {
   expect Forecast(friday_build(5), at(0, 0)).delivery(1)
@@ -30,4 +31,20 @@ test "an order that's split is ready when its last build is unloaded" {
   expect outlook.bookings.map(it => (it.run.finish, it.cost.units))
     == [(at(4, 15), 480_00), (at(0, 12, minute: 30), 660_00)]
   expect outlook.order_costs(plan).get(1) == 1140.00
+}
+
+test "a build's mark goes by its report, then by the clock, and then by the plate" {
+  smaller = Printer { ..plain_printer(), usable_area: 59 }
+  shrunk = apply(friday_build(6), :set_printer(0, smaller), at(4, 9)).plan
+  plans = [
+    friday_build(6),
+    shrunk,
+    apply(shrunk, report_scrap(5), at(4, 9)).plan,
+    apply(shrunk, report_scrap(6), at(4, 9)).plan,
+  ]
+
+  expect plans.map(plan => bookings_of(plan)[0].mark(plan, at(4, 9))?.name else "")
+    == ["loaded", "loaded", "reported", "failed"]
+  expect plans.map(plan => bookings_of(plan)[0].mark(plan, at(4, 8))?.name else "")
+    == ["", "too_full", "reported", "failed"]
 }

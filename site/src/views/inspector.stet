@@ -51,14 +51,8 @@ view Heading(booking: Booking, on.report) {
   <header>
     <h2>"Build {booking.id} on {desk.plan.printers[booking.build.printer].name}"</h2>
     <span class="alloy">"{booking.build.alloy.label} {booking.build.alloy.grade}"</span>
-    if booking.has_failed(desk.plan) {
-      <span class="badge danger">"Failed"</span>
-    } else if @is_reported {
-      <span class="badge">"Reported"</span>
-    } else if booking.is_loaded(desk.now) {
-      <span class="badge">"Already loaded"</span>
-    } else if booking.is_too_full(desk.plan, desk.now) {
-      <span class="badge danger">"Too full for the present plate"</span>
+    if booking.mark(desk.plan, desk.now) is some(mark) {
+      <span class="badge" class.danger={mark.is_warning}>{mark.label}</span>
     }
     <div class="actions">
       if desk.outlook.can_report(booking, desk.now) {

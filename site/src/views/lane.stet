@@ -3,7 +3,7 @@ import icons { Icon }
 import ../desk
 import ../hand
 import ../rules/clock { Minute }
-import ../rules/forecast { Booking }
+import ../rules/forecast { Booking, Mark }
 import ../rules/plan { PrinterId }
 import ../rules/usage { idle_minutes }
 import ../words
@@ -41,7 +41,7 @@ pub view Stretch(from: Minute, to: Minute, children: view(), ...div) {
 view Block(booking: Booking) {
   live run = booking.run
   live is_late = booking.is_late(desk.plan)
-  live has_failed = booking.has_failed(desk.plan)
+  live mark = booking.mark(desk.plan, desk.now)
 
   <div
     id="build-{booking.id}"
@@ -60,7 +60,7 @@ view Block(booking: Booking) {
     <Stretch class="run" from={@run.load.start} to={@run.finish}>
       <button
         class="block plain"
-        class.failed={@has_failed}
+        class.failed={@mark == :failed}
         aria-label="Build {booking.id}"
         aria-pressed={desk.shown_booking?.id == booking.id}
         on.click={desk.show_build(booking.id)}
@@ -83,14 +83,12 @@ view Block(booking: Booking) {
         ></span>
       </button>
       // This hangs below the block, since a build that crashed may be too narrow for any words.
-      if @has_failed {
-        <span class="mark danger">"Failed"</span>
-      } else if booking.is_too_full(desk.plan, desk.now) {
-        <span class="mark danger">"Too full for the present plate"</span>
-      } else if booking.build.report is not none {
-        <span class="mark" role="img" aria-label="Reported">
-          <Icon name={icons.clipboard_check}/><span class="caption">"Reported"</span>
+      match @mark {
+        some(:reported) => <span class="mark" role="img" aria-label={Mark.reported.label}>
+          <Icon name={icons.clipboard_check}/><span class="caption">{Mark.reported.label}</span>
         </span>
+        some(mark) if mark.is_warning => <span class="mark danger">{mark.label}</span>
+        else => {}
       }
     </Stretch>
   </div>
