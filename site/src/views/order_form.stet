@@ -1,13 +1,13 @@
 // The dialog for a new order, or for changing one.
 import time
 import widgets/dialog
-import ../asking
 import ../desk
 import ../rules/changes { Change }
 import ../rules/order_sizes
 import ../rules/orders { Details, Order, OrderId, Shape }
 import ../rules/printing { Alloy, CubicCm, Millimeters, Name, Part, Quantity, SquareCm }
 import ../sentences
+import ./change_form { Problem, change_form, newer }
 import ./plate { Thumbnail }
 
 // What's been entered so far.
@@ -26,9 +26,8 @@ data Draft {
 // It's none for a new order, and for one that another tab has deleted.
 fn saved_order(id: OrderId?) -> Order? { desk.saved_plan.orders.get(try id) }
 
-fn draft_of(id: OrderId?) -> Draft {
-  blank = Draft { due: time.Date.from_day_number(desk.today + 14) }
-  order = saved_order(id) else return blank
+fn draft_of(id: OrderId?) -> Draft? {
+  order = try saved_order(id)
   Details { name, customer, shape, part, due } = order.details
   Part { alloy, height, footprint, volume } = part
   Draft { name, customer, alloy, shape, height, footprint, volume, quantity: order.quantity, due }
@@ -60,55 +59,35 @@ fn Draft.caught_up(self, shown: Draft, saved: Draft) -> Draft {
   }
 }
 
-pub fn newer<T: Equal + Copy>(entered: T, shown: T, saved: T) -> T {
-  if entered == shown { saved } else { entered }
-}
-
 pub view OrderForm(id: OrderId?, on.close) {
-  var shown = draft_of(id)
-  var draft = draft_of(id)
-  var problem: Text? = none
+  var draft = draft_of(id) else Draft { due: time.Date.from_day_number(desk.today + 14) }
   live title = if id is none { "New order" } else { "Edit order" }
-
-  // Brings in any edit that another tab has made to this order, and returns whether there was one.
-  fn catch_up() -> Bool {
-    saved = draft_of(id)
-    if id is some(order) and desk.saved_plan.orders.has(order) and saved != @shown {
-      @draft = @draft.caught_up(@shown, saved)
-      @shown = saved
-      @problem = "This order was changed in another tab. Check the fields, and save again."
-      return true
-    }
-
-    false
-  }
+  live form = change_form(
+    @draft,
+    () => draft_of(id),
+    "This order was changed in another tab. Check the fields, and save again.",
+    on.update: @draft = @draft.caught_up(value.shown, value.saved),
+    on.made: on.close(),
+  )
 
   fn save() {
-    if catch_up() { return }
+    // Another tab's edit comes before any mistake, since it may put that right.
+    if @form.catch_up() { return }
 
-    (some(details), some(quantity)) = (@draft.details(), @draft.quantity) else {
-      @problem = "Give the part a name."
-      return
-    }
+    (some(details), some(quantity)) =
+      (@draft.details(), @draft.quantity) else return @form.show_problem("Give the part a name.")
 
     order_sizes.check(desk.saved_plan, saved_order(id), details.part, quantity) catch refusal {
-      @problem = sentences.explain(refusal)
-      return
+      return @form.show_problem(sentences.explain(refusal))
     }
 
-    @problem = none
     change: Change = if id is some(order) {
       :edit_order(order, details, quantity)
     } else {
       :add_order(details, quantity)
     }
 
-    is_saved = await asking.try_change(change, () => not catch_up()) catch refusal {
-      @problem = sentences.explain(refusal)
-      return
-    }
-
-    if is_saved { await on.close() }
+    await @form.make(change)
   }
 
   <dialog.AlertDialog aria-label={@title} on.close={on.close()}>
@@ -145,7 +124,7 @@ pub view OrderForm(id: OrderId?, on.close) {
       <small class="muted">
         "Sizes are for one copy, with its supports and the clearance round it."
       </small>
-      if @problem is some(problem) { <p class="alert danger whole" role="alert">{problem}</p> }
+      <Problem text={@form.problem}/>
       <footer class="whole">
         <button type="button" on.click={on.close()}>"Cancel"</button>
         <button class="primary">"Save order"</button>

@@ -121,3 +121,16 @@ test "whichever fields two tabs edit, the second is told, and both edits are kep
   two.click(css("[aria-label^=Edit][aria-label$=ook]"))
   for (label, text) in [mine, theirs] { expect two.value(label) == text }
 }
+
+test "another tab's edit is brought in before a mistake is pointed out" {
+  (one, two) = (open_small_shop(), open_tab("/"))
+  for (tab, label, text) in [(one, "Metal (cm³)", "30"), (two, "Height (mm)", "25")] {
+    for button in ["Orders", "Edit Pin"] { tab.click(button) }
+    tab.type(label, text)
+  }
+
+  for tab in [two, one] { tab.click("Save order") }
+  expect one.has_text(role(:alert), "another tab") and one.value("Height (mm)") == "25"
+  one.click("Save order")
+  expect one.has_text(role(:alert), "more metal than a solid block")
+}

@@ -1,16 +1,13 @@
 // The dialog for reporting how a build went, and for correcting or withdrawing that.
 import time { TimeOfDay }
 import widgets/dialog
-import ../asking
 import ../desk
-import ../rules/changes { Change }
 import ../rules/clock { Minute, day_of, minutes_per_day, start_of }
 import ../rules/crew { PersonId }
 import ../rules/orders { BuildId, OrderId }
 import ../rules/reports { Account }
 import ../rules/schedule { Job }
-import ../sentences
-import ./order_form { newer }
+import ./change_form { Problem, change_form, newer }
 
 // A minute on the wall clock, as its two fields have it.
 data When { date: time.Date? = none, time: TimeOfDay? = none }
@@ -77,42 +74,20 @@ fn Draft.caught_up(self, shown: Draft, saved: Draft) -> Draft {
 }
 
 pub view ReportForm(id: BuildId, on.close) {
-  var shown = draft_of(id) else Draft {}
   var draft = draft_of(id) else Draft {}
-  var problem: Text? = none
   live title = "Report on build {id}"
   live is_reported = desk.saved_outlook.booking(id)?.build.report is not none
-
-  // Brings in any change that another tab has made to this build, and returns whether there was
-  // one.
-  fn catch_up() -> Bool {
-    saved = draft_of(id) else return false
-    if saved == @shown { return false }
-    @draft = @draft.caught_up(@shown, saved)
-    @shown = saved
-    @problem = "This build was changed in another tab. Check the fields, and try again."
-    true
-  }
-
-  fn make(change: Change) {
-    if catch_up() { return }
-
-    @problem = none
-    is_made = await asking.try_change(change, () => not catch_up()) catch refusal {
-      @problem = sentences.explain(refusal)
-      return
-    }
-
-    if is_made { await on.close() }
-  }
+  live form = change_form(
+    @draft,
+    () => draft_of(id),
+    "This build was changed in another tab. Check the fields, and try again.",
+    on.update: @draft = @draft.caught_up(value.shown, value.saved),
+    on.made: on.close(),
+  )
 
   fn save() {
-    account = @draft.account() else {
-      @problem = "Fill in every field."
-      return
-    }
-
-    await make(:report(id, account))
+    account = @draft.account() else return @form.show_problem("Fill in every field.")
+    await @form.make(:report(id, account))
   }
 
   fn scrap_all() {
@@ -141,10 +116,10 @@ pub view ReportForm(id: BuildId, on.close) {
         </label>
       }
       <button type="button" class="scrap-all" on.click={scrap_all()}>"All scrap"</button>
-      if @problem is some(problem) { <p class="alert danger whole" role="alert">{problem}</p> }
+      <Problem text={@form.problem}/>
       <footer class="whole">
         if @is_reported {
-          <button type="button" class="ghost" on.click={await make(:withdraw_report(id))}>
+          <button type="button" class="ghost" on.click={await @form.make(:withdraw_report(id))}>
             "Withdraw report"
           </button>
         }
