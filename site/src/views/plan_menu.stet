@@ -32,8 +32,8 @@ pub view PlanMenu() {
       >
         "Open a plan"
       </uploads.FileButton>
-      <button on.click={offer(none, "Cleared.")}>"Clear all orders and builds"</button>
-      <button on.click={offer(sample.example(desk.today), "This is the example.")}>
+      <button on.click={offer(:cleared, "Cleared.")}>"Clear all orders and builds"</button>
+      <button on.click={offer(:whole_plan(sample.example(desk.today)), "This is the example.")}>
         "Go back to the example"
       </button>
     </div>
@@ -65,13 +65,15 @@ action open_file(file: File) {
 
   text = (await Files.read_text(file)) else ""
   match plan_file.parse(text) {
-    some(opened) => offer(opened, "Opened.")
+    some(opened) => offer(:whole_plan(opened), "Opened.")
     none => toasts.show("That file isn't a plan, or it breaks one of the rules.", kind: :error)
   }
 }
 
-// With no `next` plan, this clears the orders and builds, and keeps the people and printers.
-action offer(next: Plan?, notice: Text) {
+// A plan that's `cleared` has no orders or builds, and keeps the people and printers.
+type Replacement = cleared | whole_plan(Plan)
+
+action offer(replacement: Replacement, notice: Text) {
   skip if running
 
   menus.close_popover()
@@ -87,9 +89,12 @@ action offer(next: Plan?, notice: Text) {
 
   // A yes doesn't cover the loss of anything that another tab has done meanwhile.
   plan = desk.saved_plan
-  is_as_asked = if next is none { plan.orders == asked_about.orders } else { plan == asked_about }
-  if not is_as_asked { return desk.show_refusal(:plan_changed) }
-  switch_to(next else Plan(plan.crew, plan.printers), notice)
+  match replacement {
+    :cleared if plan.orders == asked_about.orders =>
+      switch_to(Plan(plan.crew, plan.printers), notice)
+    :whole_plan(next) if plan == asked_about => switch_to(next, notice)
+    else => desk.show_refusal(:plan_changed)
+  }
 }
 
 fn switch_to(next: Plan, notice: Str) {
