@@ -10,6 +10,7 @@ import ./specs/settings { crosses_a_change, settings_of_time }
 // time.
 pub fn check_moved_builds_fit(plan: Plan, bookings: [Booking], baseline: Baseline) {
   proved require baseline.bookings.all_distinct(it => it.id)
+  proved require every it in bookings { it.id == it.build.id }
   claim succeeds == fit_their_new_plates(plan, bookings, baseline)
   claim if fails { fails :too_full_to_move(_) }
 

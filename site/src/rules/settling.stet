@@ -67,6 +67,7 @@ pub fn settle(plan: Plan, baseline: Baseline) -> Timetable {
 fn settings_called_for(timetable: Timetable, baseline: Baseline) -> Map<BuildId, Printer> {
   proved require baseline.bookings.all_distinct(it => it.id)
   proved require timetable.bookings.all_distinct(it => it.id)
+  proved require every it in timetable.bookings { it.id == it.build.id }
   claim are_called_for(result, timetable, baseline)
   claim result.is_empty() or not moves_none(baseline.bookings, timetable.bookings)
 
