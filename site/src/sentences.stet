@@ -14,7 +14,8 @@ pub fn explain(refusal: Refusal) -> Text {
     :overfills(build) => "Build {build} wouldn't fit on the plate."
     :too_full_to_move(build) => "Build {build} wouldn't fit on the plate. Take copies out first."
     :fits_neither_plate(largest) => "That fits neither plate. The larger one has {largest} cm²."
-    :too_much_metal => "That's more metal than a solid block of this footprint and height would hold."
+    :too_much_metal =>
+      "That's more metal than a solid block of this footprint and height would hold."
     :already_placed(count) => "Builds already hold {words.copies(count)}. Take some out first."
     :already_loaded(build) => "Build {build} has already been loaded."
     :past => "That day has passed."

@@ -7,22 +7,22 @@ import ./plan { Build, Plan }
 import ./printing { Printer }
 import ./specs/settings { settings_of_time, would_cross }
 
-pub data Baseline { bookings: List<Booking>, now: Minute }
+internal data Baseline { bookings: List<Booking>, now: Minute }
 
-pub spec fn Baseline.shows(self, plan: Plan) -> Bool {
+internal spec fn Baseline.shows(self, plan: Plan) -> Bool {
   bookings_of(plan) returns _ and bookings_of(plan) == @bookings
 }
 
-pub fn Baseline.is_loaded(self, id: BuildId) -> Bool {
+internal fn Baseline.is_loaded(self, id: BuildId) -> Bool {
   @bookings.any(booking => booking.id == id and booking.is_loaded(@now))
 }
 
-pub fn Baseline.loaded_or_reported(self) -> List<BuildId> {
+internal fn Baseline.loaded_or_reported(self) -> List<BuildId> {
   @bookings.filter(booking => not booking.is_coming(@now)).map(booking => booking.id)
 }
 
 // The settings that a build takes on, if any, when its loading moves from here to `start`.
-pub fn Baseline.new_settings(self, plan: Plan, build: Build, start: Minute) -> Printer? {
+internal fn Baseline.new_settings(self, plan: Plan, build: Build, start: Minute) -> Printer? {
   proved require @bookings.all_distinct(it => it.id)
   claim (result is not none)
     == any was in @bookings { was.id == build.id and would_cross(plan, was, start) }

@@ -8,7 +8,7 @@ import ./specs/settings { crosses_a_change, settings_of_time }
 
 // A build whose loading has moved across a change to its printer has to fit the plate of its new
 // time.
-pub fn check_moved_builds_fit(plan: Plan, bookings: [Booking], baseline: Baseline) {
+internal fn check_moved_builds_fit(plan: Plan, bookings: [Booking], baseline: Baseline) {
   proved require baseline.bookings.all_distinct(it => it.id)
   proved require every it in bookings { it.id == it.build.id }
   claim succeeds == fit_their_new_plates(plan, bookings, baseline)
@@ -23,7 +23,7 @@ pub fn check_moved_builds_fit(plan: Plan, bookings: [Booking], baseline: Baselin
 // A change can reopen a build that was loaded on a larger plate, and then it has to fit the present
 // one. A build that the clock has reopened may not fit already. This check lets that one be, so
 // long as it gets no fuller, but `check_moved_builds_fit` can still refuse to put it off.
-pub fn check_coming_builds_fit(plan: Plan, bookings: [Booking], baseline: Baseline) {
+internal fn check_coming_builds_fit(plan: Plan, bookings: [Booking], baseline: Baseline) {
   proved require baseline.bookings.all_distinct(it => it.id)
   claim succeeds == every booking in bookings {
     respects_the_plate(plan, booking, baseline.bookings, baseline.now)
@@ -39,7 +39,7 @@ pub fn check_coming_builds_fit(plan: Plan, bookings: [Booking], baseline: Baseli
 
 // The rest of this file defines the words that the claims above use.
 
-pub spec fn fit_their_new_plates(plan: Plan, bookings: [Booking], baseline: Baseline) -> Bool {
+internal spec fn fit_their_new_plates(plan: Plan, bookings: [Booking], baseline: Baseline) -> Bool {
   every it in bookings {
     settings = settings_of_time(plan, it.build.printer, it.run.load.start, baseline.now)
     not crosses_a_change(plan, baseline.bookings, it) or covered(it) <= settings.usable_area
@@ -48,7 +48,7 @@ pub spec fn fit_their_new_plates(plan: Plan, bookings: [Booking], baseline: Base
 
 // If it's unreported and isn't loaded, it fits its printer's plate, or else it was at least as full
 // and no more loaded before.
-pub spec fn respects_the_plate(
+internal spec fn respects_the_plate(
   plan: Plan,
   booking: Booking,
   before: [Booking],
@@ -64,6 +64,6 @@ pub spec fn respects_the_plate(
   }
 }
 
-pub spec fn is_to_come(booking: Booking, now: Minute) -> Bool {
+internal spec fn is_to_come(booking: Booking, now: Minute) -> Bool {
   booking.run.load.start >= now and booking.build.report is none
 }

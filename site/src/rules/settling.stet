@@ -17,11 +17,11 @@ import ./specs/settings { crosses_a_change, goes_by_present_settings }
 part specs/settling, proofs/settling
 
 // A plan, and the bookings that come of it.
-pub data Timetable { plan: Plan, bookings: List<Booking> }
+internal data Timetable { plan: Plan, bookings: List<Booking> }
 
 // A moved build's new settings can change its length, and so the times of those after it. Each
 // round therefore starts afresh, and gets at least one more build right.
-pub fn settle(plan: Plan, baseline: Baseline) -> Timetable {
+internal fn settle(plan: Plan, baseline: Baseline) -> Timetable {
   proved require baseline.bookings.all_distinct(it => it.id)
   proved require gives_new_builds_notice(plan, baseline)
   claim succeeds
@@ -115,7 +115,7 @@ pub fn stale_builds(plan: Plan, bookings: [Booking], now: Minute) -> List<BuildI
 
 // Gives some builds that aren't loaded the present settings. That can shorten them, so the builds
 // behind them need their notice again.
-pub fn reset_settings(take plan: Plan, ids: [BuildId], baseline: Baseline) -> Timetable {
+internal fn reset_settings(take plan: Plan, ids: [BuildId], baseline: Baseline) -> Timetable {
   proved require gives_new_builds_notice(plan, baseline)
   claim succeeds and is_settled(plan, result, baseline)
   claim succeeds and every at, build in result.plan.builds {

@@ -2,13 +2,13 @@
 part of settling
 
 // Builds may be held back, or given other settings.
-pub spec fn only_retimes(before: Plan, after: Plan, now: Minute) -> Bool {
+internal spec fn only_retimes(before: Plan, after: Plan, now: Minute) -> Bool {
   differ_only_within_builds(before, after)
     and every at, build in after.builds { stays_put(before.builds[at], build, now) }
 }
 
 // Builds may be held back, and those that aren't loaded may lose their earlier settings.
-pub spec fn only_settles(before: Plan, after: Plan, now: Minute) -> Bool {
+internal spec fn only_settles(before: Plan, after: Plan, now: Minute) -> Bool {
   differ_only_within_builds(before, after) and every at, build in after.builds {
     is_loaded = any it in bookings_of(after) { it.id == build.id and it.run.load.start < now }
     stays_put(before.builds[at], build, now)
@@ -41,16 +41,16 @@ spec fn are_held(
 }
 
 // It's the same build with the same report, though it may have been held back for its notice.
-pub spec fn stays_put(was: Build, build: Build, now: Minute) -> Bool {
+internal spec fn stays_put(was: Build, build: Build, now: Minute) -> Bool {
   is_retimed(was, build, was.not_before, now) and build.report == was.report
 }
 
-pub spec fn is_retimed(was: Build, build: Build, from: Minute, now: Minute) -> Bool {
+internal spec fn is_retimed(was: Build, build: Build, from: Minute, now: Minute) -> Bool {
   (build.id, build.printer, build.alloy) == (was.id, was.printer, was.alloy)
     and from <= build.not_before <= max(from, now + 120)
 }
 
-pub spec fn is_settled(before: Plan, after: Timetable, baseline: Baseline) -> Bool {
+internal spec fn is_settled(before: Plan, after: Timetable, baseline: Baseline) -> Bool {
   bookings_of(after.plan) returns _
     and bookings_of(after.plan) == after.bookings
     and only_settles(before, after.plan, baseline.now)
@@ -69,7 +69,7 @@ spec fn delays_none(before: Plan, after: Plan, baseline: Baseline) -> Bool {
 }
 
 // No unreported build is added or brought forward to less than an hour from now.
-pub spec fn gives_notice(before: [Booking], after: [Booking], now: Minute) -> Bool {
+internal spec fn gives_notice(before: [Booking], after: [Booking], now: Minute) -> Bool {
   every booking in after {
     start = booking.run.load.start
     booking.build.report is not none
@@ -88,7 +88,7 @@ spec fn needs_holding(build: Build, limits: Map<BuildId, Minute>) -> Bool {
   limits.get(build.id) is some(limit) and build.not_before < limit
 }
 
-pub spec fn moves_none(before: [Booking], after: [Booking]) -> Bool {
+internal spec fn moves_none(before: [Booking], after: [Booking]) -> Bool {
   every was in before {
     every it in after { it.id != was.id or it.run.load.start == was.run.load.start }
   }
