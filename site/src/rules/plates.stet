@@ -15,8 +15,13 @@ internal fn check_moved_builds_fit(plan: Plan, bookings: [Booking], baseline: Ba
   claim if fails { fails :too_full_to_move(_) }
 
   for booking in bookings {
-    settings = baseline.new_settings(plan, booking.build, booking.run.load.start) else continue
-    if booking.area() > settings.usable_area { fail Refusal.too_full_to_move(booking.id) }
+    start = booking.run.load.start
+    plate = plan.settings_for_loading(booking.build.printer, start, baseline.now).usable_area
+
+    // Nearly every build fits, and that's quicker to find out than whether it has moved.
+    if booking.area() > plate and baseline.new_settings(plan, booking.build, start) is not none {
+      fail Refusal.too_full_to_move(booking.id)
+    }
   }
 }
 

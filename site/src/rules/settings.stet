@@ -109,8 +109,12 @@ pub fn Plan.settings_after_move(
 ) -> Printer? {
   since = if was.report is none { min(from, to) } else { from }
   is_set_anew = @past_settings[was.printer].any(past => (past.until <= since) != (past.until <= to))
-  if not is_set_anew { return none }
-  if to < now { @settings_at(printer, to) } else { @printers[printer] }
+  if is_set_anew { @settings_for_loading(printer, to, now) } else { none }
+}
+
+// What a printer had for a loading that has begun, or has now for one that's still to come.
+pub fn Plan.settings_for_loading(self, id: PrinterId, start: Minute, now: Minute) -> Printer {
+  if start < now { @settings_at(id, start) } else { @printers[id] }
 }
 
 // What a printer was last set to by this time. If the clock was put back, a later change may have
