@@ -118,10 +118,10 @@ test "a reported build keeps its plate, whatever the clock says" {
 }
 
 type Tens = Int where 1 <= it <= 8
-type Happening = event(Event) | new_area(printer: PrinterId, tens: Tens)
+type PlateEvent = event(Event) | new_area(printer: PrinterId, tens: Tens)
 
 test "whatever happens, a build is on the plate that its printer had when it was loaded" (
-  happenings: List<(Happening, u8)>,
+  happenings: List<(PlateEvent, u8)>,
 ) {
   var plan = short_staffed(), now = at(0, each(4, 6, 30))
 

@@ -17,13 +17,13 @@ import ./reports { Account }
 import ./schedule { Job }
 import ./stale_settings { drop_stale_settings }
 
-type Happening =
+type SettingsEvent =
   | event(Event)
   | refit(printer: PrinterId, lasers: Few, size: Few)
   | was_late(build: Few, hours: u8)
   | overran(build: Few, hours: u8)
 
-fn Happening.change(self, plan: Plan, now: Minute) -> Change? {
+fn SettingsEvent.change(self, plan: Plan, now: Minute) -> Change? {
   match self {
     :event(event) => event.change(plan)
     :refit(id, lasers, size) => {
@@ -52,7 +52,7 @@ fn entry_for(diary: [Entry], booking: Booking) -> Int {
 }
 
 test "a build goes by what its printer was set to when it was loaded, however late that's known" (
-  happenings: List<(Happening, u8)>,
+  happenings: List<(SettingsEvent, u8)>,
 ) {
   var plan = short_staffed(), now = at(0, each(4, 6, 30))
   var diary = List.filled_by(2, id => Entry { printer: id, since: 0, settings: plan.printers[id] })

@@ -17,7 +17,7 @@ fn report_tuesday(tab: BrowserTab) {
   ])
 }
 
-fn too_full(build: Int) -> List<Text> {
+fn too_full_refusal(build: Int) -> List<Text> {
   ["Build {build} wouldn't fit on the plate. Take copies out first."]
 }
 
@@ -37,7 +37,7 @@ test "a build that's loaded a day late has to fit that day's plate" {
   set_printer(monday, castor, "area", 400)
   tab = come_back_after(monday, 48h)
   report_tuesday(tab)
-  expect refusal(tab) == too_full(1)
+  expect refusal(tab) == too_full_refusal(1)
   for button in ["Cancel", "Take out one A", "Take out one A"] { tab.click(button) }
   report_tuesday(tab)
   expect tab.texts(css("figcaption")) == ["100% full · 400 of 400 cm²"]
@@ -64,7 +64,7 @@ test "an overrun gives the next build the new rate, whenever it's entered" {
 }
 
 test "an overrun is refused if the next build wouldn't fit the new plate, whenever it's entered" {
-  expect refusal(report_overrun("area", 400, each(1h, 24h))) == too_full(2)
+  expect refusal(report_overrun("area", 400, each(1h, 24h))) == too_full_refusal(2)
 }
 
 test "a build that's loaded a day late has that day's lasers, even once its report is withdrawn" {

@@ -186,7 +186,7 @@ test "an old order can be corrected, though its part now fits neither plate" {
   expect refusal(tab) == ["That fits neither plate. The larger one has 450 cm²."]
 }
 
-const too_full = "Too full for the present plate"
+const too_full_mark = "Too full for the present plate"
 
 // Build 1 was loaded at 06:00 on Tuesday, and Castor's plate shrank three hours later.
 fn shrunk_on_tuesday() -> Plan {
@@ -207,7 +207,7 @@ test "a build that's loaded isn't marked as too full for a plate that came later
 test "with the clock put back, a build that doesn't fit is marked until it does" {
   tab = open_shop(shrunk_on_tuesday())
   for _ in 0..2 {
-    expect marks(tab) == [too_full, too_full]
+    expect marks(tab) == [too_full_mark, too_full_mark]
     tab.click("Take out one A")
   }
 
