@@ -1,6 +1,6 @@
 # Metal Print Build Planner
 
-This is a calendar for three people who run two metal printers. A printer makes a plateful of parts in one long run, called a build, and is then blocked until someone is at work to unload it. Drag an ordered part over a build, and before you let go you see how long the build gets, what it costs, whether anyone will be there to unload it, and which orders it makes late.
+This is a calendar for three people who run two metal printers. A printer makes a plateful of parts in one long run, called a build, and is then blocked until someone unloads it. Drag an ordered part over a build, and before you let go you see how long the build gets, what it costs, whether anyone will be there when it ends, and which orders it makes late.
 
 It's a web page with no server, written in Stet. Stet's pages are experimental, and this one has only been tried in Chromium.
 
@@ -34,7 +34,7 @@ The first visit opens an example, with a late order and a wasted weekend to put 
 
 ## The rules, and what's proved
 
-Each section lists the rules that are proved for every plan, and then those that are only tested. The proofs share three limits.
+A rule that's proved holds for every plan, within three limits.
 
 - They're about how the plan is worked out. It's only tested that the page offers the right buttons, makes the change that was meant at the right time, and shows the right figures, totals, previews and reasons.
 - The rules about a change don't cover Undo, Redo or the folder button, which put a whole plan back.
@@ -48,9 +48,8 @@ These are proved.
 
 - A build holds one alloy. Its parts, scrap included, never cover more than its plate, and no edit to an order takes them beyond it.
 - Every ordered copy is counted exactly once, either as good in a build or as waiting. Only a reported build has scrap.
-- A loaded build takes no more parts, and copies only go where the printer's present plate has room.
-- A coming build that has room takes as many waiting copies of its alloy as will fit. They're refused just if they would make a reported loading impossible, or put a build off to a plate that it doesn't fit.
-- Copies that are moved go where they're sent, and no others move. Removing a build sends just its own copies back to wait.
+- A loaded build takes no more parts. A coming one that has room takes as many waiting copies of its alloy as will fit. They're refused just if they would make a reported loading impossible, or put a build off to a plate that it doesn't fit.
+- Copies that are moved go where they're sent, only if the present plate has room, and no others move. Removing a build sends just its own copies back to wait.
 - A build that's dropped goes on that printer, and isn't loaded before that day. The others stay on their printers.
 - An order's part and quantity, a person and a printer only change when that's asked for. Place all changes no order, and takes no copy out of a build.
 
@@ -134,7 +133,7 @@ These are proved.
 
 These are only tested.
 
-- The page asks about the past at no other time. So a loaded build can be moved, removed or emptied with no question until it's reported, in case it didn't really happen.
+- The page asks about the past at no other time. So an unreported build can be moved, removed or emptied once it's loaded, in case it didn't really happen.
 - The question names the right builds, and is asked again if another is drawn in while it's open. A no changes nothing, and a loaded build that isn't named keeps its finish and its shares.
 - Changes to coming builds, coming days, usual hours or a printer's speeds and rate leave a loaded build's loading, finish and cost alone, and its unloading once that has begun.
 - Undo and Redo warn, and don't refuse, if they put parts in an unreported build whose loading time has passed.
@@ -144,15 +143,17 @@ These are only tested.
 These are proved.
 
 - A change of settings applies from that minute on, and goes on a record that nothing else alters.
-- After any change, a coming build goes by the present settings. For one that the change reopens, this is checked on every call, which stops with an error if it's broken.
+- After any change, a coming build goes by the present settings.
 - A new usable area is accepted just if that printer's coming builds all fit it, even exactly. It alters no build's copies, times or cost, and no loaded build's plate or shares. This is proved for a plan with no empty build, no impossible report, and no old settings still to be dropped.
-- A build that stays loaded keeps the settings that it was loaded with, unless its loading moves later, past a change that's on record, or its report is corrected to before one. It then gets what its printer had at the new time, whichever change moved it and however late that's entered. The change is refused if the build doesn't fit that plate.
+- A build that stays loaded keeps the settings that it was loaded with, unless its loading moves later, past a change that's on record, or its report is corrected to before one. It then gets what its printer had at the new time, and the change is refused if it doesn't fit that plate. So one that's first reported as loaded early keeps its settings, even if they came after that time.
 - No change leaves a coming build too full for the present plate, unless it was so already. When the change adds waiting copies, this is proved for the build that gets them, and only tested for the others.
-- New speeds change a moved build's length, and so the times of those behind it. Working that out always ends. That the settings and times then agree is checked on every call, which stops with an error if they don't.
+- New speeds change a moved build's length, and so the times of those behind it. Working that out always ends.
+
+That a reopened build ends up with the present settings, and that moved builds' settings and times come to agree, aren't proved. They're checked on every call, which stops with an error if they don't hold.
 
 These are only tested.
 
-- A refused area names the first build in the queue that doesn't fit. A move or a change that would put a build on too small a plate names that build, and says to take copies out first.
+- A refused area names the first build in the queue that doesn't fit. A refusal to move or reopen a build onto too small a plate names it, and says to take copies out first.
 - A loaded build's picture, its "% full" and its bar on the calendar go by its own plate. Place and Place all go by the present one.
 
 ### Saves, files and other tabs
@@ -175,7 +176,7 @@ These are only tested.
 - There's no time for cooling or for changing alloy. The four alloys' layers and melt rates are illustrative, and each printer's melt speed scales them.
 - The best case looks at one copy, and at no other waiting order, so a card that doesn't say "Can't be on time" may still come out late. It also overlooks a build that's about to be loaded, so a card may say that, and count in Late orders, while Place can still get it out in time.
 - Nobody can come in early or go home early on just one day. A report from before that day's shift is refused even once the usual hours are changed, and a day on which someone is reported to have loaded can't be their day off.
-- Apart from reports, it's a plan and not a log. An unloading can't be reported, and earlier usual hours and earlier settings can't be corrected.
+- Apart from reports, it's a plan and not a log. An unloading can't be reported, and earlier usual hours and settings can't be corrected.
 - Past builds are worked out again when a past day or a loaded build is changed. So taking a copy out of a loaded build, or moving or removing it, can alter the other printer's past with no question, and even reopen a build there.
 - Putting right a past day or a mistyped stop doesn't put later builds back once it has reopened them. Undo does, until the page is reloaded.
 - A true report can be refused in these cases.
@@ -183,7 +184,6 @@ These are only tested.
   - An unloading goes to whoever can begin it soonest, and with several people in, a report may need someone else to have done it.
   - If two builds on one printer ran in the other order, one has to be moved first. The refusal doesn't say so.
   - An overrun may put the next build off to a plate that it doesn't fit. Until copies are taken out, the calendar goes on showing that build's old loading.
-- A build that's first reported as loaded earlier than the calendar had it keeps its settings, even if they came after that time.
 - Undo, Redo and files bring back a plan's own times, even if those have passed, and its own plates, even for a build that has been loaded since. There's no warning of a changed plate, or that a file's past builds count as printed.
 - Finished builds are all kept, and worked out again at each change. With 600 of them, Place all takes a few seconds for 20 orders, and a test holds it to 10. It goes by the minute that it's pressed, so it can add to a build that's loaded while it works.
 - Times are those of the wall clock, so a build that runs while the clocks change ends an hour from when it's shown.
